@@ -1,0 +1,137 @@
+// Dates as people give them, and the months that they may stand for.
+//
+// A date is compared as the range of months that it allows: one for "2019-03", twelve for "2019",
+// and all of them if it was left out. Two dates agree if their ranges share a month.
+import time
+
+// A day is kept so that it can be shown, but only its month is compared.
+pub type Date = year(time.Year) | month(time.YearMonth) | day(time.Date)
+
+pub Date is Shown, FromText {
+  misfit = "must be a date such as \"2019\", \"2019-03\" or \"2019-03-25\""
+
+  fn text(self) -> Text {
+    match self {
+      :year(year) => year.zero_pad(4)
+      :month(month) => "{month}"
+      :day(day) => "{day}"
+    }
+  }
+
+  fn read(text: Str) -> Date? {
+    match text.size {
+      4 => :year(try time.Year.of(try text.parse_digits(10)))
+      7 => :month(try time.YearMonth.parse(text))
+      else => :day(try time.Date.parse(text))
+    }
+  }
+}
+
+pub type End = on(Date) | present
+
+pub End is Shown, FromText {
+  misfit = "must be \"present\" or a date such as \"2019\", \"2019-03\" or \"2019-03-25\""
+
+  fn text(self) -> Text {
+    match self {
+      :on(date) => "{date}"
+      :present => "present"
+    }
+  }
+
+  fn read(text: Str) -> End? {
+    if text.equals_no_case_ascii("present") { :present } else { :on(try Date.read(text)) }
+  }
+}
+
+// Months are counted from January of the year 0.
+const last_month = 9999 * 12 + 11
+pub type Month = Int where 0 <= it <= last_month
+
+// A range that includes both ends. It's empty if `first` is after `last`.
+pub data Months { first: Month, last: Month }
+
+const any_month = Months { first: 0, last: last_month }
+
+pub fn Date.months(self) -> Months {
+  match self {
+    :year(year) => Months { first: year * 12, last: year * 12 + 11 }
+    :month(month) => one_month(month.year, month.month)
+    :day(day) => one_month(day.year, day.month)
+  }
+}
+
+fn one_month(year: time.Year, month: time.Month) -> Months {
+  number = year * 12 + month - 1
+  Months { first: number, last: number }
+}
+
+// "Present" only says that the job hadn't ended when the history was stated. So it agrees with an
+// employer who answers later that the candidate has since left.
+pub fn End.months(self, stated_on: Date) -> Months {
+  match self {
+    :on(date) => date.months()
+    :present => Months { first: stated_on.months().first, last: last_month }
+  }
+}
+
+pub fn Months.count(self) -> Size { max(@last - @first + 1, 0) }
+
+pub fn Months.overlap(self, other: Months) -> Size {
+  Months { first: max(@first, other.first), last: min(@last, other.last) }.count()
+}
+
+// The smallest difference that the two dates allow, in months.
+pub fn Months.distance(self, other: Months) -> Size {
+  max(0, max(@first - other.last, other.first - @last))
+}
+
+pub proof fn a_year_agrees_with_its_months(month: time.YearMonth, day: time.Date) {
+  claim Date.year(month.year).months().distance(Date.month(month).months()) == 0
+  claim Date.month(month).months().distance(Date.year(month.year).months()) == 0
+  claim Date.year(day.year).months().distance(Date.day(day).months()) == 0
+  claim Date.day(day).months().distance(Date.year(day.year).months()) == 0
+}
+
+pub proof fn a_year_agrees_with_no_other_month(year: time.Year, month: time.YearMonth) {
+  claim if year != month.year {
+    Date.year(year).months().distance(Date.month(month).months()) > 0
+  }
+}
+
+pub proof fn distance_counts_calendar_months(a: time.YearMonth, b: time.YearMonth) {
+  claim Date.month(a).months().distance(Date.month(b).months())
+    == ((a.year - b.year) * 12 + a.month - b.month).abs()
+}
+
+// A time in a job, by the months in which it may have started and ended.
+pub data Period { start: Months, end: Months }
+
+pub fn Period.new(start: Date?, end: End?, stated_on: Date) -> Period {
+  Period {
+    start: if start is some(date) { date.months() } else { any_month },
+    end: if end is some(date) { date.months(stated_on) } else { any_month },
+  }
+}
+
+// The months that may have been worked.
+pub fn Period.possible(self) -> Months { Months { first: @start.first, last: @end.last } }
+
+// The months that were worked however the dates are read. For "2019 to 2019" there are none.
+pub fn Period.certain(self) -> Months { Months { first: @start.last, last: @end.first } }
+
+// Whether this takes in most of `other`, or a full year of it. A few shared months aren't enough,
+// since one job often ends around the time that the next begins.
+pub fn Period.covers(self, other: Period) -> Bool {
+  certain = other.certain()
+  if certain.count() == 0 { return @possible().overlap(other.possible()) > 0 }
+
+  shared = @possible().overlap(certain)
+  shared * 2 > certain.count() or shared >= 12
+}
+
+pub fn Period.coincides_with(self, other: Period) -> Bool { @covers(other) or other.covers(self) }
+
+pub fn Period.distance(self, other: Period) -> Int {
+  @start.distance(other.start) + @end.distance(other.end)
+}

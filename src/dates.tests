@@ -1,0 +1,48 @@
+fn date(text: Str) -> Date { Date.read(text) else panic("not a date") }
+
+fn period(start: Str, end: Str) -> Period {
+  Period.new(Date.read(start), End.read(end), date("2027-01"))
+}
+
+test "a date is shown as it was given" {
+  text = each("2019", "0019", "2019-03", "2020-02-29", "9999-12", "present")
+  expect End.read(text) is some(end) and "{end}" == text
+}
+
+test "what isn't a date is refused" {
+  expect End.read(each("", "19", "+019", "2019-3", "2019-13", "2019-02-29", "03/2019", "now"))
+    is none
+  expect Date.read("present") is none
+}
+
+test "a year is as far from a month as its nearest month is" {
+  year = date("2019").months()
+  expect year.distance(date(each("2019-01", "2019-12", "2019-12-31", "2019")).months()) == 0
+  expect year.distance(date(each("2018-12", "2020-01", "2020", "2018")).months()) == 1
+  expect year.distance(date("2020-07").months()) == 7
+}
+
+test "present agrees with any end from the month that it was stated" {
+  present = End.present.months(date("2027-01-07"))
+  expect present.distance(date(each("2027-01-01", "2027", "2031-05", "9999")).months()) == 0
+  expect present.distance(date("2026-10").months()) == 3
+}
+
+test "a period covers most of another, or a year of it" {
+  expect period("2015-01", "2020-12").covers(period("2016-01", "2016-03"))
+  expect period("2015-01", "2020-12").covers(period("2020-08", "2021-04"))
+  expect not period("2015-01", "2020-12").covers(period("2020-08", "2021-05"))
+  expect period("2015-01", "2020-12").covers(period("2020-01", "present"))
+  expect not period("2015-01", "2020-12").covers(period("2020-02", "present"))
+}
+
+test "periods that only meet at a changeover don't coincide" {
+  expect not period("2015", "2018").coincides_with(period("2018", "2021"))
+  expect not period("2015-01", "2018-06").coincides_with(period("2018-06", "2021-01"))
+}
+
+test "vague or missing dates coincide with whatever they allow" {
+  expect period("2018", "2018").coincides_with(period("2018-11", "2018-12"))
+  expect period("", "").coincides_with(period("2018-11", "2018-12"))
+  expect not period("2019-01", "").coincides_with(period("2018-11", "2018-12"))
+}
