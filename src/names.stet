@@ -1,0 +1,90 @@
+// Decides when two company names, or two job titles, mean the same.
+//
+// Nothing is guessed from likeness. Two names match if they differ only in how they're written, or
+// if the client lists them together.
+import text_search
+import unicode
+
+pub type Kind = company | title
+
+// The groups of names that the client says are interchangeable. Groups aren't chained, or an
+// acronym that two companies share would make them one.
+pub type Synonyms { kind: Kind, groups_by_key: Map<Text, List<Int>> }
+
+// A name that's ready to compare.
+pub type Name { key: Text, groups: List<Int> }
+
+pub fn Synonyms.new(kind: Kind, groups: [List<Text>]) -> Synonyms {
+  var groups_by_key = Map<Text, List<Int>>()
+  for number, group in groups {
+    for name in group {
+      groups_by_key.get_or_insert(key_of(kind, name), []).push(number)
+    }
+  }
+
+  Synonyms { kind, groups_by_key }
+}
+
+pub fn Synonyms.name(self, written: Str) -> Name {
+  key = key_of(@kind, written)
+  groups: List<Int> = if @groups_by_key.get(key) is some(found) { found } else { [] }
+  Name { key, groups }
+}
+
+pub fn Name.matches(self, other: Name) -> Bool {
+  @key == other.key or @groups.any(group => other.groups.has(group))
+}
+
+// Whether the text names nothing, as "" and "-" don't.
+pub fn is_blank(written: Str) -> Bool {
+  not written.char_list().any(c => unicode.is_letter(c) or unicode.is_digit(c))
+}
+
+const legal_forms: List<Text> = [
+  "ag", "bv", "co", "company", "corp", "corporation", "gmbh", "inc", "incorporated", "limited",
+  "llc", "llp", "lp", "ltd", "nv", "plc", "pte", "pty", "pvt", "sa", "sarl",
+]
+
+// Words are joined without spaces, so that "Front-end" matches "Frontend".
+fn key_of(kind: Kind, written: Str) -> Text {
+  words = words_of(written)
+  match kind {
+    :company => without_legal_form(words).join("")
+    :title => words.map(word => in_full(word)).join("")
+  }
+}
+
+// Leaves at least one word, since a company may be called "The Limited".
+fn without_legal_form(take words: List<Text>) -> List<Text> {
+  if words.size > 1 and words[0] == "the" { _ = words.remove(0) }
+  while words.size > 1 and legal_forms.has(words[words.size - 1]) {
+    _ = words.pop()
+    if words.size > 1 and words[words.size - 1] == "and" { _ = words.pop() }
+  }
+
+  words
+}
+
+fn in_full(word: Str) -> Text {
+  match word {
+    "sr" | "snr" => "senior"
+    "jr" | "jnr" => "junior"
+    else => word
+  }
+}
+
+// Dots are dropped before the split, so that "L.L.C." is one word.
+fn words_of(written: Str) -> List<Text> {
+  plain = text_search.fold(unicode.nfkc(written)).replace(".", "").replace("&", " and ")
+  unicode.split_where(plain, c => not is_in_word(c)).filter_map(word => {
+    if word.is_empty() { none } else { "{word}" }
+  })
+}
+
+// Marks are vowels in many scripts, and + and # tell "C++ Developer" from "C# Developer".
+fn is_in_word(c: Char) -> Bool {
+  unicode.is_letter(c)
+    or unicode.is_digit(c)
+    or unicode.category(c) is :nonspacing_mark | :spacing_mark
+    or c is '+' | '#'
+}

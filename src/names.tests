@@ -1,0 +1,49 @@
+fn is_same(kind: Kind, a: Str, b: Str, groups: List<List<Text>> = []) -> Bool {
+  synonyms = Synonyms.new(kind, groups)
+  synonyms.name(a).matches(synonyms.name(b))
+}
+
+test "a company's name may be written in many ways" {
+  expect is_same(:company, "Acme", each("ACME Ltd.", " acme, inc ", "The Acme Co", "Acme L.L.C."))
+  expect is_same(:company, "Acme", each("Acme & Co. Ltd", "Acme Pty Ltd", "Ａｃｍｅ"))
+  expect is_same(:company, "Marks & Spencer", "Marks and Spencer plc")
+  expect is_same(:company, "L’Oréal S.A.", "L'Oreal")
+  expect is_same(:company, "Wal-Mart", "Walmart")
+  expect is_same(:company, "Weiß GmbH", "WEISS")
+}
+
+test "companies with similar names are kept apart" {
+  expect not is_same(:company, "Acme", each("Acme Foods", "Acne", "Acme 2"))
+  expect not is_same(:company, "The Limited", "The Company")
+  expect not is_same(:company, "東芝", "東レ")
+  expect not is_same(:company, "काम", "कम")
+}
+
+test "a title may be written in many ways, but rank counts" {
+  expect is_same(:title, "Sr. Front-End Developer", "senior frontend developer")
+  expect not is_same(:title, "Senior Developer", each("Developer", "Jr Developer"))
+  expect not is_same(:title, "C++ Developer", "C# Developer")
+  expect not is_same(:title, "Engineer II", "Engineer III")
+}
+
+test "names in one group match, however they're written" {
+  groups: List<List<Text>> = [["Facebook", "Meta Platforms"]]
+  expect is_same(:company, "facebook inc", "Meta Platforms, Inc.", groups)
+  expect not is_same(:company, "Facebook", "Meta Platforms")
+}
+
+test "a name in two groups doesn't join them" {
+  groups: List<List<Text>> = [["ABC", "Able Bakery"], ["ABC", "Alpine Bank"]]
+  expect is_same(:company, "ABC", each("Able Bakery", "Alpine Bank"), groups)
+  expect not is_same(:company, "Able Bakery", "Alpine Bank", groups)
+}
+
+test "matching goes both ways" (kind: Kind, a: Text, b: Text, groups: List<List<Text>>) {
+  expect is_same(kind, a, a, groups)
+  expect is_same(kind, a, b, groups) == is_same(kind, b, a, groups)
+}
+
+test "text with no letter or digit is blank" {
+  expect is_blank(each("", " \u{a0}", "-", "?"))
+  expect not is_blank(each("3", "東", "x"))
+}
