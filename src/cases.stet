@@ -1,0 +1,77 @@
+// What the library is given: one candidate's history, the replies, and the client's settings.
+import json { Json }
+import ./dates { Date, End, Period }
+import ./names
+
+pub data Case {
+  // When the candidate stated the history, which is what "present" refers to.
+  stated_on: Date,
+  jobs: List<Job>,
+  replies: List<Reply> = [],
+  company_aliases: List<List<Name>> = [],
+  equivalent_titles: List<List<Name>> = [],
+  tolerances: Tolerances = Tolerances {},
+}
+
+pub Case is Json
+
+pub type Name = Text where not names.is_blank(it), "can't be blank"
+
+pub data Job {
+  employer: Name,
+  // The agency that placed the candidate with `employer`, if they name one.
+  agency: Name? = none,
+  title: Name,
+  start: Date,
+  end: End,
+} where is_in_order(start, end), "ends before it starts"
+
+// What came of one request. An employer that lists several roles gives one Reply for each.
+//
+// Unless the outcome is `confirmed`, any dates only say which job was asked about.
+pub data Reply {
+  employer: Name,
+  // Where `employer` placed the candidate, if it's an agency.
+  client: Name? = none,
+  outcome: Outcome,
+  title: Text? = none,
+  start: Date? = none,
+  end: End? = none,
+} where is_in_order(start, end), "ends before it starts"
+
+pub table Outcome | is_silence: Bool {
+  confirmed       | false
+  no_record       | false
+  declined        | true
+  no_response     | true
+}
+
+pub data Tolerances {
+  // Dates that are this close are a harmless variation.
+  harmless_months: Size = 1,
+  // Dates that are further apart than this are a major difference.
+  minor_months: Size = 6,
+  different_title: Severity = :minor,
+  no_record: Severity = :major,
+  // Whether a job stays unverified until its title is confirmed too.
+  requires_title: Bool = false,
+} where harmless_months <= minor_months, "harmless_months is above minor_months"
+
+pub type Severity = unverified | minor | major
+
+fn is_in_order(start: Date?, end: End?) -> Bool {
+  (some(first), some(:on(last))) = (start, end) else return true
+  first.months().first <= last.months().last
+}
+
+// Unknown fields are refused, since a misspelled one would otherwise pass for silence.
+pub fn Case.from_json(source: [u8]) -> Case { json.decode_strict<Case>(source) }
+
+pub fn Job.period(self, stated_on: Date) -> Period { Period.new(@start, @end, stated_on) }
+pub fn Reply.period(self, stated_on: Date) -> Period { Period.new(@start, @end, stated_on) }
+
+// A title that was left blank on a form is no title at all.
+pub fn Reply.given_title(self) -> Str? {
+  title = try @title
+  if names.is_blank(title) { none } else { title[..] }
+}
