@@ -1,0 +1,47 @@
+// Jobs and replies with their names and dates worked out once, ready to be compared.
+import ./cases { Case, Job, Reply }
+import ./dates { Period }
+import ./names { Name, Synonyms }
+
+// `payer` is the legal employer. It only differs from `workplace` if there's an agency.
+pub data Stated { job: Job, payer: Name, workplace: Name, title: Name, period: Period }
+
+pub data Received { reply: Reply, sender: Name, workplace: Name, title: Name?, period: Period }
+
+pub data Entries { jobs: List<Stated>, replies: List<Received> }
+
+pub fn Entries.new(case: Case) -> Entries {
+  companies = Synonyms.new(:company, case.company_aliases.map(group => group.map(name => "{name}")))
+  titles = Synonyms.new(:title, case.equivalent_titles.map(group => group.map(name => "{name}")))
+  Entries {
+    jobs: case.jobs.map(job => Stated {
+      job,
+      payer: companies.name(job.agency else job.employer),
+      workplace: companies.name(job.employer),
+      title: titles.name(job.title),
+      period: job.period(case.stated_on),
+    }),
+    replies: case.replies.map(reply => Received {
+      reply,
+      sender: companies.name(reply.employer),
+      workplace: companies.name(reply.client else reply.employer),
+      title: reply.given_title().map(title => titles.name(title)),
+      period: reply.period(case.stated_on),
+    }),
+  }
+}
+
+// A record is a reply that confirms employment.
+pub fn Received.is_record(self) -> Bool { @reply.outcome == :confirmed }
+
+// Either side may name just the agency or just the company. But if both name the same agency and
+// different clients, those are different jobs.
+pub fn Received.is_about(self, stated: Stated) -> Bool {
+  @workplace.matches(stated.workplace)
+    or @sender.matches(stated.workplace)
+    or @workplace.matches(stated.payer)
+}
+
+pub fn Received.has_title_of(self, stated: Stated) -> Bool {
+  @title is some(title) and title.matches(stated.title)
+}

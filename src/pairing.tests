@@ -1,0 +1,75 @@
+import ./cases { Job, Reply }
+import ./entries { Entries }
+import ./samples { case_of, job, record, reply }
+
+// Prints each job's replies, and then the unmatched ones.
+fn pairs(jobs: List<Job>, replies: List<Reply>) -> Text {
+  both = Entries.new(case_of(jobs, replies))
+  paired = pair(both.jobs, both.replies)
+  "{paired} {unmatched(paired, replies.size)}"
+}
+
+test "replies are paired by company, under any of its names" {
+  expect pairs(
+    [job("Acme", "Clerk", "2015", "2018"), job("Facebook", "Clerk", "2018", "2020")],
+    [
+      record("Meta Inc", "Clerk", "2018", "2020"),
+      record("Globex", "Clerk", "2015", "2018"),
+      reply("ACME Ltd", :no_response),
+    ],
+  ) == "[[2], [0]] [1]"
+}
+
+test "with no jobs, every reply is unmatched" {
+  expect pairs([], [reply("Acme", each(:confirmed, :no_record, :declined, :no_response))])
+    == "[] [0]"
+}
+
+test "an agency's reply is paired if either side names both companies" {
+  hays = record("Hays", "Clerk", "2015", "2018")
+  hays_at_acme = record("Hays", "Clerk", "2015", "2018", client: "Acme")
+  acme = job("Acme", "Clerk", "2015", "2018")
+  acme_through_hays = job("Acme", "Clerk", "2015", "2018", agency: "Hays")
+  expect pairs([acme], [hays_at_acme]) == "[[0]] []"
+  expect pairs([acme_through_hays], [each(hays, hays_at_acme)]) == "[[0]] []"
+  expect pairs([job("Hays", "Clerk", "2015", "2018")], [hays_at_acme]) == "[[0]] []"
+  expect pairs([acme], [hays]) == "[[]] [0]"
+}
+
+test "an agency's placement with another client is another job" {
+  expect pairs(
+    [job("Acme", "Clerk", "2015", "2018", agency: "Hays")],
+    [record("Hays", "Clerk", "2015", "2018", client: "Globex")],
+  ) == "[[]] [0]"
+}
+
+test "one job takes the records of all its promotions, but not of an earlier stint" {
+  expect pairs(
+    [job("Acme", "Manager", "2015", "2021")],
+    [
+      record("Acme", "Manager", "2018-07", "2021-03"),
+      record("Acme", "Intern", "2012-06", "2015-01"),
+      record("Acme", "Clerk", "2015-02", "2018-06"),
+    ],
+  ) == "[[0, 2]] [1]"
+}
+
+test "two stints at one company are told apart by their dates" {
+  expect pairs(
+    [job("Acme", "Clerk", "2010", "2012"), job("Acme", "Clerk", "2018", "2020")],
+    [
+      record("Acme", "Clerk", "2018-03", "2020-01"),
+      reply("Acme", :no_response, "2010", "2012"),
+      reply("Acme", :declined),
+    ],
+  ) == "[[1, 2], [0, 2]] []"
+}
+
+test "where the dates can't tell two jobs apart, the title does, and then the later job wins" {
+  jobs: List<Job> = [
+    job("Acme", "Developer", "2010", "2012"),
+    job("Acme", "Manager", "2018", "2020"),
+  ]
+  expect pairs(jobs, [record("Acme", "Programmer", "", "")]) == "[[0], []] []"
+  expect pairs(jobs, [record("Acme", "Clerk", "", "")]) == "[[], [0]] []"
+}
