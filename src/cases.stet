@@ -51,13 +51,14 @@ pub data Tolerances {
   harmless_months: Size = 1,
   // Dates that are further apart than this are a major difference.
   minor_months: Size = 6,
-  different_title: Severity = :minor,
-  no_record: Severity = :major,
+  different_title: TitleGrade = :minor,
+  no_record: NoRecordGrade = :major,
   // Whether a job stays unverified until its title is confirmed too.
   requires_title: Bool = false,
 } where harmless_months <= minor_months, "harmless_months is above minor_months"
 
-pub type Severity = unverified | minor | major
+pub type TitleGrade = minor | major
+pub type NoRecordGrade = unverified | minor | major
 
 fn is_in_order(start: Date?, end: End?) -> Bool {
   (some(first), some(:on(last))) = (start, end) else return true
@@ -74,4 +75,12 @@ pub fn Reply.period(self, stated_on: Date) -> Period { Period.new(@start, @end, 
 pub fn Reply.given_title(self) -> Str? {
   title = try @title
   if names.is_blank(title) { none } else { title[..] }
+}
+
+pub fn Job.company(self) -> Text {
+  if @agency is some(agency) { "{@employer} via {agency}" } else { @employer }
+}
+
+pub fn Reply.company(self) -> Text {
+  if @client is some(client) { "{client} via {@employer}" } else { @employer }
 }

@@ -1,0 +1,123 @@
+// Compares one stated job with the replies that were paired with it.
+import ./cases { Tolerances }
+import ./dates { Months }
+import ./entries { Received, Stated }
+import ./findings { Field, Finding, Verdict, verdict_for }
+
+pub fn examine(stated: Stated, replies: [Received], tolerances: Tolerances) -> List<Finding> {
+  records = replies.filter(received => received.is_record())
+  if records.is_empty() { return [without_records(stated, replies, tolerances)] }
+
+  [
+    compare_employer(stated, records),
+    compare_date(:start, stated, records, tolerances),
+    compare_date(:end, stated, records, tolerances),
+    compare_title(stated, records, tolerances),
+  ]
+}
+
+fn unconfirmed(field: Field, stated: Str, note: Str) -> Finding {
+  Finding { field, verdict: :unconfirmed, stated, reported: none, note: "{note}" }
+}
+
+fn without_records(stated: Stated, replies: [Received], tolerances: Tolerances) -> Finding {
+  denial = replies.first_where(received => received.reply.outcome == :no_record)
+    else return unconfirmed(:employer, stated.job.company(), "no answer")
+
+  verdict: Verdict = match tolerances.no_record {
+    :unverified => :unconfirmed
+    :minor => :minor
+    :major => :major
+  }
+
+  Finding {
+    field: :employer,
+    verdict,
+    stated: stated.job.company(),
+    reported: "no record at {denial.reply.employer}",
+  }
+}
+
+// The records were paired by company, so their names can only differ harmlessly.
+fn compare_employer(stated: Stated, records: [Received]) -> Finding {
+  var companies = Set<Text>()
+  for record in records { companies.add(record.reply.company()) }
+  company = stated.job.company()
+  reported = companies.keys().join(", ")
+  if reported == company {
+    return Finding { field: :employer, verdict: :agrees, stated: company, reported }
+  }
+
+  has_agency =
+    stated.job.agency is not none or records.any(record => record.reply.client is not none)
+  note = if has_agency { "placed by an agency" } else { "another name for the company" }
+  Finding { field: :employer, verdict: :harmless, stated: company, reported, note }
+}
+
+type Edge = start | end
+
+// One side's version of a start or an end.
+data Version { text: Text, months: Months }
+
+fn Edge.stated(self, stated: Stated) -> Version {
+  match self {
+    :start => Version { text: "{stated.job.start}", months: stated.period.start }
+    :end => Version { text: "{stated.job.end}", months: stated.period.end }
+  }
+}
+
+fn Edge.reported(self, record: Received) -> Version? {
+  match self {
+    :start => Version { text: "{try record.reply.start}", months: record.period.start }
+    :end => Version { text: "{try record.reply.end}", months: record.period.end }
+  }
+}
+
+// With several records, the nearest date counts. If the candidate claims more time than they show,
+// that's the first start or the last end.
+fn compare_date(
+  edge: Edge,
+  stated: Stated,
+  records: [Received],
+  tolerances: Tolerances,
+) -> Finding {
+  field: Field = if edge == :start { :start } else { :end }
+  ours = edge.stated(stated)
+  versions = records.filter_map(record => edge.reported(record))
+  theirs = versions.min_by(version => version.months.distance(ours.months))
+    else return unconfirmed(field, ours.text, "not given")
+
+  apart = theirs.months.distance(ours.months)
+  Finding {
+    field,
+    verdict: verdict_for(apart, tolerances),
+    stated: ours.text,
+    reported: theirs.text,
+    note: if apart == 0 { none } else { "{apart.with_noun("month", "months")} apart" },
+  }
+}
+
+// A job that spans promotions may be stated under any title that was held in it.
+fn compare_title(stated: Stated, records: [Received], tolerances: Tolerances) -> Finding {
+  var titles = Set<Text>()
+  for record in records.sorted_by(record => record.period.start.first) {
+    if record.reply.given_title() is some(title) { titles.add(title) }
+  }
+
+  if titles.is_empty() { return unconfirmed(:title, stated.job.title, "not given") }
+
+  reported = titles.keys().join(", then ")
+  same = Finding { field: :title, verdict: :agrees, stated: stated.job.title, reported }
+  if records.any(record => record.has_title_of(stated)) {
+    if reported == stated.job.title { return same }
+    note = if titles.size > 1 { "one of the titles held" } else { "an equivalent title" }
+    return Finding { ..same, verdict: :harmless, note }
+  }
+
+  verdict: Verdict = match tolerances.different_title {
+    :minor => :minor
+    :major => :major
+  }
+
+  Finding { ..same, verdict, note: "a different title" }
+}

@@ -1,0 +1,35 @@
+// The library's entry point: `compare` takes a Case and returns its Report.
+import ./cases { Case, Job, Reply }
+import ./entries { Entries }
+import ./findings { Finding, Grade }
+import ./grading
+import ./pairing
+
+// The jobs are in the order that the candidate stated them.
+pub data Report { jobs: List<JobReport>, unmatched: List<Listed> }
+
+pub data JobReport { stated: Job, grade: Grade, findings: List<Finding>, replies: List<Listed> }
+
+// A reply, and its position in the case.
+pub data Listed { index: Size, reply: Reply }
+
+pub fn compare(case: Case) -> Report {
+  both = Entries.new(case)
+  paired = pairing.pair(both.jobs, both.replies)
+  jobs = List.filled_by(both.jobs.size, at => {
+    found =
+      grading.examine(both.jobs[at], paired[at].map(index => both.replies[index]), case.tolerances)
+    JobReport {
+      stated: case.jobs[at],
+      grade: findings.grade_of(found, case.tolerances),
+      findings: found,
+      replies: listed(paired[at], case.replies),
+    }
+  })
+
+  Report { jobs, unmatched: listed(pairing.unmatched(paired, case.replies.size), case.replies) }
+}
+
+fn listed(indexes: [Size], replies: [Reply]) -> List<Listed> {
+  indexes.map(index => Listed { index, reply: replies[index] })
+}

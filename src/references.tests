@@ -1,0 +1,106 @@
+import ./cases { Tolerances }
+import ./samples { case_of, job, record, reply }
+
+// Prints each job's grade, followed by the findings that don't simply agree.
+fn graded(jobs: List<Job>, replies: List<Reply>, tolerances: Tolerances = Tolerances {}) -> Text {
+  report = compare(Case { ..case_of(jobs, replies), tolerances })
+  report.jobs
+    .map(each_job => {
+      notable = each_job.findings.filter(finding => finding.verdict != :agrees)
+      "{each_job.grade.label}"
+        + notable.map(one => ", {one.field.name} {one.verdict.name}").join("")
+    })
+    .join("; ")
+}
+
+fn clerk() -> Job { job("Acme", "Clerk", "2015-03", "2018-06") }
+
+test "other names for the company and the title are harmless" {
+  expect graded([clerk()], [record("Acme", "Clerk", "2015-03-31", "2018-06-01")]) == "verified"
+  expect graded(
+    [job("Facebook", "Developer", "2015", "2018")],
+    [record("Meta Inc", "Programmer", "2015", "2018")],
+  ) == "verified, employer harmless, title harmless"
+}
+
+test "a year agrees with each of its months, on either side and with no tolerance" {
+  month = each(1..13).zero_pad(2)
+  strict = Tolerances { harmless_months: 0, minor_months: 0 }
+  expect graded(
+    [job("Acme", "Clerk", "2015", "2018-{month}")],
+    [record("Acme", "Clerk", "2015-{month}", "2018")],
+    strict,
+  ) == "verified"
+}
+
+test "dates are graded by how far apart they are, in either direction" {
+  (end, expected) = each(
+    ("2018-07", "verified, end harmless"),
+    ("2018-05", "verified, end harmless"),
+    ("2018-08", "minor difference, end minor"),
+    ("2017-12", "minor difference, end minor"),
+    ("2017-11", "major difference, end major"),
+    ("2019", "major difference, end major"),
+    ("present", "major difference, end major"),
+  )
+
+  expect graded([clerk()], [record("Acme", "Clerk", "2015-03", end)]) == expected
+}
+
+test "a current job agrees with an end after it was stated, but not one before" {
+  current = job("Acme", "Clerk", "2015", "present")
+  expect graded([current], [record("Acme", "Clerk", "2015", each("present", "2027-03"))])
+    == "verified"
+  expect graded([current], [record("Acme", "Clerk", "2015", "2026-09")])
+    == "minor difference, end minor"
+}
+
+test "the client chooses how much a different title weighs" {
+  replies: List<Reply> = [record("Acme", "Porter", "2015", "2018")]
+  expect graded([clerk()], replies) == "minor difference, title minor"
+  expect graded([clerk()], replies, Tolerances { different_title: :major })
+    == "major difference, title major"
+}
+
+test "a job with no answer is unverified" {
+  expect graded([clerk()], []) == "unverified, employer unconfirmed"
+  expect graded([clerk()], [reply("Acme", each(:declined, :no_response), "2016", "2017")])
+    == "unverified, employer unconfirmed"
+}
+
+test "a field that the employer left out is unconfirmed" {
+  dates_only: List<Reply> = [record("Acme", "", "2015", "2018")]
+  expect graded([clerk()], dates_only) == "verified, title unconfirmed"
+  expect graded([clerk()], dates_only, Tolerances { requires_title: true })
+    == "unverified, title unconfirmed"
+  expect graded([clerk()], [record("Acme", "Clerk", "2015", "")]) == "unverified, end unconfirmed"
+  expect graded([clerk()], [record("Acme", "Clerk", "2017", "")])
+    == "major difference, start major, end unconfirmed"
+}
+
+test "the client chooses how much it weighs that an employer has no record" {
+  denial: List<Reply> = [reply("Acme", :no_record)]
+  expect graded([clerk()], denial) == "major difference, employer major"
+  expect graded([clerk()], denial, Tolerances { no_record: :minor })
+    == "minor difference, employer minor"
+  expect graded([clerk()], denial, Tolerances { no_record: :unverified })
+    == "unverified, employer unconfirmed"
+}
+
+test "an agency's record verifies a job that its client has no record of" {
+  expect graded(
+    [clerk()],
+    [reply("Acme", :no_record), record("Hays", "Clerk", "2015", "2018", client: "Acme")],
+  ) == "verified, employer harmless"
+}
+
+test "a job that spans promotions is verified, and shows every title" {
+  jobs: List<Job> = [job("Acme", "Manager", "2015-03", "2021-01")]
+  replies: List<Reply> = [
+    record("Acme", "Manager", "2018-07", "2021-01"),
+    record("Acme", "Clerk", "2015-03", "2018-06"),
+  ]
+
+  expect graded(jobs, replies) == "verified, title harmless"
+  expect compare(case_of(jobs, replies)).jobs[0].findings[3].reported == "Clerk, then Manager"
+}
