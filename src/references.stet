@@ -1,4 +1,5 @@
 // The library's entry point: `compare` takes a Case and returns its Report.
+import json { Json }
 import ./cases { Case, Job, Reply }
 import ./entries { Entries }
 import ./findings { Finding, Grade }
@@ -7,6 +8,8 @@ import ./pairing
 
 // The jobs are in the order that the candidate stated them.
 pub data Report { jobs: List<JobReport>, unmatched: List<Listed> }
+
+pub Report is Json
 
 pub data JobReport { stated: Job, grade: Grade, findings: List<Finding>, replies: List<Listed> }
 
