@@ -51,6 +51,14 @@ pub type Month = Int where 0 <= it <= last_month
 // A range that includes both ends. It's empty if `first` is after `last`.
 pub data Months { first: Month, last: Month }
 
+pub Months is Shown {
+  fn text(self) -> Text {
+    if @first == @last { month_text(@first) } else { "{month_text(@first)} to {month_text(@last)}" }
+  }
+}
+
+fn month_text(month: Month) -> Text { "{(month / 12).zero_pad(4)}-{(month % 12 + 1).zero_pad(2)}" }
+
 const any_month = Months { first: 0, last: last_month }
 
 pub fn Date.months(self) -> Months {
@@ -77,8 +85,26 @@ pub fn End.months(self, stated_on: Date) -> Months {
 
 pub fn Months.count(self) -> Size { max(@last - @first + 1, 0) }
 
-pub fn Months.overlap(self, other: Months) -> Size {
-  Months { first: max(@first, other.first), last: min(@last, other.last) }.count()
+pub fn Months.within(self, other: Months) -> Months {
+  Months { first: max(@first, other.first), last: min(@last, other.last) }
+}
+
+pub fn Months.overlap(self, other: Months) -> Size { @within(other).count() }
+
+// The runs of months that lie between these ranges and in none of them, earliest first.
+pub fn gaps_between(ranges: [Months]) -> List<Months> {
+  sorted = ranges.filter(range => range.count() > 0).sorted_by(range => range.first)
+  earliest = sorted.first() else return []
+  var gaps = List<Months>(), reached = earliest.last
+  for range in sorted {
+    if range.first > reached + 1 {
+      gaps.push(Months { first: reached + 1, last: range.first - 1 })
+    }
+
+    reached = max(reached, range.last)
+  }
+
+  gaps
 }
 
 // The smallest difference that the two dates allow, in months.

@@ -46,3 +46,20 @@ test "vague or missing dates coincide with whatever they allow" {
   expect period("", "").coincides_with(period("2018-11", "2018-12"))
   expect not period("2019-01", "").coincides_with(period("2018-11", "2018-12"))
 }
+
+type FewMonths = Int where 0 <= it <= 20
+
+test "the gaps are exactly the uncovered months between ranges" (
+  ends: List<(FewMonths, FewMonths)>,
+) {
+  ranges = ends.map(((first, last)) => Months { first, last })
+  gaps = gaps_between(ranges)
+  covered = List
+    .filled_by(21, month => month)
+    .filter(month => ranges.any(range => range.first <= month <= range.last))
+  for month in 0..=20 {
+    is_between = covered.any(other => other < month) and covered.any(other => other > month)
+    expect gaps.count(gap => gap.first <= month <= gap.last)
+      == if is_between and not covered.has(month) { 1 } else { 0 }
+  }
+}

@@ -34,6 +34,8 @@ pub fn Entries.new(case: Case) -> Entries {
 // A record is a reply that confirms employment.
 pub fn Received.is_record(self) -> Bool { @reply.outcome == :confirmed }
 
+pub fn Received.has_dates(self) -> Bool { @reply.start is not none or @reply.end is not none }
+
 // Either side may name just the agency or just the company. But if both name the same agency and
 // different clients, those are different jobs.
 pub fn Received.is_about(self, stated: Stated) -> Bool {

@@ -1,7 +1,7 @@
 // What was found about each part of a job, and the grade that the findings add up to.
 import ./cases { Tolerances }
 
-pub type Field = employer | start | end | title
+pub type Field = employer | start | end | continuity | title
 
 pub table Verdict | is_discrepancy: Bool {
   agrees          | false

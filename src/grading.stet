@@ -8,12 +8,15 @@ pub fn examine(stated: Stated, replies: [Received], tolerances: Tolerances) -> L
   records = replies.filter(received => received.is_record())
   if records.is_empty() { return [without_records(stated, replies, tolerances)] }
 
-  [
+  var found: List<Finding> = [
     compare_employer(stated, records),
     compare_date(:start, stated, records, tolerances),
     compare_date(:end, stated, records, tolerances),
-    compare_title(stated, records, tolerances),
   ]
+
+  found.append(breaks_in(stated, records).map(months => compare_break(months, tolerances)))
+  found.push(compare_title(stated, records, tolerances))
+  found
 }
 
 fn unconfirmed(field: Field, stated: Str, note: Str) -> Finding {
@@ -94,6 +97,24 @@ fn compare_date(
     stated: ours.text,
     reported: theirs.text,
     note: if apart == 0 { none } else { "{apart.with_noun("month", "months")} apart" },
+  }
+}
+
+// The months between one record and the next in which the candidate says that they worked.
+fn breaks_in(stated: Stated, records: [Received]) -> List<Months> {
+  spans = records.filter(record => record.has_dates()).map(record => record.period.possible())
+  dates.gaps_between(spans)
+    .map(gap => gap.within(stated.period.certain()))
+    .filter(gap => gap.count() > 0)
+}
+
+fn compare_break(months: Months, tolerances: Tolerances) -> Finding {
+  Finding {
+    field: :continuity,
+    verdict: verdict_for(months.count(), tolerances),
+    stated: "no break",
+    reported: "no record for {months}",
+    note: "a break of {months.count().with_noun("month", "months")}",
   }
 }
 

@@ -104,3 +104,29 @@ test "a job that spans promotions is verified, and shows every title" {
   expect graded(jobs, replies) == "verified, title harmless"
   expect compare(case_of(jobs, replies)).jobs[0].findings[3].reported == "Clerk, then Manager"
 }
+
+test "a break between records counts against a job that's stated as unbroken" {
+  (restart, expected) = each(
+    ("2016-07", "verified"),
+    ("2016", "verified"),
+    ("2016-08", "verified, continuity harmless"),
+    ("2017", "minor difference, continuity minor"),
+    ("2017-02", "major difference, continuity major"),
+  )
+
+  expect graded(
+    [clerk()],
+    [record("Acme", "Clerk", restart, "2018-06"), record("Acme", "Clerk", "2015-03", "2016-06")],
+  ) == expected
+}
+
+test "a break shows its months" {
+  report = compare(
+    case_of(
+      [clerk()],
+      [record("Acme", "Clerk", "2015-03", "2016-06"), record("Acme", "Clerk", "2017", "2018-06")],
+    )
+  )
+
+  expect report.jobs[0].findings[3].reported == "no record for 2016-07 to 2016-12"
+}
