@@ -44,6 +44,11 @@ pub fn Received.is_about(self, stated: Stated) -> Bool {
     or @workplace.matches(stated.payer)
 }
 
+// Whether this is the answer to an earlier request, as when an employer replies after a reminder.
+pub fn Received.settles(self, request: Received) -> Bool {
+  @sender.matches(request.sender) and @period.coincides_with(request.period)
+}
+
 pub fn Received.has_title_of(self, stated: Stated) -> Bool {
   @title is some(title) and title.matches(stated.title)
 }

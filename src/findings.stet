@@ -20,6 +20,15 @@ pub data Finding {
   note: Text? = none,
 }
 
+// Withdraws a discrepancy if there's a missing answer that could explain it.
+pub fn Finding.unless(take self, excuse: Str?) -> Finding {
+  if @verdict.is_discrepancy and excuse is some(note) {
+    return Finding { ..self, verdict: :unconfirmed, note: "{note}" }
+  }
+
+  self
+}
+
 pub table Grade    | label: Str {
   verified         | "verified"
   minor_difference | "minor difference"
@@ -42,9 +51,11 @@ pub fn verdict_for(months_apart: Size, tolerances: Tolerances) -> Verdict {
 pub fn grade_of(findings: [Finding], tolerances: Tolerances) -> Grade {
   if findings.any(finding => finding.verdict == :major) { return :major_difference }
   if findings.any(finding => finding.verdict == :minor) { return :minor_difference }
-  is_open = findings.any(finding => {
-    finding.verdict == :unconfirmed and (finding.field != :title or tolerances.requires_title)
-  })
+  if findings.any(finding => finding.is_open(tolerances)) { :unverified } else { :verified }
+}
 
-  if is_open { :unverified } else { :verified }
+// Many employers only give dates, so a client may do without a title that nobody contradicts.
+fn Finding.is_open(self, tolerances: Tolerances) -> Bool {
+  is_waived = @field == :title and @reported is none and not tolerances.requires_title
+  @verdict == :unconfirmed and not is_waived
 }

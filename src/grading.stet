@@ -3,19 +3,30 @@ import ./cases { Tolerances }
 import ./dates { Months }
 import ./entries { Received, Stated }
 import ./findings { Field, Finding, Verdict, verdict_for }
+import ./silence { Pending }
 
 pub fn examine(stated: Stated, replies: [Received], tolerances: Tolerances) -> List<Finding> {
   records = replies.filter(received => received.is_record())
-  if records.is_empty() { return [without_records(stated, replies, tolerances)] }
+  waiting = silence.pending(stated, replies)
+  job_excuse = silence.excuse(waiting, stated.period.possible())
+  if records.is_empty() {
+    return [without_records(stated, replies, tolerances).unless(job_excuse)]
+  }
 
   var found: List<Finding> = [
     compare_employer(stated, records),
-    compare_date(:start, stated, records, tolerances),
-    compare_date(:end, stated, records, tolerances),
+    compare_date(:start, stated, records, waiting, tolerances),
+    compare_date(:end, stated, records, waiting, tolerances),
   ]
 
-  found.append(breaks_in(stated, records).map(months => compare_break(months, tolerances)))
-  found.push(compare_title(stated, records, tolerances))
+  for months in breaks_in(stated, records) {
+    found.push(compare_break(months, tolerances).unless(silence.excuse(waiting, months)))
+  }
+
+  // The stated title may have been held in the months that nobody has answered for.
+  has_open_months = found.any(finding => finding.verdict == :unconfirmed)
+  title = compare_title(stated, records, tolerances)
+  found.push(if has_open_months { title.unless(job_excuse) } else { title })
   found
 }
 
@@ -76,12 +87,22 @@ fn Edge.reported(self, record: Received) -> Version? {
   }
 }
 
+// The months that the candidate claims beyond the employer's date, if any.
+fn Edge.excess(self, ours: Months, theirs: Months) -> Months? {
+  match self {
+    :start if ours.last < theirs.first => Months { first: ours.last, last: theirs.first - 1 }
+    :end if theirs.last < ours.first => Months { first: theirs.last + 1, last: ours.first }
+    :start | :end => none
+  }
+}
+
 // With several records, the nearest date counts. If the candidate claims more time than they show,
 // that's the first start or the last end.
 fn compare_date(
   edge: Edge,
   stated: Stated,
   records: [Received],
+  waiting: [Pending],
   tolerances: Tolerances,
 ) -> Finding {
   field: Field = if edge == :start { :start } else { :end }
@@ -91,13 +112,20 @@ fn compare_date(
     else return unconfirmed(field, ours.text, "not given")
 
   apart = theirs.months.distance(ours.months)
-  Finding {
+  finding = Finding {
     field,
     verdict: verdict_for(apart, tolerances),
     stated: ours.text,
     reported: theirs.text,
     note: if apart == 0 { none } else { "{apart.with_noun("month", "months")} apart" },
   }
+
+  if records.any(record => record.has_dates() and edge.reported(record) is none) {
+    return finding.unless("another record leaves this date out")
+  }
+
+  excess = edge.excess(ours.months, theirs.months) else return finding
+  finding.unless(silence.excuse(waiting, excess))
 }
 
 // The months between one record and the next in which the candidate says that they worked.
@@ -140,5 +168,7 @@ fn compare_title(stated: Stated, records: [Received], tolerances: Tolerances) ->
     :major => :major
   }
 
-  Finding { ..same, verdict, note: "a different title" }
+  different = Finding { ..same, verdict, note: "a different title" }
+  is_incomplete = records.any(record => record.has_dates() and record.title is none)
+  if is_incomplete { different.unless("another record leaves the title out") } else { different }
 }

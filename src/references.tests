@@ -130,3 +130,76 @@ test "a break shows its months" {
 
   expect report.jobs[0].findings[3].reported == "no record for 2016-07 to 2016-12"
 }
+
+// The first months of clerk(), before Acme took the candidate on.
+fn temping() -> Reply { record("Hays", "Temp", "2015-03", "2015-11", client: "Acme") }
+
+fn taken_on() -> Reply { record("Acme", "Clerk", "2015-12", "2018-06") }
+
+test "a temp who was taken on is verified by the two employers together" {
+  expect graded([clerk()], [temping(), taken_on()]) == "verified, employer harmless, title harmless"
+}
+
+test "a company's silence doesn't make the agency's months look too few" {
+  expected = "unverified, employer harmless, end unconfirmed, title unconfirmed"
+  expect graded([clerk()], [temping()]) == expected
+  expect graded([clerk()], [temping(), reply("Acme", each(:declined, :no_response, :confirmed))])
+    == expected
+}
+
+test "an agency's silence doesn't make the company's months look too few" {
+  expect graded([clerk()], [taken_on(), reply("Hays", :no_response, client: "Acme")])
+    == "unverified, start unconfirmed"
+  expect graded([job("Acme", "Clerk", "2015-03", "2018-06", agency: "Hays")], [taken_on()])
+    == "unverified, employer harmless, start unconfirmed"
+}
+
+test "once everyone has answered, missing months are a difference" {
+  expect graded([clerk()], [temping(), reply("Acme", :no_record)])
+    == "major difference, employer harmless, end major, title minor"
+  expect graded([clerk()], [reply("Acme", :no_response), taken_on()])
+    == "major difference, start major"
+}
+
+test "silence only excuses the months that it could account for" {
+  expect graded([clerk()], [taken_on(), reply("Acme", :no_response, "2015-03", "2015-11")])
+    == "unverified, start unconfirmed"
+  expect graded(
+    [clerk()],
+    [taken_on(), reply("Hays", :declined, "2018-01", "2018-06", client: "Acme")],
+  ) == "major difference, start major"
+  expect graded(
+    [clerk()],
+    [record("Acme", "Porter", "2012", "2018"), reply("Hays", :declined, client: "Acme")],
+  ) == "major difference, start major, title minor"
+}
+
+test "a break isn't a difference while a request about it is unanswered" {
+  expect graded(
+    [clerk()],
+    [
+      record("Acme", "Clerk", "2015-03", "2015-11"),
+      reply("Hays", :no_response, client: "Acme"),
+      record("Acme", "Clerk", "2017-01", "2018-06"),
+    ],
+  ) == "unverified, continuity unconfirmed"
+}
+
+test "having no record isn't a difference while another possible employer is silent" {
+  expected = "unverified, employer unconfirmed"
+  denial = reply("Acme", :no_record)
+  expect graded([clerk()], [denial, reply("Hays", :no_response, client: "Acme")]) == expected
+  expect graded([job("Acme", "Clerk", "2015", "2018", agency: "Hays")], [denial]) == expected
+  expect graded([clerk()], [reply("Hays", :no_record, client: "Acme")]) == expected
+  expect graded([clerk()], [reply("Acme", :no_response), denial])
+    == "major difference, employer major"
+}
+
+test "a field that one of several records leaves out isn't judged by the others" {
+  expect graded([clerk()], [record("Acme", "Clerk", "", "2015-11"), taken_on()])
+    == "unverified, start unconfirmed"
+  expect graded(
+    [clerk()],
+    [record("Acme", "Porter", "2015-03", "2015-11"), record("Acme", "", "2015-12", "2018-06")],
+  ) == "unverified, title unconfirmed"
+}
