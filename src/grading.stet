@@ -3,9 +3,15 @@ import ./cases { Tolerances }
 import ./dates { Months }
 import ./entries { Received, Stated }
 import ./findings { Field, Finding, Verdict, verdict_for }
+import ./sharing { Shared }
 import ./silence { Pending }
 
-pub fn examine(stated: Stated, replies: [Received], tolerances: Tolerances) -> List<Finding> {
+pub fn examine(
+  stated: Stated,
+  replies: [Received],
+  shared: Shared,
+  tolerances: Tolerances,
+) -> List<Finding> {
   records = replies.filter(received => received.is_record())
   waiting = silence.pending(stated, replies)
   job_excuse = silence.excuse(waiting, stated.period.possible())
@@ -13,10 +19,12 @@ pub fn examine(stated: Stated, replies: [Received], tolerances: Tolerances) -> L
     return [without_records(stated, replies, tolerances).unless(job_excuse)]
   }
 
+  start = compare_date(:start, stated, records, waiting, tolerances)
+  end = compare_date(:end, stated, records, waiting, tolerances)
   var found: List<Finding> = [
     compare_employer(stated, records),
-    compare_date(:start, stated, records, waiting, tolerances),
-    compare_date(:end, stated, records, waiting, tolerances),
+    if shared.start { as_changeover(start) } else { start },
+    if shared.end { as_changeover(end) } else { end },
   ]
 
   for months in breaks_in(stated, records) {
@@ -25,7 +33,7 @@ pub fn examine(stated: Stated, replies: [Received], tolerances: Tolerances) -> L
 
   // The stated title may have been held in the months that nobody has answered for.
   has_open_months = found.any(finding => finding.verdict == :unconfirmed)
-  title = compare_title(stated, records, tolerances)
+  title = compare_title(stated, records, shared, tolerances)
   found.push(if has_open_months { title.unless(job_excuse) } else { title })
   found
 }
@@ -128,6 +136,12 @@ fn compare_date(
   finding.unless(silence.excuse(waiting, excess))
 }
 
+// A move from one stated job to the next, inside one record.
+fn as_changeover(take date: Finding) -> Finding {
+  if date.verdict == :agrees or date.reported is none { return date }
+  Finding { ..date, verdict: :harmless, note: "one record spans several stated jobs" }
+}
+
 // The months between one record and the next in which the candidate says that they worked.
 fn breaks_in(stated: Stated, records: [Received]) -> List<Months> {
   spans = records.filter(record => record.has_dates()).map(record => record.period.possible())
@@ -147,7 +161,12 @@ fn compare_break(months: Months, tolerances: Tolerances) -> Finding {
 }
 
 // A job that spans promotions may be stated under any title that was held in it.
-fn compare_title(stated: Stated, records: [Received], tolerances: Tolerances) -> Finding {
+fn compare_title(
+  stated: Stated,
+  records: [Received],
+  shared: Shared,
+  tolerances: Tolerances,
+) -> Finding {
   var titles = Set<Text>()
   for record in records.sorted_by(record => record.period.start.first) {
     if record.reply.given_title() is some(title) { titles.add(title) }
@@ -161,6 +180,10 @@ fn compare_title(stated: Stated, records: [Received], tolerances: Tolerances) ->
     if reported == stated.job.title { return same }
     note = if titles.size > 1 { "one of the titles held" } else { "an equivalent title" }
     return Finding { ..same, verdict: :harmless, note }
+  }
+
+  if shared.title {
+    return unconfirmed(:title, stated.job.title, "the record's title is for another stated job")
   }
 
   verdict: Verdict = match tolerances.different_title {

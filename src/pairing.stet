@@ -4,9 +4,20 @@ import ./entries { Received, Stated }
 // Returns the positions of each job's replies, in order.
 pub fn pair(jobs: [Stated], replies: [Received]) -> List<List<Size>> {
   homes = replies.map(received => home_of(received, jobs))
-  positions(jobs.size).map(job => positions(replies.size).filter(at => {
-    if replies[at].is_record() { homes[at] == job } else { may_describe(replies[at], jobs[job]) }
-  }))
+  List.filled_by(jobs.size, job => replies_for(job, jobs[job], replies, homes))
+}
+
+fn replies_for(job: Size, stated: Stated, replies: [Received], homes: [Size?]) -> List<Size> {
+  own = positions(replies.size).filter(at => replies[at].is_record() and homes[at] == job)
+  positions(replies.size).filter(at => {
+    received = replies[at]
+    if not received.is_record() { return may_describe(received, stated) }
+
+    // If an employer has a record for this job, its other records are for other jobs.
+    homes[at] == job
+      or (spans(received, stated)
+        and not own.any(index => replies[index].sender.matches(received.sender)))
+  })
 }
 
 // Returns the positions of the replies that no job has.
@@ -18,6 +29,14 @@ fn positions(count: Size) -> List<Size> { List.filled_by(count, at => at) }
 
 fn may_describe(received: Received, stated: Stated) -> Bool {
   received.is_about(stated) and received.period.coincides_with(stated.period)
+}
+
+// Whether a record takes in this job, though it may describe another one better.
+fn spans(record: Received, stated: Stated) -> Bool {
+  record.is_about(stated)
+    and record.reply.start is not none
+    and record.reply.end is not none
+    and record.period.covers(stated.period)
 }
 
 // The job that a record describes best. A tie goes to the later job, since an employer that gives

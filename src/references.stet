@@ -5,6 +5,7 @@ import ./entries { Entries }
 import ./findings { Finding, Grade }
 import ./grading
 import ./pairing
+import ./sharing
 
 // The jobs are in the order that the candidate stated them.
 pub data Report { jobs: List<JobReport>, unmatched: List<Listed> }
@@ -20,8 +21,9 @@ pub fn compare(case: Case) -> Report {
   both = Entries.new(case)
   paired = pairing.pair(both.jobs, both.replies)
   jobs = List.filled_by(both.jobs.size, at => {
-    found =
-      grading.examine(both.jobs[at], paired[at].map(index => both.replies[index]), case.tolerances)
+    replies = paired[at].map(index => both.replies[index])
+    shared = sharing.shared_parts(at, both.jobs, both.replies, paired)
+    found = grading.examine(both.jobs[at], replies, shared, case.tolerances)
     JobReport {
       stated: case.jobs[at],
       grade: findings.grade_of(found, case.tolerances),

@@ -203,3 +203,43 @@ test "a field that one of several records leaves out isn't judged by the others"
     [record("Acme", "Porter", "2015-03", "2015-11"), record("Acme", "", "2015-12", "2018-06")],
   ) == "unverified, title unconfirmed"
 }
+
+fn promoted() -> List<Job> {
+  [job("Acme", "Clerk", "2015-03", "2018-06"), job("Acme", "Manager", "2018-07", "2021-01")]
+}
+
+test "one record verifies promotions that were stated as separate jobs" {
+  expect graded(promoted(), [record("Acme", "Manager", "2015-03", "2021-01")])
+    == "verified, end harmless, title unconfirmed; verified, start harmless"
+}
+
+test "a shared record's dates and title are still held against the first and last jobs" {
+  expect graded(promoted(), [record("Acme", "Clerk", "2016-01", "2020-10")])
+    == "major difference, start major, end harmless; minor difference, start harmless, end minor, title minor"
+}
+
+test "a record that stops around the promotion says nothing about the next job" {
+  expect graded(promoted(), [
+    record("Acme", "Clerk", "2015-03", each("2018", "2018-06")),
+    reply("Acme", :no_response, "2018-07", "2021-01"),
+  ]) == "verified; unverified, employer unconfirmed"
+}
+
+test "a promotion that's dated too early is a difference if the employer dates it too" {
+  expect graded(promoted(), [
+    record("Acme", "Clerk", "2015-03", "2019-12"),
+    record("Acme", "Manager", "2020-01", "2021-01"),
+  ]) == "major difference, end major; major difference, start major"
+}
+
+test "a job can have an agency's record and share the company's" {
+  expect graded(promoted(), [temping(), record("Acme", "Manager", "2015-12", "2021-01")])
+    == "verified, employer harmless, end harmless, title unconfirmed; verified, start harmless"
+}
+
+test "two current jobs can share a record that has the title of one" {
+  expect graded(
+    [job("Acme", "Lecturer", "2015", "present"), job("Acme", "Warden", "2020", "present")],
+    [record("Acme", "Lecturer", "2015-09", "present")],
+  ) == "verified; verified, start harmless, title unconfirmed"
+}
