@@ -4,7 +4,14 @@ import ./entries { Received, Stated }
 // Returns the positions of each job's replies, in order.
 pub fn pair(jobs: [Stated], replies: [Received]) -> List<List<Size>> {
   homes = replies.map(received => home_of(received, jobs))
-  List.filled_by(jobs.size, job => replies_for(job, jobs[job], replies, homes))
+  by_dates = List.filled_by(jobs.size, job => replies_for(job, jobs[job], replies, homes))
+  fallbacks = List.filled_by(replies.size, at => {
+    if homes[at] is none { fallback_for(replies[at], jobs, replies, by_dates) } else { none }
+  })
+
+  List.filled_by(jobs.size, job => {
+    positions(replies.size).filter(at => by_dates[job].has(at) or fallbacks[at] == job)
+  })
 }
 
 fn replies_for(job: Size, stated: Stated, replies: [Received], homes: [Size?]) -> List<Size> {
@@ -46,4 +53,26 @@ fn home_of(record: Received, jobs: [Stated]) -> Size? {
     stated = jobs[job]
     (record.has_title_of(stated), -record.period.distance(stated.period), stated.period.start.first)
   })
+}
+
+// A record whose dates fit no job is still the employer's version of a job that has no other, or a
+// candidate could avoid a difference by making it large enough. But if any other reply about that
+// job is left standing, the record may well be of another stint.
+fn fallback_for(
+  record: Received,
+  jobs: [Stated],
+  replies: [Received],
+  paired: [List<Size>],
+) -> Size? {
+  if not record.is_record() { return none }
+  nearest = try positions(jobs.size)
+    .filter(job => record.is_about(jobs[job]) and record.sender.matches(jobs[job].payer))
+    .filter(job => not paired[job].any(at => replies[at].is_record()))
+    .min_by(job => record.period.distance(jobs[job].period))
+
+  is_only_version = paired[nearest].all(at => {
+    replies[at].reply.outcome.is_silence and record.settles(replies[at])
+  })
+
+  if is_only_version { nearest } else { none }
 }

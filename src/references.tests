@@ -243,3 +243,28 @@ test "two current jobs can share a record that has the title of one" {
     [record("Acme", "Lecturer", "2015-09", "present")],
   ) == "verified; verified, start harmless, title unconfirmed"
 }
+
+test "an employer's only record is compared with the job, however far off its dates are" {
+  far_off = record("Acme", "Clerk", "2010-01", "2011-01")
+  expect graded([clerk()], [far_off]) == "major difference, start major, end major"
+  expect graded([clerk()], [reply("Acme", :no_response), far_off])
+    == "major difference, start major, end major"
+}
+
+test "a record of other years is unmatched if it may be of another stint" {
+  far_off = record("Acme", "Clerk", "2010-01", "2011-01")
+  (other, grade) = each(
+    (record("Acme", "Clerk", "2015", "2018"), Grade.verified),
+    (reply("Acme", :no_response, "2015", "2018"), Grade.unverified),
+    (reply("Hays", :no_response, client: "Acme"), Grade.unverified),
+  )
+
+  report = compare(case_of([clerk()], [far_off, other]))
+  expect report.jobs[0].grade == grade
+  expect report.unmatched == [Listed { index: 0, reply: far_off }]
+}
+
+test "an agency's record of other years isn't the company's version" {
+  expect graded([clerk()], [record("Hays", "Temp", "2010", "2011", client: "Acme")])
+    == "unverified, employer unconfirmed"
+}
