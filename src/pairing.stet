@@ -18,6 +18,7 @@ fn replies_for(job: Size, stated: Stated, replies: [Received], homes: [Size?]) -
   own = positions(replies.size).filter(at => replies[at].is_record() and homes[at] == job)
   positions(replies.size).filter(at => {
     received = replies[at]
+    if received.reply.outcome.is_silence { return may_concern(received, stated) }
     if not received.is_record() { return may_describe(received, stated) }
 
     // If an employer has a record for this job, its other records are for other jobs.
@@ -36,6 +37,12 @@ fn positions(count: Size) -> List<Size> { List.filled_by(count, at => at) }
 
 fn may_describe(received: Received, stated: Stated) -> Bool {
   received.is_about(stated) and received.period.coincides_with(stated.period)
+}
+
+// An unanswered request matters to a job if they share more than the month of a changeover.
+fn may_concern(request: Received, stated: Stated) -> Bool {
+  shared_months = request.period.possible().overlap(stated.period.certain())
+  may_describe(request, stated) or (request.is_about(stated) and shared_months > 1)
 }
 
 // Whether a record takes in this job, though it may describe another one better.

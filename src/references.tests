@@ -268,3 +268,10 @@ test "an agency's record of other years isn't the company's version" {
   expect graded([clerk()], [record("Hays", "Temp", "2010", "2011", client: "Acme")])
     == "unverified, employer unconfirmed"
 }
+
+test "an unanswered request counts even if it's mostly about earlier months" {
+  expect graded(
+    [clerk()],
+    [taken_on(), reply("Hays", :no_response, "2014-01", "2015-11", client: "Acme")],
+  ) == "unverified, start unconfirmed"
+}
