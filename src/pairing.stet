@@ -3,6 +3,11 @@ import ./entries { Received, Stated }
 
 // Returns the positions of each job's replies, in order.
 pub fn pair(jobs: [Stated], replies: [Received]) -> List<List<Size>> {
+  claim result.size == jobs.size
+  claim every job, indexes in result {
+    every at in indexes { at < replies.size and replies[at].is_about(jobs[job]) }
+  }
+
   homes = replies.map(received => home_of(received, jobs))
   by_dates = List.filled_by(jobs.size, job => replies_for(job, jobs[job], replies, homes))
   fallbacks = List.filled_by(replies.size, at => {

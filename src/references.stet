@@ -18,6 +18,18 @@ pub data JobReport { stated: Job, grade: Grade, findings: List<Finding>, replies
 pub data Listed { index: Size, reply: Reply }
 
 pub fn compare(case: Case) -> Report {
+  // Every job is reported once, as it was stated.
+  claim result.jobs.size == case.jobs.size
+  claim every at, job in result.jobs { job.stated == case.jobs[at] }
+
+  // Every reply is either paired or unmatched, and is shown as it was given.
+  claim every index in 0..case.replies.size {
+    (any job in result.jobs { lists(job.replies, index) }) != lists(result.unmatched, index)
+  }
+
+  claim every job in result.jobs { are_from(job.replies, case) }
+  claim are_from(result.unmatched, case)
+
   both = Entries.new(case)
   paired = pairing.pair(both.jobs, both.replies)
   jobs = List.filled_by(both.jobs.size, at => {
@@ -37,4 +49,14 @@ pub fn compare(case: Case) -> Report {
 
 fn listed(indexes: [Size], replies: [Reply]) -> List<Listed> {
   indexes.map(index => Listed { index, reply: replies[index] })
+}
+
+spec fn lists(replies: [Listed], index: Int) -> Bool {
+  any one in replies { one.index == index }
+}
+
+spec fn are_from(replies: [Listed], case: Case) -> Bool {
+  every one in replies {
+    one.index < case.replies.size and one.reply == case.replies[one.index]
+  }
 }
