@@ -12,6 +12,35 @@ pub fn examine(
   shared: Shared,
   tolerances: Tolerances,
 ) -> List<Finding> {
+  claim if replies.all(one => one.reply.outcome.is_silence) {
+    result.size == 1 and result[0].field == :employer and result[0].verdict == :unconfirmed
+  }
+
+  claim every finding in result {
+    if finding.verdict.is_discrepancy { finding.reported is not none }
+  }
+
+  // A date that no record gives keeps the job from being verified.
+  claim if not replies.any(one => one.is_record() and one.reply.start is not none)
+      or not replies.any(one => one.is_record() and one.reply.end is not none) {
+    result.any(
+      finding => finding.field != :title and finding.verdict is :unconfirmed | :minor | :major
+    )
+  }
+
+  // A field that no record gives is unconfirmed.
+  claim every finding in result {
+    if finding.field is :start | :end | :title
+        and not replies.any(one => gives(one, finding.field)) {
+      finding.verdict == :unconfirmed
+    }
+  }
+
+  // A date agrees if any record's does.
+  claim every finding in result {
+    if replies.any(one => agrees_on(one, stated, finding.field)) { finding.verdict == :agrees }
+  }
+
   records = replies.filter(received => received.is_record())
   waiting = silence.pending(stated, replies)
   job_excuse = silence.excuse(waiting, stated.period.possible())
@@ -27,15 +56,32 @@ pub fn examine(
     if shared.end { as_changeover(end) } else { end },
   ]
 
-  for months in breaks_in(stated, records) {
-    found.push(compare_break(months, tolerances).unless(silence.excuse(waiting, months)))
-  }
+  found.append(breaks_in(stated, records).map(months => {
+    compare_break(months, tolerances).unless(silence.excuse(waiting, months))
+  }))
 
   // The stated title may have been held in the months that nobody has answered for.
   has_open_months = found.any(finding => finding.verdict == :unconfirmed)
   title = compare_title(stated, records, shared, tolerances)
   found.push(if has_open_months { title.unless(job_excuse) } else { title })
   found
+}
+
+spec fn gives(one: Received, field: Field) -> Bool {
+  one.reply.outcome == :confirmed and match field {
+    :start => one.reply.start is not none
+    :end => one.reply.end is not none
+    :title => one.reply.given_title() is not none
+    :employer | :continuity => false
+  }
+}
+
+spec fn agrees_on(one: Received, stated: Stated, field: Field) -> Bool {
+  one.reply.outcome == :confirmed and match field {
+    :start => is_within(0, :start, stated, one)
+    :end => is_within(0, :end, stated, one)
+    :employer | :continuity | :title => false
+  }
 }
 
 fn unconfirmed(field: Field, stated: Str, note: Str) -> Finding {
@@ -62,6 +108,8 @@ fn without_records(stated: Stated, replies: [Received], tolerances: Tolerances) 
 
 // The records were paired by company, so their names can only differ harmlessly.
 fn compare_employer(stated: Stated, records: [Received]) -> Finding {
+  claim result.field == :employer and not result.verdict.is_discrepancy
+
   var companies = Set<Text>()
   for record in records { companies.add(record.reply.company()) }
   company = stated.job.company()
@@ -76,7 +124,10 @@ fn compare_employer(stated: Stated, records: [Received]) -> Finding {
   Finding { field: :employer, verdict: :harmless, stated: company, reported, note }
 }
 
-type Edge = start | end
+table Edge | field: Field {
+  start    | :start
+  end      | :end
+}
 
 // One side's version of a start or an end.
 data Version { text: Text, months: Months }
@@ -113,7 +164,21 @@ fn compare_date(
   waiting: [Pending],
   tolerances: Tolerances,
 ) -> Finding {
-  field: Field = if edge == :start { :start } else { :end }
+  // The verdict goes by the nearest date that any record gives.
+  claim result.field == edge.field
+  claim if result.verdict.is_discrepancy { result.reported is not none }
+  claim (result.verdict == :agrees) == records.any(record => is_within(0, edge, stated, record))
+  claim (result.verdict is :agrees | :harmless)
+    == records.any(record => is_within(tolerances.harmless_months, edge, stated, record))
+  claim if records.any(record => is_within(tolerances.minor_months, edge, stated, record)) {
+    result.verdict != :major
+  }
+
+  claim if not records.any(record => edge.reported(record) is not none) {
+    result.verdict == :unconfirmed and result.reported is none
+  }
+
+  field = edge.field
   ours = edge.stated(stated)
   versions = records.filter_map(record => edge.reported(record))
   theirs = versions.min_by(version => version.months.distance(ours.months))
@@ -134,6 +199,14 @@ fn compare_date(
 
   excess = edge.excess(ours.months, theirs.months) else return finding
   finding.unless(silence.excuse(waiting, excess))
+}
+
+spec fn is_within(months: Int, edge: Edge, stated: Stated, record: Received) -> Bool {
+  match edge {
+    :start =>
+      record.reply.start is not none and record.period.start.distance(stated.period.start) <= months
+    :end => record.reply.end is not none and record.period.end.distance(stated.period.end) <= months
+  }
 }
 
 // A move from one stated job to the next, inside one record.
@@ -167,6 +240,12 @@ fn compare_title(
   shared: Shared,
   tolerances: Tolerances,
 ) -> Finding {
+  claim result.field == :title
+  claim if result.verdict.is_discrepancy { result.reported is not none }
+  claim if records.all(record => record.reply.given_title() is none) {
+    result.verdict == :unconfirmed
+  }
+
   var titles = Set<Text>()
   for record in records.sorted_by(record => record.period.start.first) {
     if record.reply.given_title() is some(title) { titles.add(title) }

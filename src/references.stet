@@ -1,8 +1,9 @@
 // The library's entry point: `compare` takes a Case and returns its Report.
 import json { Json }
 import ./cases { Case, Job, Reply }
+import ./dates { Date }
 import ./entries { Entries }
-import ./findings { Finding, Grade }
+import ./findings { Field, Finding, Grade }
 import ./grading
 import ./pairing
 import ./sharing
@@ -29,6 +30,43 @@ pub fn compare(case: Case) -> Report {
 
   claim every job in result.jobs { are_from(job.replies, case) }
   claim are_from(result.unmatched, case)
+
+  // A job that only met with silence is unverified, and nothing in it is called a discrepancy.
+  claim every job in result.jobs {
+    if job.replies.all(one => one.reply.outcome is :declined | :no_response) {
+      job.grade == :unverified and job.findings.all(finding => finding.verdict == :unconfirmed)
+    }
+  }
+
+  // A job has a difference just if one of its findings does, and that shows the employer's version.
+  claim every job in result.jobs {
+    (job.grade == :major_difference) == job.findings.any(finding => finding.verdict == :major)
+      and (job.grade is :minor_difference | :major_difference)
+        == job.findings.any(finding => finding.verdict is :minor | :major)
+  }
+
+  claim every job in result.jobs {
+    every finding in job.findings {
+      if finding.verdict is :minor | :major { finding.reported is not none }
+    }
+  }
+
+  // A job is only verified if employers confirmed it, and gave a start and an end.
+  claim every job in result.jobs {
+    if job.grade == :verified {
+      job.replies.any(one => one.reply.outcome == :confirmed and one.reply.start is not none)
+        and job.replies.any(one => one.reply.outcome == :confirmed and one.reply.end is not none)
+    }
+  }
+
+  // If one side gives a year and the other a date in it, they agree.
+  claim every job in result.jobs {
+    every one in job.replies {
+      every finding in job.findings {
+        if shares_year(job.stated, one.reply, finding.field) { finding.verdict == :agrees }
+      }
+    }
+  }
 
   both = Entries.new(case)
   paired = pairing.pair(both.jobs, both.replies)
@@ -58,5 +96,25 @@ spec fn lists(replies: [Listed], index: Int) -> Bool {
 spec fn are_from(replies: [Listed], case: Case) -> Bool {
   every one in replies {
     one.index < case.replies.size and one.reply == case.replies[one.index]
+  }
+}
+
+spec fn shares_year(job: Job, reply: Reply, field: Field) -> Bool {
+  reply.outcome == :confirmed and match field {
+    :start => reply.start is some(start) and is_one_year(job.start, start)
+    :end => job.end is :on(ours) and reply.end is some(:on(theirs)) and is_one_year(ours, theirs)
+    :employer | :continuity | :title => false
+  }
+}
+
+spec fn is_one_year(a: Date, b: Date) -> Bool {
+  (a is :year(_) or b is :year(_)) and year_of(a) == year_of(b)
+}
+
+spec fn year_of(date: Date) -> Int {
+  match date {
+    :year(year) => year
+    :month(month) => month.year
+    :day(day) => day.year
   }
 }
