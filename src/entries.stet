@@ -45,8 +45,11 @@ pub fn Received.is_about(self, stated: Stated) -> Bool {
 }
 
 // Whether this is the answer to an earlier request, as when an employer replies after a reminder.
+// If their dates may be of different roles, it isn't.
 pub fn Received.settles(self, request: Received) -> Bool {
-  @sender.matches(request.sender) and @period.coincides_with(request.period)
+  if not @sender.matches(request.sender) { return false }
+  if not @has_dates() or not request.has_dates() or @period == request.period { return true }
+  @period.certain().overlap(request.period.certain()) > 1 and @period.coincides_with(request.period)
 }
 
 pub fn Received.has_title_of(self, stated: Stated) -> Bool {

@@ -62,8 +62,13 @@ pub fn examine(
 
   // The stated title may have been held in the months that nobody has answered for.
   has_open_months = found.any(finding => finding.verdict == :unconfirmed)
-  title = compare_title(stated, records, shared, tolerances)
-  found.push(if has_open_months { title.unless(job_excuse) } else { title })
+  title_excuse = if has_open_months {
+    job_excuse
+  } else {
+    silence.dated_excuse(waiting, stated.period.possible())
+  }
+
+  found.push(compare_title(stated, records, shared, tolerances).unless(title_excuse))
   found
 }
 
@@ -181,8 +186,11 @@ fn compare_date(
   field = edge.field
   ours = edge.stated(stated)
   versions = records.filter_map(record => edge.reported(record))
-  theirs = versions.min_by(version => version.months.distance(ours.months))
-    else return unconfirmed(field, ours.text, "not given")
+
+  // Of two that are as near, take the one that a missing answer could explain.
+  theirs = versions.min_by(version => {
+    (version.months.distance(ours.months), edge.excess(ours.months, version.months) is none)
+  }) else return unconfirmed(field, ours.text, "not given")
 
   apart = theirs.months.distance(ours.months)
   finding = Finding {
@@ -197,6 +205,7 @@ fn compare_date(
     return finding.unless("another record leaves this date out")
   }
 
+  if silence.dated_excuse(waiting, ours.months) is some(note) { return finding.unless(note) }
   excess = edge.excess(ours.months, theirs.months) else return finding
   finding.unless(silence.excuse(waiting, excess))
 }

@@ -21,15 +21,23 @@ pub fn pair(jobs: [Stated], replies: [Received]) -> List<List<Size>> {
 
 fn replies_for(job: Size, stated: Stated, replies: [Received], homes: [Size?]) -> List<Size> {
   own = positions(replies.size).filter(at => replies[at].is_record() and homes[at] == job)
+
+  // Vague dates can put a record inside two jobs. The one that it wasn't given to gets it too, so
+  // as not to seem short of those months, but only if there's other reason to think it's that
+  // job's.
+  inside = replies.filter(received => lies_inside(received, stated))
+  takes_inside = not own.is_empty()
+    or replies.any(received => spans(received, stated))
+    or reach_both_ends(inside, stated)
+
   positions(replies.size).filter(at => {
     received = replies[at]
     if received.reply.outcome.is_silence { return may_concern(received, stated) }
     if not received.is_record() { return may_describe(received, stated) }
+    if homes[at] == job or (takes_inside and lies_inside(received, stated)) { return true }
 
     // If an employer has a record for this job, its other records are for other jobs.
-    homes[at] == job
-      or (spans(received, stated)
-        and not own.any(index => replies[index].sender.matches(received.sender)))
+    spans(received, stated) and not own.any(index => replies[index].sender.matches(received.sender))
   })
 }
 
@@ -52,10 +60,30 @@ fn may_concern(request: Received, stated: Stated) -> Bool {
 
 // Whether a record takes in this job, though it may describe another one better.
 fn spans(record: Received, stated: Stated) -> Bool {
-  record.is_about(stated)
+  record.is_record()
+    and record.is_about(stated)
     and record.reply.start is not none
     and record.reply.end is not none
     and record.period.covers(stated.period)
+}
+
+// Whether each date that a record gives may fall within the job.
+fn lies_inside(record: Received, stated: Stated) -> Bool {
+  months = stated.period.possible()
+  record.is_record()
+    and record.is_about(stated)
+    and record.has_dates()
+    and months.overlap(record.period.start) > 0
+    and months.overlap(record.period.end) > 0
+}
+
+fn reach_both_ends(records: [Received], stated: Stated) -> Bool {
+  records.any(
+    one => one.reply.start is not none and one.period.start.distance(stated.period.start) == 0
+  )
+    and records.any(
+      one => one.reply.end is not none and one.period.end.distance(stated.period.end) == 0
+    )
 }
 
 // The job that a record describes best. A tie goes to the later job, since an employer that gives

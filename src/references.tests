@@ -275,3 +275,35 @@ test "an unanswered request counts even if it's mostly about earlier months" {
     [taken_on(), reply("Hays", :no_response, "2014-01", "2015-11", client: "Acme")],
   ) == "unverified, start unconfirmed"
 }
+
+test "a job that's stated in years doesn't take a record away from the next" {
+  expect graded(
+    [job("Acme", "Clerk", "2019", "2019"), job("Acme", "Manager", "2019-04", "2022-01")],
+    [
+      record("Acme", "Clerk", "2019-01", "2019-03"),
+      record("Acme", "Clerk", "2019-04", "2019-12"),
+      record("Acme", "Manager", "2020-01", "2022-01"),
+    ],
+  ) == "verified; verified, title harmless"
+}
+
+test "a record in years doesn't answer a request about a later role" {
+  expect graded(
+    [job("Acme", "Manager", "2019-01", "2020-06")],
+    [record("Acme", "Clerk", "2019", "2019"), reply("Acme", :no_response, "2019-04", "2020-06")],
+  ) == "unverified, end unconfirmed, title unconfirmed"
+}
+
+test "a second job at the same time still has its own title checked" {
+  expect graded(
+    [job("Acme", "Lecturer", "2015", "2024"), job("Acme", "Dean", "2018-01", "2019-06")],
+    [record("Acme", "Lecturer", "2015", "2024"), record("Acme", "Warden", "2018-01", "2019-07")],
+  ) == "verified, title harmless; minor difference, end harmless, title minor"
+}
+
+test "two dates that are as near give the same grade in either order" {
+  early = record("Hays", "Clerk", "2015-03", "2017-06", client: "Acme")
+  late = record("Hays", "Clerk", "2017-07", "2019-06", client: "Acme")
+  expect graded([clerk()], [early, late]) == "unverified, employer harmless, end unconfirmed"
+  expect graded([clerk()], [late, early]) == "unverified, employer harmless, end unconfirmed"
+}

@@ -10,16 +10,17 @@ pub data Shared { start: Bool = false, end: Bool = false, title: Bool = false }
 pub fn Shared.add(edit self, record: Received, stated: Stated, other: Stated) {
   ours = stated.period
   theirs = other.period
-  if theirs.start.first < ours.start.first and record.period.start.first <= ours.start.last {
-    @start = true
-  }
+  given = record.period
+  had_started = record.reply.start is not none and given.start.first <= ours.start.last
+  if had_started and theirs.start.first < ours.start.first { @start = true }
 
-  if theirs.end.last > ours.end.last and record.period.end.last >= ours.end.first { @end = true }
+  had_not_ended = record.reply.end is not none and given.end.last >= ours.end.first
+  if had_not_ended and theirs.end.last > ours.end.last { @end = true }
 
-  ends_together = theirs.end.distance(ours.end) == 0
-  if theirs.end.first > ours.end.last or (ends_together and record.has_title_of(other)) {
-    @title = true
-  }
+  // A record gives the last title, so one from an earlier job doesn't confirm a promotion.
+  may_end_last = theirs.end.last >= ours.end.first
+  is_nearer_the_end = given.end.distance(theirs.end) < given.end.distance(ours.end)
+  if may_end_last and (is_nearer_the_end or record.has_title_of(other)) { @title = true }
 }
 
 pub fn shared_parts(
