@@ -68,7 +68,9 @@ fn dates_of(reply: Reply) -> Text {
 }
 
 fn summary(report: Report) -> Text {
-  counts = Grade.all.map(grade => "{report.jobs.count(job => job.grade == grade)} {grade.label}")
+  counts = Grade.all.map(
+    grade => "{report.jobs.count(job => job.grade == grade).with_commas()} {grade.label}"
+  )
   unmatched = report.unmatched.size.with_noun("unmatched reply", "unmatched replies")
   "{report.jobs.size.with_noun("job", "jobs")}: {counts.join(", ")}. {unmatched}."
 }

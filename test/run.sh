@@ -1,0 +1,33 @@
+#!/bin/sh
+# Runs the built program, $PROGRAM, on the example, on a bad case and on a very long history.
+set -e
+
+example="$(dirname "$0")/../examples/case.json"
+"$PROGRAM" "$example" > out
+test "$(grep '^Job' out | tr '\n' ';')" = \
+  "Job 1: VERIFIED;Job 2: MINOR DIFFERENCE;Job 3: MAJOR DIFFERENCE;Job 4: UNVERIFIED;"
+"$PROGRAM" --json < "$example" | grep -qF '"grade": "major_difference"'
+
+code=0
+head -c 200 "$example" | "$PROGRAM" > out 2> err || code=$?
+test "$code" = 2
+test ! -s out
+test -s err
+
+# 2,000 jobs of a year each at one company, with two records for every job.
+awk 'BEGIN {
+  printf "{\"stated_on\": \"9000\", \"jobs\": ["
+  for (year = 1000; year < 3000; year++)
+    printf "%s{\"employer\": \"Acme\", \"title\": \"Clerk\", \"start\": \"%d\", \"end\": \"%d\"}",
+      (year > 1000 ? "," : ""), year, year
+  printf "], \"replies\": [{\"employer\": \"Globex\", \"outcome\": \"declined\"}"
+  record = ",{\"employer\": \"Acme\", \"outcome\": \"confirmed\", \"start\": \"%d-%s\", \"end\": \"%d-%s\"}"
+  for (year = 1000; year < 3000; year++) {
+    printf record, year, "01", year, "06"
+    printf record, year, "07", year, "12"
+  }
+  print "]}"
+}' > long.json
+"$PROGRAM" long.json > out
+test "$(tail -n 1 out)" = \
+  "2,000 jobs: 2,000 verified, 0 minor difference, 0 major difference, 0 unverified. 1 unmatched reply."
