@@ -15,3 +15,28 @@ SPEC.md is silent on these. Each says what the program does for now.
 4. My job is only judged by replies about that company, under any of its names, or from the agency that placed me there.
 5. No job is called verified unless an employer confirmed it, and nothing differs by more than the client allows.
 6. Every job that I stated gets one grade, and each difference shows my version beside the employer's.
+
+## Other rules
+Names
+- Case, accents, punctuation, spacing, "&" for "and", a company's leading "The" and its legal form (Ltd, Inc and so on) don't count, nor do Sr and Jr for Senior and Junior. Typos aren't guessed at.
+- Two names are aliases only if one group lists both. Groups that share a name aren't joined. The same goes for titles.
+- A reply's title with no letter or digit counts as not given.
+
+Dates
+- Dates are compared by month, as favorably as they allow, and stating too little time counts like stating too much.
+- "Present", from either side, agrees with any end in or after the month of `stated_on`.
+- A job or a reply that ends before it starts makes the whole case unreadable.
+
+Pairing (a record is a confirming reply)
+- An agency's reply is paired if the job names the agency, or the reply names the company as its `client`.
+- A record goes to a job at that company if one of them takes in most of the other, or a year of it. Among several, the same title wins, then the nearest dates, then the later job. If it lies wholly inside another job that has records, that job gets it too.
+- A record that fits no job's dates goes to the nearest job with that legal employer that has no record, unless another reply about that job is left standing. Otherwise it's unmatched.
+- Any other reply with no dates goes to every job at that company.
+
+Grading
+- A job's grade is its worst finding: major, then minor, then unverified.
+- A job that spans promotions may be stated under any title held in it. Each stated date is compared with the nearest that a record gives, and each break between records is graded like a difference in dates.
+- Where stated jobs share a record, the dates at which they change over are harmless, and a title that matches none of them is held against the last.
+- Months that the records lack, a title that may belong to them, and "no record" are left unconfirmed while the stated legal employer, or anyone else who was asked about that time, hasn't answered. So is a date or title that one of several dated records leaves out, or that an unanswered request with dates could bear out.
+- An unanswered request stops counting once the same sender has answered for that time.
+- A title that's contradicted but left unconfirmed keeps the job unverified, whatever `requires_title` says.
