@@ -1,12 +1,7 @@
 # Notes
 
 ## Open questions
-SPEC.md is silent on these. Each says what the program does for now.
-
-- **Is "we have no record of this person" a discrepancy?** It's an answer and not silence, so it's a major difference, unless another reply confirms the job or another employer has yet to answer. A client can lower it with `no_record`.
-- **Is a job verified if the employer only confirms part of it?** Both dates have to be confirmed. The title needn't be, since many employers only give dates, unless the client sets `requires_title`.
-- **Can one reply be paired with several jobs?** Yes. A candidate often lists each promotion where the employer keeps one record, and pairing it with just one would invent a difference in dates.
-- **Should the library check consent?** It doesn't. Consent is taken to be settled before the replies are collected.
+None.
 
 ## Rules that must always hold
 1. An employer's silence is never held against me: not a request that went unanswered, not a refusal, and not a field that was left blank.
@@ -17,6 +12,8 @@ SPEC.md is silent on these. Each says what the program does for now.
 6. Every job that I stated gets one grade, and each difference shows my version beside the employer's.
 
 ## Other rules
+Consent is settled elsewhere, before the replies are collected, and isn't checked here.
+
 Names
 - Case, accents, punctuation, spacing, "&" for "and", a company's leading "The" and its legal form (Ltd, Inc and so on) don't count, nor do Sr and Jr for Senior and Junior. Typos aren't guessed at.
 - Two names are aliases only if one group lists both. Groups that share a name aren't joined. The same goes for titles.
@@ -29,12 +26,16 @@ Dates
 
 Pairing (a record is a confirming reply)
 - An agency's reply is paired if the job names the agency, or the reply names the company as its `client`.
+- One reply may be paired with several jobs, as when a candidate lists each promotion and the employer keeps one record.
 - A record goes to a job at that company if one of them takes in most of the other, or a year of it. Among several, the same title wins, then the nearest dates, then the later job. If it lies wholly inside another job that has records, that job gets it too.
 - A record that fits no job's dates goes to the nearest job with that legal employer that has no record, unless another reply about that job is left standing. Otherwise it's unmatched.
 - Any other reply with no dates goes to every job at that company.
 
 Grading
 - A job's grade is its worst finding: major, then minor, then unverified.
+- A job is only verified if both its dates are confirmed. The title needn't be, unless the client sets `requires_title`.
+- "No record" is a major difference, unless the client lowers it with `no_record` or another reply confirms the job.
+- By default, dates up to 1 month apart are harmless, and up to 6 a minor difference.
 - A job that spans promotions may be stated under any title held in it. Each stated date is compared with the nearest that a record gives, and each break between records is graded like a difference in dates.
 - Where stated jobs share a record, the dates at which they change over are harmless, and a title that matches none of them is held against the last.
 - Months that the records lack, a title that may belong to them, and "no record" are left unconfirmed while the stated legal employer, or anyone else who was asked about that time, hasn't answered. So is a date or title that one of several dated records leaves out, or that an unanswered request with dates could bear out.
