@@ -28,6 +28,7 @@ Pairing (a record is a confirming reply)
 - An agency's reply is paired if the job names the agency, or the reply names the company as its `client`.
 - One reply may be paired with several jobs, as when a candidate lists each promotion and the employer keeps one record.
 - A record goes to a job at that company if one of them takes in most of the other, or a year of it. Among several, the same title wins, then the nearest dates, then the later job. If it lies wholly inside another job that has records, that job gets it too.
+- A record with a start and no end is also shared with the jobs that may have started before the one it goes to, as if it gave that job's stated end. So is one with an end and no start, with the later jobs. The missing date is never shown or confirmed.
 - A record that fits no job's dates goes to the nearest job with that legal employer that has no record, unless another reply about that job is left standing. Otherwise it's unmatched.
 - Any other reply with no dates goes to every job at that company.
 

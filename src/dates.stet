@@ -158,6 +158,11 @@ pub fn Period.covers(self, other: Period) -> Bool {
 
 pub fn Period.coincides_with(self, other: Period) -> Bool { @covers(other) or other.covers(self) }
 
+// Whether this may have started before `other`, or else with it and have ended first.
+pub fn Period.may_precede(self, other: Period) -> Bool {
+  (@start.first, @end.first) < (other.start.last, other.end.first)
+}
+
 pub fn Period.distance(self, other: Period) -> Int {
   @start.distance(other.start) + @end.distance(other.end)
 }

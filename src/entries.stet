@@ -36,6 +36,16 @@ pub fn Received.is_record(self) -> Bool { @reply.outcome == :confirmed }
 
 pub fn Received.has_dates(self) -> Bool { @reply.start is not none or @reply.end is not none }
 
+pub fn Received.has_one_date(self) -> Bool { (@reply.start is none) != (@reply.end is none) }
+
+// The reply's period, with the job's stated date in place of one that was left blank.
+pub fn Received.period_in(self, stated: Stated) -> Period {
+  Period {
+    start: if @reply.start is none { stated.period.start } else { @period.start },
+    end: if @reply.end is none { stated.period.end } else { @period.end },
+  }
+}
+
 // Either side may name just the agency or just the company. But if both name the same agency and
 // different clients, those are different jobs.
 pub fn Received.is_about(self, stated: Stated) -> Bool {

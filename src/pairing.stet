@@ -1,4 +1,5 @@
 // Decides which replies belong to which stated jobs.
+import ./dates { Period }
 import ./entries { Received, Stated }
 
 // Returns the positions of each job's replies, in order.
@@ -9,7 +10,7 @@ pub fn pair(jobs: [Stated], replies: [Received]) -> List<List<Size>> {
   }
 
   homes = replies.map(received => home_of(received, jobs))
-  by_dates = List.filled_by(jobs.size, job => replies_for(job, jobs[job], replies, homes))
+  by_dates = List.filled_by(jobs.size, job => replies_for(job, jobs, replies, homes))
   fallbacks = List.filled_by(replies.size, at => {
     if homes[at] is none { fallback_for(replies[at], jobs, replies, by_dates) } else { none }
   })
@@ -19,16 +20,19 @@ pub fn pair(jobs: [Stated], replies: [Received]) -> List<List<Size>> {
   })
 }
 
-fn replies_for(job: Size, stated: Stated, replies: [Received], homes: [Size?]) -> List<Size> {
+fn replies_for(job: Size, jobs: [Stated], replies: [Received], homes: [Size?]) -> List<Size> {
+  stated = jobs[job]
+  spanning = positions(replies.size).filter(at => {
+    homes[at] is some(home) and spans(replies[at], jobs[home], stated)
+  })
+
   own = positions(replies.size).filter(at => replies[at].is_record() and homes[at] == job)
 
   // Vague dates can put a record inside two jobs. The one that it wasn't given to gets it too, so
   // as not to seem short of those months, but only if there's other reason to think it's that
   // job's.
   inside = replies.filter(received => lies_inside(received, stated))
-  takes_inside = not own.is_empty()
-    or replies.any(received => spans(received, stated))
-    or reach_both_ends(inside, stated)
+  takes_inside = not own.is_empty() or not spanning.is_empty() or reach_both_ends(inside, stated)
 
   positions(replies.size).filter(at => {
     received = replies[at]
@@ -37,7 +41,7 @@ fn replies_for(job: Size, stated: Stated, replies: [Received], homes: [Size?]) -
     if homes[at] == job or (takes_inside and lies_inside(received, stated)) { return true }
 
     // If an employer has a record for this job, its other records are for other jobs.
-    spans(received, stated) and not own.any(index => replies[index].sender.matches(received.sender))
+    spanning.has(at) and not own.any(index => replies[index].sender.matches(received.sender))
   })
 }
 
@@ -58,13 +62,27 @@ fn may_concern(request: Received, stated: Stated) -> Bool {
   may_describe(request, stated) or (request.is_about(stated) and shared_months > 1)
 }
 
-// Whether a record takes in this job, though it may describe another one better.
-fn spans(record: Received, stated: Stated) -> Bool {
-  record.is_record()
-    and record.is_about(stated)
-    and record.reply.start is not none
-    and record.reply.end is not none
-    and record.period.covers(stated.period)
+// Whether a record takes in this job, though it may describe `home` better. With one date, it only
+// reaches from `home` toward that date.
+fn spans(record: Received, home: Stated, stated: Stated) -> Bool {
+  if not record.is_record() or not record.is_about(stated) { return false }
+  is_in_reach = match (record.reply.start, record.reply.end) {
+    (some(_), some(_)) => true
+    (some(_), none) => stated.period.may_precede(home.period)
+    (none, some(_)) => home.period.may_precede(stated.period)
+    (none, none) => false
+  }
+
+  is_in_reach and record.period_in(home).covers(stated.period)
+}
+
+// The time that a record is taken to be about when it's shared.
+pub fn presumed_period(record: Received, jobs: [Stated]) -> Period {
+  if record.has_one_date() and home_of(record, jobs) is some(home) {
+    return record.period_in(jobs[home])
+  }
+
+  record.period
 }
 
 // Whether each date that a record gives may fall within the job.

@@ -73,3 +73,21 @@ test "where the dates can't tell two jobs apart, the title does, and then the la
   expect pairs(jobs, [record("Acme", "Programmer", "", "")]) == "[[0], []] []"
   expect pairs(jobs, [record("Acme", "Clerk", "", "")]) == "[[], [0]] []"
 }
+
+test "a record with one date isn't shared with the jobs on the side that it leaves blank" {
+  jobs: List<Job> = [
+    job("Acme", "Clerk", "2010", "2012"),
+    job("Acme", "Analyst", "2012", "2015"),
+    job("Acme", "Manager", "2015", "2020"),
+  ]
+
+  expect pairs(jobs, [record("Acme", "Analyst", "2010", "")]) == "[[0], [0], []] []"
+  expect pairs(jobs, [record("Acme", "Analyst", "", "2020")]) == "[[], [0], [0]] []"
+}
+
+test "a record with one date isn't shared with a job that has its own from that employer" {
+  expect pairs(
+    [job("Acme", "Clerk", "2010", "2012"), job("Acme", "Manager", "2012", "2020")],
+    [record("Acme", "Clerk", "2010", "2012"), record("Acme", "Manager", "2008", "")],
+  ) == "[[0], [1]] []"
+}

@@ -385,3 +385,9 @@ test "a record with no start is shared with the job after a promotion" {
   )
     == "unverified, start unconfirmed, end harmless; minor difference, start unconfirmed, title minor"
 }
+
+test "a title that matches no job is held against the last that shares a record with no end" {
+  expect graded_sharing(analyst_then_manager(), record("Acme", "Porter", "2021-01", ""))
+    == "major difference, start major, end unconfirmed, title unconfirmed; "
+      + "minor difference, start harmless, end unconfirmed, title minor"
+}

@@ -1,16 +1,17 @@
 // A candidate may list each promotion as a job where the employer keeps one record. That record
 // then only has the first job's start, and the last job's end and title.
+import ./dates { Period }
 import ./entries { Received, Stated }
+import ./pairing
 
 // The parts of a job that its records don't speak of, because they give another job's.
 pub data Shared { start: Bool = false, end: Bool = false, title: Bool = false }
 
-// Takes note that `record` is paired with both `stated` and `other`. A date that falls outside the
-// record still has to be compared with it.
-pub fn Shared.add(edit self, record: Received, stated: Stated, other: Stated) {
+// Takes note that `record`, which is about the time `given`, is paired with both `stated` and
+// `other`. A date that falls outside the record still has to be compared with it.
+pub fn Shared.add(edit self, record: Received, given: Period, stated: Stated, other: Stated) {
   ours = stated.period
   theirs = other.period
-  given = record.period
   had_started = record.reply.start is not none and given.start.first <= ours.start.last
   if had_started and theirs.start.first < ours.start.first { @start = true }
 
@@ -31,9 +32,11 @@ pub fn shared_parts(
 ) -> Shared {
   var shared = Shared {}
   for index in paired[job] {
-    if not replies[index].is_record() { continue }
+    record = replies[index]
+    if not record.is_record() { continue }
+    given = pairing.presumed_period(record, jobs)
     for other, indexes in paired {
-      if other != job and indexes.has(index) { shared.add(replies[index], jobs[job], jobs[other]) }
+      if other != job and indexes.has(index) { shared.add(record, given, jobs[job], jobs[other]) }
     }
   }
 
