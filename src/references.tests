@@ -391,3 +391,50 @@ test "a title that matches no job is held against the last that shares a record 
     == "major difference, start major, end unconfirmed, title unconfirmed; "
       + "minor difference, start harmless, end unconfirmed, title minor"
 }
+
+test "a record with no end isn't held against an earlier job with its title if it fits later ones" {
+  jobs: List<Job> = [
+    job("Acme", "Clerk", "2018", "2019"),
+    job("Acme", "Analyst", "2019", "2023"),
+    job("Acme", "Clerk", "2023", "present"),
+  ]
+
+  expect graded(jobs, [record("Acme", "Clerk", "2019-06", "present")])
+    == "unverified, employer unconfirmed; verified, end harmless, title unconfirmed; "
+      + "verified, start harmless"
+  expect graded(jobs, [record("Acme", "Clerk", "2019-06", "")])
+    == "unverified, start unconfirmed, end unconfirmed; unverified, employer unconfirmed; "
+      + "unverified, employer unconfirmed"
+}
+
+test "a record with no end isn't held against a later job if it fits a short one that it misses" {
+  jobs: List<Job> = [
+    job("Acme", "Clerk", "2019-06", "2019-06"),
+    job("Acme", "Clerk", "2022", "2024"),
+  ]
+
+  expect graded(jobs, [record("Acme", "Clerk", "2019-07", "2019-07")])
+    == "verified, start harmless, end harmless; unverified, employer unconfirmed"
+  expect graded(jobs, [record("Acme", "Clerk", "2019-07", "")])
+    == "unverified, employer unconfirmed; unverified, start unconfirmed, end unconfirmed"
+}
+
+test "an agency's record with one date may be of other years, unless the job names the agency" {
+  from_2010 = record("Hays", "Clerk", "2010", "", client: "Acme")
+  expect graded([clerk()], [from_2010])
+    == "unverified, employer harmless, start unconfirmed, end unconfirmed"
+  expect graded([clerk()], [record("Hays", "Clerk", "", "2024", client: "Acme")])
+    == "unverified, employer harmless, start unconfirmed, end unconfirmed"
+  expect graded([job("Acme", "Clerk", "2015-03", "2018-06", agency: "Hays")], [from_2010])
+    == "major difference, start major, end unconfirmed"
+  expect graded([clerk()], [from_2010, reply("Acme", :no_record)])
+    == "major difference, employer harmless, start major, end unconfirmed"
+}
+
+test "a record with no end that fits a second job isn't held against the one held alongside it" {
+  expect graded(
+    [job("Acme", "Lecturer", "2015", "present"), job("Acme", "Warden", "2020", "present")],
+    [record("Acme", "Warden", "2020-09", "")],
+  )
+    == "unverified, start unconfirmed, end unconfirmed, title unconfirmed; unverified, end unconfirmed"
+}
