@@ -1,7 +1,7 @@
 # Notes
 
 ## Open questions
-None.
+- **Does rule 7 also hold when there are other replies about the same company?** For now it's only promised of a reply that's the only one about it. Say that I state Acme from 2015, Acme answers "from 2012" and an agency declines. That stays a major difference, as a real one in the date that was given, though "2012 to 2013" would be unmatched and give none.
 
 ## Rules that must always hold
 1. An employer's silence is never held against me: not a request that went unanswered, not a refusal, and not a field that was left blank.
@@ -10,6 +10,7 @@ None.
 4. My job is only judged by replies about that company, under any of its names, or from the agency that placed me there.
 5. No job is called verified unless an employer confirmed it, and nothing differs by more than the client allows.
 6. Every job that I stated gets one grade, and each difference shows my version beside the employer's.
+7. If an employer's one complete reply gives none of my jobs a difference, neither does that reply with its start or its end left blank.
 
 ## Other rules
 Consent is settled elsewhere, before the replies are collected, and isn't checked here.
@@ -40,5 +41,6 @@ Grading
 - A job that spans promotions may be stated under any title held in it. Each stated date is compared with the nearest that a record gives, and each break between records is graded like a difference in dates.
 - Where stated jobs share a record, the dates at which they change over are harmless, and a title that matches none of them is held against the last.
 - Months that the records lack, a title that may belong to them, and "no record" are left unconfirmed while the stated legal employer, or anyone else who was asked about that time, hasn't answered. So is a date or title that one of several dated records leaves out, or that an unanswered request with dates could bear out.
+- If a job's only record has one date, and is its sender's only record about that company, the job's differences are left unconfirmed when the record may be about something else. That's when its date and title fit a run of the stated jobs there, or when its sender is the stated legal employer of none of them and this job's hasn't answered.
 - An unanswered request stops counting once the same sender has answered for that time.
 - A title that's contradicted but left unconfirmed keeps the job unverified, whatever `requires_title` says.

@@ -1,6 +1,6 @@
 // Jobs and replies with their names and dates worked out once, ready to be compared.
 import ./cases { Case, Job, Reply }
-import ./dates { Period }
+import ./dates { Months, Period }
 import ./names { Name, Synonyms }
 
 // `payer` is the legal employer. It only differs from `workplace` if there's an agency.
@@ -37,6 +37,12 @@ pub fn Received.is_record(self) -> Bool { @reply.outcome == :confirmed }
 pub fn Received.has_dates(self) -> Bool { @reply.start is not none or @reply.end is not none }
 
 pub fn Received.has_one_date(self) -> Bool { (@reply.start is none) != (@reply.end is none) }
+
+// The months that a reply with dates speaks of. With one date, they're just that date's.
+pub fn Received.given_months(self) -> Months {
+  if @reply.end is none { return @period.start }
+  if @reply.start is none { @period.end } else { @period.possible() }
+}
 
 // The reply's period, with the job's stated date in place of one that was left blank.
 pub fn Received.period_in(self, stated: Stated) -> Period {

@@ -1,5 +1,6 @@
 // The library's entry point: `compare` takes a Case and returns its Report.
 import json { Json }
+import ./blanks
 import ./cases { Case, Job, Reply }
 import ./dates { Date }
 import ./entries { Entries }
@@ -73,7 +74,14 @@ pub fn compare(case: Case) -> Report {
   jobs = List.filled_by(both.jobs.size, at => {
     replies = paired[at].map(index => both.replies[index])
     shared = sharing.shared_parts(at, both.jobs, both.replies, paired)
-    found = grading.examine(both.jobs[at], replies, shared, case.tolerances)
+    examined = grading.examine(both.jobs[at], replies, shared, case.tolerances)
+    excuse = if examined.any(finding => finding.verdict.is_discrepancy) {
+      blanks.excuse(at, both.jobs, both.replies, paired, case.tolerances)
+    } else {
+      none
+    }
+
+    found = examined.map(finding => finding.unless(excuse))
     JobReport {
       stated: case.jobs[at],
       grade: findings.grade_of(found, case.tolerances),

@@ -438,3 +438,17 @@ test "a record with no end that fits a second job isn't held against the one hel
   )
     == "unverified, start unconfirmed, end unconfirmed, title unconfirmed; unverified, end unconfirmed"
 }
+
+test "a start that fits a later job is still a difference if the title is an earlier job's" {
+  expect graded(
+    [job("Acme", "Manager", "2015", "2020"), job("Acme", "Director", "2020", "present")],
+    [manager_from("2020-03")],
+  ) == "major difference, start major, end unconfirmed; unverified, employer unconfirmed"
+}
+
+test "an agency's silence doesn't excuse an earlier start on the company's record with no end" {
+  expect graded(
+    [clerk()],
+    [record("Acme", "Clerk", "2012", ""), reply("Hays", :declined, client: "Acme")],
+  ) == "major difference, start major, end unconfirmed"
+}
