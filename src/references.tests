@@ -452,3 +452,36 @@ test "an agency's silence doesn't excuse an earlier start on the company's recor
     [record("Acme", "Clerk", "2012", ""), reply("Hays", :declined, client: "Acme")],
   ) == "major difference, start major, end unconfirmed"
 }
+
+test "a blank date doesn't confirm the months between two records" {
+  (early, late) = each(
+    (record("Acme", "Clerk", "2015-03", ""), record("Acme", "Clerk", "2018-01", "2018-06")),
+    (record("Acme", "Clerk", "2015-03", "2015-09"), record("Acme", "Clerk", "", "2018-06")),
+    (record("Acme", "Clerk", "2015-03", ""), record("Acme", "Clerk", "", "2018-06")),
+  )
+
+  expect graded([clerk()], [early, late]) == "unverified, continuity unconfirmed"
+}
+
+test "a job isn't verified by sharing one record's start and another's end" {
+  jobs: List<Job> = [
+    job("Acme", "Clerk", "2015", "2020"),
+    job("Acme", "Analyst", "2020", "2020"),
+    job("Acme", "Manager", "2020", "2024"),
+  ]
+
+  expect graded(jobs, [manager_from("2015"), record("Acme", "Clerk", "", "2024")])
+      .split_text("; ")
+      .get(1)
+    == "unverified, start harmless, end harmless, continuity unconfirmed, title unconfirmed"
+}
+
+test "a record with a blank date doesn't unsettle a job that the others confirm" {
+  expect graded(
+    [clerk()],
+    [
+      record("Acme", "Clerk", "2015-03", "2018-06"),
+      each(record("Acme", "Clerk", "2016-01", ""), record("Acme", "Clerk", "", "")),
+    ],
+  ) == "verified"
+}
