@@ -1,5 +1,6 @@
 // Generated careers, where the truth is known, and rules that hold of any case at all.
 import ./cases { Case, Job, Outcome, Reply, Tolerances }
+import ./dates { Date, Months }
 import ./findings { Grade }
 import ./references { compare }
 import ./samples { case_of, job, record, reply }
@@ -88,6 +89,26 @@ test "an honest candidate is verified if every reply is complete" (career: Caree
   report = compare(told_truthfully(career.map(role => Role { ..role, answer: :full })))
   expect report.jobs.all(one => one.grade == :verified)
   expect report.unmatched.is_empty()
+}
+
+// Whether the reply confirms this month by the dates that it gives.
+fn vouches_for(answer: Reply, month: Int, stated_on: Date) -> Bool {
+  var given = List<Months>()
+  if answer.start is some(start) { given.push(start.months()) }
+  if answer.end is some(end) { given.push(end.months(stated_on)) }
+  answer.outcome == :confirmed
+    and given.any(months => months.first <= month)
+    and given.any(months => month <= months.last)
+}
+
+test "every month of a verified job is confirmed by dates that were given" (career: Career) {
+  case = told_truthfully(career)
+  for one in compare(case).jobs.filter(each_job => each_job.grade == :verified) {
+    months = one.stated.period(case.stated_on).certain()
+    for month in months.first..=months.last {
+      expect one.replies.any(listed => vouches_for(listed.reply, month, case.stated_on))
+    }
+  }
 }
 
 test "a start that's put back by years is found" (career: Career) {

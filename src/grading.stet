@@ -20,9 +20,8 @@ pub fn examine(
     if finding.verdict.is_discrepancy { finding.reported is not none }
   }
 
-  // A date that no record gives keeps the job from being verified.
-  claim if not replies.any(one => one.is_record() and one.reply.start is not none)
-      or not replies.any(one => one.is_record() and one.reply.end is not none) {
+  // The job can't be verified unless a record gives both dates.
+  claim if not replies.any(one => gives(one, :start) and gives(one, :end)) {
     result.any(
       finding => finding.field != :title and finding.verdict is :unconfirmed | :minor | :major
     )

@@ -52,11 +52,12 @@ pub fn compare(case: Case) -> Report {
     }
   }
 
-  // A job is only verified if employers confirmed it, and gave a start and an end.
+  // A job is only verified if an employer confirmed it, and gave both a start and an end.
   claim every job in result.jobs {
     if job.grade == :verified {
-      job.replies.any(one => one.reply.outcome == :confirmed and one.reply.start is not none)
-        and job.replies.any(one => one.reply.outcome == :confirmed and one.reply.end is not none)
+      job.replies.any(one => {
+        one.reply.outcome == :confirmed and one.reply.start is not none and one.reply.end is not none
+      })
     }
   }
 
