@@ -11,6 +11,7 @@
 5. No job is called verified unless an employer confirmed it, and nothing differs by more than the client allows.
 6. Every job that I stated gets one grade, and each difference shows my version beside the employer's.
 7. If an employer's one complete reply gives none of my jobs a difference, neither does that reply with its start or its end left blank.
+8. A blank date confirms nothing, so no job is verified by one.
 
 ## Other rules
 Consent is settled elsewhere, before the replies are collected, and isn't checked here.
@@ -39,6 +40,7 @@ Grading
 - "No record" is a major difference, unless the client lowers it with `no_record` or another reply confirms the job.
 - By default, dates up to 1 month apart are harmless, and up to 6 a minor difference.
 - A job that spans promotions may be stated under any title held in it. Each stated date is compared with the nearest that a record gives, and each break between records is graded like a difference in dates.
+- A record with one date makes no break on its blank side, but doesn't confirm those months. The job stays unverified if none of its records has both dates, or if the dates that were given leave more than a harmless gap.
 - Where stated jobs share a record, the dates at which they change over are harmless, and a title that matches none of them is held against the last.
 - Months that the records lack, a title that may belong to them, and "no record" are left unconfirmed while the stated legal employer, or anyone else who was asked about that time, hasn't answered. So is a date or title that one of several dated records leaves out, or that an unanswered request with dates could bear out.
 - If a job's only record has one date, and is its sender's only record about that company, the job's differences are left unconfirmed when the record may be about something else. That's when its date and title fit a run of the stated jobs there, or when its sender is the stated legal employer of none of them and this job's hasn't answered.

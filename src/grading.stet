@@ -55,9 +55,15 @@ pub fn examine(
     if shared.end { as_changeover(end) } else { end },
   ]
 
-  found.append(breaks_in(stated, records).map(months => {
+  dated = records.filter(record => record.has_dates())
+  found.append(breaks_in(stated, dated.map(record => record.period.possible())).map(months => {
     compare_break(months, tolerances).unless(silence.excuse(waiting, months))
   }))
+
+  is_settled = found.all(finding => finding.verdict is :agrees | :harmless)
+  if is_settled and rests_on_blank(stated, dated, tolerances) {
+    found.push(unconfirmed(:continuity, "no break", "a record leaves a date out"))
+  }
 
   // The stated title may have been held in the months that nobody has answered for.
   has_open_months = found.any(finding => finding.verdict == :unconfirmed)
@@ -223,12 +229,18 @@ fn as_changeover(take date: Finding) -> Finding {
   Finding { ..date, verdict: :harmless, note: "one record spans several stated jobs" }
 }
 
-// The months between one record and the next in which the candidate says that they worked.
-fn breaks_in(stated: Stated, records: [Received]) -> List<Months> {
-  spans = records.filter(record => record.has_dates()).map(record => record.period.possible())
+// The months between one span and the next in which the candidate says that they worked.
+fn breaks_in(stated: Stated, spans: [Months]) -> List<Months> {
   dates.gaps_between(spans)
     .map(gap => gap.within(stated.period.certain()))
     .filter(gap => gap.count() > 0)
+}
+
+// Whether the records only join up if a blank date is read as confirming some months.
+fn rests_on_blank(stated: Stated, dated: [Received], tolerances: Tolerances) -> Bool {
+  dated.all(record => record.has_one_date())
+    or breaks_in(stated, dated.map(record => record.given_months()))
+      .any(months => months.count() > tolerances.harmless_months)
 }
 
 fn compare_break(months: Months, tolerances: Tolerances) -> Finding {

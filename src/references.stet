@@ -56,7 +56,9 @@ pub fn compare(case: Case) -> Report {
   claim every job in result.jobs {
     if job.grade == :verified {
       job.replies.any(one => {
-        one.reply.outcome == :confirmed and one.reply.start is not none and one.reply.end is not none
+        one.reply.outcome == :confirmed
+          and one.reply.start is not none
+          and one.reply.end is not none
       })
     }
   }
