@@ -31,3 +31,14 @@ awk 'BEGIN {
 "$PROGRAM" long.json > out
 test "$(tail -n 1 out)" = \
   "2,000 jobs: 2,000 verified, 0 minor difference, 0 major difference, 0 unverified. 1 unmatched reply."
+
+# The same jobs and then a promotion, all shared by one record that has no end.
+sed 's/\], "replies".*//' long.json > shared.json
+cat >> shared.json << 'JSON'
+, {"employer": "Acme", "title": "Manager", "start": "3000", "end": "present"}],
+"replies": [{"employer": "Acme", "outcome": "confirmed", "title": "Manager", "start": "1000"}]}
+JSON
+"$PROGRAM" shared.json > out
+test "$(grep -c 'Reply 1: Acme, Manager, from 1000$' out)" = 2001
+test "$(tail -n 1 out)" = \
+  "2,001 jobs: 0 verified, 0 minor difference, 0 major difference, 2,001 unverified. 0 unmatched replies."
