@@ -64,11 +64,13 @@ These hold of every report that `compare` returns:
 - Every reply is either paired with a job or listed as unmatched, never both, and is shown unchanged.
 - A job that has no replies, or only refusals and unanswered requests, is unverified and has no discrepancy. A start, end or title that none of a job's confirming replies gives is never a discrepancy.
 - If the candidate or a paired, confirming reply gives a start or an end as a year, and the other gives it as a date in that year, it's found to agree.
-- A job is only verified if its confirming replies give a start and an end, and no finding is a discrepancy.
+- A job is only verified if one of its confirming replies gives both a start and an end, and no finding is a discrepancy.
 - A job has a minor or a major difference exactly when one of its findings does, and every such finding has an employer's version.
 
 ## What's only tested
 - Which job a reply is paired with, and which names and titles match.
 - That one employer's silence doesn't turn another's partial answer into a discrepancy. On generated cases, one more unanswered request never adds or worsens a difference, and an honest candidate has none.
+- That a blank start or end makes no difference where the complete reply would make none. This is tested on generated careers with one reply about the company, by filling the blank with every month and year around them.
+- That the dates which were given account for every month of a verified job, apart from harmless gaps.
 - That real differences in dates, breaks and titles are found and graded by the tolerances.
 - Reading a case, the wording of each version, and printing the report.
