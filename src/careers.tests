@@ -1,13 +1,8 @@
-// Generated careers, where the truth is known, and rules that hold of any case at all.
-import ./cases { Case, Job, Outcome, Reply, Tolerances }
+// Generated careers, where the truth is known.
+import ./cases { Case, Job, Reply, Tolerances }
 import ./dates { Date, Months }
-import ./findings { Grade }
 import ./references { compare }
-import ./samples { case_of, job, record, reply }
-
-type Company = acme | globex
-type Title = clerk | analyst | manager
-type Length = Int where 1 <= it <= 40
+import ./samples { Company, Length, Title, case_of, date, job, record, reply, weights }
 
 // How a role follows the one before. After a promotion, the company stays the same.
 type Move = promotion | promotion_stated_apart | new_job(Company, gap: Length)
@@ -24,10 +19,6 @@ data Role {
 }
 
 type Career = List<Role> where it.size <= 6
-
-fn date(month: Int, is_year: Bool) -> Text {
-  if is_year { "{month / 12}" } else { "{month / 12}-{(month % 12 + 1).zero_pad(2)}" }
-}
 
 fn reply_about(role: Role, company: Company, first: Int, last: Int) -> Reply {
   (employer, client) = if role.is_temp { ("Hays", company.name) } else { (company.name, "") }
@@ -71,16 +62,6 @@ fn told_truthfully(career: [Role]) -> Case {
   Case { ..case_of(jobs, replies), tolerances: Tolerances { harmless_months: 0, minor_months: 0 } }
 }
 
-fn weight(grade: Grade) -> Int {
-  match grade {
-    :verified | :unverified => 0
-    :minor_difference => 1
-    :major_difference => 2
-  }
-}
-
-fn weights(case: Case) -> List<Int> { compare(case).jobs.map(one => weight(one.grade)) }
-
 test "an honest candidate has no difference to answer" (career: Career) {
   expect weights(told_truthfully(career)).all(one => one == 0)
 }
@@ -120,91 +101,4 @@ test "a start that's put back by years is found" (career: Career) {
   // If another job is only stated in years, the first one's record may seem to be that job's.
   expect grade == :major_difference
     or (grade == :unverified and career.any(role => role.states_years))
-}
-
-// The rest use jobs and replies that needn't fit each other, over few enough years that they meet.
-type Offset = Int where 0 <= it <= 60
-
-data Sketch {
-  company: Company,
-  has_agency: Bool,
-  title: Title,
-  first: Offset,
-  months: Length,
-  in_years: Bool,
-}
-
-data ReplySketch {
-  about: Sketch,
-  outcome: Outcome,
-  has_title: Bool,
-  has_start: Bool,
-  has_end: Bool,
-}
-
-fn Sketch.start(self) -> Text { date(2015 * 12 + @first, @in_years) }
-fn Sketch.end(self) -> Text { date(2015 * 12 + @first + @months - 1, @in_years) }
-
-fn Sketch.job(self) -> Job {
-  job(@company.name, @title.name, @start(), @end(), if @has_agency { "Hays" } else { "" })
-}
-
-fn ReplySketch.reply(self) -> Reply {
-  company = @about.company.name
-  (employer, client) = if @about.has_agency { ("Hays", company) } else { (company, "") }
-  title = if @has_title { @about.title.name } else { "" }
-  start = if @has_start { @about.start() } else { "" }
-  end = if @has_end { @about.end() } else { "" }
-  Reply { ..record(employer, title, start, end, client), outcome: @outcome }
-}
-
-fn sketched(jobs: [Sketch], replies: [ReplySketch]) -> Case {
-  case_of(jobs.map(one => one.job()), replies.map(one => one.reply()))
-}
-
-fn expect_no_worse(after: Case, before: Case) {
-  earlier = weights(before)
-  for at, one in weights(after) { expect one <= earlier[at] }
-}
-
-test "one more silence never makes a grade worse" (
-  jobs: List<Sketch>,
-  replies: List<ReplySketch>,
-  request: ReplySketch,
-  is_refusal: Bool,
-) {
-  silence = ReplySketch { ..request, outcome: if is_refusal { :declined } else { :no_response } }
-  expect_no_worse(sketched(jobs, replies + [silence]), sketched(jobs, replies))
-}
-
-test "a wider tolerance never makes a difference in dates worse" (
-  jobs: List<Sketch>,
-  replies: List<ReplySketch>,
-  extra: Length,
-) {
-  // Titles are left out, since a gap that the client calls harmless no longer excuses one.
-  case = sketched(jobs, replies.map(one => ReplySketch { ..one, has_title: false }))
-  wider = Tolerances { harmless_months: 1 + extra, minor_months: 6 + extra }
-  expect_no_worse(Case { ..case, tolerances: wider }, case)
-}
-
-test "the order of the replies doesn't change a grade" (
-  jobs: List<Sketch>,
-  replies: List<ReplySketch>,
-) {
-  expect compare(sketched(jobs, replies.reversed())).jobs.map(one => one.grade)
-    == compare(sketched(jobs, replies)).jobs.map(one => one.grade)
-}
-
-test "replies about one company don't touch a job at another" (
-  jobs: List<Sketch>,
-  replies: List<ReplySketch>,
-) {
-  everything = compare(sketched(jobs, replies))
-  only_acme = compare(sketched(jobs, replies.filter(one => one.about.company == :acme)))
-  for at, one in jobs {
-    if one.company == :acme {
-      expect everything.jobs[at].findings == only_acme.jobs[at].findings
-    }
-  }
 }

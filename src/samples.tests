@@ -1,6 +1,18 @@
 // Short ways to write jobs and replies in tests. An empty text is a field that was left out.
 import ./cases { Case, Job, Outcome, Reply }
 import ./dates { Date, End }
+import ./findings { Grade }
+import ./references { compare }
+
+// Generated cases draw on just a few values, so that their jobs and replies often meet.
+pub type Company = acme | globex
+pub type Title = clerk | analyst | manager
+pub type Length = Int where 1 <= it <= 40
+
+// Writes a month, counted from the year 0, or just its year.
+pub fn date(month: Int, is_year: Bool) -> Text {
+  if is_year { "{month / 12}" } else { "{month / 12}-{(month % 12 + 1).zero_pad(2)}" }
+}
 
 fn start_of(text: Str) -> Date? {
   if text == "" { none } else { Date.read(text) else panic("not a date") }
@@ -52,3 +64,14 @@ pub fn case_of(jobs: List<Job>, replies: List<Reply>) -> Case {
     equivalent_titles: [["Developer", "Programmer"]],
   }
 }
+
+fn weight(grade: Grade) -> Int {
+  match grade {
+    :verified | :unverified => 0
+    :minor_difference => 1
+    :major_difference => 2
+  }
+}
+
+// How bad each job's difference is, from 0 for none to 2 for a major one.
+pub fn weights(case: Case) -> List<Int> { compare(case).jobs.map(one => weight(one.grade)) }

@@ -1,0 +1,91 @@
+// Rules that hold of any case at all. These jobs and replies needn't fit each other, and are drawn
+// from few enough years that they meet.
+import ./cases { Case, Job, Outcome, Reply, Tolerances }
+import ./references { compare }
+import ./samples { Company, Length, Title, case_of, date, job, record, weights }
+
+type Offset = Int where 0 <= it <= 60
+
+data Sketch {
+  company: Company,
+  has_agency: Bool,
+  title: Title,
+  first: Offset,
+  months: Length,
+  in_years: Bool,
+}
+
+data ReplySketch {
+  about: Sketch,
+  outcome: Outcome,
+  has_title: Bool,
+  has_start: Bool,
+  has_end: Bool,
+}
+
+fn Sketch.start(self) -> Text { date(2015 * 12 + @first, @in_years) }
+fn Sketch.end(self) -> Text { date(2015 * 12 + @first + @months - 1, @in_years) }
+
+fn Sketch.job(self) -> Job {
+  job(@company.name, @title.name, @start(), @end(), if @has_agency { "Hays" } else { "" })
+}
+
+fn ReplySketch.reply(self) -> Reply {
+  company = @about.company.name
+  (employer, client) = if @about.has_agency { ("Hays", company) } else { (company, "") }
+  title = if @has_title { @about.title.name } else { "" }
+  start = if @has_start { @about.start() } else { "" }
+  end = if @has_end { @about.end() } else { "" }
+  Reply { ..record(employer, title, start, end, client), outcome: @outcome }
+}
+
+fn sketched(jobs: [Sketch], replies: [ReplySketch]) -> Case {
+  case_of(jobs.map(one => one.job()), replies.map(one => one.reply()))
+}
+
+fn expect_no_worse(after: Case, before: Case) {
+  earlier = weights(before)
+  for at, one in weights(after) { expect one <= earlier[at] }
+}
+
+test "one more silence never makes a grade worse" (
+  jobs: List<Sketch>,
+  replies: List<ReplySketch>,
+  request: ReplySketch,
+  is_refusal: Bool,
+) {
+  silence = ReplySketch { ..request, outcome: if is_refusal { :declined } else { :no_response } }
+  expect_no_worse(sketched(jobs, replies + [silence]), sketched(jobs, replies))
+}
+
+test "a wider tolerance never makes a difference in dates worse" (
+  jobs: List<Sketch>,
+  replies: List<ReplySketch>,
+  extra: Length,
+) {
+  // Titles are left out, since a gap that the client calls harmless no longer excuses one.
+  case = sketched(jobs, replies.map(one => ReplySketch { ..one, has_title: false }))
+  wider = Tolerances { harmless_months: 1 + extra, minor_months: 6 + extra }
+  expect_no_worse(Case { ..case, tolerances: wider }, case)
+}
+
+test "the order of the replies doesn't change a grade" (
+  jobs: List<Sketch>,
+  replies: List<ReplySketch>,
+) {
+  expect compare(sketched(jobs, replies.reversed())).jobs.map(one => one.grade)
+    == compare(sketched(jobs, replies)).jobs.map(one => one.grade)
+}
+
+test "replies about one company don't touch a job at another" (
+  jobs: List<Sketch>,
+  replies: List<ReplySketch>,
+) {
+  everything = compare(sketched(jobs, replies))
+  only_acme = compare(sketched(jobs, replies.filter(one => one.about.company == :acme)))
+  for at, one in jobs {
+    if one.company == :acme {
+      expect everything.jobs[at].findings == only_acme.jobs[at].findings
+    }
+  }
+}
