@@ -30,6 +30,7 @@ Pairing (a record is a confirming reply)
 - An agency's reply is paired if the job names the agency, or the reply names the company as its `client`.
 - One reply may be paired with several jobs, as when a candidate lists each promotion and the employer keeps one record.
 - A record goes to a job at that company if one of them takes in most of the other, or a year of it. Among several, the same title wins, then the nearest dates, then the later job. If it lies wholly inside another job that has records, that job gets it too.
+- A job that has a record of its own shares no other from that sender, unless a year or a blank leaves it open that its own is another job's.
 - A record with a start and no end is also shared with the jobs that may have started before the one it goes to, as if it gave that job's stated end. So is one with an end and no start, with the later jobs. The missing date is never shown or confirmed.
 - A record that fits no job's dates goes to the nearest job with that legal employer that has no record, unless another reply about that job is left standing. Otherwise it's unmatched.
 - Any other reply with no dates goes to every job at that company.
@@ -43,6 +44,9 @@ Grading
 - A record with one date makes no break on its blank side, but doesn't confirm those months. The job stays unverified if none of its records has both dates, or if the dates that were given leave more than a harmless gap.
 - Where stated jobs share a record, the dates at which they change over are harmless, and a title that matches none of them is held against the last.
 - Months that the records lack, a title that may belong to them, and "no record" are left unconfirmed while the stated legal employer, or anyone else who was asked about that time, hasn't answered. So is a date or title that one of several dated records leaves out, or that an unanswered request with dates could bear out.
-- If a job's only record has one date, and is its sender's only record about that company, the job's differences are left unconfirmed when the record may be about something else. That's when its date and title fit a run of the stated jobs there, or when its sender is the stated legal employer of none of them and this job's hasn't answered.
-- An unanswered request stops counting once the same sender has answered for that time.
+- A job's differences are left unconfirmed if each of its records may be about something else. That's only said of a record that has one date, or that meets the job on some readings of a year and not on others, and only if one of these holds:
+  - Its dates and title fit a run of the stated jobs there, apart from any that surely have another record from its sender.
+  - It's the job's only record and its sender's only one about the company, its sender is the stated legal employer of no job there, and this job's hasn't answered.
+  - Its dates may lie outside this job and inside another, which some other reply may be about too.
+- An unanswered request stops counting once the same sender has answered for that time. A record and a request that both lie in one year, and give a date as just that year, may be of different roles.
 - A title that's contradicted but left unconfirmed keeps the job unverified, whatever `requires_title` says.

@@ -1,31 +1,108 @@
 // Generated careers, where the truth is known.
 import ./cases { Case, Job, Reply, Tolerances }
 import ./dates { Date, Months }
+import ./findings { Grade }
 import ./references { compare }
-import ./samples { Company, Length, Title, case_of, date, job, record, reply, weights }
+import ./samples {
+  Company, Length, Title, case_of, date, job, record, reply, expect_no_difference, job_in_years,
+  reply_in_years,
+}
 
 // How a role follows the one before. After a promotion, the company stays the same.
-type Move = promotion | promotion_stated_apart | new_job(Company, gap: Length)
+pub type Move = promotion(Listing) | new_job(Company, gap: Length)
 
-type Answer = full | years_only | no_title | no_start | no_end | declined | no_response
+// Who lists a promotion apart from the role before it.
+pub type Listing = by_employer | by_both | by_candidate
 
-data Role {
+// Who tells that an agency placed the candidate with the company.
+pub type Placement = in_reply | in_job | in_both
+
+pub type Answer = full | years_only | no_title | no_start | no_end | declined | no_response
+
+pub data Role {
   move: Move,
   title: Title,
   months: Length,
-  is_temp: Bool,
+  agency: Placement?,
   answer: Answer,
   states_years: Bool,
 }
 
-type Career = List<Role> where it.size <= 6
+pub type Career = List<Role> where it.size <= 6
 
-fn reply_about(role: Role, company: Company, first: Int, last: Int) -> Reply {
-  (employer, client) = if role.is_temp { ("Hays", company.name) } else { (company.name, "") }
-  title = role.title.name
-  start = date(first, role.answer == :years_only)
-  end = date(last, role.answer == :years_only)
-  match role.answer {
+// The roles that make up one stated job or one record. It goes by the last of them.
+pub data Span {
+  company: Company,
+  first: Int,
+  last: Int,
+  role: Role,
+  names_agency: Bool,
+  names_client: Bool,
+}
+
+pub data Truth { jobs: List<Span>, records: List<Span> }
+
+pub fn Truth.of(career: [Role]) -> Truth {
+  var jobs = List<Span>(), records = List<Span>(), company = Company.acme, next = 1980 * 12
+  for role in career {
+    if role.move is :new_job(employer, gap) {
+      company = employer
+      next += gap
+    }
+
+    span = Span {
+      company,
+      first: next,
+      last: next + role.months - 1,
+      role,
+      names_agency: role.agency is some(:in_job | :in_both),
+      names_client: role.agency is some(:in_reply | :in_both),
+    }
+
+    next = span.last + 1
+
+    // The two sides split a career at the same promotions, or one splits it further. If each lists
+    // a promotion that the other doesn't, that can't be told from one that's misdated (NOTES.md).
+    var joins_job = false, joins_record = false
+    if (role.move, jobs.last(), records.last()) is (:promotion(listing), some(stated), some(kept)) {
+      has_same_payer = (kept.role.agency is none) == (role.agency is none)
+      joins_job = listing == :by_employer and kept.first >= stated.first
+      joins_record = listing == :by_candidate and kept.first <= stated.first and has_same_payer
+    }
+
+    add(edit jobs, span, joins_job)
+    add(edit records, span, joins_record)
+  }
+
+  Truth { jobs, records }
+}
+
+fn add(edit spans: List<Span>, span: Span, joins: Bool) {
+  if joins and spans.pop() is some(before) {
+    spans.push(Span {
+      ..span,
+      first: before.first,
+      names_agency: span.names_agency or before.names_agency,
+      names_client: span.names_client or before.names_client,
+    })
+  } else {
+    spans.push(span)
+  }
+}
+
+pub fn Span.job(self) -> Job {
+  start = date(@first, @role.states_years)
+  end = date(@last, @role.states_years)
+  job(@company.name, @role.title.name, start, end, if @names_agency { "Hays" } else { "" })
+}
+
+pub fn Span.reply(self) -> Reply {
+  employer = if @role.agency is none { @company.name } else { "Hays" }
+  client = if @names_client { @company.name } else { "" }
+  title = @role.title.name
+  start = date(@first, @role.answer == :years_only)
+  end = date(@last, @role.answer == :years_only)
+  match @role.answer {
     :full | :years_only => record(employer, title, start, end, client)
     :no_title => record(employer, "", start, end, client)
     :no_start => record(employer, title, "", end, client)
@@ -36,38 +113,41 @@ fn reply_about(role: Role, company: Company, first: Int, last: Int) -> Reply {
 }
 
 // The candidate and the employers all tell the truth, as far as they say anything.
-fn told_truthfully(career: [Role]) -> Case {
-  var jobs = List<Job>(), replies = List<Reply>(), company = Company.acme
-  var next = 1980 * 12, job_start = next
-  for role in career {
-    if role.move is :new_job(employer, gap) {
-      company = employer
-      next += gap
-    }
-
-    if role.move is :promotion { _ = jobs.pop() } else { job_start = next }
-    last = next + role.months - 1
-    jobs.push(
-      job(
-        company.name,
-        role.title.name,
-        date(job_start, role.states_years),
-        date(last, role.states_years),
-      )
-    )
-    replies.push(reply_about(role, company, next, last))
-    next = last + 1
+pub fn Truth.told(self) -> Case {
+  Case {
+    ..case_of(@jobs.map(span => span.job()), @records.map(span => span.reply())),
+    tolerances: Tolerances { harmless_months: 0, minor_months: 0 },
   }
-
-  Case { ..case_of(jobs, replies), tolerances: Tolerances { harmless_months: 0, minor_months: 0 } }
 }
 
 test "an honest candidate has no difference to answer" (career: Career) {
-  expect weights(told_truthfully(career)).all(one => one == 0)
+  expect_no_difference(Truth.of(career).told())
+}
+
+// Which of one job's or one reply's dates are given as just a year.
+data Blur { is_reply: Bool, at: Size, start: Bool, end: Bool }
+
+test "an honest candidate has no difference, whichever dates are only years" (
+  career: Career,
+  blurs: List<Blur>,
+) {
+  var case = Truth.of(career).told()
+  if case.jobs.is_empty() { return }
+  for blur in blurs {
+    if blur.is_reply {
+      at = blur.at % case.replies.size
+      case.replies[at] = reply_in_years(case.replies[at], blur.start, blur.end)
+    } else {
+      at = blur.at % case.jobs.size
+      case.jobs[at] = job_in_years(case.jobs[at], blur.start, blur.end)
+    }
+
+    expect_no_difference(case)
+  }
 }
 
 test "an honest candidate is verified if every reply is complete" (career: Career) {
-  report = compare(told_truthfully(career.map(role => Role { ..role, answer: :full })))
+  report = compare(Truth.of(career.map(role => Role { ..role, answer: :full })).told())
   expect report.jobs.all(one => one.grade == :verified)
   expect report.unmatched.is_empty()
 }
@@ -83,7 +163,7 @@ fn vouches_for(answer: Reply, month: Int, stated_on: Date) -> Bool {
 }
 
 test "every month of a verified job is confirmed by dates that were given" (career: Career) {
-  case = told_truthfully(career)
+  case = Truth.of(career).told()
   for one in compare(case).jobs.filter(each_job => each_job.grade == :verified) {
     months = one.stated.period(case.stated_on).certain()
     for month in months.first..=months.last {
@@ -93,12 +173,19 @@ test "every month of a verified job is confirmed by dates that were given" (care
 }
 
 test "a start that's put back by years is found" (career: Career) {
-  var case = told_truthfully(career.map(role => Role { ..role, answer: :full, is_temp: false }))
+  truth = Truth.of(career.map(role => Role { ..role, answer: :full, agency: none }))
+  var case = truth.told()
   if case.jobs.is_empty() { return }
   case.jobs[0].start = :year(1975)
-  grade = compare(case).jobs[0].grade
+  grades = compare(case).jobs.map(one => one.grade)
 
   // If another job is only stated in years, the first one's record may seem to be that job's.
-  expect grade == :major_difference
-    or (grade == :unverified and career.any(role => role.states_years))
+  if grades[0] == :unverified and career.any(role => role.states_years) { return }
+
+  // A shared record with under a year of the first job may no longer take in most of it. Its start
+  // is then held against the next job.
+  first = truth.jobs[0]
+  is_short = first.last - first.first + 1 < 12 and truth.records[0].last > first.last
+  expect grades[0] == :major_difference
+    or (is_short and grades[..2] == [Grade.unverified, :major_difference])
 }

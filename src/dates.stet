@@ -158,6 +158,30 @@ pub fn Period.covers(self, other: Period) -> Bool {
 
 pub fn Period.coincides_with(self, other: Period) -> Bool { @covers(other) or other.covers(self) }
 
+pub fn Period.has_year(self) -> Bool { @start.is_year() or @end.is_year() }
+
+fn Months.is_year(self) -> Bool { @count() == 12 }
+
+// Whether the two coincide whether their years are read early or late.
+pub fn Period.must_coincide_with(self, other: Period) -> Bool {
+  theirs = other.extremes()
+  @extremes().all(ours => theirs.all(one => ours.coincides_with(one)))
+}
+
+// The ways to read each year as the first or the last month that keeps the dates in order.
+fn Period.extremes(self) -> List<Period> {
+  ends = @end.extremes(@possible())
+  @start.extremes(@possible())
+    .flat_map(start => ends.map(end => Period { start, end }))
+    .filter(period => period.possible().count() > 0)
+}
+
+fn Months.extremes(self, allowed: Months) -> List<Months> {
+  if not @is_year() { return [self] }
+  Months { first, last } = @within(allowed)
+  [Months { first, last: first }, Months { first: last, last }]
+}
+
 // Whether this may have started before `other`, or else with it and have ended first.
 pub fn Period.may_precede(self, other: Period) -> Bool {
   (@start.first, @end.first) < (other.start.last, other.end.first)

@@ -34,6 +34,10 @@ pub fn Entries.new(case: Case) -> Entries {
 // A record is a reply that confirms employment.
 pub fn Received.is_record(self) -> Bool { @reply.outcome == :confirmed }
 
+pub fn Received.is_record_from(self, sender: Name) -> Bool {
+  @is_record() and @sender.matches(sender)
+}
+
 pub fn Received.has_dates(self) -> Bool { @reply.start is not none or @reply.end is not none }
 
 pub fn Received.has_one_date(self) -> Bool { (@reply.start is none) != (@reply.end is none) }
@@ -60,11 +64,40 @@ pub fn Received.is_about(self, stated: Stated) -> Bool {
     or @workplace.matches(stated.payer)
 }
 
+pub fn Received.may_describe(self, stated: Stated) -> Bool {
+  @is_about(stated) and @period.coincides_with(stated.period)
+}
+
+// Whether this is a record, and each date that it gives may fall within the job.
+pub fn Received.lies_inside(self, stated: Stated) -> Bool {
+  months = stated.period.possible()
+  @is_record()
+    and @is_about(stated)
+    and @has_dates()
+    and months.overlap(@period.start) > 0
+    and months.overlap(@period.end) > 0
+}
+
+// Whether a blank or a year leaves it open that this is about other months than the job's.
+pub fn Received.may_miss(self, stated: Stated) -> Bool {
+  if @has_one_date() {
+    return @given_months().within(stated.period.certain()) != @given_months()
+  }
+
+  (@period.has_year() or stated.period.has_year()) and not @period.must_coincide_with(stated.period)
+}
+
 // Whether this is the answer to an earlier request, as when an employer replies after a reminder.
 // If their dates may be of different roles, it isn't.
 pub fn Received.settles(self, request: Received) -> Bool {
   if not @sender.matches(request.sender) { return false }
-  if not @has_dates() or not request.has_dates() or @period == request.period { return true }
+  if not @has_dates() or not request.has_dates() { return true }
+
+  // Two roles in one year may both be dated "2019 to 2019".
+  if @period == request.period {
+    return not @period.has_year() or @period.possible().count() > 12
+  }
+
   @period.certain().overlap(request.period.certain()) > 1 and @period.coincides_with(request.period)
 }
 

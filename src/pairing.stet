@@ -31,17 +31,20 @@ fn replies_for(job: Size, jobs: [Stated], replies: [Received], homes: [Size?]) -
   // Vague dates can put a record inside two jobs. The one that it wasn't given to gets it too, so
   // as not to seem short of those months, but only if there's other reason to think it's that
   // job's.
-  inside = replies.filter(received => lies_inside(received, stated))
+  inside = replies.filter(received => received.lies_inside(stated))
   takes_inside = not own.is_empty() or not spanning.is_empty() or reach_both_ends(inside, stated)
 
   positions(replies.size).filter(at => {
     received = replies[at]
     if received.reply.outcome.is_silence { return may_concern(received, stated) }
-    if not received.is_record() { return may_describe(received, stated) }
-    if homes[at] == job or (takes_inside and lies_inside(received, stated)) { return true }
+    if not received.is_record() { return received.may_describe(stated) }
+    if homes[at] == job or (takes_inside and received.lies_inside(stated)) { return true }
 
     // If an employer has a record for this job, its other records are for other jobs.
-    spanning.has(at) and not own.any(index => replies[index].sender.matches(received.sender))
+    spanning.has(at) and not own.any(index => {
+      replies[index].sender.matches(received.sender)
+        and not may_be_anothers(replies[index], job, jobs)
+    })
   })
 }
 
@@ -52,14 +55,10 @@ pub fn unmatched(paired: [List<Size>], reply_count: Size) -> List<Size> {
 
 fn positions(count: Size) -> List<Size> { List.filled_by(count, at => at) }
 
-fn may_describe(received: Received, stated: Stated) -> Bool {
-  received.is_about(stated) and received.period.coincides_with(stated.period)
-}
-
 // An unanswered request matters to a job if they share more than the month of a changeover.
 fn may_concern(request: Received, stated: Stated) -> Bool {
   shared_months = request.period.possible().overlap(stated.period.certain())
-  may_describe(request, stated) or (request.is_about(stated) and shared_months > 1)
+  request.may_describe(stated) or (request.is_about(stated) and shared_months > 1)
 }
 
 // Whether a record takes in this job, though it may describe `home` better. With one date, it only
@@ -85,14 +84,17 @@ pub fn presumed_period(record: Received, jobs: [Stated]) -> Period {
   record.period
 }
 
-// Whether each date that a record gives may fall within the job.
-fn lies_inside(record: Received, stated: Stated) -> Bool {
-  months = stated.period.possible()
-  record.is_record()
-    and record.is_about(stated)
-    and record.has_dates()
-    and months.overlap(record.period.start) > 0
-    and months.overlap(record.period.end) > 0
+// Whether a blank or a year leaves it open that a record which went to this job is another's.
+fn may_be_anothers(record: Received, job: Size, jobs: [Stated]) -> Bool {
+  record.may_miss(jobs[job]) and positions(jobs.size).any(other => {
+    stated = jobs[other]
+    other != job
+      and if record.has_one_date() {
+        record.lies_inside(stated)
+      } else {
+        record.may_describe(stated)
+      }
+  })
 }
 
 fn reach_both_ends(records: [Received], stated: Stated) -> Bool {
@@ -107,7 +109,7 @@ fn reach_both_ends(records: [Received], stated: Stated) -> Bool {
 // The job that a record describes best. A tie goes to the later job, since an employer that gives
 // no dates is likeliest to describe the last role.
 fn home_of(record: Received, jobs: [Stated]) -> Size? {
-  positions(jobs.size).filter(job => may_describe(record, jobs[job])).max_by(job => {
+  positions(jobs.size).filter(job => record.may_describe(jobs[job])).max_by(job => {
     stated = jobs[job]
     (record.has_title_of(stated), -record.period.distance(stated.period), stated.period.start.first)
   })

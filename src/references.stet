@@ -1,8 +1,8 @@
 // The library's entry point: `compare` takes a Case and returns its Report.
 import json { Json }
-import ./blanks
 import ./cases { Case, Job, Reply }
 import ./dates { Date }
+import ./doubts { Pairs }
 import ./entries { Entries }
 import ./findings { Field, Finding, Grade }
 import ./grading
@@ -79,7 +79,7 @@ pub fn compare(case: Case) -> Report {
     shared = sharing.shared_parts(at, both.jobs, both.replies, paired)
     examined = grading.examine(both.jobs[at], replies, shared, case.tolerances)
     excuse = if examined.any(finding => finding.verdict.is_discrepancy) {
-      blanks.excuse(at, both.jobs, both.replies, paired, case.tolerances)
+      Pairs { jobs: both.jobs, replies: both.replies, paired }.excuse(at, case.tolerances)
     } else {
       none
     }

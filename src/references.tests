@@ -485,3 +485,72 @@ test "a record with a blank date doesn't unsettle a job that the others confirm"
     ],
   ) == "verified"
 }
+
+test "a record in years isn't held against the next job if it fits the one before" {
+  expect graded(
+    [job("Acme", "Manager", "2015", "2018"), job("Acme", "Clerk", "2018-06", "2019-03")],
+    [record("Acme", "Manager", "2015", "2018")],
+  ) == "verified; unverified, start harmless, end unconfirmed, title unconfirmed"
+}
+
+test "a record in years is still held against the jobs that it meets if it fits none" {
+  expect graded(
+    [job("Acme", "Manager", "2015", "2018"), job("Acme", "Clerk", "2018-06", "2019-03")],
+    [record("Acme", "Manager", "2012", "2018")],
+  ) == "major difference, start major; minor difference, start harmless, end minor, title minor"
+}
+
+test "an agency's record that only meets a job in a vague year may be of other months" {
+  jobs: List<Job> = [job("Acme", "Clerk", "2015-05", "2015-09")]
+  expect graded(jobs, [record("Hays", "Clerk", each("2015-12", "2015"), "2017-11", client: "Acme")])
+    .starts_with("unverified")
+  expect graded(jobs, [record("Acme", "Clerk", "2015", "2017-11")]) == "major difference, end major"
+}
+
+test "a job in years still shares the next job's record if its own may be the last job's" {
+  expect graded(
+    [
+      job("Acme", "Analyst", "2015-01", "2016-09"),
+      job("Acme", "Analyst", "2016", "2016"),
+      job("Acme", "Manager", "2016-12", "2017-07"),
+    ],
+    [
+      record("Acme", "Analyst", "2015-01", "2015-11"),
+      record("Acme", "Analyst", "2015-12", "2016-09"),
+      record("Acme", "Manager", "2016-10", "2017-07"),
+    ],
+  ) == "verified; verified, title harmless; verified, start harmless"
+}
+
+test "a record with one date doesn't keep a job from sharing another if that date is a later job's" {
+  expect graded(
+    [
+      job("Acme", "Analyst", "2015-01", "2015-06"),
+      job("Acme", "Manager", "2015-07", "2016-12"),
+      job("Acme", "Director", "2017-01", "2019-08"),
+    ],
+    [
+      record("Acme", "Manager", "2015-01", "2016-12"),
+      record("Acme", "Analyst", "", "2017-06"),
+      reply("Acme", :no_response, "2017-07", "2019-08"),
+    ],
+  ).split_text("; ")[..2] == ["verified, end harmless, title harmless", "verified, start harmless"]
+}
+
+test "a record with no end isn't held against the next job if it may be a role in the one before" {
+  expect graded(
+    [job("Acme", "Clerk", "2015-01", "2016-08"), job("Acme", "Clerk", "2016-09", "2018-10")],
+    [
+      reply("Acme", :no_response, "2015-01", "2015-12"),
+      record("Acme", "Clerk", "2016-01", ""),
+      record("Acme", "Manager", "2010", "2011"),
+    ],
+  ) == "unverified, employer unconfirmed; unverified, start unconfirmed, end unconfirmed"
+}
+
+test "a record of one year doesn't answer a request that may be about another role in it" {
+  expect graded(
+    [job("Acme", "Manager", "2019-01", "2019-12")],
+    [record("Acme", "Clerk", "2019", "2019"), reply("Acme", :no_response, "2019", "2019")],
+  ) == "unverified, title unconfirmed"
+}

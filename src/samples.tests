@@ -2,6 +2,7 @@
 import ./cases { Case, Job, Outcome, Reply }
 import ./dates { Date, End }
 import ./findings { Grade }
+import ./printing
 import ./references { compare }
 
 // Generated cases draw on just a few values, so that their jobs and replies often meet.
@@ -55,6 +56,25 @@ pub fn record(employer: Str, title: Str, start: Str, end: Str, client: Str = "")
   }
 }
 
+// The same job or reply, with its start, its end or both cut down to a year.
+pub fn job_in_years(one: Job, start: Bool, end: Bool) -> Job {
+  Job {
+    ..one,
+    start: if start { year_of(one.start) } else { one.start },
+    end: if end and one.end is :on(last) { :on(year_of(last)) } else { one.end },
+  }
+}
+
+pub fn reply_in_years(one: Reply, start: Bool, end: Bool) -> Reply {
+  Reply {
+    ..one,
+    start: if start and one.start is some(first) { year_of(first) } else { one.start },
+    end: if end and one.end is some(:on(last)) { :on(year_of(last)) } else { one.end },
+  }
+}
+
+fn year_of(given: Date) -> Date { Date.read("{given}".first_bytes(4)) else panic("not a date") }
+
 pub fn case_of(jobs: List<Job>, replies: List<Reply>) -> Case {
   Case {
     stated_on: Date.read("2027-01") else panic("not a date"),
@@ -75,3 +95,9 @@ fn weight(grade: Grade) -> Int {
 
 // How bad each job's difference is, from 0 for none to 2 for a major one.
 pub fn weights(case: Case) -> List<Int> { compare(case).jobs.map(one => weight(one.grade)) }
+
+// Shows the whole report if it fails.
+pub fn expect_no_difference(case: Case) {
+  shown = if weights(case).any(one => one > 0) { printing.to_text(compare(case)) } else { "" }
+  expect shown == ""
+}
