@@ -43,7 +43,7 @@ Grading
 - A job that spans promotions may be stated under any title held in it. Each stated date is compared with the nearest that a record gives, and each break between records is graded like a difference in dates.
 - A record with one date makes no break on its blank side, but doesn't confirm those months. The job stays unverified if none of its records has both dates, or if the dates that were given leave more than a harmless gap.
 - Where stated jobs share a record, the dates at which they change over are harmless, and a title that matches none of them is held against the last.
-- Months that the records lack, a title that may belong to them, and "no record" are left unconfirmed while the stated legal employer, or anyone else who was asked about that time, hasn't answered. So is a date or title that one of several dated records leaves out, or that an unanswered request with dates could bear out.
+- Months that the records lack, a title that may belong to them, and "no record" are left unconfirmed while the stated legal employer, or anyone else who was asked about that time, hasn't answered. So is a date or title that one of several dated records leaves out, or that an unanswered request with dates could bear out. Where the job or a record gives a year, some months may always be lacking.
 - A job's differences are left unconfirmed if each of its records may be about something else. That's only said of a record that has one date, or that meets the job on some readings of a year and not on others, and only if one of these holds:
   - Its dates and title fit a run of the stated jobs there, apart from any that surely have another record from its sender.
   - It's the job's only record and its sender's only one about the company, its sender is the stated legal employer of no job there, and this job's hasn't answered.

@@ -65,8 +65,11 @@ pub fn examine(
     found.push(unconfirmed(:continuity, "no break", "a record leaves a date out"))
   }
 
-  // The stated title may have been held in the months that nobody has answered for.
+  // The stated title may have been held in the months that nobody has answered for. A year can hide
+  // some, though the dates agree.
   has_open_months = found.any(finding => finding.verdict == :unconfirmed)
+    or stated.period.has_year()
+    or dated.any(record => record.period.has_year())
   title_excuse = if has_open_months {
     job_excuse
   } else {

@@ -170,7 +170,7 @@ test "silence only excuses the months that it could account for" {
   ) == "major difference, start major"
   expect graded(
     [clerk()],
-    [record("Acme", "Porter", "2012", "2018"), reply("Hays", :declined, client: "Acme")],
+    [record("Acme", "Porter", "2012-01", "2018-06"), reply("Hays", :declined, client: "Acme")],
   ) == "major difference, start major, title minor"
 }
 
@@ -553,4 +553,14 @@ test "a record of one year doesn't answer a request that may be about another ro
     [job("Acme", "Manager", "2019-01", "2019-12")],
     [record("Acme", "Clerk", "2019", "2019"), reply("Acme", :no_response, "2019", "2019")],
   ) == "unverified, title unconfirmed"
+}
+
+test "a year doesn't hide the months in which a silent employer may have given the title" {
+  (stated_end, reported_end) = each(("2018", "2018-02"), ("2018-11", "2018"))
+  jobs: List<Job> = [job("Acme", "Clerk", "2015-03", stated_end)]
+  temp = record("Hays", "Temp", "2015-03", reported_end, client: "Acme")
+  expect graded(jobs, [temp, reply("Acme", :no_response)])
+    == "unverified, employer harmless, title unconfirmed"
+  expect graded(jobs, [temp, reply("Acme", :no_record)])
+    == "minor difference, employer harmless, title minor"
 }

@@ -2,7 +2,10 @@
 // from few enough years that they meet.
 import ./cases { Case, Job, Outcome, Reply, Tolerances }
 import ./references { compare }
-import ./samples { Company, Length, Title, case_of, date, job, record, weights }
+import ./samples {
+  Company, Length, Title, case_of, date, expect_no_difference, job, job_in_years, record,
+  reply_in_years, weights,
+}
 
 type Offset = Int where 0 <= it <= 60
 
@@ -86,6 +89,32 @@ test "replies about one company don't touch a job at another" (
   for at, one in jobs {
     if one.company == :acme {
       expect everything.jobs[at].findings == only_acme.jobs[at].findings
+    }
+  }
+}
+
+// With one job and one reply, a year can't change which job a record goes to.
+test "giving dates as only years adds no difference to a job with one reply" (
+  stated: Sketch,
+  answer: ReplySketch,
+) {
+  set_time_limit(120s)
+
+  // The dates on "no record" aren't an employer's. They just say which job was asked about.
+  if answer.outcome == :no_record { return }
+  one_job = Sketch { ..stated, company: :acme, in_years: false }.job()
+  for first in 0..=60 by 3 {
+    about = Sketch { ..answer.about, company: :acme, first, in_years: false }
+    one_reply = ReplySketch { ..answer, about }.reply()
+    if weights(case_of([one_job], [one_reply])) != [0] { continue }
+    for choice in 1..16 {
+      is_year = [1, 2, 4, 8].map(bit => (choice & bit) != 0)
+      expect_no_difference(
+        case_of(
+          [job_in_years(one_job, is_year[0], is_year[1])],
+          [reply_in_years(one_reply, is_year[2], is_year[3])],
+        )
+      )
     }
   }
 }
