@@ -33,6 +33,7 @@ Pairing (a record is a confirming reply)
 - A job that has a record of its own shares no other from that sender, unless a year or a blank leaves it open that its own is another job's.
 - A record with a start and no end is also shared with the jobs that may have started before the one it goes to, as if it gave that job's stated end. So is one with an end and no start, with the later jobs. The missing date is never shown or confirmed.
 - A record that fits no job's dates goes to the nearest job with that legal employer that has no record, unless another reply about that job is left standing. Otherwise it's unmatched.
+- The order of the stated jobs never counts. Of two that suit a record as well, the later is the one that starts later, then ends later, then whose wording sorts last.
 - Any other reply with no dates goes to every job at that company.
 
 Grading

@@ -4,7 +4,14 @@ import ./dates { Months, Period }
 import ./names { Name, Synonyms }
 
 // `payer` is the legal employer. It only differs from `workplace` if there's an agency.
-pub data Stated { job: Job, payer: Name, workplace: Name, title: Name, period: Period }
+pub data Stated {
+  job: Job,
+  payer: Name,
+  workplace: Name,
+  title: Name,
+  period: Period,
+  wording: Text,
+}
 
 pub data Received { reply: Reply, sender: Name, workplace: Name, title: Name?, period: Period }
 
@@ -20,6 +27,7 @@ pub fn Entries.new(case: Case) -> Entries {
       workplace: companies.name(job.employer),
       title: titles.name(job.title),
       period: job.period(case.stated_on),
+      wording: "{job.start} to {job.end}, {job.title}, {job.company()}",
     }),
     replies: case.replies.map(reply => Received {
       reply,
@@ -30,6 +38,10 @@ pub fn Entries.new(case: Case) -> Entries {
     }),
   }
 }
+
+// Puts jobs in order of time, and then of their wording, so that a tie between two never depends on
+// which was stated first.
+pub fn Stated.recency(self) -> (Int, Int, Str) { (@period.start.first, @period.end.last, @wording) }
 
 // A record is a reply that confirms employment.
 pub fn Received.is_record(self) -> Bool { @reply.outcome == :confirmed }

@@ -111,7 +111,7 @@ fn reach_both_ends(records: [Received], stated: Stated) -> Bool {
 fn home_of(record: Received, jobs: [Stated]) -> Size? {
   positions(jobs.size).filter(job => record.may_describe(jobs[job])).max_by(job => {
     stated = jobs[job]
-    (record.has_title_of(stated), -record.period.distance(stated.period), stated.period.start.first)
+    (record.has_title_of(stated), -record.period.distance(stated.period), stated.recency())
   })
 }
 
@@ -128,7 +128,7 @@ fn fallback_for(
   nearest = try positions(jobs.size)
     .filter(job => record.is_about(jobs[job]) and record.sender.matches(jobs[job].payer))
     .filter(job => not paired[job].any(at => replies[at].is_record()))
-    .min_by(job => record.period.distance(jobs[job].period))
+    .max_by(job => (-record.period.distance(jobs[job].period), jobs[job].recency()))
 
   is_only_version = paired[nearest].all(at => {
     replies[at].reply.outcome.is_silence and record.settles(replies[at])

@@ -91,3 +91,15 @@ test "a record with one date isn't shared with a job that has its own from that 
     [record("Acme", "Clerk", "2010", "2012"), record("Acme", "Manager", "2008", "")],
   ) == "[[0], [1]] []"
 }
+
+test "a record that suits two jobs as well goes to the later, whichever was stated first" {
+  (earlier, later, dates) = each(
+    (job("Acme", "Clerk", "2010", "2012"), job("Acme", "Porter", "2010", "2014"), ""),
+    (job("Acme", "Clerk", "2010", "2012"), job("Acme", "Porter", "2010", "2012"), ""),
+    (job("Acme", "Clerk", "2010", "2010"), job("Acme", "Clerk", "2020", "2020"), "2015"),
+  )
+
+  replies: List<Reply> = [record("Acme", "Manager", dates, dates)]
+  expect pairs([earlier, later], replies) == "[[], [0]] []"
+  expect pairs([later, earlier], replies) == "[[0], []] []"
+}

@@ -1,5 +1,6 @@
 // Rules that hold of any case at all. These jobs and replies needn't fit each other, and are drawn
 // from few enough years that they meet.
+import random
 import ./cases { Case, Job, Outcome, Reply, Tolerances }
 import ./references { compare }
 import ./samples {
@@ -78,6 +79,35 @@ test "the order of the replies doesn't change a grade" (
 ) {
   expect compare(sketched(jobs, replies.reversed())).jobs.map(one => one.grade)
     == compare(sketched(jobs, replies)).jobs.map(one => one.grade)
+}
+
+// Jobs that are stated alike in every way may swap their reports, so those are counted.
+fn expect_same_reports(jobs: [Sketch], reordered: [Sketch], replies: [ReplySketch]) {
+  before = compare(sketched(jobs, replies))
+  after = compare(sketched(reordered, replies))
+  expect after.unmatched == before.unmatched
+  for one in before.jobs {
+    expect after.jobs.count(other => other == one) == before.jobs.count(other => other == one)
+  }
+}
+
+test "the order of the stated jobs doesn't change their reports" (
+  jobs: List<Sketch>,
+  replies: List<ReplySketch>,
+  seed: u64,
+) {
+  var shuffled = copy jobs, rng = random.new(seed)
+  rng.shuffle(edit shuffled)
+  expect_same_reports(jobs, shuffled, replies)
+}
+
+test "the order of two jobs that start together doesn't change their reports" (
+  a: Sketch,
+  b: Sketch,
+  replies: List<ReplySketch>,
+) {
+  twin = Sketch { ..b, company: a.company, first: a.first }
+  expect_same_reports([a, twin], [twin, a], replies)
 }
 
 test "replies about one company don't touch a job at another" (
