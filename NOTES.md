@@ -50,4 +50,4 @@ Grading
   - It's the job's only record and its sender's only one about the company, its sender is the stated legal employer of no job there, and this job's hasn't answered.
   - Its dates may lie outside this job and inside another, which some other reply may be about too.
 - An unanswered request stops counting once the same sender has answered for that time. A record and a request that both lie in one year, and give a date as just that year, may be of different roles.
-- A title that's contradicted but left unconfirmed keeps the job unverified, whatever `requires_title` says.
+- A title that's contradicted but left unconfirmed keeps the job unverified, whatever `requires_title` says. A record that only this job has, and that ends with it, contradicts its title even if the job shares another record.

@@ -284,7 +284,7 @@ fn compare_title(
     return Finding { ..same, verdict: :harmless, note }
   }
 
-  if shared.title {
+  if shared.title and not shared.has_own_title {
     return unconfirmed(:title, stated.job.title, "the record's title is for another stated job")
   }
 
@@ -294,6 +294,10 @@ fn compare_title(
   }
 
   different = Finding { ..same, verdict, note: "a different title" }
+  if shared.title {
+    return different.unless("another record is shared with another stated job")
+  }
+
   is_incomplete = records.any(record => record.has_dates() and record.title is none)
   if is_incomplete { different.unless("another record leaves the title out") } else { different }
 }

@@ -76,7 +76,8 @@ pub fn compare(case: Case) -> Report {
   paired = pairing.pair(both.jobs, both.replies)
   jobs = List.filled_by(both.jobs.size, at => {
     replies = paired[at].map(index => both.replies[index])
-    shared = sharing.shared_parts(at, both.jobs, both.replies, paired)
+    shared =
+      sharing.shared_parts(at, both.jobs, both.replies, paired, case.tolerances.harmless_months)
     examined = grading.examine(both.jobs[at], replies, shared, case.tolerances)
     excuse = if examined.any(finding => finding.verdict.is_discrepancy) {
       Pairs { jobs: both.jobs, replies: both.replies, paired }.excuse(at, case.tolerances)

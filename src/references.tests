@@ -564,3 +564,10 @@ test "a year doesn't hide the months in which a silent employer may have given t
   expect graded(jobs, [temp, reply("Acme", :no_record)])
     == "minor difference, employer harmless, title minor"
 }
+
+test "sharing the next job's record doesn't verify a title that the job's own contradicts" {
+  expect graded(
+    [job("Acme", "Director", "2015-01", "2020-01"), job("Acme", "Manager", "2020-01", "present")],
+    [record("Acme", "Analyst", "2015-01", "2020-01"), manager_from("2020-01")],
+  ) == "unverified, title unconfirmed; unverified, end unconfirmed"
+}

@@ -5,7 +5,14 @@ import ./entries { Received, Stated }
 import ./pairing
 
 // The parts of a job that its records don't speak of, because they give another job's.
-pub data Shared { start: Bool = false, end: Bool = false, title: Bool = false }
+// `has_own_title` is true if a record that no other job has gives the title that this one ended
+// with.
+pub data Shared {
+  start: Bool = false,
+  end: Bool = false,
+  title: Bool = false,
+  has_own_title: Bool = false,
+}
 
 // Takes note that `record`, which is about the time `given`, is paired with both `stated` and
 // `other`. A date that falls outside the record still has to be compared with it.
@@ -29,15 +36,23 @@ pub fn shared_parts(
   jobs: [Stated],
   replies: [Received],
   paired: [List<Size>],
+  harmless_months: Size,
 ) -> Shared {
   var shared = Shared {}
   for index in paired[job] {
     record = replies[index]
     if not record.is_record() { continue }
     given = pairing.presumed_period(record, jobs)
+    var is_shared = false
     for other, indexes in paired {
-      if other != job and indexes.has(index) { shared.add(record, given, jobs[job], jobs[other]) }
+      if other == job or not indexes.has(index) { continue }
+      shared.add(record, given, jobs[job], jobs[other])
+      is_shared = true
     }
+
+    ends_with_job = record.reply.end is not none
+      and record.period.end.distance(jobs[job].period.end) <= harmless_months
+    if ends_with_job and record.title is not none and not is_shared { shared.has_own_title = true }
   }
 
   shared

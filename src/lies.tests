@@ -1,0 +1,183 @@
+// Generated careers in which the candidate misstates one thing, which has to be found. Every
+// employer answers, in months, so most cases have several replies.
+import ./careers { Answer, Career, Move, Role, Span, Truth }
+import ./cases { Case, TitleGrade, Tolerances }
+import ./findings { Field, Verdict }
+import ./printing
+import ./references { Report, compare }
+import ./samples { Length }
+
+type Slack = Int where 0 <= it <= 8
+
+data Client { harmless: Slack, more_for_minor: Slack, different_title: TitleGrade }
+
+fn Client.tolerances(self) -> Tolerances {
+  Tolerances {
+    harmless_months: @harmless,
+    minor_months: @harmless + @more_for_minor,
+    different_title: @different_title,
+  }
+}
+
+fn Client.verdict(self, months: Length) -> Verdict {
+  if months <= @harmless { return :harmless }
+  if months <= @harmless + @more_for_minor { :minor } else { :major }
+}
+
+// The career with at least `room` months between stints. Each agency is named in its job, so that
+// no company is still awaited.
+fn answered(career: [Role], room: Length) -> Truth {
+  Truth.of(career.map(role => {
+    move: Move = match role.move {
+      :new_job(company, gap) => :new_job(company, max(gap, room))
+      :promotion(_) => role.move
+    }
+
+    agency = if role.agency is some(:in_reply) { :in_both } else { role.agency }
+    Role { ..role, move, agency, answer: :full, states_years: false }
+  }))
+}
+
+// A misstatement, and the verdict that it should get.
+data Lie { case: Case, job: Int, field: Field, verdict: Verdict }
+
+fn Lie.new(told: Truth, client: Client, job: Int, field: Field, verdict: Verdict) -> Lie {
+  Lie { case: Case { ..told.told(), tolerances: client.tolerances() }, job, field, verdict }
+}
+
+// Shows the whole report if it fails.
+fn Lie.expect_found(self, report: Report) {
+  findings = report.jobs[@job].findings
+  is_found = findings.any(one => one.field == @field and one.verdict == @verdict)
+  shown = if is_found { "" } else { printing.to_text(report) }
+  expect shown == ""
+}
+
+fn Lie.expect_found_if_paired(self, record: Int) {
+  report = compare(@case)
+  if report.jobs[@job].replies.any(one => one.index == record) {
+    @expect_found(report)
+  } else {
+    expect report.jobs[@job].grade == :unverified
+  }
+}
+
+// A blank may send the record to other jobs, or leave it with a date that suits one which has no
+// other record from that employer. Then this job just mustn't be verified. Otherwise it's no
+// excuse.
+fn Lie.expect_found_despite(self, record: Int, blank: Answer) {
+  complete = compare(@case)
+  @expect_found(complete)
+
+  var case = copy @case
+  if blank == :no_start {
+    case.replies[record].start = none
+  } else {
+    case.replies[record].end = none
+  }
+
+  partial = compare(case)
+  reply = case.replies[record]
+  suits_another = partial.jobs.any(one => {
+    apart = one.stated.period(case.stated_on).distance(reply.period(case.stated_on))
+    one.stated != case.jobs[@job]
+      and apart <= case.tolerances.harmless_months
+      and one.replies.all(other => other.index == record or other.reply.employer != reply.employer)
+  })
+
+  if pairing_of(partial) == pairing_of(complete) and not suits_another {
+    @expect_found(partial)
+  } else if @verdict.is_discrepancy {
+    expect partial.jobs[@job].grade != :verified
+  }
+}
+
+fn pairing_of(report: Report) -> List<List<Size>> {
+  report.jobs.map(job => job.replies.map(one => one.index))
+}
+
+fn Span.months(self) -> Int { @last - @first + 1 }
+
+// Whether a record of several stated jobs takes in neither most of this one nor a year of it. It
+// may then go to just the others.
+fn may_drop_out(job: Span, record: Span, added: Length) -> Bool {
+  record.months() > job.months() and job.months() < 12 and job.months() <= added
+}
+
+test "a padded end is found, even if its record has no start" (
+  career: Career,
+  added: Length,
+  client: Client,
+) {
+  truth = answered(career, room: added)
+  for at, job in truth.jobs {
+    if truth.jobs.any(next => next.first == job.last + 1) { continue }
+    record = truth.records.find_where(one => one.last == job.last) else panic("no record")
+    var told = copy truth
+    told.jobs[at].last += added
+    lie = Lie(told, client, at, :end, client.verdict(added))
+    if may_drop_out(job, truth.records[record], added) {
+      lie.expect_found_if_paired(record)
+    } else {
+      lie.expect_found_despite(record, :no_start)
+    }
+  }
+}
+
+test "a padded start is found, even if its record has no end" (
+  career: Career,
+  added: Length,
+  client: Client,
+) {
+  truth = answered(career, room: added)
+  for at, job in truth.jobs {
+    if truth.jobs.any(before => before.last + 1 == job.first) { continue }
+    record = truth.records.find_where(one => one.first == job.first) else panic("no record")
+    var told = copy truth
+    told.jobs[at].first -= added
+    lie = Lie(told, client, at, :start, client.verdict(added))
+    if may_drop_out(job, truth.records[record], added) {
+      lie.expect_found_if_paired(record)
+    } else {
+      lie.expect_found_despite(record, :no_end)
+    }
+  }
+}
+
+test "a hidden break is found" (career: Career, client: Client) {
+  truth = answered(career, room: 1)
+  for at in 1..truth.jobs.size {
+    (before, after) = (truth.jobs[at - 1], truth.jobs[at])
+    gap = Length.of(after.first - before.last - 1) else continue
+    if before.company != after.company { continue }
+    var told = copy truth
+    told.jobs[at].first = before.first
+    told.jobs[at].names_agency = before.names_agency or after.names_agency
+    _ = told.jobs.remove(at - 1)
+    lie = Lie(told, client, at - 1, :continuity, client.verdict(gap))
+
+    // A record that's shared with another job may not be paired with this one.
+    has_own_records = truth.records.any(one => one.first == before.first)
+      and truth.records.any(one => one.last == after.last)
+    if has_own_records {
+      lie.expect_found(compare(lie.case))
+    } else if lie.verdict.is_discrepancy {
+      expect compare(lie.case).jobs[at - 1].grade != :verified
+    }
+  }
+}
+
+test "a false title is found, even if its record leaves a date out" (
+  career: Career,
+  client: Client,
+) {
+  truth = answered(career, room: 1)
+  verdict: Verdict = if client.different_title == :major { :major } else { :minor }
+  for at, job in truth.jobs {
+    // A record only has the last title of the jobs that share it.
+    record = truth.records.find_where(one => one.last == job.last) else continue
+    var lie = Lie(truth, client, at, :title, verdict)
+    lie.case.jobs[at].title = "director"
+    for blank in [Answer.no_start, :no_end] { lie.expect_found_despite(record, blank) }
+  }
+}
