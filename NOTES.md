@@ -2,6 +2,9 @@
 
 ## Open questions
 - **Does rule 7 also hold when there are other replies about the same company?** For now it's only promised of a reply that's the only one about it. Say that I state Acme from 2015, Acme answers "from 2012" and an agency declines. That stays a major difference, as a real one in the date that was given, though "2012 to 2013" would be unmatched and give none.
+- **Should a record that takes in just the last or first months of a job be shared with it?** Say that I temped as a Clerk from 2015-03, was taken on in 2015-12 and became Manager in 2016-07, and Acme keeps one record from 2015-12. It has under half of the Clerk job, so it's only compared with the Manager job, whose start is then a major difference, though I told the truth. The same can happen whenever each side lists a change that the other doesn't. It's left so because a misdated promotion looks the same.
+- **Is a long gap between two stated jobs harmless if they share a record?** For now "2010 to 2012" and "2018 to 2020" are both verified by "2010 to 2020", since an employer may give a rehire's first and last days. Rule 5 could also be read as making the gap a difference.
+- **Must a year add no difference even if it changes which job a reply goes to?** For now rule 2 only promises that of a true history, and of a lone job with one reply that isn't "no record". If I state two jobs at Acme at once, 2015-07 to 2017-08 and "2015 to 2016", a record of "2015-07 to 2016" is held against the first, though "2015-07 to 2016-02" isn't.
 
 ## Rules that must always hold
 1. An employer's silence is never held against me: not a request that went unanswered, not a refusal, and not a field that was left blank.

@@ -571,3 +571,32 @@ test "sharing the next job's record doesn't verify a title that the job's own co
     [record("Acme", "Analyst", "2015-01", "2020-01"), manager_from("2020-01")],
   ) == "unverified, title unconfirmed; unverified, end unconfirmed"
 }
+
+// This is an open question in NOTES.md.
+test "a record that has under a year and under half of a job is held against the next alone" {
+  expect graded(
+    [job("Acme", "Clerk", "2015-03", "2016-06"), job("Acme", "Manager", "2016-07", "2021-01")],
+    [temping(), record("Acme", "Manager", "2015-12", "2021-01")],
+  )
+    == "unverified, employer harmless, end unconfirmed, title unconfirmed; major difference, start major"
+}
+
+// This is an open question in NOTES.md.
+test "a gap between two stated jobs that share a record is harmless, however long" {
+  expect graded(
+    [job("Acme", "Clerk", "2010", "2012"), job("Acme", "Clerk", "2018", "2020")],
+    [record("Acme", "Clerk", "2010", "2020")],
+  ) == "verified, end harmless; verified, start harmless"
+}
+
+// This is an open question in NOTES.md.
+test "a year can bring a record to a job that was held alongside its own" {
+  jobs: List<Job> = [
+    job("Acme", "Analyst", "2015-07", "2017-08"),
+    job("Acme", "Manager", "2015", "2016"),
+  ]
+  expect graded(jobs, [record("Acme", "", "2015-07", "2016-02")])
+    == "unverified, employer unconfirmed; verified, title unconfirmed"
+  expect graded(jobs, [record("Acme", "", "2015-07", "2016")])
+    == "major difference, end major, title unconfirmed; verified, title unconfirmed"
+}
