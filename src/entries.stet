@@ -17,7 +17,21 @@ pub data Received { reply: Reply, sender: Name, workplace: Name, title: Name?, p
 
 pub data Entries { jobs: List<Stated>, replies: List<Received> }
 
+// Whether these are the case's jobs and replies, in order and with their own dates.
+pub spec fn are_of(case: Case, jobs: [Stated], replies: [Received]) -> Bool {
+  jobs.size == case.jobs.size
+    and replies.size == case.replies.size
+    and (every at, one in jobs {
+      one.job == case.jobs[at] and one.period == one.job.period(case.stated_on)
+    })
+    and (every at, one in replies {
+      one.reply == case.replies[at] and one.period == one.reply.period(case.stated_on)
+    })
+}
+
 pub fn Entries.new(case: Case) -> Entries {
+  claim are_of(case, result.jobs, result.replies)
+
   companies = Synonyms.new(:company, case.company_aliases.map(group => group.map(name => "{name}")))
   titles = Synonyms.new(:title, case.equivalent_titles.map(group => group.map(name => "{name}")))
   Entries {

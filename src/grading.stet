@@ -3,6 +3,7 @@ import ./cases { Tolerances }
 import ./dates { Months }
 import ./entries { Received, Stated }
 import ./findings { Field, Finding, Verdict, verdict_for }
+import ./rules { gives }
 import ./sharing { Shared }
 import ./silence { Pending }
 
@@ -21,7 +22,7 @@ pub fn examine(
   }
 
   // The job can't be verified unless a record gives both dates.
-  claim if not replies.any(one => gives(one, :start) and gives(one, :end)) {
+  claim if not replies.any(one => gives(one.reply, :start) and gives(one.reply, :end)) {
     result.any(
       finding => finding.field != :title and finding.verdict is :unconfirmed | :minor | :major
     )
@@ -30,7 +31,7 @@ pub fn examine(
   // A field that no record gives is unconfirmed.
   claim every finding in result {
     if finding.field is :start | :end | :title
-        and not replies.any(one => gives(one, finding.field)) {
+        and not replies.any(one => gives(one.reply, finding.field)) {
       finding.verdict == :unconfirmed
     }
   }
@@ -78,15 +79,6 @@ pub fn examine(
 
   found.push(compare_title(stated, records, shared, tolerances).unless(title_excuse))
   found
-}
-
-spec fn gives(one: Received, field: Field) -> Bool {
-  one.reply.outcome == :confirmed and match field {
-    :start => one.reply.start is not none
-    :end => one.reply.end is not none
-    :title => one.reply.given_title() is not none
-    :employer | :continuity => false
-  }
 }
 
 spec fn agrees_on(one: Received, stated: Stated, field: Field) -> Bool {

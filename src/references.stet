@@ -1,12 +1,12 @@
 // The library's entry point: `compare` takes a Case and returns its Report.
 import json { Json }
 import ./cases { Case, Job, Reply }
-import ./dates { Date }
 import ./doubts { Pairs }
 import ./entries { Entries }
-import ./findings { Field, Finding, Grade }
+import ./findings { Finding, Grade }
 import ./grading
 import ./pairing
+import ./rules
 import ./sharing
 
 // The jobs are in the order that the candidate stated them.
@@ -32,69 +32,47 @@ pub fn compare(case: Case) -> Report {
   claim every job in result.jobs { are_from(job.replies, case) }
   claim are_from(result.unmatched, case)
 
-  // A job that only met with silence is unverified, and nothing in it is called a discrepancy.
-  claim every job in result.jobs {
-    if job.replies.all(one => one.reply.outcome is :declined | :no_response) {
-      job.grade == :unverified and job.findings.all(finding => finding.verdict == :unconfirmed)
-    }
-  }
-
-  // A job has a difference just if one of its findings does, and that shows the employer's version.
-  claim every job in result.jobs {
-    (job.grade == :major_difference) == job.findings.any(finding => finding.verdict == :major)
-      and (job.grade is :minor_difference | :major_difference)
-        == job.findings.any(finding => finding.verdict is :minor | :major)
-  }
-
-  claim every job in result.jobs {
-    every finding in job.findings {
-      if finding.verdict is :minor | :major { finding.reported is not none }
-    }
-  }
-
-  // A job is only verified if an employer confirmed it, and gave both a start and an end.
-  claim every job in result.jobs {
-    if job.grade == :verified {
-      job.replies.any(one => {
-        one.reply.outcome == :confirmed
-          and one.reply.start is not none
-          and one.reply.end is not none
-      })
-    }
-  }
-
-  // If one side gives a year and the other a date in it, they agree.
-  claim every job in result.jobs {
-    every one in job.replies {
-      every finding in job.findings {
-        if shares_year(job.stated, one.reply, finding.field) { finding.verdict == :agrees }
-      }
-    }
-  }
+  // rules.stet spells these out.
+  claim every job in result.jobs { rules.silence_is_no_discrepancy(job) }
+  claim every job in result.jobs { rules.blanks_are_unconfirmed(job) }
+  claim every job in result.jobs { rules.years_agree(job) }
+  claim every job in result.jobs { rules.verified_has_both_dates(job) }
+  claim every job in result.jobs { rules.grade_follows_findings(job) }
 
   both = Entries.new(case)
   paired = pairing.pair(both.jobs, both.replies)
-  jobs = List.filled_by(both.jobs.size, at => {
-    replies = paired[at].map(index => both.replies[index])
-    shared =
-      sharing.shared_parts(at, both.jobs, both.replies, paired, case.tolerances.harmless_months)
-    examined = grading.examine(both.jobs[at], replies, shared, case.tolerances)
-    excuse = if examined.any(finding => finding.verdict.is_discrepancy) {
-      Pairs { jobs: both.jobs, replies: both.replies, paired }.excuse(at, case.tolerances)
-    } else {
-      none
-    }
+  pairs = Pairs { jobs: both.jobs, replies: both.replies, paired }
+  Report {
+    jobs: List.filled_by(both.jobs.size, at => report_on(at, pairs, case)),
+    unmatched: listed(pairing.unmatched(paired, case.replies.size), case.replies),
+  }
+}
 
-    found = examined.map(finding => finding.unless(excuse))
-    JobReport {
-      stated: case.jobs[at],
-      grade: findings.grade_of(found, case.tolerances),
-      findings: found,
-      replies: listed(paired[at], case.replies),
-    }
-  })
+fn report_on(at: Size, pairs: Pairs, case: Case) -> JobReport {
+  proved require entries.are_of(case, pairs.jobs, pairs.replies)
+  claim result.stated == case.jobs[at]
+  claim every index: Size { lists(result.replies, index) == pairs.paired[at].has(index) }
+  claim are_from(result.replies, case)
+  claim rules.silence_is_no_discrepancy(result)
+  claim rules.blanks_are_unconfirmed(result)
+  claim rules.years_agree(result)
+  claim rules.verified_has_both_dates(result)
+  claim rules.grade_follows_findings(result)
 
-  Report { jobs, unmatched: listed(pairing.unmatched(paired, case.replies.size), case.replies) }
+  tolerances = case.tolerances
+  replies = pairs.paired[at].map(index => pairs.replies[index])
+  shared =
+    sharing.shared_parts(at, pairs.jobs, pairs.replies, pairs.paired, tolerances.harmless_months)
+  examined = grading.examine(pairs.jobs[at], replies, shared, tolerances)
+  has_discrepancy = examined.any(finding => finding.verdict.is_discrepancy)
+  excuse = if has_discrepancy { pairs.excuse(at, tolerances) } else { none }
+  found = examined.map(finding => finding.unless(excuse))
+  JobReport {
+    stated: case.jobs[at],
+    grade: findings.grade_of(found, tolerances),
+    findings: found,
+    replies: listed(pairs.paired[at], case.replies),
+  }
 }
 
 fn listed(indexes: [Size], replies: [Reply]) -> List<Listed> {
@@ -108,25 +86,5 @@ spec fn lists(replies: [Listed], index: Int) -> Bool {
 spec fn are_from(replies: [Listed], case: Case) -> Bool {
   every one in replies {
     one.index < case.replies.size and one.reply == case.replies[one.index]
-  }
-}
-
-spec fn shares_year(job: Job, reply: Reply, field: Field) -> Bool {
-  reply.outcome == :confirmed and match field {
-    :start => reply.start is some(start) and is_one_year(job.start, start)
-    :end => job.end is :on(ours) and reply.end is some(:on(theirs)) and is_one_year(ours, theirs)
-    :employer | :continuity | :title => false
-  }
-}
-
-spec fn is_one_year(a: Date, b: Date) -> Bool {
-  (a is :year(_) or b is :year(_)) and year_of(a) == year_of(b)
-}
-
-spec fn year_of(date: Date) -> Int {
-  match date {
-    :year(year) => year
-    :month(month) => month.year
-    :day(day) => day.year
   }
 }

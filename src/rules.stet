@@ -1,0 +1,85 @@
+// The rules of NOTES.md, as they apply to one job's report. `references.compare` is proved to keep
+// each of them.
+//
+// They're opaque so that its proof only has to pass them on from `report_on`.
+import ./cases { Job, Reply }
+import ./dates { Date }
+import ./findings { Field }
+import ./references { JobReport }
+
+// A job that only met with silence is unverified, and nothing in it is called a discrepancy.
+pub spec fn silence_is_no_discrepancy(job: JobReport) -> Bool {
+  opaque
+  if job.replies.all(one => one.reply.outcome is :declined | :no_response) {
+    job.grade == :unverified and job.findings.all(finding => finding.verdict == :unconfirmed)
+  }
+}
+
+// A start, an end or a title that none of the job's confirming replies gives is unconfirmed.
+pub spec fn blanks_are_unconfirmed(job: JobReport) -> Bool {
+  opaque
+  every finding in job.findings {
+    if finding.field is :start | :end | :title
+        and not job.replies.any(one => gives(one.reply, finding.field)) {
+      finding.verdict == :unconfirmed
+    }
+  }
+}
+
+pub spec fn gives(reply: Reply, field: Field) -> Bool {
+  reply.outcome == :confirmed and match field {
+    :start => reply.start is not none
+    :end => reply.end is not none
+    :title => reply.given_title() is not none
+    :employer | :continuity => false
+  }
+}
+
+// If one side gives a year and the other a date in it, they agree.
+pub spec fn years_agree(job: JobReport) -> Bool {
+  opaque
+  every one in job.replies {
+    every finding in job.findings {
+      if shares_year(job.stated, one.reply, finding.field) { finding.verdict == :agrees }
+    }
+  }
+}
+
+pub spec fn shares_year(job: Job, reply: Reply, field: Field) -> Bool {
+  reply.outcome == :confirmed and match field {
+    :start => reply.start is some(start) and is_one_year(job.start, start)
+    :end => job.end is :on(ours) and reply.end is some(:on(theirs)) and is_one_year(ours, theirs)
+    :employer | :continuity | :title => false
+  }
+}
+
+spec fn is_one_year(a: Date, b: Date) -> Bool {
+  (a is :year(_) or b is :year(_)) and year_of(a) == year_of(b)
+}
+
+spec fn year_of(date: Date) -> Int {
+  match date {
+    :year(year) => year
+    :month(month) => month.year
+    :day(day) => day.year
+  }
+}
+
+// A job is only verified if an employer confirmed it, and gave both a start and an end.
+pub spec fn verified_has_both_dates(job: JobReport) -> Bool {
+  opaque
+  if job.grade == :verified {
+    job.replies.any(one => gives(one.reply, :start) and gives(one.reply, :end))
+  }
+}
+
+// A job has a difference just if one of its findings does, and that shows the employer's version.
+pub spec fn grade_follows_findings(job: JobReport) -> Bool {
+  opaque
+  (job.grade == :major_difference) == job.findings.any(finding => finding.verdict == :major)
+    and (job.grade is :minor_difference | :major_difference)
+      == job.findings.any(finding => finding.verdict is :minor | :major)
+    and every finding in job.findings {
+      if finding.verdict is :minor | :major { finding.reported is not none }
+    }
+}
