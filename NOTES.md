@@ -30,7 +30,7 @@ Dates
 - A job or a reply that ends before it starts makes the whole case unreadable.
 
 Pairing (a record is a confirming reply)
-- An agency's reply is paired if the job names the agency, or the reply names the company as its `client`.
+- An agency's reply is paired if the job names the agency, or the reply names the company as its `client`. One that names some other client isn't.
 - One reply may be paired with several jobs, as when a candidate lists each promotion and the employer keeps one record.
 - A record goes to a job at that company if one of them takes in most of the other, or a year of it. Among several, the same title wins, then the nearest dates, then the later job. If it lies wholly inside another job that has records, that job gets it too.
 - A job that has a record of its own shares no other from that sender, unless a year or a blank leaves it open that its own is another job's.

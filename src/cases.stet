@@ -68,6 +68,18 @@ fn is_in_order(start: Date?, end: End?) -> Bool {
 // Unknown fields are refused, since a misspelled one would otherwise pass for silence.
 pub fn Case.from_json(source: [u8]) -> Case { json.decode_strict<Case>(source) }
 
+pub fn Case.company_groups(self) -> List<List<Text>> { as_texts(@company_aliases) }
+pub fn Case.title_groups(self) -> List<List<Text>> { as_texts(@equivalent_titles) }
+
+fn as_texts(groups: [List<Name>]) -> List<List<Text>> {
+  claim result.size == groups.size
+  claim every at, group in result {
+    group.size == groups[at].size and every i, name in group { name == groups[at][i] }
+  }
+
+  groups.map(group => group.map(name => "{name}"))
+}
+
 pub fn Job.period(self, stated_on: Date) -> Period { Period.new(@start, @end, stated_on) }
 pub fn Reply.period(self, stated_on: Date) -> Period { Period.new(@start, @end, stated_on) }
 

@@ -2,6 +2,7 @@
 import ./cases { Case, Job, Reply }
 import ./dates { Months, Period }
 import ./names { Name, Synonyms }
+import ./rules
 
 // `payer` is the legal employer. It only differs from `workplace` if there's an agency.
 pub data Stated {
@@ -17,23 +18,31 @@ pub data Received { reply: Reply, sender: Name, workplace: Name, title: Name?, p
 
 pub data Entries { jobs: List<Stated>, replies: List<Received> }
 
-// Whether these are the case's jobs and replies, in order and with their own dates.
+// Whether these are the case's jobs and replies, in order.
 pub spec fn are_of(case: Case, jobs: [Stated], replies: [Received]) -> Bool {
   jobs.size == case.jobs.size
     and replies.size == case.replies.size
-    and (every at, one in jobs {
-      one.job == case.jobs[at] and one.period == one.job.period(case.stated_on)
-    })
-    and (every at, one in replies {
-      one.reply == case.replies[at] and one.period == one.reply.period(case.stated_on)
-    })
+    and (every at, one in jobs { one.job == case.jobs[at] and one.is_as_written(case) })
+    and (every at, one in replies { one.reply == case.replies[at] and one.is_as_written(case) })
+}
+
+pub spec fn Stated.is_as_written(self, case: Case) -> Bool {
+  @period == @job.period(case.stated_on)
+    and @payer.stands_for(:company, case.company_groups(), @job.agency else @job.employer)
+    and @workplace.stands_for(:company, case.company_groups(), @job.employer)
+}
+
+pub spec fn Received.is_as_written(self, case: Case) -> Bool {
+  @period == @reply.period(case.stated_on)
+    and @sender.stands_for(:company, case.company_groups(), @reply.employer)
+    and @workplace.stands_for(:company, case.company_groups(), @reply.client else @reply.employer)
 }
 
 pub fn Entries.new(case: Case) -> Entries {
   claim are_of(case, result.jobs, result.replies)
 
-  companies = Synonyms.new(:company, case.company_aliases.map(group => group.map(name => "{name}")))
-  titles = Synonyms.new(:title, case.equivalent_titles.map(group => group.map(name => "{name}")))
+  companies = Synonyms.new(:company, case.company_groups())
+  titles = Synonyms.new(:title, case.title_groups())
   Entries {
     jobs: case.jobs.map(job => Stated {
       job,
@@ -87,7 +96,42 @@ pub fn Received.period_in(self, stated: Stated) -> Period {
 pub fn Received.is_about(self, stated: Stated) -> Bool {
   @workplace.matches(stated.workplace)
     or @sender.matches(stated.workplace)
-    or @workplace.matches(stated.payer)
+    or (@sender.matches(stated.payer) and @workplace.matches(stated.payer))
+}
+
+pub proof fn is_about_as_written(received: Received, stated: Stated, case: Case) {
+  require received.is_as_written(case), stated.is_as_written(case)
+  claim if received.is_about(stated) { rules.is_about(received.reply, stated.job, case) }
+
+  groups = case.company_groups()
+  (reply, job) = (received.reply, stated.job)
+  names.matches_mean_the_same(
+    :company,
+    groups,
+    received.workplace,
+    reply.client else reply.employer,
+    stated.workplace,
+    job.employer,
+  )
+  names.matches_mean_the_same(
+    :company, groups, received.sender, reply.employer, stated.workplace, job.employer,
+  )
+  names.matches_mean_the_same(
+    :company,
+    groups,
+    received.workplace,
+    reply.client else reply.employer,
+    stated.payer,
+    job.agency else job.employer,
+  )
+  names.matches_mean_the_same(
+    :company,
+    groups,
+    received.sender,
+    reply.employer,
+    stated.payer,
+    job.agency else job.employer,
+  )
 }
 
 pub fn Received.may_describe(self, stated: Stated) -> Bool {

@@ -14,7 +14,36 @@ pub type Synonyms { kind: Kind, groups_by_key: Map<Text, List<Int>> }
 // A name that's ready to compare.
 pub type Name { key: Text, groups: List<Int> }
 
+// Whether two names differ only in how they're written, or one of the groups lists both.
+pub spec fn mean_the_same(kind: Kind, groups: [List<Text>], a: Str, b: Str) -> Bool {
+  opaque
+  key_of(kind, a) == key_of(kind, b) or any group in groups {
+    lists(kind, group, key_of(kind, a)) and lists(kind, group, key_of(kind, b))
+  }
+}
+
+spec fn lists(kind: Kind, group: [Text], key: Str) -> Bool {
+  any name in group { key_of(kind, name) == key }
+}
+
+// Whether each of these positions is that of a group which lists the key.
+spec fn all_list(kind: Kind, groups: [List<Text>], positions: [Int], key: Str) -> Bool {
+  every at in positions { 0 <= at < groups.size and lists(kind, groups[at], key) }
+}
+
+pub spec fn Synonyms.are_from(self, kind: Kind, groups: [List<Text>]) -> Bool {
+  @kind == kind
+    and every key, positions in @groups_by_key { all_list(kind, groups, positions, key) }
+}
+
+pub spec fn Name.stands_for(self, kind: Kind, groups: [List<Text>], written: Str) -> Bool {
+  opaque
+  @key == key_of(kind, written) and all_list(kind, groups, @groups, @key)
+}
+
 pub fn Synonyms.new(kind: Kind, groups: [List<Text>]) -> Synonyms {
+  claim result.are_from(kind, groups)
+
   var groups_by_key = Map<Text, List<Int>>()
   for number, group in groups {
     for name in group {
@@ -26,6 +55,10 @@ pub fn Synonyms.new(kind: Kind, groups: [List<Text>]) -> Synonyms {
 }
 
 pub fn Synonyms.name(self, written: Str) -> Name {
+  claim every groups: List<List<Text>> {
+    if @are_from(@kind, groups) { result.stands_for(@kind, groups, written) }
+  }
+
   key = key_of(@kind, written)
   groups: List<Int> = if @groups_by_key.get(key) is some(found) { found } else { [] }
   Name { key, groups }
@@ -33,6 +66,21 @@ pub fn Synonyms.name(self, written: Str) -> Name {
 
 pub fn Name.matches(self, other: Name) -> Bool {
   @key == other.key or @groups.any(group => other.groups.has(group))
+}
+
+pub proof fn matches_mean_the_same(
+  kind: Kind,
+  groups: [List<Text>],
+  a: Name,
+  first: Str,
+  b: Name,
+  second: Str,
+) {
+  claim if a.stands_for(kind, groups, first)
+      and b.stands_for(kind, groups, second)
+      and a.matches(b) {
+    mean_the_same(kind, groups, first, second)
+  }
 }
 
 // Whether the text names nothing, as "" and "-" don't.

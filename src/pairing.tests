@@ -43,6 +43,13 @@ test "an agency's placement with another client is another job" {
   ) == "[[]] [0]"
 }
 
+test "a placement at the agency's own office isn't a job with its client" {
+  expect pairs(
+    [job("Acme", "Clerk", "2015", "2018", agency: "Hays")],
+    [record("Adecco", "Porter", "2015", "2018", client: "Hays")],
+  ) == "[[]] [0]"
+}
+
 test "one job takes the records of all its promotions, but not of an earlier stint" {
   expect pairs(
     [job("Acme", "Manager", "2015", "2021")],

@@ -36,6 +36,7 @@ pub fn compare(case: Case) -> Report {
   claim every job in result.jobs { rules.silence_is_no_discrepancy(job) }
   claim every job in result.jobs { rules.blanks_are_unconfirmed(job) }
   claim every job in result.jobs { rules.years_agree(job) }
+  claim every job in result.jobs { rules.replies_are_about_it(job, case) }
   claim every job in result.jobs { rules.verified_has_both_dates(job) }
   claim every job in result.jobs { rules.grade_follows_findings(job) }
 
@@ -50,17 +51,27 @@ pub fn compare(case: Case) -> Report {
 
 fn report_on(at: Size, pairs: Pairs, case: Case) -> JobReport {
   proved require entries.are_of(case, pairs.jobs, pairs.replies)
+  proved require at < case.jobs.size and pairs.paired.size == case.jobs.size
+  proved require every index in pairs.paired[at] {
+    index < case.replies.size and pairs.replies[index].is_about(pairs.jobs[at])
+  }
+
   claim result.stated == case.jobs[at]
   claim every index: Size { lists(result.replies, index) == pairs.paired[at].has(index) }
   claim are_from(result.replies, case)
   claim rules.silence_is_no_discrepancy(result)
   claim rules.blanks_are_unconfirmed(result)
   claim rules.years_agree(result)
+  claim rules.replies_are_about_it(result, case)
   claim rules.verified_has_both_dates(result)
   claim rules.grade_follows_findings(result)
 
   tolerances = case.tolerances
   replies = pairs.paired[at].map(index => pairs.replies[index])
+  prove every one in replies { rules.is_about(one.reply, case.jobs[at], case) } by {
+    entries.is_about_as_written(one, pairs.jobs[at], case)
+  }
+
   shared =
     sharing.shared_parts(at, pairs.jobs, pairs.replies, pairs.paired, tolerances.harmless_months)
   examined = grading.examine(pairs.jobs[at], replies, shared, tolerances)

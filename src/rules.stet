@@ -2,9 +2,10 @@
 // each of them.
 //
 // They're opaque so that its proof only has to pass them on from `report_on`.
-import ./cases { Job, Reply }
+import ./cases { Case, Job, Reply }
 import ./dates { Date }
 import ./findings { Field }
+import ./names
 import ./references { JobReport }
 
 // A job that only met with silence is unverified, and nothing in it is called a discrepancy.
@@ -63,6 +64,26 @@ spec fn year_of(date: Date) -> Int {
     :month(month) => month.year
     :day(day) => day.year
   }
+}
+
+// Each of a job's replies is about that company, or is from the agency that the job names.
+pub spec fn replies_are_about_it(job: JobReport, case: Case) -> Bool {
+  opaque
+  every one in job.replies { is_about(one.reply, job.stated, case) }
+}
+
+// An agency's reply that names some other client doesn't count.
+pub spec fn is_about(reply: Reply, job: Job, case: Case) -> Bool {
+  opaque
+  is_one_company(reply.employer, job.employer, case)
+    or (reply.client is some(client) and is_one_company(client, job.employer, case))
+    or (job.agency is some(agency)
+      and is_one_company(reply.employer, agency, case)
+      and is_one_company(reply.client else reply.employer, agency, case))
+}
+
+spec fn is_one_company(a: Str, b: Str, case: Case) -> Bool {
+  names.mean_the_same(:company, case.company_groups(), a, b)
 }
 
 // A job is only verified if an employer confirmed it, and gave both a start and an end.
