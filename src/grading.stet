@@ -41,6 +41,20 @@ pub fn examine(
     if replies.any(one => agrees_on(one, stated, finding.field)) { finding.verdict == :agrees }
   }
 
+  // Nothing is left to answer only if both dates are close to a record's, or are changeovers.
+  claim if result.all(
+    finding => finding.field == :title or finding.verdict is :agrees | :harmless
+  ) {
+    (shared.start
+        or replies.any(
+          one => one.is_record() and is_within(tolerances.harmless_months, :start, stated, one)
+        ))
+      and (shared.end
+        or replies.any(
+          one => one.is_record() and is_within(tolerances.harmless_months, :end, stated, one)
+        ))
+  }
+
   records = replies.filter(received => received.is_record())
   waiting = silence.pending(stated, replies)
   job_excuse = silence.excuse(waiting, stated.period.possible())

@@ -77,6 +77,9 @@ fn spans(record: Received, home: Stated, stated: Stated) -> Bool {
 
 // The time that a record is taken to be about when it's shared.
 pub fn presumed_period(record: Received, jobs: [Stated]) -> Period {
+  claim if record.reply.start is not none { result.start == record.period.start }
+  claim if record.reply.end is not none { result.end == record.period.end }
+
   if record.has_one_date() and home_of(record, jobs) is some(home) {
     return record.period_in(jobs[home])
   }

@@ -38,15 +38,22 @@ pub fn compare(case: Case) -> Report {
   claim every job in result.jobs { rules.years_agree(job) }
   claim every job in result.jobs { rules.replies_are_about_it(job, case) }
   claim every job in result.jobs { rules.verified_has_both_dates(job) }
+  claim every job in result.jobs {
+    rules.verified_dates_are_close(job, case, rules.pairing_of(result))
+  }
+
   claim every job in result.jobs { rules.grade_follows_findings(job) }
 
   both = Entries.new(case)
   paired = pairing.pair(both.jobs, both.replies)
   pairs = Pairs { jobs: both.jobs, replies: both.replies, paired }
-  Report {
+  report = Report {
     jobs: List.filled_by(both.jobs.size, at => report_on(at, pairs, case)),
     unmatched: listed(pairing.unmatched(paired, case.replies.size), case.replies),
   }
+
+  prove rules.pairing_of(report) == paired
+  report
 }
 
 fn report_on(at: Size, pairs: Pairs, case: Case) -> JobReport {
@@ -58,12 +65,14 @@ fn report_on(at: Size, pairs: Pairs, case: Case) -> JobReport {
 
   claim result.stated == case.jobs[at]
   claim every index: Size { lists(result.replies, index) == pairs.paired[at].has(index) }
+  claim result.replies.map(one => one.index) == pairs.paired[at]
   claim are_from(result.replies, case)
   claim rules.silence_is_no_discrepancy(result)
   claim rules.blanks_are_unconfirmed(result)
   claim rules.years_agree(result)
   claim rules.replies_are_about_it(result, case)
   claim rules.verified_has_both_dates(result)
+  claim rules.verified_dates_are_close(result, case, pairs.paired)
   claim rules.grade_follows_findings(result)
 
   tolerances = case.tolerances

@@ -6,7 +6,7 @@ import ./cases { Case, Job, Reply }
 import ./dates { Date }
 import ./findings { Field }
 import ./names
-import ./references { JobReport }
+import ./references { JobReport, Listed, Report }
 
 // A job that only met with silence is unverified, and nothing in it is called a discrepancy.
 pub spec fn silence_is_no_discrepancy(job: JobReport) -> Bool {
@@ -92,6 +92,48 @@ pub spec fn verified_has_both_dates(job: JobReport) -> Bool {
   if job.grade == :verified {
     job.replies.any(one => gives(one.reply, :start) and gives(one.reply, :end))
   }
+}
+
+// The positions of each job's replies.
+pub spec fn pairing_of(report: Report) -> [List<Size>] {
+  report.jobs.map(job => job.replies.map(one => one.index))
+}
+
+// A verified job's start is within the client's tolerance of one that an employer gave. Or else a
+// record that had begun by then is shared with a job that's stated to start earlier. Likewise its
+// end.
+pub spec fn verified_dates_are_close(job: JobReport, case: Case, paired: [List<Size>]) -> Bool {
+  opaque
+  if job.grade == :verified {
+    job.replies.any(one => bears_out_start(one, job.stated, case, paired))
+      and job.replies.any(one => bears_out_end(one, job.stated, case, paired))
+  }
+}
+
+pub spec fn bears_out_start(one: Listed, job: Job, case: Case, paired: [List<Size>]) -> Bool {
+  (ours, theirs) = (job.period(case.stated_on).start, one.reply.period(case.stated_on).start)
+  has_earlier_job = any at, other in case.jobs {
+    is_paired(one.index, at, paired) and other.period(case.stated_on).start.first < ours.first
+  }
+
+  gives(one.reply, :start)
+    and (theirs.distance(ours) <= case.tolerances.harmless_months
+      or (has_earlier_job and theirs.first <= ours.last))
+}
+
+pub spec fn bears_out_end(one: Listed, job: Job, case: Case, paired: [List<Size>]) -> Bool {
+  (ours, theirs) = (job.period(case.stated_on).end, one.reply.period(case.stated_on).end)
+  has_later_job = any at, other in case.jobs {
+    is_paired(one.index, at, paired) and other.period(case.stated_on).end.last > ours.last
+  }
+
+  gives(one.reply, :end)
+    and (theirs.distance(ours) <= case.tolerances.harmless_months
+      or (has_later_job and theirs.last >= ours.first))
+}
+
+pub spec fn is_paired(reply: Size, job: Int, paired: [List<Size>]) -> Bool {
+  0 <= job < paired.size and paired[job].has(reply)
 }
 
 // A job has a difference just if one of its findings does, and that shows the employer's version.

@@ -3,6 +3,7 @@
 import ./dates { Period }
 import ./entries { Received, Stated }
 import ./pairing
+import ./rules { gives }
 
 // The parts of a job that its records don't speak of, because they give another job's.
 // `has_own_title` is true if a record that no other job has gives the title that this one ended
@@ -38,6 +39,16 @@ pub fn shared_parts(
   paired: [List<Size>],
   harmless_months: Size,
 ) -> Shared {
+  proved require job < jobs.size and paired.size == jobs.size
+  proved require every index in paired[job] { index < replies.size }
+  claim if result.start {
+    paired[job].any(index => starts_in_earlier_job(index, job, jobs, replies, paired))
+  }
+
+  claim if result.end {
+    paired[job].any(index => ends_in_later_job(index, job, jobs, replies, paired))
+  }
+
   var shared = Shared {}
   for index in paired[job] {
     record = replies[index]
@@ -56,4 +67,36 @@ pub fn shared_parts(
   }
 
   shared
+}
+
+pub spec fn starts_in_earlier_job(
+  index: Size,
+  job: Size,
+  jobs: [Stated],
+  replies: [Received],
+  paired: [List<Size>],
+) -> Bool {
+  record = replies[index]
+  ours = jobs[job].period.start
+  gives(record.reply, :start)
+    and record.period.start.first <= ours.last
+    and any other, indexes in paired {
+      indexes.has(index) and jobs[other].period.start.first < ours.first
+    }
+}
+
+pub spec fn ends_in_later_job(
+  index: Size,
+  job: Size,
+  jobs: [Stated],
+  replies: [Received],
+  paired: [List<Size>],
+) -> Bool {
+  record = replies[index]
+  ours = jobs[job].period.end
+  gives(record.reply, :end)
+    and record.period.end.last >= ours.first
+    and any other, indexes in paired {
+      indexes.has(index) and jobs[other].period.end.last > ours.last
+    }
 }
