@@ -93,10 +93,23 @@ pub fn Months.overlap(self, other: Months) -> Size { @within(other).count() }
 
 // The runs of months that lie between these ranges and in none of them, earliest first.
 pub fn gaps_between(ranges: [Months]) -> List<Months> {
+  claim every run: Months {
+    if lies_between(run, ranges) {
+      any gap in result { gap.first <= run.first and run.last <= gap.last }
+    }
+  }
+
   sorted = ranges.filter(range => range.count() > 0).sorted_by(range => range.first)
   earliest = sorted.first() else return []
   var gaps = List<Months>(), reached = earliest.last
-  for range in sorted {
+  for at, range in sorted {
+    invariant every run: Months {
+      if lies_between(run, ranges) {
+        (any gap in gaps { gap.first <= run.first and run.last <= gap.last })
+          or (reached < run.first and every i in 0..at { sorted[i].last < run.first })
+      }
+    }
+
     if range.first > reached + 1 {
       gaps.push(Months { first: reached + 1, last: range.first - 1 })
     }
@@ -105,6 +118,14 @@ pub fn gaps_between(ranges: [Months]) -> List<Months> {
   }
 
   gaps
+}
+
+// Whether some ranges come before the run and some after, and none of them meets it.
+pub spec fn lies_between(run: Months, ranges: [Months]) -> Bool {
+  run.first <= run.last
+    and ranges.any(range => range.first <= range.last < run.first)
+    and ranges.any(range => run.last < range.first <= range.last)
+    and ranges.all(range => range.last < run.first or run.last < range.first)
 }
 
 // The smallest difference that the two dates allow, in months.

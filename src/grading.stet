@@ -41,19 +41,14 @@ pub fn examine(
     if replies.any(one => agrees_on(one, stated, finding.field)) { finding.verdict == :agrees }
   }
 
-  // Nothing is left to answer only if both dates are close to a record's, or are changeovers.
-  claim if result.all(
-    finding => finding.field == :title or finding.verdict is :agrees | :harmless
-  ) {
-    (shared.start
-        or replies.any(
-          one => one.is_record() and is_within(tolerances.harmless_months, :start, stated, one)
-        ))
-      and (shared.end
-        or replies.any(
-          one => one.is_record() and is_within(tolerances.harmless_months, :end, stated, one)
-        ))
+  // The dates are only settled if each is close to a record's or is a changeover, and the records
+  // leave no long break.
+  claim if settles_dates(result) {
+    (shared.start or has_close(:start, stated, replies, tolerances))
+      and (shared.end or has_close(:end, stated, replies, tolerances))
   }
+
+  claim if settles_dates(result) { has_no_break(stated, dated_records(replies), tolerances) }
 
   records = replies.filter(received => received.is_record())
   waiting = silence.pending(stated, replies)
@@ -93,6 +88,35 @@ pub fn examine(
 
   found.push(compare_title(stated, records, shared, tolerances).unless(title_excuse))
   found
+}
+
+pub spec fn settles_dates(found: [Finding]) -> Bool {
+  every finding in found {
+    finding.field == :title or finding.verdict is :agrees | :harmless
+  }
+}
+
+spec fn has_close(edge: Edge, stated: Stated, replies: [Received], tolerances: Tolerances) -> Bool {
+  replies.any(one => one.is_record() and is_within(tolerances.harmless_months, edge, stated, one))
+}
+
+pub spec fn dated_records(replies: [Received]) -> [Received] {
+  replies.filter(one => one.is_record()).filter(one => one.has_dates())
+}
+
+// Whether the dates that the records give leave out no more than harmless runs between them.
+pub spec fn has_no_break(stated: Stated, dated: [Received], tolerances: Tolerances) -> Bool {
+  opaque
+  every run: Months {
+    if is_break(run, stated, dated.map(record => record.given_months())) {
+      run.count() <= tolerances.harmless_months
+    }
+  }
+}
+
+pub spec fn is_break(run: Months, stated: Stated, spans: [Months]) -> Bool {
+  months = stated.period.certain()
+  months.first <= run.first and run.last <= months.last and dates.lies_between(run, spans)
 }
 
 spec fn agrees_on(one: Received, stated: Stated, field: Field) -> Bool {
@@ -240,6 +264,10 @@ fn as_changeover(take date: Finding) -> Finding {
 
 // The months between one span and the next in which the candidate says that they worked.
 fn breaks_in(stated: Stated, spans: [Months]) -> List<Months> {
+  claim every run: Months {
+    if is_break(run, stated, spans) { result.any(gap => gap.count() >= run.count()) }
+  }
+
   dates.gaps_between(spans)
     .map(gap => gap.within(stated.period.certain()))
     .filter(gap => gap.count() > 0)
@@ -247,6 +275,9 @@ fn breaks_in(stated: Stated, spans: [Months]) -> List<Months> {
 
 // Whether the records only join up if a blank date is read as confirming some months.
 fn rests_on_blank(stated: Stated, dated: [Received], tolerances: Tolerances) -> Bool {
+  claim result or has_no_break(stated, dated, tolerances)
+  claim result or dated.any(record => not record.has_one_date())
+
   dated.all(record => record.has_one_date())
     or breaks_in(stated, dated.map(record => record.given_months()))
       .any(months => months.count() > tolerances.harmless_months)

@@ -1,6 +1,7 @@
 // The library's entry point: `compare` takes a Case and returns its Report.
 import json { Json }
 import ./cases { Case, Job, Reply }
+import ./coverage
 import ./doubts { Pairs }
 import ./entries { Entries }
 import ./findings { Finding, Grade }
@@ -42,6 +43,7 @@ pub fn compare(case: Case) -> Report {
     rules.verified_dates_are_close(job, case, rules.pairing_of(result))
   }
 
+  claim every job in result.jobs { rules.verified_months_are_confirmed(job, case) }
   claim every job in result.jobs { rules.grade_follows_findings(job) }
 
   both = Entries.new(case)
@@ -73,6 +75,7 @@ fn report_on(at: Size, pairs: Pairs, case: Case) -> JobReport {
   claim rules.replies_are_about_it(result, case)
   claim rules.verified_has_both_dates(result)
   claim rules.verified_dates_are_close(result, case, pairs.paired)
+  claim rules.verified_months_are_confirmed(result, case)
   claim rules.grade_follows_findings(result)
 
   tolerances = case.tolerances
@@ -87,12 +90,17 @@ fn report_on(at: Size, pairs: Pairs, case: Case) -> JobReport {
   has_discrepancy = examined.any(finding => finding.verdict.is_discrepancy)
   excuse = if has_discrepancy { pairs.excuse(at, tolerances) } else { none }
   found = examined.map(finding => finding.unless(excuse))
-  JobReport {
+  job = JobReport {
     stated: case.jobs[at],
     grade: findings.grade_of(found, tolerances),
     findings: found,
     replies: listed(pairs.paired[at], case.replies),
   }
+
+  prove if job.grade == :verified { grading.settles_dates(examined) }
+  prove rules.verified_dates_are_close(job, case, pairs.paired)
+  proof coverage.months_are_confirmed(job, pairs.jobs[at], replies, case, pairs.paired)
+  job
 }
 
 fn listed(indexes: [Size], replies: [Reply]) -> List<Listed> {

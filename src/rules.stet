@@ -3,7 +3,7 @@
 //
 // They're opaque so that its proof only has to pass them on from `report_on`.
 import ./cases { Case, Job, Reply }
-import ./dates { Date }
+import ./dates { Date, Period }
 import ./findings { Field }
 import ./names
 import ./references { JobReport, Listed, Report }
@@ -130,6 +130,27 @@ pub spec fn bears_out_end(one: Listed, job: Job, case: Case, paired: [List<Size>
   gives(one.reply, :end)
     and (theirs.distance(ours) <= case.tolerances.harmless_months
       or (has_later_job and theirs.last >= ours.first))
+}
+
+// In a verified job, no run of months that's longer than a harmless gap lies outside all the dates
+// that its records give. A record with one date only speaks for that date.
+pub spec fn verified_months_are_confirmed(job: JobReport, case: Case) -> Bool {
+  opaque
+  months = job.stated.period(case.stated_on).certain()
+  harmless = case.tolerances.harmless_months
+  if job.grade == :verified {
+    every first in months.first..=months.last - harmless {
+      job.replies.any(one => confirms_some(one.reply, first, first + harmless, case))
+    }
+  }
+}
+
+// Whether the reply's own dates take in any month from `first` to `last`.
+pub spec fn confirms_some(reply: Reply, first: Int, last: Int, case: Case) -> Bool {
+  Period { start, end } = reply.period(case.stated_on)
+  ((gives(reply, :start) and start.first <= last) or (gives(reply, :end) and end.first <= last))
+    and ((gives(reply, :start) and first <= start.last)
+      or (gives(reply, :end) and first <= end.last))
 }
 
 pub spec fn is_paired(reply: Size, job: Int, paired: [List<Size>]) -> Bool {
