@@ -27,15 +27,31 @@ pub spec fn are_of(case: Case, jobs: [Stated], replies: [Received]) -> Bool {
 }
 
 pub spec fn Stated.is_as_written(self, case: Case) -> Bool {
-  @period == @job.period(case.stated_on)
-    and @payer.stands_for(:company, case.company_groups(), @job.agency else @job.employer)
+  @period == @job.period(case.stated_on) and @has_names_of(case)
+}
+
+spec fn Stated.has_names_of(self, case: Case) -> Bool {
+  opaque
+  @payer.stands_for(:company, case.company_groups(), @job.agency else @job.employer)
     and @workplace.stands_for(:company, case.company_groups(), @job.employer)
+    and @title.stands_for(:title, case.title_groups(), @job.title)
 }
 
 pub spec fn Received.is_as_written(self, case: Case) -> Bool {
   @period == @reply.period(case.stated_on)
-    and @sender.stands_for(:company, case.company_groups(), @reply.employer)
+    and (@title is none) == (@reply.given_title() is none)
+    and @has_names_of(case)
+}
+
+spec fn Received.has_names_of(self, case: Case) -> Bool {
+  opaque
+  @sender.stands_for(:company, case.company_groups(), @reply.employer)
     and @workplace.stands_for(:company, case.company_groups(), @reply.client else @reply.employer)
+    and match (@title, @reply.given_title()) {
+      (some(title), some(written)) => title.stands_for(:title, case.title_groups(), written)
+      (none, none) => true
+      else => false
+    }
 }
 
 pub fn Entries.new(case: Case) -> Entries {
@@ -44,21 +60,37 @@ pub fn Entries.new(case: Case) -> Entries {
   companies = Synonyms.new(:company, case.company_groups())
   titles = Synonyms.new(:title, case.title_groups())
   Entries {
-    jobs: case.jobs.map(job => Stated {
-      job,
-      payer: companies.name(job.agency else job.employer),
-      workplace: companies.name(job.employer),
-      title: titles.name(job.title),
-      period: job.period(case.stated_on),
-      wording: "{job.start} to {job.end}, {job.title}, {job.company()}",
-    }),
-    replies: case.replies.map(reply => Received {
-      reply,
-      sender: companies.name(reply.employer),
-      workplace: companies.name(reply.client else reply.employer),
-      title: reply.given_title().map(title => titles.name(title)),
-      period: reply.period(case.stated_on),
-    }),
+    jobs: case.jobs.map(job => Stated.new(job, case, companies, titles)),
+    replies: case.replies.map(reply => Received.new(reply, case, companies, titles)),
+  }
+}
+
+fn Stated.new(job: Job, case: Case, companies: Synonyms, titles: Synonyms) -> Stated {
+  proved require companies.are_from(:company, case.company_groups()),
+    titles.are_from(:title, case.title_groups())
+  claim result.job == job and result.is_as_written(case)
+
+  Stated {
+    job,
+    payer: companies.name(job.agency else job.employer),
+    workplace: companies.name(job.employer),
+    title: titles.name(job.title),
+    period: job.period(case.stated_on),
+    wording: "{job.start} to {job.end}, {job.title}, {job.company()}",
+  }
+}
+
+fn Received.new(reply: Reply, case: Case, companies: Synonyms, titles: Synonyms) -> Received {
+  proved require companies.are_from(:company, case.company_groups()),
+    titles.are_from(:title, case.title_groups())
+  claim result.reply == reply and result.is_as_written(case)
+
+  Received {
+    reply,
+    sender: companies.name(reply.employer),
+    workplace: companies.name(reply.client else reply.employer),
+    title: reply.given_title().map(title => titles.name(title)),
+    period: reply.period(case.stated_on),
   }
 }
 
@@ -173,4 +205,22 @@ pub fn Received.settles(self, request: Received) -> Bool {
 
 pub fn Received.has_title_of(self, stated: Stated) -> Bool {
   @title is some(title) and title.matches(stated.title)
+}
+
+pub proof fn has_title_as_written(received: Received, stated: Stated, case: Case) {
+  require received.is_as_written(case), stated.is_as_written(case)
+  claim if received.is_record() {
+    received.has_title_of(stated) == rules.has_title(received.reply, stated.job, case)
+  }
+
+  if (received.title, received.reply.given_title()) is (some(title), some(written)) {
+    names.matches_mean_the_same(
+      :title,
+      case.title_groups(),
+      title,
+      written,
+      stated.title,
+      stated.job.title,
+    )
+  }
 }

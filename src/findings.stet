@@ -29,6 +29,12 @@ pub fn Finding.unless(take self, excuse: Str?) -> Finding {
   self
 }
 
+// Whether this is the same finding, or is that discrepancy withdrawn.
+pub spec fn Finding.follows(self, was: Finding) -> Bool {
+  (@field, @stated, @reported) == (was.field, was.stated, was.reported)
+    and (@verdict == was.verdict or (was.verdict.is_discrepancy and @verdict == :unconfirmed))
+}
+
 pub table Grade    | label: Str {
   verified         | "verified"
   minor_difference | "minor difference"

@@ -50,6 +50,11 @@ pub fn examine(
 
   claim if settles_dates(result) { has_no_break(stated, dated_records(replies), tolerances) }
 
+  // Unless it's waived, the title is only settled if a record has it.
+  claim if replies.any(one => one.is_record()) {
+    any finding in result { is_title_finding(finding, stated, replies, shared) }
+  }
+
   records = replies.filter(received => received.is_record())
   waiting = silence.pending(stated, replies)
   job_excuse = silence.excuse(waiting, stated.period.possible())
@@ -90,6 +95,21 @@ pub fn examine(
   found
 }
 
+pub spec fn is_title_finding(
+  finding: Finding,
+  stated: Stated,
+  replies: [Received],
+  shared: Shared,
+) -> Bool {
+  is_waived =
+    not replies.any(one => gives(one.reply, :title)) or (shared.title and not shared.has_own_title)
+  finding.field == :title
+    and (if finding.verdict is :agrees | :harmless {
+      replies.any(one => one.is_record() and one.has_title_of(stated))
+    })
+    and (if finding.reported is none { is_waived })
+}
+
 pub spec fn settles_dates(found: [Finding]) -> Bool {
   every finding in found {
     finding.field == :title or finding.verdict is :agrees | :harmless
@@ -119,7 +139,7 @@ pub spec fn is_break(run: Months, stated: Stated, spans: [Months]) -> Bool {
   months.first <= run.first and run.last <= months.last and dates.lies_between(run, spans)
 }
 
-spec fn agrees_on(one: Received, stated: Stated, field: Field) -> Bool {
+pub spec fn agrees_on(one: Received, stated: Stated, field: Field) -> Bool {
   one.reply.outcome == :confirmed and match field {
     :start => is_within(0, :start, stated, one)
     :end => is_within(0, :end, stated, one)
@@ -300,7 +320,8 @@ fn compare_title(
   shared: Shared,
   tolerances: Tolerances,
 ) -> Finding {
-  claim result.field == :title
+  proved require records.all(record => record.is_record())
+  claim is_title_finding(result, stated, records, shared)
   claim if result.verdict.is_discrepancy { result.reported is not none }
   claim if records.all(record => record.reply.given_title() is none) {
     result.verdict == :unconfirmed

@@ -26,19 +26,30 @@ spec fn lists(kind: Kind, group: [Text], key: Str) -> Bool {
   any name in group { key_of(kind, name) == key }
 }
 
-// Whether each of these positions is that of a group which lists the key.
-spec fn all_list(kind: Kind, groups: [List<Text>], positions: [Int], key: Str) -> Bool {
-  every at in positions { 0 <= at < groups.size and lists(kind, groups[at], key) }
+// Whether these are the positions of just the groups that list the key.
+spec fn are_listing(kind: Kind, groups: [List<Text>], positions: [Int], key: Str) -> Bool {
+  (every at in positions { 0 <= at < groups.size and lists(kind, groups[at], key) })
+    and every at, group in groups {
+      if lists(kind, group, key) { positions.has(at) }
+    }
 }
 
 pub spec fn Synonyms.are_from(self, kind: Kind, groups: [List<Text>]) -> Bool {
+  opaque
   @kind == kind
-    and every key, positions in @groups_by_key { all_list(kind, groups, positions, key) }
+    and (every key, positions in @groups_by_key {
+      every at in positions { 0 <= at < groups.size and lists(kind, groups[at], key) }
+    })
+    and every at, group in groups {
+      every name in group {
+        @groups_by_key.get(key_of(kind, name)) is some(positions) and positions.has(at)
+      }
+    }
 }
 
 pub spec fn Name.stands_for(self, kind: Kind, groups: [List<Text>], written: Str) -> Bool {
   opaque
-  @key == key_of(kind, written) and all_list(kind, groups, @groups, @key)
+  @key == key_of(kind, written) and are_listing(kind, groups, @groups, @key)
 }
 
 pub fn Synonyms.new(kind: Kind, groups: [List<Text>]) -> Synonyms {
@@ -55,8 +66,10 @@ pub fn Synonyms.new(kind: Kind, groups: [List<Text>]) -> Synonyms {
 }
 
 pub fn Synonyms.name(self, written: Str) -> Name {
-  claim every groups: List<List<Text>> {
-    if @are_from(@kind, groups) { result.stands_for(@kind, groups, written) }
+  claim every kind: Kind {
+    every groups: List<List<Text>> {
+      if @are_from(kind, groups) { result.stands_for(kind, groups, written) }
+    }
   }
 
   key = key_of(@kind, written)
@@ -76,10 +89,8 @@ pub proof fn matches_mean_the_same(
   b: Name,
   second: Str,
 ) {
-  claim if a.stands_for(kind, groups, first)
-      and b.stands_for(kind, groups, second)
-      and a.matches(b) {
-    mean_the_same(kind, groups, first, second)
+  claim if a.stands_for(kind, groups, first) and b.stands_for(kind, groups, second) {
+    a.matches(b) == mean_the_same(kind, groups, first, second)
   }
 }
 

@@ -1,11 +1,11 @@
 // The library's entry point: `compare` takes a Case and returns its Report.
 import json { Json }
 import ./cases { Case, Job, Reply }
-import ./coverage
 import ./doubts { Pairs }
 import ./entries { Entries }
 import ./findings { Finding, Grade }
 import ./grading
+import ./lemmas { Working }
 import ./pairing
 import ./rules
 import ./sharing
@@ -44,6 +44,10 @@ pub fn compare(case: Case) -> Report {
   }
 
   claim every job in result.jobs { rules.verified_months_are_confirmed(job, case) }
+  claim every at, job in result.jobs {
+    rules.verified_title_stands(at, job, case, rules.pairing_of(result))
+  }
+
   claim every job in result.jobs { rules.grade_follows_findings(job) }
 
   both = Entries.new(case)
@@ -76,14 +80,11 @@ fn report_on(at: Size, pairs: Pairs, case: Case) -> JobReport {
   claim rules.verified_has_both_dates(result)
   claim rules.verified_dates_are_close(result, case, pairs.paired)
   claim rules.verified_months_are_confirmed(result, case)
+  claim rules.verified_title_stands(at, result, case, pairs.paired)
   claim rules.grade_follows_findings(result)
 
   tolerances = case.tolerances
   replies = pairs.paired[at].map(index => pairs.replies[index])
-  prove every one in replies { rules.is_about(one.reply, case.jobs[at], case) } by {
-    entries.is_about_as_written(one, pairs.jobs[at], case)
-  }
-
   shared =
     sharing.shared_parts(at, pairs.jobs, pairs.replies, pairs.paired, tolerances.harmless_months)
   examined = grading.examine(pairs.jobs[at], replies, shared, tolerances)
@@ -97,9 +98,16 @@ fn report_on(at: Size, pairs: Pairs, case: Case) -> JobReport {
     replies: listed(pairs.paired[at], case.replies),
   }
 
-  prove if job.grade == :verified { grading.settles_dates(examined) }
-  prove rules.verified_dates_are_close(job, case, pairs.paired)
-  proof coverage.months_are_confirmed(job, pairs.jobs[at], replies, case, pairs.paired)
+  spec working = Working { case, stated: pairs.jobs[at], replies, shared, examined }
+  prove working.gave(job)
+  prove working.is_for(job, at, pairs)
+  proof lemmas.silence_is_no_discrepancy(job, working)
+  proof lemmas.years_agree(job, working)
+  proof lemmas.replies_are_about_it(job, working)
+  proof lemmas.grade_follows_findings(job, working)
+  proof lemmas.verified_dates_are_close(job, working, at, pairs)
+  proof lemmas.verified_months_are_confirmed(job, working, pairs.paired)
+  proof lemmas.verified_title_stands(job, working, at, pairs)
   job
 }
 

@@ -153,6 +153,45 @@ pub spec fn confirms_some(reply: Reply, first: Int, last: Int, case: Case) -> Bo
       or (gives(reply, :end) and first <= end.last))
 }
 
+// A verified job's title is one that an employer gave. Unless the client requires that, it's also
+// enough that none gave a title, or that the job shares a record and ends with none of its own that
+// has one.
+pub spec fn verified_title_stands(
+  at: Int,
+  job: JobReport,
+  case: Case,
+  paired: [List<Size>],
+) -> Bool {
+  opaque
+  titled = job.replies.filter(one => gives(one.reply, :title))
+  ends_with_own_title = titled.any(
+    one => ends_with(one.reply, job.stated, case) and not is_shared(one.index, at, paired)
+  )
+  shares_a_record =
+    job.replies.any(one => one.reply.outcome == :confirmed and is_shared(one.index, at, paired))
+  may_be_waived = titled.is_empty() or (shares_a_record and not ends_with_own_title)
+  if job.grade == :verified {
+    job.replies.any(one => has_title(one.reply, job.stated, case))
+      or (may_be_waived and not case.tolerances.requires_title)
+  }
+}
+
+pub spec fn has_title(reply: Reply, job: Job, case: Case) -> Bool {
+  reply.outcome == :confirmed
+    and reply.given_title() is some(title)
+    and names.mean_the_same(:title, case.title_groups(), title, job.title)
+}
+
+spec fn ends_with(reply: Reply, job: Job, case: Case) -> Bool {
+  apart = reply.period(case.stated_on).end.distance(job.period(case.stated_on).end)
+  gives(reply, :end) and apart <= case.tolerances.harmless_months
+}
+
+// Whether some job other than this one has the reply.
+pub spec fn is_shared(reply: Size, job: Int, paired: [List<Size>]) -> Bool {
+  any other, indexes in paired { other != job and indexes.has(reply) }
+}
+
 pub spec fn is_paired(reply: Size, job: Int, paired: [List<Size>]) -> Bool {
   0 <= job < paired.size and paired[job].has(reply)
 }

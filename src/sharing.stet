@@ -49,6 +49,15 @@ pub fn shared_parts(
     paired[job].any(index => ends_in_later_job(index, job, jobs, replies, paired))
   }
 
+  claim if result.start or result.end or result.title {
+    paired[job].any(index => replies[index].is_record() and rules.is_shared(index, job, paired))
+  }
+
+  claim result.has_own_title == paired[job].any(index => {
+    has_last_title(replies[index], jobs[job], harmless_months)
+      and not rules.is_shared(index, job, paired)
+  })
+
   var shared = Shared {}
   for index in paired[job] {
     record = replies[index]
@@ -61,12 +70,20 @@ pub fn shared_parts(
       is_shared = true
     }
 
-    ends_with_job = record.reply.end is not none
-      and record.period.end.distance(jobs[job].period.end) <= harmless_months
-    if ends_with_job and record.title is not none and not is_shared { shared.has_own_title = true }
+    if not is_shared and has_last_title(record, jobs[job], harmless_months) {
+      shared.has_own_title = true
+    }
   }
 
   shared
+}
+
+// Whether this is a record that ends with the job, and gives a title.
+fn has_last_title(one: Received, stated: Stated, harmless_months: Size) -> Bool {
+  one.is_record()
+    and one.title is not none
+    and one.reply.end is not none
+    and one.period.end.distance(stated.period.end) <= harmless_months
 }
 
 pub spec fn starts_in_earlier_job(

@@ -1,0 +1,160 @@
+// Proves the rules of rules.stet from the claims of the code that makes a job's report. Each has a
+// lemma of its own, which keeps the searches short.
+import ./cases { Case }
+import ./dates { Months }
+import ./doubts { Pairs }
+import ./entries { Received, Stated }
+import ./findings { Finding }
+import ./grading
+import ./references { JobReport }
+import ./rules
+import ./sharing { Shared }
+
+// What a job's report was made from. `examined` has its findings before any were excused.
+pub data Working {
+  case: Case,
+  stated: Stated,
+  replies: List<Received>,
+  shared: Shared,
+  examined: List<Finding>,
+}
+
+// Whether the report shows that job and those replies.
+pub spec fn Working.is_shown_in(self, job: JobReport) -> Bool {
+  @stated.job == job.stated
+    and @stated.is_as_written(@case)
+    and @replies.size == job.replies.size
+    and every at, one in @replies {
+      one.reply == job.replies[at].reply and one.is_as_written(@case)
+    }
+}
+
+// Whether the report has the findings that `examine` gave, with at most their discrepancies
+// withdrawn.
+pub spec fn Working.is_graded_in(self, job: JobReport) -> Bool {
+  grading.examine(@stated, @replies, @shared, @case.tolerances) returns _
+    and @examined == grading.examine(@stated, @replies, @shared, @case.tolerances)
+    and job.grade == findings.grade_of(job.findings, @case.tolerances)
+    and job.findings.size == @examined.size
+    and every at, was in @examined { job.findings[at].follows(was) }
+}
+
+pub spec fn Working.gave(self, job: JobReport) -> Bool {
+  opaque
+  @is_shown_in(job) and @is_graded_in(job)
+}
+
+pub proof fn silence_is_no_discrepancy(job: JobReport, working: Working) {
+  require working.gave(job)
+  claim rules.silence_is_no_discrepancy(job)
+  claim rules.blanks_are_unconfirmed(job)
+}
+
+pub proof fn years_agree(job: JobReport, working: Working) {
+  require working.gave(job)
+  claim rules.years_agree(job)
+
+  prove every one in working.replies {
+    every field: findings.Field {
+      if rules.shares_year(job.stated, one.reply, field) {
+        grading.agrees_on(one, working.stated, field)
+      }
+    }
+  }
+}
+
+pub proof fn replies_are_about_it(job: JobReport, working: Working) {
+  require working.gave(job), working.replies.all(one => one.is_about(working.stated))
+  claim rules.replies_are_about_it(job, working.case)
+
+  prove every one in working.replies { rules.is_about(one.reply, job.stated, working.case) } by {
+    entries.is_about_as_written(one, working.stated, working.case)
+  }
+}
+
+pub proof fn grade_follows_findings(job: JobReport, working: Working) {
+  require working.gave(job)
+  claim rules.grade_follows_findings(job)
+  claim rules.verified_has_both_dates(job)
+}
+
+// Whether this is the working for the job at that position.
+pub spec fn Working.is_for(self, job: JobReport, at: Size, pairs: Pairs) -> Bool {
+  entries.are_of(@case, pairs.jobs, pairs.replies)
+    and at < pairs.jobs.size
+    and pairs.paired.size == pairs.jobs.size
+    and (every index in pairs.paired[at] { index < pairs.replies.size })
+    and @stated == pairs.jobs[at]
+    and job.replies.size == pairs.paired[at].size
+    and @replies.size == job.replies.size
+    and (every i, index in pairs.paired[at] {
+      job.replies[i].index == index and @replies[i] == pairs.replies[index]
+    })
+    and sharing.shared_parts(
+      at, pairs.jobs, pairs.replies, pairs.paired, @case.tolerances.harmless_months,
+    ) returns _
+    and @shared == sharing.shared_parts(
+      at, pairs.jobs, pairs.replies, pairs.paired, @case.tolerances.harmless_months,
+    )
+}
+
+pub proof fn verified_dates_are_close(job: JobReport, working: Working, at: Size, pairs: Pairs) {
+  require working.gave(job), working.is_for(job, at, pairs)
+  claim rules.verified_dates_are_close(job, working.case, pairs.paired)
+
+  prove if job.grade == :verified { grading.settles_dates(working.examined) }
+}
+
+pub proof fn verified_title_stands(job: JobReport, working: Working, at: Size, pairs: Pairs) {
+  require working.gave(job), working.is_for(job, at, pairs)
+  claim rules.verified_title_stands(at, job, working.case, pairs.paired)
+
+  prove every one in working.replies {
+    if one.is_record() {
+      one.has_title_of(working.stated) == rules.has_title(one.reply, job.stated, working.case)
+    }
+  } by {
+    entries.has_title_as_written(one, working.stated, working.case)
+  }
+}
+
+// Records that reach both ends of a job, and have no break between them, confirm all of it.
+pub proof fn verified_months_are_confirmed(job: JobReport, working: Working, paired: [List<Size>]) {
+  require working.gave(job), rules.verified_dates_are_close(job, working.case, paired)
+  claim rules.verified_months_are_confirmed(job, working.case)
+
+  Working { case, stated, replies, .. } = working
+  if job.grade != :verified { return }
+  prove grading.settles_dates(working.examined)
+  months = stated.period.certain()
+  harmless = case.tolerances.harmless_months
+  dated = grading.dated_records(replies)
+  prove every one in dated { one.given_months().count() > 0 }
+  prove replies.any(
+    one => rules.gives(one.reply, :start) and one.given_months().first <= months.first + harmless
+  )
+  prove replies.any(
+    one => rules.gives(one.reply, :end) and one.given_months().last >= months.last - harmless
+  )
+  prove every first in months.first..=months.last - harmless {
+    job.replies.any(one => rules.confirms_some(one.reply, first, first + harmless, case))
+  } by {
+    run = Months { first, last: first + harmless }
+    some_record_meets(run, stated, dated, case)
+    prove replies.any(one => rules.confirms_some(one.reply, first, first + harmless, case))
+  }
+}
+
+proof fn some_record_meets(run: Months, stated: Stated, dated: [Received], case: Case) {
+  require grading.has_no_break(stated, dated, case.tolerances)
+  require stated.period.certain().first <= run.first, run.last <= stated.period.certain().last
+  require run.count() > case.tolerances.harmless_months
+  require dated.all(one => one.given_months().count() > 0)
+  require dated.any(one => one.given_months().first <= run.last)
+  require dated.any(one => run.first <= one.given_months().last)
+  claim dated.any(
+    one => one.given_months().first <= run.last and run.first <= one.given_months().last
+  )
+
+  prove not grading.is_break(run, stated, dated.map(record => record.given_months()))
+}
