@@ -55,6 +55,9 @@ pub fn examine(
     any finding in result { is_title_finding(finding, stated, replies, shared) }
   }
 
+  claim every finding in result { is_as_written(finding, stated, replies) }
+  claim if replies.any(one => one.is_record()) { rules.has_every_part(result) }
+
   records = replies.filter(received => received.is_record())
   waiting = silence.pending(stated, replies)
   job_excuse = silence.excuse(waiting, stated.period.possible())
@@ -108,6 +111,13 @@ pub spec fn is_title_finding(
       replies.any(one => one.is_record() and one.has_title_of(stated))
     })
     and (if finding.reported is none { is_waived })
+}
+
+pub spec fn is_as_written(finding: Finding, stated: Stated, replies: [Received]) -> Bool {
+  rules.shows_stated(finding, stated.job)
+    and if finding.reported is some(text) and rules.needs_source(finding) {
+      replies.any(one => rules.wrote(one.reply, finding.field, text))
+    }
 }
 
 pub spec fn settles_dates(found: [Finding]) -> Bool {
@@ -171,7 +181,8 @@ fn without_records(stated: Stated, replies: [Received], tolerances: Tolerances) 
 
 // The records were paired by company, so their names can only differ harmlessly.
 fn compare_employer(stated: Stated, records: [Received]) -> Finding {
-  claim result.field == :employer and not result.verdict.is_discrepancy
+  claim result.field == :employer and result.verdict is :agrees | :harmless
+  claim result.stated == stated.job.company()
 
   var companies = Set<Text>()
   for record in records { companies.add(record.reply.company()) }
@@ -227,6 +238,9 @@ fn compare_date(
   waiting: [Pending],
   tolerances: Tolerances,
 ) -> Finding {
+  proved require records.all(record => record.is_record())
+  claim is_as_written(result, stated, records)
+
   // The verdict goes by the nearest date that any record gives.
   claim result.field == edge.field
   claim if result.verdict.is_discrepancy { result.reported is not none }
@@ -322,6 +336,7 @@ fn compare_title(
 ) -> Finding {
   proved require records.all(record => record.is_record())
   claim is_title_finding(result, stated, records, shared)
+  claim result.stated == stated.job.title
   claim if result.verdict.is_discrepancy { result.reported is not none }
   claim if records.all(record => record.reply.given_title() is none) {
     result.verdict == :unconfirmed

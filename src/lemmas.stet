@@ -72,6 +72,12 @@ pub proof fn replies_are_about_it(job: JobReport, working: Working) {
   }
 }
 
+pub proof fn versions_are_as_written(job: JobReport, working: Working) {
+  require working.gave(job)
+  claim rules.versions_are_as_written(job)
+  claim rules.every_part_is_compared(job)
+}
+
 pub proof fn grade_follows_findings(job: JobReport, working: Working) {
   require working.gave(job)
   claim rules.grade_follows_findings(job)

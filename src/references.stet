@@ -48,6 +48,8 @@ pub fn compare(case: Case) -> Report {
     rules.verified_title_stands(at, job, case, rules.pairing_of(result))
   }
 
+  claim every job in result.jobs { rules.versions_are_as_written(job) }
+  claim every job in result.jobs { rules.every_part_is_compared(job) }
   claim every job in result.jobs { rules.grade_follows_findings(job) }
 
   both = Entries.new(case)
@@ -81,6 +83,8 @@ fn report_on(at: Size, pairs: Pairs, case: Case) -> JobReport {
   claim rules.verified_dates_are_close(result, case, pairs.paired)
   claim rules.verified_months_are_confirmed(result, case)
   claim rules.verified_title_stands(at, result, case, pairs.paired)
+  claim rules.versions_are_as_written(result)
+  claim rules.every_part_is_compared(result)
   claim rules.grade_follows_findings(result)
 
   tolerances = case.tolerances
@@ -104,6 +108,7 @@ fn report_on(at: Size, pairs: Pairs, case: Case) -> JobReport {
   proof lemmas.silence_is_no_discrepancy(job, working)
   proof lemmas.years_agree(job, working)
   proof lemmas.replies_are_about_it(job, working)
+  proof lemmas.versions_are_as_written(job, working)
   proof lemmas.grade_follows_findings(job, working)
   proof lemmas.verified_dates_are_close(job, working, at, pairs)
   proof lemmas.verified_months_are_confirmed(job, working, pairs.paired)

@@ -4,7 +4,7 @@
 // They're opaque so that its proof only has to pass them on from `report_on`.
 import ./cases { Case, Job, Reply }
 import ./dates { Date, Period }
-import ./findings { Field }
+import ./findings { Field, Finding }
 import ./names
 import ./references { JobReport, Listed, Report }
 
@@ -194,6 +194,57 @@ pub spec fn is_shared(reply: Size, job: Int, paired: [List<Size>]) -> Bool {
 
 pub spec fn is_paired(reply: Size, job: Int, paired: [List<Size>]) -> Bool {
   0 <= job < paired.size and paired[job].has(reply)
+}
+
+// Each finding has the candidate's version as they wrote it. An employer's date is shown as one of
+// the job's records wrote it, and "no record" only if one of its replies said so.
+pub spec fn versions_are_as_written(job: JobReport) -> Bool {
+  opaque
+  every finding in job.findings {
+    shows_stated(finding, job.stated)
+      and if finding.reported is some(text) and needs_source(finding) {
+        job.replies.any(one => wrote(one.reply, finding.field, text))
+      }
+  }
+}
+
+pub spec fn shows_stated(finding: Finding, job: Job) -> Bool {
+  match finding.field {
+    :employer => finding.stated == job.company()
+    :start => finding.stated == "{job.start}"
+    :end => finding.stated == "{job.end}"
+    :title => finding.stated == job.title
+    :continuity => finding.stated == "no break"
+  }
+}
+
+// The other versions may join the words of several replies.
+pub spec fn needs_source(finding: Finding) -> Bool {
+  finding.field is :start | :end
+    or (finding.field == :employer and finding.verdict is not :agrees | :harmless)
+}
+
+pub spec fn wrote(reply: Reply, field: Field, text: Str) -> Bool {
+  match field {
+    :employer => reply.outcome == :no_record and text == "no record at {reply.employer}"
+    :start => reply.outcome == :confirmed and reply.start is some(start) and text == "{start}"
+    :end => reply.outcome == :confirmed and reply.end is some(end) and text == "{end}"
+    :continuity | :title => false
+  }
+}
+
+// A job that an employer confirmed has a finding for each of its parts.
+pub spec fn every_part_is_compared(job: JobReport) -> Bool {
+  opaque
+  if job.replies.any(one => one.reply.outcome == :confirmed) { has_every_part(job.findings) }
+}
+
+pub spec fn has_every_part(found: [Finding]) -> Bool {
+  found.size >= 4
+    and found[0].field == :employer
+    and found[1].field == :start
+    and found[2].field == :end
+    and found[found.size - 1].field == :title
 }
 
 // A job has a difference just if one of its findings does, and that shows the employer's version.

@@ -2,6 +2,9 @@
 // from few enough years that they meet.
 import random
 import ./cases { Case, Job, Outcome, Reply, Tolerances }
+import ./dates { Date }
+import ./findings { Finding }
+import ./printing
 import ./references { compare }
 import ./samples {
   Company, Length, Title, case_of, date, expect_no_difference, job, job_in_years, record,
@@ -147,4 +150,110 @@ test "giving dates as only years adds no difference to a job with one reply" (
       )
     }
   }
+}
+
+fn expect_lists(finding: Finding, separator: Str, expected: List<Text>) {
+  shown = (finding.reported else "").split_text(separator).map(part => "{part}")
+  expect shown.sorted() == Set.of(expected).keys().sorted()
+}
+
+// A break's months have to be just one run that no record has, and the job does.
+fn expect_break(reported: Str, stated: Sketch, records: [ReplySketch]) {
+  dates = reported.trim_prefix("no record for ").split_text(" to ")
+  months = dates.map(text => (Date.read(text) else panic("not a date")).months().first)
+  (first, last) = (months[0], months[months.size - 1])
+  stated_on = case_of([], []).stated_on
+  claimed = stated.job().period(stated_on).certain()
+  spans = records
+    .filter(one => one.has_start or one.has_end)
+    .map(one => one.reply().period(stated_on).possible())
+  expect claimed.first <= first <= last <= claimed.last
+  expect spans.all(span => span.last < first or last < span.first)
+  expect first == claimed.first or spans.any(span => span.last == first - 1)
+  expect last == claimed.last or spans.any(span => span.first == last + 1)
+}
+
+fn Sketch.company_text(self) -> Text {
+  @company.name + if @has_agency { " via Hays" } else { "" }
+}
+
+fn expect_versions(finding: Finding, stated: Sketch, records: [ReplySketch]) {
+  expect finding.stated == match finding.field {
+    :employer => stated.company_text()
+    :start => stated.start()
+    :end => stated.end()
+    :continuity => "no break"
+    :title => "{stated.title.name}"
+  }
+
+  reported = finding.reported else return
+  match finding.field {
+    :employer => expect_lists(finding, ", ", records.map(one => one.about.company_text()))
+    :start => expect records.any(one => one.has_start and one.about.start() == reported)
+    :end => expect records.any(one => one.has_end and one.about.end() == reported)
+    :continuity => expect_break(reported, stated, records)
+    :title => expect_lists(
+      finding,
+      ", then ",
+      records.filter(one => one.has_title).map(one => "{one.about.title.name}"),
+    )
+  }
+}
+
+test "each finding shows what the two sides wrote" (
+  jobs: List<Sketch>,
+  replies: List<ReplySketch>,
+) {
+  // Shorter records leave more breaks.
+  confirmed = replies.map(one => ReplySketch {
+    ..one,
+    outcome: :confirmed,
+    about: Sketch { ..one.about, months: one.about.months.ceil_div(4) },
+  })
+
+  for answers in [replies, confirmed] {
+    for at, one in compare(sketched(jobs, answers)).jobs {
+      records = one.replies
+        .map(listed => answers[listed.index])
+        .filter(answer => answer.outcome == :confirmed)
+      if records.is_empty() { continue }
+      for finding in one.findings { expect_versions(finding, jobs[at], records) }
+    }
+  }
+}
+
+test "the printed report has each grade, and each finding's two versions side by side" (
+  jobs: List<Sketch>,
+  replies: List<ReplySketch>,
+) {
+  report = compare(sketched(jobs, replies))
+  lines = printing.to_text(report).lines()
+  var expected = List<List<Text>>()
+  for at, one in report.jobs {
+    expected.push(["Job {at + 1}: {one.grade.name.replace("_", " ").upper_ascii()}"])
+    for finding in one.findings {
+      expected.push([
+        finding.field.name,
+        finding.stated,
+        finding.reported else "-",
+        finding.verdict.name,
+      ])
+    }
+  }
+
+  // Cells are at least two spaces apart, and a note follows the verdict after a colon.
+  rows = lines
+    .map(
+      line => line.split_text("  ").filter(cell => not cell.is_blank()).map(cell => "{cell.trim()}")
+    )
+    .filter(cells => cells.size == 4 or cells is [first] and first.starts_with("Job "))
+    .map(cells => if cells is [field, ours, theirs, verdict] {
+      [field, ours, theirs, "{verdict.cut(':').0}"]
+    } else {
+      cells
+    })
+
+  expect rows == expected
+  expect lines.count(line => line.starts_with("  Reply "))
+    == report.jobs.sum(one => one.replies.size) + report.unmatched.size
 }
