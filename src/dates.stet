@@ -93,6 +93,7 @@ pub fn Months.overlap(self, other: Months) -> Size { @within(other).count() }
 
 // The runs of months that lie between these ranges and in none of them, earliest first.
 pub fn gaps_between(ranges: [Months]) -> List<Months> {
+  claim if ranges.size <= 1 { result.is_empty() }
   claim every run: Months {
     if lies_between(run, ranges) {
       any gap in result { gap.first <= run.first and run.last <= gap.last }

@@ -17,6 +17,10 @@ data Prospect { stated: Stated, is_awaited: Bool }
 // Says why the job's differences can't be relied on, if each of its records may be about something
 // else.
 pub fn Pairs.excuse(self, job: Size, tolerances: Tolerances) -> Text? {
+  proved require job < @jobs.size and @paired.size == @jobs.size
+  proved require every at in @paired[job] { at < @replies.size }
+  claim if @paired[job].any(at => is_exact(@replies[at], @jobs[job])) { result is none }
+
   records = @paired[job].filter(at => @replies[at].is_record())
   if records.is_empty() or not records.all(at => @is_in_doubt(at, job, tolerances)) { return none }
   if records.any(at => @replies[at].has_one_date()) {
@@ -26,7 +30,18 @@ pub fn Pairs.excuse(self, job: Size, tolerances: Tolerances) -> Text? {
   }
 }
 
+// Whether this is a record, and neither it nor the job has a blank date or a year.
+pub spec fn is_exact(one: Received, stated: Stated) -> Bool {
+  one.is_record()
+    and one.has_dates()
+    and not one.has_one_date()
+    and not one.period.has_year()
+    and not stated.period.has_year()
+}
+
 fn Pairs.is_in_doubt(self, at: Size, job: Size, tolerances: Tolerances) -> Bool {
+  claim if is_exact(@replies[at], @jobs[job]) { not result }
+
   record = @replies[at]
   may_miss = record.may_miss(@jobs[job])
   if not may_miss and not record.has_one_date() { return false }

@@ -224,3 +224,21 @@ pub proof fn has_title_as_written(received: Received, stated: Stated, case: Case
     )
   }
 }
+
+pub proof fn is_from_payer_as_written(received: Received, stated: Stated, case: Case) {
+  require received.is_as_written(case), stated.is_as_written(case)
+  claim received.sender.matches(stated.payer) == rules.is_one_company(
+    received.reply.employer,
+    stated.job.agency else stated.job.employer,
+    case,
+  )
+
+  names.matches_mean_the_same(
+    :company,
+    case.company_groups(),
+    received.sender,
+    received.reply.employer,
+    stated.payer,
+    stated.job.agency else stated.job.employer,
+  )
+}

@@ -58,9 +58,16 @@ pub fn examine(
   claim every finding in result { is_as_written(finding, stated, replies) }
   claim if replies.any(one => one.is_record()) { rules.has_every_part(result) }
 
+  // Once everyone has answered, nothing is excused.
+  claim if silence.all_answered(stated, replies)
+      and not (shared.start or shared.end or shared.title) {
+    result.all(finding => is_unexcused(finding, stated, replies, tolerances))
+  }
+
   records = replies.filter(received => received.is_record())
   waiting = silence.pending(stated, replies)
   job_excuse = silence.excuse(waiting, stated.period.possible())
+  prove if silence.all_answered(stated, replies) { records == replies and job_excuse is none }
   if records.is_empty() {
     return [without_records(stated, replies, tolerances).unless(job_excuse)]
   }
@@ -74,14 +81,9 @@ pub fn examine(
   ]
 
   dated = records.filter(record => record.has_dates())
-  found.append(breaks_in(stated, dated.map(record => record.period.possible())).map(months => {
-    compare_break(months, tolerances).unless(silence.excuse(waiting, months))
-  }))
-
-  is_settled = found.all(finding => finding.verdict is :agrees | :harmless)
-  if is_settled and rests_on_blank(stated, dated, tolerances) {
-    found.push(unconfirmed(:continuity, "no break", "a record leaves a date out"))
-  }
+  prove if silence.all_answered(stated, replies) { dated == replies }
+  has_settled_ends = found.all(finding => finding.verdict is :agrees | :harmless)
+  found.append(compare_continuity(stated, dated, waiting, has_settled_ends, tolerances))
 
   // The stated title may have been held in the months that nobody has answered for. A year can hide
   // some, though the dates agree.
@@ -118,6 +120,46 @@ pub spec fn is_as_written(finding: Finding, stated: Stated, replies: [Received])
     and if finding.reported is some(text) and rules.needs_source(finding) {
       replies.any(one => rules.wrote(one.reply, finding.field, text))
     }
+}
+
+pub spec fn is_unexcused(
+  finding: Finding,
+  stated: Stated,
+  records: [Received],
+  tolerances: Tolerances,
+) -> Bool {
+  match finding.field {
+    :employer => finding.verdict is :agrees | :harmless
+    :start => is_graded(finding.verdict, :start, stated, records, tolerances)
+    :end => is_graded(finding.verdict, :end, stated, records, tolerances)
+    :continuity => records.size > 1
+    :title => grades_title(finding.verdict, stated, records, tolerances)
+  }
+}
+
+spec fn is_graded(
+  verdict: Verdict,
+  edge: Edge,
+  stated: Stated,
+  records: [Received],
+  tolerances: Tolerances,
+) -> Bool {
+  verdict != :unconfirmed
+    and (verdict is :agrees | :harmless)
+      == records.any(one => is_within(tolerances.harmless_months, edge, stated, one))
+    and (verdict != :major)
+      == records.any(one => is_within(tolerances.minor_months, edge, stated, one))
+}
+
+spec fn grades_title(
+  verdict: Verdict,
+  stated: Stated,
+  records: [Received],
+  tolerances: Tolerances,
+) -> Bool {
+  if not records.all(one => one.title is not none and gives(one.reply, :title)) { return true }
+  if records.any(one => one.has_title_of(stated)) { return verdict is :agrees | :harmless }
+  verdict.is_discrepancy and (verdict == :major) == (tolerances.different_title == :major)
 }
 
 pub spec fn settles_dates(found: [Finding]) -> Bool {
@@ -240,6 +282,11 @@ fn compare_date(
 ) -> Finding {
   proved require records.all(record => record.is_record())
   claim is_as_written(result, stated, records)
+  claim if waiting.is_empty()
+      and not records.is_empty()
+      and records.all(record => gives(record.reply, edge.field)) {
+    is_graded(result.verdict, edge, stated, records, tolerances)
+  }
 
   // The verdict goes by the nearest date that any record gives.
   claim result.field == edge.field
@@ -296,8 +343,41 @@ fn as_changeover(take date: Finding) -> Finding {
   Finding { ..date, verdict: :harmless, note: "one record spans several stated jobs" }
 }
 
+// Returns a finding for each break between the records. A blank date is only raised if nothing else
+// about the job's dates is.
+fn compare_continuity(
+  stated: Stated,
+  dated: [Received],
+  waiting: [Pending],
+  has_settled_ends: Bool,
+  tolerances: Tolerances,
+) -> List<Finding> {
+  claim every finding in result {
+    finding.field == :continuity
+      and finding.stated == "no break"
+      and if finding.verdict.is_discrepancy { finding.reported is not none }
+  }
+
+  claim if dated is [record] and not record.has_one_date() { result.is_empty() }
+  claim if has_settled_ends and settles_dates(result) {
+    has_no_break(stated, dated, tolerances) and dated.any(record => not record.has_one_date())
+  }
+
+  var found = breaks_in(stated, dated.map(record => record.period.possible())).map(months => {
+    compare_break(months, tolerances).unless(silence.excuse(waiting, months))
+  })
+
+  is_settled = has_settled_ends and found.all(finding => finding.verdict is :agrees | :harmless)
+  if is_settled and rests_on_blank(stated, dated, tolerances) {
+    found.push(unconfirmed(:continuity, "no break", "a record leaves a date out"))
+  }
+
+  found
+}
+
 // The months between one span and the next in which the candidate says that they worked.
 fn breaks_in(stated: Stated, spans: [Months]) -> List<Months> {
+  claim if spans.size <= 1 { result.is_empty() }
   claim every run: Months {
     if is_break(run, stated, spans) { result.any(gap => gap.count() >= run.count()) }
   }
@@ -309,6 +389,7 @@ fn breaks_in(stated: Stated, spans: [Months]) -> List<Months> {
 
 // Whether the records only join up if a blank date is read as confirming some months.
 fn rests_on_blank(stated: Stated, dated: [Received], tolerances: Tolerances) -> Bool {
+  claim if dated is [record] and not record.has_one_date() { not result }
   claim result or has_no_break(stated, dated, tolerances)
   claim result or dated.any(record => not record.has_one_date())
 
@@ -337,6 +418,10 @@ fn compare_title(
   proved require records.all(record => record.is_record())
   claim is_title_finding(result, stated, records, shared)
   claim result.stated == stated.job.title
+  claim if not shared.title and not records.is_empty() {
+    grades_title(result.verdict, stated, records, tolerances)
+  }
+
   claim if result.verdict.is_discrepancy { result.reported is not none }
   claim if records.all(record => record.reply.given_title() is none) {
     result.verdict == :unconfirmed

@@ -9,6 +9,7 @@ import ./grading
 import ./references { JobReport }
 import ./rules
 import ./sharing { Shared }
+import ./silence
 
 // What a job's report was made from. `examined` has its findings before any were excused.
 pub data Working {
@@ -122,6 +123,36 @@ pub proof fn verified_title_stands(job: JobReport, working: Working, at: Size, p
   } by {
     entries.has_title_as_written(one, working.stated, working.case)
   }
+}
+
+pub proof fn full_answers_are_graded(job: JobReport, working: Working, at: Size, pairs: Pairs) {
+  require working.gave(job), working.is_for(job, at, pairs)
+  require if working.replies.any(one => doubts.is_exact(one, working.stated)) {
+    job.findings == working.examined
+  }
+
+  claim rules.full_answers_are_graded(at, job, working.case, pairs.paired)
+
+  Working { case, stated, replies, shared, .. } = working
+  if not rules.is_answered_in_full(at, job, case, pairs.paired) { return }
+  prove every one in replies {
+    one.has_title_of(stated) == rules.has_title(one.reply, job.stated, case)
+  } by {
+    entries.has_title_as_written(one, stated, case)
+  }
+
+  prove every one in replies {
+    one.sender.matches(stated.payer)
+      == rules.is_one_company(one.reply.employer, job.stated.agency else job.stated.employer, case)
+  } by {
+    entries.is_from_payer_as_written(one, stated, case)
+  }
+
+  prove silence.all_answered(stated, replies)
+  prove not (shared.start or shared.end or shared.title)
+  prove job.findings == working.examined
+  prove job.findings.all(finding => grading.is_unexcused(finding, stated, replies, case.tolerances))
+  prove job.findings.all(finding => rules.is_graded(finding, job, case))
 }
 
 // Records that reach both ends of a job, and have no break between them, confirm all of it.

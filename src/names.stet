@@ -36,15 +36,23 @@ spec fn are_listing(kind: Kind, groups: [List<Text>], positions: [Int], key: Str
 
 pub spec fn Synonyms.are_from(self, kind: Kind, groups: [List<Text>]) -> Bool {
   opaque
-  @kind == kind
-    and (every key, positions in @groups_by_key {
-      every at in positions { 0 <= at < groups.size and lists(kind, groups[at], key) }
-    })
+  @kind == kind and indexes(@groups_by_key, kind, groups, groups.size)
+}
+
+// Whether the index has every name of the first `count` groups, and puts none in a wrong group.
+spec fn indexes(index: Map<Text, List<Int>>, kind: Kind, groups: [List<Text>], count: Int) -> Bool {
+  (every key, positions in index {
+    every at in positions { 0 <= at < groups.size and lists(kind, groups[at], key) }
+  })
     and every at, group in groups {
-      every name in group {
-        @groups_by_key.get(key_of(kind, name)) is some(positions) and positions.has(at)
+      if at < count {
+        every name in group { is_indexed(index, key_of(kind, name), at) }
       }
     }
+}
+
+spec fn is_indexed(index: Map<Text, List<Int>>, key: Str, group: Int) -> Bool {
+  index.get(key) is some(positions) and positions.has(group)
 }
 
 pub spec fn Name.stands_for(self, kind: Kind, groups: [List<Text>], written: Str) -> Bool {
@@ -57,7 +65,12 @@ pub fn Synonyms.new(kind: Kind, groups: [List<Text>]) -> Synonyms {
 
   var groups_by_key = Map<Text, List<Int>>()
   for number, group in groups {
-    for name in group {
+    invariant indexes(groups_by_key, kind, groups, number)
+
+    for at, name in group {
+      invariant indexes(groups_by_key, kind, groups, number)
+      invariant every done in group[..at] { is_indexed(groups_by_key, key_of(kind, done), number) }
+
       groups_by_key.get_or_insert(key_of(kind, name), []).push(number)
     }
   }

@@ -48,6 +48,10 @@ pub fn compare(case: Case) -> Report {
     rules.verified_title_stands(at, job, case, rules.pairing_of(result))
   }
 
+  claim every at, job in result.jobs {
+    rules.full_answers_are_graded(at, job, case, rules.pairing_of(result))
+  }
+
   claim every job in result.jobs { rules.versions_are_as_written(job) }
   claim every job in result.jobs { rules.every_part_is_compared(job) }
   claim every job in result.jobs { rules.grade_follows_findings(job) }
@@ -83,6 +87,7 @@ fn report_on(at: Size, pairs: Pairs, case: Case) -> JobReport {
   claim rules.verified_dates_are_close(result, case, pairs.paired)
   claim rules.verified_months_are_confirmed(result, case)
   claim rules.verified_title_stands(at, result, case, pairs.paired)
+  claim rules.full_answers_are_graded(at, result, case, pairs.paired)
   claim rules.versions_are_as_written(result)
   claim rules.every_part_is_compared(result)
   claim rules.grade_follows_findings(result)
@@ -108,6 +113,8 @@ fn report_on(at: Size, pairs: Pairs, case: Case) -> JobReport {
   proof lemmas.silence_is_no_discrepancy(job, working)
   proof lemmas.years_agree(job, working)
   proof lemmas.replies_are_about_it(job, working)
+  prove if replies.any(one => doubts.is_exact(one, pairs.jobs[at])) { job.findings == examined }
+  proof lemmas.full_answers_are_graded(job, working, at, pairs)
   proof lemmas.versions_are_as_written(job, working)
   proof lemmas.grade_follows_findings(job, working)
   proof lemmas.verified_dates_are_close(job, working, at, pairs)

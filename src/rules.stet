@@ -2,7 +2,7 @@
 // each of them.
 //
 // They're opaque so that its proof only has to pass them on from `report_on`.
-import ./cases { Case, Job, Reply }
+import ./cases { Case, Job, Reply, Tolerances }
 import ./dates { Date, Period }
 import ./findings { Field, Finding }
 import ./names
@@ -82,7 +82,7 @@ pub spec fn is_about(reply: Reply, job: Job, case: Case) -> Bool {
       and is_one_company(reply.client else reply.employer, agency, case))
 }
 
-spec fn is_one_company(a: Str, b: Str, case: Case) -> Bool {
+pub spec fn is_one_company(a: Str, b: Str, case: Case) -> Bool {
   names.mean_the_same(:company, case.company_groups(), a, b)
 }
 
@@ -194,6 +194,69 @@ pub spec fn is_shared(reply: Size, job: Int, paired: [List<Size>]) -> Bool {
 
 pub spec fn is_paired(reply: Size, job: Int, paired: [List<Size>]) -> Bool {
   0 <= job < paired.size and paired[job].has(reply)
+}
+
+// Whether nothing could excuse a difference: the job and all of its replies have both dates to the
+// month, those are records that no other job has, and one is from the stated legal employer.
+pub spec fn is_answered_in_full(at: Int, job: JobReport, case: Case, paired: [List<Size>]) -> Bool {
+  payer = job.stated.agency else job.stated.employer
+  not job.stated.period(case.stated_on).has_year()
+    and job.replies.all(
+      one => is_complete(one.reply, case) and not is_shared(one.index, at, paired)
+    )
+    and job.replies.any(one => is_one_company(one.reply.employer, payer, case))
+}
+
+spec fn is_complete(reply: Reply, case: Case) -> Bool {
+  gives(reply, :start) and gives(reply, :end) and not reply.period(case.stated_on).has_year()
+}
+
+// In such a job, each date is graded by the nearest that a record gives, and a title that they all
+// contradict is a difference. With one record that's close enough in every way, it's verified.
+pub spec fn full_answers_are_graded(
+  at: Int,
+  job: JobReport,
+  case: Case,
+  paired: [List<Size>],
+) -> Bool {
+  opaque
+  if is_answered_in_full(at, job, case, paired) {
+    job.findings.all(finding => is_graded(finding, job, case))
+      and if job.replies is [one] and bears_out(one.reply, job.stated, case) {
+        job.grade == :verified
+      }
+  }
+}
+
+pub spec fn is_graded(finding: Finding, job: JobReport, case: Case) -> Bool {
+  Tolerances { harmless_months, minor_months, different_title, .. } = case.tolerances
+  match finding.field {
+    :start | :end => finding.verdict != :unconfirmed
+      and (finding.verdict is :agrees | :harmless)
+        == has_within(harmless_months, finding.field, job, case)
+      and (finding.verdict != :major) == has_within(minor_months, finding.field, job, case)
+    :title => if job.replies.all(
+      one => gives(one.reply, :title) and not has_title(one.reply, job.stated, case)
+    ) {
+      finding.verdict.is_discrepancy and (finding.verdict == :major) == (different_title == :major)
+    }
+    :employer | :continuity => true
+  }
+}
+
+spec fn has_within(months: Int, field: Field, job: JobReport, case: Case) -> Bool {
+  job.replies.any(one => months_apart(one.reply, job.stated, field, case) <= months)
+}
+
+spec fn bears_out(reply: Reply, job: Job, case: Case) -> Bool {
+  months_apart(reply, job, :start, case) <= case.tolerances.harmless_months
+    and months_apart(reply, job, :end, case) <= case.tolerances.harmless_months
+    and has_title(reply, job, case)
+}
+
+spec fn months_apart(reply: Reply, job: Job, field: Field, case: Case) -> Int {
+  (ours, theirs) = (job.period(case.stated_on), reply.period(case.stated_on))
+  if field == :start { theirs.start.distance(ours.start) } else { theirs.end.distance(ours.end) }
 }
 
 // Each finding has the candidate's version as they wrote it. An employer's date is shown as one of

@@ -4,12 +4,15 @@
 // dates look too short, but that's only the other's silence.
 import ./dates { Months }
 import ./entries { Received, Stated }
+import ./rules { gives }
 
 // A company that hasn't said whether it employed the candidate in these months. `is_dated` is
 // true if it was asked about just those.
 pub data Pending { company: Text, months: Months, is_dated: Bool }
 
 pub fn pending(stated: Stated, replies: [Received]) -> List<Pending> {
+  claim if all_answered(stated, replies) { result.is_empty() }
+
   answers = replies.filter(received => is_answer(received, replies))
   var waiting = replies
     .filter(request => not is_answer(request, replies))
@@ -29,6 +32,12 @@ pub fn pending(stated: Stated, replies: [Received]) -> List<Pending> {
   waiting
 }
 
+// Whether every reply is a record with both dates, and one is from the stated legal employer.
+pub spec fn all_answered(stated: Stated, replies: [Received]) -> Bool {
+  replies.all(one => gives(one.reply, :start) and gives(one.reply, :end))
+    and replies.any(one => one.sender.matches(stated.payer))
+}
+
 // Beside a record with dates, one without leaves open which months it's about.
 fn is_answer(received: Received, replies: [Received]) -> Bool {
   match received.reply.outcome {
@@ -41,6 +50,8 @@ fn is_answer(received: Received, replies: [Received]) -> Bool {
 
 // Says whose answer could still account for these months, if anyone's could.
 pub fn excuse(waiting: [Pending], months: Months) -> Text? {
+  claim if waiting.is_empty() { result is none }
+
   silent = try waiting.first_where(one => one.months.overlap(months) > 0)
   "{silent.company} hasn't answered for this time"
 }
@@ -48,5 +59,7 @@ pub fn excuse(waiting: [Pending], months: Months) -> Text? {
 // The same, but only for a request about particular months. Its answer would be a record of its
 // own, which could bear out a date or a title that the other records don't.
 pub fn dated_excuse(waiting: [Pending], months: Months) -> Text? {
+  claim if waiting.is_empty() { result is none }
+
   excuse(waiting.filter(one => one.is_dated), months)
 }
