@@ -212,3 +212,35 @@ pub fn Period.may_precede(self, other: Period) -> Bool {
 pub fn Period.distance(self, other: Period) -> Int {
   @start.distance(other.start) + @end.distance(other.end)
 }
+
+// The rules on a report measure its dates with the functions above, so these pin them down.
+pub proof fn a_day_counts_as_its_month(day: time.Date, month: time.YearMonth) {
+  claim if (day.year, day.month) == (month.year, month.month) {
+    Date.day(day).months() == Date.month(month).months()
+  }
+}
+
+pub proof fn a_year_is_as_far_as_its_nearest_month(year: time.Year, month: time.YearMonth) {
+  claim if month.year > year {
+    Date.year(year).months().distance(Date.month(month).months())
+      == (month.year - year - 1) * 12 + month.month
+  }
+
+  claim if month.year < year {
+    Date.year(year).months().distance(Date.month(month).months())
+      == (year - month.year) * 12 + 1 - month.month
+  }
+}
+
+pub proof fn present_agrees_with_later_ends(stated_on: time.YearMonth, end: time.YearMonth) {
+  claim End.present.months(:month(stated_on)).distance(Date.month(end).months())
+    == max(0, (stated_on.year - end.year) * 12 + stated_on.month - end.month)
+}
+
+pub proof fn a_period_has_its_own_dates(start: Date, end: Date, stated_on: Date) {
+  claim Period.new(start, :on(end), stated_on)
+    == Period { start: start.months(), end: end.months() }
+  claim Period.new(start, :on(end), stated_on).has_year() == (start is :year(_) or end is :year(_))
+  claim Period.new(start, :on(end), stated_on).certain()
+    == Months { first: start.months().last, last: end.months().first }
+}
