@@ -191,17 +191,26 @@ pub fn Period.must_coincide_with(self, other: Period) -> Bool {
 }
 
 // The ways to read each year as the first or the last month that keeps the dates in order.
-fn Period.extremes(self) -> List<Period> {
-  ends = @end.extremes(@possible())
-  @start.extremes(@possible())
-    .flat_map(start => ends.map(end => Period { start, end }))
-    .filter(period => period.possible().count() > 0)
+fn Period.extremes(self) -> [Period; 4] {
+  (early_start, late_start) = @start.extremes(@possible())
+  (early_end, late_end) = @end.extremes(@possible())
+  shortest = Period { start: late_start, end: early_end }
+  [
+    if shortest.possible().count() > 0 {
+      shortest
+    } else {
+      Period { start: early_start, end: early_end }
+    },
+    Period { start: early_start, end: early_end },
+    Period { start: late_start, end: late_end },
+    Period { start: early_start, end: late_end },
+  ]
 }
 
-fn Months.extremes(self, allowed: Months) -> List<Months> {
-  if not @is_year() { return [self] }
+fn Months.extremes(self, allowed: Months) -> (Months, Months) {
+  if not @is_year() { return (self, self) }
   Months { first, last } = @within(allowed)
-  [Months { first, last: first }, Months { first: last, last }]
+  (Months { first, last: first }, Months { first: last, last })
 }
 
 // Whether this may have started before `other`, or else with it and have ended first.

@@ -4,15 +4,13 @@
 // record may be paired with a job that it isn't about. What differs from that job is no discrepancy
 // if the record could be about others.
 import ./cases { Tolerances }
-import ./dates { Months }
+import ./dates { Period }
 import ./entries { Received, Stated }
 
 // `paired` has the positions of each job's replies.
 pub data Pairs { jobs: [Stated], replies: [Received], paired: [List<Size>] }
 
-// A job at the record's company. `is_awaited` if its legal employer is someone else, who hasn't
-// answered and so could account for any months or title that the record lacks.
-data Prospect { stated: Stated, is_awaited: Bool }
+type Edge = start | end
 
 // Says why the job's differences can't be relied on, if each of its records may be about something
 // else.
@@ -46,8 +44,8 @@ fn Pairs.is_in_doubt(self, at: Size, job: Size, tolerances: Tolerances) -> Bool 
   may_miss = record.may_miss(@jobs[job])
   if not may_miss and not record.has_one_date() { return false }
   @may_be_unstated(record, job)
-    or may_fit(record, @prospects(at), tolerances)
     or (may_miss and @may_be_a_role_in_another(at, job))
+    or @may_fit(at, tolerances)
 }
 
 // Pairing only forces a record of other years on a job if it's from the legal employer.
@@ -70,25 +68,16 @@ fn Pairs.may_be_a_role_in_another(self, at: Size, job: Size) -> Bool {
   false
 }
 
-// The jobs that the record could be of. They leave out any for which its sender has another record.
-fn Pairs.prospects(self, at: Size) -> List<Prospect> {
-  record = @replies[at]
-  var prospects = List<Prospect>()
-  for job, stated in @jobs {
-    if not record.is_about(stated) { continue }
-    has_another = @paired[job].any(index => {
-      other = @replies[index]
-      index != at and other.is_record_from(record.sender) and not other.may_miss(stated)
-    })
-
-    if not has_another {
-      prospects.push(Prospect { stated, is_awaited: @is_awaited(job, record) })
-    }
-  }
-
-  prospects
+// Whether the job surely has some other record from this one's sender.
+fn Pairs.has_another(self, job: Size, at: Size) -> Bool {
+  @paired[job].any(index => {
+    other = @replies[index]
+    index != at and other.is_record_from(@replies[at].sender) and not other.may_miss(@jobs[job])
+  })
 }
 
+// Whether the job's legal employer is someone else, who hasn't answered and so could account for
+// any months or title that the record lacks.
 fn Pairs.is_awaited(self, job: Size, record: Received) -> Bool {
   payer = @jobs[job].payer
   not record.sender.matches(payer) and not @paired[job].any(at => {
@@ -97,25 +86,41 @@ fn Pairs.is_awaited(self, job: Size, record: Received) -> Bool {
 }
 
 // Whether the record could be of a run of jobs that has its dates at the ends, and its title last.
-fn may_fit(record: Received, prospects: [Prospect], tolerances: Tolerances) -> Bool {
-  starts = prospects
-    .filter(one => one.fits_date(record.period.start, one.stated.period.start, tolerances))
-    .map(one => one.stated.period.start.first)
-  earliest = starts.min() else return false
-  ends = prospects
-    .filter(one => one.fits_date(record.period.end, one.stated.period.end, tolerances))
-    .map(one => one.stated.period.end)
-  prospects.filter(one => one.fits_title(record)).any(last => {
-    period = last.stated.period
-    earliest <= period.start.last and ends.any(end => end.overlap(period.end) > 0)
+fn Pairs.may_fit(self, at: Size, tolerances: Tolerances) -> Bool {
+  record = @replies[at]
+  titled = @prospects(
+    at,
+    job => record.title is none or record.has_title_of(@jobs[job]) or @is_awaited(job, record),
+  )
+  if titled.is_empty() { return false }
+  firsts = @prospects(at, job => @fits_date(record, :start, job, tolerances))
+  earliest = firsts.map(period => period.start.first).min() else return false
+  lasts = @prospects(at, job => @fits_date(record, :end, job, tolerances))
+  titled.any(period => {
+    earliest <= period.start.last and lasts.any(last => last.end.overlap(period.end) > 0)
   })
 }
 
-fn Prospect.fits_date(self, given: Months, stated: Months, tolerances: Tolerances) -> Bool {
-  given.distance(stated) <= tolerances.harmless_months
-    or (@is_awaited and given.overlap(@stated.period.possible()) > 0)
+// The periods of the jobs that the record could be of, among those that `fits` picks.
+fn Pairs.prospects(self, at: Size, fits: fn(Size) -> Bool) -> List<Period> {
+  var periods = List<Period>()
+  for job, stated in @jobs {
+    if fits(job) and @replies[at].is_about(stated) and not @has_another(job, at) {
+      periods.push(stated.period)
+    }
+  }
+
+  periods
 }
 
-fn Prospect.fits_title(self, record: Received) -> Bool {
-  record.title is none or record.has_title_of(@stated) or @is_awaited
+fn Pairs.fits_date(self, record: Received, edge: Edge, job: Size, tolerances: Tolerances) -> Bool {
+  period = @jobs[job].period
+  (given, stated) = if edge == :start {
+    (record.period.start, period.start)
+  } else {
+    (record.period.end, period.end)
+  }
+
+  given.distance(stated) <= tolerances.harmless_months
+    or (given.overlap(period.possible()) > 0 and @is_awaited(job, record))
 }

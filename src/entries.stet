@@ -174,10 +174,10 @@ pub fn Received.may_describe(self, stated: Stated) -> Bool {
 pub fn Received.lies_inside(self, stated: Stated) -> Bool {
   months = stated.period.possible()
   @is_record()
-    and @is_about(stated)
     and @has_dates()
     and months.overlap(@period.start) > 0
     and months.overlap(@period.end) > 0
+    and @is_about(stated)
 }
 
 // Whether a blank or a year leaves it open that this is about other months than the job's.

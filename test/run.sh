@@ -42,3 +42,9 @@ JSON
 test "$(grep -c 'Reply 1: Acme, Manager, from 1000$' out)" = 2001
 test "$(tail -n 1 out)" = \
   "2,001 jobs: 0 verified, 0 minor difference, 0 major difference, 2,001 unverified. 0 unmatched replies."
+
+# The long history again with a false title on every job, which no year may excuse.
+sed 's/"outcome": "confirmed"/&, "title": "Porter"/g' long.json > titles.json
+"$PROGRAM" titles.json > out
+test "$(tail -n 1 out)" = \
+  "2,000 jobs: 0 verified, 2,000 minor difference, 0 major difference, 0 unverified. 1 unmatched reply."
