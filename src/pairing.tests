@@ -110,3 +110,17 @@ test "a record that suits two jobs as well goes to the later, whichever was stat
   expect pairs([earlier, later], replies) == "[[], [0]] []"
   expect pairs([later, earlier], replies) == "[[0], []] []"
 }
+
+test "a record inside a second job isn't that job's just for ending with it" {
+  expect pairs(
+    [job("Acme", "Clerk", "2015", "2020"), job("Acme", "Manager", "2017-01", "2018-06")],
+    [record("Acme", "Clerk", "2018-01", "2018-06")],
+  ) == "[[0], []] []"
+}
+
+test "a record with no dates only goes to one job" {
+  expect pairs(
+    [job("Acme", "Clerk", "2010", "2012"), job("Acme", "Manager", "2018", "2020")],
+    [record("Acme", "Clerk", "2010", "2012"), record("Acme", "Manager", "", "")],
+  ) == "[[0], [1]] []"
+}

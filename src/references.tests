@@ -600,3 +600,37 @@ test "a year can bring a record to a job that was held alongside its own" {
   expect graded(jobs, [record("Acme", "", "2015-07", "2016")])
     == "major difference, end major, title unconfirmed; verified, title unconfirmed"
 }
+
+test "an agency's record with one date isn't excused as of other years beside a second record" {
+  from_2010 = record("Hays", "Clerk", "2010", "", client: "Acme")
+  second = each(
+    record("Adecco", "Clerk", "2011", "", client: "Acme"),
+    record("Hays", "Clerk", "2005", "2006", client: "Acme"),
+  )
+
+  expect graded([clerk()], [from_2010, second])
+    == "major difference, employer harmless, start major, end unconfirmed"
+  expect graded([clerk()], [from_2010, record("Hays", "Clerk", "2005", "2006", client: "Globex")])
+    == "unverified, employer harmless, start unconfirmed, end unconfirmed"
+}
+
+test "a job's own record doesn't contradict its title if it gives none, or no end" {
+  own = each(
+    record("Hays", "", "2015-03", "2018-06", client: "Acme"),
+    record("Hays", "Temp", "2015-03", "", client: "Acme"),
+  )
+  report = compare(case_of(promoted(), [own, record("Acme", "Manager", "2015-03", "2021-01")]))
+  expect report.jobs[0].findings.any(one => one.field == :title and one.reported is none)
+}
+
+test "two jobs that end in one month can share a record that has the title of one" {
+  expect graded(
+    [job("Acme", "Lecturer", "2015-09", "2024-06"), job("Acme", "Warden", "2020-01", "2024-06")],
+    [record("Acme", "Lecturer", "2015-09", "2024-06")],
+  ) == "verified; verified, start harmless, title unconfirmed"
+}
+
+test "a record with no dates still has its title compared" {
+  expect graded([clerk()], [record("Acme", "Porter", "", "")])
+    == "minor difference, start unconfirmed, end unconfirmed, title minor"
+}
