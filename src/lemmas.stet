@@ -193,5 +193,6 @@ proof fn some_record_meets(run: Months, stated: Stated, dated: [Received], case:
     one => one.given_months().first <= run.last and run.first <= one.given_months().last
   )
 
+  // If no record met the run, it would be a break that's too long to be harmless.
   prove not grading.is_break(run, stated, dated.map(record => record.given_months()))
 }

@@ -108,12 +108,9 @@ fn report_on(at: Size, pairs: Pairs, case: Case) -> JobReport {
   }
 
   spec working = Working { case, stated: pairs.jobs[at], replies, shared, examined }
-  prove working.gave(job)
-  prove working.is_for(job, at, pairs)
   proof lemmas.silence_is_no_discrepancy(job, working)
   proof lemmas.years_agree(job, working)
   proof lemmas.replies_are_about_it(job, working)
-  prove if replies.any(one => doubts.is_exact(one, pairs.jobs[at])) { job.findings == examined }
   proof lemmas.full_answers_are_graded(job, working, at, pairs)
   proof lemmas.versions_are_as_written(job, working)
   proof lemmas.grade_follows_findings(job, working)
