@@ -4,11 +4,11 @@
 - **Does rule 7 also hold when there are other replies about the same company?** For now it's only promised of a reply that's the only one about it. Say that I state Acme from 2015, Acme answers "from 2012" and an agency declines. That stays a major difference, as a real one in the date that was given, though "2012 to 2013" would be unmatched and give none.
 - **Should a record that takes in just the last or first months of a job be shared with it?** Say that I temped as a Clerk from 2015-03, was taken on in 2015-12 and became Manager in 2016-07, and Acme keeps one record from 2015-12. It has under half of the Clerk job, so it's only compared with the Manager job, whose start is then a major difference, though I told the truth. The same can happen whenever each side lists a change that the other doesn't. It's left so because a misdated promotion looks the same.
 - **Is a long gap between two stated jobs harmless if they share a record?** For now "2010 to 2012" and "2018 to 2020" are both verified by "2010 to 2020", since an employer may give a rehire's first and last days. Rule 5 could also be read as making the gap a difference.
-- **Must a year add no difference even if it changes which job a reply goes to?** For now rule 2 only promises that of a true history, and of a lone job with one reply that isn't "no record". If I state two jobs at Acme at once, 2015-07 to 2017-08 and "2015 to 2016", a record of "2015-07 to 2016" is held against the first, though "2015-07 to 2016-02" isn't.
+- **Must a year add no difference even if it changes which job a reply goes to?** For now rule 2 only promises that of a lone job with one record. If I state two jobs at Acme at once, 2015-07 to 2017-08 and "2015 to 2016", a record of "2015-07 to 2016" is held against the first, though "2015-07 to 2016-02" isn't.
 
 ## Rules that must always hold
 1. An employer's silence is never held against me: not a request that went unanswered, not a refusal, and not a field that was left blank.
-2. If either of us gave only a year, it agrees with any month in that year.
+2. If either of us gave only a year, it agrees with any month in that year. A year adds no difference to a lone job with one record.
 3. No reply gets lost. Each is paired with a job that I stated, or listed as unmatched, and never both.
 4. My job is only judged by replies about that company, under any of its names, or from the agency that placed me there.
 5. No job is called verified unless an employer confirmed it, and nothing differs by more than the client allows.
@@ -47,7 +47,7 @@ Grading
 - A job that spans promotions may be stated under any title held in it. Each stated date is compared with the nearest that a record gives, and each break between records is graded like a difference in dates.
 - A record with one date makes no break on its blank side, but doesn't confirm those months. The job stays unverified if none of its records has both dates, or if the dates that were given leave more than a harmless gap.
 - Where stated jobs share a record, the dates at which they change over are harmless, and a title that matches none of them is held against the last.
-- Months that the records lack, a title that may belong to them, and "no record" are left unconfirmed while the stated legal employer, or anyone else who was asked about that time, hasn't answered. So is a date or title that one of several dated records leaves out, or that an unanswered request with dates could bear out. Where the job or a record gives a year, some months may always be lacking.
+- Months that the records lack, a title that may belong to them, and "no record" are left unconfirmed while the stated legal employer, or anyone else who was asked about that time, hasn't answered. So is a date or title that one of several dated records leaves out, or that an unanswered request with dates could bear out. If the job or a record gives a year, the title is treated as if some months were lacking.
 - A job's differences are left unconfirmed if each of its records may be about something else. That's only said of a record that has one date, or that meets the job on some readings of a year and not on others, and only if one of these holds:
   - Its dates and title fit a run of the stated jobs there, apart from any that surely have another record from its sender.
   - It's the job's only record and its sender's only one about the company, its sender is the stated legal employer of no job there, and this job's hasn't answered.

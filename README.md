@@ -59,18 +59,36 @@ fn needs_an_answer(source: Str) -> List<Text> {
 You can also build a `Case` directly (src/cases.stet). A reply's `index` in a `Report` counts from 0, while the printed report numbers from 1.
 
 ## What's proved
-These hold of every report that `compare` returns:
+These hold of every report that `compare` returns. [src/rules.stet](src/rules.stet) has the exact words of those about one job. A *record* is a reply that confirms employment.
+
+Jobs and replies
 - Every stated job is reported once, in order.
 - Every reply is either paired with a job or listed as unmatched, never both, and is shown unchanged.
-- A job that has no replies, or only refusals and unanswered requests, is unverified and has no discrepancy. A start, end or title that none of a job's confirming replies gives is never a discrepancy.
-- If the candidate or a paired, confirming reply gives a start or an end as a year, and the other gives it as a date in that year, it's found to agree.
-- A job is only verified if one of its confirming replies gives both a start and an end, and no finding is a discrepancy.
-- A job has a minor or a major difference exactly when one of its findings does, and every such finding has an employer's version.
+- Each of a job's replies is from that company, names it as the client, or is from the agency that the job names and has no other client. Two names count as one only if they're spelled alike or one alias group lists both. What's spelled alike is only tested.
+
+Silence and years
+- A job that has no replies, or only refusals and unanswered requests, is unverified and has no discrepancy. A start, end or title that none of a job's records gives is never a discrepancy.
+- If the candidate or one of the job's records gives a start or an end as a year, and the other gives it as a date in that year, it's found to agree.
+
+A job is only verified if
+- one of its records gives both a start and an end, and no finding is a discrepancy
+- its start is within `harmless_months` of a record's, or else a record that had begun by then is shared with a job that's stated to start earlier, and likewise its end
+- the dates that its records give take in every month that it surely covers, apart from runs of up to `harmless_months`
+- a record has its title or an equivalent. Unless the client sets `requires_title`, it's also enough that no record gives a title, or that the job shares a record with another and no record that's its alone ends with it and gives one.
+
+Differences
+- A job has a minor or a major difference exactly when one of its findings does, and every such finding has an employer's version. A job with a record has a finding for its employer, start, end and title.
+- Every finding shows the candidate's version as they stated it. An employer's date is one that a record of that job gave, and "no record" is only shown if one of its replies said so.
+- Say that a job's replies are all records that no other job has, that one is from the stated legal employer, and that they and the job give both dates to the month. Then each date is graded by the tolerances and the nearest record, and a title that every record contradicts is a difference. If there's just one record, and it has the title and is within `harmless_months` on both dates, the job is verified.
+
+The proofs start from the pairing that the report shows, and stop before it's printed.
 
 ## What's only tested
-- Which job a reply is paired with, and which names and titles match.
-- That one employer's silence doesn't turn another's partial answer into a discrepancy. On generated cases, one more unanswered request never adds or worsens a difference, and an honest candidate has none.
+- Which of a company's jobs a reply is paired with, and that it's paired at all. On generated cases, the order of the jobs doesn't change their reports, the order of the replies doesn't change a grade, and replies about one company don't change the findings at another.
+- That an honest candidate has no difference, and is verified if every reply is complete. The generated careers have promotions that either side lists alone, agencies that either side names, silence, blanks and years. They have no two jobs at once, and no record that runs from partway through one stated job into another, or the reverse. In those, an honest candidate can get a difference (NOTES.md).
+- That one employer's silence doesn't turn another's partial answer into a discrepancy. On generated cases, one more unanswered request never adds or worsens a difference.
+- That giving dates as only years adds no difference to those careers, or to a lone job with one reply other than "no record". In other cases it can, by changing which job a reply goes to (NOTES.md).
 - That a blank start or end makes no difference where the complete reply would make none. This is tested on generated careers with one reply about the company, by filling the blank with every month and year around them.
-- That the dates which were given account for every month of a verified job, apart from harmless gaps.
-- That real differences in dates, breaks and titles are found and graded by the tolerances.
-- Reading a case, the wording of each version, and printing the report.
+- That a padded start or end, a hidden break and a false title are found and graded, in generated careers with several replies, shared records or a blank date. If the misstatement or the blank may send the record to another job, it's only tested that the job isn't verified.
+- The lists of companies and titles in an employer's version, and the months of a break.
+- Reading a case, how dates and companies are written out, and printing the report.
