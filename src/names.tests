@@ -26,6 +26,13 @@ test "a title may be written in many ways, but rank counts" {
   expect not is_same(:title, "Engineer II", "Engineer III")
 }
 
+test "a dot with no space after it still ends a word, and a trademark sign isn't letters" {
+  expect is_same(:title, "Sr.Developer", each("Sr. Developer", "Senior Developer"))
+  expect is_same(:company, "Acme", each("Acme Co.Ltd", "Acme Pvt.Ltd.", "Acme™", "Acme℠ Inc"))
+  expect is_same(:company, "Acme U.S.A.", "Acme USA")
+  expect is_same(:company, "A.B.C. S.A.", "ABC")
+}
+
 test "names in one group match, however they're written" {
   groups: List<List<Text>> = [["Facebook", "Meta Platforms"]]
   expect is_same(:company, "facebook inc", "Meta Platforms, Inc.", groups)
