@@ -33,6 +33,26 @@ test "a dot with no space after it still ends a word, and a trademark sign isn't
   expect is_same(:company, "A.B.C. S.A.", "ABC")
 }
 
+type Word = the | sr | jr | acme | developer | co | ltd
+
+table Mark | written: Str {
+  space    | " "
+  dot      | "."
+  full_dot | ". "
+  comma    | ","
+  dash     | "-"
+  slash    | "/"
+  bracket  | " ("
+  brand    | "™ "
+  circled  | "® "
+}
+
+test "the marks between words don't count" (kind: Kind, words: List<(Word, Mark)>) {
+  marked = words.map(((word, mark)) => "{word.name}{mark.written}").join("")
+  spaced = words.map(((word, _)) => "{word.name} ").join("")
+  expect is_same(kind, marked, spaced)
+}
+
 test "names in one group match, however they're written" {
   groups: List<List<Text>> = [["Facebook", "Meta Platforms"]]
   expect is_same(:company, "facebook inc", "Meta Platforms, Inc.", groups)
