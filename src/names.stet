@@ -145,12 +145,29 @@ fn in_full(word: Str) -> Text {
   }
 }
 
-// Dots are dropped before the split, so that "L.L.C." is one word.
+// A trademark sign has to go first, or it would be spelled out as letters.
 fn words_of(written: Str) -> List<Text> {
-  plain = text_search.fold(unicode.nfkc(written)).replace(".", "").replace("&", " and ")
-  unicode.split_where(plain, c => not is_in_word(c)).filter_map(word => {
-    if word.is_empty() { none } else { "{word}" }
-  })
+  unmarked = written.replace("™", " ").replace("℠", " ")
+  plain = text_search.fold(unicode.nfkc(unmarked)).replace("&", " and ")
+  unicode.split_where(plain, c => c != '.' and not is_in_word(c)).flat_map(run => between_dots(run))
+}
+
+// A dot ends a word, as in "Sr.Developer", but initials such as "L.L.C." are one word.
+fn between_dots(run: Str) -> List<Text> {
+  var words = List<Text>(), follows_initial = false
+  for piece in run.split('.') {
+    if piece.is_empty() { continue }
+    is_initial = piece.char_count() == 1
+    if is_initial and follows_initial {
+      words[words.size - 1].add(piece)
+    } else {
+      words.push(piece)
+    }
+
+    follows_initial = is_initial
+  }
+
+  words
 }
 
 // Marks are vowels in many scripts, and + and # tell "C++ Developer" from "C# Developer".
