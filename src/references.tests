@@ -195,6 +195,16 @@ test "having no record isn't a difference while another possible employer is sil
     == "major difference, employer major"
 }
 
+test "an agency's answer about one client doesn't settle a request about another" {
+  jobs: List<Job> = [job("Hays", "Temp", "2015-03", "2018-06")]
+  request = reply("Hays", each(:declined, :no_response), client: "Globex")
+  expect graded(jobs, [temping(), request]) == "unverified, employer harmless, end unconfirmed"
+  expect graded(jobs, [reply("Hays", :no_record, client: "Acme"), request])
+    == "unverified, employer unconfirmed"
+  expect graded(jobs, [temping(), reply("Hays", :no_response, client: each("", "Acme Ltd"))])
+    == "major difference, employer harmless, end major"
+}
+
 test "a field that one of several records leaves out isn't judged by the others" {
   expect graded([clerk()], [record("Acme", "Clerk", "", "2015-11"), taken_on()])
     == "unverified, start unconfirmed"
