@@ -189,3 +189,30 @@ test "a start that's put back by years is found" (career: Career) {
   expect grades[0] == :major_difference
     or (is_short and grades[..2] == [Grade.unverified, :major_difference])
 }
+
+data Posting { title: Title, months: Length, is_answered: Bool, is_asked_by_dates: Bool }
+
+test "an honest temp has no difference, whichever clients the agency answers about" (
+  postings: List<Posting>,
+) {
+  last = postings.last() else return
+  first = 1980 * 12
+  var replies = List<Reply>(), next = first
+  for at, posting in postings {
+    (start, end) = (date(next, false), date(next + posting.months - 1, false))
+    next += posting.months
+    client = "Client {at}"
+    replies.push(
+      if posting.is_answered {
+        record("Hays", posting.title.name, start, end, client)
+      } else if posting.is_asked_by_dates {
+        reply("Hays", :no_response, start, end, client)
+      } else {
+        reply("Hays", :no_response, client: client)
+      }
+    )
+  }
+
+  stated = job("Hays", last.title.name, date(first, false), date(next - 1, false))
+  expect_no_difference(case_of([stated], replies))
+}
