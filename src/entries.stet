@@ -190,9 +190,11 @@ pub fn Received.may_miss(self, stated: Stated) -> Bool {
 }
 
 // Whether this is the answer to an earlier request, as when an employer replies after a reminder.
-// If their dates may be of different roles, it isn't.
+// If they name different clients, or their dates may be of different roles, it isn't.
 pub fn Received.settles(self, request: Received) -> Bool {
   if not @sender.matches(request.sender) { return false }
+  name_clients = @reply.client is not none and request.reply.client is not none
+  if name_clients and not @workplace.matches(request.workplace) { return false }
   if not @has_dates() or not request.has_dates() { return true }
 
   // Two roles in one year may both be dated "2019 to 2019".
