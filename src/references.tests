@@ -147,6 +147,15 @@ test "a company's silence doesn't make the agency's months look too few" {
     == expected
 }
 
+test "a title may belong to months that nobody has answered for, however few they are" {
+  temp = record("Hays", "Temp", "2015-03", "2018-03", client: "Acme")
+  lenient = Tolerances { harmless_months: 3 }
+  expect graded([clerk()], [temp, reply("Acme", :no_response)], lenient)
+    == "unverified, employer harmless, end harmless, title unconfirmed"
+  expect graded([clerk()], [temp, reply("Acme", :no_record)], lenient)
+    == "minor difference, employer harmless, end harmless, title minor"
+}
+
 test "an agency's silence doesn't make the company's months look too few" {
   expect graded([clerk()], [taken_on(), reply("Hays", :no_response, client: "Acme")])
     == "unverified, start unconfirmed"
