@@ -65,15 +65,18 @@ test "one more silence never makes a grade worse" (
   expect_no_worse(sketched(jobs, replies + [silence]), sketched(jobs, replies))
 }
 
-test "a wider tolerance never makes a difference in dates worse" (
+test "a wider tolerance never makes a difference worse" (
   jobs: List<Sketch>,
   replies: List<ReplySketch>,
   extra: Length,
 ) {
-  // Titles are left out, since a gap that the client calls harmless no longer excuses one.
-  case = sketched(jobs, replies.map(one => ReplySketch { ..one, has_title: false }))
   wider = Tolerances { harmless_months: 1 + extra, minor_months: 6 + extra }
-  expect_no_worse(Case { ..case, tolerances: wider }, case)
+
+  // A difference in titles could hide one in dates that got worse.
+  for answers in [replies, replies.map(one => ReplySketch { ..one, has_title: false })] {
+    case = sketched(jobs, answers)
+    expect_no_worse(Case { ..case, tolerances: wider }, case)
+  }
 }
 
 test "the order of the replies doesn't change a grade" (
