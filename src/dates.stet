@@ -91,6 +91,15 @@ pub fn Months.within(self, other: Months) -> Months {
 
 pub fn Months.overlap(self, other: Months) -> Size { @within(other).count() }
 
+// Whether each of these months is in one of the ranges.
+pub fn Months.lie_in(self, ranges: [Months]) -> Bool {
+  if @count() == 0 { return true }
+  parts = ranges.map(range => range.within(self)).filter(part => part.count() > 0)
+  parts.any(part => part.first == @first)
+    and parts.any(part => part.last == @last)
+    and gaps_between(parts).is_empty()
+}
+
 // The runs of months that lie between these ranges and in none of them, earliest first.
 pub fn gaps_between(ranges: [Months]) -> List<Months> {
   claim if ranges.size <= 1 { result.is_empty() }

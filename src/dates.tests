@@ -63,3 +63,13 @@ test "the gaps are exactly the uncovered months between ranges" (
       == if is_between and not covered.has(month) { 1 } else { 0 }
   }
 }
+
+test "months lie in some ranges just if each of them is in one" (
+  ends: List<(FewMonths, FewMonths)>,
+  first: FewMonths,
+  last: FewMonths,
+) {
+  ranges = ends.map(((from, to)) => Months { first: from, last: to })
+  expect Months { first, last }.lie_in(ranges)
+    == every month in first..=last { ranges.any(range => range.first <= month <= range.last) }
+}

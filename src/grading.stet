@@ -85,9 +85,10 @@ pub fn examine(
   has_settled_ends = found.all(finding => finding.verdict is :agrees | :harmless)
   found.append(compare_continuity(stated, dated, waiting, has_settled_ends, tolerances))
 
-  // The stated title may have been held in the months that nobody has answered for. A year can hide
-  // some, though the dates agree.
+  // The stated title may have been held in the months that nobody has answered for, even if they're
+  // few enough to be harmless. A year can hide some, though the dates agree.
   has_open_months = found.any(finding => finding.verdict == :unconfirmed)
+    or not stated.period.certain().lie_in(dated.map(record => record.given_months()))
     or stated.period.has_year()
     or dated.any(record => record.period.has_year())
   title_excuse = if has_open_months {
