@@ -87,6 +87,24 @@ test "the client chooses how much it weighs that an employer has no record" {
     == "unverified, employer unconfirmed"
 }
 
+test "having no record of one job isn't held against another that its dates meet" {
+  placement = job("Acme", "Temp", "2015-01", "2018-02", agency: "Hays")
+  (other, denial) = each(
+    (job("Acme", "Clerk", "2020-01", "2022-01"), reply("Acme", :no_record, "2015-01", "")),
+    (job("Acme", "Clerk", "2018", "2018"), reply("Acme", :no_record, "2015", "2018")),
+    (job("Acme", "Clerk", "2012", "2024"), reply("Acme", :no_record, "2015-01", "2018-02")),
+  )
+
+  expect graded([placement, other], [denial])
+    == "unverified, employer unconfirmed; unverified, employer unconfirmed"
+}
+
+test "having no record counts against each job if its dates don't single one out" {
+  denial = each(reply("Acme", :no_record), reply("Acme", :no_record, "2015-03", "2021-01"))
+  expect graded(promoted(), [denial])
+    == "major difference, employer major; major difference, employer major"
+}
+
 test "an agency's record verifies a job that its client has no record of" {
   expect graded(
     [clerk()],
