@@ -216,3 +216,21 @@ test "an honest temp has no difference, whichever clients the agency answers abo
   stated = job("Hays", last.title.name, date(first, false), date(next - 1, false))
   expect_no_difference(case_of([stated], replies))
 }
+
+test "an honest candidate has no difference if companies only disown their temps" (career: Career) {
+  // Each role is a job of its own, in months, and names its agency if it had one.
+  truth = Truth.of(career.map(role => Role {
+    ..role,
+    move: if role.move is :promotion(_) { :promotion(:by_both) } else { role.move },
+    agency: role.agency.map(_ => Placement.in_both),
+    states_years: false,
+  }))
+
+  denials = truth.records.filter(span => span.names_agency).map(span => {
+    start = if span.role.answer == :no_start { "" } else { date(span.first, false) }
+    end = if span.role.answer == :no_end { "" } else { date(span.last, false) }
+    reply(span.company.name, :no_record, start, end)
+  })
+
+  expect_no_difference(Case { ..truth.told(), replies: denials })
+}
