@@ -205,6 +205,8 @@ pub fn Received.settles(self, request: Received) -> Bool {
   @period.certain().overlap(request.period.certain()) > 1 and @period.coincides_with(request.period)
 }
 
+pub fn Received.has_dates_of(self, stated: Stated) -> Bool { @period.distance(stated.period) == 0 }
+
 pub fn Received.has_title_of(self, stated: Stated) -> Bool {
   @title is some(title) and title.matches(stated.title)
 }

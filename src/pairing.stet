@@ -37,7 +37,7 @@ fn replies_for(job: Size, jobs: [Stated], replies: [Received], homes: [Size?]) -
   positions(replies.size).filter(at => {
     received = replies[at]
     if received.reply.outcome.is_silence { return may_concern(received, stated) }
-    if not received.is_record() { return received.may_describe(stated) }
+    if not received.is_record() { return denies(received, stated, jobs) }
     if homes[at] == job or (takes_inside and received.lies_inside(stated)) { return true }
 
     // If an employer has a record for this job, its other records are for other jobs.
@@ -59,6 +59,14 @@ fn positions(count: Size) -> List<Size> { List.filled_by(count, at => at) }
 fn may_concern(request: Received, stated: Stated) -> Bool {
   shared_months = request.period.possible().overlap(stated.period.certain())
   request.may_describe(stated) or (request.is_about(stated) and shared_months > 1)
+}
+
+// The dates on "no record" say which job was asked about. If they agree with some job's, it isn't
+// about the others that it meets.
+fn denies(denial: Received, stated: Stated, jobs: [Stated]) -> Bool {
+  denial.may_describe(stated)
+    and (denial.has_dates_of(stated)
+      or not jobs.any(other => denial.may_describe(other) and denial.has_dates_of(other)))
 }
 
 // Whether a record takes in this job, though it may describe `home` better. With one date, it only
