@@ -338,6 +338,25 @@ test "a second job at the same time still has its own title checked" {
   ) == "verified, title harmless; minor difference, end harmless, title minor"
 }
 
+test "an answer about one job isn't held against another that was held alongside it" {
+  jobs: List<Job> = [
+    job("Acme", "Lecturer", "2015-09", "2024-06"),
+    job("Acme", "Dean", "2018-01", "2019-06"),
+  ]
+
+  dean = record("Acme", "Dean", "2018-01", "2019-06")
+  expected = "unverified, employer unconfirmed; verified"
+  expect graded(jobs, [dean]) == expected
+  expect graded(jobs, [dean, reply("Acme", :no_response, "2015-09", "2024-06")]) == expected
+  expect graded(jobs, [record("Acme", "Dean", "2018-01", "2019-09")])
+    == "unverified, employer unconfirmed; minor difference, end minor"
+  expect graded(jobs, [
+    dean,
+    record("Acme", "Lecturer", "2015-09", "2017-12"),
+    reply("Acme", :no_response, "2018-01", "2024-06"),
+  ]) == "unverified, end unconfirmed, title harmless; verified"
+}
+
 test "two dates that are as near give the same grade in either order" {
   early = record("Hays", "Clerk", "2015-03", "2017-06", client: "Acme")
   late = record("Hays", "Clerk", "2017-07", "2019-06", client: "Acme")
@@ -626,16 +645,13 @@ test "a gap between two stated jobs that share a record is harmless, however lon
   ) == "verified, end harmless; verified, start harmless"
 }
 
-// This is an open question in NOTES.md.
-test "a year can bring a record to a job that was held alongside its own" {
+test "a year doesn't bring a record to a job that was held alongside its own" {
   jobs: List<Job> = [
     job("Acme", "Analyst", "2015-07", "2017-08"),
     job("Acme", "Manager", "2015", "2016"),
   ]
-  expect graded(jobs, [record("Acme", "", "2015-07", "2016-02")])
+  expect graded(jobs, [record("Acme", "", "2015-07", each("2016-02", "2016"))])
     == "unverified, employer unconfirmed; verified, title unconfirmed"
-  expect graded(jobs, [record("Acme", "", "2015-07", "2016")])
-    == "major difference, end major, title unconfirmed; verified, title unconfirmed"
 }
 
 test "an agency's record with one date isn't excused as of other years beside a second record" {
