@@ -234,3 +234,34 @@ test "an honest candidate has no difference if companies only disown their temps
 
   expect_no_difference(Case { ..truth.told(), replies: denials })
 }
+
+// One of two jobs at a company, which may have been held at once.
+data Post { first: Length, months: Length, answer: Answer }
+
+fn Post.span(self, title: Title) -> Span {
+  role = Role {
+    move: :promotion(:by_both),
+    title,
+    months: @months,
+    agency: none,
+    answer: @answer,
+    states_years: false,
+  }
+
+  first = 1980 * 12 + @first
+  last = first + @months - 1
+  Span { company: :acme, first, last, role, names_agency: false, names_client: false }
+}
+
+test "an honest candidate with two jobs at once has no difference" (
+  a: Post,
+  b: Post,
+  asks_both: Bool,
+) {
+  jobs: List<Span> = [a.span(:clerk), b.span(:analyst)]
+
+  // A record in years may take in all of the other job. With no request about that job, it looks
+  // like an employer's one record of both, which denies the promotion.
+  records: List<Span> = if asks_both or a.answer == :years_only { jobs } else { [jobs[0]] }
+  expect_no_difference(Truth { jobs, records }.told())
+}
