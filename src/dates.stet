@@ -183,8 +183,24 @@ pub fn Period.covers(self, other: Period) -> Bool {
   certain = other.certain()
   if certain.count() == 0 { return @possible().overlap(other.possible()) > 0 }
 
-  shared = @possible().overlap(certain)
-  shared * 2 > certain.count() or shared >= 12
+  is_enough(@possible().overlap(certain), certain.count())
+}
+
+fn is_enough(shared: Int, total: Int) -> Bool { shared * 2 > total or shared >= 12 }
+
+// Whether this covers `other` as well as `known`. Unless it takes in all of `other`, the months
+// that `known` accounts for don't count.
+pub fn Period.covers_apart_from(self, other: Period, known: Period) -> Bool {
+  if not @covers(other) { return false }
+  certain = other.certain()
+  shared = @possible().within(certain)
+  if shared.count() == certain.count() { return true }
+
+  @distance(known) > 0
+    and is_enough(
+      shared.count() - shared.overlap(known.possible()),
+      certain.count() - certain.overlap(known.possible()),
+    )
 }
 
 pub fn Period.coincides_with(self, other: Period) -> Bool { @covers(other) or other.covers(self) }

@@ -65,7 +65,7 @@ pub fn examine(
   }
 
   records = replies.filter(received => received.is_record())
-  waiting = silence.pending(stated, replies)
+  waiting = silence.pending(stated, replies, shared.months)
   job_excuse = silence.excuse(waiting, stated.period.possible())
   prove if silence.all_answered(stated, replies) { records == replies and job_excuse is none }
   if records.is_empty() {

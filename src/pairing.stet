@@ -80,7 +80,7 @@ fn spans(record: Received, home: Stated, stated: Stated) -> Bool {
     (none, none) => false
   }
 
-  is_in_reach and record.period_in(home).covers(stated.period)
+  is_in_reach and record.period_in(home).covers_apart_from(stated.period, home.period)
 }
 
 // The time that a record is taken to be about when it's shared.

@@ -491,8 +491,7 @@ test "a record with no end that fits a second job isn't held against the one hel
   expect graded(
     [job("Acme", "Lecturer", "2015", "present"), job("Acme", "Warden", "2020", "present")],
     [record("Acme", "Warden", "2020-09", "")],
-  )
-    == "unverified, start unconfirmed, end unconfirmed, title unconfirmed; unverified, end unconfirmed"
+  ) == "unverified, employer unconfirmed; unverified, end unconfirmed"
 }
 
 test "a start that fits a later job is still a difference if the title is an earlier job's" {
@@ -542,18 +541,24 @@ test "a record with a blank date doesn't unsettle a job that the others confirm"
   ) == "verified"
 }
 
-test "a record in years isn't held against the next job if it fits the one before" {
-  expect graded(
-    [job("Acme", "Manager", "2015", "2018"), job("Acme", "Clerk", "2018-06", "2019-03")],
-    [record("Acme", "Manager", "2015", "2018")],
-  ) == "verified; unverified, start harmless, end unconfirmed, title unconfirmed"
+test "a record in years isn't held against the next job if it may end with the one before" {
+  jobs: List<Job> = [
+    job("Acme", "Manager", "2015", "2018"),
+    job("Acme", "Clerk", "2018-06", "2019-03"),
+  ]
+  expect graded(jobs, [record("Acme", "Manager", "2015", "2018")])
+    == "verified; unverified, employer unconfirmed"
+  expect graded(jobs, [record("Acme", "Manager", "2012", "2018")])
+    == "major difference, start major; unverified, employer unconfirmed"
 }
 
 test "a record in years is still held against the jobs that it meets if it fits none" {
-  expect graded(
-    [job("Acme", "Manager", "2015", "2018"), job("Acme", "Clerk", "2018-06", "2019-03")],
-    [record("Acme", "Manager", "2012", "2018")],
-  ) == "major difference, start major; minor difference, start harmless, end minor, title minor"
+  jobs: List<Job> = [
+    job("Acme", "Manager", "2015", "2018"),
+    job("Acme", "Clerk", "2018-06", "2020-03"),
+  ]
+  expect graded(jobs, [record("Acme", "Manager", "2012", "2019")])
+    == "major difference, start major, end harmless; minor difference, start harmless, end minor, title minor"
 }
 
 test "an agency's record that only meets a job in a vague year may be of other months" {

@@ -13,6 +13,8 @@ pub data Shared {
   end: Bool = false,
   title: Bool = false,
   has_own_title: Bool = false,
+  // Whether it shares a record with a job that may have been held at the same time.
+  months: Bool = false,
 }
 
 // Takes note that `record`, which is about the time `given`, is paired with both `stated` and
@@ -25,6 +27,8 @@ pub fn Shared.add(edit self, record: Received, given: Period, stated: Stated, ot
 
   had_not_ended = record.reply.end is not none and given.end.last >= ours.end.first
   if had_not_ended and theirs.end.last > ours.end.last { @end = true }
+
+  if ours.possible().overlap(theirs.possible()) > 1 { @months = true }
 
   // A record gives the last title, so one from an earlier job doesn't confirm a promotion.
   may_end_last = theirs.end.last >= ours.end.first

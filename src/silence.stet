@@ -10,13 +10,18 @@ import ./rules { gives }
 // true if it was asked about just those.
 pub data Pending { company: Text, months: Months, is_dated: Bool }
 
-pub fn pending(stated: Stated, replies: [Received]) -> List<Pending> {
+// `shares_months` is true if a record here may be of another job that was held at the same time. A
+// request with dates then stays open, since its answer can't be told from that job's.
+pub fn pending(stated: Stated, replies: [Received], shares_months: Bool) -> List<Pending> {
   claim if all_answered(stated, replies) { result.is_empty() }
 
   answers = replies.filter(received => is_answer(received, replies))
   var waiting = replies
     .filter(request => not is_answer(request, replies))
-    .filter(request => not answers.any(answer => answer.settles(request)))
+    .filter(
+      request => (shares_months and request.has_dates())
+        or not answers.any(answer => answer.settles(request))
+    )
     .map(request => Pending {
       company: request.reply.employer,
       months: request.period.possible(),
