@@ -518,6 +518,37 @@ test "a blank date doesn't confirm the months between two records" {
   expect graded([clerk()], [early, late]) == "unverified, continuity unconfirmed"
 }
 
+test "a record with a blank date doesn't verify a title that the job's own contradicts" {
+  jobs: List<Job> = [
+    job("Acme", "Manager", "2015-01", "2020-01"),
+    job("Acme", "Manager", "2020-01", "present"),
+  ]
+
+  expect graded(jobs, [record("Acme", "Analyst", "2015-01", "2020-01"), manager_from("2020-01")])
+    == "unverified, title unconfirmed; unverified, end unconfirmed"
+  other_stint = record("Acme", "Clerk", each("", "2005-01"), "")
+  expect graded([clerk()], [record("Acme", "Porter", "2015-03", "2018-06"), other_stint])
+    == "unverified, title unconfirmed"
+}
+
+test "a record with a blank date doesn't supply a title that the client requires" {
+  replies: List<Reply> = [record("Acme", "", "2015-03", "2018-06"), record("Acme", "Clerk", "", "")]
+  expect graded([clerk()], replies) == "verified"
+  expect graded([clerk()], replies, Tolerances { requires_title: true })
+    == "unverified, title unconfirmed"
+}
+
+test "sharing a record with a blank date doesn't waive a title that's contradicted" {
+  expect graded(
+    [
+      job("Acme", "Manager", "2019", "2019"),
+      job("Acme", "Director", "2019", "2021"),
+      job("Acme", "Analyst", "2021-11", "2023-06"),
+    ],
+    [record("Acme", "Clerk", "2019-02", "2021-09"), record("Acme", "Analyst", "2021-11", "")],
+  ).split_text("; ")[1] == "unverified, title unconfirmed"
+}
+
 test "a job isn't verified by sharing one record's start and another's end" {
   jobs: List<Job> = [
     job("Acme", "Clerk", "2015", "2020"),
