@@ -115,6 +115,7 @@ pub proof fn verified_dates_are_close(job: JobReport, working: Working, at: Size
 pub proof fn verified_title_stands(job: JobReport, working: Working, at: Size, pairs: Pairs) {
   require working.gave(job), working.is_for(job, at, pairs)
   claim rules.verified_title_stands(at, job, working.case, pairs.paired)
+  claim rules.blank_dates_verify_no_title(at, job, working.case, pairs.paired)
 
   prove every one in working.replies {
     if one.is_record() {

@@ -49,6 +49,10 @@ pub fn compare(case: Case) -> Report {
   }
 
   claim every at, job in result.jobs {
+    rules.blank_dates_verify_no_title(at, job, case, rules.pairing_of(result))
+  }
+
+  claim every at, job in result.jobs {
     rules.full_answers_are_graded(at, job, case, rules.pairing_of(result))
   }
 
@@ -87,6 +91,7 @@ fn report_on(at: Size, pairs: Pairs, case: Case) -> JobReport {
   claim rules.verified_dates_are_close(result, case, pairs.paired)
   claim rules.verified_months_are_confirmed(result, case)
   claim rules.verified_title_stands(at, result, case, pairs.paired)
+  claim rules.blank_dates_verify_no_title(at, result, case, pairs.paired)
   claim rules.full_answers_are_graded(at, result, case, pairs.paired)
   claim rules.versions_are_as_written(result)
   claim rules.every_part_is_compared(result)

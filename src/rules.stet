@@ -176,6 +176,27 @@ pub spec fn verified_title_stands(
   }
 }
 
+// A record with a blank date may be of another job, so the ones with both dates have to settle the
+// title without it. Either one of them has it, or it's waived: none gives a title, or one is
+// shared.
+pub spec fn blank_dates_verify_no_title(
+  at: Int,
+  job: JobReport,
+  case: Case,
+  paired: [List<Size>],
+) -> Bool {
+  opaque
+  may_be_waived = not job.replies.any(
+    one => gives_both_dates(one.reply) and gives(one.reply, :title)
+  ) or job.replies.any(one => gives_both_dates(one.reply) and is_shared(one.index, at, paired))
+  if job.grade == :verified {
+    job.replies.any(one => gives_both_dates(one.reply) and has_title(one.reply, job.stated, case))
+      or (may_be_waived and not case.tolerances.requires_title)
+  }
+}
+
+pub spec fn gives_both_dates(reply: Reply) -> Bool { gives(reply, :start) and gives(reply, :end) }
+
 pub spec fn has_title(reply: Reply, job: Job, case: Case) -> Bool {
   reply.outcome == :confirmed
     and reply.given_title() is some(title)
