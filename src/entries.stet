@@ -107,6 +107,8 @@ pub fn Received.is_record_from(self, sender: Name) -> Bool {
 
 pub fn Received.has_dates(self) -> Bool { @reply.start is not none or @reply.end is not none }
 
+pub fn Received.has_both_dates(self) -> Bool { @reply.start is not none and @reply.end is not none }
+
 pub fn Received.has_one_date(self) -> Bool { (@reply.start is none) != (@reply.end is none) }
 
 // The months that a reply with dates speaks of. With one date, they're just that date's.

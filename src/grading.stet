@@ -52,7 +52,9 @@ pub fn examine(
 
   // Unless it's waived, the title is only settled if a record has it.
   claim if replies.any(one => one.is_record()) {
-    any finding in result { is_title_finding(finding, stated, replies, shared) }
+    any finding in result {
+      is_title_finding(finding, stated, replies, shared, tolerances)
+    }
   }
 
   claim every finding in result { is_as_written(finding, stated, replies) }
@@ -106,14 +108,23 @@ pub spec fn is_title_finding(
   stated: Stated,
   replies: [Received],
   shared: Shared,
+  tolerances: Tolerances,
 ) -> Bool {
+  has_dated = replies.any(one => rules.gives_both_dates(one.reply))
+  is_contradicted = not shared.dated_title
+    and replies.any(one => rules.gives_both_dates(one.reply) and gives(one.reply, :title))
+  needs_both_dates = is_contradicted or (tolerances.requires_title and has_dated)
   is_waived =
     not replies.any(one => gives(one.reply, :title)) or (shared.title and not shared.has_own_title)
   finding.field == :title
     and (if finding.verdict is :agrees | :harmless {
-      replies.any(one => one.is_record() and one.has_title_of(stated))
+      replies.any(
+        one => one.is_record()
+          and one.has_title_of(stated)
+          and (one.has_both_dates() or not needs_both_dates)
+      )
     })
-    and (if finding.reported is none { is_waived })
+    and (if finding.reported is none { is_waived and not is_contradicted })
 }
 
 pub spec fn is_as_written(finding: Finding, stated: Stated, replies: [Received]) -> Bool {
@@ -158,7 +169,12 @@ spec fn grades_title(
   records: [Received],
   tolerances: Tolerances,
 ) -> Bool {
-  if not records.all(one => one.title is not none and gives(one.reply, :title)) { return true }
+  if not records.all(
+    one => one.title is not none and gives(one.reply, :title) and one.has_both_dates()
+  ) {
+    return true
+  }
+
   if records.any(one => one.has_title_of(stated)) { return verdict is :agrees | :harmless }
   verdict.is_discrepancy and (verdict == :major) == (tolerances.different_title == :major)
 }
@@ -417,7 +433,7 @@ fn compare_title(
   tolerances: Tolerances,
 ) -> Finding {
   proved require records.all(record => record.is_record())
-  claim is_title_finding(result, stated, records, shared)
+  claim is_title_finding(result, stated, records, shared, tolerances)
   claim result.stated == stated.job.title
   claim if not shared.title and not records.is_empty() {
     grades_title(result.verdict, stated, records, tolerances)
@@ -437,13 +453,24 @@ fn compare_title(
 
   reported = titles.keys().join(", then ")
   same = Finding { field: :title, verdict: :agrees, stated: stated.job.title, reported }
+
+  // A record with a blank date may be of another job. So it can't overrule the title on one with
+  // both dates, or make up for one that the client requires.
+  complete = records.filter(record => record.has_both_dates())
+  is_contradicted = complete.any(record => record.reply.given_title() is not none)
+    and (shared.has_own_title or not shared.dated_title)
   if records.any(record => record.has_title_of(stated)) {
+    needs_both_dates = is_contradicted or (tolerances.requires_title and not complete.is_empty())
+    if needs_both_dates and not complete.any(record => record.has_title_of(stated)) {
+      return Finding { ..same, verdict: :unconfirmed, note: "its record leaves a date out" }
+    }
+
     if reported == stated.job.title { return same }
     note = if titles.size > 1 { "one of the titles held" } else { "an equivalent title" }
     return Finding { ..same, verdict: :harmless, note }
   }
 
-  if shared.title and not shared.has_own_title {
+  if shared.title and not shared.has_own_title and not is_contradicted {
     return unconfirmed(:title, stated.job.title, "the record's title is for another stated job")
   }
 

@@ -6,12 +6,13 @@ import ./pairing
 import ./rules { gives }
 
 // The parts of a job that its records don't speak of, because they give another job's.
-// `has_own_title` is true if a record that no other job has gives the title that this one ended
-// with.
 pub data Shared {
   start: Bool = false,
   end: Bool = false,
   title: Bool = false,
+  // Whether a record that gives another job's title has both dates.
+  dated_title: Bool = false,
+  // Whether a record that no other job has gives the title that this one ended with.
   has_own_title: Bool = false,
   // Whether it shares a record with a job that may have been held at the same time.
   months: Bool = false,
@@ -33,7 +34,10 @@ pub fn Shared.add(edit self, record: Received, given: Period, stated: Stated, ot
   // A record gives the last title, so one from an earlier job doesn't confirm a promotion.
   may_end_last = theirs.end.last >= ours.end.first
   is_nearer_the_end = given.end.distance(theirs.end) < given.end.distance(ours.end)
-  if may_end_last and (is_nearer_the_end or record.has_title_of(other)) { @title = true }
+  if may_end_last and (is_nearer_the_end or record.has_title_of(other)) {
+    @title = true
+    if record.has_both_dates() { @dated_title = true }
+  }
 }
 
 pub fn shared_parts(
@@ -55,6 +59,12 @@ pub fn shared_parts(
 
   claim if result.start or result.end or result.title {
     paired[job].any(index => replies[index].is_record() and rules.is_shared(index, job, paired))
+  }
+
+  claim if result.dated_title {
+    paired[job].any(
+      index => rules.gives_both_dates(replies[index].reply) and rules.is_shared(index, job, paired)
+    )
   }
 
   claim result.has_own_title == paired[job].any(index => {
