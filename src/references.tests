@@ -664,6 +664,19 @@ test "sharing the next job's record doesn't verify a title that the job's own co
   ) == "unverified, title unconfirmed; unverified, end unconfirmed"
 }
 
+test "a year in the next job doesn't verify a title that the job's own record contradicts" {
+  expect graded(
+    [
+      job("Acme", "Director", "2017-03", "2017-11", agency: "Hays"),
+      job("Acme", "Clerk", "2017", "2020"),
+    ],
+    [
+      record("Hays", "Temp", "2017-03", "2017-11", client: "Acme"),
+      record("Acme", "Clerk", "2017", "2020"),
+    ],
+  ).split_text("; ")[0] == "unverified, employer harmless, title unconfirmed"
+}
+
 // This is an open question in NOTES.md.
 test "a record that has under a year and under half of a job is held against the next alone" {
   expect graded(
