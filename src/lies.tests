@@ -5,7 +5,7 @@ import ./cases { Case, TitleGrade, Tolerances }
 import ./findings { Field, Verdict }
 import ./printing
 import ./references { Report, compare }
-import ./samples { Length }
+import ./samples { Length, job_in_years, reply_in_years }
 
 type Slack = Int where 0 <= it <= 8
 
@@ -179,5 +179,26 @@ test "a false title is found, even if its record leaves a date out" (
     var lie = Lie(truth, client, at, :title, verdict)
     lie.case.jobs[at].title = "director"
     for blank in [Answer.no_start, :no_end] { lie.expect_found_despite(record, blank) }
+  }
+}
+
+test "a false title on a job with its own record isn't verified by years in the others" (
+  career: Career,
+) {
+  truth = answered(career, room: 1)
+  for at, job in truth.jobs {
+    own = truth.records.find_where(one => one.last == job.last and one.first >= job.first)
+      else continue
+    var case = truth.told()
+    case.jobs[at].title = "director"
+    for other, edit one in case.jobs {
+      if other != at { one = job_in_years(one, true, true) }
+    }
+
+    for other, edit one in case.replies {
+      if other != own { one = reply_in_years(one, true, true) }
+    }
+
+    expect compare(case).jobs[at].grade != :verified
   }
 }
