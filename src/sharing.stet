@@ -12,7 +12,7 @@ pub data Shared {
   title: Bool = false,
   // Whether a record that gives another job's title has both dates.
   dated_title: Bool = false,
-  // Whether a record that no other job has gives the title that this one ended with.
+  // Whether a record ends with this job, and gives a title that's plainly meant for it.
   has_own_title: Bool = false,
   // Whether it shares a record with a job that may have been held at the same time.
   months: Bool = false,
@@ -30,14 +30,16 @@ pub fn Shared.add(edit self, record: Received, given: Period, stated: Stated, ot
   if had_not_ended and theirs.end.last > ours.end.last { @end = true }
 
   if ours.possible().overlap(theirs.possible()) > 1 { @months = true }
+}
 
-  // A record gives the last title, so one from an earlier job doesn't confirm a promotion.
+// Whether the title on a record that both jobs have is meant for `other`. A record gives the last
+// title, so one from an earlier job doesn't confirm a promotion.
+fn is_title_for(other: Stated, record: Received, given: Period, stated: Stated) -> Bool {
+  ours = stated.period
+  theirs = other.period
   may_end_last = theirs.end.last >= ours.end.first
   is_nearer_the_end = given.end.distance(theirs.end) < given.end.distance(ours.end)
-  if may_end_last and (is_nearer_the_end or record.has_title_of(other)) {
-    @title = true
-    if record.has_both_dates() { @dated_title = true }
-  }
+  may_end_last and (is_nearer_the_end or record.has_title_of(other))
 }
 
 pub fn shared_parts(
@@ -67,7 +69,7 @@ pub fn shared_parts(
     )
   }
 
-  claim result.has_own_title == paired[job].any(index => {
+  claim result.has_own_title or not paired[job].any(index => {
     has_last_title(replies[index], jobs[job], harmless_months)
       and not rules.is_shared(index, job, paired)
   })
@@ -77,16 +79,25 @@ pub fn shared_parts(
     record = replies[index]
     if not record.is_record() { continue }
     given = pairing.presumed_period(record, jobs)
-    var is_shared = false
+    var is_shared = false, is_anothers = false
     for other, indexes in paired {
       if other == job or not indexes.has(index) { continue }
       shared.add(record, given, jobs[job], jobs[other])
       is_shared = true
+      if is_title_for(jobs[other], record, given, jobs[job]) { is_anothers = true }
     }
 
-    if not is_shared and has_last_title(record, jobs[job], harmless_months) {
-      shared.has_own_title = true
+    if is_anothers {
+      shared.title = true
+      if record.has_both_dates() { shared.dated_title = true }
     }
+
+    // A shared record may still be plainly this job's, but only if its months are known.
+    ours = jobs[job].period
+    is_exact = not given.has_year() and not ours.has_year()
+    is_own =
+      not is_shared or (is_exact and (not is_anothers or given.start.first >= ours.start.first))
+    if is_own and has_last_title(record, jobs[job], harmless_months) { shared.has_own_title = true }
   }
 
   shared
