@@ -255,6 +255,11 @@ test "a shared record's dates and title are still held against the first and las
     == "major difference, start major, end harmless; minor difference, start harmless, end minor, title minor"
 }
 
+test "a title that matches neither job is only held against the last, wherever the record ends" {
+  expect graded(promoted(), [record("Acme", "Supervisor", "2015-03", "2019-07")])
+    == "verified, end harmless, title unconfirmed; major difference, start harmless, end major, title minor"
+}
+
 test "a record that stops around the promotion says nothing about the next job" {
   expect graded(promoted(), [
     record("Acme", "Clerk", "2015-03", each("2018", "2018-06")),
