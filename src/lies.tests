@@ -202,3 +202,23 @@ test "a false title on a job with its own record isn't verified by years in the 
     expect compare(case).jobs[at].grade != :verified
   }
 }
+
+test "misstating the last job leaves the earlier ones that share its record verified" (
+  career: Career,
+  added: Length,
+) {
+  truth = answered(career, room: 1)
+  last = truth.jobs.size - 1
+  record = truth.records.last() else return
+  var told = copy truth
+  told.jobs[last].last += added
+  var case = told.told()
+  case.jobs[last].title = "director"
+  report = compare(case)
+
+  // Padding may cost the last job the record, which then runs past the end of the one before.
+  if report.jobs[last].replies.is_empty() { return }
+  for at in 0..last {
+    if truth.jobs[at].first >= record.first { expect report.jobs[at].grade == :verified }
+  }
+}
