@@ -39,7 +39,9 @@ fn is_title_for(other: Stated, record: Received, given: Period, stated: Stated) 
   theirs = other.period
   may_end_last = theirs.end.last >= ours.end.first
   is_nearer_the_end = given.end.distance(theirs.end) < given.end.distance(ours.end)
-  may_end_last and (is_nearer_the_end or record.has_title_of(other))
+  runs_on_into_other =
+    ours.start.last < theirs.start.first and ours.end.last < min(given.end.first, theirs.end.last)
+  may_end_last and (is_nearer_the_end or runs_on_into_other or record.has_title_of(other))
 }
 
 pub fn shared_parts(
