@@ -274,6 +274,19 @@ test "a promotion that's dated too early is a difference if the employer dates i
   ]) == "major difference, end major; major difference, start major"
 }
 
+test "being taken on is a difference if it's dated too early, by months or by years" {
+  jobs: List<Job> = [
+    job("Acme", "Temp", "2015-03", "2018-06", agency: "Hays"),
+    job("Acme", "Manager", "2018-07", "2024-01"),
+  ]
+
+  (last, first) = each(("2019-05", "2019-06"), ("2019-06", "2019-07"), ("2022-06", "2022-07"))
+  expect graded(jobs, [
+    record("Hays", "Temp", "2015-03", last, client: "Acme"),
+    record("Acme", "Manager", first, "2024-01"),
+  ]) == "major difference, end major; major difference, start major"
+}
+
 test "a job can have an agency's record and share the company's" {
   expect graded(promoted(), [temping(), record("Acme", "Manager", "2015-12", "2021-01")])
     == "verified, employer harmless, end harmless, title unconfirmed; verified, start harmless"
