@@ -222,3 +222,24 @@ test "misstating the last job leaves the earlier ones that share its record veri
     if truth.jobs[at].first >= record.first { expect report.jobs[at].grade == :verified }
   }
 }
+
+test "a promotion that's dated too early is found, whoever the two employers are" (
+  career: Career,
+  added: Length,
+  client: Client,
+) {
+  truth = answered(career, room: 1)
+  for at in 1..truth.jobs.size {
+    (before, after) = (truth.jobs[at - 1], truth.jobs[at])
+    has_own_records = [before, after].all(
+      job => truth.records.any(one => (one.first, one.last) == (job.first, job.last))
+    )
+    is_promotion = before.last + 1 == after.first and before.role.title != after.role.title
+    if not is_promotion or not has_own_records or added >= before.months() { continue }
+    var told = copy truth
+    told.jobs[at - 1].last -= added
+    told.jobs[at].first -= added
+    lie = Lie(told, client, at, :start, client.verdict(added))
+    lie.expect_found(compare(lie.case))
+  }
+}
