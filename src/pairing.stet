@@ -40,9 +40,12 @@ fn replies_for(job: Size, jobs: [Stated], replies: [Received], homes: [Size?]) -
     if not received.is_record() { return denies(received, stated, jobs) }
     if homes[at] == job or (takes_inside and received.lies_inside(stated)) { return true }
 
-    // If an employer has a record for this job, its other records are for other jobs.
+    // If an employer has a record for this job, its other records are for other jobs. So is
+    // anyone's that ends in the title of an earlier one.
+    home = homes[at] else return false
+    is_earlier = keeps_earlier_title(received, jobs[home], stated)
     spanning.has(at) and not own.any(index => {
-      replies[index].sender.matches(received.sender)
+      (is_earlier or replies[index].sender.matches(received.sender))
         and not may_be_anothers(replies[index], job, jobs)
     })
   })
@@ -81,6 +84,13 @@ fn spans(record: Received, home: Stated, stated: Stated) -> Bool {
   }
 
   is_in_reach and record.period_in(home).covers_apart_from(stated.period, home.period)
+}
+
+// A record gives the last title, so this one says that the move from `home` hadn't happened.
+fn keeps_earlier_title(record: Received, home: Stated, stated: Stated) -> Bool {
+  home.period.start.last < stated.period.start.first
+    and record.has_title_of(home)
+    and not record.has_title_of(stated)
 }
 
 // The time that a record is taken to be about when it's shared.
