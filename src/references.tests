@@ -750,6 +750,26 @@ test "two jobs that end in one month can share a record that has the title of on
   ) == "verified; verified, start harmless, title unconfirmed"
 }
 
+test "a role that's confirmed with no dates doesn't make the employer's others look too few" {
+  expect graded([clerk()], [record("Acme", "Temp", "", ""), taken_on()])
+    == "unverified, start unconfirmed, title harmless"
+}
+
+test "a record with no dates may be of a role in any job that has months left over" {
+  expect graded(
+    [clerk(), job("Acme", "Director", "2020-01", "2022-01")],
+    [record("Acme", "Temp", "", ""), taken_on(), reply("Acme", :declined, "2020-01", "2022-01")],
+  )
+    == "unverified, start unconfirmed, title harmless; unverified, start unconfirmed, end unconfirmed, title unconfirmed"
+}
+
+test "a record with no dates doesn't keep a job from sharing one that has them" {
+  expect graded(promoted(), [
+    record("Acme", "Clerk", "", ""),
+    record("Acme", "Manager", "2015-03", "2021-01"),
+  ]) == "verified, end harmless, title harmless; verified, start harmless"
+}
+
 test "a record with no dates still has its title compared" {
   expect graded([clerk()], [record("Acme", "Porter", "", "")])
     == "minor difference, start unconfirmed, end unconfirmed, title minor"
