@@ -17,7 +17,15 @@ pub type Listing = by_employer | by_both | by_candidate
 // Who tells that an agency placed the candidate with the company.
 pub type Placement = in_reply | in_job | in_both
 
-pub type Answer = full | years_only | no_title | no_start | no_end | declined | no_response
+pub type Answer =
+  | full
+  | years_only
+  | no_title
+  | no_start
+  | no_end
+  | no_dates
+  | declined
+  | no_response
 
 pub data Role {
   move: Move,
@@ -107,6 +115,7 @@ pub fn Span.reply(self) -> Reply {
     :no_title => record(employer, "", start, end, client)
     :no_start => record(employer, title, "", end, client)
     :no_end => record(employer, title, start, "", client)
+    :no_dates => record(employer, title, "", "", client)
     :declined => reply(employer, :declined, start, end, client)
     :no_response => reply(employer, :no_response, start, end, client)
   }
