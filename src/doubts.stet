@@ -19,9 +19,16 @@ pub fn Pairs.excuse(self, job: Size, tolerances: Tolerances) -> Text? {
   proved require every at in @paired[job] { at < @replies.size }
   claim if @paired[job].any(at => is_exact(@replies[at], @jobs[job])) { result is none }
 
-  records = @paired[job].filter(at => @replies[at].is_record())
+  // Beside a record with a date, one with none can't show that this is the right job.
+  dated = @paired[job].filter(at => @replies[at].is_dated_record())
+  records = if dated.is_empty() {
+    @paired[job].filter(at => @replies[at].is_record())
+  } else {
+    dated
+  }
+
   if records.is_empty() or not records.all(at => @is_in_doubt(at, job, tolerances)) { return none }
-  if records.any(at => @replies[at].has_one_date()) {
+  if records.any(at => not @replies[at].has_both_dates()) {
     "the record leaves a date out, and may not be about this job"
   } else {
     "a date is only a year, so the record may not be about this job"
@@ -41,6 +48,7 @@ fn Pairs.is_in_doubt(self, at: Size, job: Size, tolerances: Tolerances) -> Bool 
   claim if is_exact(@replies[at], @jobs[job]) { not result }
 
   record = @replies[at]
+  if not record.has_dates() and @paired.count(indexes => indexes.has(at)) > 1 { return true }
   may_miss = record.may_miss(@jobs[job])
   if not may_miss and not record.has_one_date() { return false }
   @may_be_unstated(record, job)

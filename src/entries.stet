@@ -107,6 +107,8 @@ pub fn Received.is_record_from(self, sender: Name) -> Bool {
 
 pub fn Received.has_dates(self) -> Bool { @reply.start is not none or @reply.end is not none }
 
+pub fn Received.is_dated_record(self) -> Bool { @is_record() and @has_dates() }
+
 pub fn Received.has_both_dates(self) -> Bool { @reply.start is not none and @reply.end is not none }
 
 pub fn Received.has_one_date(self) -> Bool { (@reply.start is none) != (@reply.end is none) }
@@ -175,8 +177,7 @@ pub fn Received.may_describe(self, stated: Stated) -> Bool {
 // Whether this is a record, and each date that it gives may fall within the job.
 pub fn Received.lies_inside(self, stated: Stated) -> Bool {
   months = stated.period.possible()
-  @is_record()
-    and @has_dates()
+  @is_dated_record()
     and months.overlap(@period.start) > 0
     and months.overlap(@period.end) > 0
     and @is_about(stated)
@@ -197,7 +198,8 @@ pub fn Received.settles(self, request: Received) -> Bool {
   if not @sender.matches(request.sender) { return false }
   name_clients = @reply.client is not none and request.reply.client is not none
   if name_clients and not @workplace.matches(request.workplace) { return false }
-  if not @has_dates() or not request.has_dates() { return true }
+  if not request.has_dates() { return true }
+  if not @has_dates() { return not @is_record() }
 
   // Two roles in one year may both be dated "2019 to 2019".
   if @period == request.period {

@@ -16,7 +16,10 @@ pub fn pair(jobs: [Stated], replies: [Received]) -> List<List<Size>> {
   })
 
   List.filled_by(jobs.size, job => {
-    positions(replies.size).filter(at => by_dates[job].has(at) or fallbacks[at] == job)
+    found = positions(replies.size).filter(at => by_dates[job].has(at) or fallbacks[at] == job)
+    others = found.map(at => replies[at])
+    positions(replies.size)
+      .filter(at => found.has(at) or may_complete(replies[at], jobs[job], others))
   })
 }
 
@@ -26,7 +29,7 @@ fn replies_for(job: Size, jobs: [Stated], replies: [Received], homes: [Size?]) -
     homes[at] is some(home) and spans(replies[at], jobs[home], stated)
   })
 
-  own = positions(replies.size).filter(at => replies[at].is_record() and homes[at] == job)
+  own = positions(replies.size).filter(at => replies[at].is_dated_record() and homes[at] == job)
 
   // Vague dates can put a record inside two jobs. The one that it wasn't given to gets it too, so
   // as not to seem short of those months, but only if there's other reason to think it's that
@@ -49,6 +52,16 @@ fn replies_for(job: Size, jobs: [Stated], replies: [Received], homes: [Size?]) -
         and not may_be_anothers(replies[index], job, jobs)
     })
   })
+}
+
+// A record with no dates may be of a role in any job at that company whose other replies leave out
+// some of its months, or the title that this one gives.
+fn may_complete(record: Received, stated: Stated, others: [Received]) -> Bool {
+  if not record.is_record() or record.has_dates() or not record.is_about(stated) { return false }
+  dated = others.filter(one => one.is_dated_record())
+  lacks_months = not stated.period.certain().lie_in(dated.map(one => one.given_months()))
+  lacks_title = record.has_title_of(stated) and not dated.any(one => one.has_title_of(stated))
+  not others.is_empty() and (lacks_months or lacks_title)
 }
 
 // Returns the positions of the replies that no job has.

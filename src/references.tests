@@ -770,6 +770,20 @@ test "a record with no dates doesn't keep a job from sharing one that has them" 
   ]) == "verified, end harmless, title harmless; verified, start harmless"
 }
 
+test "a record with no dates doesn't answer a request about particular months" {
+  expect graded(
+    [clerk()],
+    [record("Acme", "Temp", "", ""), reply("Acme", :declined, "2015-12", "2018-06")],
+  ) == "unverified, start unconfirmed, end unconfirmed, title unconfirmed"
+}
+
+test "a record with no dates doesn't make one with a blank date surely that job's" {
+  expect graded(
+    [job("Acme", "Clerk", "2010-01", "2011-12"), job("Acme", "Manager", "2015-01", "2018-12")],
+    [record("Acme", "Clerk", "", ""), record("Acme", "Clerk", "", "2015-06")],
+  ) == "unverified, start unconfirmed, end unconfirmed; unverified, employer unconfirmed"
+}
+
 test "a record with no dates still has its title compared" {
   expect graded([clerk()], [record("Acme", "Porter", "", "")])
     == "minor difference, start unconfirmed, end unconfirmed, title minor"

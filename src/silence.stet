@@ -10,18 +10,14 @@ import ./rules { gives }
 // true if it was asked about just those.
 pub data Pending { company: Text, months: Months, is_dated: Bool }
 
-// `shares_months` is true if a record here may be of another job that was held at the same time. A
-// request with dates then stays open, since its answer can't be told from that job's.
+// `shares_months` is true if a record here may be of another job that was held at the same time.
 pub fn pending(stated: Stated, replies: [Received], shares_months: Bool) -> List<Pending> {
   claim if all_answered(stated, replies) { result.is_empty() }
 
   answers = replies.filter(received => is_answer(received, replies))
   var waiting = replies
     .filter(request => not is_answer(request, replies))
-    .filter(
-      request => (shares_months and request.has_dates())
-        or not answers.any(answer => answer.settles(request))
-    )
+    .filter(request => not is_settled(request, answers, shares_months))
     .map(request => Pending {
       company: request.reply.employer,
       months: request.period.possible(),
@@ -37,6 +33,13 @@ pub fn pending(stated: Stated, replies: [Received], shares_months: Bool) -> List
   waiting
 }
 
+// A record with no dates is of a role of its own, which no other answer dates. And the answer to a
+// request about particular months can't be told from one about a second job in those months.
+fn is_settled(request: Received, answers: [Received], shares_months: Bool) -> Bool {
+  if request.is_record() or (shares_months and request.has_dates()) { return false }
+  answers.any(answer => answer.settles(request))
+}
+
 // Whether every reply is a record with both dates, and one is from the stated legal employer.
 pub spec fn all_answered(stated: Stated, replies: [Received]) -> Bool {
   replies.all(one => gives(one.reply, :start) and gives(one.reply, :end))
@@ -46,8 +49,7 @@ pub spec fn all_answered(stated: Stated, replies: [Received]) -> Bool {
 // Beside a record with dates, one without leaves open which months it's about.
 fn is_answer(received: Received, replies: [Received]) -> Bool {
   match received.reply.outcome {
-    :confirmed =>
-      received.has_dates() or not replies.any(other => other.is_record() and other.has_dates())
+    :confirmed => received.has_dates() or not replies.any(other => other.is_dated_record())
     :no_record => true
     :declined | :no_response => false
   }
