@@ -695,13 +695,38 @@ test "a year in the next job doesn't verify a title that the job's own record co
   ).split_text("; ")[0] == "unverified, employer harmless, title unconfirmed"
 }
 
+fn promoted_soon(agency: Str = "") -> List<Job> {
+  [job("Acme", "Clerk", "2015-03", "2016-06", agency), job("Acme", "Manager", "2016-07", "2021-01")]
+}
+
+test "a temp who is taken on and soon promoted shares the company's one record" {
+  kept = record("Acme", "Manager", "2015-12", "2021-01")
+  expect graded(promoted_soon(), [temping(), kept])
+    == "verified, employer harmless, end harmless, title unconfirmed; verified, start harmless"
+  expect graded(promoted_soon(agency: "Hays"), [kept])
+    == "unverified, employer harmless, start unconfirmed, end harmless, title unconfirmed; "
+      + "verified, start harmless"
+}
+
+test "a temp who is promoted and soon taken on shares the agency's one record" {
+  expect graded(promoted_soon(), [
+    record("Hays", "Manager", "2015-03", "2016-10", client: "Acme"),
+    record("Acme", "Manager", "2016-11", "2021-01"),
+  ])
+    == "verified, employer harmless, end harmless, title unconfirmed; verified, employer harmless, start harmless"
+}
+
 // This is an open question in NOTES.md.
-test "a record that has under a year and under half of a job is held against the next alone" {
-  expect graded(
-    [job("Acme", "Clerk", "2015-03", "2016-06"), job("Acme", "Manager", "2016-07", "2021-01")],
-    [temping(), record("Acme", "Manager", "2015-12", "2021-01")],
-  )
-    == "unverified, employer harmless, end unconfirmed, title unconfirmed; major difference, start major"
+test "a record that has just the end of a job is held against the next if nobody else has the rest" {
+  kept = record("Acme", "Manager", "2015-12", "2021-01")
+  expect graded(promoted_soon(), [kept])
+    == "unverified, employer unconfirmed; major difference, start major"
+  expect graded(promoted_soon(), [record("Acme", "Clerk", "2015-03", "2015-11"), kept])
+    == "major difference, end major; major difference, start major"
+  expect graded(promoted_soon(), [
+    record("Hays", "Clerk", "2015-03", "2016-06", client: "Acme"),
+    kept,
+  ]) == "verified, employer harmless; major difference, start major"
 }
 
 // This is an open question in NOTES.md.
