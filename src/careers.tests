@@ -274,3 +274,62 @@ test "an honest candidate with two jobs at once has no difference" (
   records: List<Span> = if asks_both or a.answer == :years_only { jobs } else { [jobs[0]] }
   expect_no_difference(Truth { jobs, records }.told())
 }
+
+// A promotion, and a move to or from an agency's payroll. The candidate only lists the first, and
+// the records only show the second.
+data Changes {
+  before: Length,
+  between: Length,
+  after: Length,
+  is_promoted_first: Bool,
+  starts_with_agency: Bool,
+  placement: Placement,
+  states_years: Bool,
+}
+
+fn Changes.truth(self, early: Answer, late: Answer) -> Truth {
+  first = 1980 * 12
+  (one, two) = (first + @before, first + @before + @between)
+  (promoted, moved) = if @is_promoted_first { (one, two) } else { (two, one) }
+  last = two + @after - 1
+  Truth {
+    jobs: [
+      @span(first, promoted - 1, promoted, moved, :full),
+      @span(promoted, last, promoted, moved, :full),
+    ],
+    records: [
+      @span(first, moved - 1, promoted, moved, early),
+      @span(moved, last, promoted, moved, late),
+    ],
+  }
+}
+
+fn Changes.span(self, first: Int, last: Int, promoted: Int, moved: Int, answer: Answer) -> Span {
+  has_agency = if @starts_with_agency { first < moved } else { last >= moved }
+  role = Role {
+    move: :promotion(:by_both),
+    title: if last < promoted { :clerk } else { :manager },
+    months: 1,
+    agency: if has_agency { @placement } else { none },
+    answer,
+    states_years: @states_years,
+  }
+
+  Span {
+    company: :acme,
+    first,
+    last,
+    role,
+    names_agency: has_agency and @placement != :in_reply,
+    names_client: has_agency and @placement != :in_job,
+  }
+}
+
+test "an honest candidate has no difference if a promotion and a change of payroll cross" (
+  changes: Changes,
+  early: Answer,
+  late: Answer,
+) {
+  expect_no_difference(changes.truth(early, late).told())
+  expect compare(changes.truth(:full, :full).told()).jobs.all(one => one.grade == :verified)
+}
