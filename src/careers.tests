@@ -331,5 +331,8 @@ test "an honest candidate has no difference if a promotion and a change of payro
   late: Answer,
 ) {
   expect_no_difference(changes.truth(early, late).told())
-  expect compare(changes.truth(:full, :full).told()).jobs.all(one => one.grade == :verified)
+
+  // In years, a record with the later title can't be told from one that contradicts the earlier.
+  in_months = Changes { ..changes, states_years: false }
+  expect compare(in_months.truth(:full, :full).told()).jobs.all(one => one.grade == :verified)
 }

@@ -1,6 +1,7 @@
 // Decides which replies belong to which stated jobs.
-import ./dates { Period }
+import ./dates { Months, Period }
 import ./entries { Received, Stated }
+import ./silence
 
 // Returns the positions of each job's replies, in order.
 pub fn pair(jobs: [Stated], replies: [Received]) -> List<List<Size>> {
@@ -18,8 +19,11 @@ pub fn pair(jobs: [Stated], replies: [Received]) -> List<List<Size>> {
   List.filled_by(jobs.size, job => {
     found = positions(replies.size).filter(at => by_dates[job].has(at) or fallbacks[at] == job)
     others = found.map(at => replies[at])
-    positions(replies.size)
-      .filter(at => found.has(at) or may_complete(replies[at], jobs[job], others))
+    positions(replies.size).filter(at => {
+      found.has(at)
+        or may_complete(replies[at], jobs[job], others)
+        or (homes[at] is some(home) and takes_turn(replies[at], jobs[home], jobs[job], others))
+    })
   })
 }
 
@@ -54,14 +58,71 @@ fn replies_for(job: Size, jobs: [Stated], replies: [Received], homes: [Size?]) -
   })
 }
 
-// A record with no dates may be of a role in any job at that company whose other replies leave out
-// some of its months, or the title that this one gives.
-fn may_complete(record: Received, stated: Stated, others: [Received]) -> Bool {
-  if not record.is_record() or record.has_dates() or not record.is_about(stated) { return false }
+// Whether a reply could supply what the job's other replies leave out. A record with no dates may
+// be of any role at that company, and a request may be about just the month of a changeover.
+fn may_complete(received: Received, stated: Stated, others: [Received]) -> Bool {
+  if others.is_empty() or not received.is_about(stated) { return false }
+  months = stated.period.certain()
+  match received.reply.outcome {
+    :confirmed if not received.has_dates() => {
+      has_title = others.any(one => one.is_dated_record() and one.has_title_of(stated))
+      leave_out(months, others) or (received.has_title_of(stated) and not has_title)
+    }
+    :declined | :no_response => others.any(one => one.is_dated_record())
+      and leave_out(months.within(received.period.possible()), others)
+    :confirmed | :no_record => false
+  }
+}
+
+// Whether a record runs on from `home` into part of this job, and the rest was with another legal
+// employer or may have been. However few its months here are, they aren't a misdated promotion.
+fn takes_turn(record: Received, home: Stated, stated: Stated, others: [Received]) -> Bool {
+  if not record.is_dated_record() or not record.is_about(stated) { return false }
+  overrun = overrun_of(record, home, stated) else return false
   dated = others.filter(one => one.is_dated_record())
-  lacks_months = not stated.period.certain().lie_in(dated.map(one => one.given_months()))
-  lacks_title = record.has_title_of(stated) and not dated.any(one => one.has_title_of(stated))
-  not others.is_empty() and (lacks_months or lacks_title)
+  if dated.any(one => one.sender.matches(record.sender)) { return false }
+  if keeps_earlier_title(record, home, stated) { return false }
+
+  match overrun {
+    :unknown => not dated.is_empty()
+      and leave_out(stated.period.certain().within(record.period.possible()), dated)
+    :leaving(rest) => {
+      elsewhere = others.filter(one => not one.sender.matches(record.sender))
+      dated.any(one => one.period.certain().overlap(record.period.certain()) <= 1)
+        or silence.excuse(silence.pending(stated, elsewhere + [record], false), rest) is not none
+    }
+  }
+}
+
+// How far a record goes into the job that's just before or after its own. It's `unknown` if a blank
+// or a year leaves it open whether it does.
+type Overrun = leaving(rest: Months) | unknown
+
+fn overrun_of(record: Received, home: Stated, stated: Stated) -> Overrun? {
+  (given, known, job) = (record.period, home.period, stated.period)
+  months = job.possible()
+  if given.start.first < known.start.last
+      and job.end.distance(known.start) <= 1
+      and given.start.overlap(months) > 0 {
+    if given.start.last >= known.start.first { return :unknown }
+    return :leaving(Months { ..months, last: given.start.last })
+  }
+
+  if known.end.first < given.end.last
+      and known.end.distance(job.start) <= 1
+      and given.end.overlap(months) > 0 {
+    // If it ran on past a promotion, it would have lost the earlier title.
+    is_retitled = record.reply.end is not none and not record.has_title_of(home)
+    if given.end.first <= known.end.last and not is_retitled { return :unknown }
+    return :leaving(Months { ..months, first: given.end.first })
+  }
+
+  none
+}
+
+// Whether some of these months lie outside the dated records, however their dates are read.
+fn leave_out(months: Months, replies: [Received]) -> Bool {
+  not months.lie_in(replies.filter(one => one.is_dated_record()).map(one => one.period.possible()))
 }
 
 // Returns the positions of the replies that no job has.

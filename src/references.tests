@@ -331,6 +331,14 @@ test "an unanswered request counts even if it's mostly about earlier months" {
   ) == "unverified, start unconfirmed"
 }
 
+test "an unanswered request counts if its last month is one that the records leave out" {
+  expect graded(
+    [job("Acme", "Clerk", "2015-11", "2018-06")],
+    [taken_on(), reply("Hays", :no_response, "2014-01", "2015-11", client: "Acme")],
+    Tolerances { harmless_months: 0 },
+  ) == "unverified, start unconfirmed"
+}
+
 test "a job that's stated in years doesn't take a record away from the next" {
   expect graded(
     [job("Acme", "Clerk", "2019", "2019"), job("Acme", "Manager", "2019-04", "2022-01")],
@@ -708,12 +716,28 @@ test "a temp who is taken on and soon promoted shares the company's one record" 
       + "verified, start harmless"
 }
 
+test "a record with no start may have the months that the agency's leaves out of the job before" {
+  expect graded(promoted_soon(agency: "Hays"), [
+    temping(),
+    record("Acme", "Manager", "", "2021-01"),
+  ])
+    == "unverified, employer harmless, end harmless, continuity unconfirmed, title unconfirmed; unverified, start unconfirmed"
+}
+
 test "a temp who is promoted and soon taken on shares the agency's one record" {
   expect graded(promoted_soon(), [
     record("Hays", "Manager", "2015-03", "2016-10", client: "Acme"),
     record("Acme", "Manager", "2016-11", "2021-01"),
   ])
     == "verified, employer harmless, end harmless, title unconfirmed; verified, employer harmless, start harmless"
+}
+
+test "a year that may hide such a promotion leaves the earlier title unconfirmed" {
+  expect graded(promoted_soon(), [
+    record("Hays", "Manager", "2015", "2016", client: "Acme"),
+    record("Acme", "Manager", "2016-11", "2021-01"),
+  ])
+    == "unverified, employer harmless, title unconfirmed; verified, employer harmless, start harmless"
 }
 
 // This is an open question in NOTES.md.

@@ -81,11 +81,11 @@ pub fn shared_parts(
     record = replies[index]
     if not record.is_record() { continue }
     given = pairing.presumed_period(record, jobs)
-    var is_shared = false, is_anothers = false
+    var describes_another = false, is_anothers = false
     for other, indexes in paired {
       if other == job or not indexes.has(index) { continue }
       shared.add(record, given, jobs[job], jobs[other])
-      is_shared = true
+      if record.may_describe(jobs[other]) { describes_another = true }
       if is_title_for(jobs[other], record, given, jobs[job]) { is_anothers = true }
     }
 
@@ -94,11 +94,11 @@ pub fn shared_parts(
       if record.has_both_dates() { shared.dated_title = true }
     }
 
-    // A shared record may still be plainly this job's, but only if its months are known.
+    // A record that describes another job may still be plainly this one's, if its months are known.
     ours = jobs[job].period
     is_exact = not given.has_year() and not ours.has_year()
-    is_own =
-      not is_shared or (is_exact and (not is_anothers or given.start.first >= ours.start.first))
+    is_own = not describes_another
+      or (is_exact and (not is_anothers or given.start.first >= ours.start.first))
     if is_own and has_last_title(record, jobs[job], harmless_months) { shared.has_own_title = true }
   }
 
