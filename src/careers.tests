@@ -161,6 +161,15 @@ test "an honest candidate is verified if every reply is complete" (career: Caree
   expect report.unmatched.is_empty()
 }
 
+test "an honest history in months is verified, whatever the client calls harmless" (
+  career: Career,
+  months: Length,
+) {
+  truth = Truth.of(career.map(role => Role { ..role, answer: :full, states_years: false }))
+  tolerances = Tolerances { harmless_months: months, minor_months: months }
+  expect compare(Case { ..truth.told(), tolerances }).jobs.all(one => one.grade == :verified)
+}
+
 // Whether the reply confirms this month by the dates that it gives.
 fn vouches_for(answer: Reply, month: Int, stated_on: Date) -> Bool {
   var given = List<Months>()

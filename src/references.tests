@@ -250,6 +250,13 @@ test "one record verifies promotions that were stated as separate jobs" {
     == "verified, end harmless, title unconfirmed; verified, start harmless"
 }
 
+test "a promotion just before leaving doesn't put the earlier title in doubt" {
+  expect graded(
+    [clerk(), job("Acme", "Manager", "2018-07", "2018-07")],
+    [record("Acme", "Manager", "2015-03", "2018-07")],
+  ) == "verified, end harmless, title unconfirmed; verified, start harmless"
+}
+
 test "a shared record's dates and title are still held against the first and last jobs" {
   expect graded(promoted(), [record("Acme", "Clerk", "2016-01", "2020-10")])
     == "major difference, start major, end harmless; minor difference, start harmless, end minor, title minor"
