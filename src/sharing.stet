@@ -94,15 +94,18 @@ pub fn shared_parts(
       if record.has_both_dates() { shared.dated_title = true }
     }
 
-    // A record that describes another job may still be plainly this one's, if its months are known.
-    ours = jobs[job].period
-    is_exact = not given.has_year() and not ours.has_year()
-    is_own = not describes_another
-      or (is_exact and (not is_anothers or given.start.first >= ours.start.first))
+    is_own = not describes_another or is_plainly_for(jobs[job].period, given, is_anothers)
     if is_own and has_last_title(record, jobs[job], harmless_months) { shared.has_own_title = true }
   }
 
   shared
+}
+
+// Whether a record that describes another job too is plainly this one's. If its title suits the
+// other, it has to lie within this one, and end in the same month.
+fn is_plainly_for(ours: Period, given: Period, is_anothers: Bool) -> Bool {
+  if given.has_year() or ours.has_year() { return false }
+  not is_anothers or (given.start.first >= ours.start.first and given.end.distance(ours.end) == 0)
 }
 
 // Whether this is a record that ends with the job, and gives a title.
