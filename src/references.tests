@@ -840,6 +840,20 @@ test "a record with no dates doesn't make one with a blank date surely that job'
   ) == "unverified, start unconfirmed, end unconfirmed; unverified, employer unconfirmed"
 }
 
+test "a job with a record that has no dates still gets a dated one that lies inside it" {
+  expect graded(
+    [job("Acme", "Clerk", "2015", "2015"), job("Acme", "Clerk", "2015-06", "2015-12")],
+    [record("Acme", "Analyst", "", ""), record("Acme", "", "2015-10", "2015-12")],
+  ).split_text("; ")[1] == "unverified, start unconfirmed, title unconfirmed"
+}
+
+test "a shared record doesn't waive a title that the job's own, with no dates, contradicts" {
+  expect graded(
+    [job("Acme", "Clerk", "2016-03", "2017-01"), job("Acme", "Director", "2017", "2017")],
+    [record("Acme", "Clerk", "2016-03", "2017-01"), record("Acme", "Manager", "", "")],
+  ) == "verified; unverified, start harmless, title unconfirmed"
+}
+
 test "a record with no dates still has its title compared" {
   expect graded([clerk()], [record("Acme", "Porter", "", "")])
     == "minor difference, start unconfirmed, end unconfirmed, title minor"
