@@ -33,7 +33,7 @@ fn replies_for(job: Size, jobs: [Stated], replies: [Received], homes: [Size?]) -
     homes[at] is some(home) and spans(replies[at], jobs[home], stated)
   })
 
-  own = positions(replies.size).filter(at => replies[at].is_dated_record() and homes[at] == job)
+  own = positions(replies.size).filter(at => replies[at].is_record() and homes[at] == job)
 
   // Vague dates can put a record inside two jobs. The one that it wasn't given to gets it too, so
   // as not to seem short of those months, but only if there's other reason to think it's that
@@ -52,7 +52,8 @@ fn replies_for(job: Size, jobs: [Stated], replies: [Received], homes: [Size?]) -
     home = homes[at] else return false
     is_earlier = keeps_earlier_title(received, jobs[home], stated)
     spanning.has(at) and not own.any(index => {
-      (is_earlier or replies[index].sender.matches(received.sender))
+      replies[index].has_dates()
+        and (is_earlier or replies[index].sender.matches(received.sender))
         and not may_be_anothers(replies[index], job, jobs)
     })
   })

@@ -12,7 +12,7 @@ pub data Shared {
   title: Bool = false,
   // Whether a record that gives another job's title has both dates.
   dated_title: Bool = false,
-  // Whether a record ends with this job, and gives a title that's plainly meant for it.
+  // Whether a record that's plainly this job's gives the title that it ended with, or may do.
   has_own_title: Bool = false,
   // Whether it shares a record with a job that may have been held at the same time.
   months: Bool = false,
@@ -96,6 +96,12 @@ pub fn shared_parts(
 
     is_own = not describes_another or is_plainly_for(jobs[job].period, given, is_anothers)
     if is_own and has_last_title(record, jobs[job], harmless_months) { shared.has_own_title = true }
+
+    // A record with no dates may be of the last role, if it's no other job's.
+    is_contrary = record.title is not none and not record.has_title_of(jobs[job])
+    if not record.has_dates() and not describes_another and is_contrary {
+      shared.has_own_title = true
+    }
   }
 
   shared
