@@ -2,7 +2,7 @@
 //
 // A record with one date meets every job on its blank side, and a year meets every job in it. So a
 // record may be paired with a job that it isn't about. What differs from that job is no discrepancy
-// if the record could be about others.
+// if the record could be about others. That's so of one with no dates that several jobs have.
 import ./cases { Tolerances }
 import ./dates { Period }
 import ./entries { Received, Stated }
@@ -48,8 +48,8 @@ fn Pairs.is_in_doubt(self, at: Size, job: Size, tolerances: Tolerances) -> Bool 
   claim if is_exact(@replies[at], @jobs[job]) { not result }
 
   record = @replies[at]
-  if not record.has_dates() and @paired.count(indexes => indexes.has(at)) > 1 { return true }
   may_miss = record.may_miss(@jobs[job])
+  if not record.has_dates() and @paired.count(indexes => indexes.has(at)) > 1 { return true }
   if not may_miss and not record.has_one_date() { return false }
   @may_be_unstated(record, job)
     or (may_miss and @may_be_a_role_in_another(at, job))

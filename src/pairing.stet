@@ -18,6 +18,8 @@ pub fn pair(jobs: [Stated], replies: [Received]) -> List<List<Size>> {
 
   List.filled_by(jobs.size, job => {
     found = positions(replies.size).filter(at => by_dates[job].has(at) or fallbacks[at] == job)
+
+    // Whether the job needs any of the rest depends on what it has so far.
     others = found.map(at => replies[at])
     positions(replies.size).filter(at => {
       found.has(at)
@@ -28,6 +30,10 @@ pub fn pair(jobs: [Stated], replies: [Received]) -> List<List<Size>> {
 }
 
 fn replies_for(job: Size, jobs: [Stated], replies: [Received], homes: [Size?]) -> List<Size> {
+  claim every at in result {
+    at < replies.size and (homes[at] == job or replies[at].is_about(jobs[job]))
+  }
+
   stated = jobs[job]
   spanning = positions(replies.size).filter(at => {
     homes[at] is some(home) and spans(replies[at], jobs[home], stated)
@@ -62,6 +68,8 @@ fn replies_for(job: Size, jobs: [Stated], replies: [Received], homes: [Size?]) -
 // Whether a reply could supply what the job's other replies leave out. A record with no dates may
 // be of any role at that company, and a request may be about just the month of a changeover.
 fn may_complete(received: Received, stated: Stated, others: [Received]) -> Bool {
+  claim if result { received.is_about(stated) }
+
   if others.is_empty() or not received.is_about(stated) { return false }
   months = stated.period.certain()
   match received.reply.outcome {
@@ -78,6 +86,8 @@ fn may_complete(received: Received, stated: Stated, others: [Received]) -> Bool 
 // Whether a record runs on from `home` into part of this job, and the rest was with another legal
 // employer or may have been. However few its months here are, they aren't a misdated promotion.
 fn takes_turn(record: Received, home: Stated, stated: Stated, others: [Received]) -> Bool {
+  claim if result { record.is_about(stated) }
+
   if not record.is_dated_record() or not record.is_about(stated) { return false }
   overrun = overrun_of(record, home, stated) else return false
   dated = others.filter(one => one.is_dated_record())
@@ -205,6 +215,8 @@ fn reach_both_ends(records: [Received], stated: Stated) -> Bool {
 // The job that a record describes best. A tie goes to the later job, since an employer that gives
 // no dates is likeliest to describe the last role.
 fn home_of(record: Received, jobs: [Stated]) -> Size? {
+  claim if result is some(job) { job < jobs.size and record.is_about(jobs[job]) }
+
   positions(jobs.size).filter(job => record.may_describe(jobs[job])).max_by(job => {
     stated = jobs[job]
     (record.has_title_of(stated), -record.period.distance(stated.period), stated.recency())
@@ -220,6 +232,8 @@ fn fallback_for(
   replies: [Received],
   paired: [List<Size>],
 ) -> Size? {
+  claim if result is some(job) { job < jobs.size and record.is_about(jobs[job]) }
+
   if not record.is_record() { return none }
   nearest = try positions(jobs.size)
     .filter(job => record.is_about(jobs[job]) and record.sender.matches(jobs[job].payer))

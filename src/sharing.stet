@@ -76,32 +76,30 @@ pub fn shared_parts(
       and not rules.is_shared(index, job, paired)
   })
 
+  stated = jobs[job]
   var shared = Shared {}
   for index in paired[job] {
     record = replies[index]
     if not record.is_record() { continue }
     given = pairing.presumed_period(record, jobs)
-    var describes_another = false, is_anothers = false
-    for other, indexes in paired {
-      if other == job or not indexes.has(index) { continue }
-      shared.add(record, given, jobs[job], jobs[other])
-      if record.may_describe(jobs[other]) { describes_another = true }
-      if is_title_for(jobs[other], record, given, jobs[job]) { is_anothers = true }
-    }
+    others = List
+      .filled_by(jobs.size, other => other)
+      .filter(other => other != job and paired[other].has(index))
+    for other in others { shared.add(record, given, stated, jobs[other]) }
 
+    is_anothers = others.any(other => is_title_for(jobs[other], record, given, stated))
     if is_anothers {
       shared.title = true
       if record.has_both_dates() { shared.dated_title = true }
     }
 
-    is_own = not describes_another or is_plainly_for(jobs[job].period, given, is_anothers)
-    if is_own and has_last_title(record, jobs[job], harmless_months) { shared.has_own_title = true }
+    describes_another = others.any(other => record.may_describe(jobs[other]))
+    is_own = not describes_another or is_plainly_for(stated.period, given, is_anothers)
+    if is_own and has_last_title(record, stated, harmless_months) { shared.has_own_title = true }
 
     // A record with no dates may be of the last role, if it's no other job's.
-    is_contrary = record.title is not none and not record.has_title_of(jobs[job])
-    if not record.has_dates() and not describes_another and is_contrary {
-      shared.has_own_title = true
-    }
+    is_contrary = record.title is not none and not record.has_title_of(stated)
+    if is_contrary and not record.has_dates() and others.is_empty() { shared.has_own_title = true }
   }
 
   shared
