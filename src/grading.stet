@@ -57,6 +57,10 @@ pub fn examine(
     }
   }
 
+  claim if replies.any(one => one.is_record() and one.has_title_of(stated)) {
+    result.all(finding => finding.field != :title or not finding.verdict.is_discrepancy)
+  }
+
   claim every finding in result { is_as_written(finding, stated, replies) }
   claim if replies.any(one => one.is_record()) { rules.has_every_part(result) }
 
@@ -435,6 +439,7 @@ fn compare_title(
   proved require records.all(record => record.is_record())
   claim is_title_finding(result, stated, records, shared, tolerances)
   claim result.stated == stated.job.title
+  claim if records.any(record => record.has_title_of(stated)) { not result.verdict.is_discrepancy }
   claim if not shared.title and not records.is_empty() {
     grades_title(result.verdict, stated, records, tolerances)
   }

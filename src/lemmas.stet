@@ -73,6 +73,19 @@ pub proof fn replies_are_about_it(job: JobReport, working: Working) {
   }
 }
 
+pub proof fn a_held_title_is_no_difference(job: JobReport, working: Working) {
+  require working.gave(job)
+  claim rules.a_held_title_is_no_difference(job, working.case)
+
+  prove every one in working.replies {
+    if one.is_record() {
+      one.has_title_of(working.stated) == rules.has_title(one.reply, job.stated, working.case)
+    }
+  } by {
+    entries.has_title_as_written(one, working.stated, working.case)
+  }
+}
+
 pub proof fn versions_are_as_written(job: JobReport, working: Working) {
   require working.gave(job)
   claim rules.versions_are_as_written(job)

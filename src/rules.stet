@@ -176,6 +176,14 @@ pub spec fn verified_title_stands(
   }
 }
 
+// A title that any of the job's records has, or an equivalent of it, is never a difference.
+pub spec fn a_held_title_is_no_difference(job: JobReport, case: Case) -> Bool {
+  opaque
+  if job.replies.any(one => has_title(one.reply, job.stated, case)) {
+    job.findings.all(finding => finding.field != :title or not finding.verdict.is_discrepancy)
+  }
+}
+
 // A record with a blank date may be of another job, so the ones with both dates have to settle the
 // title without it. Either one of them has it, or it's waived: none gives a title, or one is
 // shared.
