@@ -582,6 +582,24 @@ test "sharing a record with a blank date doesn't waive a title that's contradict
   ).split_text("; ")[1] == "unverified, title unconfirmed"
 }
 
+test "sharing a record with a blank date doesn't verify a date that the job's own contradicts" {
+  jobs: List<Job> = [
+    job("Acme", "Clerk", "2016-11", "2018-03", agency: "Hays"),
+    job("Acme", "Manager", "2018-07", "2019-10"),
+  ]
+
+  (start, expected) = each(
+    ("2018-07", "minor difference, end minor"),
+    ("", "unverified, employer harmless, end unconfirmed, title harmless"),
+  )
+
+  expect graded(jobs, [
+    record("Hays", "Clerk", "2016-11", "2018-06", client: "Acme"),
+    record("Acme", "Analyst", start, "2018-09"),
+    record("Acme", "Manager", "2018-10", "2019-10"),
+  ]).split_text("; ")[0] == expected
+}
+
 test "a job isn't verified by sharing one record's start and another's end" {
   jobs: List<Job> = [
     job("Acme", "Clerk", "2015", "2020"),
