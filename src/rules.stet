@@ -100,8 +100,8 @@ pub spec fn pairing_of(report: Report) -> [List<Size>] {
 }
 
 // A verified job's start is within the client's tolerance of one that an employer gave. Or else a
-// record that had begun by then is shared with a job that's stated to start earlier. Likewise its
-// end.
+// record with both dates had begun by then, and is shared with a job that's stated to start
+// earlier. Likewise its end.
 pub spec fn verified_dates_are_close(job: JobReport, case: Case, paired: [List<Size>]) -> Bool {
   opaque
   if job.grade == :verified {
@@ -118,7 +118,7 @@ pub spec fn bears_out_start(one: Listed, job: Job, case: Case, paired: [List<Siz
 
   gives(one.reply, :start)
     and (theirs.distance(ours) <= case.tolerances.harmless_months
-      or (has_earlier_job and theirs.first <= ours.last))
+      or (has_earlier_job and gives(one.reply, :end) and theirs.first <= ours.last))
 }
 
 pub spec fn bears_out_end(one: Listed, job: Job, case: Case, paired: [List<Size>]) -> Bool {
@@ -129,7 +129,7 @@ pub spec fn bears_out_end(one: Listed, job: Job, case: Case, paired: [List<Size>
 
   gives(one.reply, :end)
     and (theirs.distance(ours) <= case.tolerances.harmless_months
-      or (has_later_job and theirs.last >= ours.first))
+      or (has_later_job and gives(one.reply, :start) and theirs.last >= ours.first))
 }
 
 // In a verified job, no run of months that's longer than a harmless gap lies outside all the dates
