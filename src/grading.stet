@@ -44,8 +44,8 @@ pub fn examine(
   // The dates are only settled if each is close to a record's or is a changeover, and the records
   // leave no long break.
   claim if settles_dates(result) {
-    (shared.start or has_close(:start, stated, replies, tolerances))
-      and (shared.end or has_close(:end, stated, replies, tolerances))
+    (shared.dated_start or has_close(:start, stated, replies, tolerances))
+      and (shared.dated_end or has_close(:end, stated, replies, tolerances))
   }
 
   claim if settles_dates(result) { has_no_break(stated, dated_records(replies), tolerances) }
@@ -80,10 +80,15 @@ pub fn examine(
 
   start = compare_date(:start, stated, records, waiting, tolerances)
   end = compare_date(:end, stated, records, waiting, tolerances)
+  has_complete = records.any(record => record.has_both_dates())
   var found: List<Finding> = [
     compare_employer(stated, records),
-    if shared.start { as_changeover(start) } else { start },
-    if shared.end { as_changeover(end) } else { end },
+    if shared.start {
+      as_changeover(start, has_complete and not shared.dated_start)
+    } else {
+      start
+    },
+    if shared.end { as_changeover(end, has_complete and not shared.dated_end) } else { end },
   ]
 
   dated = records.filter(record => record.has_dates())
@@ -358,9 +363,11 @@ spec fn is_within(months: Int, edge: Edge, stated: Stated, record: Received) -> 
   }
 }
 
-// A move from one stated job to the next, inside one record.
-fn as_changeover(take date: Finding) -> Finding {
+// A move from one stated job to the next, inside one record. If that record has a blank date it may
+// not reach this job at all, so it can't overrule one that has both.
+fn as_changeover(take date: Finding, is_in_doubt: Bool) -> Finding {
   if date.verdict == :agrees or date.reported is none { return date }
+  if is_in_doubt { return date.unless("a shared record leaves a date out") }
   Finding { ..date, verdict: :harmless, note: "one record spans several stated jobs" }
 }
 

@@ -746,7 +746,7 @@ test "a record with no start may have the months that the agency's leaves out of
     temping(),
     record("Acme", "Manager", "", "2021-01"),
   ])
-    == "unverified, employer harmless, end harmless, continuity unconfirmed, title unconfirmed; unverified, start unconfirmed"
+    == "unverified, employer harmless, end unconfirmed, title unconfirmed; unverified, start unconfirmed"
 }
 
 test "a temp who is promoted and soon taken on shares the agency's one record" {

@@ -3,14 +3,16 @@
 import ./dates { Period }
 import ./entries { Received, Stated }
 import ./pairing
-import ./rules { gives }
+import ./rules
 
 // The parts of a job that its records don't speak of, because they give another job's.
 pub data Shared {
   start: Bool = false,
   end: Bool = false,
   title: Bool = false,
-  // Whether a record that gives another job's title has both dates.
+  // The same three, counting only the records that have both dates.
+  dated_start: Bool = false,
+  dated_end: Bool = false,
   dated_title: Bool = false,
   // Whether a record that's plainly this job's gives the title that it ended with, or may do.
   has_own_title: Bool = false,
@@ -24,10 +26,16 @@ pub fn Shared.add(edit self, record: Received, given: Period, stated: Stated, ot
   ours = stated.period
   theirs = other.period
   had_started = record.reply.start is not none and given.start.first <= ours.start.last
-  if had_started and theirs.start.first < ours.start.first { @start = true }
+  if had_started and theirs.start.first < ours.start.first {
+    @start = true
+    if record.has_both_dates() { @dated_start = true }
+  }
 
   had_not_ended = record.reply.end is not none and given.end.last >= ours.end.first
-  if had_not_ended and theirs.end.last > ours.end.last { @end = true }
+  if had_not_ended and theirs.end.last > ours.end.last {
+    @end = true
+    if record.has_both_dates() { @dated_end = true }
+  }
 
   if ours.possible().overlap(theirs.possible()) > 1 { @months = true }
 }
@@ -53,11 +61,11 @@ pub fn shared_parts(
 ) -> Shared {
   proved require job < jobs.size and paired.size == jobs.size
   proved require every index in paired[job] { index < replies.size }
-  claim if result.start {
+  claim if result.dated_start {
     paired[job].any(index => starts_in_earlier_job(index, job, jobs, replies, paired))
   }
 
-  claim if result.end {
+  claim if result.dated_end {
     paired[job].any(index => ends_in_later_job(index, job, jobs, replies, paired))
   }
 
@@ -129,7 +137,7 @@ pub spec fn starts_in_earlier_job(
 ) -> Bool {
   record = replies[index]
   ours = jobs[job].period.start
-  gives(record.reply, :start)
+  rules.gives_both_dates(record.reply)
     and record.period.start.first <= ours.last
     and any other, indexes in paired {
       indexes.has(index) and jobs[other].period.start.first < ours.first
@@ -145,7 +153,7 @@ pub spec fn ends_in_later_job(
 ) -> Bool {
   record = replies[index]
   ours = jobs[job].period.end
-  gives(record.reply, :end)
+  rules.gives_both_dates(record.reply)
     and record.period.end.last >= ours.first
     and any other, indexes in paired {
       indexes.has(index) and jobs[other].period.end.last > ours.last
