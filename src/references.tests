@@ -786,6 +786,34 @@ test "a gap between two stated jobs that share a record is harmless, however lon
   ) == "verified, end harmless; verified, start harmless"
 }
 
+// This is an open question in NOTES.md.
+test "a record in years that takes in all of a second job is held against it" {
+  jobs: List<Job> = [
+    job("Acme", "Clerk", "2016-04", "2017-02"),
+    job("Acme", "Tutor", "2016-10", "2017-04"),
+  ]
+  expect graded(jobs, [record("Acme", "Clerk", "2016-04", "2017-02")])
+    == "verified; unverified, employer unconfirmed"
+  expect graded(jobs, [record("Acme", "Clerk", "2016", "2017")])
+    == "verified; minor difference, title minor"
+}
+
+// This is an open question in NOTES.md.
+test "a second job inside a real one is verified under any title, unless the client requires it" {
+  jobs: List<Job> = [clerk(), job("Acme", "Director", "2016-03", "2018-05")]
+  replies: List<Reply> = [record("Acme", "Clerk", "2015-03", "2018-06")]
+  expect graded(jobs, replies)
+    == "verified; verified, start harmless, end harmless, title unconfirmed"
+  expect graded(jobs, replies, Tolerances { requires_title: true })
+    == "verified; unverified, start harmless, end harmless, title unconfirmed"
+}
+
+// This is an open question in NOTES.md.
+test "words that stand for a blank title are compared as a title" {
+  expect graded([clerk()], [record("Acme", each("N/A", "Not disclosed"), "2015-03", "2018-06")])
+    == "minor difference, title minor"
+}
+
 test "a year doesn't bring a record to a job that was held alongside its own" {
   jobs: List<Job> = [
     job("Acme", "Analyst", "2015-07", "2017-08"),
