@@ -1,10 +1,13 @@
 # Notes
 
 ## Open questions
-- **Does rule 7 also hold when there are other replies about the same company?** For now it's only promised of a reply that's the only one about it. Say that I state Acme from 2015, Acme answers "from 2012" and an agency declines. That stays a major difference, as a real one in the date that was given, though "2012 to 2013" would be unmatched and give none.
-- **Should a record that takes in just the last or first months of a job be shared with it?** Say that I temped as a Clerk from 2015-03, was taken on in 2015-12 and became Manager in 2016-07, and Acme keeps one record from 2015-12. It has under half of the Clerk job, so it's only compared with the Manager job, whose start is then a major difference, though I told the truth. The same can happen whenever each side lists a change that the other doesn't. It's left so because a misdated promotion looks the same.
+- **Does rule 7 also hold when there are other replies about the same company?** For now it's only promised of a reply that's the only one about it. Say that I state Acme from 2015, Acme answers "from 2012" and an agency declines. That stays a major difference, as a real one in the date that was given, though "2012 to 2013" would be unmatched and give none. A blank can also make a difference where I state three jobs that overlap.
+- **Should a record that takes in just the last or first months of a job be shared with it, if no other employer has the rest?** Say that I state Clerk from 2015-03 and Manager from 2016-07, and Acme has a record from 2015-12 as Manager. For now the Manager job's start is a major difference, since that's how a misdated promotion looks. But I may be honest, if each of us lists a change that the other doesn't. Sharing it would clear me, and pass every promotion that's dated too late.
+- **Does an employer's answer about one role settle its undated refusal or silence?** For now it does, as an answer after a reminder would. So if I state 2015 to 2018, and Acme both confirms 2015 to 2016 and declines with no dates, my end is a major difference. The same goes for two companies in one alias group. Otherwise every stale "no response" would hide a padded date. Dating the request by the missing months avoids it.
+- **Should a second job that lies inside a real one be verified by that one's record?** For now "Director, 2016 to 2017" beside a true "Clerk, 2015 to 2018" is verified with its title unconfirmed, as a lecturer who was also a warden would be, unless the client sets `requires_title`. It could be left unverified instead.
+- **Is a title such as "N/A" or "Not disclosed" a blank?** For now it's compared as a title, and is a difference, so whoever enters the reply has to leave it out. A list of such words could count as not given.
 - **Is a long gap between two stated jobs harmless if they share a record?** For now "2010 to 2012" and "2018 to 2020" are both verified by "2010 to 2020", since an employer may give a rehire's first and last days. Rule 5 could also be read as making the gap a difference.
-- **Must a year add no difference even if it changes which job a reply goes to?** For now rule 2 only promises that of a lone job with one record. If I state two jobs at Acme at once, 2015-07 to 2017-08 and "2015 to 2016", a record of "2015-07 to 2016" is held against the first, though "2015-07 to 2016-02" isn't.
+- **Must a year add no difference even if it changes which job a reply goes to?** For now rule 2 only promises that of a lone job with one record. If I state Clerk, 2016-04 to 2017-02, and Tutor, 2016-10 to 2017-04, a record of Clerk "2016 to 2017" takes in both, and its title is held against the second. With months it isn't.
 
 ## Rules that must always hold
 1. An employer's silence is never held against me: not a request that went unanswered, not a refusal, and not a field that was left blank.
@@ -20,7 +23,8 @@
 Consent is settled elsewhere, before the replies are collected, and isn't checked here.
 
 Names
-- Case, accents, punctuation, spacing, "&" for "and", a company's leading "The" and its legal form (Ltd, Inc and so on) don't count, nor do Sr and Jr for Senior and Junior. Typos aren't guessed at.
+- Case, accents, punctuation other than + and #, trademark signs, spacing, "&" for "and", a company's leading "The" and its legal form don't count, nor do Sr and Jr for Senior and Junior. Typos aren't guessed at.
+- A legal form is one of a short list (Ltd, Inc, GmbH and so on), written as one word or as dotted initials. Others, such as "Acme AB" or "PepsiCo" for "Pepsi Co", need an alias.
 - Two names are aliases only if one group lists both. Groups that share a name aren't joined. The same goes for titles.
 - A reply's title with no letter or digit counts as not given.
 
@@ -33,11 +37,14 @@ Pairing (a record is a confirming reply)
 - An agency's reply is paired if the job names the agency, or the reply names the company as its `client`. One that names some other client isn't.
 - One reply may be paired with several jobs, as when a candidate lists each promotion and the employer keeps one record.
 - A record goes to a job at that company if one of them takes in most of the other, or a year of it. Among several, the same title wins, then the nearest dates, then the later job. If it lies wholly inside another job that has records, that job gets it too.
-- A job that has a record of its own shares no other from that sender, unless a year or a blank leaves it open that its own is another job's.
+- Unless a record takes in the whole of a second job, the months that its own job accounts for don't count toward sharing it. So an answer about one of two jobs at once isn't held against the other.
+- A record that runs on into the job just before or after its own is shared with it, however few the months, if another legal employer has the rest of that job or hasn't answered for it. If a blank or a year leaves that open, it's shared where it could fill months that the other's records lack.
+- A record with no dates also goes to each job at that company whose other replies leave out some of its months, or the title that it gives.
+- A job that has a dated record of its own shares no other from that sender, and none that has an earlier job's title in place of its own, unless a year or a blank leaves it open that its own is another job's.
 - A record with a start and no end is also shared with the jobs that may have started before the one it goes to, as if it gave that job's stated end. So is one with an end and no start, with the later jobs. The missing date is never shown or confirmed.
 - A record that fits no job's dates goes to the nearest job with that legal employer that has no record, unless another reply about that job is left standing. Otherwise it's unmatched.
 - The order of the stated jobs never counts. Of two that suit a record as well, the later is the one that starts later, then ends later, then whose wording sorts last.
-- Any other reply with no dates goes to every job at that company.
+- Any other reply with no dates goes to every job at that company. If the dates on "no record" agree with some jobs', it goes to just those.
 
 Grading
 - A job's grade is its worst finding: major, then minor, then unverified.
@@ -46,11 +53,13 @@ Grading
 - By default, dates up to 1 month apart are harmless, and up to 6 a minor difference.
 - A job that spans promotions may be stated under any title held in it. Each stated date is compared with the nearest that a record gives, and each break between records is graded like a difference in dates.
 - A record with one date makes no break on its blank side, but doesn't confirm those months. The job stays unverified if none of its records has both dates, or if the dates that were given leave more than a harmless gap.
+- A record with a blank date can't confirm a title, waive one or make a changeover harmless against one with both dates, or supply a title that the client requires. Those are left unconfirmed. The date that it does give counts like any other.
 - Where stated jobs share a record, the dates at which they change over are harmless, and a title that matches none of them is held against the last.
-- Months that the records lack, a title that may belong to them, and "no record" are left unconfirmed while the stated legal employer, or anyone else who was asked about that time, hasn't answered. So is a date or title that one of several dated records leaves out, or that an unanswered request with dates could bear out. If the job or a record gives a year, the title is treated as if some months were lacking.
+- Months that the records lack, a title that may belong to them, and "no record" are left unconfirmed while the stated legal employer, or anyone else who was asked about that time, hasn't answered, or a record with no dates could be of them. The title is left so even if those months are few enough to be harmless. So is a date or title that one of several dated records leaves out, or that an unanswered request with dates could bear out. If the job or a record gives a year, the title is treated as if some months were lacking.
 - A job's differences are left unconfirmed if each of its records may be about something else. That's only said of a record that has one date, or that meets the job on some readings of a year and not on others, and only if one of these holds:
   - Its dates and title fit a run of the stated jobs there, apart from any that surely have another record from its sender.
   - It's the job's only record and its sender's only one about the company, its sender is the stated legal employer of no job there, and this job's hasn't answered.
   - Its dates may lie outside this job and inside another, which some other reply may be about too.
-- An unanswered request stops counting once the same sender has answered for that time. A record and a request that both lie in one year, and give a date as just that year, may be of different roles.
-- A title that's contradicted but left unconfirmed keeps the job unverified, whatever `requires_title` says. A record that only this job has, and that ends with it, contradicts its title even if the job shares another record.
+- A record with no dates that several jobs have makes no difference by itself.
+- An unanswered request stops counting once the same sender has answered for that time, unless they name different clients. One with dates isn't settled by a record with none, or while the job shares a record with one that overlaps it. A record and a request that both lie in one year, and give a date as just that year, may be of different roles.
+- A title that's contradicted but left unconfirmed keeps the job unverified, whatever `requires_title` says. Even if the job shares another record, its title is contradicted by one that only it has and that ends with it or has no dates, and by a shared one that's plainly its own by their months.

@@ -72,12 +72,14 @@ Silence and years
 
 A job is only verified if
 - one of its records gives both a start and an end, and no finding is a discrepancy
-- its start is within `harmless_months` of a record's, or else a record that had begun by then is shared with a job that's stated to start earlier, and likewise its end
+- its start is within `harmless_months` of a record's, or else a record with both dates had begun by then and is shared with a job that's stated to start earlier, and likewise its end
 - the dates that its records give take in every month that it surely covers, apart from runs of up to `harmless_months`
-- a record has its title or an equivalent. Unless the client sets `requires_title`, it's also enough that no record gives a title, or that the job shares a record with another and no record that's its alone ends with it and gives one.
+- a record has its title or an equivalent. Unless the client sets `requires_title`, it's also enough that no record gives a title, or that the job shares a record with another and no record that's its alone ends with it and gives one
+- its records with both dates settle the title without the others: one of them has it, or else the client doesn't require it, and either none of them gives a title or one of them is shared.
 
 Differences
 - A job has a minor or a major difference exactly when one of its findings does, and every such finding has an employer's version. A job with a record has a finding for its employer, start, end and title.
+- A title that one of the job's records has, or an equivalent, is never a difference.
 - Every finding shows the candidate's version as they stated it. An employer's date is one that a record of that job gave, and "no record" is only shown if one of its replies said so.
 - Say that a job's replies are all records that no other job has, that one is from the stated legal employer, and that they and the job give both dates to the month. Then each date is graded by the tolerances and the nearest record, and a title that every record contradicts is a difference. If there's just one record, and it has the title and is within `harmless_months` on both dates, the job is verified.
 
@@ -85,10 +87,11 @@ The proofs start from the pairing that the report shows, and stop before it's pr
 
 ## What's only tested
 - Which of a company's jobs a reply is paired with, and that it's paired at all. On generated cases, the order of the jobs doesn't change their reports, the order of the replies doesn't change a grade, and replies about one company don't change the findings at another.
-- That an honest candidate has no difference, and is verified if every reply is complete. The generated careers have promotions that either side lists alone, agencies that either side names, silence, blanks and years. They have no two jobs at once, and no record that runs from partway through one stated job into another, or the reverse. In those, an honest candidate can get a difference (NOTES.md).
-- That one employer's silence doesn't turn another's partial answer into a discrepancy. On generated cases, one more unanswered request never adds or worsens a difference.
+- That an honest candidate has no difference, and is verified if every reply is complete. The generated careers have promotions that either side lists alone, agencies that either side names, silence, blanks and years. Other tests draw two jobs at once, a promotion that crosses a change of payroll, a temp's placements, and a company with no record of them. Where each side lists a promotion that the other doesn't, or three jobs overlap, an honest candidate can get a difference (NOTES.md).
+- That one employer's silence doesn't turn another's partial answer into a discrepancy. On generated cases, one more unanswered request never adds or worsens a difference, and nor does a wider tolerance.
 - That giving dates as only years adds no difference to those careers, or to a lone job with one reply other than "no record". In other cases it can, by changing which job a reply goes to (NOTES.md).
 - That a blank start or end makes no difference where the complete reply would make none. This is tested on generated careers with one reply about the company, by filling the blank with every month and year around them.
-- That a padded start or end, a hidden break and a false title are found and graded, in generated careers with several replies, shared records or a blank date. If the misstatement or the blank may send the record to another job, it's only tested that the job isn't verified.
+- That a padded start or end, a hidden break, a false title and a promotion that's dated too early are found and graded, in generated careers with several replies. Padded dates and false titles are also tried with shared records or a blank date. If the misstatement or the blank may send the record to another job, it's only tested that the job isn't verified.
+- How "no record" is graded, and that a break is only reported where there is one.
 - The lists of companies and titles in an employer's version, and the months of a break.
 - Reading a case, how dates and companies are written out, and printing the report.
