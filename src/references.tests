@@ -808,9 +808,16 @@ test "a second job inside a real one is verified under any title, unless the cli
     == "verified; unverified, start harmless, end harmless, title unconfirmed"
 }
 
-// This is an open question in NOTES.md.
-test "words that stand for a blank title are compared as a title" {
-  expect graded([clerk()], [record("Acme", each("N/A", "Not disclosed"), "2015-03", "2018-06")])
+test "a title that's withheld is unconfirmed, like a blank one" {
+  title = each("N/A", "n.a.", "NOT DISCLOSED")
+  replies: List<Reply> = [record("Acme", title, "2015-03", "2018-06")]
+  expect graded([clerk()], replies) == "verified, title unconfirmed"
+  expect graded([clerk()], replies, Tolerances { requires_title: true })
+    == "unverified, title unconfirmed"
+}
+
+test "a title that only has such a word in it is still compared" {
+  expect graded([clerk()], [record("Acme", "Confidential Secretary", "2015-03", "2018-06")])
     == "minor difference, title minor"
 }
 
