@@ -155,6 +155,67 @@ test "giving dates as only years adds no difference to a job with one reply" (
   }
 }
 
+type Withheld =
+  | n_a
+  | none_
+  | unknown
+  | not_given
+  | not_provided
+  | not_disclosed
+  | not_available
+  | not_applicable
+  | withheld
+  | confidential
+
+table Mark | written: Str {
+  nothing  | ""
+  space    | " "
+  dot      | "."
+  slash    | "/"
+  dash     | "–"
+  bracket  | "("
+  hash     | "#"
+  and_sign | "&"
+}
+
+// The words, with a mark before each of the first letters, and some of those in capitals.
+fn Withheld.written(self, styles: [(Mark, Bool)]) -> Text {
+  var text = ""
+  for at, letter in @name.replace("_", "").char_list() {
+    (mark, is_capital) = styles.get(at) else (Mark.nothing, false)
+    text.add(mark.written + if is_capital { "{letter}".upper_ascii() } else { "{letter}" })
+  }
+
+  text
+}
+
+test "a withheld title gives the report that a blank one would, whatever it's equivalent to" (
+  jobs: List<Sketch>,
+  replies: List<ReplySketch>,
+  words: Withheld,
+  styles: List<(Mark, Bool)>,
+  equivalent: Title,
+  requires_title: Bool,
+) {
+  title = words.written(styles)
+  blank = Case {
+    ..sketched(jobs, replies),
+    equivalent_titles: [[title, "{equivalent.name}"]],
+    tolerances: Tolerances { requires_title },
+  }
+
+  var withheld = copy blank
+  for edit one in withheld.replies {
+    if one.title is none { one.title = title }
+  }
+
+  (report, expected) = (compare(withheld), compare(blank))
+  expect printing.to_text(report) == printing.to_text(expected)
+  for listed in report.jobs.flat_map(one => one.replies) + report.unmatched {
+    expect listed.reply == withheld.replies[listed.index]
+  }
+}
+
 fn expect_lists(finding: Finding, separator: Str, expected: List<Text>) {
   shown = (finding.reported else "").split_text(separator).map(part => "{part}")
   expect shown.sorted() == Set.of(expected).keys().sorted()
