@@ -5,12 +5,11 @@
 - **Should a record that takes in just the last or first months of a job be shared with it, if no other employer has the rest?** Say that I state Clerk from 2015-03 and Manager from 2016-07, and Acme has a record from 2015-12 as Manager. For now the Manager job's start is a major difference, since that's how a misdated promotion looks. But I may be honest, if each of us lists a change that the other doesn't. Sharing it would clear me, and pass every promotion that's dated too late.
 - **Does an employer's answer about one role settle its undated refusal or silence?** For now it does, as an answer after a reminder would. So if I state 2015 to 2018, and Acme both confirms 2015 to 2016 and declines with no dates, my end is a major difference. The same goes for two companies in one alias group. Otherwise every stale "no response" would hide a padded date. Dating the request by the missing months avoids it.
 - **Should a second job that lies inside a real one be verified by that one's record?** For now "Director, 2016 to 2017" beside a true "Clerk, 2015 to 2018" is verified with its title unconfirmed, as a lecturer who was also a warden would be, unless the client sets `requires_title`. It could be left unverified instead.
-- **Is a title such as "N/A" or "Not disclosed" a blank?** For now it's compared as a title, and is a difference, so whoever enters the reply has to leave it out. A list of such words could count as not given.
 - **Is a long gap between two stated jobs harmless if they share a record?** For now "2010 to 2012" and "2018 to 2020" are both verified by "2010 to 2020", since an employer may give a rehire's first and last days. Rule 5 could also be read as making the gap a difference.
 - **Must a year add no difference even if it changes which job a reply goes to?** For now rule 2 only promises that of a lone job with one record. If I state Clerk, 2016-04 to 2017-02, and Tutor, 2016-10 to 2017-04, a record of Clerk "2016 to 2017" takes in both, and its title is held against the second. With months it isn't.
 
 ## Rules that must always hold
-1. An employer's silence is never held against me: not a request that went unanswered, not a refusal, and not a field that was left blank.
+1. An employer's silence is never held against me: not a request that went unanswered, not a refusal, and not a field that was left blank. A title that's withheld in the words that README.md lists gives every job the grade that a blank one would.
 2. If either of us gave only a year, it agrees with any month in that year. A year adds no difference to a lone job with one record.
 3. No reply gets lost. Each is paired with a job that I stated, or listed as unmatched, and never both.
 4. My job is only judged by replies about that company, under any of its names, or from the agency that placed me there.
@@ -26,7 +25,7 @@ Names
 - Case, accents, punctuation other than + and #, trademark signs, spacing, "&" for "and", a company's leading "The" and its legal form don't count, nor do Sr and Jr for Senior and Junior. Typos aren't guessed at.
 - A legal form is one of a short list (Ltd, Inc, GmbH and so on), written as one word or as dotted initials. Others, such as "Acme AB" or "PepsiCo" for "Pepsi Co", need an alias.
 - Two names are aliases only if one group lists both. Groups that share a name aren't joined. The same goes for titles.
-- A reply's title with no letter or digit counts as not given.
+- A reply's title with no letter or digit counts as not given. In a withheld one, + and # and & are punctuation too, so "#N/A" is withheld.
 
 Dates
 - Dates are compared by month, as favorably as they allow, and stating too little time counts like stating too much.

@@ -31,6 +31,8 @@ The command exits with 0 whatever the grades are, with 2 if the case can't be re
 
 A date is `"2019"`, `"2019-03"` or `"2019-03-25"`, and an end may be `"present"`. An outcome is `confirmed`, `no_record`, `declined` or `no_response`. Give one reply for each role that an employer lists, and leave out any field that it didn't answer. On a reply that isn't `confirmed`, dates say which job was asked about.
 
+A reply's title counts as not given if the whole of it is one of these: N/A, none, unknown, not given, not provided, not disclosed, not available, not applicable, withheld, confidential. Case, punctuation and spacing don't count, and no group of equivalent titles changes that. The printed report says "no title given", and the JSON has the reply as it was entered. A stated title is always read as a title.
+
 | Tolerance | Default | Meaning |
 |-|-|-|
 | `harmless_months` | 1 | Dates this close are a harmless variation |
@@ -92,6 +94,7 @@ The proofs start from the pairing that the report shows, and stop before it's pr
 - That giving dates as only years adds no difference to those careers, or to a lone job with one reply other than "no record". In other cases it can, by changing which job a reply goes to (NOTES.md).
 - That a blank start or end makes no difference where the complete reply would make none. This is tested on generated careers with one reply about the company, by filling the blank with every month and year around them.
 - That a padded start or end, a hidden break, a false title and a promotion that's dated too early are found and graded, in generated careers with several replies. Padded dates and false titles are also tried with shared records or a blank date. If the misstatement or the blank may send the record to another job, it's only tested that the job isn't verified.
+- Which titles count as withheld, and that on generated cases they give the report that a blank one would.
 - How "no record" is graded, and that a break is only reported where there is one.
 - The lists of companies and titles in an employer's version, and the months of a break.
 - Reading a case, how dates and companies are written out, and printing the report.

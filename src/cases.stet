@@ -83,10 +83,10 @@ fn as_texts(groups: [List<Name>]) -> List<List<Text>> {
 pub fn Job.period(self, stated_on: Date) -> Period { Period.new(@start, @end, stated_on) }
 pub fn Reply.period(self, stated_on: Date) -> Period { Period.new(@start, @end, stated_on) }
 
-// A title that was left blank on a form is no title at all.
+// A title that was left blank on a form, or withheld in words such as "N/A", is no title at all.
 pub fn Reply.given_title(self) -> Str? {
   title = try @title
-  if names.is_blank(title) { none } else { title[..] }
+  if names.is_blank(title) or names.is_withheld(title) { none } else { title[..] }
 }
 
 pub fn Job.company(self) -> Text {

@@ -108,9 +108,21 @@ pub proof fn matches_mean_the_same(
 }
 
 // Whether the text names nothing, as "" and "-" don't.
-pub fn is_blank(written: Str) -> Bool {
-  not written.char_list().any(c => unicode.is_letter(c) or unicode.is_digit(c))
+pub fn is_blank(written: Str) -> Bool { not written.char_list().any(c => is_letter_or_digit(c)) }
+
+const withheld_titles: List<Text> = [
+  "na", "none", "unknown", "notgiven", "notprovided", "notdisclosed", "notavailable",
+  "notapplicable", "withheld", "confidential",
+]
+
+// Whether the whole of a title only says that none is given. Unlike in a name, no mark counts, so
+// a spreadsheet's "#N/A" is one.
+pub fn is_withheld(title: Str) -> Bool {
+  letters = unicode.split_where(folded(title), c => not is_letter_or_digit(c))
+  withheld_titles.has(letters.join(""))
 }
+
+fn is_letter_or_digit(c: Char) -> Bool { unicode.is_letter(c) or unicode.is_digit(c) }
 
 const legal_forms: List<Text> = [
   "ag", "bv", "co", "company", "corp", "corporation", "gmbh", "inc", "incorporated", "limited",
@@ -146,9 +158,12 @@ fn in_full(word: Str) -> Text {
 }
 
 // A trademark sign has to go first, or it would be spelled out as letters.
+fn folded(written: Str) -> Text {
+  text_search.fold(unicode.nfkc(written.replace("™", " ").replace("℠", " ")))
+}
+
 fn words_of(written: Str) -> List<Text> {
-  unmarked = written.replace("™", " ").replace("℠", " ")
-  plain = text_search.fold(unicode.nfkc(unmarked)).replace("&", " and ")
+  plain = folded(written).replace("&", " and ")
   unicode.split_where(plain, c => c != '.' and not is_in_word(c)).flat_map(run => between_dots(run))
 }
 
@@ -172,8 +187,5 @@ fn between_dots(run: Str) -> List<Text> {
 
 // Marks are vowels in many scripts, and + and # tell "C++ Developer" from "C# Developer".
 fn is_in_word(c: Char) -> Bool {
-  unicode.is_letter(c)
-    or unicode.is_digit(c)
-    or unicode.category(c) is :nonspacing_mark | :spacing_mark
-    or c is '+' | '#'
+  is_letter_or_digit(c) or unicode.category(c) is :nonspacing_mark | :spacing_mark or c is '+' | '#'
 }

@@ -74,3 +74,8 @@ test "text with no letter or digit is blank" {
   expect is_blank(each("", " \u{a0}", "-", "?"))
   expect not is_blank(each("3", "東", "x"))
 }
+
+test "a title is only withheld if the whole of it says so" {
+  expect is_withheld(each("#N/A", " Not\u{a0}applicable. ", "[Withheld]", "Ｎ\u{ff0f}Ａ"))
+  expect not is_withheld(each("Nanny", "NA Manager", "N/A 2", "None given", "Not", "N/A 部長"))
+}

@@ -816,7 +816,15 @@ test "a title that's withheld is unconfirmed, like a blank one" {
     == "unverified, title unconfirmed"
 }
 
-test "a title that only has such a word in it is still compared" {
+test "a stated title is never read as withheld" {
+  jobs: List<Job> = [job("Acme", "Confidential", "2015-03", "2018-06")]
+  expect graded(jobs, [record("Acme", "Clerk", "2015-03", "2018-06")])
+    == "minor difference, title minor"
+  expect graded(jobs, [record("Acme", "Confidential", "2015-03", "2018-06")])
+    == "verified, title unconfirmed"
+}
+
+test "a title that only contains a word for withholding one is still compared" {
   expect graded([clerk()], [record("Acme", "Confidential Secretary", "2015-03", "2018-06")])
     == "minor difference, title minor"
 }
