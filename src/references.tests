@@ -798,14 +798,59 @@ test "a record in years that takes in all of a second job is held against it" {
     == "verified; minor difference, title minor"
 }
 
-// This is an open question in NOTES.md.
-test "a second job inside a real one is verified under any title, unless the client requires it" {
+test "a second job inside a real one is only verified by a record of its own" {
   jobs: List<Job> = [clerk(), job("Acme", "Director", "2016-03", "2018-05")]
-  replies: List<Reply> = [record("Acme", "Clerk", "2015-03", "2018-06")]
-  expect graded(jobs, replies)
-    == "verified; verified, start harmless, end harmless, title unconfirmed"
-  expect graded(jobs, replies, Tolerances { requires_title: true })
+  real = record("Acme", "Clerk", "2015-03", "2018-06")
+  expect graded(jobs, [real], Tolerances { requires_title: each(false, true) })
     == "verified; unverified, start harmless, end harmless, title unconfirmed"
+  expect graded(jobs, [real, record("Acme", "Director", "2016-03", "2018-05")])
+    == "verified, title harmless; verified"
+}
+
+test "a job whose records give other titles isn't verified if no job follows it" {
+  expect graded(
+    [job("Acme", "Analyst", "2008", "2012"), job("Acme", "Director", "2012", "2012")],
+    [
+      record("Acme", "Analyst", "2008-03", "2012-01"),
+      record("Acme", "Manager", "2012-02", "2012-08"),
+    ],
+  ) == "verified, title harmless; unverified, title unconfirmed"
+}
+
+test "a promotion may have its month or its year in both jobs" {
+  (start, promotion, end) = each(("2015-03", "2017-01", "2020-12"), ("2015", "2017", "2020"))
+  jobs: List<Job> = [job("Acme", "Clerk", start, promotion), job("Acme", "Manager", promotion, end)]
+  expect graded(jobs, [record("Acme", "Manager", "2015-03", "2020-12")])
+    == "verified, end harmless, title unconfirmed; verified, start harmless"
+  expect graded(jobs, [record("Acme", "Clerk", "2015-03", "2020-12")])
+    == "verified, end harmless; minor difference, start harmless, title minor"
+}
+
+test "two months in both jobs are no promotion" {
+  expect graded(
+    [job("Acme", "Clerk", "2015-03", "2017-02"), job("Acme", "Manager", "2017-01", "2020-12")],
+    [record("Acme", "Manager", "2015-03", "2020-12")],
+  ) == "unverified, end harmless, title unconfirmed; verified, start harmless"
+}
+
+test "a year doesn't let a job follow one that started after it ended" {
+  expect graded(
+    [job("Acme", "Director", "2012-06", "2012"), job("Acme", "Clerk", "2012", "2012-03")],
+    [record("Acme", "Clerk", "2012", "2012")],
+  ) == "unverified, title unconfirmed; verified"
+}
+
+test "a blank date on the next job's record doesn't pass off a second job as a promotion" {
+  jobs: List<Job> = [
+    clerk(),
+    job("Acme", "Director", "2016-03", "2018-06"),
+    job("Acme", "Manager", "2018-06", "2020-12"),
+  ]
+
+  expect graded(jobs, [
+    record("Acme", "Clerk", "2015-03", "2018-06"),
+    record("Acme", "Manager", "2018-06", each("2020-12", "")),
+  ]).split_text("; ")[1] == "unverified, start harmless, title unconfirmed"
 }
 
 test "a title that's withheld is unconfirmed, like a blank one" {
