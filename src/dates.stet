@@ -243,6 +243,15 @@ pub fn Period.may_precede(self, other: Period) -> Bool {
   (@start.first, @end.first) < (other.start.last, other.end.first)
 }
 
+// Whether the two have more than one month in common, however any years are read.
+pub fn Period.is_held_with(self, other: Period) -> Bool { @certain().overlap(other.certain()) > 1 }
+
+// Whether the two aren't held at once, and this may start no earlier. It can't start after its end,
+// even if the start is only a year.
+pub fn Period.follows(self, other: Period) -> Bool {
+  not @is_held_with(other) and other.start.first <= min(@start.last, @end.last)
+}
+
 pub fn Period.distance(self, other: Period) -> Int {
   @start.distance(other.start) + @end.distance(other.end)
 }
@@ -277,4 +286,31 @@ pub proof fn a_period_has_its_own_dates(start: Date, end: Date, stated_on: Date)
   claim Period.new(start, :on(end), stated_on).has_year() == (start is :year(_) or end is :year(_))
   claim Period.new(start, :on(end), stated_on).certain()
     == Months { first: start.months().last, last: end.months().first }
+}
+
+// Whether these months are one way to read the period's dates.
+pub spec fn Period.allows(self, worked: Months) -> Bool {
+  @start.first <= worked.first <= @start.last
+    and @end.first <= worked.last <= @end.last
+    and worked.first <= worked.last
+}
+
+// The shortest way to read a period, which starts as late as any can.
+spec fn Period.shortest(self) -> Months {
+  first = min(@start.last, @end.last)
+  Months { first, last: max(first, @end.first) }
+}
+
+pub proof fn held_at_once_is_on_every_reading(a: Period, one: Months, b: Period, other: Months) {
+  require a.allows(one), b.allows(other)
+  claim if a.is_held_with(b) { one.overlap(other) > 1 }
+  claim if not a.is_held_with(b) {
+    a.allows(a.shortest()) and b.allows(b.shortest()) and a.shortest().overlap(b.shortest()) <= 1
+  }
+}
+
+pub proof fn following_is_on_some_reading(a: Period, one: Months, b: Period, other: Months) {
+  require a.allows(one), b.allows(other)
+  claim if other.first <= one.first { a.follows(b) == not a.is_held_with(b) }
+  claim if a.follows(b) { b.start.first <= a.shortest().first }
 }

@@ -139,6 +139,24 @@ pub proof fn verified_title_stands(job: JobReport, working: Working, at: Size, p
   }
 }
 
+pub proof fn other_titles_need_a_promotion(
+  job: JobReport,
+  working: Working,
+  at: Size,
+  pairs: Pairs,
+) {
+  require working.gave(job), working.is_for(job, at, pairs)
+  claim rules.other_titles_need_a_promotion(at, job, working.case, pairs.paired)
+
+  prove every one in working.replies {
+    if one.is_record() {
+      one.has_title_of(working.stated) == rules.has_title(one.reply, job.stated, working.case)
+    }
+  } by {
+    entries.has_title_as_written(one, working.stated, working.case)
+  }
+}
+
 pub proof fn full_answers_are_graded(job: JobReport, working: Working, at: Size, pairs: Pairs) {
   require working.gave(job), working.is_for(job, at, pairs)
   require if working.replies.any(one => doubts.is_exact(one, working.stated)) {

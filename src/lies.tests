@@ -1,7 +1,7 @@
 // Generated careers in which the candidate misstates one thing, which has to be found. Every
 // employer answers, in months, so most cases have several replies.
 import ./careers { Answer, Career, Move, Role, Span, Truth }
-import ./cases { Case, TitleGrade, Tolerances }
+import ./cases { Case, Job, TitleGrade, Tolerances }
 import ./findings { Field, Verdict }
 import ./printing
 import ./references { Report, compare }
@@ -200,6 +200,23 @@ test "a false title on a job with its own record isn't verified by years in the 
     }
 
     expect compare(case).jobs[at].grade != :verified
+  }
+}
+
+test "a second job that's invented inside a real one isn't verified" (
+  career: Career,
+  late: Slack,
+  early: Slack,
+) {
+  truth = answered(career, room: 1)
+  for real in truth.jobs {
+    // If the record runs on into the next job, any title may be from before that promotion.
+    if not truth.records.any(one => one.last == real.last) { continue }
+    invented = Span { ..real, first: real.first + late, last: real.last - early }
+    if invented.months() < 2 { continue }
+    var case = truth.told()
+    case.jobs.push(Job { ..invented.job(), title: "director" })
+    expect compare(case).jobs[truth.jobs.size].grade != :verified
   }
 }
 

@@ -53,6 +53,10 @@ pub fn compare(case: Case) -> Report {
   }
 
   claim every at, job in result.jobs {
+    rules.other_titles_need_a_promotion(at, job, case, rules.pairing_of(result))
+  }
+
+  claim every at, job in result.jobs {
     rules.full_answers_are_graded(at, job, case, rules.pairing_of(result))
   }
 
@@ -93,6 +97,7 @@ fn report_on(at: Size, pairs: Pairs, case: Case) -> JobReport {
   claim rules.verified_months_are_confirmed(result, case)
   claim rules.verified_title_stands(at, result, case, pairs.paired)
   claim rules.blank_dates_verify_no_title(at, result, case, pairs.paired)
+  claim rules.other_titles_need_a_promotion(at, result, case, pairs.paired)
   claim rules.full_answers_are_graded(at, result, case, pairs.paired)
   claim rules.a_held_title_is_no_difference(result, case)
   claim rules.versions_are_as_written(result)
@@ -125,6 +130,7 @@ fn report_on(at: Size, pairs: Pairs, case: Case) -> JobReport {
   proof lemmas.verified_dates_are_close(job, working, at, pairs)
   proof lemmas.verified_months_are_confirmed(job, working, pairs.paired)
   proof lemmas.verified_title_stands(job, working, at, pairs)
+  proof lemmas.other_titles_need_a_promotion(job, working, at, pairs)
   job
 }
 

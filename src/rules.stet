@@ -176,6 +176,37 @@ pub spec fn verified_title_stands(
   }
 }
 
+// A job whose records give only other titles is only verified if it shares a record with a job
+// that follows it. Against a title on a record with both dates, the shared one needs both too.
+pub spec fn other_titles_need_a_promotion(
+  at: Int,
+  job: JobReport,
+  case: Case,
+  paired: [List<Size>],
+) -> Bool {
+  opaque
+  has_only_others = job.replies.any(one => gives(one.reply, :title))
+    and not job.replies.any(one => has_title(one.reply, job.stated, case))
+  promotions = job.replies.filter(
+    one => one.reply.outcome == :confirmed and is_followed(one.index, at, job.stated, case, paired)
+  )
+  if job.grade == :verified and has_only_others {
+    not promotions.is_empty()
+      and if job.replies.any(one => gives_both_dates(one.reply) and gives(one.reply, :title)) {
+        promotions.any(one => gives_both_dates(one.reply))
+      }
+  }
+}
+
+// Whether another job has the reply, and follows this one.
+pub spec fn is_followed(reply: Size, at: Int, job: Job, case: Case, paired: [List<Size>]) -> Bool {
+  any other, next in case.jobs {
+    other != at
+      and is_paired(reply, other, paired)
+      and next.period(case.stated_on).follows(job.period(case.stated_on))
+  }
+}
+
 // A title that any of the job's records has, or an equivalent of it, is never a difference.
 pub spec fn a_held_title_is_no_difference(job: JobReport, case: Case) -> Bool {
   opaque
