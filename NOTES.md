@@ -4,7 +4,6 @@
 - **Does rule 7 also hold when there are other replies about the same company?** For now it's only promised of a reply that's the only one about it. Say that I state Acme from 2015, Acme answers "from 2012" and an agency declines. That stays a major difference, as a real one in the date that was given, though "2012 to 2013" would be unmatched and give none. A blank can also make a difference where I state three jobs that overlap.
 - **Should a record that takes in just the last or first months of a job be shared with it, if no other employer has the rest?** Say that I state Clerk from 2015-03 and Manager from 2016-07, and Acme has a record from 2015-12 as Manager. For now the Manager job's start is a major difference, since that's how a misdated promotion looks. But I may be honest, if each of us lists a change that the other doesn't. Sharing it would clear me, and pass every promotion that's dated too late.
 - **Does an employer's answer about one role settle its undated refusal or silence?** For now it does, as an answer after a reminder would. So if I state 2015 to 2018, and Acme both confirms 2015 to 2016 and declines with no dates, my end is a major difference. The same goes for two companies in one alias group. Otherwise every stale "no response" would hide a padded date. Dating the request by the missing months avoids it.
-- **Should a second job that lies inside a real one be verified by that one's record?** For now "Director, 2016 to 2017" beside a true "Clerk, 2015 to 2018" is verified with its title unconfirmed, as a lecturer who was also a warden would be, unless the client sets `requires_title`. It could be left unverified instead.
 - **Is a long gap between two stated jobs harmless if they share a record?** For now "2010 to 2012" and "2018 to 2020" are both verified by "2010 to 2020", since an employer may give a rehire's first and last days. Rule 5 could also be read as making the gap a difference.
 - **Must a year add no difference even if it changes which job a reply goes to?** For now rule 2 only promises that of a lone job with one record. If I state Clerk, 2016-04 to 2017-02, and Tutor, 2016-10 to 2017-04, a record of Clerk "2016 to 2017" takes in both, and its title is held against the second. With months it isn't.
 
@@ -17,6 +16,7 @@
 6. Every job that I stated gets one grade, and each difference shows my version beside the employer's.
 7. If an employer's one complete reply gives none of my jobs a difference, neither does that reply with its start or its end left blank.
 8. A blank date confirms nothing, so no job is verified by one.
+9. If my job's records give only other titles, it's never verified unless another of my stated jobs follows it.
 
 ## Other rules
 Consent is settled elsewhere, before the replies are collected, and isn't checked here.
@@ -30,6 +30,7 @@ Names
 Dates
 - Dates are compared by month, as favorably as they allow, and stating too little time counts like stating too much.
 - "Present", from either side, agrees with any end in or after the month of `stated_on`.
+- Two jobs are *held at once* if they have more than one month in common, however any years are read. One *follows* another if they aren't held at once, and it may start no earlier. A year is never read so that a job starts after its end.
 - A job or a reply that ends before it starts makes the whole case unreadable.
 
 Pairing (a record is a confirming reply)
@@ -51,6 +52,7 @@ Grading
 - "No record" is a major difference, unless the client lowers it with `no_record` or another reply confirms the job.
 - By default, dates up to 1 month apart are harmless, and up to 6 a minor difference.
 - A job that spans promotions may be stated under any title held in it. Each stated date is compared with the nearest that a record gives, and each break between records is graded like a difference in dates.
+- If a job's records give titles, but not its own or an equivalent, it's only verified as the earlier job in a promotion: a job that follows it must share one of its records. If a record with both dates gives a title, the shared one needs both dates too (rule 8).
 - A record with one date makes no break on its blank side, but doesn't confirm those months. The job stays unverified if none of its records has both dates, or if the dates that were given leave more than a harmless gap.
 - A record with a blank date can't confirm a title, waive one or make a changeover harmless against one with both dates, or supply a title that the client requires. Those are left unconfirmed. The date that it does give counts like any other.
 - Where stated jobs share a record, the dates at which they change over are harmless, and a title that matches none of them is held against the last.

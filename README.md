@@ -61,7 +61,7 @@ fn needs_an_answer(source: Str) -> List<Text> {
 You can also build a `Case` directly (src/cases.stet). A reply's `index` in a `Report` counts from 0, while the printed report numbers from 1.
 
 ## What's proved
-These hold of every report that `compare` returns. [src/rules.stet](src/rules.stet) has the exact words of those about one job. A *record* is a reply that confirms employment.
+These hold of every report that `compare` returns. [src/rules.stet](src/rules.stet) has the exact words of those about one job. A *record* is a reply that confirms employment. Two jobs are *held at once* if they have more than one month in common, however any years are read. One *follows* another if they aren't held at once, and it may start no earlier.
 
 Jobs and replies
 - Every stated job is reported once, in order.
@@ -76,8 +76,8 @@ A job is only verified if
 - one of its records gives both a start and an end, and no finding is a discrepancy
 - its start is within `harmless_months` of a record's, or else a record with both dates had begun by then and is shared with a job that's stated to start earlier, and likewise its end
 - the dates that its records give take in every month that it surely covers, apart from runs of up to `harmless_months`
-- a record has its title or an equivalent. Unless the client sets `requires_title`, it's also enough that no record gives a title, or that the job shares a record with another and no record that's its alone ends with it and gives one
-- its records with both dates settle the title without the others: one of them has it, or else the client doesn't require it, and either none of them gives a title or one of them is shared.
+- a record has its title or an equivalent. Unless the client sets `requires_title`, it's also enough that no record gives a title, or that the job shares a record with another that follows it and no record that's its alone ends with it and gives one
+- its records with both dates settle the title without the others: one of them has it, or else the client doesn't require it, and either none of them gives a title or one of them is shared. If one gives a title and no record at all has the job's, one is shared with a job that follows it.
 
 Differences
 - A job has a minor or a major difference exactly when one of its findings does, and every such finding has an employer's version. A job with a record has a finding for its employer, start, end and title.

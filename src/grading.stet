@@ -120,11 +120,13 @@ pub spec fn is_title_finding(
   tolerances: Tolerances,
 ) -> Bool {
   has_dated = replies.any(one => rules.gives_both_dates(one.reply))
-  is_contradicted = not shared.dated_title
-    and replies.any(one => rules.gives_both_dates(one.reply) and gives(one.reply, :title))
+  has_dated_title =
+    replies.any(one => rules.gives_both_dates(one.reply) and gives(one.reply, :title))
+  is_contradicted = has_dated_title and not shared.dated_title
   needs_both_dates = is_contradicted or (tolerances.requires_title and has_dated)
-  is_waived =
-    not replies.any(one => gives(one.reply, :title)) or (shared.title and not shared.has_own_title)
+  is_promoted = shared.promotion and (shared.dated_promotion or not has_dated_title)
+  is_waived = not replies.any(one => gives(one.reply, :title))
+    or (shared.title and not shared.has_own_title and is_promoted)
   finding.field == :title
     and (if finding.verdict is :agrees | :harmless {
       replies.any(
@@ -469,8 +471,8 @@ fn compare_title(
   // A record with a blank date may be of another job. So it can't overrule the title on one with
   // both dates, or make up for one that the client requires.
   complete = records.filter(record => record.has_both_dates())
-  is_contradicted = complete.any(record => record.reply.given_title() is not none)
-    and (shared.has_own_title or not shared.dated_title)
+  has_dated_title = complete.any(record => record.reply.given_title() is not none)
+  is_contradicted = has_dated_title and (shared.has_own_title or not shared.dated_title)
   if records.any(record => record.has_title_of(stated)) {
     needs_both_dates = is_contradicted or (tolerances.requires_title and not complete.is_empty())
     if needs_both_dates and not complete.any(record => record.has_title_of(stated)) {
@@ -483,7 +485,16 @@ fn compare_title(
   }
 
   if shared.title and not shared.has_own_title and not is_contradicted {
-    return unconfirmed(:title, stated.job.title, "the record's title is for another stated job")
+    // Only a promotion explains why a record has lost this job's title.
+    note = if not shared.promotion {
+      "no job that shares a record follows this one"
+    } else if has_dated_title and not shared.dated_promotion {
+      "the next job's record leaves a date out"
+    } else {
+      return unconfirmed(:title, stated.job.title, "the record's title is for another stated job")
+    }
+
+    return Finding { ..same, verdict: :unconfirmed, note: "{note}" }
   }
 
   verdict: Verdict = match tolerances.different_title {

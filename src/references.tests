@@ -13,6 +13,13 @@ fn graded(jobs: List<Job>, replies: List<Reply>, tolerances: Tolerances = Tolera
     .join("; ")
 }
 
+// Why a job's unconfirmed findings were left so.
+fn reasons(jobs: List<Job>, replies: List<Reply>, at: Size) -> List<Text> {
+  compare(case_of(jobs, replies)).jobs[at].findings
+    .filter(finding => finding.verdict == :unconfirmed)
+    .map(finding => "{finding.field.name}: {finding.note else ""}")
+}
+
 fn clerk() -> Job { job("Acme", "Clerk", "2015-03", "2018-06") }
 
 test "other names for the company and the title are harmless" {
@@ -299,11 +306,11 @@ test "a job can have an agency's record and share the company's" {
     == "verified, employer harmless, end harmless, title unconfirmed; verified, start harmless"
 }
 
-test "two current jobs can share a record that has the title of one" {
+test "a record that two current jobs share only verifies the one whose title it has" {
   expect graded(
     [job("Acme", "Lecturer", "2015", "present"), job("Acme", "Warden", "2020", "present")],
     [record("Acme", "Lecturer", "2015-09", "present")],
-  ) == "verified; verified, start harmless, title unconfirmed"
+  ) == "verified; unverified, start harmless, title unconfirmed"
 }
 
 test "an employer's only record is compared with the job, however far off its dates are" {
@@ -808,13 +815,17 @@ test "a second job inside a real one is only verified by a record of its own" {
 }
 
 test "a job whose records give other titles isn't verified if no job follows it" {
-  expect graded(
-    [job("Acme", "Analyst", "2008", "2012"), job("Acme", "Director", "2012", "2012")],
-    [
-      record("Acme", "Analyst", "2008-03", "2012-01"),
-      record("Acme", "Manager", "2012-02", "2012-08"),
-    ],
-  ) == "verified, title harmless; unverified, title unconfirmed"
+  jobs: List<Job> = [
+    job("Acme", "Analyst", "2008", "2012"),
+    job("Acme", "Director", "2012", "2012"),
+  ]
+  replies: List<Reply> = [
+    record("Acme", "Analyst", "2008-03", "2012-01"),
+    record("Acme", "Manager", "2012-02", "2012-08"),
+  ]
+
+  expect graded(jobs, replies) == "verified, title harmless; unverified, title unconfirmed"
+  expect reasons(jobs, replies, 1) == ["title: no job that shares a record follows this one"]
 }
 
 test "a promotion may have its month or its year in both jobs" {
@@ -905,11 +916,11 @@ test "a job's own record doesn't contradict its title if it gives none, or no en
   expect report.jobs[0].findings.any(one => one.field == :title and one.reported is none)
 }
 
-test "two jobs that end in one month can share a record that has the title of one" {
+test "two jobs that end in one month can share a record without a difference" {
   expect graded(
     [job("Acme", "Lecturer", "2015-09", "2024-06"), job("Acme", "Warden", "2020-01", "2024-06")],
     [record("Acme", "Lecturer", "2015-09", "2024-06")],
-  ) == "verified; verified, start harmless, title unconfirmed"
+  ) == "verified; unverified, start harmless, title unconfirmed"
 }
 
 test "a role that's confirmed with no dates doesn't make the employer's others look too few" {

@@ -10,10 +10,13 @@ pub data Shared {
   start: Bool = false,
   end: Bool = false,
   title: Bool = false,
-  // The same three, counting only the records that have both dates.
+  // Whether it shares a record with a job that follows it.
+  promotion: Bool = false,
+  // The same four, counting only the records that have both dates.
   dated_start: Bool = false,
   dated_end: Bool = false,
   dated_title: Bool = false,
+  dated_promotion: Bool = false,
   // Whether a record that's plainly this job's gives the title that it ended with, or may do.
   has_own_title: Bool = false,
   // Whether it shares a record with a job that may have been held at the same time.
@@ -35,6 +38,11 @@ pub fn Shared.add(edit self, record: Received, given: Period, stated: Stated, ot
   if had_not_ended and theirs.end.last > ours.end.last {
     @end = true
     if record.has_both_dates() { @dated_end = true }
+  }
+
+  if theirs.follows(ours) {
+    @promotion = true
+    if record.has_both_dates() { @dated_promotion = true }
   }
 
   if ours.possible().overlap(theirs.possible()) > 1 { @months = true }
@@ -76,6 +84,17 @@ pub fn shared_parts(
   claim if result.dated_title {
     paired[job].any(
       index => rules.gives_both_dates(replies[index].reply) and rules.is_shared(index, job, paired)
+    )
+  }
+
+  claim if result.promotion {
+    paired[job].any(index => replies[index].is_record() and is_followed(index, job, jobs, paired))
+  }
+
+  claim if result.dated_promotion {
+    paired[job].any(
+      index => rules.gives_both_dates(replies[index].reply)
+        and is_followed(index, job, jobs, paired)
     )
   }
 
@@ -158,4 +177,10 @@ pub spec fn ends_in_later_job(
     and any other, indexes in paired {
       indexes.has(index) and jobs[other].period.end.last > ours.last
     }
+}
+
+pub spec fn is_followed(index: Size, job: Size, jobs: [Stated], paired: [List<Size>]) -> Bool {
+  any other, indexes in paired {
+    other != job and indexes.has(index) and jobs[other].period.follows(jobs[job].period)
+  }
 }
