@@ -793,16 +793,66 @@ test "a gap between two stated jobs that share a record is harmless, however lon
   ) == "verified, end harmless; verified, start harmless"
 }
 
-// This is an open question in NOTES.md.
-test "a record in years that takes in all of a second job is held against it" {
-  jobs: List<Job> = [
-    job("Acme", "Clerk", "2016-04", "2017-02"),
-    job("Acme", "Tutor", "2016-10", "2017-04"),
-  ]
-  expect graded(jobs, [record("Acme", "Clerk", "2016-04", "2017-02")])
+fn clerk_and_tutor() -> List<Job> {
+  [job("Acme", "Clerk", "2016-04", "2017-02"), job("Acme", "Tutor", "2016-10", "2017-04")]
+}
+
+test "a record in years that matches one job isn't held against a second that it takes in" {
+  expect graded(clerk_and_tutor(), [record("Acme", "Clerk", "2016-04", "2017-02")])
     == "verified; unverified, employer unconfirmed"
-  expect graded(jobs, [record("Acme", "Clerk", "2016", "2017")])
-    == "verified; minor difference, title minor"
+  expect graded(clerk_and_tutor(), [record("Acme", "Clerk", "2016", "2017")])
+    == "verified; unverified, title unconfirmed"
+}
+
+test "a second job is still compared if one of its records matches no other" {
+  expect graded(clerk_and_tutor(), [
+    record("Acme", "Clerk", "2016", "2017"),
+    record("Acme", "Cleaner", "2016-10", "2017-04"),
+  ]) == "verified; minor difference, title minor"
+}
+
+test "the months between two other jobs' records are no break in a job that was held with both" {
+  jobs: List<Job> = [
+    job("Acme", "Clerk", "2015-09", "2016-03"),
+    job("Acme", "Tutor", "2015-09", "2019-09"),
+    job("Acme", "Warden", "2017-09", "2019-09"),
+  ]
+
+  replies: List<Reply> = [
+    record("Acme", "Clerk", "2015-09", "2016-03"),
+    record("Acme", "Warden", "2017-09", "2019-09"),
+  ]
+
+  expect graded(jobs, replies)
+    == "verified; unverified, continuity unconfirmed, title unconfirmed; verified"
+  expect graded([jobs[1]], replies) == "major difference, continuity major, title minor"
+  expect compare(case_of([jobs[1]], replies)).jobs[0].findings[3].note == "a break of 17 months"
+}
+
+test "two invented jobs inside a real one aren't verified as a promotion" {
+  jobs: List<Job> = [
+    clerk(),
+    job("Acme", "Manager", "2015-06", "2016-12"),
+    job("Acme", "Director", "2017-01", "2018-05"),
+  ]
+
+  expect compare(case_of(jobs, [record("Acme", "Clerk", "2015-03", "2018-06")])).jobs
+      .map(one => one.grade)
+    == [Grade.verified, :unverified, :unverified]
+}
+
+test "a record that matches a short job isn't held against a longer one that it went to" {
+  jobs: List<Job> = [clerk(), job("Acme", "Tutor", "2016-01", "2016-02")]
+  expect graded(jobs, [record("Acme", "Tutor", "2016-02", "2016-03")])
+    == "unverified, start unconfirmed, end unconfirmed, title unconfirmed; "
+      + "unverified, employer unconfirmed"
+}
+
+test "a record doesn't match a job at another company" {
+  expect graded(
+    [job("Acme", "Manager", "2015-03", "2018-06"), job("Globex", "Clerk", "2015-03", "2018-06")],
+    [record("Acme", "Clerk", "2015-03", "2018-06")],
+  ) == "minor difference, title minor; unverified, employer unconfirmed"
 }
 
 test "a second job inside a real one is only verified by a record of its own" {
