@@ -253,7 +253,7 @@ test "an honest candidate has no difference if companies only disown their temps
   expect_no_difference(Case { ..truth.told(), replies: denials })
 }
 
-// One of two jobs at a company, which may have been held at once.
+// One of several jobs at a company, which may have been held at once.
 data Post { first: Length, months: Length, answer: Answer }
 
 fn Post.span(self, title: Title) -> Span {
@@ -282,6 +282,39 @@ test "an honest candidate with two jobs at once has no difference" (
   // like an employer's one record of both, which denies the promotion.
   records: List<Span> = if asks_both or a.answer == :years_only { jobs } else { [jobs[0]] }
   expect_no_difference(Truth { jobs, records }.told())
+}
+
+// The months that both jobs have.
+fn Span.overlap(self, other: Span) -> Int { min(@last, other.last) - max(@first, other.first) + 1 }
+
+// Whether and how Acme answered about a job.
+type Coverage = in_months | in_years | declined | not_asked
+
+test "answers about other jobs leave one that was held with each of them unverified" (
+  posts: [(Post, Coverage); 3],
+) {
+  var jobs = List<Span>(), records = List<Span>(), confirmed = List<Span>()
+  for at, (post, coverage) in posts {
+    answer: Answer = match coverage {
+      :in_months | :not_asked => :full
+      :in_years => :years_only
+      :declined => :declined
+    }
+
+    span = Post { ..post, answer }.span(Title.all[at])
+    jobs.push(span)
+    if coverage != :not_asked { records.push(span) }
+    if coverage is :in_months | :in_years { confirmed.push(span) }
+  }
+
+  report = compare(Truth { jobs, records }.told())
+  for at, span in jobs {
+    if confirmed.has(span) {
+      expect report.jobs[at].grade == :verified
+    } else if confirmed.all(other => other.overlap(span) > 1) {
+      expect report.jobs[at].grade == :unverified
+    }
+  }
 }
 
 // A promotion, and a move to or from an agency's payroll. The candidate only lists the first, and

@@ -157,6 +157,16 @@ pub proof fn other_titles_need_a_promotion(
   }
 }
 
+pub proof fn others_answers_leave_it_unverified(
+  job: JobReport,
+  working: Working,
+  at: Size,
+  pairs: Pairs,
+) {
+  require working.gave(job), working.is_for(job, at, pairs)
+  claim rules.others_answers_leave_it_unverified(job, working.case)
+}
+
 pub proof fn full_answers_are_graded(job: JobReport, working: Working, at: Size, pairs: Pairs) {
   require working.gave(job), working.is_for(job, at, pairs)
   require if working.replies.any(one => doubts.is_exact(one, working.stated)) {

@@ -60,6 +60,7 @@ pub fn compare(case: Case) -> Report {
     rules.full_answers_are_graded(at, job, case, rules.pairing_of(result))
   }
 
+  claim every job in result.jobs { rules.others_answers_leave_it_unverified(job, case) }
   claim every job in result.jobs { rules.a_held_title_is_no_difference(job, case) }
   claim every job in result.jobs { rules.versions_are_as_written(job) }
   claim every job in result.jobs { rules.every_part_is_compared(job) }
@@ -99,6 +100,7 @@ fn report_on(at: Size, pairs: Pairs, case: Case) -> JobReport {
   claim rules.blank_dates_verify_no_title(at, result, case, pairs.paired)
   claim rules.other_titles_need_a_promotion(at, result, case, pairs.paired)
   claim rules.full_answers_are_graded(at, result, case, pairs.paired)
+  claim rules.others_answers_leave_it_unverified(result, case)
   claim rules.a_held_title_is_no_difference(result, case)
   claim rules.versions_are_as_written(result)
   claim rules.every_part_is_compared(result)
@@ -124,6 +126,7 @@ fn report_on(at: Size, pairs: Pairs, case: Case) -> JobReport {
   proof lemmas.years_agree(job, working)
   proof lemmas.replies_are_about_it(job, working)
   proof lemmas.full_answers_are_graded(job, working, at, pairs)
+  proof lemmas.others_answers_leave_it_unverified(job, working, at, pairs)
   proof lemmas.a_held_title_is_no_difference(job, working)
   proof lemmas.versions_are_as_written(job, working)
   proof lemmas.grade_follows_findings(job, working)

@@ -207,6 +207,29 @@ pub spec fn is_followed(reply: Size, at: Int, job: Job, case: Case, paired: [Lis
   }
 }
 
+// If each of a job's records is an answer about another job that was held at once with it, nothing
+// was said of this one. So it's neither verified nor given a difference.
+pub spec fn others_answers_leave_it_unverified(job: JobReport, case: Case) -> Bool {
+  opaque
+  if is_answered_for_others(job, case) { job.grade == :unverified }
+}
+
+pub spec fn is_answered_for_others(job: JobReport, case: Case) -> Bool {
+  job.replies.any(one => one.reply.outcome == :confirmed) and every one in job.replies {
+    if one.reply.outcome == :confirmed { is_for_another(one.reply, job.stated, case) }
+  }
+}
+
+pub spec fn is_for_another(reply: Reply, job: Job, case: Case) -> Bool {
+  opaque
+  not has_title(reply, job, case) and any other in case.jobs {
+    other.period(case.stated_on).is_held_with(job.period(case.stated_on))
+      and is_about(reply, other, case)
+      and gives_both_dates(reply)
+      and bears_out(reply, other, case)
+  }
+}
+
 // A title that any of the job's records has, or an equivalent of it, is never a difference.
 pub spec fn a_held_title_is_no_difference(job: JobReport, case: Case) -> Bool {
   opaque
