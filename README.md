@@ -82,8 +82,9 @@ A job is only verified if
 Differences
 - A job has a minor or a major difference exactly when one of its findings does, and every such finding has an employer's version. A job with a record has a finding for its employer, start, end and title.
 - A title that one of the job's records has, or an equivalent, is never a difference.
+- Say that none of a job's records has its title, and each matches another job that's held at once with it: it's about that company, has that title or an equivalent, and gives both dates within `harmless_months`. Then the job is unverified, with no difference.
 - Every finding shows the candidate's version as they stated it. An employer's date is one that a record of that job gave, and "no record" is only shown if one of its replies said so.
-- Say that a job's replies are all records that no other job has, that one is from the stated legal employer, and that they and the job give both dates to the month. Then each date is graded by the tolerances and the nearest record, and a title that every record contradicts is a difference. If there's just one record, and it has the title and is within `harmless_months` on both dates, the job is verified.
+- Say that a job's replies are all records that no other job has, that one is from the stated legal employer, and that they and the job give both dates to the month. Then, unless they all match other jobs in that way, each date is graded by the tolerances and the nearest record, and a title that every record contradicts is a difference. If there's just one record, and it has the title and is within `harmless_months` on both dates, the job is verified.
 
 The proofs start from the pairing that the report shows, and stop before it's printed.
 

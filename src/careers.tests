@@ -278,9 +278,10 @@ test "an honest candidate with two jobs at once has no difference" (
 ) {
   jobs: List<Span> = [a.span(:clerk), b.span(:analyst)]
 
-  // A record in years may take in all of the other job. With no request about that job, it looks
-  // like an employer's one record of both, which denies the promotion.
-  records: List<Span> = if asks_both or a.answer == :years_only { jobs } else { [jobs[0]] }
+  // A record in years may take in all of a job just before or after its own. With no request about
+  // that job, it looks like an employer's one record of both, which denies the promotion.
+  may_deny = a.answer == :years_only and jobs[0].overlap(jobs[1]) <= 1
+  records: List<Span> = if asks_both or may_deny { jobs } else { [jobs[0]] }
   expect_no_difference(Truth { jobs, records }.told())
 }
 

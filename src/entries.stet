@@ -215,6 +215,15 @@ pub fn Received.has_title_of(self, stated: Stated) -> Bool {
   @title is some(title) and title.matches(stated.title)
 }
 
+// Whether this is about the job's company, has its title, and gives both dates near enough to its.
+pub fn Received.matches(self, stated: Stated, harmless_months: Size) -> Bool {
+  @has_both_dates()
+    and @period.start.distance(stated.period.start) <= harmless_months
+    and @period.end.distance(stated.period.end) <= harmless_months
+    and @has_title_of(stated)
+    and @is_about(stated)
+}
+
 pub proof fn has_title_as_written(received: Received, stated: Stated, case: Case) {
   require received.is_as_written(case), stated.is_as_written(case)
   claim if received.is_record() {

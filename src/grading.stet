@@ -66,7 +66,7 @@ pub fn examine(
 
   // Once everyone has answered, nothing is excused.
   claim if silence.all_answered(stated, replies)
-      and not (shared.start or shared.end or shared.title) {
+      and not (shared.start or shared.end or shared.title or shared.is_for_others) {
     result.all(finding => is_unexcused(finding, stated, replies, tolerances))
   }
 
@@ -449,7 +449,7 @@ fn compare_title(
   claim is_title_finding(result, stated, records, shared, tolerances)
   claim result.stated == stated.job.title
   claim if records.any(record => record.has_title_of(stated)) { not result.verdict.is_discrepancy }
-  claim if not shared.title and not records.is_empty() {
+  claim if not shared.title and not shared.is_for_others and not records.is_empty() {
     grades_title(result.verdict, stated, records, tolerances)
   }
 
@@ -482,6 +482,10 @@ fn compare_title(
     if reported == stated.job.title { return same }
     note = if titles.size > 1 { "one of the titles held" } else { "an equivalent title" }
     return Finding { ..same, verdict: :harmless, note }
+  }
+
+  if shared.is_for_others {
+    return Finding { ..same, verdict: :unconfirmed, note: "{sharing.for_others}" }
   }
 
   if shared.title and not shared.has_own_title and not is_contradicted {

@@ -112,7 +112,14 @@ fn report_on(at: Size, pairs: Pairs, case: Case) -> JobReport {
     sharing.shared_parts(at, pairs.jobs, pairs.replies, pairs.paired, tolerances.harmless_months)
   examined = grading.examine(pairs.jobs[at], replies, shared, tolerances)
   has_discrepancy = examined.any(finding => finding.verdict.is_discrepancy)
-  excuse = if has_discrepancy { pairs.excuse(at, tolerances) } else { none }
+  excuse: Text? = if shared.is_for_others {
+    "{sharing.for_others}"
+  } else if has_discrepancy {
+    pairs.excuse(at, tolerances)
+  } else {
+    none
+  }
+
   found = examined.map(finding => finding.unless(excuse))
   job = JobReport {
     stated: case.jobs[at],

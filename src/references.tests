@@ -825,6 +825,8 @@ test "the months between two other jobs' records are no break in a job that was 
 
   expect graded(jobs, replies)
     == "verified; unverified, continuity unconfirmed, title unconfirmed; verified"
+  why = "each record is of another job that was held at the same time"
+  expect reasons(jobs, replies, 1) == ["continuity: {why}", "title: {why}"]
   expect graded([jobs[1]], replies) == "major difference, continuity major, title minor"
   expect compare(case_of([jobs[1]], replies)).jobs[0].findings[3].note == "a break of 17 months"
 }

@@ -280,7 +280,8 @@ pub spec fn is_paired(reply: Size, job: Int, paired: [List<Size>]) -> Bool {
 }
 
 // Whether nothing could excuse a difference: the job and all of its replies have both dates to the
-// month, those are records that no other job has, and one is from the stated legal employer.
+// month, those are records that no other job has, and one is from the stated legal employer. And
+// they aren't all answers about other jobs, which can be so even of a record that no other has.
 pub spec fn is_answered_in_full(at: Int, job: JobReport, case: Case, paired: [List<Size>]) -> Bool {
   payer = job.stated.agency else job.stated.employer
   not job.stated.period(case.stated_on).has_year()
@@ -288,6 +289,7 @@ pub spec fn is_answered_in_full(at: Int, job: JobReport, case: Case, paired: [Li
       one => is_complete(one.reply, case) and not is_shared(one.index, at, paired)
     )
     and job.replies.any(one => is_one_company(one.reply.employer, payer, case))
+    and not is_answered_for_others(job, case)
 }
 
 spec fn is_complete(reply: Reply, case: Case) -> Bool {

@@ -21,7 +21,11 @@ pub data Shared {
   has_own_title: Bool = false,
   // Whether it shares a record with a job that may have been held at the same time.
   months: Bool = false,
+  // Whether each of its records is an answer about another job that was held at once with it.
+  is_for_others: Bool = false,
 }
+
+pub const for_others = "each record is of another job that was held at the same time"
 
 // Takes note that `record`, which is about the time `given`, is paired with both `stated` and
 // `other`. A date that falls outside the record still has to be compared with it.
@@ -98,6 +102,8 @@ pub fn shared_parts(
     )
   }
 
+  claim result.is_for_others == has_only_others(job, jobs, replies, paired, harmless_months)
+
   claim result.has_own_title or not paired[job].any(index => {
     has_last_title(replies[index], jobs[job], harmless_months)
       and not rules.is_shared(index, job, paired)
@@ -129,7 +135,33 @@ pub fn shared_parts(
     if is_contrary and not record.has_dates() and others.is_empty() { shared.has_own_title = true }
   }
 
+  shared.is_for_others = has_only_others(job, jobs, replies, paired, harmless_months)
   shared
+}
+
+// Whether the job has records, and each is for another job.
+pub fn has_only_others(
+  job: Size,
+  jobs: [Stated],
+  replies: [Received],
+  paired: [List<Size>],
+  harmless_months: Size,
+) -> Bool {
+  records = paired[job].filter(index => replies[index].is_record())
+  not records.is_empty()
+    and records.all(index => is_for_another(replies[index], jobs[job], jobs, harmless_months))
+}
+
+// Whether the record lacks this job's title, and matches another that was held at once with it.
+pub fn is_for_another(
+  record: Received,
+  stated: Stated,
+  jobs: [Stated],
+  harmless_months: Size,
+) -> Bool {
+  not record.has_title_of(stated) and jobs.any(other => {
+    other.period.is_held_with(stated.period) and record.matches(other, harmless_months)
+  })
 }
 
 // Whether a record that describes another job too is plainly this one's. If its title suits the
