@@ -607,6 +607,26 @@ test "sharing a record with a blank date doesn't verify a date that the job's ow
   ]).split_text("; ")[0] == expected
 }
 
+fn tutor_and_warden() -> List<Job> {
+  [job("Acme", "Tutor", "2017-09", "2018-11"), job("Acme", "Warden", "2017-09", "2019-11")]
+}
+
+test "a start isn't verified if only a record with no end bears it out" {
+  tutor = record("Acme", "Tutor", "2016-12", "2018-11")
+  complete: List<Reply> = [tutor, record("Acme", "Warden", "2017-09", "2019-11")]
+  expect graded(tutor_and_warden(), complete) == "major difference, start major; verified"
+  expect compare(case_of(tutor_and_warden(), complete)).jobs[0].findings[1].note == "9 months apart"
+  expect graded(tutor_and_warden(), [tutor, record("Acme", "Warden", "2017-09", "")])
+    == "unverified, continuity unconfirmed, title harmless; unverified, end unconfirmed"
+}
+
+test "an end isn't verified if only a record with no start bears it out" {
+  expect graded(
+    [clerk()],
+    [record("Acme", "Clerk", "2015-03", "2019-06"), record("Acme", "Clerk", "", "2018")],
+  ) == "unverified, continuity unconfirmed"
+}
+
 test "a job isn't verified by sharing one record's start and another's end" {
   jobs: List<Job> = [
     job("Acme", "Clerk", "2015", "2020"),
