@@ -99,9 +99,9 @@ pub spec fn pairing_of(report: Report) -> [List<Size>] {
   report.jobs.map(job => job.replies.map(one => one.index))
 }
 
-// A verified job's start is within the client's tolerance of one that an employer gave. Or else a
-// record with both dates had begun by then, and is shared with a job that's stated to start
-// earlier. Likewise its end.
+// A verified job's start is borne out by a record with both dates. It's within the client's
+// tolerance of that record's, or else the record had begun by then, and is shared with a job that's
+// stated to start earlier. Likewise its end.
 pub spec fn verified_dates_are_close(job: JobReport, case: Case, paired: [List<Size>]) -> Bool {
   opaque
   if job.grade == :verified {
@@ -116,9 +116,9 @@ pub spec fn bears_out_start(one: Listed, job: Job, case: Case, paired: [List<Siz
     is_paired(one.index, at, paired) and other.period(case.stated_on).start.first < ours.first
   }
 
-  gives(one.reply, :start)
+  gives_both_dates(one.reply)
     and (theirs.distance(ours) <= case.tolerances.harmless_months
-      or (has_earlier_job and gives(one.reply, :end) and theirs.first <= ours.last))
+      or (has_earlier_job and theirs.first <= ours.last))
 }
 
 pub spec fn bears_out_end(one: Listed, job: Job, case: Case, paired: [List<Size>]) -> Bool {
@@ -127,9 +127,9 @@ pub spec fn bears_out_end(one: Listed, job: Job, case: Case, paired: [List<Size>
     is_paired(one.index, at, paired) and other.period(case.stated_on).end.last > ours.last
   }
 
-  gives(one.reply, :end)
+  gives_both_dates(one.reply)
     and (theirs.distance(ours) <= case.tolerances.harmless_months
-      or (has_later_job and gives(one.reply, :start) and theirs.last >= ours.first))
+      or (has_later_job and theirs.last >= ours.first))
 }
 
 // In a verified job, no run of months that's longer than a harmless gap lies outside all the dates
