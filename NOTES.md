@@ -15,7 +15,7 @@
 5. No job is called verified unless an employer confirmed it, and nothing differs by more than the client allows.
 6. Every job that I stated gets one grade, and each difference shows my version beside the employer's.
 7. If an employer's one complete reply gives none of my jobs a difference, neither does that reply with its start or its end left blank.
-8. A blank date confirms nothing, so no job is verified by one.
+8. A blank date confirms nothing, so no job is verified by one. Nor is a job verified by a start or an end that only a record with a blank date bears out.
 9. If my job's records give only other titles, it's never verified unless another of my stated jobs follows it.
 
 ## Other rules
@@ -55,7 +55,7 @@ Grading
 - If a job's records give titles, but not its own or an equivalent, it's only verified as the earlier job in a promotion: a job that follows it must share one of its records. If a record with both dates gives a title, the shared one needs both dates too (rule 8).
 - A record *matches* a job if it's about that company, has that job's title or an equivalent, and gives both dates within the harmless months of the job's. A job is unverified, with no difference, if none of its records has its title, and each of them matches another job that's held at once with it.
 - A record with one date makes no break on its blank side, but doesn't confirm those months. The job stays unverified if none of its records has both dates, or if the dates that were given leave more than a harmless gap.
-- A record with a blank date can't confirm a title, waive one or make a changeover harmless against one with both dates, or supply a title that the client requires. Those are left unconfirmed. The date that it does give counts like any other.
+- A record with a blank date can't confirm a title, waive one or make a changeover harmless against one with both dates, or supply a title that the client requires. Those are left unconfirmed. The date that it does give is compared like any other. But a job is only verified if its records with both dates bear out its start and its end without it, within the harmless months or as a changeover. If they don't, that date keeps its finding, and the job's continuity is unconfirmed.
 - Where stated jobs share a record, the dates at which they change over are harmless, and a title that matches none of them is held against the last.
 - Months that the records lack, a title that may belong to them, and "no record" are left unconfirmed while the stated legal employer, or anyone else who was asked about that time, hasn't answered, or a record with no dates could be of them. The title is left so even if those months are few enough to be harmless. So is a date or title that one of several dated records leaves out, or that an unanswered request with dates could bear out. If the job or a record gives a year, the title is treated as if some months were lacking.
 - A job's differences are left unconfirmed if each of its records may be about something else. That's only said of a record that has one date, or that meets the job on some readings of a year and not on others, and only if one of these holds:

@@ -74,7 +74,7 @@ Silence and years
 
 A job is only verified if
 - one of its records gives both a start and an end, and no finding is a discrepancy
-- its start is within `harmless_months` of a record's, or else a record with both dates had begun by then and is shared with a job that's stated to start earlier, and likewise its end
+- its start is within `harmless_months` of that of a record with both dates, or else such a record had begun by then and is shared with a job that's stated to start earlier, and likewise its end
 - the dates that its records give take in every month that it surely covers, apart from runs of up to `harmless_months`
 - a record has its title or an equivalent. Unless the client sets `requires_title`, it's also enough that no record gives a title, or that the job shares a record with another that follows it and no record that's its alone ends with it and gives one
 - its records with both dates settle the title without the others: one of them has it, or else the client doesn't require it, and either none of them gives a title or one of them is shared. If one gives a title and no record at all has the job's, one is shared with a job that follows it.

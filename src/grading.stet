@@ -41,8 +41,8 @@ pub fn examine(
     if replies.any(one => agrees_on(one, stated, finding.field)) { finding.verdict == :agrees }
   }
 
-  // The dates are only settled if each is close to a record's or is a changeover, and the records
-  // leave no long break.
+  // The dates are only settled if each is close to that of a record with both or is a changeover,
+  // and the records leave no long break.
   claim if settles_dates(result) {
     (shared.dated_start or has_close(:start, stated, replies, tolerances))
       and (shared.dated_end or has_close(:end, stated, replies, tolerances))
@@ -106,6 +106,13 @@ pub fn examine(
     job_excuse
   } else {
     silence.dated_excuse(waiting, stated.period.possible())
+  }
+
+  // The dates keep their findings, since a year agrees with its months whichever record gives it.
+  if found.all(finding => finding.verdict is :agrees | :harmless)
+      and edge_on_blank(stated, records, shared, tolerances) is some(edge) {
+    note = "only a record with a blank date bears out the {edge.name}"
+    found.push(unconfirmed(:continuity, "no break", note))
   }
 
   found.push(compare_title(stated, records, shared, tolerances).unless(title_excuse))
@@ -197,7 +204,10 @@ pub spec fn settles_dates(found: [Finding]) -> Bool {
 }
 
 spec fn has_close(edge: Edge, stated: Stated, replies: [Received], tolerances: Tolerances) -> Bool {
-  replies.any(one => one.is_record() and is_within(tolerances.harmless_months, edge, stated, one))
+  replies.any(
+    one => rules.gives_both_dates(one.reply)
+      and is_within(tolerances.harmless_months, edge, stated, one)
+  )
 }
 
 pub spec fn dated_records(replies: [Received]) -> [Received] {
@@ -426,6 +436,21 @@ fn rests_on_blank(stated: Stated, dated: [Received], tolerances: Tolerances) -> 
   dated.all(record => record.has_one_date())
     or breaks_in(stated, dated.map(record => record.given_months()))
       .any(months => months.count() > tolerances.harmless_months)
+}
+
+// A start or an end that no record with both dates bears out, by its own or as a changeover.
+fn edge_on_blank(
+  stated: Stated,
+  records: [Received],
+  shared: Shared,
+  tolerances: Tolerances,
+) -> Edge? {
+  complete = records.filter(record => record.has_both_dates())
+  (ours, harmless) = (stated.period, tolerances.harmless_months)
+  has_start = complete.any(record => record.period.start.distance(ours.start) <= harmless)
+  has_end = complete.any(record => record.period.end.distance(ours.end) <= harmless)
+  if not has_start and not shared.dated_start { return :start }
+  if not has_end and not shared.dated_end { :end } else { none }
 }
 
 fn compare_break(months: Months, tolerances: Tolerances) -> Finding {

@@ -616,8 +616,12 @@ test "a start isn't verified if only a record with no end bears it out" {
   complete: List<Reply> = [tutor, record("Acme", "Warden", "2017-09", "2019-11")]
   expect graded(tutor_and_warden(), complete) == "major difference, start major; verified"
   expect compare(case_of(tutor_and_warden(), complete)).jobs[0].findings[1].note == "9 months apart"
-  expect graded(tutor_and_warden(), [tutor, record("Acme", "Warden", "2017-09", "")])
+
+  partial: List<Reply> = [tutor, record("Acme", "Warden", "2017-09", "")]
+  expect graded(tutor_and_warden(), partial)
     == "unverified, continuity unconfirmed, title harmless; unverified, end unconfirmed"
+  expect reasons(tutor_and_warden(), partial, 0)
+    == ["continuity: only a record with a blank date bears out the start"]
 }
 
 test "an end isn't verified if only a record with no start bears it out" {
