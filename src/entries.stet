@@ -137,7 +137,7 @@ pub fn Received.is_about(self, stated: Stated) -> Bool {
 
 pub proof fn is_about_as_written(received: Received, stated: Stated, case: Case) {
   require received.is_as_written(case), stated.is_as_written(case)
-  claim if received.is_about(stated) { rules.is_about(received.reply, stated.job, case) }
+  claim received.is_about(stated) == rules.is_about(received.reply, stated.job, case)
 
   groups = case.company_groups()
   (reply, job) = (received.reply, stated.job)

@@ -131,9 +131,11 @@ pub spec fn is_title_finding(
     replies.any(one => rules.gives_both_dates(one.reply) and gives(one.reply, :title))
   is_contradicted = has_dated_title and not shared.dated_title
   needs_both_dates = is_contradicted or (tolerances.requires_title and has_dated)
-  is_promoted = shared.promotion and (shared.dated_promotion or not has_dated_title)
   is_waived = not replies.any(one => gives(one.reply, :title))
-    or (shared.title and not shared.has_own_title and is_promoted)
+    or (shared.title
+      and not shared.has_own_title
+      and not shared.is_for_others
+      and is_promoted(replies, shared))
   finding.field == :title
     and (if finding.verdict is :agrees | :harmless {
       replies.any(
@@ -143,6 +145,12 @@ pub spec fn is_title_finding(
       )
     })
     and (if finding.reported is none { is_waived and not is_contradicted })
+}
+
+pub spec fn is_promoted(replies: [Received], shared: Shared) -> Bool {
+  shared.promotion and every one in replies {
+    if rules.gives_both_dates(one.reply) and gives(one.reply, :title) { shared.dated_promotion }
+  }
 }
 
 pub spec fn is_as_written(finding: Finding, stated: Stated, replies: [Received]) -> Bool {
@@ -488,6 +496,7 @@ fn compare_title(
     if record.reply.given_title() is some(title) { titles.add(title) }
   }
 
+  prove if titles.is_empty() { not records.any(one => gives(one.reply, :title)) }
   if titles.is_empty() { return unconfirmed(:title, stated.job.title, "not given") }
 
   reported = titles.keys().join(", then ")

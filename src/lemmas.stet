@@ -148,12 +148,17 @@ pub proof fn other_titles_need_a_promotion(
   require working.gave(job), working.is_for(job, at, pairs)
   claim rules.other_titles_need_a_promotion(at, job, working.case, pairs.paired)
 
-  prove every one in working.replies {
-    if one.is_record() {
-      one.has_title_of(working.stated) == rules.has_title(one.reply, job.stated, working.case)
+  Working { case, stated, replies, shared, .. } = working
+  if job.grade != :verified or not rules.has_only_other_titles(job, case) { return }
+  prove every one in replies { not (one.is_record() and one.has_title_of(stated)) } by {
+    entries.has_title_as_written(one, stated, case)
+  }
+
+  prove grading.is_promoted(replies, shared)
+  prove every one in job.replies {
+    if sharing.is_followed(one.index, at, pairs.jobs, pairs.paired) {
+      rules.is_followed(one.index, at, job.stated, case, pairs.paired)
     }
-  } by {
-    entries.has_title_as_written(one, working.stated, working.case)
   }
 }
 
@@ -164,12 +169,58 @@ pub proof fn others_answers_leave_it_unverified(
   pairs: Pairs,
 ) {
   require working.gave(job), working.is_for(job, at, pairs)
+  require if working.shared.is_for_others {
+    job.findings.all(one => not one.verdict.is_discrepancy)
+  }
+
   claim rules.others_answers_leave_it_unverified(job, working.case)
+
+  Working { case, stated, replies, shared, .. } = working
+  if not rules.is_answered_for_others(job, case) { return }
+  is_for_others_as_written(job, working, at, pairs)
+  prove every one in replies {
+    if one.is_record() {
+      rules.gives(one.reply, :title) and not one.has_title_of(stated)
+    }
+  } by {
+    if one.is_record() {
+      sharing.is_for_another_as_written(one, stated, pairs.jobs, pairs.replies, case)
+    }
+  }
+}
+
+proof fn is_for_others_as_written(job: JobReport, working: Working, at: Size, pairs: Pairs) {
+  require working.is_shown_in(job), working.is_for(job, at, pairs)
+  claim working.shared.is_for_others == rules.is_answered_for_others(job, working.case)
+
+  Working { case, stated, .. } = working
+  prove every i, index in pairs.paired[at] {
+    job.replies[i].reply == pairs.replies[index].reply
+      and if pairs.replies[index].is_record() {
+        sharing.is_for_another(
+          pairs.replies[index],
+          stated,
+          pairs.jobs,
+          case.tolerances.harmless_months,
+        ) == rules.is_for_another(job.replies[i].reply, job.stated, case)
+      }
+  } by {
+    if pairs.replies[index].is_record() {
+      sharing.is_for_another_as_written(
+        pairs.replies[index],
+        stated,
+        pairs.jobs,
+        pairs.replies,
+        case,
+      )
+    }
+  }
 }
 
 pub proof fn full_answers_are_graded(job: JobReport, working: Working, at: Size, pairs: Pairs) {
   require working.gave(job), working.is_for(job, at, pairs)
-  require if working.replies.any(one => doubts.is_exact(one, working.stated)) {
+  require if not working.shared.is_for_others
+      and working.replies.any(one => doubts.is_exact(one, working.stated)) {
     job.findings == working.examined
   }
 
@@ -190,8 +241,9 @@ pub proof fn full_answers_are_graded(job: JobReport, working: Working, at: Size,
     entries.is_from_payer_as_written(one, stated, case)
   }
 
+  is_for_others_as_written(job, working, at, pairs)
   prove silence.all_answered(stated, replies)
-  prove not (shared.start or shared.end or shared.title)
+  prove not (shared.start or shared.end or shared.title or shared.is_for_others)
   prove job.findings == working.examined
   prove job.findings.all(finding => grading.is_unexcused(finding, stated, replies, case.tolerances))
   prove job.findings.all(finding => rules.is_graded(finding, job, case))

@@ -185,17 +185,20 @@ pub spec fn other_titles_need_a_promotion(
   paired: [List<Size>],
 ) -> Bool {
   opaque
-  has_only_others = job.replies.any(one => gives(one.reply, :title))
-    and not job.replies.any(one => has_title(one.reply, job.stated, case))
-  promotions = job.replies.filter(
-    one => one.reply.outcome == :confirmed and is_followed(one.index, at, job.stated, case, paired)
-  )
-  if job.grade == :verified and has_only_others {
-    not promotions.is_empty()
-      and if job.replies.any(one => gives_both_dates(one.reply) and gives(one.reply, :title)) {
-        promotions.any(one => gives_both_dates(one.reply))
-      }
+  needs_both_dates =
+    job.replies.any(one => gives_both_dates(one.reply) and gives(one.reply, :title))
+  if job.grade == :verified and has_only_other_titles(job, case) {
+    any one in job.replies {
+      one.reply.outcome == :confirmed
+        and (gives_both_dates(one.reply) or not needs_both_dates)
+        and is_followed(one.index, at, job.stated, case, paired)
+    }
   }
+}
+
+pub spec fn has_only_other_titles(job: JobReport, case: Case) -> Bool {
+  job.replies.any(one => gives(one.reply, :title))
+    and not job.replies.any(one => has_title(one.reply, job.stated, case))
 }
 
 // Whether another job has the reply, and follows this one.
@@ -224,10 +227,12 @@ pub spec fn is_for_another(reply: Reply, job: Job, case: Case) -> Bool {
   opaque
   not has_title(reply, job, case) and any other in case.jobs {
     other.period(case.stated_on).is_held_with(job.period(case.stated_on))
-      and is_about(reply, other, case)
-      and gives_both_dates(reply)
-      and bears_out(reply, other, case)
+      and matches(reply, other, case)
   }
+}
+
+pub spec fn matches(reply: Reply, job: Job, case: Case) -> Bool {
+  is_about(reply, job, case) and gives_both_dates(reply) and bears_out(reply, job, case)
 }
 
 // A title that any of the job's records has, or an equivalent of it, is never a difference.

@@ -1,5 +1,6 @@
 // A candidate may list each promotion as a job where the employer keeps one record. That record
 // then only has the first job's start, and the last job's end and title.
+import ./cases { Case }
 import ./dates { Period }
 import ./entries { Received, Stated }
 import ./pairing
@@ -102,7 +103,12 @@ pub fn shared_parts(
     )
   }
 
-  claim result.is_for_others == has_only_others(job, jobs, replies, paired, harmless_months)
+  claim result.is_for_others
+    == (paired[job].any(index => replies[index].is_record()) and every index in paired[job] {
+      if replies[index].is_record() {
+        is_for_another(replies[index], jobs[job], jobs, harmless_months)
+      }
+    })
 
   claim result.has_own_title or not paired[job].any(index => {
     has_last_title(replies[index], jobs[job], harmless_months)
@@ -135,21 +141,10 @@ pub fn shared_parts(
     if is_contrary and not record.has_dates() and others.is_empty() { shared.has_own_title = true }
   }
 
-  shared.is_for_others = has_only_others(job, jobs, replies, paired, harmless_months)
-  shared
-}
-
-// Whether the job has records, and each is for another job.
-pub fn has_only_others(
-  job: Size,
-  jobs: [Stated],
-  replies: [Received],
-  paired: [List<Size>],
-  harmless_months: Size,
-) -> Bool {
   records = paired[job].filter(index => replies[index].is_record())
-  not records.is_empty()
-    and records.all(index => is_for_another(replies[index], jobs[job], jobs, harmless_months))
+  shared.is_for_others = not records.is_empty()
+    and records.all(index => is_for_another(replies[index], stated, jobs, harmless_months))
+  shared
 }
 
 // Whether the record lacks this job's title, and matches another that was held at once with it.
@@ -214,5 +209,29 @@ pub spec fn ends_in_later_job(
 pub spec fn is_followed(index: Size, job: Size, jobs: [Stated], paired: [List<Size>]) -> Bool {
   any other, indexes in paired {
     other != job and indexes.has(index) and jobs[other].period.follows(jobs[job].period)
+  }
+}
+
+pub proof fn is_for_another_as_written(
+  record: Received,
+  stated: Stated,
+  jobs: [Stated],
+  replies: [Received],
+  case: Case,
+) {
+  require entries.are_of(case, jobs, replies),
+    record.is_as_written(case),
+    stated.is_as_written(case)
+  require record.is_record()
+  claim is_for_another(record, stated, jobs, case.tolerances.harmless_months)
+    == rules.is_for_another(record.reply, stated.job, case)
+
+  entries.has_title_as_written(record, stated, case)
+  prove every other in jobs {
+    record.matches(other, case.tolerances.harmless_months)
+      == rules.matches(record.reply, other.job, case)
+  } by {
+    entries.has_title_as_written(record, other, case)
+    entries.is_about_as_written(record, other, case)
   }
 }
