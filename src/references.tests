@@ -788,6 +788,20 @@ test "a temp who is promoted and soon taken on shares the agency's one record" {
     == "verified, employer harmless, end harmless, title unconfirmed; verified, employer harmless, start harmless"
 }
 
+test "a refusal that brings a job its neighbor's record gives it no difference" {
+  jobs: List<Job> = [
+    job("Acme", "Clerk", "2015-04", "2017-09"),
+    job("Acme", "Manager", "2017-09", "2018-07"),
+  ]
+
+  kept = record("Acme", "", "2015-04", "2017-10")
+  expect graded(jobs, [kept])
+    == "verified, end harmless, title unconfirmed; unverified, employer unconfirmed"
+  expect graded(jobs, [kept, reply("Hays", :declined, "2017-08", "2017-10", client: "Acme")])
+    == "verified, end harmless, title unconfirmed; "
+      + "unverified, start harmless, end unconfirmed, title unconfirmed"
+}
+
 test "a year that may hide such a promotion leaves the earlier title unconfirmed" {
   expect graded(promoted_soon(), [
     record("Hays", "Manager", "2015", "2016", client: "Acme"),
