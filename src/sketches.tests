@@ -65,6 +65,24 @@ test "one more silence never makes a grade worse" (
   expect_no_worse(sketched(jobs, replies + [silence]), sketched(jobs, replies))
 }
 
+test "a silence never makes a grade worse where one job meets the next" (
+  a: Sketch,
+  b: Sketch,
+  answer: ReplySketch,
+) {
+  first = Sketch { ..a, company: :acme, first: 0 }
+  jobs: List<Sketch> = [first, Sketch { ..b, company: :acme, first: a.months - 1 }]
+
+  // The record ends anywhere, and the other legal employer was asked about the same months.
+  for months in 1..=40 {
+    about = Sketch { ..answer.about, company: :acme, first: 0, months }
+    kept = ReplySketch { ..answer, about, outcome: :confirmed }
+    asked = Sketch { ..about, has_agency: not about.has_agency }
+    silence = ReplySketch { ..answer, about: asked, outcome: :declined }
+    expect_no_worse(sketched(jobs, [kept, silence]), sketched(jobs, [kept]))
+  }
+}
+
 test "a wider tolerance never makes a difference worse" (
   jobs: List<Sketch>,
   replies: List<ReplySketch>,
