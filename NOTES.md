@@ -62,6 +62,7 @@ Grading
   - Its dates and title fit a run of the stated jobs there, apart from any that surely have another record from its sender.
   - It's the job's only record and its sender's only one about the company, its sender is the stated legal employer of no job there, and this job's hasn't answered.
   - Its dates may lie outside this job and inside another, which some other reply may be about too.
+- A job that would have no reply at all, but that an unanswered request brings it its neighbor's record, has its differences left unconfirmed.
 - A record with no dates that several jobs have makes no difference by itself.
 - An unanswered request stops counting once the same sender has answered for that time, unless they name different clients. One with dates isn't settled by a record with none, or while the job shares a record with one that overlaps it. A record and a request that both lie in one year, and give a date as just that year, may be of different roles.
 - A title that's contradicted but left unconfirmed keeps the job unverified, whatever `requires_title` says. Even if the job shares another record, its title is contradicted by one that only it has and that ends with it or has no dates, and by a shared one that's plainly its own by their months.

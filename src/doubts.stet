@@ -6,6 +6,7 @@
 import ./cases { Tolerances }
 import ./dates { Period }
 import ./entries { Received, Stated }
+import ./pairing
 
 // `paired` has the positions of each job's replies.
 pub data Pairs { jobs: [Stated], replies: [Received], paired: [List<Size>] }
@@ -35,6 +36,22 @@ pub fn Pairs.excuse(self, job: Size, tolerances: Tolerances) -> Text? {
   }
 }
 
+// A record may be shared with the next job just because someone hasn't answered for the rest of
+// that one. Says so if the job would have no reply at all without such requests.
+pub fn Pairs.silence_excuse(self, job: Size) -> Text? {
+  proved require job < @jobs.size and @paired.size == @jobs.size
+  proved require every at in @paired[job] { at < @replies.size }
+  claim if @paired[job].all(at => @replies[at].is_record()) { result is none }
+
+  request = try @paired[job].first_where(at => @replies[at].reply.outcome.is_silence)
+  answers = @paired[job].filter(at => not @replies[at].reply.outcome.is_silence)
+  if not answers.all(at => @is_shared(at)) { return none }
+  if not pairing.pair(@jobs, answers.map(at => @replies[at]))[job].is_empty() { return none }
+  "{@replies[request].reply.employer} hasn't answered, so the record may not be about this job"
+}
+
+fn Pairs.is_shared(self, at: Size) -> Bool { @paired.count(indexes => indexes.has(at)) > 1 }
+
 // Whether this is a record, and neither it nor the job has a blank date or a year.
 pub spec fn is_exact(one: Received, stated: Stated) -> Bool {
   one.is_record()
@@ -49,7 +66,7 @@ fn Pairs.is_in_doubt(self, at: Size, job: Size, tolerances: Tolerances) -> Bool 
 
   record = @replies[at]
   may_miss = record.may_miss(@jobs[job])
-  if not record.has_dates() and @paired.count(indexes => indexes.has(at)) > 1 { return true }
+  if not record.has_dates() and @is_shared(at) { return true }
   if not may_miss and not record.has_one_date() { return false }
   @may_be_unstated(record, job)
     or (may_miss and @may_be_a_role_in_another(at, job))

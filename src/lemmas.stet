@@ -220,6 +220,7 @@ proof fn is_for_others_as_written(job: JobReport, working: Working, at: Size, pa
 pub proof fn full_answers_are_graded(job: JobReport, working: Working, at: Size, pairs: Pairs) {
   require working.gave(job), working.is_for(job, at, pairs)
   require if not working.shared.is_for_others
+      and working.replies.all(one => one.is_record())
       and working.replies.any(one => doubts.is_exact(one, working.stated)) {
     job.findings == working.examined
   }

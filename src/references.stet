@@ -115,7 +115,7 @@ fn report_on(at: Size, pairs: Pairs, case: Case) -> JobReport {
   excuse: Text? = if shared.is_for_others {
     "{sharing.for_others}"
   } else if has_discrepancy {
-    pairs.excuse(at, tolerances)
+    pairs.excuse(at, tolerances) else pairs.silence_excuse(at)
   } else {
     none
   }
