@@ -1,20 +1,17 @@
 # Notes
 
 ## Open questions
-- **Does rule 7 also hold when there are other replies about the same company?** For now it's only promised of a reply that's the only one about it. Say that I state Acme from 2015, Acme answers "from 2012" and an agency declines. That stays a major difference, as a real one in the date that was given, though "2012 to 2013" would be unmatched and give none. A blank can also make a difference where I state three jobs that overlap.
-- **Should a record that takes in just the last or first months of a job be shared with it, if no other employer has the rest?** Say that I state Clerk from 2015-03 and Manager from 2016-07, and Acme has a record from 2015-12 as Manager. For now the Manager job's start is a major difference, since that's how a misdated promotion looks. But I may be honest, if each of us lists a change that the other doesn't. Sharing it would clear me, and pass every promotion that's dated too late.
-- **Does an employer's answer about one role settle its undated refusal or silence?** For now it does, as an answer after a reminder would. So if I state 2015 to 2018, and Acme both confirms 2015 to 2016 and declines with no dates, my end is a major difference. The same goes for two companies in one alias group. Otherwise every stale "no response" would hide a padded date. Dating the request by the missing months avoids it.
-- **Is a long gap between two stated jobs harmless if they share a record?** For now "2010 to 2012" and "2018 to 2020" are both verified by "2010 to 2020", since an employer may give a rehire's first and last days. Rule 5 could also be read as making the gap a difference.
-- **Must a year add no difference even if it changes which job a reply goes to?** For now rule 2 only promises that of a lone job with one record. If I state Clerk, 2016-04 to 2017-02, and Tutor, 2016-10 to 2017-04, a record of Clerk "2016 to 2017" takes in both, and its title is held against the second. With months it isn't.
+- **Should a title on a record with a blank date verify a second job?** Say that I state Clerk, 2015-03 to 2018-06, and Director inside it, and Acme confirms the Clerk job, and "Director" with no dates. For now the Director job is verified, since a record has its title and the Clerk record spans its dates. But that record may be of a later job as a director. Rule 8 could be read as leaving it unverified.
+- **May an unanswered request change which records a job gets?** For now it may, and in rare cases that adds a difference, against rule 1. Say that I state Tutor for just 2016-01, and Acme has Tutor, 2015-11 to 2015-12, and Dean, 2016-02 to 2017-12. I'm verified, but if Acme also declines about 2016-01 to 2016-08, only the Dean record is paired, and I get a major difference. Pairing records without regard to silence would end that, but would give a difference to a temp whose agency hasn't answered.
 
 ## Rules that must always hold
 1. An employer's silence is never held against me: not a request that went unanswered, not a refusal, and not a field that was left blank. A title that's withheld in the words that README.md lists gives every job the grade that a blank one would.
-2. If either of us gave only a year, it agrees with any month in that year. A year adds no difference to a lone job with one record.
+2. If either of us gave only a year, it agrees with any month in that year. A year adds no difference to a lone job with one record. Elsewhere it may change which job a reply goes to.
 3. No reply gets lost. Each is paired with a job that I stated, or listed as unmatched, and never both.
 4. My job is only judged by replies about that company, under any of its names, or from the agency that placed me there.
 5. No job is called verified unless an employer confirmed it, and nothing differs by more than the client allows.
 6. Every job that I stated gets one grade, and each difference shows my version beside the employer's.
-7. If an employer's one complete reply gives none of my jobs a difference, neither does that reply with its start or its end left blank.
+7. If an employer's one complete reply gives none of my jobs a difference, neither does that reply with its start or its end left blank. That's only promised of a company's one reply.
 8. A blank date confirms nothing, so no job is verified by one. Nor is a job verified by a start or an end that only a record with a blank date bears out.
 9. If my job's records give only other titles, it's never verified unless another of my stated jobs follows it.
 
@@ -39,6 +36,7 @@ Pairing (a record is a confirming reply)
 - A record goes to a job at that company if one of them takes in most of the other, or a year of it. Among several, the same title wins, then the nearest dates, then the later job. If it lies wholly inside another job that has records, that job gets it too.
 - Unless a record takes in the whole of a second job, the months that its own job accounts for don't count toward sharing it. So an answer about one of two jobs at once isn't held against the other.
 - A record that runs on into the job just before or after its own is shared with it, however few the months, if another legal employer has the rest of that job or hasn't answered for it. If a blank or a year leaves that open, it's shared where it could fill months that the other's records lack.
+- Otherwise a record that takes in just the first or last months of a job isn't shared with it. So a promotion that each side dates differently is a difference.
 - A record with no dates also goes to each job at that company whose other replies leave out some of its months, or the title that it gives.
 - A job that has a dated record of its own shares no other from that sender, and none that has an earlier job's title in place of its own, unless a year or a blank leaves it open that its own is another job's.
 - A record with a start and no end is also shared with the jobs that may have started before the one it goes to, as if it gave that job's stated end. So is one with an end and no start, with the later jobs. The missing date is never shown or confirmed.
@@ -56,7 +54,7 @@ Grading
 - A record *matches* a job if it's about that company, has that job's title or an equivalent, and gives both dates within the harmless months of the job's. A job is unverified, with no difference, if none of its records has its title, and each of them matches another job that's held at once with it.
 - A record with one date makes no break on its blank side, but doesn't confirm those months. The job stays unverified if none of its records has both dates, or if the dates that were given leave more than a harmless gap.
 - A record with a blank date can't confirm a title, waive one or make a changeover harmless against one with both dates, or supply a title that the client requires. Those are left unconfirmed. The date that it does give is compared like any other. But a job is only verified if its records with both dates bear out its start and its end without it, within the harmless months or as a changeover. If they don't, that date keeps its finding, and the job's continuity is unconfirmed.
-- Where stated jobs share a record, the dates at which they change over are harmless, and a title that matches none of them is held against the last.
+- Where stated jobs share a record, the dates at which they change over are harmless, however long the gap between them, and a title that matches none of them is held against the last.
 - Months that the records lack, a title that may belong to them, and "no record" are left unconfirmed while the stated legal employer, or anyone else who was asked about that time, hasn't answered, or a record with no dates could be of them. The title is left so even if those months are few enough to be harmless. So is a date or title that one of several dated records leaves out, or that an unanswered request with dates could bear out. If the job or a record gives a year, the title is treated as if some months were lacking.
 - A job's differences are left unconfirmed if each of its records may be about something else. That's only said of a record that has one date, or that meets the job on some readings of a year and not on others, and only if one of these holds:
   - Its dates and title fit a run of the stated jobs there, apart from any that surely have another record from its sender.
@@ -64,5 +62,5 @@ Grading
   - Its dates may lie outside this job and inside another, which some other reply may be about too.
 - A job that would have no reply at all, but that an unanswered request brings it its neighbor's record, has its differences left unconfirmed.
 - A record with no dates that several jobs have makes no difference by itself.
-- An unanswered request stops counting once the same sender has answered for that time, unless they name different clients. One with dates isn't settled by a record with none, or while the job shares a record with one that overlaps it. A record and a request that both lie in one year, and give a date as just that year, may be of different roles.
+- An unanswered request stops counting once the same sender has answered for that time, unless they name different clients. So any answer settles that employer's undated refusal or silence, and a request that's still open needs dates. One with dates isn't settled by a record with none, or while the job shares a record with one that overlaps it. A record and a request that both lie in one year, and give a date as just that year, may be of different roles.
 - A title that's contradicted but left unconfirmed keeps the job unverified, whatever `requires_title` says. Even if the job shares another record, its title is contradicted by one that only it has and that ends with it or has no dates, and by a shared one that's plainly its own by their months.

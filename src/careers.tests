@@ -70,7 +70,7 @@ pub fn Truth.of(career: [Role]) -> Truth {
     next = span.last + 1
 
     // The two sides split a career at the same promotions, or one splits it further. If each lists
-    // a promotion that the other doesn't, that can't be told from one that's misdated (NOTES.md).
+    // a promotion that the other doesn't, that can't be told from one that's misdated (README.md).
     var joins_job = false, joins_record = false
     if (role.move, jobs.last(), records.last()) is (:promotion(listing), some(stated), some(kept)) {
       has_same_payer = (kept.role.agency is none) == (role.agency is none)

@@ -810,7 +810,6 @@ test "a year that may hide such a promotion leaves the earlier title unconfirmed
     == "unverified, employer harmless, title unconfirmed; verified, employer harmless, start harmless"
 }
 
-// This is an open question in NOTES.md.
 test "a record that has just the end of a job is held against the next if nobody else has the rest" {
   kept = record("Acme", "Manager", "2015-12", "2021-01")
   expect graded(promoted_soon(), [kept])
@@ -823,7 +822,6 @@ test "a record that has just the end of a job is held against the next if nobody
   ]) == "verified, employer harmless; major difference, start major"
 }
 
-// This is an open question in NOTES.md.
 test "a gap between two stated jobs that share a record is harmless, however long" {
   expect graded(
     [job("Acme", "Clerk", "2010", "2012"), job("Acme", "Clerk", "2018", "2020")],
@@ -952,6 +950,54 @@ test "a blank date on the next job's record doesn't pass off a second job as a p
     record("Acme", "Clerk", "2015-03", "2018-06"),
     record("Acme", "Manager", "2018-06", each("2020-12", "")),
   ]).split_text("; ")[1] == "unverified, start harmless, title unconfirmed"
+}
+
+test "a year may still bring a record to a second job, if it matches neither" {
+  jobs: List<Job> = [
+    job("Acme", "Clerk", "2014-04", "2017-02"),
+    job("Acme", "Tutor", "2017-01", "2017-04"),
+  ]
+
+  expect graded(jobs, [record("Acme", "Clerk", "2013-04", "2017-02")])
+    == "major difference, start major; unverified, employer unconfirmed"
+  expect graded(jobs, [record("Acme", "Clerk", "2013-04", "2017")])
+    == "major difference, start major; minor difference, start harmless, title minor"
+}
+
+test "a second job whose title no record contradicts is verified, unless the client requires it" {
+  jobs: List<Job> = promoted() + [job("Acme", "Director", "2016-03", "2018-05")]
+  replies: List<Reply> = [
+    each(
+      record("Acme", "N/A", "2015-03", "2018-06"),
+      record("Acme", "Manager", "2015-03", "2021-01"),
+    ),
+  ]
+
+  (requires_title, grade) = each((false, "verified"), (true, "unverified"))
+  expect graded(jobs, replies, Tolerances { requires_title }).split_text("; ")[2]
+    == "{grade}, start harmless, end harmless, title unconfirmed"
+}
+
+// This is an open question in NOTES.md.
+test "a record with no dates may supply the title of a second job" {
+  expect graded(
+    [clerk(), job("Acme", "Director", "2016-03", "2018-05")],
+    [record("Acme", "Clerk", "2015-03", "2018-06"), record("Acme", "Director", "", "")],
+  ) == "verified; verified, start harmless, end harmless, title harmless"
+}
+
+// This is an open question in NOTES.md.
+test "a refusal may leave a job with the worse of two records that fit no job" {
+  jobs: List<Job> = [job("Acme", "Tutor", "2016-01", "2016-01")]
+  replies: List<Reply> = [
+    record("Acme", "Tutor", "2015-11", "2015-12"),
+    record("Acme", "Dean", "2016-02", "2017-12"),
+  ]
+
+  expect graded(jobs, replies)
+    == "verified, start harmless, end harmless, continuity harmless, title harmless"
+  expect graded(jobs, replies + [reply("Acme", :declined, "2016-01", "2016-08")])
+    == "major difference, start harmless, end major, title minor"
 }
 
 test "a title that's withheld is unconfirmed, like a blank one" {
