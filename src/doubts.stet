@@ -43,14 +43,12 @@ pub fn Pairs.silence_excuse(self, job: Size) -> Text? {
   proved require every at in @paired[job] { at < @replies.size }
   claim if @paired[job].all(at => @replies[at].is_record()) { result is none }
 
-  request = try @paired[job].first_where(at => @replies[at].reply.outcome.is_silence)
-  answers = @paired[job].filter(at => not @replies[at].reply.outcome.is_silence)
-  if not answers.all(at => @is_shared(at)) { return none }
-  if not pairing.pair(@jobs, answers.map(at => @replies[at]))[job].is_empty() { return none }
-  "{@replies[request].reply.employer} hasn't answered, so the record may not be about this job"
+  replies = @paired[job].map(at => @replies[at])
+  request = try replies.first_where(one => one.reply.outcome.is_silence)
+  answers = replies.filter(one => not one.reply.outcome.is_silence)
+  if not pairing.are_all_elsewhere(answers, job, @jobs) { return none }
+  "{request.reply.employer} hasn't answered, so the record may not be about this job"
 }
-
-fn Pairs.is_shared(self, at: Size) -> Bool { @paired.count(indexes => indexes.has(at)) > 1 }
 
 // Whether this is a record, and neither it nor the job has a blank date or a year.
 pub spec fn is_exact(one: Received, stated: Stated) -> Bool {
@@ -66,7 +64,7 @@ fn Pairs.is_in_doubt(self, at: Size, job: Size, tolerances: Tolerances) -> Bool 
 
   record = @replies[at]
   may_miss = record.may_miss(@jobs[job])
-  if not record.has_dates() and @is_shared(at) { return true }
+  if not record.has_dates() and @paired.count(indexes => indexes.has(at)) > 1 { return true }
   if not may_miss and not record.has_one_date() { return false }
   @may_be_unstated(record, job)
     or (may_miss and @may_be_a_role_in_another(at, job))

@@ -65,6 +65,20 @@ fn replies_for(job: Size, jobs: [Stated], replies: [Received], homes: [Size?]) -
   })
 }
 
+// Whether these are records that would each go to another job, and not be shared with this one, if
+// there were no other replies.
+pub fn are_all_elsewhere(replies: [Received], job: Size, jobs: [Stated]) -> Bool {
+  if not replies.all(one => one.is_record()) { return false }
+  var homes = List<Size?>()
+  for record in replies {
+    home = home_of(record, jobs) else return false
+    if home == job or takes_turn(record, jobs[home], jobs[job], []) { return false }
+    homes.push(home)
+  }
+
+  replies_for(job, jobs, replies, homes).is_empty()
+}
+
 // Whether a reply could supply what the job's other replies leave out. A record with no dates may
 // be of any role at that company, and a request may be about just the month of a changeover.
 fn may_complete(received: Received, stated: Stated, others: [Received]) -> Bool {
