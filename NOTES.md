@@ -1,19 +1,21 @@
 # Notes
 
 ## Open questions
-- **Should a title on a record with a blank date verify a second job?** Say that I state Clerk, 2015-03 to 2018-06, and Director inside it, and Acme confirms the Clerk job, and "Director" with no dates. For now the Director job is verified, since a record has its title and the Clerk record spans its dates. But that record may be of a later job as a director. Rule 8 could be read as leaving it unverified.
-- **May an unanswered request change which records a job gets?** For now it may, and in rare cases that adds a difference, against rule 1. Say that I state Tutor for just 2016-01, and Acme has Tutor, 2015-11 to 2015-12, and Dean, 2016-02 to 2017-12. I'm verified, but if Acme also declines about 2016-01 to 2016-08, only the Dean record is paired, and I get a major difference. Pairing records without regard to silence would end that, but would give a difference to a temp whose agency hasn't answered.
+None.
 
 ## Rules that must always hold
-1. An employer's silence is never held against me: not a request that went unanswered, not a refusal, and not a field that was left blank. A title that's withheld in the words that README.md lists gives every job the grade that a blank one would.
+1. An employer's silence is never held against me: not a request that went unanswered, not a refusal, and not a field that was left blank. A title that's withheld in the words that README.md lists gives every job the grade that a blank one would. The program has one known fault against this rule, which README.md describes.
 2. If either of us gave only a year, it agrees with any month in that year. A year adds no difference to a lone job with one record. Elsewhere it may change which job a reply goes to.
 3. No reply gets lost. Each is paired with a job that I stated, or listed as unmatched, and never both.
 4. My job is only judged by replies about that company, under any of its names, or from the agency that placed me there.
 5. No job is called verified unless an employer confirmed it, and nothing differs by more than the client allows.
 6. Every job that I stated gets one grade, and each difference shows my version beside the employer's.
 7. If an employer's one complete reply gives none of my jobs a difference, neither does that reply with its start or its end left blank. That's only promised of a company's one reply.
-8. A blank date confirms nothing, so no job is verified by one. Nor is a job verified by a start or an end that only a record with a blank date bears out.
+8. A blank date confirms nothing, so no job is verified by one. Nor is a job verified by a start or an end that only a record with a blank date bears out. The title on such a record may verify a second job whose dates another record bears out.
 9. If my job's records give only other titles, it's never verified unless another of my stated jobs follows it.
+10. Every month of a screening period is in exactly one run, and none is confirmed without a record that gives both dates, whatever I explain.
+11. No month that one of my jobs may cover is a gap, and no job makes a month disputed without showing a difference.
+12. Screening changes no pairing, finding or grade.
 
 ## Other rules
 Consent is settled elsewhere, before the replies are collected, and isn't checked here.
@@ -64,3 +66,18 @@ Grading
 - A record with no dates that several jobs have makes no difference by itself.
 - An unanswered request stops counting once the same sender has answered for that time, unless they name different clients. So any answer settles that employer's undated refusal or silence, and a request that's still open needs dates. One with dates isn't settled by a record with none, or while the job shares a record with one that overlaps it. A record and a request that both lie in one year, and give a date as just that year, may be of different roles.
 - A title that's contradicted but left unconfirmed keeps the job unverified, whatever `requires_title` says. Even if the job shares another record, its title is contradicted by one that only it has and that ends with it or has no dates, and by a shared one that's plainly its own by their months.
+
+Screening
+- The period is `months` long, from 1 to 600, and ends with the month of `stated_on`. A case with `screening` is refused if a number is out of range, `stated_on` is only a year, the period would start before the year 0, a reason is blank, or an explanation ends before it starts. Like a name, a reason is blank if it has no letter or digit.
+- A job, record or explanation *may* cover a month if its dates take it in on some reading of their years, and *surely* covers it if they do on every reading. No reading ends before it starts, so "2024-06 to 2024" surely covers June.
+- "Present" ends with the period. So "2027 to present" surely covers the last month of a period that ends in 2027, and what starts after that month covers nothing.
+- A record that lacks either date covers nothing, and nor does any other reply.
+- Each month gets the first status that fits. Its *sources* are all the records, jobs or explanations that give it that status.
+  1. Confirmed: a job and one of its records both may cover it, and one of the two surely does, whatever their titles. The sources are the records.
+  2. Disputed: a job surely covers it, and shows a difference that denies it: "no record", a break that takes it in, an employer's start that's surely after it, or an employer's end that's surely before it. Only a minor or a major finding counts, with the employer's version that it shows.
+  3. Unconfirmed: a job surely covers it.
+  4. Unstated: an unmatched record surely covers it.
+  5. Explained: an explanation may cover it.
+  6. Unclear: a job may cover it.
+  7. Gap: any other month.
+- Consecutive months with the same status and sources make one *run*. It's *open* if it lies in an unbroken stretch of more than `allowed_months` months of the period that are neither confirmed nor explained. The period is *complete* if no run is open.

@@ -41,7 +41,7 @@ A reply's title counts as not given if the whole of it is one of these: N/A, non
 | `no_record` | `major` | The grade if the employer has no record. Or `minor` or `unverified` |
 | `requires_title` | `false` | Whether a job stays unverified until its title is confirmed |
 
-[NOTES.md](NOTES.md) has the finer rules, and the open questions.
+[NOTES.md](NOTES.md) has the finer rules.
 
 ## Limits
 - **A blank date can make a difference beside other replies.** It's only promised not to if it's on the company's one reply. If the job is stated from 2015, Acme answers "from 2012" and an agency declines, that's a major difference, though "2012 to 2013" would be unmatched.
@@ -50,6 +50,10 @@ A reply's title counts as not given if the whole of it is one of these: N/A, non
 - **A long gap between jobs that share a record is harmless.** "2010 to 2012" and "2018 to 2020" are both verified by "2010 to 2020", since an employer may give a rehire's first and last days.
 - **A year may change which job a reply goes to,** and so add a difference. If the candidate states Clerk, 2014-04 to 2017-02, and Tutor, 2017-01 to 2017-04, the title on "Clerk, 2013-04 to 2017" is held against the second job. With "2017-02" it isn't.
 - **A second job can be verified without its title,** if its records give none or withhold it, or if one of them runs on into a job that follows it. Set `requires_title` to leave those unverified.
+- **A title on a record with a blank date may verify a second job.** If the candidate states Clerk, 2015-03 to 2018-06, and Director inside it, and Acme confirms the Clerk job, and "Director" with no dates, both are verified. That record may be of a later job as a director.
+
+## A known fault
+An unanswered request should never add a difference, but in rare cases it does, by changing which records a job gets. Say that the candidate states Tutor for just 2016-01, and Acme has Tutor, 2015-11 to 2015-12, and Dean, 2016-02 to 2017-12. The job is verified, but if Acme also declines about 2016-01 to 2016-08, only the Dean record is paired, and it's a major difference. Pairing records without regard to silence would end that, but would give a difference to a temp whose agency hasn't answered.
 
 ## The library
 `references.compare` takes a `Case` and returns a `Report`, and does no input or output. From a module in src/:
@@ -99,7 +103,7 @@ The proofs start from the pairing that the report shows, and stop before it's pr
 ## What's only tested
 - Which of a company's jobs a reply is paired with, and that it's paired at all. On generated cases, the order of the jobs doesn't change their reports, the order of the replies doesn't change a grade, and replies about one company don't change the findings at another.
 - That an honest candidate has no difference, and is verified if every reply is complete. The generated careers have promotions that either side lists alone, agencies that either side names, silence, blanks and years. Other tests draw two jobs at once, a promotion that crosses a change of payroll, a temp's placements, and a company with no record of them. Where each side lists a promotion that the other doesn't, or three jobs overlap, an honest candidate can get a difference. Of three jobs, one that's held at once with each that was confirmed in full is tested to be unverified.
-- That one employer's silence doesn't turn another's partial answer into a discrepancy. On generated cases, one more unanswered request never adds or worsens a difference, and nor does a wider tolerance. In rare other cases a request does, by changing which records a job gets (NOTES.md).
+- That one employer's silence doesn't turn another's partial answer into a discrepancy. On generated cases, one more unanswered request never adds or worsens a difference, and nor does a wider tolerance. In rare other cases a request does, by changing which records a job gets (see A known fault).
 - That giving dates as only years adds no difference to those careers, or to a lone job with one reply other than "no record". In other cases it can, by changing which job a reply goes to (see Limits).
 - That a blank start or end makes no difference where the complete reply would make none. This is tested on generated careers with one reply about the company, by filling the blank with every month and year around them.
 - That a padded start or end, a hidden break, a false title and a promotion that's dated too early are found and graded, in generated careers with several replies. Padded dates and false titles are also tried with shared records or a blank date. If the misstatement or the blank may send the record to another job, it's only tested that the job isn't verified.

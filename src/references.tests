@@ -978,7 +978,7 @@ test "a second job whose title no record contradicts is verified, unless the cli
     == "{grade}, start harmless, end harmless, title unconfirmed"
 }
 
-// This is an open question in NOTES.md.
+// README.md gives this as a limit.
 test "a record with no dates may supply the title of a second job" {
   expect graded(
     [clerk(), job("Acme", "Director", "2016-03", "2018-05")],
@@ -986,7 +986,7 @@ test "a record with no dates may supply the title of a second job" {
   ) == "verified; verified, start harmless, end harmless, title harmless"
 }
 
-// This is an open question in NOTES.md.
+// This is the known fault in README.md. The refusal ought to add no difference.
 test "a refusal may leave a job with the worse of two records that fit no job" {
   jobs: List<Job> = [job("Acme", "Tutor", "2016-01", "2016-01")]
   replies: List<Reply> = [
