@@ -11,7 +11,10 @@ pub data Case {
   company_aliases: List<List<Name>> = [],
   equivalent_titles: List<List<Name>> = [],
   tolerances: Tolerances = Tolerances {},
+  screening: Screening? = none,
 }
+  where screening is none or stated_on is not :year(_), "stated_on needs a month for screening",
+    fits_the_calendar(screening, stated_on), "the screening period starts before the year 0"
 
 pub Case is Json
 
@@ -59,6 +62,26 @@ pub data Tolerances {
 
 pub type TitleGrade = minor | major
 pub type NoRecordGrade = unverified | minor | major
+
+// Asks for an account of every month in a period that ends with the month of `stated_on`.
+pub data Screening {
+  months: PeriodLength,
+  // The longest stretch that may be left neither confirmed nor explained.
+  allowed_months: Allowance = 1,
+  explanations: List<Explanation> = [],
+}
+
+pub type PeriodLength = Int where 1 <= it <= 600
+pub type Allowance = Int where 0 <= it
+
+// The candidate's own account of some time out of work.
+pub data Explanation { reason: Name, start: Date, end: End }
+  where is_in_order(start, end), "ends before it starts"
+
+fn fits_the_calendar(screening: Screening?, stated_on: Date) -> Bool {
+  asked = screening else return true
+  asked.months <= stated_on.months().last + 1
+}
 
 fn is_in_order(start: Date?, end: End?) -> Bool {
   (some(first), some(:on(last))) = (start, end) else return true
