@@ -85,6 +85,8 @@ pub fn End.months(self, stated_on: Date) -> Months {
 
 pub fn Months.count(self) -> Size { max(@last - @first + 1, 0) }
 
+pub fn Months.has(self, month: Month) -> Bool { @first <= month <= @last }
+
 pub fn Months.within(self, other: Months) -> Months {
   Months { first: max(@first, other.first), last: min(@last, other.last) }
 }
@@ -313,4 +315,17 @@ pub proof fn following_is_on_some_reading(a: Period, one: Months, b: Period, oth
   require a.allows(one), b.allows(other)
   claim if other.first <= one.first { a.follows(b) == not a.is_held_with(b) }
   claim if a.follows(b) { b.start.first <= a.shortest().first }
+}
+
+// The months that a start and an end take in on some reading of their years, and on every reading.
+pub data Cover { possible: Months, sure: Months }
+
+// "Present" ends in the month `present`. No reading ends before it starts, so "2024-06 to 2024" is
+// sure of June, though `Period.certain` has no month for it.
+pub fn Cover.new(start: Date, end: End, present: Month) -> Cover {
+  starts = start.months()
+  ends = if end is :on(date) { date.months() } else { Months { first: present, last: present } }
+  possible = Months { first: starts.first, last: ends.last }
+  common = Months { first: min(starts.last, ends.last), last: max(starts.first, ends.first) }
+  Cover { possible, sure: common.within(possible) }
 }

@@ -73,3 +73,22 @@ test "months lie in some ranges just if each of them is in one" (
   expect Months { first, last }.lie_in(ranges)
     == every month in first..=last { ranges.any(range => range.first <= month <= range.last) }
 }
+
+// The months that may be covered, and those that surely are, if the present is 2027-03.
+fn covered(start: Str, end: Str) -> (Text, Text) {
+  last = End.read(end) else panic("not a date")
+  cover = Cover.new(date(start), last, date("2027-03").months().last)
+  shown = [cover.possible, cover.sure].map(one => if one.count() == 0 { "" } else { "{one}" })
+  (shown[0], shown[1])
+}
+
+test covered {
+  "2024-03-31", "2024-06-01" => ("2024-03 to 2024-06", "2024-03 to 2024-06")
+  "2024", "2025"             => ("2024-01 to 2025-12", "2024-12 to 2025-01")
+  "2024", "2024"             => ("2024-01 to 2024-12", "")
+  "2024-06", "2024"          => ("2024-06 to 2024-12", "2024-06")
+  "2024", "2024-06"          => ("2024-01 to 2024-06", "2024-06")
+  "2026", "present"          => ("2026-01 to 2027-03", "2026-12 to 2027-03")
+  "2027", "present"          => ("2027-01 to 2027-03", "2027-03")
+  "2027-04", "present"       => ("", "")
+}
