@@ -59,7 +59,7 @@ pub Months is Shown {
 
 fn month_text(month: Month) -> Text { "{(month / 12).zero_pad(4)}-{(month % 12 + 1).zero_pad(2)}" }
 
-const any_month = Months { first: 0, last: last_month }
+pub const any_month = Months { first: 0, last: last_month }
 
 pub fn Date.months(self) -> Months {
   match self {
@@ -86,6 +86,12 @@ pub fn End.months(self, stated_on: Date) -> Months {
 pub fn Months.count(self) -> Size { max(@last - @first + 1, 0) }
 
 pub fn Months.has(self, month: Month) -> Bool { @first <= month <= @last }
+
+// Every month that's before all of these, if there are any.
+pub fn Months.before(self) -> Months? { Months { first: 0, last: try Month.of(@first - 1) } }
+
+// Every month that's after all of these, if there are any.
+pub fn Months.after(self) -> Months? { Months { first: try Month.of(@last + 1), last: last_month } }
 
 pub fn Months.within(self, other: Months) -> Months {
   Months { first: max(@first, other.first), last: min(@last, other.last) }

@@ -1,5 +1,7 @@
 // What was found about each part of a job, and the grade that the findings add up to.
+import json { Json }
 import ./cases { Tolerances }
+import ./dates { Month, Months }
 
 pub type Field = employer | start | end | continuity | title
 
@@ -18,6 +20,15 @@ pub data Finding {
   stated: Text,
   reported: Text?,
   note: Text? = none,
+  // The months in which the employer's version says that the candidate wasn't there, if any.
+  absence: Months? = none,
+}
+
+pub Finding is Json { skip absence }
+
+// Whether this is a difference that says the candidate wasn't there in this month.
+pub fn Finding.denies(self, month: Month) -> Bool {
+  @verdict.is_discrepancy and @absence is some(months) and months.has(month)
 }
 
 // Withdraws a discrepancy if there's a missing answer that could explain it.

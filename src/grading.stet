@@ -264,6 +264,7 @@ fn without_records(stated: Stated, replies: [Received], tolerances: Tolerances) 
     verdict,
     stated: stated.job.company(),
     reported: "no record at {denial.reply.employer}",
+    absence: dates.any_month,
   }
 }
 
@@ -364,6 +365,7 @@ fn compare_date(
     stated: ours.text,
     reported: theirs.text,
     note: if apart == 0 { none } else { "{apart.with_noun("month", "months")} apart" },
+    absence: if edge == :start { theirs.months.before() } else { theirs.months.after() },
   }
 
   if records.any(record => record.has_dates() and edge.reported(record) is none) {
@@ -468,6 +470,7 @@ fn compare_break(months: Months, tolerances: Tolerances) -> Finding {
     stated: "no break",
     reported: "no record for {months}",
     note: "a break of {months.count().with_noun("month", "months")}",
+    absence: months,
   }
 }
 
