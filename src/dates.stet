@@ -74,6 +74,10 @@ fn one_month(year: time.Year, month: time.Month) -> Months {
   Months { first: number, last: number }
 }
 
+pub fn year_month(month: Month) -> time.YearMonth {
+  time.YearMonth { year: month / 12, month: month % 12 + 1 }
+}
+
 // "Present" only says that the job hadn't ended when the history was stated. So it agrees with an
 // employer who answers later that the candidate has since left.
 pub fn End.months(self, stated_on: Date) -> Months {

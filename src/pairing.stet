@@ -155,7 +155,7 @@ pub fn unmatched(paired: [List<Size>], reply_count: Size) -> List<Size> {
   positions(reply_count).filter(at => not paired.any(replies => replies.has(at)))
 }
 
-fn positions(count: Size) -> List<Size> { List.filled_by(count, at => at) }
+pub fn positions(count: Size) -> List<Size> { List.filled_by(count, at => at) }
 
 // An unanswered request matters to a job if they share more than the month of a changeover.
 fn may_concern(request: Received, stated: Stated) -> Bool {

@@ -8,10 +8,11 @@ import ./grading
 import ./lemmas { Working }
 import ./pairing
 import ./rules
+import ./screening { Timeline }
 import ./sharing
 
 // The jobs are in the order that the candidate stated them.
-pub data Report { jobs: List<JobReport>, unmatched: List<Listed> }
+pub data Report { jobs: List<JobReport>, unmatched: List<Listed>, screening: Timeline? = none }
 
 pub Report is Json
 
@@ -69,9 +70,12 @@ pub fn compare(case: Case) -> Report {
   both = Entries.new(case)
   paired = pairing.pair(both.jobs, both.replies)
   pairs = Pairs { jobs: both.jobs, replies: both.replies, paired }
+  jobs = List.filled_by(both.jobs.size, at => report_on(at, pairs, case))
+  timeline = case.screening.map(asked => screening.screen(case, asked, jobs))
   report = Report {
-    jobs: List.filled_by(both.jobs.size, at => report_on(at, pairs, case)),
+    jobs,
     unmatched: listed(pairing.unmatched(paired, case.replies.size), case.replies),
+    screening: timeline,
   }
 
   prove rules.pairing_of(report) == paired

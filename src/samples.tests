@@ -1,5 +1,5 @@
 // Short ways to write jobs and replies in tests. An empty text is a field that was left out.
-import ./cases { Case, Job, Outcome, Reply }
+import ./cases { Case, Explanation, Job, Outcome, Reply }
 import ./dates { Date, End }
 import ./findings { Grade }
 import ./printing
@@ -53,6 +53,14 @@ pub fn record(employer: Str, title: Str, start: Str, end: Str, client: Str = "")
   Reply {
     ..reply(employer, :confirmed, start, end, client),
     title: if title == "" { none } else { "{title}" },
+  }
+}
+
+pub fn explanation(reason: Str, start: Str, end: Str) -> Explanation {
+  Explanation {
+    reason,
+    start: start_of(start) else panic("an explanation needs a start"),
+    end: end_of(end) else panic("an explanation needs an end"),
   }
 }
 
