@@ -2,10 +2,12 @@
 import printf
 import unicode
 import ./cases { Reply }
+import ./evidence { Status }
 import ./findings { Finding, Grade }
 import ./references { JobReport, Listed, Report }
+import ./screening { Run, Timeline }
 
-// Jobs and replies are numbered from 1, in the order that the case gives them.
+// Jobs, replies and explanations are numbered from 1, in the order that the case gives them.
 pub fn to_text(report: Report) -> Text {
   var lines = List<Text>()
   for index, job in report.jobs {
@@ -16,6 +18,11 @@ pub fn to_text(report: Report) -> Text {
   if not report.unmatched.is_empty() {
     lines.push("Unmatched replies")
     lines.append(report.unmatched.map(listed => reply_line(listed)))
+    lines.push("")
+  }
+
+  if report.screening is some(timeline) {
+    lines.append(screening_lines(timeline, report))
     lines.push("")
   }
 
@@ -65,6 +72,53 @@ fn dates_of(reply: Reply) -> Text {
     (none, some(end)) => ", until {end}"
     (none, none) => ""
   }
+}
+
+fn screening_lines(timeline: Timeline, report: Report) -> List<Text> {
+  verdict = if timeline.complete { "COMPLETE" } else { "INCOMPLETE" }
+  var lines: List<Text> = ["Screening {timeline.start} to {timeline.end}: {verdict}"]
+
+  var companies = Map<Size, Text>()
+  for listed in report.jobs.flat_map(job => job.replies) + report.unmatched {
+    companies[listed.index] = listed.reply.company()
+  }
+
+  rows = timeline.runs.map(run => run_row(run, source => match run.status {
+    :confirmed | :unstated => "reply {source + 1} ({companies[source]})"
+    :disputed | :unconfirmed | :unclear =>
+      "job {source + 1} ({report.jobs[source].stated.company()})"
+    :explained => explanation_name(source, timeline)
+    :gap => panic("a gap has no sources")
+  }))
+
+  for line in unicode.format_table(rows, []).lines() { lines.push("  {line}") }
+
+  counts = Status.all.map(status => {
+    "{timeline.runs.filter(run => run.status == status).sum(run => run.months)} {status.name}"
+  })
+
+  lines.push("  Months: {counts.join(", ")}.")
+  lines
+}
+
+fn run_row(run: Run, name_of: fn(Size) -> Text) -> List<Text> {
+  var row: List<Text> = [
+    "{run.start} to {run.end}",
+    run.months.with_noun("month", "months"),
+    run.status.name + if run.open { ", open" } else { "" },
+  ]
+
+  if not run.sources.is_empty() {
+    row.push(run.sources.map(source => name_of(source)).join(", "))
+  }
+
+  row
+}
+
+// A report that was read back from its JSON has no reasons.
+fn explanation_name(at: Size, timeline: Timeline) -> Text {
+  reason = if timeline.explanations.get(at) is some(one) { " ({one.reason})" } else { "" }
+  "explanation {at + 1}{reason}"
 }
 
 fn summary(report: Report) -> Text {

@@ -1,4 +1,6 @@
-import ./samples { record, reply }
+import json
+import ./cases { Case, Screening }
+import ./samples { case_of, explanation, record, reply }
 
 test "a reply's line has what it gave, and nothing else" {
   (given, line) = each(
@@ -14,4 +16,11 @@ test "a reply's line has what it gave, and nothing else" {
   )
 
   expect reply_line(Listed { index: 2, reply: given }) == "  Reply 3: {line}"
+}
+
+test "a report that's read back from its JSON gives an explanation by its number" {
+  asked = Screening { months: 1, explanations: [explanation("Travel", "2027", "present")] }
+  report = references.compare(Case { ..case_of([], []), screening: asked })
+  expect to_text(json.decode<Report>(json.encode(report))).lines()[1]
+    == "  2027-01 to 2027-01  1 month  explained  explanation 1"
 }
