@@ -48,3 +48,17 @@ sed 's/"outcome": "confirmed"/&, "title": "Porter"/g' long.json > titles.json
 "$PROGRAM" titles.json > out
 test "$(tail -n 1 out)" = \
   "2,000 jobs: 0 verified, 2,000 minor difference, 0 major difference, 0 unverified. 1 unmatched reply."
+
+# The longest screening period over that history, with an explanation for each of its 2,000 years.
+sed 's/"9000"/"3009-12"/; s/}$//' long.json > screened.json
+awk 'BEGIN {
+  printf ", \"screening\": {\"months\": 600, \"explanations\": ["
+  for (year = 1005; year < 3005; year++)
+    printf "%s{\"reason\": \"Travel\", \"start\": \"%d\", \"end\": \"%d\"}",
+      (year > 1005 ? "," : ""), year, year
+  print "]}}"
+}' >> screened.json
+"$PROGRAM" screened.json > out
+grep -qx 'Screening 2960-01 to 3009-12: INCOMPLETE' out
+test "$(tail -n 3 out | head -n 1)" = \
+  "  Months: 480 confirmed, 0 disputed, 0 unconfirmed, 0 unstated, 60 explained, 0 unclear, 60 gap."
