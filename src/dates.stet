@@ -339,3 +339,35 @@ pub fn Cover.new(start: Date, end: End, present: Month) -> Cover {
   common = Months { first: min(starts.last, ends.last), last: max(starts.first, ends.first) }
   Cover { possible, sure: common.within(possible) }
 }
+
+// Whether these months are one way to read a start and an end, in a screening period.
+spec fn is_reading(worked: Months, start: Date, end: End, present: Month) -> Bool {
+  worked.first <= worked.last and start.months().has(worked.first) and match end {
+    :on(date) => date.months().has(worked.last)
+    :present => worked.last == present
+  }
+}
+
+// The rules on screening measure dates with `Cover.new`, so this pins it down.
+pub proof fn a_cover_is_by_its_readings(start: Date, end: End, present: Month, month: Month) {
+  spec cover = Cover.new(start, end, present)
+  claim cover.possible.has(month) == any worked: Months {
+    is_reading(worked, start, end, present) and worked.has(month)
+  }
+
+  claim cover.sure.has(month)
+    == (cover.possible.has(month) and every worked: Months {
+      if is_reading(worked, start, end, present) { worked.has(month) }
+    })
+
+  // The longest reading, the earliest and the latest.
+  spec (earliest, latest) = (
+    Months { first: cover.possible.first, last: cover.sure.last },
+    Months { first: cover.sure.first, last: cover.possible.last },
+  )
+  prove if cover.possible.has(month) {
+    is_reading(cover.possible, start, end, present)
+      and is_reading(earliest, start, end, present)
+      and is_reading(latest, start, end, present)
+  }
+}

@@ -4,6 +4,7 @@ import ./dates { Cover, Month }
 import ./findings { Finding }
 import ./pairing { positions }
 import ./references { JobReport }
+import ./screening_rules as rules { Facts }
 
 // A month gets the first of these that fits.
 pub table Status | is_accounted_for: Bool {
@@ -27,7 +28,37 @@ data Tenure { cover: Cover, findings: List<Finding> }
 // `jobs` has the cover of each job that the reply is paired with.
 data Answer { cover: Cover?, jobs: List<Cover> }
 
+pub spec fn Evidence.is_of(self, facts: Facts) -> Bool {
+  case = facts.case
+  @jobs.size == facts.jobs.size
+    and @replies.size == case.replies.size
+    and @explanations.size == facts.explanations.size
+    and (every at, job in facts.jobs {
+      @jobs[at].cover == rules.job_cover(job.stated, case) and @jobs[at].findings == job.findings
+    })
+    and (every at, reply in case.replies {
+      @replies[at].cover == rules.record_cover(reply, case)
+        and are_paired_with(at, @replies[at].jobs, facts)
+    })
+    and every at, one in facts.explanations {
+      @explanations[at] == rules.explanation_cover(one, case)
+    }
+}
+
+spec fn are_paired_with(index: Int, covers: [Cover], facts: Facts) -> Bool {
+  (every cover in covers {
+    any job in facts.jobs {
+      rules.lists(job, index) and cover == rules.job_cover(job.stated, facts.case)
+    }
+  })
+    and every job in facts.jobs {
+      if rules.lists(job, index) { covers.has(rules.job_cover(job.stated, facts.case)) }
+    }
+}
+
 pub fn Evidence.new(case: Case, asked: Screening, jobs: [JobReport]) -> Evidence {
+  claim result.is_of(Facts { case, explanations: asked.explanations, jobs })
+
   present = case.stated_on.months().last
   covers = jobs.map(job => Cover.new(job.stated.start, job.stated.end, present))
   Evidence {
@@ -52,6 +83,12 @@ fn cover_of(reply: Reply, present: Month) -> Cover? {
 }
 
 pub fn Evidence.standing(self, month: Month) -> Standing {
+  claim every facts: Facts {
+    if @is_of(facts) {
+      rules.is_standing(result.status, result.sources, month, facts)
+    }
+  }
+
   for status in Status.all {
     sources = @sources(status, month)
     if not sources.is_empty() { return Standing { status, sources } }
@@ -61,6 +98,10 @@ pub fn Evidence.standing(self, month: Month) -> Standing {
 }
 
 fn Evidence.sources(self, status: Status, month: Month) -> List<Size> {
+  claim every facts: Facts {
+    if @is_of(facts) { rules.are_sources(status, result, month, facts) }
+  }
+
   match status {
     :confirmed => positions(@replies.size).filter(at => @replies[at].confirms(month))
     :disputed => positions(@jobs.size).filter(at => @jobs[at].is_disputed(month))

@@ -9,6 +9,7 @@ import ./lemmas { Working }
 import ./pairing
 import ./rules
 import ./screening { Timeline }
+import ./screening_rules
 import ./sharing
 
 // The jobs are in the order that the candidate stated them.
@@ -66,6 +67,12 @@ pub fn compare(case: Case) -> Report {
   claim every job in result.jobs { rules.versions_are_as_written(job) }
   claim every job in result.jobs { rules.every_part_is_compared(job) }
   claim every job in result.jobs { rules.grade_follows_findings(job) }
+
+  // A period is screened just if that's asked for. screening_rules.stet has its rules.
+  claim (result.screening is none) == (case.screening is none)
+  claim if case.screening is some(asked) and result.screening is some(timeline) {
+    screening_rules.all_hold(timeline, case, asked, result.jobs)
+  }
 
   both = Entries.new(case)
   paired = pairing.pair(both.jobs, both.replies)
