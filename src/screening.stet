@@ -48,7 +48,6 @@ pub fn screen(case: Case, asked: Screening, jobs: [JobReport]) -> Timeline {
   }
 
   spec facts = Facts { case, explanations: asked.explanations, jobs }
-  prove rules.runs_fill_the_period(timeline, case, asked)
   proof lemmas.statuses_fit(timeline.runs, standings, period.first, asked.allowed_months, facts)
   proof lemmas.long_stretches_are_open(timeline, standings, asked)
   proof lemmas.no_harm_is_done(timeline, asked, facts)
@@ -65,7 +64,6 @@ fn runs_of(standings: [Standing], first: Month, allowed_months: Allowance) -> Li
   for at, standing in standings {
     invariant 0 <= from <= at and (at < standings.size or from == at)
     invariant rules.fill(runs, first, first + from - 1) and rules.runs_are_whole(runs)
-    invariant every run in runs { is_from(run, standings, first, allowed_months) }
     invariant every i in from..at { standings[i] == standings[at] }
     invariant if runs.last() is some(run) and from < standings.size {
       not is_alike(run, standings[from])

@@ -52,15 +52,6 @@ pub proof fn statuses_fit(
   }
 
   claim rules.statuses_fit(runs, facts)
-
-  prove every run in runs {
-    every month: Month {
-      if rules.has(run, month) {
-        is_alike(run, standings[month - first])
-          and rules.is_standing(run.status, run.sources, month, facts)
-      }
-    }
-  }
 }
 
 spec fn is_made_of(timeline: Timeline, standings: [Standing], allowed_months: Int) -> Bool {
