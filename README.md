@@ -1,6 +1,6 @@
 # Employment Reference Comparison
 
-Pairs a candidate's stated jobs with employers' replies, and marks each job **verified**, **minor difference**, **major difference** or **unverified**, with both versions shown for the candidate to answer. It's a library with a small command.
+Pairs a candidate's stated jobs with employers' replies, and marks each job **verified**, **minor difference**, **major difference** or **unverified**, with both versions shown for the candidate to answer. It can also account for every month of a screening period. It's a library with a small command.
 
     stet build
     tmp/main examples/case.json          # a report to read
@@ -27,7 +27,7 @@ The command exits with 0 whatever the grades are, with 2 if the case can't be re
 | `jobs` | Each has `employer`, `agency?`, `title`, `start` and `end` |
 | `replies?` | Each has `employer`, `client?` (where an agency placed the candidate), `outcome`, `title?`, `start?` and `end?` |
 | `company_aliases?`, `equivalent_titles?` | Lists of groups of names that mean the same |
-| `tolerances?` | See below |
+| `tolerances?`, `screening?` | See below |
 
 A date is `"2019"`, `"2019-03"` or `"2019-03-25"`, and an end may be `"present"`. An outcome is `confirmed`, `no_record`, `declined` or `no_response`. Give one reply for each role that an employer lists, and leave out any field that it didn't answer. On a reply that isn't `confirmed`, dates say which job was asked about.
 
@@ -43,6 +43,47 @@ A reply's title counts as not given if the whole of it is one of these: N/A, non
 
 [NOTES.md](NOTES.md) has the finer rules.
 
+## Screening
+To ask whether the last few years are accounted for, give the case a `screening`, as [examples/screening.json](examples/screening.json) does. It changes no job's report.
+
+    "screening": {
+      "months": 36,
+      "explanations": [{"reason": "Caring for a parent", "start": "2024-09", "end": "2025-06"}]
+    }
+
+Both of that case's jobs are verified, but its report goes on:
+
+    Screening 2024-02 to 2027-01: INCOMPLETE
+      2024-02 to 2024-08  7 months   confirmed  reply 1 (Acme)
+      2024-09 to 2025-06  10 months  explained  explanation 1 (Caring for a parent)
+      2025-07 to 2025-10  4 months   gap, open
+      2025-11 to 2027-01  15 months  confirmed  reply 2 (Globex)
+      Months: 22 confirmed, 0 disputed, 0 unconfirmed, 0 unstated, 10 explained, 0 unclear, 4 gap.
+
+| Field | Default | Meaning |
+|-|-|-|
+| `months` | | The period's length, from 1 to 600. It ends with the month of `stated_on`, which can't be only a year |
+| `allowed_months?` | 1 | The longest stretch that may be neither confirmed nor explained |
+| `explanations?` | none | The candidate's account of time out of work. Each has a `reason`, and a `start` and an `end` like a job's |
+
+**An explanation is only the candidate's word.** Nobody has checked it, and it can make a period complete.
+
+Dates *may* cover a month if they take it in on some reading of their years, and *surely* cover it if they do on every reading. "Present" reaches the period's end. A reply covers nothing unless it's a *record*, which confirms employment, and gives both dates. Each month gets the first status that fits:
+
+| Status | When | Its sources |
+|-|-|-|
+| `confirmed` | A job and one of its records both may cover it, and one of them surely does | Replies |
+| `disputed` | A job surely covers it, and shows a difference that denies it: no record, a break, a later start or an earlier end | Jobs |
+| `unconfirmed` | A job surely covers it | Jobs |
+| `unstated` | An unmatched record surely covers it | Replies |
+| `explained` | An explanation may cover it | Explanations |
+| `unclear` | A job may cover it | Jobs |
+| `gap` | Any other month | None |
+
+Consecutive months with the same status and sources make a *run*. It's *open* if it lies in an unbroken stretch of more than `allowed_months` months of the period that are neither confirmed nor explained. The period is *complete* if no run is open.
+
+In the library's report and the JSON, `screening` has `start`, `end`, `complete` and `runs`, oldest first. Each run has `start`, `end`, `months`, `status`, `open` and `sources`.
+
 ## Limits
 - **A blank date can make a difference beside other replies.** It's only promised not to if it's on the company's one reply. If the job is stated from 2015, Acme answers "from 2012" and an agency declines, that's a major difference, though "2012 to 2013" would be unmatched.
 - **A promotion that each side dates differently is a difference.** If the candidate states Clerk from 2015-03 and Manager from 2016-07, and Acme has Manager from 2015-12, the Manager job's start differs. The candidate may be honest, if each side lists a change that the other doesn't.
@@ -51,6 +92,7 @@ A reply's title counts as not given if the whole of it is one of these: N/A, non
 - **A year may change which job a reply goes to,** and so add a difference. If the candidate states Clerk, 2014-04 to 2017-02, and Tutor, 2017-01 to 2017-04, the title on "Clerk, 2013-04 to 2017" is held against the second job. With "2017-02" it isn't.
 - **A second job can be verified without its title,** if its records give none or withhold it, or if one of them runs on into a job that follows it. Set `requires_title` to leave those unverified.
 - **A title on a record with a blank date may verify a second job.** If the candidate states Clerk, 2015-03 to 2018-06, and Director inside it, and Acme confirms the Clerk job, and "Director" with no dates, both are verified. That record may be of a later job as a director.
+- **A complete period doesn't clear the jobs.** A record confirms its months under any title. And if a job's record runs on past its stated end, screening treats the extra months as if nobody had answered for them, so an explanation can cover them. Only the job's grade shows either.
 
 ## A known fault
 An unanswered request should never add a difference, but in rare cases it does, by changing which records a job gets. Say that the candidate states Tutor for just 2016-01, and Acme has Tutor, 2015-11 to 2015-12, and Dean, 2016-02 to 2017-12. The job is verified, but if Acme also declines about 2016-01 to 2016-08, only the Dean record is paired, and it's a major difference. Pairing records without regard to silence would end that, but would give a difference to a temp whose agency hasn't answered.
@@ -70,10 +112,10 @@ fn needs_an_answer(source: Str) -> List<Text> {
 }
 ```
 
-You can also build a `Case` directly (src/cases.stet). A reply's `index` in a `Report` counts from 0, while the printed report numbers from 1.
+You can also build a `Case` directly (src/cases.stet). A reply's `index` and a run's `sources` in a `Report` count from 0, while the printed report numbers from 1.
 
 ## What's proved
-These hold of every report that `compare` returns. [src/rules.stet](src/rules.stet) has the exact words of those about one job. A *record* is a reply that confirms employment. Two jobs are *held at once* if they have more than one month in common, however any years are read. One *follows* another if they aren't held at once, and it may start no earlier.
+These hold of every report that `compare` returns. [src/rules.stet](src/rules.stet) has the exact words of those about one job, and [src/screening_rules.stet](src/screening_rules.stet) of those on screening. Two jobs are *held at once* if they have more than one month in common, however any years are read. One *follows* another if they aren't held at once, and it may start no earlier.
 
 Jobs and replies
 - Every stated job is reported once, in order.
@@ -98,6 +140,13 @@ Differences
 - Every finding shows the candidate's version as they stated it. An employer's date is one that a record of that job gave, and "no record" is only shown if one of its replies said so.
 - Say that a job's replies are all records that no other job has, that one is from the stated legal employer, and that they and the job give both dates to the month. Then, unless they all match other jobs in that way, each date is graded by the tolerances and the nearest record, and a title that every record contradicts is a difference. If there's just one record, and it has the title and is within `harmless_months` on both dates, the job is verified.
 
+Screening
+- A report has a period just if the case asks for one. It has that many months, ends with the month of `stated_on`, and each of its months is in exactly one run.
+- Each month has the first status that fits, and all of its sources, in order. Which months a difference denies is only tested. No two neighboring runs have the same status and sources.
+- No month is confirmed without a record that gives both dates and takes it in, whatever is explained.
+- No month that a job may cover is a gap, and only a job that has a minor or a major difference makes a month disputed.
+- A run is open exactly when it lies in a longer stretch than is allowed, and the period is complete exactly when none is open.
+
 The proofs start from the pairing that the report shows, and stop before it's printed.
 
 ## What's only tested
@@ -111,4 +160,6 @@ The proofs start from the pairing that the report shows, and stop before it's pr
 - Which titles count as withheld, and that on generated cases they give the report that a blank one would.
 - How "no record" is graded, and that a break is only reported where there is one.
 - The lists of companies and titles in an employer's version, and the months of a break.
+- That screening changes no pairing, finding or grade, on generated cases.
+- Which months a difference denies. On generated cases, the runs are compared with a slow model's, which reads that from the employer's version as it's shown.
 - Reading a case, how dates and companies are written out, and printing the report.

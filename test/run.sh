@@ -1,5 +1,5 @@
 #!/bin/sh
-# Runs the built program, $PROGRAM, on the example, on a bad case and on a very long history.
+# Runs the built program, $PROGRAM, on the examples, on a bad case and on a very long history.
 set -e
 
 example="$(dirname "$0")/../examples/case.json"
@@ -7,6 +7,8 @@ example="$(dirname "$0")/../examples/case.json"
 test "$(grep '^Job' out | tr '\n' ';')" = \
   "Job 1: VERIFIED;Job 2: MINOR DIFFERENCE;Job 3: MAJOR DIFFERENCE;Job 4: UNVERIFIED;"
 "$PROGRAM" --json < "$example" | grep -qF '"grade": "major_difference"'
+"$PROGRAM" "$(dirname "$0")/../examples/screening.json" > out
+grep -qx '  2025-07 to 2025-10  4 months   gap, open' out
 
 code=0
 head -c 200 "$example" | "$PROGRAM" > out 2> err || code=$?
