@@ -16,6 +16,9 @@ None.
 10. Every month of a screening period is in exactly one run, and none is confirmed without a record that gives both dates, whatever I explain.
 11. No month that one of my jobs may cover is a gap, and no job makes a month disputed without showing a difference.
 12. Screening changes no pairing, finding or grade.
+13. Without `title_months`, or with 0, how long I held a title changes nothing in either output.
+14. Raising `title_months` never improves my job's grade, and changes no pairing, and no finding but the title's.
+15. A title that I held for the whole of a job is never a difference, however short the job was.
 
 ## Other rules
 Consent is settled elsewhere, before the replies are collected, and isn't checked here.
@@ -51,7 +54,7 @@ Grading
 - A job is only verified if both its dates are confirmed. The title needn't be, unless the client sets `requires_title`.
 - "No record" is a major difference, unless the client lowers it with `no_record` or another reply confirms the job.
 - By default, dates up to 1 month apart are harmless, and up to 6 a minor difference.
-- A job that spans promotions may be stated under any title held in it. Each stated date is compared with the nearest that a record gives, and each break between records is graded like a difference in dates.
+- A job that spans promotions may be stated under any title held in it, unless that was too briefly for `title_months`. Each stated date is compared with the nearest that a record gives, and each break between records is graded like a difference in dates.
 - If a job's records give titles, but not its own or an equivalent, it's only verified as the earlier job in a promotion: a job that follows it must share one of its records. If a record with both dates gives a title, the shared one needs both dates too (rule 8).
 - A record *matches* a job if it's about that company, has that job's title or an equivalent, and gives both dates within the harmless months of the job's. A job is unverified, with no difference, if none of its records has its title, and each of them matches another job that's held at once with it.
 - A record with one date makes no break on its blank side, but doesn't confirm those months. The job stays unverified if none of its records has both dates, or if the dates that were given leave more than a harmless gap.
@@ -66,6 +69,13 @@ Grading
 - A record with no dates that several jobs have makes no difference by itself.
 - An unanswered request stops counting once the same sender has answered for that time, unless they name different clients. So any answer settles that employer's undated refusal or silence, and a request that's still open needs dates. One with dates isn't settled by a record with none, or while the job shares a record with one that overlaps it. A record and a request that both lie in one year, and give a date as just that year, may be of different roles.
 - A title that's contradicted but left unconfirmed keeps the job unverified, whatever `requires_title` says. Even if the job shares another record, its title is contradicted by one that only it has and that ends with it or has no dates, and by a shared one that's plainly its own by their months.
+
+Time in a title
+- If one of a job's records has its title or an equivalent, the title is a difference when it was held for fewer than `title_months` of the job's months, and more than `harmless_months` of the rest were under other titles. Only the job's own replies count, and a record that it shares with a job that follows doesn't count toward the other titles.
+- A record's first and last months count, and each month counts once. "Present" runs through the month of `stated_on`.
+- Years are read as favorably as they allow (rule 2), even in `stated_on`. The title has each month that the job and a record with it may cover. Other titles have just those that the job and a record with both dates surely cover.
+- Such a title is left unconfirmed if what's missing could clear it (rules 1 and 8), and is a difference if it couldn't. The title may have been held in any month that's allowed by the dates of a record with it or with no title, or of an open request with dates. If an open request has none, or the stated legal employer hasn't answered, it may also have been held in any month that no record surely covers.
+- The note gives the most months that the records with the title allow, which may be 0.
 
 Screening
 - The period is `months` long, from 1 to 600, and ends with the month of `stated_on`. A case with `screening` is refused if a number is out of range, `stated_on` is only a year, the period would start before the year 0, a reason is blank, or an explanation ends before it starts. Like a name, a reason is blank if it has no letter or digit.
