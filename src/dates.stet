@@ -112,6 +112,19 @@ pub fn Months.lie_in(self, ranges: [Months]) -> Bool {
     and gaps_between(parts).is_empty()
 }
 
+// How many of these months are in at least one of the ranges.
+pub fn Months.count_in(self, ranges: [Months]) -> Size {
+  var total = 0, next: Int = @first
+  for range in ranges.sorted_by(range => range.first) {
+    (first, last) = (max(range.first, next), min(range.last, @last))
+    if first > last { continue }
+    total += last - first + 1
+    next = last + 1
+  }
+
+  total
+}
+
 // The runs of months that lie between these ranges and in none of them, earliest first.
 pub fn gaps_between(ranges: [Months]) -> List<Months> {
   claim if ranges.size <= 1 { result.is_empty() }

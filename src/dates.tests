@@ -74,6 +74,20 @@ test "months lie in some ranges just if each of them is in one" (
     == every month in first..=last { ranges.any(range => range.first <= month <= range.last) }
 }
 
+test "a month is counted once, however many ranges have it" (
+  ends: List<(FewMonths, FewMonths)>,
+  first: FewMonths,
+  last: FewMonths,
+) {
+  ranges = ends.map(((from, to)) => Months { first: from, last: to })
+  var found = Set<Int>()
+  for (from, to) in ends {
+    for month in max(from, first)..=min(to, last) { found.add(month) }
+  }
+
+  expect Months { first, last }.count_in(ranges) == found.size
+}
+
 // The months that may be covered, and those that surely are, if the present is 2027-03.
 fn covered(start: Str, end: Str) -> (Text, Text) {
   last = End.read(end) else panic("not a date")
