@@ -60,6 +60,7 @@ pub Months is Shown {
 fn month_text(month: Month) -> Text { "{(month / 12).zero_pad(4)}-{(month % 12 + 1).zero_pad(2)}" }
 
 pub const any_month = Months { first: 0, last: last_month }
+const no_month = Months { first: last_month, last: 0 }
 
 pub fn Date.months(self) -> Months {
   match self {
@@ -351,6 +352,20 @@ pub fn Cover.new(start: Date, end: End, present: Month) -> Cover {
   possible = Months { first: starts.first, last: ends.last }
   common = Months { first: min(starts.last, ends.last), last: max(starts.first, ends.first) }
   Cover { possible, sure: common.within(possible) }
+}
+
+// The same for dates in a case, where "present" may be any month that `stated_on` allows. A blank
+// date allows every month on its side, and then none is sure.
+pub fn Cover.as_of(stated_on: Date, start: Date?, end: End?) -> Cover {
+  from: Date = start else :year(0)
+  to: End = end else :on(:year(9999))
+  early = Cover.new(from, to, stated_on.months().first)
+  late = Cover.new(from, to, stated_on.months().last)
+  is_blank = start is none or end is none
+  Cover {
+    possible: late.possible,
+    sure: if is_blank { no_month } else { early.sure.within(late.sure) },
+  }
 }
 
 // Whether these months are one way to read a start and an end, in a screening period.

@@ -106,3 +106,19 @@ test covered {
   "2027", "present"          => ("2027-01 to 2027-03", "2027-03")
   "2027-04", "present"       => ("", "")
 }
+
+// The same for the dates in a case, where an empty text is a blank.
+fn covered_as_of(stated_on: Str, start: Str, end: Str) -> (Text, Text) {
+  cover = Cover.as_of(date(stated_on), Date.read(start), End.read(end))
+  shown = [cover.possible, cover.sure].map(one => if one.count() == 0 { "" } else { "{one}" })
+  (shown[0], shown[1])
+}
+
+test covered_as_of {
+  "2027-03-09", "2026-07", "present" => ("2026-07 to 2027-03", "2026-07 to 2027-03")
+  "2027", "2026-07", "present"       => ("2026-07 to 2027-12", "2026-07 to 2027-01")
+  "2027", "2027", "present"          => ("2027-01 to 2027-12", "")
+  "2027", "2024", "2025"             => ("2024-01 to 2025-12", "2024-12 to 2025-01")
+  "2027-03", "", "present"           => ("0000-01 to 2027-03", "")
+  "2027-03", "2026-07", ""           => ("2026-07 to 9999-12", "")
+}
