@@ -1,6 +1,6 @@
 // What the library is given: one candidate's history, the replies, and the client's settings.
 import json { Json }
-import ./dates { Date, End, Period }
+import ./dates { Cover, Date, End, Period }
 import ./names
 
 pub data Case {
@@ -58,6 +58,8 @@ pub data Tolerances {
   no_record: NoRecordGrade = :major,
   // Whether a job stays unverified until its title is confirmed too.
   requires_title: Bool = false,
+  // A title that was held for fewer of a job's months is a difference, if others filled the rest.
+  title_months: Allowance = 0,
 } where harmless_months <= minor_months, "harmless_months is above minor_months"
 
 pub type TitleGrade = minor | major
@@ -105,6 +107,9 @@ fn as_texts(groups: [List<Name>]) -> List<List<Text>> {
 
 pub fn Job.period(self, stated_on: Date) -> Period { Period.new(@start, @end, stated_on) }
 pub fn Reply.period(self, stated_on: Date) -> Period { Period.new(@start, @end, stated_on) }
+
+pub fn Job.cover(self, stated_on: Date) -> Cover { Cover.as_of(stated_on, @start, @end) }
+pub fn Reply.cover(self, stated_on: Date) -> Cover { Cover.as_of(stated_on, @start, @end) }
 
 // A title that was left blank on a form, or withheld in words such as "N/A", is no title at all.
 pub fn Reply.given_title(self) -> Str? {

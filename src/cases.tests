@@ -14,7 +14,15 @@ test "a case needs only its date and its jobs" {
     different_title: :minor,
     no_record: :major,
     requires_title: false,
+    title_months: 0,
   }
+}
+
+test "title_months is a whole number, 0 or more" {
+  tolerances = `"jobs": [], "tolerances": {"title_months": `
+  expect refusal(tolerances + each("0", "12", "9223372036854775807") + "}") == "accepted"
+  expect refusal(tolerances + each("-1", "1.5", `"12"`, "true", "null", "[]") + "}")
+    .starts_with(`"tolerances.title_months": `)
 }
 
 test "a job can't end before it starts, but a year allows any of its months" {

@@ -6,11 +6,13 @@ import ./findings { Field, Finding, Verdict, verdict_for }
 import ./rules { gives }
 import ./sharing { Shared }
 import ./silence { Pending }
+import ./tenure { Shortfall }
 
 pub fn examine(
   stated: Stated,
   replies: [Received],
   shared: Shared,
+  shortfall: Shortfall?,
   tolerances: Tolerances,
 ) -> List<Finding> {
   claim if replies.all(one => one.reply.outcome.is_silence) {
@@ -115,7 +117,8 @@ pub fn examine(
     found.push(unconfirmed(:continuity, "no break", note))
   }
 
-  found.push(compare_title(stated, records, shared, tolerances).unless(title_excuse))
+  title = compare_title(stated, records, shared, tolerances).unless(title_excuse)
+  found.push(if shortfall is some(brief) { as_too_brief(title, brief, tolerances) } else { title })
   found
 }
 
@@ -538,16 +541,23 @@ fn compare_title(
     return Finding { ..same, verdict: :unconfirmed, note: "{note}" }
   }
 
-  verdict: Verdict = match tolerances.different_title {
-    :minor => :minor
-    :major => :major
-  }
-
-  different = Finding { ..same, verdict, note: "a different title" }
+  different = Finding { ..same, verdict: title_verdict(tolerances), note: "a different title" }
   if shared.title {
     return different.unless("another record is shared with another stated job")
   }
 
   is_incomplete = records.any(record => record.has_dates() and record.title is none)
   if is_incomplete { different.unless("another record leaves the title out") } else { different }
+}
+
+fn as_too_brief(take title: Finding, shortfall: Shortfall, tolerances: Tolerances) -> Finding {
+  note = "held for {shortfall.months.with_noun("month", "months")}"
+  Finding { ..title, verdict: title_verdict(tolerances), note }
+}
+
+fn title_verdict(tolerances: Tolerances) -> Verdict {
+  match tolerances.different_title {
+    :minor => :minor
+    :major => :major
+  }
 }

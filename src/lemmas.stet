@@ -10,6 +10,7 @@ import ./references { JobReport }
 import ./rules
 import ./sharing { Shared }
 import ./silence
+import ./tenure { Shortfall }
 
 // What a job's report was made from. `examined` has its findings before any were excused.
 pub data Working {
@@ -17,6 +18,7 @@ pub data Working {
   stated: Stated,
   replies: List<Received>,
   shared: Shared,
+  shortfall: Shortfall?,
   examined: List<Finding>,
 }
 
@@ -33,8 +35,8 @@ pub spec fn Working.is_shown_in(self, job: JobReport) -> Bool {
 // Whether the report has the findings that `examine` gave, with at most their discrepancies
 // withdrawn.
 pub spec fn Working.is_graded_in(self, job: JobReport) -> Bool {
-  grading.examine(@stated, @replies, @shared, @case.tolerances) returns _
-    and @examined == grading.examine(@stated, @replies, @shared, @case.tolerances)
+  grading.examine(@stated, @replies, @shared, @shortfall, @case.tolerances) returns _
+    and @examined == grading.examine(@stated, @replies, @shared, @shortfall, @case.tolerances)
     and job.grade == findings.grade_of(job.findings, @case.tolerances)
     and job.findings.size == @examined.size
     and every at, was in @examined { job.findings[at].follows(was) }

@@ -72,6 +72,35 @@ test "a case that can't be read ends with 2, and prints no report" with scenario
   })
 }
 
+const late_promotion = `
+  {
+    "stated_on": "2027-01",
+    "jobs": [{"employer": "Acme", "title": "Director", "start": "2012-01", "end": "2022-12"}],
+    "replies": [
+      {"employer": "Acme", "outcome": "confirmed", "title": "Clerk",
+       "start": "2012-01", "end": "2022-10"},
+      {"employer": "Acme", "outcome": "confirmed", "title": "Director",
+       "start": "2022-11", "end": "2022-12"}
+    ],
+    "tolerances": {"title_months": 12}
+  }
+  `
+
+test "the title's row says how long it was held" with scenarios {
+  with_tool(() => {
+    expect run_command("", input: late_promotion).stdout
+      .lines()
+      .has("  title     Director   Clerk, then Director  minor: held for 2 months")
+  })
+}
+
+test "a title_months that's refused ends with 2, and prints no report" with scenarios {
+  with_tool(() => {
+    outcome = run_command("", input: late_promotion.replace(": 12}", each(": -1}", ": 1.5}")))
+    expect (outcome.exit_code, outcome.stdout) == (2, "")
+  })
+}
+
 const screened = `
   {
     "stated_on": "2027-01-07",

@@ -11,6 +11,7 @@ import ./rules
 import ./screening { Timeline }
 import ./screening_rules
 import ./sharing
+import ./tenure
 
 // The jobs are in the order that the candidate stated them.
 pub data Report { jobs: List<JobReport>, unmatched: List<Listed>, screening: Timeline? = none }
@@ -121,7 +122,8 @@ fn report_on(at: Size, pairs: Pairs, case: Case) -> JobReport {
   replies = pairs.paired[at].map(index => pairs.replies[index])
   shared =
     sharing.shared_parts(at, pairs.jobs, pairs.replies, pairs.paired, tolerances.harmless_months)
-  examined = grading.examine(pairs.jobs[at], replies, shared, tolerances)
+  shortfall = tenure.shortfall(at, pairs, case)
+  examined = grading.examine(pairs.jobs[at], replies, shared, shortfall, tolerances)
   has_discrepancy = examined.any(finding => finding.verdict.is_discrepancy)
   excuse: Text? = if shared.is_for_others {
     "{sharing.for_others}"
@@ -139,7 +141,7 @@ fn report_on(at: Size, pairs: Pairs, case: Case) -> JobReport {
     replies: listed(pairs.paired[at], case.replies),
   }
 
-  spec working = Working { case, stated: pairs.jobs[at], replies, shared, examined }
+  spec working = Working { case, stated: pairs.jobs[at], replies, shared, shortfall, examined }
   proof lemmas.silence_is_no_discrepancy(job, working)
   proof lemmas.years_agree(job, working)
   proof lemmas.replies_are_about_it(job, working)

@@ -1,0 +1,173 @@
+import ./cases { Job, Reply, Screening }
+import ./dates { Date }
+import ./references { compare }
+import ./samples { case_of, job, record }
+
+const a_year = Tolerances { title_months: 12 }
+
+// Each job's grade, and what was found of its title unless that's harmless.
+fn outcome(case: Case) -> Text {
+  compare(case).jobs
+    .map(one => {
+      titles = one.findings.filter(found => found.field == :title)
+      notable = titles.filter(found => found.verdict is not :agrees | :harmless)
+      one.grade.label
+        + notable.map(found => ", {found.verdict.name}: {found.note else ""}").join("")
+    })
+    .join("; ")
+}
+
+fn graded(jobs: List<Job>, replies: List<Reply>, tolerances: Tolerances = a_year) -> Text {
+  outcome(Case { ..case_of(jobs, replies), tolerances })
+}
+
+fn acme(title: Str, start: Str, end: Str) -> Reply { record("Acme", title, start, end) }
+
+fn director() -> Job { job("Acme", "Director", "2012-01", "2022-12") }
+
+fn late_promotion() -> List<Reply> {
+  [acme("Clerk", "2012-01", "2022-10"), acme("Director", "2022-11", "2022-12")]
+}
+
+test "a title that was only held at the very end is a difference, beside all the titles" {
+  case = Case { ..case_of([director()], late_promotion()), tolerances: a_year }
+  expect outcome(case) == "minor difference, minor: held for 2 months"
+  expect compare(case).jobs[0].findings.last() is some(title)
+    and title.stated == "Director"
+    and title.reported == "Clerk, then Director"
+}
+
+test "the client chooses how long is enough, and how much too little weighs" {
+  expect graded([director()], late_promotion(), Tolerances { ..a_year, different_title: :major })
+    == "major difference, major: held for 2 months"
+  expect graded([director()], late_promotion(), Tolerances { title_months: 3 })
+    == "minor difference, minor: held for 2 months"
+  expect graded([director()], late_promotion(), Tolerances { title_months: each(0, 2) })
+    == "verified"
+  expect graded([director()], late_promotion(), Tolerances {}) == "verified"
+}
+
+fn promoted(last_as_clerk: Str, first_as_director: Str) -> Text {
+  graded(
+    [director()],
+    [acme("Clerk", "2012-01", last_as_clerk), acme("Director", first_as_director, "2022-12")],
+  )
+}
+
+test promoted {
+  "2021-12", "2022-01"       => "verified"
+  "2022-01", "2022-02"       => "minor difference, minor: held for 11 months"
+  "2022-11", "2022-12"       => "minor difference, minor: held for 1 month"
+  "2022-01-30", "2022-01-31" => "verified"
+  "2022", "2022"             => "verified"
+  "2022", "2022-11"          => "minor difference, minor: held for 2 months"
+}
+
+test "equivalent titles count together, and a month counts once" {
+  stated = job("Acme", "Developer", "2018-01", "2020-12")
+  last = acme("Developer", "2020-07", "2020-12")
+  replies: List<Reply> = [
+    acme("Programmer", "2018-01", "2018-06"),
+    acme("Tester", "2018-07", "2020-06"),
+    last,
+  ]
+  case = Case { ..case_of([stated], each(replies, replies + [last])), tolerances: a_year }
+  expect outcome(case) == "verified"
+  expect outcome(Case { ..case, equivalent_titles: [] })
+    == "minor difference, minor: held for 6 months"
+}
+
+test "a title that was held for the whole of a short job is no difference" {
+  jobs: List<Job> = [
+    job("Acme", "Clerk", "2012-01", "2022-10"),
+    job("Acme", "Director", "2022-11", "2022-12"),
+  ]
+  expect graded(jobs, late_promotion()) == "verified; verified"
+
+  // Nor does it matter what else was held at the same time.
+  both: List<Reply> = [acme("Director", "2022-01", "2022-06"), acme("Tutor", "2022-01", "2022-06")]
+  expect graded([job("Acme", "Director", "2022-01", "2022-06")], both) == "verified"
+}
+
+test "a harmless time under another title is no difference" {
+  stated = job("Acme", "Manager", "2020-01", "2020-06")
+  one: List<Reply> = [acme("Trainee", "2020-01", "2020-01"), acme("Manager", "2020-02", "2020-06")]
+  two: List<Reply> = [acme("Trainee", "2020-01", "2020-02"), acme("Manager", "2020-03", "2020-06")]
+  expect graded([stated], one) == "verified"
+  expect graded([stated], two) == "minor difference, minor: held for 4 months"
+  expect graded([stated], two, Tolerances { ..a_year, harmless_months: 2 }) == "verified"
+}
+
+test "a senior title counts as another, like a junior one" {
+  replies: List<Reply> = [
+    acme("Clerk", "2012-01", "2012-03"),
+    acme("Director", "2012-04", "2022-12"),
+  ]
+  expect graded([job("Acme", "Clerk", "2012-01", "2022-12")], replies)
+    == "minor difference, minor: held for 3 months"
+}
+
+test "only the job's own months count" {
+  replies: List<Reply> = [
+    acme("Clerk", "2012-01", "2022-01"),
+    acme("Director", "2022-02", "2023-01"),
+  ]
+  expect graded([director()], replies) == "minor difference, minor: held for 11 months"
+}
+
+test "a job in years has the title in each month that it may, and others in those that it must" {
+  expect graded([job("Acme", "Director", "2012", "2022")], late_promotion())
+    == "minor difference, minor: held for 2 months"
+
+  // This job may have begun with the promotion.
+  replies: List<Reply> = [
+    acme("Clerk", "2022-01", "2022-10"),
+    acme("Director", "2022-11", "2022-12"),
+  ]
+  expect graded([job("Acme", "Director", "2022", "2022-12")], replies) == "verified"
+}
+
+fn current(end: Str) -> Case {
+  replies: List<Reply> = [acme("Clerk", "2020-01", "2026-06"), acme("Director", "2026-07", end)]
+  Case { ..case_of([job("Acme", "Director", "2020-01", "present")], replies), tolerances: a_year }
+}
+
+test "present runs through the month that the history was stated" {
+  case = current(each("present", "2028-06"))
+  expect outcome(case) == "minor difference, minor: held for 7 months"
+  expect outcome(Case { ..case, stated_on: Date.year(2027) }) == "verified"
+}
+
+test "a title that was held too briefly disputes no month" {
+  report = compare(Case { ..current("present"), screening: Screening { months: 36 } })
+  timeline = report.screening else panic("no screening")
+  expect report.jobs[0].grade == :minor_difference
+  expect timeline.complete
+  expect timeline.runs.filter(run => run.status == :confirmed).sum(run => run.months) == 36
+}
+
+test "a record that's shared with the next job isn't time under another title" {
+  jobs: List<Job> = [
+    job("Acme", "Clerk", "2015-01", "2016-12"),
+    job("Acme", "Manager", "2017-01", "2020-12"),
+  ]
+  shared = acme("Manager", "2015-04", "2020-12")
+  case = case_of(jobs, [record("Hays", "Clerk", "2015-01", "2015-03", "Acme"), shared])
+  expect outcome(Case { ..case, tolerances: a_year }) == "verified; verified"
+  expect compare(Case { ..case, tolerances: a_year }) == compare(case)
+  expect compare(case).jobs.all(one => one.replies.any(listed => listed.reply == shared))
+
+  // The job's other records still are.
+  replies: List<Reply> = [
+    record("Hays", "Porter", "2015-01", "2015-02", "Acme"),
+    record("Hays", "Clerk", "2015-03", "2015-03", "Acme"),
+    shared,
+  ]
+
+  expect graded(jobs, replies) == "minor difference, minor: held for 1 month; verified"
+}
+
+test "a title that was never held is still just a different one" {
+  expect graded([director()], [acme("Clerk", "2012-01", "2022-12")])
+    == "minor difference, minor: a different title"
+}
