@@ -552,7 +552,7 @@ fn compare_title(
 
 fn as_too_brief(take title: Finding, shortfall: Shortfall, tolerances: Tolerances) -> Finding {
   note = "held for {shortfall.months.with_noun("month", "months")}"
-  Finding { ..title, verdict: title_verdict(tolerances), note }
+  Finding { ..title, verdict: title_verdict(tolerances), note }.unless(shortfall.excuse)
 }
 
 fn title_verdict(tolerances: Tolerances) -> Verdict {

@@ -122,7 +122,7 @@ fn report_on(at: Size, pairs: Pairs, case: Case) -> JobReport {
   replies = pairs.paired[at].map(index => pairs.replies[index])
   shared =
     sharing.shared_parts(at, pairs.jobs, pairs.replies, pairs.paired, tolerances.harmless_months)
-  shortfall = tenure.shortfall(at, pairs, case)
+  shortfall = tenure.shortfall(at, pairs, shared, case)
   examined = grading.examine(pairs.jobs[at], replies, shared, shortfall, tolerances)
   has_discrepancy = examined.any(finding => finding.verdict.is_discrepancy)
   excuse: Text? = if shared.is_for_others {

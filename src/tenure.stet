@@ -6,14 +6,18 @@ import ./cases { Case, Tolerances }
 import ./dates { Cover, Months }
 import ./doubts { Pairs }
 import ./entries { Received }
+import ./sharing { Shared }
+import ./silence { Pending }
 
-// A title that was held too briefly, and for how many of the job's months.
-pub data Shortfall { months: Size }
+// A title that was held too briefly, and for how many of the job's months. It has an excuse if a
+// missing answer could clear it.
+pub data Shortfall { months: Size, excuse: Text? }
 
 // Returns none unless a record has the job's title, and it was held too briefly.
-pub fn shortfall(job: Size, pairs: Pairs, case: Case) -> Shortfall? {
+pub fn shortfall(job: Size, pairs: Pairs, shared: Shared, case: Case) -> Shortfall? {
   stated = pairs.jobs[job]
-  records = pairs.paired[job].map(index => pairs.replies[index]).filter(one => one.is_record())
+  replies = pairs.paired[job].map(index => pairs.replies[index])
+  records = replies.filter(one => one.is_record())
   titled = records.filter(one => one.has_title_of(stated))
   if case.tolerances.title_months == 0 or titled.is_empty() { return none }
 
@@ -23,9 +27,18 @@ pub fn shortfall(job: Size, pairs: Pairs, case: Case) -> Shortfall? {
     under_others: others.map(index => pairs.replies[index].reply.cover(case.stated_on).sure),
   }
 
+  // A blank date confirms nothing, so only the records with both can clear the title.
+  confirmed = possible_months(titled.filter(one => one.has_both_dates()), case)
+  if not time.is_too_brief(confirmed, case.tolerances) { return none }
+
+  // A record with no dates is allowed for by its title, and not as an open request.
+  dated = replies.filter(one => one.has_dates() or not one.is_record())
+  waiting = silence.pending(stated, dated, shared.months)
   held = possible_months(titled, case)
-  if not time.is_too_brief(held, case.tolerances) { return none }
-  Shortfall { months: time.job.possible.count_in(held) }
+  Shortfall {
+    months: time.job.possible.count_in(held),
+    excuse: time.excuse(held, records, waiting, case),
+  }
 }
 
 // A record that runs on into the next job may give only the last title.
@@ -52,4 +65,24 @@ data Time { job: Cover, under_others: List<Months> }
 fn Time.is_too_brief(self, held: [Months], tolerances: Tolerances) -> Bool {
   remaining = @job.sure.count_in(held + @under_others) - @job.sure.count_in(held)
   @job.possible.count_in(held) < tolerances.title_months and remaining > tolerances.harmless_months
+}
+
+// Says what's missing, if the title needn't be a difference once that's known.
+fn Time.excuse(self, held: [Months], records: [Received], waiting: [Pending], case: Case) -> Text? {
+  tolerances = case.tolerances
+  if not @is_too_brief(held, tolerances) { return "its record leaves a date out" }
+
+  with_blanks = held + possible_months(records.filter(one => one.title is none), case)
+  if not @is_too_brief(with_blanks, tolerances) { return "another record leaves the title out" }
+
+  with_requests = with_blanks + waiting.filter(one => one.is_dated).map(one => one.months)
+  if not @is_too_brief(with_requests, tolerances) {
+    return silence.dated_excuse(waiting, @job.possible)
+  }
+
+  // An answer that wasn't asked for by dates could be about any month that no record has.
+  answered = records.map(one => one.reply.cover(case.stated_on).sure)
+  lacking = @job.possible.count() - @job.possible.count_in(with_requests + answered)
+  if @job.possible.count_in(with_requests) + lacking < tolerances.title_months { return none }
+  silence.excuse(waiting.filter(one => not one.is_dated), @job.possible)
 }

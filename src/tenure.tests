@@ -1,7 +1,7 @@
-import ./cases { Job, Reply, Screening }
+import ./cases { Job, Outcome, Reply, Screening }
 import ./dates { Date }
 import ./references { compare }
-import ./samples { case_of, job, record }
+import ./samples { case_of, job, record, reply }
 
 const a_year = Tolerances { title_months: 12 }
 
@@ -170,4 +170,82 @@ test "a record that's shared with the next job isn't time under another title" {
 test "a title that was never held is still just a different one" {
   expect graded([director()], [acme("Clerk", "2012-01", "2022-12")])
     == "minor difference, minor: a different title"
+}
+
+// The years between these two records are told of only by the ones that are given.
+fn between(replies: List<Reply>) -> Text {
+  ends: List<Reply> = [acme("Clerk", "2012-01", "2015-12"), acme("Director", "2022-11", "2022-12")]
+  graded([director()], ends + replies)
+}
+
+test "a blank or withheld title isn't held against one that it could make long enough" {
+  blank = each("", "N/A")
+  expect between([acme(blank, "2016-01", "2022-10")])
+    == "unverified, unconfirmed: another record leaves the title out"
+  expect between([acme("Clerk", "2016-01", "2021-12"), acme(blank, "2022-01", "2022-10")])
+    == "unverified, unconfirmed: another record leaves the title out"
+
+  // Nine more months wouldn't be enough.
+  expect between([acme("Clerk", "2016-01", "2022-01"), acme(blank, "2022-02", "2022-10")])
+    == "minor difference, minor: held for 2 months"
+}
+
+test "months with no title weren't spent under another" {
+  expect graded(
+    [director()],
+    [acme(each("", "withheld"), "2012-01", "2022-10"), acme("Director", "2022-11", "2022-12")],
+  ) == "verified"
+}
+
+test "an unanswered request isn't held against a title that it could make long enough" {
+  (employer, client) = each(("Acme", ""), ("Hays", "Acme"))
+  silence: Outcome = each(:declined, :no_response)
+  expect between([reply(employer, silence, "2016-01", "2022-10", client)])
+    == "unverified, unconfirmed: {employer} hasn't answered for this time"
+  expect between([
+    acme("Clerk", "2016-01", "2022-01"),
+    reply(employer, silence, "2022-02", "2022-10", client),
+  ]) == "minor difference, minor: held for 2 months"
+}
+
+test "a request with no dates could only give the title the months that no record has" {
+  request = reply("Hays", :no_response, client: "Acme")
+  expect between([acme("Clerk", "2016-01", "2021-12"), request])
+    == "unverified, unconfirmed: Hays hasn't answered for this time"
+  expect between([acme("Clerk", "2016-01", each("2022-01", "2022-10")), request])
+    == "minor difference, minor: held for 2 months"
+}
+
+test "the stated employer's answer is awaited, even if the case has no request to it" {
+  replies: List<Reply> = [
+    record("Hays", "Clerk", "2012-01", "2012-06", "Acme"),
+    record("Hays", "Director", "2012-07", "2012-08", "Acme"),
+  ]
+
+  expect graded([director()], replies)
+    == "unverified, unconfirmed: Acme hasn't answered for this time"
+}
+
+test "months that nobody is awaited for don't count toward the title" {
+  expect between([]) == "major difference, minor: held for 2 months"
+  expect between([acme("Analyst", "", "")]) == "minor difference, minor: held for 2 months"
+}
+
+test "a blank date neither shortens a title nor verifies it" {
+  clerk = acme("Clerk", "2012-01", "2022-10")
+  open = "unverified, unconfirmed: its record leaves a date out"
+  expect graded([director()], [clerk, acme("Director", "", each("", "2022-12"))]) == open
+  expect graded([director()], late_promotion() + [acme("Director", "", each("", "2022-12"))])
+    == open
+
+  // Whenever this one ended, it had just two of the job's months.
+  expect graded([director()], [clerk, acme("Director", "2022-11", "")])
+    == "minor difference, minor: held for 2 months"
+}
+
+test "a blank date puts no month under another title" {
+  clerk = each(acme("Clerk", "2012-01", ""), acme("Clerk", "", "2022-10"), acme("Clerk", "", ""))
+  strict = Tolerances { ..a_year, harmless_months: 0 }
+  expect graded([director()], [clerk, acme("Director", "2022-11", "2022-12")], strict)
+    == "unverified"
 }
