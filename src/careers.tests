@@ -5,7 +5,7 @@ import ./findings { Grade }
 import ./references { compare }
 import ./samples {
   Company, Length, Title, case_of, date, job, record, reply, expect_no_difference, job_in_years,
-  reply_in_years,
+  reply_in_years, weights,
 }
 
 // How a role follows the one before. After a promotion, the company stays the same.
@@ -131,6 +131,31 @@ pub fn Truth.told(self) -> Case {
 
 test "an honest candidate has no difference to answer" (career: Career) {
   expect_no_difference(Truth.of(career).told())
+}
+
+test "a title that was held for the whole of each job is no difference, whatever is asked" (
+  career: Career,
+  title_months: Length,
+) {
+  // The candidate lists every promotion that changes their title.
+  var roles = List<Role>()
+  for role in career {
+    keeps_title = role.move is :promotion(:by_employer)
+    roles.push(
+      if keeps_title and roles.last() is some(last) {
+        Role { ..role, title: last.title }
+      } else {
+        role
+      }
+    )
+  }
+
+  case = Truth.of(roles).told()
+  asked = Case { ..case, tolerances: Tolerances { ..case.tolerances, title_months } }
+  expect weights(asked) == weights(case)
+  for one in compare(asked).jobs {
+    expect not one.findings.any(found => found.field == :title and found.verdict.is_discrepancy)
+  }
 }
 
 // Which of one job's or one reply's dates are given as just a year.

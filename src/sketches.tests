@@ -5,6 +5,7 @@ import ./cases { Case, Job, Outcome, Reply, Tolerances }
 import ./dates { Date }
 import ./findings { Finding }
 import ./printing
+import ./promotions { expect_only_titles_to_worsen }
 import ./references { compare }
 import ./samples {
   Company, Length, Title, case_of, date, expect_no_difference, job, job_in_years, record,
@@ -95,6 +96,27 @@ test "a wider tolerance never makes a difference worse" (
     case = sketched(jobs, answers)
     expect_no_worse(Case { ..case, tolerances: wider }, case)
   }
+}
+
+test "a higher title_months only ever makes titles worse" (
+  jobs: List<Sketch>,
+  replies: List<ReplySketch>,
+  title_months: Offset,
+  more: Length,
+) {
+  expect_only_titles_to_worsen(sketched(jobs, replies), title_months, more)
+}
+
+test "neither a silence nor the order of the replies makes a title too brief" (
+  jobs: List<Sketch>,
+  replies: List<ReplySketch>,
+  request: ReplySketch,
+  title_months: Length,
+) {
+  case = Case { ..sketched(jobs, replies), tolerances: Tolerances { title_months } }
+  silence = ReplySketch { ..request, outcome: :declined }.reply()
+  expect_no_worse(Case { ..case, replies: case.replies + [silence] }, case)
+  expect weights(Case { ..case, replies: case.replies.reversed() }) == weights(case)
 }
 
 test "the order of the replies doesn't change a grade" (
