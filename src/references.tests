@@ -986,6 +986,41 @@ test "a record with no dates may supply the title of a second job" {
   ) == "verified; verified, start harmless, end harmless, title harmless"
 }
 
+// README.md gives this as a limit. Long searches of the honest careers found these two.
+test "a blank date may send a record to the wrong job, and so give that job a difference" {
+  placed: List<Job> = [
+    job("Acme", "Manager", "1980", "1980", "Hays"),
+    job("Globex", "Manager", "1980-04", "1980-04", "Hays"),
+    job("Globex", "Manager", "1980-05", "1980-05", "Hays"),
+  ]
+
+  expect graded(placed, [
+    record("Hays", "Analyst", "", ""),
+    record("Acme", "Manager", "1980-02", ""),
+    record("Hays", "Manager", "1980-04", "", "Globex"),
+  ])
+    .ends_with(
+      "; minor difference, employer harmless, start unconfirmed, end unconfirmed, title minor"
+    )
+
+  rehired: List<Job> = [
+    job("Acme", "Analyst", "1980-01", "1982-02"),
+    job("Acme", "Analyst", "1983", "1984"),
+    job("Acme", "Analyst", "1984-03", "1984-03"),
+  ]
+
+  replies: List<Reply> = [
+    reply("Acme", :no_response, "1980-01", "1981-06"),
+    record("Acme", "Analyst", "1981-07", ""),
+    record("Acme", "Analyst", "", ""),
+    record("Acme", "Analyst", "1984-01", ""),
+    reply("Acme", :declined, "1984-03", "1984-03"),
+  ]
+
+  expect graded(rehired, replies, Tolerances { harmless_months: 0, minor_months: 0 })
+    .contains("; major difference, start major, end unconfirmed;")
+}
+
 // This is the known fault in README.md. The refusal ought to add no difference.
 test "a refusal may leave a job with the worse of two records that fit no job" {
   jobs: List<Job> = [job("Acme", "Tutor", "2016-01", "2016-01")]
