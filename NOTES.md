@@ -74,7 +74,7 @@ Time in a title
 - If one of a job's records has its title or an equivalent, the title is a difference when it was held for fewer than `title_months` of the job's months, and more than `harmless_months` of the rest were under other titles. Only the job's own replies count, and a record that it shares with a job that follows doesn't count toward the other titles.
 - A record's first and last months count, and each month counts once. "Present" runs through the month of `stated_on`.
 - Years are read as favorably as they allow (rule 2), even in `stated_on`. The title has each month that the job and a record with it may cover. Other titles have just those that the job and a record with both dates surely cover.
-- Such a title is left unconfirmed if what's missing could clear it (rules 1 and 8), and is a difference if it couldn't. The title may have been held in any month that's allowed by the dates of a record with it or with no title, or of an open request with dates. If an open request has none, or the stated legal employer hasn't answered, it may also have been held in any month that no record surely covers.
+- Such a title is left unconfirmed if what's missing could clear it (rules 1 and 8), and is a difference if it couldn't. The title may have been held in any month that's allowed by the dates of a record with it or with no title, or of an open request with dates. It may also have been held in any month that no record surely covers, if an open request has no dates, the stated legal employer hasn't answered, or such a record about that company has no dates and went to another job.
 - The note gives the most months that the records with the title allow, which may be 0.
 
 Screening

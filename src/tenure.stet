@@ -31,9 +31,12 @@ pub fn shortfall(job: Size, pairs: Pairs, shared: Shared, case: Case) -> Shortfa
   confirmed = possible_months(titled.filter(one => one.has_both_dates()), case)
   if not time.is_too_brief(confirmed, case.tolerances) { return none }
 
-  // A record with no dates is allowed for by its title, and not as an open request.
-  dated = replies.filter(one => one.has_dates() or not one.is_record())
-  waiting = silence.pending(stated, dated, shared.months)
+  // A record with no dates is like an open request if it may have the title. That's so even if it
+  // went to another job, since a blank or a year can hide the months that this one lacks.
+  undated = pairs.replies.filter(one => is_undated(one) and one.is_about(stated))
+  relevant = replies.filter(one => not is_undated(one))
+    + undated.filter(one => one.title is none or one.has_title_of(stated))
+  waiting = silence.pending(stated, relevant, shared.months)
   held = possible_months(titled, case)
   Shortfall {
     months: time.job.possible.count_in(held),
@@ -53,6 +56,8 @@ fn is_under_another_title(index: Size, job: Size, pairs: Pairs) -> Bool {
 
   true
 }
+
+fn is_undated(one: Received) -> Bool { one.is_record() and not one.has_dates() }
 
 fn possible_months(records: [Received], case: Case) -> List<Months> {
   records.map(one => one.reply.cover(case.stated_on).possible)

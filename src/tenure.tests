@@ -249,3 +249,17 @@ test "a blank date puts no month under another title" {
   expect graded([director()], [clerk, acme("Director", "2022-11", "2022-12")], strict)
     == "unverified"
 }
+
+test "a record with no dates may have the months that a job lacks, even if it went to another" {
+  jobs: List<Job> = [director(), job("Acme", "Director", "2023-01", "2023-06")]
+  replies: List<Reply> = [
+    acme("Clerk", "2012-01", "2015-12"),
+    record("Hays", "Analyst", "", "2022-10", "Acme"),
+    acme("Director", "2022-11", "2022-12"),
+    acme("Director", "2023-01", "2023-06"),
+  ]
+
+  expect graded(jobs, replies) == "minor difference, minor: held for 2 months; verified"
+  expect graded(jobs, replies + [acme(each("Director", ""), "", "")])
+    == "unverified, unconfirmed: Acme hasn't answered for this time; verified"
+}
