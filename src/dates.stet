@@ -115,15 +115,57 @@ pub fn Months.lie_in(self, ranges: [Months]) -> Bool {
 
 // How many of these months are in at least one of the ranges.
 pub fn Months.count_in(self, ranges: [Months]) -> Size {
+  claim result == months_in(@first, @last + 1, ranges)
+
+  sorted = ranges.sorted_by(range => range.first)
   var total = 0, next: Int = @first
-  for range in ranges.sorted_by(range => range.first) {
+  for at, range in sorted {
+    invariant @first <= next <= max(@first, @last + 1) and total == months_in(@first, next, ranges)
+    invariant every month in next..=@last { not is_in(month, sorted[..at]) }
+
     (first, last) = (max(range.first, next), min(range.last, @last))
     if first > last { continue }
+    proof a_run_adds_all_or_none(@first, next, first, ranges)
+    proof a_run_adds_all_or_none(@first, first, last + 1, ranges)
     total += last - first + 1
     next = last + 1
   }
 
+  proof a_run_adds_all_or_none(@first, next, @last + 1, ranges)
   total
+}
+
+pub spec fn is_in(month: Int, ranges: [Months]) -> Bool {
+  any range in ranges { range.first <= month <= range.last }
+}
+
+// How many of the months from `from` until just before `to` are in the ranges.
+pub spec fn months_in(from: Int, to: Int, ranges: [Months]) -> Int {
+  range_list(from, to).count(month => is_in(month, ranges))
+}
+
+// How many of them are in the ranges, and in none of `excluded`.
+pub spec fn months_only_in(from: Int, to: Int, ranges: [Months], excluded: [Months]) -> Int {
+  range_list(from, to).count(month => is_in(month, ranges) and not is_in(month, excluded))
+}
+
+pub proof fn more_ranges_add_their_own_months(from: Int, to: Int, known: [Months], more: [Months]) {
+  decreases max(to - from, 0)
+  claim months_in(from, to, known + more)
+    == months_in(from, to, known) + months_only_in(from, to, more, known)
+
+  if from < to { more_ranges_add_their_own_months(from, to - 1, known, more) }
+}
+
+proof fn a_run_adds_all_or_none(from: Int, middle: Int, to: Int, ranges: [Months]) {
+  require from <= middle
+
+  spec added = months_in(from, to, ranges) - months_in(from, middle, ranges)
+  claim if middle <= to and every month in middle..to { is_in(month, ranges) } {
+    added == to - middle
+  }
+
+  claim if middle <= to and every month in middle..to { not is_in(month, ranges) } { added == 0 }
 }
 
 // The runs of months that lie between these ranges and in none of them, earliest first.
@@ -398,4 +440,34 @@ pub proof fn a_cover_is_by_its_readings(start: Date, end: End, present: Month, m
       and is_reading(earliest, start, end, present)
       and is_reading(latest, start, end, present)
   }
+}
+
+// The rules on titles measure dates with `Cover.as_of`, so this pins it down. However a blank is
+// filled, and whichever month of `stated_on` is the present, it has allowed for that.
+pub proof fn a_cover_allows_for_what_is_unknown(
+  stated_on: Date,
+  present: Month,
+  start: Date,
+  end: End,
+  month: Month,
+) {
+  require stated_on.months().has(present)
+
+  spec known = Cover.new(start, end, present)
+  claim if stated_on is not :year(_) {
+    Cover.as_of(stated_on, start, end).possible.has(month) == known.possible.has(month)
+      and Cover.as_of(stated_on, start, end).sure.has(month) == known.sure.has(month)
+  }
+
+  claim if Cover.as_of(stated_on, start, end).sure.has(month) { known.sure.has(month) }
+  claim if known.possible.has(month) {
+    Cover.as_of(stated_on, start, end).possible.has(month)
+      and Cover.as_of(stated_on, none, end).possible.has(month)
+      and Cover.as_of(stated_on, start, none).possible.has(month)
+      and Cover.as_of(stated_on, none, none).possible.has(month)
+  }
+
+  claim not Cover.as_of(stated_on, none, end).sure.has(month)
+    and not Cover.as_of(stated_on, start, none).sure.has(month)
+    and not Cover.as_of(stated_on, none, none).sure.has(month)
 }

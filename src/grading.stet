@@ -15,6 +15,7 @@ pub fn examine(
   shortfall: Shortfall?,
   tolerances: Tolerances,
 ) -> List<Finding> {
+  proved require shortfall is none or has_title(stated, replies)
   claim if replies.all(one => one.reply.outcome.is_silence) {
     result.size == 1 and result[0].field == :employer and result[0].verdict == :unconfirmed
   }
@@ -54,13 +55,18 @@ pub fn examine(
 
   // Unless it's waived, the title is only settled if a record has it.
   claim if replies.any(one => one.is_record()) {
-    any finding in result {
-      is_title_finding(finding, stated, replies, shared, tolerances)
-    }
+    result.last() is some(title) and is_title_finding(title, stated, replies, shared, tolerances)
   }
 
-  claim if replies.any(one => one.is_record() and one.has_title_of(stated)) {
+  // A title that a record has is only a difference if it was held too briefly.
+  claim if shortfall is none and replies.any(one => one.is_record() and one.has_title_of(stated)) {
     result.all(finding => finding.field != :title or not finding.verdict.is_discrepancy)
+  }
+
+  claim every finding in result {
+    if finding.field == :title and shortfall is some(brief) {
+      finding.reported is not none and is_graded_as(finding.verdict, brief, tolerances)
+    }
   }
 
   claim every finding in result { is_as_written(finding, stated, replies) }
@@ -69,7 +75,10 @@ pub fn examine(
   // Once everyone has answered, nothing is excused.
   claim if silence.all_answered(stated, replies)
       and not (shared.start or shared.end or shared.title or shared.is_for_others) {
-    result.all(finding => is_unexcused(finding, stated, replies, tolerances))
+    result.all(finding => {
+      (finding.field == :title and shortfall is not none)
+        or is_unexcused(finding, stated, replies, tolerances)
+    })
   }
 
   records = replies.filter(received => received.is_record())
@@ -117,9 +126,29 @@ pub fn examine(
     found.push(unconfirmed(:continuity, "no break", note))
   }
 
+  prove if settles_dates(found) {
+    (shared.dated_start or has_close(:start, stated, replies, tolerances))
+      and (shared.dated_end or has_close(:end, stated, replies, tolerances))
+  }
+
+  prove if silence.all_answered(stated, replies) and not (shared.start or shared.end) {
+    found.all(finding => is_unexcused(finding, stated, replies, tolerances))
+  }
+
   title = compare_title(stated, records, shared, tolerances).unless(title_excuse)
-  found.push(if shortfall is some(brief) { as_too_brief(title, brief, tolerances) } else { title })
+  spec others = found
+  found.push(with_shortfall(title, shortfall, tolerances))
+  prove if settles_dates(found) { settles_dates(others) }
   found
+}
+
+pub spec fn has_title(stated: Stated, replies: [Received]) -> Bool {
+  replies.any(one => gives(one.reply, :title) and one.has_title_of(stated))
+}
+
+pub spec fn is_graded_as(verdict: Verdict, shortfall: Shortfall, tolerances: Tolerances) -> Bool {
+  if shortfall.excuse is not none { return verdict == :unconfirmed }
+  verdict.is_discrepancy and (verdict == :major) == (tolerances.different_title == :major)
 }
 
 pub spec fn is_title_finding(
@@ -488,6 +517,7 @@ fn compare_title(
   claim is_title_finding(result, stated, records, shared, tolerances)
   claim result.stated == stated.job.title
   claim if records.any(record => record.has_title_of(stated)) { not result.verdict.is_discrepancy }
+  claim if has_title(stated, records) { result.reported is not none }
   claim if not shared.title and not shared.is_for_others and not records.is_empty() {
     grades_title(result.verdict, stated, records, tolerances)
   }
@@ -550,9 +580,19 @@ fn compare_title(
   if is_incomplete { different.unless("another record leaves the title out") } else { different }
 }
 
-fn as_too_brief(take title: Finding, shortfall: Shortfall, tolerances: Tolerances) -> Finding {
-  note = "held for {shortfall.months.with_noun("month", "months")}"
-  Finding { ..title, verdict: title_verdict(tolerances), note }.unless(shortfall.excuse)
+// Makes a title that a record has a difference after all, if it was held too briefly.
+fn with_shortfall(take title: Finding, shortfall: Shortfall?, tolerances: Tolerances) -> Finding {
+  claim (result.field, result.stated, result.reported)
+    == (title.field, title.stated, title.reported)
+  claim if shortfall is some(brief) {
+    is_graded_as(result.verdict, brief, tolerances)
+  } else {
+    result.verdict == title.verdict
+  }
+
+  brief = shortfall else return title
+  note = "held for {brief.months.with_noun("month", "months")}"
+  Finding { ..title, verdict: title_verdict(tolerances), note }.unless(brief.excuse)
 }
 
 fn title_verdict(tolerances: Tolerances) -> Verdict {

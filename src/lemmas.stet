@@ -1,7 +1,7 @@
 // Proves the rules of rules.stet from the claims of the code that makes a job's report. Each has a
 // lemma of its own, which keeps the searches short.
-import ./cases { Case }
-import ./dates { Months }
+import ./cases { Case, Job, Tolerances }
+import ./dates { Cover, Months }
 import ./doubts { Pairs }
 import ./entries { Received, Stated }
 import ./findings { Finding }
@@ -35,7 +35,8 @@ pub spec fn Working.is_shown_in(self, job: JobReport) -> Bool {
 // Whether the report has the findings that `examine` gave, with at most their discrepancies
 // withdrawn.
 pub spec fn Working.is_graded_in(self, job: JobReport) -> Bool {
-  grading.examine(@stated, @replies, @shared, @shortfall, @case.tolerances) returns _
+  (@shortfall is none or grading.has_title(@stated, @replies))
+    and grading.examine(@stated, @replies, @shared, @shortfall, @case.tolerances) returns _
     and @examined == grading.examine(@stated, @replies, @shared, @shortfall, @case.tolerances)
     and job.grade == findings.grade_of(job.findings, @case.tolerances)
     and job.findings.size == @examined.size
@@ -72,19 +73,6 @@ pub proof fn replies_are_about_it(job: JobReport, working: Working) {
 
   prove every one in working.replies { rules.is_about(one.reply, job.stated, working.case) } by {
     entries.is_about_as_written(one, working.stated, working.case)
-  }
-}
-
-pub proof fn a_held_title_is_no_difference(job: JobReport, working: Working) {
-  require working.gave(job)
-  claim rules.a_held_title_is_no_difference(job, working.case)
-
-  prove every one in working.replies {
-    if one.is_record() {
-      one.has_title_of(working.stated) == rules.has_title(one.reply, job.stated, working.case)
-    }
-  } by {
-    entries.has_title_as_written(one, working.stated, working.case)
   }
 }
 
@@ -127,8 +115,148 @@ pub proof fn verified_dates_are_close(job: JobReport, working: Working, at: Size
   prove if job.grade == :verified { grading.settles_dates(working.examined) }
 }
 
+pub proof fn a_held_title_is_no_difference(
+  job: JobReport,
+  working: Working,
+  at: Size,
+  pairs: Pairs,
+) {
+  require working.gave(job), working.is_for(job, at, pairs)
+  require tenure.is_as_ruled(working.shortfall, at, pairs, working.case)
+  claim rules.a_held_title_is_no_difference(at, job, working.case, pairs.paired)
+  claim rules.a_title_held_throughout_is_no_difference(job, working.case)
+
+  Working { case, .. } = working
+  tenure.titles_are_as_written(at, pairs, case)
+  if not job.replies.any(one => rules.has_title(one.reply, job.stated, case)) { return }
+  if not rules.has_title_difference(job) { return }
+  prove working.examined.any(finding => finding.field == :title and finding.verdict.is_discrepancy)
+  prove working.replies.any(one => one.is_record() and one.has_title_of(working.stated))
+  prove working.shortfall is not none
+  prove working.shortfall is some(brief) and brief.excuse is none
+  prove rules.is_too_brief(:or_no_title, at, job.stated, case, pairs.paired)
+  some_month_lacks_the_title(job, working, at, pairs)
+}
+
+proof fn some_month_lacks_the_title(job: JobReport, working: Working, at: Size, pairs: Pairs) {
+  require working.is_shown_in(job), working.is_for(job, at, pairs)
+  require rules.is_too_brief(:or_no_title, at, job.stated, working.case, pairs.paired)
+  claim not rules.is_held_throughout(job, working.case)
+
+  Working { case, .. } = working
+  held = rules.months_held(:or_no_title, at, job.stated, case, pairs.paired)
+  cover = job.stated.cover(case.stated_on)
+  prove every one in job.replies {
+    if rules.has_title(one.reply, job.stated, case) {
+      held.has(one.reply.cover(case.stated_on).possible)
+    }
+  }
+
+  what_brief_means(
+    cover,
+    held,
+    rules.months_under_others(at, job.stated, case, pairs.paired),
+    case.tolerances,
+  )
+}
+
+proof fn what_brief_means(job: Cover, held: [Months], others: [Months], tolerances: Tolerances) {
+  claim if rules.is_brief(job, held, others, tolerances) {
+    tolerances.title_months > 0
+      and not others.is_empty()
+      and any month in job.sure.first..=job.sure.last { not dates.is_in(month, held) }
+  }
+}
+
+pub proof fn brief_titles_are_found(job: JobReport, working: Working, at: Size, pairs: Pairs) {
+  require working.gave(job), working.is_for(job, at, pairs)
+  require tenure.is_as_ruled(working.shortfall, at, pairs, working.case)
+  require is_unexcused_if_exact(job, working)
+  claim rules.brief_titles_are_found(at, job, working.case, pairs.paired)
+
+  Working { case, stated, replies, .. } = working
+  if not job.replies.any(one => rules.has_title(one.reply, job.stated, case)) { return }
+  if not rules.is_too_brief(:both_dates, at, job.stated, case, pairs.paired) { return }
+  is_brief_for_a_reason(at, job.stated, case, pairs.paired)
+  prove working.shortfall is not none
+  prove working.replies.any(one => one.is_record())
+  prove working.examined[working.examined.size - 1].field == :title
+  prove job.findings[working.examined.size - 1].field == :title
+  prove job.grade != :verified
+  if not rules.is_answered_in_full(at, job, case, pairs.paired) { return }
+  nothing_excuses_full_answers(job, working, at, pairs)
+  if not job.replies.all(one => rules.gives(one.reply, :title)) or rules.has_undated_record(case) {
+    return
+  }
+
+  prove replies == pairs.paired[at].map(index => pairs.replies[index])
+  prove every i, one in pairs.replies {
+    one.reply == case.replies[i] and (one.has_dates() or not one.is_record())
+  }
+
+  prove every i, one in replies {
+    one.reply == job.replies[i].reply and one.is_as_written(case)
+  }
+
+  prove every i, one in replies {
+    rules.gives(job.replies[i].reply, :title) and one.title is not none
+  }
+
+  prove tenure.has_nothing_missing(at, pairs)
+  brief = working.shortfall else return
+  title = job.findings[job.findings.size - 1]
+  prove title.field == :title and brief.excuse is none
+  prove grading.is_graded_as(title.verdict, brief, case.tolerances)
+  prove title.verdict.is_discrepancy
+    and (title.verdict == :major) == (case.tolerances.different_title == :major)
+}
+
 pub proof fn verified_title_stands(job: JobReport, working: Working, at: Size, pairs: Pairs) {
   require working.gave(job), working.is_for(job, at, pairs)
+  claim rules.verified_title_stands(at, job, working.case, pairs.paired)
+  claim rules.blank_dates_verify_no_title(at, job, working.case, pairs.paired)
+
+  if job.grade != :verified { return }
+  a_verified_title_is_settled(job, working)
+  title = working.examined.last() else return
+  a_settled_title_stands(title, job, working, at, pairs)
+}
+
+spec fn settles_title(finding: Finding, working: Working) -> Bool {
+  Working { case, stated, replies, shared, .. } = working
+  grading.is_title_finding(finding, stated, replies, shared, case.tolerances)
+    and (finding.verdict is :agrees | :harmless
+      or (finding.reported is none and not case.tolerances.requires_title))
+}
+
+proof fn a_verified_title_is_settled(job: JobReport, working: Working) {
+  require working.gave(job), job.grade == :verified
+  claim working.examined.last() is some(title) and settles_title(title, working)
+  claim working.replies.any(one => rules.gives_both_dates(one.reply))
+
+  Working { case, stated, replies, shared, .. } = working
+  prove working.replies.any(one => one.is_record())
+  prove working.examined.last() is some(title)
+    and grading.is_title_finding(title, stated, replies, shared, case.tolerances)
+
+  prove every i, finding in working.examined {
+    job.findings[i].follows(finding)
+      and if finding.field == :title {
+        finding.verdict is :agrees | :harmless
+          or (finding.reported is none and not working.case.tolerances.requires_title)
+      }
+  }
+}
+
+proof fn a_settled_title_stands(
+  title: Finding,
+  job: JobReport,
+  working: Working,
+  at: Size,
+  pairs: Pairs,
+) {
+  require working.is_shown_in(job), working.is_for(job, at, pairs), settles_title(title, working)
+  require working.replies.any(one => rules.gives_both_dates(one.reply))
   claim rules.verified_title_stands(at, job, working.case, pairs.paired)
   claim rules.blank_dates_verify_no_title(at, job, working.case, pairs.paired)
 
@@ -219,24 +347,25 @@ proof fn is_for_others_as_written(job: JobReport, working: Working, at: Size, pa
   }
 }
 
-pub proof fn full_answers_are_graded(job: JobReport, working: Working, at: Size, pairs: Pairs) {
-  require working.gave(job), working.is_for(job, at, pairs)
-  require if not working.shared.is_for_others
+pub spec fn is_unexcused_if_exact(job: JobReport, working: Working) -> Bool {
+  if not working.shared.is_for_others
       and working.replies.all(one => one.is_record())
       and working.replies.any(one => doubts.is_exact(one, working.stated)) {
     job.findings == working.examined
   }
+}
 
-  claim rules.full_answers_are_graded(at, job, working.case, pairs.paired)
+proof fn nothing_excuses_full_answers(job: JobReport, working: Working, at: Size, pairs: Pairs) {
+  require working.gave(job), working.is_for(job, at, pairs), is_unexcused_if_exact(job, working)
+  require rules.is_answered_in_full(at, job, working.case, pairs.paired)
+  claim silence.all_answered(working.stated, working.replies)
+  claim not (working.shared.start
+    or working.shared.end
+    or working.shared.title
+    or working.shared.is_for_others)
+  claim job.findings == working.examined
 
-  Working { case, stated, replies, shared, .. } = working
-  if not rules.is_answered_in_full(at, job, case, pairs.paired) { return }
-  prove every one in replies {
-    one.has_title_of(stated) == rules.has_title(one.reply, job.stated, case)
-  } by {
-    entries.has_title_as_written(one, stated, case)
-  }
-
+  Working { case, stated, replies, .. } = working
   prove every one in replies {
     one.sender.matches(stated.payer)
       == rules.is_one_company(one.reply.employer, job.stated.agency else job.stated.employer, case)
@@ -245,11 +374,46 @@ pub proof fn full_answers_are_graded(job: JobReport, working: Working, at: Size,
   }
 
   is_for_others_as_written(job, working, at, pairs)
-  prove silence.all_answered(stated, replies)
-  prove not (shared.start or shared.end or shared.title or shared.is_for_others)
-  prove job.findings == working.examined
-  prove job.findings.all(finding => grading.is_unexcused(finding, stated, replies, case.tolerances))
+}
+
+pub proof fn full_answers_are_graded(job: JobReport, working: Working, at: Size, pairs: Pairs) {
+  require working.gave(job), working.is_for(job, at, pairs), is_unexcused_if_exact(job, working)
+  require tenure.is_as_ruled(working.shortfall, at, pairs, working.case)
+  claim rules.full_answers_are_graded(at, job, working.case, pairs.paired)
+
+  Working { case, stated, replies, shortfall, .. } = working
+  if not rules.is_answered_in_full(at, job, case, pairs.paired) { return }
+  prove every one in replies {
+    one.has_title_of(stated) == rules.has_title(one.reply, job.stated, case)
+  } by {
+    entries.has_title_as_written(one, stated, case)
+  }
+
+  nothing_excuses_full_answers(job, working, at, pairs)
+  if shortfall is not none { is_brief_for_a_reason(at, job.stated, case, pairs.paired) }
+
+  prove if job.replies.size == 1 { shortfall is none }
+  prove job.findings.all(finding => {
+    (finding.field == :title and shortfall is not none)
+      or grading.is_unexcused(finding, stated, replies, case.tolerances)
+  })
+
   prove job.findings.all(finding => rules.is_graded(finding, job, case))
+}
+
+proof fn is_brief_for_a_reason(at: Size, job: Job, case: Case, paired: [List<Size>]) {
+  require rules.is_too_brief(:both_dates, at, job, case, paired)
+  claim case.tolerances.title_months > 0
+  claim any index in rules.positions_for(at, case, paired) {
+    not rules.has_title(case.replies[index], job, case)
+  }
+
+  what_brief_means(
+    job.cover(case.stated_on),
+    rules.months_held(:both_dates, at, job, case, paired),
+    rules.months_under_others(at, job, case, paired),
+    case.tolerances,
+  )
 }
 
 // Records that reach both ends of a job, and have no break between them, confirm all of it.

@@ -64,7 +64,15 @@ pub fn compare(case: Case) -> Report {
   }
 
   claim every job in result.jobs { rules.others_answers_leave_it_unverified(job, case) }
-  claim every job in result.jobs { rules.a_held_title_is_no_difference(job, case) }
+  claim every at, job in result.jobs {
+    rules.a_held_title_is_no_difference(at, job, case, rules.pairing_of(result))
+  }
+
+  claim every job in result.jobs { rules.a_title_held_throughout_is_no_difference(job, case) }
+  claim every at, job in result.jobs {
+    rules.brief_titles_are_found(at, job, case, rules.pairing_of(result))
+  }
+
   claim every job in result.jobs { rules.versions_are_as_written(job) }
   claim every job in result.jobs { rules.every_part_is_compared(job) }
   claim every job in result.jobs { rules.grade_follows_findings(job) }
@@ -113,7 +121,9 @@ fn report_on(at: Size, pairs: Pairs, case: Case) -> JobReport {
   claim rules.other_titles_need_a_promotion(at, result, case, pairs.paired)
   claim rules.full_answers_are_graded(at, result, case, pairs.paired)
   claim rules.others_answers_leave_it_unverified(result, case)
-  claim rules.a_held_title_is_no_difference(result, case)
+  claim rules.a_held_title_is_no_difference(at, result, case, pairs.paired)
+  claim rules.a_title_held_throughout_is_no_difference(result, case)
+  claim rules.brief_titles_are_found(at, result, case, pairs.paired)
   claim rules.versions_are_as_written(result)
   claim rules.every_part_is_compared(result)
   claim rules.grade_follows_findings(result)
@@ -147,7 +157,8 @@ fn report_on(at: Size, pairs: Pairs, case: Case) -> JobReport {
   proof lemmas.replies_are_about_it(job, working)
   proof lemmas.full_answers_are_graded(job, working, at, pairs)
   proof lemmas.others_answers_leave_it_unverified(job, working, at, pairs)
-  proof lemmas.a_held_title_is_no_difference(job, working)
+  proof lemmas.a_held_title_is_no_difference(job, working, at, pairs)
+  proof lemmas.brief_titles_are_found(job, working, at, pairs)
   proof lemmas.versions_are_as_written(job, working)
   proof lemmas.grade_follows_findings(job, working)
   proof lemmas.verified_dates_are_close(job, working, at, pairs)

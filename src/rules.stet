@@ -3,10 +3,11 @@
 //
 // They're opaque so that its proof only has to pass them on from `report_on`.
 import ./cases { Case, Job, Reply, Tolerances }
-import ./dates { Date, Period }
+import ./dates { Cover, Date, Months, Period }
 import ./findings { Field, Finding }
 import ./names
 import ./references { JobReport, Listed, Report }
+import ./tenure { Counting }
 
 // A job that only met with silence is unverified, and nothing in it is called a discrepancy.
 pub spec fn silence_is_no_discrepancy(job: JobReport) -> Bool {
@@ -235,11 +236,138 @@ pub spec fn matches(reply: Reply, job: Job, case: Case) -> Bool {
   is_about(reply, job, case) and gives_both_dates(reply) and bears_out(reply, job, case)
 }
 
-// A title that any of the job's records has, or an equivalent of it, is never a difference.
-pub spec fn a_held_title_is_no_difference(job: JobReport, case: Case) -> Bool {
+// A title that any of the job's records has, or an equivalent of it, is only a difference if the
+// client sets `title_months`, and it was held too briefly whatever the blanks would have said.
+pub spec fn a_held_title_is_no_difference(
+  at: Int,
+  job: JobReport,
+  case: Case,
+  paired: [List<Size>],
+) -> Bool {
   opaque
-  if job.replies.any(one => has_title(one.reply, job.stated, case)) {
-    job.findings.all(finding => finding.field != :title or not finding.verdict.is_discrepancy)
+  if job.replies.any(one => has_title(one.reply, job.stated, case)) and has_title_difference(job) {
+    case.tolerances.title_months > 0 and is_too_brief(:or_no_title, at, job.stated, case, paired)
+  }
+}
+
+pub spec fn has_title_difference(job: JobReport) -> Bool {
+  job.findings.any(finding => finding.field == :title and finding.verdict.is_discrepancy)
+}
+
+// A title is never a difference if records with it take in the whole job, however short that is.
+pub spec fn a_title_held_throughout_is_no_difference(job: JobReport, case: Case) -> Bool {
+  opaque
+  if job.replies.any(one => has_title(one.reply, job.stated, case))
+      and is_held_throughout(job, case) {
+    not has_title_difference(job)
+  }
+}
+
+pub spec fn is_held_throughout(job: JobReport, case: Case) -> Bool {
+  months = job.stated.cover(case.stated_on).sure
+  every month in months.first..=months.last {
+    any one in job.replies {
+      has_title(one.reply, job.stated, case) and one.reply.cover(case.stated_on).possible.has(month)
+    }
+  }
+}
+
+// A job isn't verified if its records with both dates give it its title too briefly. If nothing
+// about it is left open, that's a difference, of the grade that the client chose.
+pub spec fn brief_titles_are_found(
+  at: Int,
+  job: JobReport,
+  case: Case,
+  paired: [List<Size>],
+) -> Bool {
+  opaque
+  if job.replies.any(one => has_title(one.reply, job.stated, case))
+      and is_too_brief(:both_dates, at, job.stated, case, paired) {
+    job.grade != :verified
+      and if is_answered_in_full(at, job, case, paired)
+          and job.replies.all(one => gives(one.reply, :title))
+          and not has_undated_record(case) {
+            job.findings.any(
+              finding => finding.field == :title
+                and finding.verdict.is_discrepancy
+                and (finding.verdict == :major) == (case.tolerances.different_title == :major)
+            )
+          }
+  }
+}
+
+pub spec fn has_undated_record(case: Case) -> Bool {
+  case.replies.any(
+    reply => reply.outcome == :confirmed and reply.start is none and reply.end is none
+  )
+}
+
+// Whether the job's records give it its title for too few months, if just these ones count.
+pub spec fn is_too_brief(
+  counting: Counting,
+  at: Int,
+  job: Job,
+  case: Case,
+  paired: [List<Size>],
+) -> Bool {
+  is_brief(
+    job.cover(case.stated_on),
+    months_held(counting, at, job, case, paired),
+    months_under_others(at, job, case, paired),
+    case.tolerances,
+  )
+}
+
+// Whether fewer than `title_months` of the months that a job may cover are held, and more than
+// `harmless_months` of the rest that it surely covers are under other titles.
+pub spec fn is_brief(job: Cover, held: [Months], others: [Months], tolerances: Tolerances) -> Bool {
+  opaque
+  dates.months_in(job.possible.first, job.possible.last + 1, held) < tolerances.title_months
+    and dates.months_only_in(job.sure.first, job.sure.last + 1, others, held)
+      > tolerances.harmless_months
+}
+
+pub spec fn months_held(
+  counting: Counting,
+  at: Int,
+  job: Job,
+  case: Case,
+  paired: [List<Size>],
+) -> [Months] {
+  opaque
+  positions_for(at, case, paired)
+    .filter(index => counts(case.replies[index], counting, job, case))
+    .map(index => case.replies[index].cover(case.stated_on).possible)
+}
+
+pub spec fn counts(reply: Reply, counting: Counting, job: Job, case: Case) -> Bool {
+  match counting {
+    :both_dates => has_title(reply, job, case) and gives_both_dates(reply)
+    :any_dates => has_title(reply, job, case)
+    :or_no_title =>
+      has_title(reply, job, case) or (reply.outcome == :confirmed and not gives(reply, :title))
+  }
+}
+
+pub spec fn months_under_others(at: Int, job: Job, case: Case, paired: [List<Size>]) -> [Months] {
+  opaque
+  positions_for(at, case, paired)
+    .filter(
+      index => gives(case.replies[index], :title)
+        and not has_title(case.replies[index], job, case)
+        and not is_followed(index, at, job, case, paired)
+    )
+    .map(index => case.replies[index].cover(case.stated_on).sure)
+}
+
+// The positions of the job's replies in the case.
+pub spec fn positions_for(at: Int, case: Case, paired: [List<Size>]) -> [Size] {
+  claim every index in result { index < case.replies.size }
+
+  if 0 <= at < paired.size and paired[at].all(index => index < case.replies.size) {
+    paired[at]
+  } else {
+    []
   }
 }
 

@@ -5,7 +5,8 @@
 import ./cases { Case, Tolerances }
 import ./dates { Cover, Months }
 import ./doubts { Pairs }
-import ./entries { Received }
+import ./entries { Received, Stated }
+import ./rules
 import ./sharing { Shared }
 import ./silence { Pending }
 
@@ -13,81 +14,213 @@ import ./silence { Pending }
 // missing answer could clear it.
 pub data Shortfall { months: Size, excuse: Text? }
 
+// Which records count toward a title: those that have it and both dates, all that have it, or
+// those that give no title as well.
+pub type Counting = both_dates | any_dates | or_no_title
+
 // Returns none unless a record has the job's title, and it was held too briefly.
 pub fn shortfall(job: Size, pairs: Pairs, shared: Shared, case: Case) -> Shortfall? {
-  stated = pairs.jobs[job]
-  replies = pairs.paired[job].map(index => pairs.replies[index])
-  records = replies.filter(one => one.is_record())
-  titled = records.filter(one => one.has_title_of(stated))
-  if case.tolerances.title_months == 0 or titled.is_empty() { return none }
+  proved require is_of(job, pairs, case)
+  claim is_as_ruled(result, job, pairs, case)
 
-  others = pairs.paired[job].filter(index => is_under_another_title(index, job, pairs))
-  time = Time {
-    job: stated.job.cover(case.stated_on),
-    under_others: others.map(index => pairs.replies[index].reply.cover(case.stated_on).sure),
-  }
+  if case.tolerances.title_months == 0 { return none }
+  held = months_held(:any_dates, job, pairs, case)
+  if held.is_empty() { return none }
 
   // A blank date confirms nothing, so only the records with both can clear the title.
-  confirmed = possible_months(titled.filter(one => one.has_both_dates()), case)
-  if not time.is_too_brief(confirmed, case.tolerances) { return none }
-
-  // A record with no dates is like an open request if it may have the title. That's so even if it
-  // went to another job, since a blank or a year can hide the months that this one lacks.
-  undated = pairs.replies.filter(one => is_undated(one) and one.is_about(stated))
-  relevant = replies.filter(one => not is_undated(one))
-    + undated.filter(one => one.title is none or one.has_title_of(stated))
-  waiting = silence.pending(stated, relevant, shared.months)
-  held = possible_months(titled, case)
-  Shortfall {
-    months: time.job.possible.count_in(held),
-    excuse: time.excuse(held, records, waiting, case),
+  time = Time {
+    job: case.jobs[job].cover(case.stated_on),
+    others: months_under_others(job, pairs, case),
   }
+
+  if not time.is_too_brief(months_held(:both_dates, job, pairs, case), case.tolerances) {
+    return none
+  }
+
+  with_blanks = months_held(:or_no_title, job, pairs, case)
+  excuse: Text? = if not time.is_too_brief(held, case.tolerances) {
+    "its record leaves a date out"
+  } else if not time.is_too_brief(with_blanks, case.tolerances) {
+    "another record leaves the title out"
+  } else {
+    records = pairs.paired[job].filter(index => pairs.replies[index].is_record())
+    answered = records.map(index => case.replies[index].cover(case.stated_on).sure)
+    time.silence_excuse(with_blanks, answered, awaited(job, pairs, shared), case.tolerances)
+  }
+
+  Shortfall { months: time.job.possible.count_in(held), excuse }
 }
 
-// A record that runs on into the next job may give only the last title.
-fn is_under_another_title(index: Size, job: Size, pairs: Pairs) -> Bool {
-  (record, stated) = (pairs.replies[index], pairs.jobs[job])
-  if not record.is_record() or record.title is none or record.has_title_of(stated) { return false }
-  for other, next in pairs.jobs {
-    if other != job and next.period.follows(stated.period) and pairs.paired[other].has(index) {
-      return false
+fn months_held(counting: Counting, job: Size, pairs: Pairs, case: Case) -> List<Months> {
+  proved require is_of(job, pairs, case)
+  claim result == rules.months_held(counting, job, case.jobs[job], case, pairs.paired)
+  claim if counting == :any_dates { result.is_empty() != has_title(job, pairs, case) }
+  claim if has_nothing_missing(job, pairs) { result == months_with_title(job, pairs, case) }
+
+  proof titles_are_as_written(job, pairs, case)
+  prove rules.positions_for(job, case, pairs.paired) == pairs.paired[job]
+  prove every index in pairs.paired[job] {
+    counts(pairs.replies[index], counting, pairs.jobs[job])
+      == rules.counts(case.replies[index], counting, case.jobs[job], case)
+  }
+
+  prove if has_nothing_missing(job, pairs) {
+    every index in pairs.paired[job] {
+      counts(pairs.replies[index], counting, pairs.jobs[job])
+        == pairs.replies[index].has_title_of(pairs.jobs[job])
     }
   }
 
-  true
+  pairs.paired[job]
+    .filter(index => counts(pairs.replies[index], counting, pairs.jobs[job]))
+    .map(index => case.replies[index].cover(case.stated_on).possible)
+}
+
+fn counts(one: Received, counting: Counting, stated: Stated) -> Bool {
+  one.is_record() and match counting {
+    :both_dates => one.has_title_of(stated) and one.has_both_dates()
+    :any_dates => one.has_title_of(stated)
+    :or_no_title => one.has_title_of(stated) or one.title is none
+  }
+}
+
+// A record that's shared with a job that follows is left out, since it may give only the last
+// title.
+fn months_under_others(job: Size, pairs: Pairs, case: Case) -> List<Months> {
+  proved require is_of(job, pairs, case)
+  claim result == rules.months_under_others(job, case.jobs[job], case, pairs.paired)
+
+  proof titles_are_as_written(job, pairs, case)
+  prove every index in pairs.paired[job] {
+    sharing.is_followed(index, job, pairs.jobs, pairs.paired)
+      == rules.is_followed(index, job, case.jobs[job], case, pairs.paired)
+  }
+
+  pairs.paired[job]
+    .filter(index => {
+      one = pairs.replies[index]
+      one.is_record()
+        and not counts(one, :or_no_title, pairs.jobs[job])
+        and not is_followed(index, job, pairs)
+    })
+    .map(index => case.replies[index].cover(case.stated_on).sure)
+}
+
+fn is_followed(index: Size, job: Size, pairs: Pairs) -> Bool {
+  proved require job < pairs.jobs.size and pairs.paired.size == pairs.jobs.size
+  claim result == sharing.is_followed(index, job, pairs.jobs, pairs.paired)
+
+  for other, next in pairs.jobs {
+    if other != job
+        and pairs.paired[other].has(index)
+        and next.period.follows(pairs.jobs[job].period) {
+      return true
+    }
+  }
+
+  false
+}
+
+// A record with no dates is like an open request if it may have the title. That's so even if it
+// went to another job, since a blank or a year can hide the months that this one lacks.
+fn awaited(job: Size, pairs: Pairs, shared: Shared) -> List<Pending> {
+  proved require job < pairs.jobs.size and pairs.paired.size == pairs.jobs.size
+  proved require every index in pairs.paired[job] { index < pairs.replies.size }
+  claim if is_all_answered(job, pairs) { result.is_empty() }
+
+  stated = pairs.jobs[job]
+  own = pairs.paired[job].map(index => pairs.replies[index]).filter(one => not is_undated(one))
+  undated = pairs.replies.filter(
+    one => is_undated(one) and one.is_about(stated) and counts(one, :or_no_title, stated)
+  )
+  prove if is_all_answered(job, pairs) { silence.all_answered(stated, own + undated) }
+  silence.pending(stated, own + undated, shared.months)
 }
 
 fn is_undated(one: Received) -> Bool { one.is_record() and not one.has_dates() }
 
-fn possible_months(records: [Received], case: Case) -> List<Months> {
-  records.map(one => one.reply.cover(case.stated_on).possible)
-}
-
 // A job's months, and those that its records put under other titles.
-data Time { job: Cover, under_others: List<Months> }
+data Time { job: Cover, others: List<Months> }
 
 // Whether the title is a difference if it was held in just these months.
 fn Time.is_too_brief(self, held: [Months], tolerances: Tolerances) -> Bool {
-  remaining = @job.sure.count_in(held + @under_others) - @job.sure.count_in(held)
+  claim result == rules.is_brief(@job, held, @others, tolerances)
+
+  proof dates.more_ranges_add_their_own_months(@job.sure.first, @job.sure.last + 1, held, @others)
+  remaining = @job.sure.count_in(held + @others) - @job.sure.count_in(held)
   @job.possible.count_in(held) < tolerances.title_months and remaining > tolerances.harmless_months
 }
 
-// Says what's missing, if the title needn't be a difference once that's known.
-fn Time.excuse(self, held: [Months], records: [Received], waiting: [Pending], case: Case) -> Text? {
-  tolerances = case.tolerances
-  if not @is_too_brief(held, tolerances) { return "its record leaves a date out" }
+// Says whose answer could clear the title, if anyone's could. `answered` has the months that the
+// job's records surely cover.
+fn Time.silence_excuse(
+  self,
+  held: [Months],
+  answered: [Months],
+  waiting: [Pending],
+  tolerances: Tolerances,
+) -> Text? {
+  claim if waiting.is_empty() { result is none }
 
-  with_blanks = held + possible_months(records.filter(one => one.title is none), case)
-  if not @is_too_brief(with_blanks, tolerances) { return "another record leaves the title out" }
-
-  with_requests = with_blanks + waiting.filter(one => one.is_dated).map(one => one.months)
+  with_requests = held + waiting.filter(one => one.is_dated).map(one => one.months)
   if not @is_too_brief(with_requests, tolerances) {
     return silence.dated_excuse(waiting, @job.possible)
   }
 
   // An answer that wasn't asked for by dates could be about any month that no record has.
-  answered = records.map(one => one.reply.cover(case.stated_on).sure)
   lacking = @job.possible.count() - @job.possible.count_in(with_requests + answered)
   if @job.possible.count_in(with_requests) + lacking < tolerances.title_months { return none }
   silence.excuse(waiting.filter(one => not one.is_dated), @job.possible)
+}
+
+pub spec fn is_of(job: Size, pairs: Pairs, case: Case) -> Bool {
+  entries.are_of(case, pairs.jobs, pairs.replies)
+    and job < pairs.jobs.size
+    and pairs.paired.size == pairs.jobs.size
+    and every index in pairs.paired[job] { index < pairs.replies.size }
+}
+
+// Whether this is the job's shortfall, in the words of rules.stet.
+pub spec fn is_as_ruled(found: Shortfall?, job: Size, pairs: Pairs, case: Case) -> Bool {
+  if not is_of(job, pairs, case) { return false }
+  is_short = case.tolerances.title_months > 0
+    and has_title(job, pairs, case)
+    and rules.is_too_brief(:both_dates, job, case.jobs[job], case, pairs.paired)
+  brief = found else return not is_short
+  is_short
+    and if brief.excuse is none {
+      rules.is_too_brief(:or_no_title, job, case.jobs[job], case, pairs.paired)
+    } else {
+      not has_nothing_missing(job, pairs)
+    }
+}
+
+pub spec fn has_title(job: Size, pairs: Pairs, case: Case) -> Bool {
+  pairs.paired[job].any(index => rules.has_title(case.replies[index], case.jobs[job], case))
+}
+
+pub spec fn is_all_answered(job: Size, pairs: Pairs) -> Bool {
+  silence.all_answered(pairs.jobs[job], pairs.paired[job].map(index => pairs.replies[index]))
+    and pairs.replies.all(one => one.has_dates() or not one.is_record())
+}
+
+pub spec fn has_nothing_missing(job: Size, pairs: Pairs) -> Bool {
+  is_all_answered(job, pairs)
+    and pairs.paired[job].all(index => pairs.replies[index].title is not none)
+}
+
+spec fn months_with_title(job: Size, pairs: Pairs, case: Case) -> [Months] {
+  pairs.paired[job]
+    .filter(index => pairs.replies[index].has_title_of(pairs.jobs[job]))
+    .map(index => case.replies[index].cover(case.stated_on).possible)
+}
+
+pub proof fn titles_are_as_written(job: Size, pairs: Pairs, case: Case) {
+  require is_of(job, pairs, case)
+  claim every index in pairs.paired[job] {
+    (pairs.replies[index].is_record() and pairs.replies[index].has_title_of(pairs.jobs[job]))
+      == rules.has_title(case.replies[index], case.jobs[job], case)
+  } by {
+    entries.has_title_as_written(pairs.replies[index], pairs.jobs[job], case)
+  }
 }
