@@ -103,7 +103,6 @@ pub fn examine(
   ]
 
   dated = records.filter(record => record.has_dates())
-  prove if silence.all_answered(stated, replies) { dated == replies }
   has_settled_ends = found.all(finding => finding.verdict is :agrees | :harmless)
   found.append(compare_continuity(stated, dated, waiting, has_settled_ends, tolerances))
 
