@@ -532,6 +532,7 @@ fn compare_title(
   }
 
   prove if titles.is_empty() { not records.any(one => gives(one.reply, :title)) }
+  prove if records.all(record => record.reply.given_title() is none) { titles.is_empty() }
   if titles.is_empty() { return unconfirmed(:title, stated.job.title, "not given") }
 
   reported = titles.keys().join(", then ")

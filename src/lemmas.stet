@@ -398,7 +398,9 @@ pub proof fn full_answers_are_graded(job: JobReport, working: Working, at: Size,
       or grading.is_unexcused(finding, stated, replies, case.tolerances)
   })
 
-  prove job.findings.all(finding => rules.is_graded(finding, job, case))
+  prove every finding in job.findings { rules.is_graded(finding, job, case) } by {
+    cases finding.field
+  }
 }
 
 proof fn is_brief_for_a_reason(at: Size, job: Job, case: Case, paired: [List<Size>]) {
