@@ -64,3 +64,25 @@ awk 'BEGIN {
 grep -qx 'Screening 2960-01 to 3009-12: INCOMPLETE' out
 test "$(tail -n 3 out | head -n 1)" = \
   "  Months: 480 confirmed, 0 disputed, 0 unconfirmed, 0 unstated, 60 explained, 0 unclear, 60 gap."
+
+# The long history with a promotion in each job's seventh month, so that every title is too brief.
+sed 's/"start": "\([0-9]*\)", "end": "[0-9]*"}/"start": "\1-01", "end": "\1-12"}/g
+  s/"start": "[0-9]*-01", "end": "[0-9]*-06"/&, "title": "Porter"/g
+  s/"start": "[0-9]*-07"/&, "title": "Clerk"/g
+  s/}$/, "tolerances": {"title_months": 7}}/' long.json > brief.json
+"$PROGRAM" brief.json > out
+test "$(grep -c 'Porter, then Clerk  minor: held for 6 months$' out)" = 2000
+
+# One job that takes in the whole calendar, with another title in every second year's record.
+awk 'BEGIN {
+  printf "{\"stated_on\": \"9999-12\", \"tolerances\": {\"title_months\": 60001}, \"jobs\": ["
+  printf "{\"employer\": \"Acme\", \"title\": \"Clerk\", \"start\": \"0000-01\", \"end\": \"present\"}"
+  printf "], \"replies\": ["
+  record = "%s{\"employer\": \"Acme\", \"outcome\": \"confirmed\", \"title\": \"%s\", "
+  for (year = 0; year < 10000; year++)
+    printf record "\"start\": \"%04d-01\", \"end\": \"%04d-12\"}",
+      (year > 0 ? "," : ""), (year % 2 ? "Clerk" : "Porter"), year, year
+  print "]}"
+}' > calendar.json
+"$PROGRAM" calendar.json > out
+grep -q 'Porter, then Clerk  minor: held for 60,000 months$' out
