@@ -40,6 +40,13 @@ A reply's title counts as not given if the whole of it is one of these: N/A, non
 | `different_title` | `minor` | Or `major` |
 | `no_record` | `major` | The grade if the employer has no record. Or `minor` or `unverified` |
 | `requires_title` | `false` | Whether a job stays unverified until its title is confirmed |
+| `title_months` | 0 | How many of a job's months its title must have been held for. A whole number, 0 or more |
+
+A job that spans promotions may be stated under any title held in it. But that title is a difference, graded by `different_title`, if it and its equivalents were held for fewer than `title_months` of the job's months, and more than `harmless_months` of the rest were under other titles. With 12, "Director, 2012 to 2022" for someone who was a clerk until the last two months has this row:
+
+      title     Director   Clerk, then Director  minor: held for 2 months
+
+A record's first and last months both count, "present" runs through the month of `stated_on`, and years are read as favorably as they allow. If a blank or an unanswered request could clear the title, it's left unconfirmed instead.
 
 [NOTES.md](NOTES.md) has the finer rules.
 
@@ -85,7 +92,9 @@ Consecutive months with the same status and sources make a *run*. It's *open* if
 In the library's report and the JSON, `screening` has `start`, `end`, `complete` and `runs`, oldest first. Each run has `start`, `end`, `months`, `status`, `open` and `sources`.
 
 ## Limits
-- **A blank date can make a difference beside other replies.** It's only promised not to if it's on the company's one reply. If the job is stated from 2015, Acme answers "from 2012" and an agency declines, that's a major difference, though "2012 to 2013" would be unmatched.
+- **A blank date can make a difference beside other replies.** It's only promised not to if it's on the company's one reply. If the job is stated from 2015, Acme answers "from 2012" and an agency declines, that's a major difference, though "2012 to 2013" would be unmatched. A blank date can also send a record to the wrong job, and so give an honest candidate a difference.
+- **A late promotion can't be seen in one record.** A record's title is taken to hold for all of its months. So `title_months` finds nothing where the employer gives one record with the last title.
+- **A record that's shared with a job that follows isn't time under another title,** since it may give only the last one. Nor does it add to the time under the job's own, unless it has that title.
 - **A promotion that each side dates differently is a difference.** If the candidate states Clerk from 2015-03 and Manager from 2016-07, and Acme has Manager from 2015-12, the Manager job's start differs. The candidate may be honest, if each side lists a change that the other doesn't.
 - **A request that's still open needs dates.** An employer's answer settles its own undated refusal or silence, under any of its aliases. If the job is 2015 to 2018, and Acme confirms 2015 to 2016 and declines with no dates, the end is a major difference. Date the request by the missing months to keep them unconfirmed.
 - **A long gap between jobs that share a record is harmless.** "2010 to 2012" and "2018 to 2020" are both verified by "2010 to 2020", since an employer may give a rehire's first and last days.
@@ -135,10 +144,14 @@ A job is only verified if
 
 Differences
 - A job has a minor or a major difference exactly when one of its findings does, and every such finding has an employer's version. A job with a record has a finding for its employer, start, end and title.
-- A title that one of the job's records has, or an equivalent, is never a difference.
 - Say that none of a job's records has its title, and each matches another job that's held at once with it: it's about that company, has that title or an equivalent, and gives both dates within `harmless_months`. Then the job is unverified, with no difference.
 - Every finding shows the candidate's version as they stated it. An employer's date is one that a record of that job gave, and "no record" is only shown if one of its replies said so.
 - Say that a job's replies are all records that no other job has, that one is from the stated legal employer, and that they and the job give both dates to the month. Then, unless they all match other jobs in that way, each date is graded by the tolerances and the nearest record, and a title that every record contradicts is a difference. If there's just one record, and it has the title and is within `harmless_months` on both dates, the job is verified.
+
+Time in a title, if one of the job's records has its title or an equivalent. It's *too brief* if it may have been held in fewer than `title_months` of the job's months, and more than `harmless_months` of the rest are surely in records with other titles that no following job shares.
+- It's never a difference if `title_months` is 0, or if the records with it take in every month that the job surely covers.
+- It's only a difference if it's too brief even when it's given every month that's allowed by the job's records with it or with no title, whatever dates they leave blank. Allowing for unanswered requests is only tested.
+- If it's too brief by the records with both dates, the job isn't verified. It's a difference, graded by `different_title`, if the job's replies are also all titled records that no other job has, one is from the stated legal employer, they and the job give both dates to the month, and no record in the case is without dates.
 
 Screening
 - A report has a period just if the case asks for one. It has that many months, ends with the month of `stated_on`, and each of its months is in exactly one run.
@@ -151,12 +164,14 @@ The proofs start from the pairing that the report shows, and stop before it's pr
 
 ## What's only tested
 - Which of a company's jobs a reply is paired with, and that it's paired at all. On generated cases, the order of the jobs doesn't change their reports, the order of the replies doesn't change a grade, and replies about one company don't change the findings at another.
-- That an honest candidate has no difference, and is verified if every reply is complete. The generated careers have promotions that either side lists alone, agencies that either side names, silence, blanks and years. Other tests draw two jobs at once, a promotion that crosses a change of payroll, a temp's placements, and a company with no record of them. Where each side lists a promotion that the other doesn't, or three jobs overlap, an honest candidate can get a difference. Of three jobs, one that's held at once with each that was confirmed in full is tested to be unverified.
+- That an honest candidate has no difference, and is verified if every reply is complete. The generated careers have promotions that either side lists alone, agencies that either side names, silence, blanks and years. Other tests draw two jobs at once, a promotion that crosses a change of payroll, a temp's placements, and a company with no record of them. Where each side lists a promotion that the other doesn't, three jobs overlap, or several records leave dates blank, an honest candidate can get a difference. Of three jobs, one that's held at once with each that was confirmed in full is tested to be unverified.
 - That one employer's silence doesn't turn another's partial answer into a discrepancy. On generated cases, one more unanswered request never adds or worsens a difference, and nor does a wider tolerance. In rare other cases a request does, by changing which records a job gets (see A known fault).
 - That giving dates as only years adds no difference to those careers, or to a lone job with one reply other than "no record". In other cases it can, by changing which job a reply goes to (see Limits).
 - That a blank start or end makes no difference where the complete reply would make none. This is tested on generated careers with one reply about the company, by filling the blank with every month and year around them.
 - That a padded start or end, a hidden break, a false title and a promotion that's dated too early are found and graded, in generated careers with several replies. Padded dates and false titles are also tried with shared records or a blank date. If the misstatement or the blank may send the record to another job, it's only tested that the job isn't verified.
 - That a second job which is invented inside a real one isn't verified, in generated careers where the real job's record ends with it.
+- That raising `title_months` improves no grade, and changes no pairing and no finding but the title's, on generated cases. The number of months in the note is compared with a slow model's.
+- That no blank, year or unanswered request makes a title too brief, in generated jobs that span promotions.
 - Which titles count as withheld, and that on generated cases they give the report that a blank one would.
 - How "no record" is graded, and that a break is only reported where there is one.
 - The lists of companies and titles in an employer's version, and the months of a break.
