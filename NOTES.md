@@ -1,7 +1,7 @@
 # Notes
 
 ## Open questions
-None.
+- Should pairing change so that a blank date can't send a record to the wrong job? In rare histories with several blank dates, that gives an honest candidate a difference, with no `title_months`. Rule 7 doesn't promise otherwise, and README.md gives it as a limit, but rule 1 and the test "an honest candidate has no difference to answer" ask for more. It's left as it is, since reports without `title_months` had to stay the same. Two such histories are in the test "a blank date may send a record to the wrong job".
 
 ## Rules that must always hold
 1. An employer's silence is never held against me: not a request that went unanswered, not a refusal, and not a field that was left blank. A title that's withheld in the words that README.md lists gives every job the grade that a blank one would. The program has one known fault against this rule, which README.md describes.
