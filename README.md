@@ -124,7 +124,11 @@ fn needs_an_answer(source: Str) -> List<Text> {
 You can also build a `Case` directly (src/cases.stet). A reply's `index` and a run's `sources` in a `Report` count from 0, while the printed report numbers from 1.
 
 ## What's proved
-These hold of every report that `compare` returns. [src/rules.stet](src/rules.stet) has the exact words of those about one job, and [src/screening_rules.stet](src/screening_rules.stet) of those on screening. Two jobs are *held at once* if they have more than one month in common, however any years are read. One *follows* another if they aren't held at once, and it may start no earlier.
+These hold of every report that `compare` returns. [src/rules.stet](src/rules.stet) has the exact words of those about one job, and [src/screening_rules.stet](src/screening_rules.stet) of those on screening.
+
+The proofs start from the pairing that the report shows, and stop before it's printed. **That a reply went to the right job is only tested.** One that goes to the wrong job can add a difference or hide one, as [REVIEWS.md](REVIEWS.md) shows.
+
+A *record* is a reply that confirms employment, and it's *shared* if it's paired with several jobs. Two jobs are *held at once* if they have more than one month in common, however any years are read. One *follows* another if they aren't held at once, and on some reading of their years it starts no earlier. So a job can count as following though it really came first, or lies inside the other: both "2012-01 to 2012-06" and "2015 to 2015" follow "2012 to 2022".
 
 Jobs and replies
 - Every stated job is reported once, in order.
@@ -137,30 +141,30 @@ Silence and years
 
 A job is only verified if
 - one of its records gives both a start and an end, and no finding is a discrepancy
-- its start is within `harmless_months` of that of a record with both dates, or else such a record had begun by then and is shared with a job that's stated to start earlier, and likewise its end
+- a record with both dates starts within `harmless_months` of it. A record that's shared with a job that may start earlier can start any time before it. The same goes for its end
 - the dates that its records give take in every month that it surely covers, apart from runs of up to `harmless_months`
-- a record has its title or an equivalent. Unless the client sets `requires_title`, it's also enough that no record gives a title, or that the job shares a record with another that follows it and no record that's its alone ends with it and gives one
-- its records with both dates settle the title without the others: one of them has it, or else the client doesn't require it, and either none of them gives a title or one of them is shared. If one gives a title and no record at all has the job's, one is shared with a job that follows it.
+- a record with both dates has its title or an equivalent. Unless the client sets `requires_title`, any of these will do instead:
+  - No record gives a title.
+  - A record with a blank date has the job's title, and those with both dates give no title, or one of them is shared.
+  - The job shares a record with one that follows it, and none of its unshared records ends with it and gives a title. If a record with both dates gives a title, the shared one needs both dates too.
 
 Differences
 - A job has a minor or a major difference exactly when one of its findings does, and every such finding has an employer's version. A job with a record has a finding for its employer, start, end and title.
-- Say that none of a job's records has its title, and each matches another job that's held at once with it: it's about that company, has that title or an equivalent, and gives both dates within `harmless_months`. Then the job is unverified, with no difference.
+- A job is unverified, with no difference, if it has records, but each lacks its title and matches another job that's held at once with it. That's so even if the employer also says that it has no record of the job. To match a job, a record must be about its company, have its title or an equivalent, and give both dates within `harmless_months`.
 - Every finding shows the candidate's version as they stated it. An employer's date is one that a record of that job gave, and "no record" is only shown if one of its replies said so.
-- Say that a job's replies are all records that no other job has, that one is from the stated legal employer, and that they and the job give both dates to the month. Then, unless they all match other jobs in that way, each date is graded by the tolerances and the nearest record, and a title that every record contradicts is a difference. If there's just one record, and it has the title and is within `harmless_months` on both dates, the job is verified.
+- A job is *answered in full* if its replies are all unshared records, one is from the stated legal employer, they and the job give both dates to the month, and the rule on matching another job doesn't apply. Then each date is graded by the tolerances and the nearest record, and a title that every record contradicts is a difference. If there's just one record, and it has the title and is within `harmless_months` on both dates, the job is verified. For any other job, that a misstatement is graded as a difference is only tested.
 
-Time in a title, if one of the job's records has its title or an equivalent. It's *too brief* if it may have been held in fewer than `title_months` of the job's months, and more than `harmless_months` of the rest are surely in records with other titles that no following job shares.
+Time in a title, if one of the job's records has its title or an equivalent. It's *too brief* if even the most favorable reading of any years gives it fewer than `title_months` of the job's months, and puts more than `harmless_months` of the rest under other titles. A record that's shared with a job that follows doesn't count toward the other titles.
 - It's never a difference if `title_months` is 0, or if the records with it take in every month that the job surely covers.
-- It's only a difference if it's too brief even when it's given every month that's allowed by the job's records with it or with no title, whatever dates they leave blank. Allowing for unanswered requests is only tested.
-- If it's too brief by the records with both dates, the job isn't verified. It's a difference, graded by `different_title`, if the job's replies are also all titled records that no other job has, one is from the stated legal employer, they and the job give both dates to the month, and no record in the case is without dates.
+- It's only a difference if it's too brief whatever the blank titles and dates on the job's records would have said. Allowing for unanswered requests is only tested.
+- If it's too brief by the records with both dates, the job isn't verified. It's a difference, graded by `different_title`, if the job is also answered in full, each of its records gives a title, and no record in the case leaves both dates blank.
 
 Screening
 - A report has a period just if the case asks for one. It has that many months, ends with the month of `stated_on`, and each of its months is in exactly one run.
 - Each month has the first status that fits, and all of its sources, in order. Which months a difference denies is only tested. No two neighboring runs have the same status and sources.
-- No month is confirmed without a record that gives both dates and takes it in, whatever is explained.
+- No month is confirmed without a record that gives both dates and may cover it, whatever is explained.
 - No month that a job may cover is a gap, and only a job that has a minor or a major difference makes a month disputed.
 - A run is open exactly when it lies in a longer stretch than is allowed, and the period is complete exactly when none is open.
-
-The proofs start from the pairing that the report shows, and stop before it's printed.
 
 ## What's only tested
 - Which of a company's jobs a reply is paired with, and that it's paired at all. On generated cases, the order of the jobs doesn't change their reports, the order of the replies doesn't change a grade, and replies about one company don't change the findings at another.
