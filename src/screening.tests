@@ -242,3 +242,17 @@ test "a period may reach either end of the calendar" {
   expect runs(Case { ..case, stated_on: dates.Date.read(stated_on) else panic("not a date") })
     == ["{expected}", "complete"]
 }
+
+test "months that were refused aren't disputed because a record overlaps the refusal" {
+  replies: List<Reply> = [
+    record("Acme", "Clerk", "2015-01", "2018-12"),
+    reply("Acme", :declined, "2018-01", "2022-12"),
+  ]
+
+  expect runs(screened([job("Acme", "Clerk", "2015-01", "2022-12")], replies, months: 120)) == [
+    "2017-02 to 2018-12: 23 confirmed #1",
+    "2019-01 to 2022-12: 48 unconfirmed #1, open",
+    "2023-01 to 2027-01: 49 gap, open",
+    "incomplete",
+  ]
+}
