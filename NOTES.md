@@ -19,6 +19,7 @@
 13. Without `title_months`, or with 0, how long I held a title changes nothing in either output.
 14. Raising `title_months` never improves my job's grade, and changes no pairing, and no finding but the title's.
 15. A title that I held for the whole of a job is never a difference, however short the job was.
+16. An employer's answer about some months never cancels its refusal or silence about other months, unless that request took in my whole job.
 
 ## Other rules
 Consent is settled elsewhere, before the replies are collected, and isn't checked here.
@@ -67,7 +68,9 @@ Grading
   - Its dates may lie outside this job and inside another, which some other reply may be about too.
 - A job that would have no reply at all, but that an unanswered request brings it its neighbor's record, has its differences left unconfirmed.
 - A record with no dates that several jobs have makes no difference by itself.
-- An unanswered request stops counting once the same sender has answered for that time, unless they name different clients. So any answer settles that employer's undated refusal or silence, and a request that's still open needs dates. One with dates isn't settled by a record with none, or while the job shares a record with one that overlaps it. A record and a request that both lie in one year, and give a date as just that year, may be of different roles.
+- A request with dates that leaves out more than the harmless months of a job, at both ends together, stays open for each of its months in the job that its sender hasn't answered for. Only the job's own replies count. A record answers for the months that it surely covers, "no record" for those that its dates give, or all if it has none, and either for all of a request that has the very same dates. A job in years has every month that it may cover (rule 2).
+- Any other request stops counting once the same sender has answered for some of that time. So any answer settles that employer's undated refusal or silence.
+- No answer counts for a request if they name different clients. A request with dates isn't settled by a record with none, or while the job shares a record with one that overlaps it. A record and a request that both lie in one year, and give a date as just that year, may be of different roles.
 - A title that's contradicted but left unconfirmed keeps the job unverified, whatever `requires_title` says. Even if the job shares another record, its title is contradicted by one that only it has and that ends with it or has no dates, and by a shared one that's plainly its own by their months.
 
 Time in a title

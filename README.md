@@ -96,7 +96,8 @@ In the library's report and the JSON, `screening` has `start`, `end`, `complete`
 - **A late promotion can't be seen in one record.** A record's title is taken to hold for all of its months. So `title_months` finds nothing where the employer gives one record with the last title.
 - **A record that's shared with a job that follows isn't time under another title,** since it may give only the last one. Nor does it add to the time under the job's own, unless it has that title.
 - **A promotion that each side dates differently is a difference.** If the candidate states Clerk from 2015-03 and Manager from 2016-07, and Acme has Manager from 2015-12, the Manager job's start differs. The candidate may be honest, if each side lists a change that the other doesn't.
-- **A request that's still open needs dates.** An employer's answer settles its own undated refusal or silence, under any of its aliases. If the job is 2015 to 2018, and Acme confirms 2015 to 2016 and declines with no dates, the end is a major difference. Date the request by the missing months to keep them unconfirmed.
+- **A request about the whole job is settled by an answer about part of it,** so that padding still shows after a reminder. That goes for a refusal or silence with no dates, or with dates that leave out no more than `harmless_months` of the job, under any of the employer's aliases. If the job is 2015 to 2018, and Acme confirms 2015 to 2016 and declines about 2015 to 2018, the end is a major difference. Date the request by the missing months to keep them unconfirmed.
+- **Any other request stays open until you close it.** Each of its months in the job is unconfirmed until that employer answers for it. To close it, add the employer's answer with the request's own dates, or `no_record` for the months that are left, or take the request out of the case.
 - **A long gap between jobs that share a record is harmless.** "2010 to 2012" and "2018 to 2020" are both verified by "2010 to 2020", since an employer may give a rehire's first and last days.
 - **A year may change which job a reply goes to,** and so add a difference. If the candidate states Clerk, 2014-04 to 2017-02, and Tutor, 2017-01 to 2017-04, the title on "Clerk, 2013-04 to 2017" is held against the second job. With "2017-02" it isn't.
 - **A second job can be verified without its title,** if its records give none or withhold it, or if one of them runs on into a job that follows it. Set `requires_title` to leave those unverified.
@@ -169,7 +170,7 @@ Screening
 ## What's only tested
 - Which of a company's jobs a reply is paired with, and that it's paired at all. On generated cases, the order of the jobs doesn't change their reports, the order of the replies doesn't change a grade, and replies about one company don't change the findings at another.
 - That an honest candidate has no difference, and is verified if every reply is complete. The generated careers have promotions that either side lists alone, agencies that either side names, silence, blanks and years. Other tests draw two jobs at once, a promotion that crosses a change of payroll, a temp's placements, and a company with no record of them. Where each side lists a promotion that the other doesn't, three jobs overlap, or several records leave dates blank, an honest candidate can get a difference. Of three jobs, one that's held at once with each that was confirmed in full is tested to be unverified.
-- That one employer's silence doesn't turn another's partial answer into a discrepancy. On generated cases, one more unanswered request never adds or worsens a difference, and nor does a wider tolerance. In rare other cases a request does, by changing which records a job gets (see A known fault).
+- That one employer's silence doesn't turn another's partial answer into a discrepancy. On generated cases, one more unanswered request never adds or worsens a difference, and nor does a wider tolerance, unless it makes a request take in a whole job. In rare other cases a request does add one, by changing which records a job gets (see A known fault).
 - That giving dates as only years adds no difference to those careers, or to a lone job with one reply other than "no record". In other cases it can, by changing which job a reply goes to (see Limits).
 - That a blank start or end makes no difference where the complete reply would make none. This is tested on generated careers with one reply about the company, by filling the blank with every month and year around them.
 - That a padded start or end, a hidden break, a false title and a promotion that's dated too early are found and graded, in generated careers with several replies. Padded dates and false titles are also tried with shared records or a blank date. If the misstatement or the blank may send the record to another job, it's only tested that the job isn't verified.

@@ -113,6 +113,24 @@ pub fn Months.lie_in(self, ranges: [Months]) -> Bool {
     and gaps_between(parts).is_empty()
 }
 
+// The runs of these months that are in none of the ranges, earliest first.
+pub fn Months.outside(self, ranges: [Months]) -> List<Months> {
+  claim every month in @first..=@last { is_in(month, result) or is_in(month, ranges) }
+
+  var runs = List<Months>(), rest = self
+  for range in ranges.filter(range => @overlap(range) > 0).sorted_by(range => range.first) {
+    invariant rest.last == @last
+      and every month in @first..rest.first { is_in(month, runs) or is_in(month, ranges) }
+
+    if range.first > rest.first { runs.push(Months { ..rest, last: range.first - 1 }) }
+    if range.last >= rest.last { return runs }
+    rest.first = max(rest.first, range.last + 1)
+  }
+
+  if rest.count() > 0 { runs.push(rest) }
+  runs
+}
+
 // How many of these months are in at least one of the ranges.
 pub fn Months.count_in(self, ranges: [Months]) -> Size {
   claim result == months_in(@first, @last + 1, ranges)

@@ -74,6 +74,19 @@ test "months lie in some ranges just if each of them is in one" (
     == every month in first..=last { ranges.any(range => range.first <= month <= range.last) }
 }
 
+test "the months outside some ranges are those that are in none, each once" (
+  ends: List<(FewMonths, FewMonths)>,
+  first: FewMonths,
+  last: FewMonths,
+) {
+  ranges = ends.map(((from, to)) => Months { first: from, last: to })
+  runs = Months { first, last }.outside(ranges)
+  for month in 0..=20 {
+    is_outside = first <= month <= last and not ranges.any(range => range.has(month))
+    expect runs.count(run => run.has(month)) == if is_outside { 1 } else { 0 }
+  }
+}
+
 test "a month is counted once, however many ranges have it" (
   ends: List<(FewMonths, FewMonths)>,
   first: FewMonths,

@@ -38,7 +38,7 @@ pub fn Pairs.excuse(self, job: Size, tolerances: Tolerances) -> Text? {
 
 // A record may be shared with the next job just because someone hasn't answered for the rest of
 // that one. Says so if the job would have no reply at all without such requests.
-pub fn Pairs.silence_excuse(self, job: Size) -> Text? {
+pub fn Pairs.silence_excuse(self, job: Size, harmless_months: Size) -> Text? {
   proved require job < @jobs.size and @paired.size == @jobs.size
   proved require every at in @paired[job] { at < @replies.size }
   claim if @paired[job].all(at => @replies[at].is_record()) { result is none }
@@ -46,7 +46,7 @@ pub fn Pairs.silence_excuse(self, job: Size) -> Text? {
   replies = @paired[job].map(at => @replies[at])
   request = try replies.first_where(one => one.reply.outcome.is_silence)
   answers = replies.filter(one => not one.reply.outcome.is_silence)
-  if not pairing.are_all_elsewhere(answers, job, @jobs) { return none }
+  if not pairing.are_all_elsewhere(answers, job, @jobs, harmless_months) { return none }
   "{request.reply.employer} hasn't answered, so the record may not be about this job"
 }
 

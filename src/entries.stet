@@ -98,6 +98,12 @@ fn Received.new(reply: Reply, case: Case, companies: Synonyms, titles: Synonyms)
 // which was stated first.
 pub fn Stated.recency(self) -> (Int, Int, Str) { (@period.start.first, @period.end.last, @wording) }
 
+// The months that the job may have had, with "present" as the month in which that was stated.
+pub fn Stated.months(self) -> Months {
+  last = if @job.end is :present { @period.end.first } else { @period.end.last }
+  Months { first: @period.start.first, last }
+}
+
 // A record is a reply that confirms employment.
 pub fn Received.is_record(self) -> Bool { @reply.outcome == :confirmed }
 
@@ -192,12 +198,16 @@ pub fn Received.may_miss(self, stated: Stated) -> Bool {
   (@period.has_year() or stated.period.has_year()) and not @period.must_coincide_with(stated.period)
 }
 
-// Whether this is the answer to an earlier request, as when an employer replies after a reminder.
-// If they name different clients, or their dates may be of different roles, it isn't.
-pub fn Received.settles(self, request: Received) -> Bool {
-  if not @sender.matches(request.sender) { return false }
+// Whether this is from the employer that the request went to, and they name no different clients.
+pub fn Received.may_answer(self, request: Received) -> Bool {
   name_clients = @reply.client is not none and request.reply.client is not none
-  if name_clients and not @workplace.matches(request.workplace) { return false }
+  @sender.matches(request.sender) and (not name_clients or @workplace.matches(request.workplace))
+}
+
+// Whether this is the answer to an earlier request, or to part of it, as when an employer replies
+// after a reminder. If their dates may be of different roles, it isn't.
+pub fn Received.settles(self, request: Received) -> Bool {
+  if not @may_answer(request) { return false }
   if not request.has_dates() { return true }
   if not @has_dates() { return not @is_record() }
 

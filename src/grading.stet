@@ -82,7 +82,7 @@ pub fn examine(
   }
 
   records = replies.filter(received => received.is_record())
-  waiting = silence.pending(stated, replies, shared.months)
+  waiting = silence.pending(stated, replies, shared.months, tolerances.harmless_months)
   job_excuse = silence.excuse(waiting, stated.period.possible())
   prove if silence.all_answered(stated, replies) { records == replies and job_excuse is none }
   if records.is_empty() {

@@ -4,7 +4,7 @@ import ./entries { Received, Stated }
 import ./silence
 
 // Returns the positions of each job's replies, in order.
-pub fn pair(jobs: [Stated], replies: [Received]) -> List<List<Size>> {
+pub fn pair(jobs: [Stated], replies: [Received], harmless_months: Size) -> List<List<Size>> {
   claim result.size == jobs.size
   claim every job, indexes in result {
     every at in indexes { at < replies.size and replies[at].is_about(jobs[job]) }
@@ -13,7 +13,8 @@ pub fn pair(jobs: [Stated], replies: [Received]) -> List<List<Size>> {
   homes = replies.map(received => home_of(received, jobs))
   by_dates = List.filled_by(jobs.size, job => replies_for(job, jobs, replies, homes))
   fallbacks = List.filled_by(replies.size, at => {
-    if homes[at] is none { fallback_for(replies[at], jobs, replies, by_dates) } else { none }
+    if homes[at] is not none { return none }
+    fallback_for(replies[at], jobs, replies, by_dates, harmless_months)
   })
 
   List.filled_by(jobs.size, job => {
@@ -24,7 +25,8 @@ pub fn pair(jobs: [Stated], replies: [Received]) -> List<List<Size>> {
     positions(replies.size).filter(at => {
       found.has(at)
         or may_complete(replies[at], jobs[job], others)
-        or (homes[at] is some(home) and takes_turn(replies[at], jobs[home], jobs[job], others))
+        or (homes[at] is some(home)
+          and takes_turn(replies[at], jobs[home], jobs[job], others, harmless_months))
     })
   })
 }
@@ -67,12 +69,20 @@ fn replies_for(job: Size, jobs: [Stated], replies: [Received], homes: [Size?]) -
 
 // Whether these are records that would each go to another job, and not be shared with this one, if
 // there were no other replies.
-pub fn are_all_elsewhere(replies: [Received], job: Size, jobs: [Stated]) -> Bool {
+pub fn are_all_elsewhere(
+  replies: [Received],
+  job: Size,
+  jobs: [Stated],
+  harmless_months: Size,
+) -> Bool {
   if not replies.all(one => one.is_record()) { return false }
   var homes = List<Size?>()
   for record in replies {
     home = home_of(record, jobs) else return false
-    if home == job or takes_turn(record, jobs[home], jobs[job], []) { return false }
+    if home == job or takes_turn(record, jobs[home], jobs[job], [], harmless_months) {
+      return false
+    }
+
     homes.push(home)
   }
 
@@ -99,7 +109,13 @@ fn may_complete(received: Received, stated: Stated, others: [Received]) -> Bool 
 
 // Whether a record runs on from `home` into part of this job, and the rest was with another legal
 // employer or may have been. However few its months here are, they aren't a misdated promotion.
-fn takes_turn(record: Received, home: Stated, stated: Stated, others: [Received]) -> Bool {
+fn takes_turn(
+  record: Received,
+  home: Stated,
+  stated: Stated,
+  others: [Received],
+  harmless_months: Size,
+) -> Bool {
   claim if result { record.is_about(stated) }
 
   if not record.is_dated_record() or not record.is_about(stated) { return false }
@@ -113,8 +129,9 @@ fn takes_turn(record: Received, home: Stated, stated: Stated, others: [Received]
       and leave_out(stated.period.certain().within(record.period.possible()), dated)
     :leaving(rest) => {
       elsewhere = others.filter(one => not one.sender.matches(record.sender))
+      waiting = silence.pending(stated, elsewhere + [record], false, harmless_months)
       dated.any(one => one.period.certain().overlap(record.period.certain()) <= 1)
-        or silence.excuse(silence.pending(stated, elsewhere + [record], false), rest) is not none
+        or silence.excuse(waiting, rest) is not none
     }
   }
 }
@@ -245,6 +262,7 @@ fn fallback_for(
   jobs: [Stated],
   replies: [Received],
   paired: [List<Size>],
+  harmless_months: Size,
 ) -> Size? {
   claim if result is some(job) { job < jobs.size and record.is_about(jobs[job]) }
 
@@ -254,8 +272,11 @@ fn fallback_for(
     .filter(job => not paired[job].any(at => replies[at].is_record()))
     .max_by(job => (-record.period.distance(jobs[job].period), jobs[job].recency()))
 
+  answers: List<Received> = [record]
   is_only_version = paired[nearest].all(at => {
-    replies[at].reply.outcome.is_silence and record.settles(replies[at])
+    replies[at].reply.outcome.is_silence
+      and silence.open_months(replies[at], jobs[nearest], answers, false, harmless_months)
+        .is_empty()
   })
 
   if is_only_version { nearest } else { none }

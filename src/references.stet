@@ -84,7 +84,7 @@ pub fn compare(case: Case) -> Report {
   }
 
   both = Entries.new(case)
-  paired = pairing.pair(both.jobs, both.replies)
+  paired = pairing.pair(both.jobs, both.replies, case.tolerances.harmless_months)
   pairs = Pairs { jobs: both.jobs, replies: both.replies, paired }
   jobs = List.filled_by(both.jobs.size, at => report_on(at, pairs, case))
   timeline = case.screening.map(asked => screening.screen(case, asked, jobs))
@@ -138,7 +138,7 @@ fn report_on(at: Size, pairs: Pairs, case: Case) -> JobReport {
   excuse: Text? = if shared.is_for_others {
     "{sharing.for_others}"
   } else if has_discrepancy {
-    pairs.excuse(at, tolerances) else pairs.silence_excuse(at)
+    pairs.excuse(at, tolerances) else pairs.silence_excuse(at, tolerances.harmless_months)
   } else {
     none
   }

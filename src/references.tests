@@ -1212,6 +1212,12 @@ test "padding shows after a reminder about all of a job but its harmless months"
     == expected
 }
 
+test "a wider tolerance may make a request take in the whole job" {
+  replies: List<Reply> = [clerk_until_2018(), reply("Acme", :no_response, "2015-03", "2022-12")]
+  expect graded([clerk_until_2022()], replies, Tolerances { harmless_months: 2 })
+    == "major difference, end major"
+}
+
 test "a request takes in a current job if it runs to the month in which that was stated" {
   expect graded(
     [job("Acme", "Clerk", "2015-01", "present")],

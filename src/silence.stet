@@ -11,18 +11,20 @@ import ./rules { gives }
 pub data Pending { company: Text, months: Months, is_dated: Bool }
 
 // `shares_months` is true if a record here may be of another job that was held at the same time.
-pub fn pending(stated: Stated, replies: [Received], shares_months: Bool) -> List<Pending> {
+pub fn pending(
+  stated: Stated,
+  replies: [Received],
+  shares_months: Bool,
+  harmless_months: Size,
+) -> List<Pending> {
   claim if all_answered(stated, replies) { result.is_empty() }
 
   answers = replies.filter(received => is_answer(received, replies))
-  var waiting = replies
-    .filter(request => not is_answer(request, replies))
-    .filter(request => not is_settled(request, answers, shares_months))
-    .map(request => Pending {
-      company: request.reply.employer,
-      months: request.period.possible(),
-      is_dated: request.has_dates(),
+  var waiting = replies.filter(request => not is_answer(request, replies)).flat_map(request => {
+    open_months(request, stated, answers, shares_months, harmless_months).map(months => {
+      Pending { company: request.reply.employer, months, is_dated: request.has_dates() }
     })
+  })
 
   // The stated legal employer is awaited even if the case has no entry for it.
   if not answers.any(answer => answer.sender.matches(stated.payer)) {
@@ -31,6 +33,33 @@ pub fn pending(stated: Stated, replies: [Received], shares_months: Bool) -> List
   }
 
   waiting
+}
+
+// The months of a request that these answers leave open. An answer settles a request about the
+// whole job even if it gives fewer months, or a reminder would hide any padding.
+pub fn open_months(
+  request: Received,
+  stated: Stated,
+  answers: [Received],
+  shares_months: Bool,
+  harmless_months: Size,
+) -> List<Months> {
+  asked = request.period.possible()
+  if not is_settled(request, answers, shares_months) { return [asked] }
+  if takes_in_job(request, stated, harmless_months) { return [] }
+  own = answers.filter(answer => answer.may_answer(request))
+  asked.within(stated.months()).outside(own.map(answer => months_answered(answer, request)))
+}
+
+fn takes_in_job(request: Received, stated: Stated, harmless_months: Size) -> Bool {
+  stated.months().count() - stated.months().overlap(request.period.possible()) <= harmless_months
+}
+
+// A record in years may leave the rest of them to another role, unless the request was in just
+// those words. The dates on "no record" are those that it was asked about.
+fn months_answered(answer: Received, request: Received) -> Months {
+  if answer.period == request.period { return request.period.possible() }
+  if answer.is_record() { answer.period.certain() } else { answer.given_months() }
 }
 
 // A record with no dates is of a role of its own, which no other answer dates. And the answer to a

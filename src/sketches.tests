@@ -84,15 +84,27 @@ test "a silence never makes a grade worse where one job meets the next" (
   }
 }
 
+// Whether this is a request that only takes in the whole job if so many months are harmless. Any
+// answer may then settle it.
+fn may_become_whole(request: ReplySketch, stated: Sketch, harmless_months: Int) -> Bool {
+  stated_on = case_of([], []).stated_on
+  months = stated.job().period(stated_on).possible()
+  left_out = months.count() - months.overlap(request.reply().period(stated_on).possible())
+  request.outcome.is_silence
+    and request.about.company == stated.company
+    and 1 < left_out <= harmless_months
+}
+
 test "a wider tolerance never makes a difference worse" (
   jobs: List<Sketch>,
   replies: List<ReplySketch>,
   extra: Length,
 ) {
   wider = Tolerances { harmless_months: 1 + extra, minor_months: 6 + extra }
+  kept = replies.filter(one => not jobs.any(stated => may_become_whole(one, stated, 1 + extra)))
 
   // A difference in titles could hide one in dates that got worse.
-  for answers in [replies, replies.map(one => ReplySketch { ..one, has_title: false })] {
+  for answers in [kept, kept.map(one => ReplySketch { ..one, has_title: false })] {
     case = sketched(jobs, answers)
     expect_no_worse(Case { ..case, tolerances: wider }, case)
   }

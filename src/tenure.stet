@@ -45,7 +45,8 @@ pub fn shortfall(job: Size, pairs: Pairs, shared: Shared, case: Case) -> Shortfa
   } else {
     records = pairs.paired[job].filter(index => pairs.replies[index].is_record())
     answered = records.map(index => case.replies[index].cover(case.stated_on).sure)
-    time.silence_excuse(with_blanks, answered, awaited(job, pairs, shared), case.tolerances)
+    waiting = awaited(job, pairs, shared, case.tolerances.harmless_months)
+    time.silence_excuse(with_blanks, answered, waiting, case.tolerances)
   }
 
   Shortfall { months: time.job.possible.count_in(held), excuse }
@@ -123,7 +124,7 @@ fn is_followed(index: Size, job: Size, pairs: Pairs) -> Bool {
 
 // A record with no dates is like an open request if it may have the title. That's so even if it
 // went to another job, since a blank or a year can hide the months that this one lacks.
-fn awaited(job: Size, pairs: Pairs, shared: Shared) -> List<Pending> {
+fn awaited(job: Size, pairs: Pairs, shared: Shared, harmless_months: Size) -> List<Pending> {
   proved require job < pairs.jobs.size and pairs.paired.size == pairs.jobs.size
   proved require every index in pairs.paired[job] { index < pairs.replies.size }
   claim if is_all_answered(job, pairs) { result.is_empty() }
@@ -134,7 +135,7 @@ fn awaited(job: Size, pairs: Pairs, shared: Shared) -> List<Pending> {
     one => is_undated(one) and one.is_about(stated) and counts(one, :or_no_title, stated)
   )
   prove if is_all_answered(job, pairs) { silence.all_answered(stated, own + undated) }
-  silence.pending(stated, own + undated, shared.months)
+  silence.pending(stated, own + undated, shared.months, harmless_months)
 }
 
 fn is_undated(one: Received) -> Bool { one.is_record() and not one.has_dates() }
