@@ -138,6 +138,7 @@ Jobs and replies
 
 Silence and years
 - A job that has no replies, or only refusals and unanswered requests, is unverified and has no discrepancy. A start, end or title that none of a job's records gives is never a discrepancy.
+- No difference says that the candidate was absent in a month that one of the job's requests leaves open. It does so if it takes in that month, leaves out more than `harmless_months` of those that the job surely covers, and has no answer from that employer whose dates may take in the month. That such a request also excuses a title is only tested.
 - If the candidate or one of the job's records gives a start or an end as a year, and the other gives it as a date in that year, it's found to agree.
 
 A job is only verified if

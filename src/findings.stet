@@ -42,7 +42,7 @@ pub fn Finding.unless(take self, excuse: Str?) -> Finding {
 
 // Whether this is the same finding, or is that discrepancy withdrawn.
 pub spec fn Finding.follows(self, was: Finding) -> Bool {
-  (@field, @stated, @reported) == (was.field, was.stated, was.reported)
+  (@field, @stated, @reported, @absence) == (was.field, was.stated, was.reported, was.absence)
     and (@verdict == was.verdict or (was.verdict.is_discrepancy and @verdict == :unconfirmed))
 }
 

@@ -1,6 +1,6 @@
 // Compares one stated job with the replies that were paired with it.
 import ./cases { Tolerances }
-import ./dates { Months }
+import ./dates { Month, Months }
 import ./entries { Received, Stated }
 import ./findings { Field, Finding, Verdict, verdict_for }
 import ./rules { gives }
@@ -23,6 +23,9 @@ pub fn examine(
   claim every finding in result {
     if finding.verdict.is_discrepancy { finding.reported is not none }
   }
+
+  // No month is denied while a request about it is open.
+  claim result.all(finding => denies_no_open_month(finding, stated, replies, tolerances))
 
   // The job can't be verified unless a record gives both dates.
   claim if not replies.any(one => gives(one.reply, :start) and gives(one.reply, :end)) {
@@ -86,7 +89,9 @@ pub fn examine(
   job_excuse = silence.excuse(waiting, stated.period.possible())
   prove if silence.all_answered(stated, replies) { records == replies and job_excuse is none }
   if records.is_empty() {
-    return [without_records(stated, replies, tolerances).unless(job_excuse)]
+    employer = without_records(stated, replies, waiting, tolerances)
+    proof open_months_are_spared([employer], stated, replies, waiting, tolerances)
+    return [employer]
   }
 
   start = compare_date(:start, stated, records, waiting, tolerances)
@@ -138,7 +143,47 @@ pub fn examine(
   spec others = found
   found.push(with_shortfall(title, shortfall, tolerances))
   prove if settles_dates(found) { settles_dates(others) }
+  proof open_months_are_spared(found, stated, replies, waiting, tolerances)
   found
+}
+
+pub spec fn denies_no_open_month(
+  finding: Finding,
+  stated: Stated,
+  replies: [Received],
+  tolerances: Tolerances,
+) -> Bool {
+  opaque
+  every month: Month {
+    if silence.is_open(month, stated, replies, tolerances.harmless_months) {
+      not finding.denies(month)
+    }
+  }
+}
+
+proof fn open_months_are_spared(
+  found: [Finding],
+  stated: Stated,
+  replies: [Received],
+  waiting: [Pending],
+  tolerances: Tolerances,
+) {
+  require silence.has_open_months(waiting, stated, replies, tolerances.harmless_months)
+  require found.all(
+    finding => finding.absence is none
+      or not finding.verdict.is_discrepancy
+      or spares_open_months(finding, stated, waiting)
+  )
+  claim found.all(finding => denies_no_open_month(finding, stated, replies, tolerances))
+}
+
+spec fn spares_open_months(finding: Finding, stated: Stated, waiting: [Pending]) -> Bool {
+  opaque
+  every month: Month {
+    if stated.period.possible().has(month) and silence.awaits(waiting, month) {
+      not finding.denies(month)
+    }
+  }
 }
 
 pub spec fn has_title(stated: Stated, replies: [Received]) -> Bool {
@@ -280,7 +325,14 @@ fn unconfirmed(field: Field, stated: Str, note: Str) -> Finding {
   Finding { field, verdict: :unconfirmed, stated, reported: none, note: "{note}" }
 }
 
-fn without_records(stated: Stated, replies: [Received], tolerances: Tolerances) -> Finding {
+fn without_records(
+  stated: Stated,
+  replies: [Received],
+  waiting: [Pending],
+  tolerances: Tolerances,
+) -> Finding {
+  claim spares_open_months(result, stated, waiting)
+
   denial = replies.first_where(received => received.reply.outcome == :no_record)
     else return unconfirmed(:employer, stated.job.company(), "no answer")
 
@@ -296,7 +348,7 @@ fn without_records(stated: Stated, replies: [Received], tolerances: Tolerances) 
     stated: stated.job.company(),
     reported: "no record at {denial.reply.employer}",
     absence: dates.any_month,
-  }
+  }.unless(silence.excuse(waiting, stated.period.possible()))
 }
 
 // The records were paired by company, so their names can only differ harmlessly.
@@ -365,6 +417,8 @@ fn compare_date(
       and records.all(record => gives(record.reply, edge.field)) {
     is_graded(result.verdict, edge, stated, records, tolerances)
   }
+
+  claim spares_open_months(result, stated, waiting)
 
   // The verdict goes by the nearest date that any record gives.
   claim result.field == edge.field
@@ -439,6 +493,7 @@ fn compare_continuity(
       and if finding.verdict.is_discrepancy { finding.reported is not none }
   }
 
+  claim result.all(finding => spares_open_months(finding, stated, waiting))
   claim if dated is [record] and not record.has_one_date() { result.is_empty() }
   claim if has_settled_ends and settles_dates(result) {
     has_no_break(stated, dated, tolerances) and dated.any(record => not record.has_one_date())
@@ -514,7 +569,7 @@ fn compare_title(
 ) -> Finding {
   proved require records.all(record => record.is_record())
   claim is_title_finding(result, stated, records, shared, tolerances)
-  claim result.stated == stated.job.title
+  claim result.stated == stated.job.title and result.absence is none
   claim if records.any(record => record.has_title_of(stated)) { not result.verdict.is_discrepancy }
   claim if has_title(stated, records) { result.reported is not none }
   claim if not shared.title and not shared.is_for_others and not records.is_empty() {
@@ -582,8 +637,8 @@ fn compare_title(
 
 // Makes a title that a record has a difference after all, if it was held too briefly.
 fn with_shortfall(take title: Finding, shortfall: Shortfall?, tolerances: Tolerances) -> Finding {
-  claim (result.field, result.stated, result.reported)
-    == (title.field, title.stated, title.reported)
+  claim (result.field, result.stated, result.reported, result.absence)
+    == (title.field, title.stated, title.reported, title.absence)
   claim if shortfall is some(brief) {
     is_graded_as(result.verdict, brief, tolerances)
   } else {

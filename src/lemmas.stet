@@ -1,11 +1,12 @@
 // Proves the rules of rules.stet from the claims of the code that makes a job's report. Each has a
 // lemma of its own, which keeps the searches short.
 import ./cases { Case, Job, Tolerances }
-import ./dates { Cover, Months }
+import ./dates { Cover, Month, Months }
 import ./doubts { Pairs }
 import ./entries { Received, Stated }
 import ./findings { Finding }
 import ./grading
+import ./names
 import ./references { JobReport }
 import ./rules
 import ./sharing { Shared }
@@ -52,6 +53,41 @@ pub proof fn silence_is_no_discrepancy(job: JobReport, working: Working) {
   require working.gave(job)
   claim rules.silence_is_no_discrepancy(job)
   claim rules.blanks_are_unconfirmed(job)
+}
+
+pub proof fn open_months_are_not_denied(job: JobReport, working: Working) {
+  require working.gave(job)
+  claim rules.open_months_are_not_denied(job, working.case)
+
+  Working { case, stated, replies, .. } = working
+  prove every month: Month {
+    every request in replies {
+      if rules.leaves_open(request.reply, month, job, case) {
+        silence.is_unanswered(month, request, stated, replies, case.tolerances.harmless_months)
+      }
+    }
+  } by {
+    senders_are_as_written(replies, case)
+  }
+}
+
+proof fn senders_are_as_written(replies: [Received], case: Case) {
+  require replies.all(one => one.is_as_written(case))
+  claim every one in replies {
+    every other in replies {
+      one.sender.matches(other.sender)
+        == rules.is_one_company(one.reply.employer, other.reply.employer, case)
+    }
+  } by {
+    names.matches_mean_the_same(
+      :company,
+      case.company_groups(),
+      one.sender,
+      one.reply.employer,
+      other.sender,
+      other.reply.employer,
+    )
+  }
 }
 
 pub proof fn years_agree(job: JobReport, working: Working) {

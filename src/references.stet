@@ -38,6 +38,7 @@ pub fn compare(case: Case) -> Report {
 
   // rules.stet spells these out.
   claim every job in result.jobs { rules.silence_is_no_discrepancy(job) }
+  claim every job in result.jobs { rules.open_months_are_not_denied(job, case) }
   claim every job in result.jobs { rules.blanks_are_unconfirmed(job) }
   claim every job in result.jobs { rules.years_agree(job) }
   claim every job in result.jobs { rules.replies_are_about_it(job, case) }
@@ -110,6 +111,7 @@ fn report_on(at: Size, pairs: Pairs, case: Case) -> JobReport {
   claim result.replies.map(one => one.index) == pairs.paired[at]
   claim are_from(result.replies, case)
   claim rules.silence_is_no_discrepancy(result)
+  claim rules.open_months_are_not_denied(result, case)
   claim rules.blanks_are_unconfirmed(result)
   claim rules.years_agree(result)
   claim rules.replies_are_about_it(result, case)
@@ -153,6 +155,7 @@ fn report_on(at: Size, pairs: Pairs, case: Case) -> JobReport {
 
   spec working = Working { case, stated: pairs.jobs[at], replies, shared, shortfall, examined }
   proof lemmas.silence_is_no_discrepancy(job, working)
+  proof lemmas.open_months_are_not_denied(job, working)
   proof lemmas.years_agree(job, working)
   proof lemmas.replies_are_about_it(job, working)
   proof lemmas.full_answers_are_graded(job, working, at, pairs)

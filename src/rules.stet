@@ -3,7 +3,7 @@
 //
 // They're opaque so that its proof only has to pass them on from `report_on`.
 import ./cases { Case, Job, Reply, Tolerances }
-import ./dates { Cover, Date, Months, Period }
+import ./dates { Cover, Date, Month, Months, Period }
 import ./findings { Field, Finding }
 import ./names
 import ./references { JobReport, Listed, Report }
@@ -15,6 +15,30 @@ pub spec fn silence_is_no_discrepancy(job: JobReport) -> Bool {
   if job.replies.all(one => one.reply.outcome is :declined | :no_response) {
     job.grade == :unverified and job.findings.all(finding => finding.verdict == :unconfirmed)
   }
+}
+
+// No difference denies a month that an employer was asked about and hasn't answered for, unless
+// that request took in the whole job.
+pub spec fn open_months_are_not_denied(job: JobReport, case: Case) -> Bool {
+  opaque
+  every month: Month {
+    if job.replies.any(one => leaves_open(one.reply, month, job, case)) {
+      job.findings.all(finding => not finding.denies(month))
+    }
+  }
+}
+
+pub spec fn leaves_open(request: Reply, month: Month, job: JobReport, case: Case) -> Bool {
+  months = job.stated.cover(case.stated_on).sure
+  asked = months.within(request.period(case.stated_on).possible())
+  request.outcome.is_silence
+    and asked.has(month)
+    and months.count() - asked.count() > case.tolerances.harmless_months
+    and not job.replies.any(
+      one => is_one_company(one.reply.employer, request.employer, case)
+        and not one.reply.outcome.is_silence
+        and one.reply.period(case.stated_on).possible().has(month)
+    )
 }
 
 // A start, an end or a title that none of the job's confirming replies gives is unconfirmed.

@@ -2,7 +2,7 @@
 //
 // A job can have two legal employers in turn, as when a temp is taken on. If just one answers, its
 // dates look too short, but that's only the other's silence.
-import ./dates { Months }
+import ./dates { Month, Months }
 import ./entries { Received, Stated }
 import ./rules { gives }
 
@@ -18,13 +18,26 @@ pub fn pending(
   harmless_months: Size,
 ) -> List<Pending> {
   claim if all_answered(stated, replies) { result.is_empty() }
+  claim has_open_months(result, stated, replies, harmless_months)
 
   answers = replies.filter(received => is_answer(received, replies))
-  var waiting = replies.filter(request => not is_answer(request, replies)).flat_map(request => {
-    open_months(request, stated, answers, shares_months, harmless_months).map(months => {
-      Pending { company: request.reply.employer, months, is_dated: request.has_dates() }
-    })
-  })
+  var waiting = List<Pending>()
+  for at, request in replies {
+    invariant if all_answered(stated, replies) { waiting.is_empty() }
+    invariant every month: Month {
+      every done in replies[..at] {
+        if done.reply.outcome.is_silence
+            and is_unanswered(month, done, stated, replies, harmless_months) {
+          awaits(waiting, month)
+        }
+      }
+    }
+
+    if is_answer(request, replies) { continue }
+    (company, is_dated) = (request.reply.employer, request.has_dates())
+    open = open_months(request, stated, answers, shares_months, harmless_months)
+    waiting.append(open.map(months => Pending { company, months, is_dated }))
+  }
 
   // The stated legal employer is awaited even if the case has no entry for it.
   if not answers.any(answer => answer.sender.matches(stated.payer)) {
@@ -33,6 +46,56 @@ pub fn pending(
   }
 
   waiting
+}
+
+// Whether a request about part of the job has this month, and no answer from its sender does.
+pub spec fn is_open(
+  month: Month,
+  stated: Stated,
+  replies: [Received],
+  harmless_months: Size,
+) -> Bool {
+  opaque
+  replies.any(
+    request => request.reply.outcome.is_silence
+      and is_unanswered(month, request, stated, replies, harmless_months)
+  )
+}
+
+pub spec fn is_unanswered(
+  month: Month,
+  request: Received,
+  stated: Stated,
+  replies: [Received],
+  harmless_months: Size,
+) -> Bool {
+  request.has_dates()
+    and stated.period.possible().has(month)
+    and request.period.possible().within(stated.months()).has(month)
+    and not takes_in_job(request, stated, harmless_months)
+    and not replies.any(
+      one => one.sender.matches(request.sender)
+        and not one.reply.outcome.is_silence
+        and months_answered(one, request).has(month)
+    )
+}
+
+pub spec fn has_open_months(
+  waiting: [Pending],
+  stated: Stated,
+  replies: [Received],
+  harmless_months: Size,
+) -> Bool {
+  opaque
+  every month: Month {
+    if is_open(month, stated, replies, harmless_months) {
+      stated.period.possible().has(month) and awaits(waiting, month)
+    }
+  }
+}
+
+pub spec fn awaits(waiting: [Pending], month: Month) -> Bool {
+  waiting.any(one => one.is_dated and one.months.has(month))
 }
 
 // The months of a request that these answers leave open. An answer settles a request about the
@@ -44,6 +107,13 @@ pub fn open_months(
   shares_months: Bool,
   harmless_months: Size,
 ) -> List<Months> {
+  claim every month: Month {
+    if answers.all(one => not one.reply.outcome.is_silence)
+        and is_unanswered(month, request, stated, answers, harmless_months) {
+      dates.is_in(month, result)
+    }
+  }
+
   asked = request.period.possible()
   if not is_settled(request, answers, shares_months) { return [asked] }
   if takes_in_job(request, stated, harmless_months) { return [] }
