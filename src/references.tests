@@ -1251,3 +1251,72 @@ test "a record of other years isn't forced on a job while part of a refusal abou
   expect report.jobs[0].grade == :unverified
   expect report.unmatched == [Listed { index: 0, reply: earlier }]
 }
+
+fn manager_and_tutor(start: Str = "2010-01") -> List<Job> {
+  [job("Acme", "Manager", "2012-01", "2022-12"), job("Acme", "Tutor", start, "2016-12")]
+}
+
+fn clerk_then_manager(
+  until: Str = "2017-12",
+  first: Str = "Clerk",
+  second: Str = "Manager",
+) -> List<Reply> {
+  [record("Acme", first, "2012-01", until), record("Acme", second, "2018-01", "2022-12")]
+}
+
+fn grades(jobs: List<Job>, replies: List<Reply>) -> Text {
+  compare(case_of(jobs, replies)).jobs.map(one => one.grade.label).join("; ")
+}
+
+test "the records of a main job's promotion leave an unanswered second job unverified" {
+  jobs = manager_and_tutor(each("2010-01", "2016-01"))
+  expect grades(jobs, clerk_then_manager(first: each("Clerk", ""))) == "verified; unverified"
+}
+
+test "a second job is still compared with a record that isn't part of the main job's run" {
+  replies = clerk_then_manager() + [record("Acme", "Cleaner", "2016-01", "2016-12")]
+  expect grades(manager_and_tutor("2016-01"), replies) == "verified; minor difference"
+}
+
+test "records only match a job together if they follow on, and one has its title" {
+  (replies, expected) = each(
+    (clerk_then_manager(until: "2017-11"), "unverified"),
+    (clerk_then_manager(until: "2018-01"), "unverified"),
+    (clerk_then_manager(until: "2017-10"), "major difference"),
+    (clerk_then_manager(until: "2018-02"), "major difference"),
+    (clerk_then_manager(second: "Analyst"), "major difference"),
+  )
+
+  expect grades(manager_and_tutor(), replies).split_text("; ")[1] == expected
+}
+
+test "no record of just the second job isn't set aside by the main job's records" {
+  replies = clerk_then_manager() + [reply("Acme", :no_record, "2010-01", "2016-12")]
+  expect graded(manager_and_tutor(), replies)
+    == "verified, title harmless; "
+      + "major difference, employer major, start unconfirmed, end harmless, title unconfirmed"
+  expect compare(case_of(manager_and_tutor(), replies)).jobs[1].findings[0].reported
+    == "no record at Acme"
+}
+
+// The grades of a Lecturer job that Acme confirms, and a Dean job inside it.
+fn lecturer_and_dean(replies: List<Reply>, agency: Str = "") -> Text {
+  grades(
+    [
+      job("Acme", "Lecturer", "2012-01", "2022-12"),
+      job("Acme", "Dean", "2015-01", "2018-12", agency),
+    ],
+    replies + [record("Acme", "Lecturer", "2012-01", "2022-12")],
+  )
+}
+
+test "no record of a second job counts as if it had no records, if it's dated for just that job" {
+  denial = reply("Acme", :no_record, "2015-01", "2018-12")
+  reminded = reply("Acme", :no_response, "2015-01", "2018-12")
+  expect lecturer_and_dean([denial]) == "verified; major difference"
+  expect lecturer_and_dean([reminded, denial]) == "verified; major difference"
+  expect lecturer_and_dean([denial], agency: "Hays") == "verified; unverified"
+  expect lecturer_and_dean([reply("Acme", :no_record)]) == "verified; unverified"
+  expect lecturer_and_dean([reply("Acme", :no_record, "2014-01", "2019-12")])
+    == "verified; unverified"
+}
