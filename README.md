@@ -152,7 +152,7 @@ A job is only verified if
 
 Differences
 - A job has a minor or a major difference exactly when one of its findings does, and every such finding has an employer's version. A job with a record has a finding for its employer, start, end and title.
-- A job is unverified, with no difference, if it has records, but each lacks its title and matches another job that's held at once with it. That's so even if the employer also says that it has no record of the job. To match a job, a record must be about its company, have its title or an equivalent, and give both dates within `harmless_months`.
+- A job isn't verified if it has records, but each lacks its title and matches another job that's held at once with it. Its only possible difference is "no record", and only if one such reply has dates and is paired with no other job. That it then gets one is only tested. Records match a job, alone or in a run where each follows the last, if they're about its company and give both dates, one has its title or an equivalent, and they lie in it and give its start and its end, unbroken, all to within `harmless_months`.
 - Every finding shows the candidate's version as they stated it. An employer's date is one that a record of that job gave, and "no record" is only shown if one of its replies said so.
 - A job is *answered in full* if its replies are all unshared records, one is from the stated legal employer, they and the job give both dates to the month, and the rule on matching another job doesn't apply. Then each date is graded by the tolerances and the nearest record, and a title that every record contradicts is a difference. If there's just one record, and it has the title and is within `harmless_months` on both dates, the job is verified. For any other job, that a misstatement is graded as a difference is only tested.
 
@@ -170,8 +170,8 @@ Screening
 
 ## What's only tested
 - Which of a company's jobs a reply is paired with, and that it's paired at all. On generated cases, the order of the jobs doesn't change their reports, the order of the replies doesn't change a grade, and replies about one company don't change the findings at another.
-- That an honest candidate has no difference, and is verified if every reply is complete. The generated careers have promotions that either side lists alone, agencies that either side names, silence, blanks and years. Other tests draw two jobs at once, a promotion that crosses a change of payroll, a temp's placements, and a company with no record of them. Where each side lists a promotion that the other doesn't, three jobs overlap, or several records leave dates blank, an honest candidate can get a difference. Of three jobs, one that's held at once with each that was confirmed in full is tested to be unverified.
-- That one employer's silence doesn't turn another's partial answer into a discrepancy. On generated cases, one more unanswered request never adds or worsens a difference, and nor does a wider tolerance, unless it makes a request take in a whole job. In rare other cases a request does add one, by changing which records a job gets (see A known fault).
+- That an honest candidate has no difference, and is verified if every reply is complete. The generated careers have promotions that either side lists alone, agencies that either side names, silence, blanks and years. Other tests draw two jobs at once, a promotion that crosses a change of payroll, a temp's placements, and a company with no record of them. Where each side lists a promotion that the other doesn't, three jobs overlap, or several records leave dates blank, an honest candidate can get a difference. Of three jobs, one that's held at once with each that was confirmed in full is tested to be unverified, and so is an unanswered second job beside one that spans promotions.
+- That one employer's silence doesn't turn another's partial answer into a discrepancy. On generated cases, one more unanswered request never adds or worsens a difference, and nor does a wider tolerance, unless it makes a request take in a whole job, or a denied job's records match another. In rare other cases a request does add one, by changing which records a job gets (see A known fault).
 - That giving dates as only years adds no difference to those careers, or to a lone job with one reply other than "no record". In other cases it can, by changing which job a reply goes to (see Limits).
 - That a blank start or end makes no difference where the complete reply would make none. This is tested on generated careers with one reply about the company, by filling the blank with every month and year around them.
 - That a padded start or end, a hidden break, a false title and a promotion that's dated too early are found and graded, in generated careers with several replies. Padded dates and false titles are also tried with shared records or a blank date. If the misstatement or the blank may send the record to another job, it's only tested that the job isn't verified.

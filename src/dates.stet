@@ -338,6 +338,24 @@ pub fn Period.follows(self, other: Period) -> Bool {
   not @is_held_with(other) and other.start.first <= min(@start.last, @end.last)
 }
 
+// Whether this follows `other`, with no more than so many months between them.
+pub fn Period.continues(self, other: Period, months: Size) -> Bool {
+  @start.first - other.end.last - 1 <= months and @follows(other)
+}
+
+pub fn Period.starts_with(self, other: Period, months: Size) -> Bool {
+  @start.distance(other.start) <= months
+}
+
+pub fn Period.ends_with(self, other: Period, months: Size) -> Bool {
+  @end.distance(other.end) <= months
+}
+
+// Whether this may lie in `other`, apart from so many months at either end.
+pub fn Period.may_lie_in(self, other: Period, months: Size) -> Bool {
+  other.start.first - @start.last <= months and @end.first - other.end.last <= months
+}
+
 pub fn Period.distance(self, other: Period) -> Int {
   @start.distance(other.start) + @end.distance(other.end)
 }

@@ -8,8 +8,9 @@ import ./dates { Period }
 import ./entries { Received, Stated }
 import ./pairing
 
-// `paired` has the positions of each job's replies.
-pub data Pairs { jobs: [Stated], replies: [Received], paired: [List<Size>] }
+// `paired` has the positions of each job's replies, and `matched` those of the records that match
+// it.
+pub data Pairs { jobs: [Stated], replies: [Received], paired: [List<Size>], matched: [List<Size>] }
 
 type Edge = start | end
 

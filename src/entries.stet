@@ -104,6 +104,11 @@ pub fn Stated.months(self) -> Months {
   Months { first: @period.start.first, last }
 }
 
+// Whether these are different jobs, and were held at once.
+pub fn Stated.is_held_with(self, other: Stated) -> Bool {
+  @period.is_held_with(other.period) and @job != other.job
+}
+
 // A record is a reply that confirms employment.
 pub fn Received.is_record(self) -> Bool { @reply.outcome == :confirmed }
 
@@ -223,15 +228,6 @@ pub fn Received.has_dates_of(self, stated: Stated) -> Bool { @period.distance(st
 
 pub fn Received.has_title_of(self, stated: Stated) -> Bool {
   @title is some(title) and title.matches(stated.title)
-}
-
-// Whether this is about the job's company, has its title, and gives both dates near enough to its.
-pub fn Received.matches(self, stated: Stated, harmless_months: Size) -> Bool {
-  @has_both_dates()
-    and @period.start.distance(stated.period.start) <= harmless_months
-    and @period.end.distance(stated.period.end) <= harmless_months
-    and @has_title_of(stated)
-    and @is_about(stated)
 }
 
 pub proof fn has_title_as_written(received: Received, stated: Stated, case: Case) {

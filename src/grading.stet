@@ -34,6 +34,17 @@ pub fn examine(
     )
   }
 
+  // Records of other jobs don't verify it for want of a title.
+  claim if shared.is_for_others and not replies.any(one => gives(one.reply, :title)) {
+    result[0].field == :employer and result[0].verdict is not :agrees | :harmless
+  }
+
+  claim every finding in result {
+    if finding.field == :employer and finding.verdict.is_discrepancy {
+      shared.is_denied or not replies.any(one => one.is_record())
+    }
+  }
+
   // A field that no record gives is unconfirmed.
   claim every finding in result {
     if finding.field is :start | :end | :title
@@ -98,7 +109,11 @@ pub fn examine(
   end = compare_date(:end, stated, records, waiting, tolerances)
   has_complete = records.any(record => record.has_both_dates())
   var found: List<Finding> = [
-    compare_employer(stated, records),
+    if shared.is_for_others {
+      beside_others(stated, replies, shared.is_denied, tolerances)
+    } else {
+      compare_employer(stated, records)
+    },
     if shared.start {
       as_changeover(start, has_complete and not shared.dated_start)
     } else {
@@ -135,7 +150,8 @@ pub fn examine(
       and (shared.dated_end or has_close(:end, stated, replies, tolerances))
   }
 
-  prove if silence.all_answered(stated, replies) and not (shared.start or shared.end) {
+  prove if silence.all_answered(stated, replies)
+      and not (shared.start or shared.end or shared.is_for_others) {
     found.all(finding => is_unexcused(finding, stated, replies, tolerances))
   }
 
@@ -171,8 +187,8 @@ proof fn open_months_are_spared(
   require silence.has_open_months(waiting, stated, replies, tolerances.harmless_months)
   require found.all(
     finding => finding.absence is none
-      or not finding.verdict.is_discrepancy
       or spares_open_months(finding, stated, waiting)
+      or denies_no_open_month(finding, stated, replies, tolerances)
   )
   claim found.all(finding => denies_no_open_month(finding, stated, replies, tolerances))
 }
@@ -349,6 +365,33 @@ fn without_records(
     reported: "no record at {denial.reply.employer}",
     absence: dates.any_month,
   }.unless(silence.excuse(waiting, stated.period.possible()))
+}
+
+// The employer's finding for a job whose records are all of other jobs.
+fn beside_others(
+  stated: Stated,
+  replies: [Received],
+  is_denied: Bool,
+  tolerances: Tolerances,
+) -> Finding {
+  claim result.field == :employer and is_as_written(result, stated, replies)
+  claim if result.verdict.is_discrepancy { is_denied and result.reported is not none }
+  claim denies_no_open_month(result, stated, replies, tolerances)
+  claim result.verdict is not :agrees | :harmless or replies.any(one => gives(one.reply, :title))
+
+  if is_denied {
+    rest = replies.filter(one => not one.is_record())
+    waiting = silence.pending(stated, rest, false, tolerances.harmless_months)
+    return without_records(stated, rest, waiting, tolerances)
+  }
+
+  // With no title to leave unconfirmed, the records would verify the job.
+  records = replies.filter(one => one.is_record())
+  if records.all(record => record.reply.given_title() is none) {
+    return unconfirmed(:employer, stated.job.company(), sharing.for_others)
+  }
+
+  compare_employer(stated, records)
 }
 
 // The records were paired by company, so their names can only differ harmlessly.

@@ -6,8 +6,9 @@ import ./doubts { Pairs }
 import ./entries { Received, Stated }
 import ./findings { Finding }
 import ./grading
+import ./matching
 import ./names
-import ./references { JobReport }
+import ./references { JobReport, Listed }
 import ./rules
 import ./sharing { Shared }
 import ./silence
@@ -129,6 +130,8 @@ pub spec fn Working.is_for(self, job: JobReport, at: Size, pairs: Pairs) -> Bool
   entries.are_of(@case, pairs.jobs, pairs.replies)
     and at < pairs.jobs.size
     and pairs.paired.size == pairs.jobs.size
+    and pairs.matched.size == pairs.jobs.size
+    and matching.is_of(pairs.matched, pairs.jobs, pairs.replies, @case.tolerances.harmless_months)
     and (every index in pairs.paired[at] { index < pairs.replies.size })
     and @stated == pairs.jobs[at]
     and job.replies.size == pairs.paired[at].size
@@ -137,10 +140,10 @@ pub spec fn Working.is_for(self, job: JobReport, at: Size, pairs: Pairs) -> Bool
       job.replies[i].index == index and @replies[i] == pairs.replies[index]
     })
     and sharing.shared_parts(
-      at, pairs.jobs, pairs.replies, pairs.paired, @case.tolerances.harmless_months,
+      at, pairs.jobs, pairs.replies, pairs.paired, pairs.matched, @case.tolerances.harmless_months,
     ) returns _
     and @shared == sharing.shared_parts(
-      at, pairs.jobs, pairs.replies, pairs.paired, @case.tolerances.harmless_months,
+      at, pairs.jobs, pairs.replies, pairs.paired, pairs.matched, @case.tolerances.harmless_months,
     )
 }
 
@@ -336,22 +339,31 @@ pub proof fn others_answers_leave_it_unverified(
 ) {
   require working.gave(job), working.is_for(job, at, pairs)
   require if working.shared.is_for_others {
-    job.findings.all(one => not one.verdict.is_discrepancy)
+    job.findings.all(one => one.field == :employer or not one.verdict.is_discrepancy)
   }
 
-  claim rules.others_answers_leave_it_unverified(job, working.case)
+  claim rules.others_answers_leave_it_unverified(at, job, working.case, pairs.paired)
 
   Working { case, stated, replies, shared, .. } = working
   if not rules.is_answered_for_others(job, case) { return }
   is_for_others_as_written(job, working, at, pairs)
-  prove every one in replies {
-    if one.is_record() {
-      rules.gives(one.reply, :title) and not one.has_title_of(stated)
-    }
-  } by {
-    if one.is_record() {
-      sharing.is_for_another_as_written(one, stated, pairs.jobs, pairs.replies, case)
-    }
+  prove every one in replies { not (one.is_record() and one.has_title_of(stated)) }
+  prove replies.any(one => one.is_record())
+  if shared.is_denied { is_denied_alone_as_written(job, working, at, pairs) }
+  if job.grade == :verified {
+    a_verified_title_is_settled(job, working)
+    prove not replies.any(one => rules.gives(one.reply, :title))
+    prove job.findings[0].follows(working.examined[0])
+  }
+}
+
+proof fn is_denied_alone_as_written(job: JobReport, working: Working, at: Size, pairs: Pairs) {
+  require working.is_shown_in(job), working.is_for(job, at, pairs), working.shared.is_denied
+  claim rules.is_denied_alone(at, job, pairs.paired)
+
+  prove sharing.is_denied_alone(at, pairs.replies, pairs.paired)
+  prove every i, index in pairs.paired[at] {
+    job.replies[i].index == index and job.replies[i].reply == pairs.replies[index].reply
   }
 }
 
@@ -363,23 +375,37 @@ proof fn is_for_others_as_written(job: JobReport, working: Working, at: Size, pa
   prove every i, index in pairs.paired[at] {
     job.replies[i].reply == pairs.replies[index].reply
       and if pairs.replies[index].is_record() {
-        sharing.is_for_another(
-          pairs.replies[index],
-          stated,
-          pairs.jobs,
-          case.tolerances.harmless_months,
-        ) == rules.is_for_another(job.replies[i].reply, job.stated, case)
+        sharing.is_for_another(index, pairs.replies[index], stated, pairs.jobs, pairs.matched)
+          == rules.is_for_another(job.replies[i], job.stated, case)
       }
   } by {
     if pairs.replies[index].is_record() {
-      sharing.is_for_another_as_written(
-        pairs.replies[index],
-        stated,
-        pairs.jobs,
-        pairs.replies,
-        case,
-      )
+      is_for_another_as_written(job.replies[i], at, pairs, case)
     }
+  }
+}
+
+proof fn is_for_another_as_written(one: Listed, at: Size, pairs: Pairs, case: Case) {
+  require entries.are_of(case, pairs.jobs, pairs.replies), at < pairs.jobs.size
+  require pairs.matched.size == pairs.jobs.size
+  require matching.is_of(pairs.matched, pairs.jobs, pairs.replies, case.tolerances.harmless_months)
+  require one.index < case.replies.size, one.reply == case.replies[one.index]
+  require one.reply.outcome == :confirmed
+  claim sharing.is_for_another(
+    one.index,
+    pairs.replies[one.index],
+    pairs.jobs[at],
+    pairs.jobs,
+    pairs.matched,
+  ) == rules.is_for_another(one, case.jobs[at], case)
+
+  entries.has_title_as_written(pairs.replies[one.index], pairs.jobs[at], case)
+  prove every other, stated in pairs.jobs {
+    if stated.is_held_with(pairs.jobs[at]) {
+      pairs.matched[other].has(one.index) == rules.matches(one.index, case.jobs[other], case)
+    }
+  } by {
+    matching.matches_as_written(one.index, stated, pairs.jobs, pairs.replies, case)
   }
 }
 

@@ -6,6 +6,7 @@ import ./entries { Entries }
 import ./findings { Finding, Grade }
 import ./grading
 import ./lemmas { Working }
+import ./matching
 import ./pairing
 import ./rules
 import ./screening { Timeline }
@@ -64,7 +65,10 @@ pub fn compare(case: Case) -> Report {
     rules.full_answers_are_graded(at, job, case, rules.pairing_of(result))
   }
 
-  claim every job in result.jobs { rules.others_answers_leave_it_unverified(job, case) }
+  claim every at, job in result.jobs {
+    rules.others_answers_leave_it_unverified(at, job, case, rules.pairing_of(result))
+  }
+
   claim every at, job in result.jobs {
     rules.a_held_title_is_no_difference(at, job, case, rules.pairing_of(result))
   }
@@ -86,7 +90,8 @@ pub fn compare(case: Case) -> Report {
 
   both = Entries.new(case)
   paired = pairing.pair(both.jobs, both.replies, case.tolerances.harmless_months)
-  pairs = Pairs { jobs: both.jobs, replies: both.replies, paired }
+  matched = matching.match_all(both.jobs, both.replies, case.tolerances.harmless_months)
+  pairs = Pairs { jobs: both.jobs, replies: both.replies, paired, matched }
   jobs = List.filled_by(both.jobs.size, at => report_on(at, pairs, case))
   timeline = case.screening.map(asked => screening.screen(case, asked, jobs))
   report = Report {
@@ -96,11 +101,20 @@ pub fn compare(case: Case) -> Report {
   }
 
   prove rules.pairing_of(report) == paired
+  prove every index in 0..case.replies.size {
+    (any job in report.jobs { lists(job.replies, index) })
+      == paired.any(indexes => indexes.has(index))
+  }
+
   report
 }
 
 fn report_on(at: Size, pairs: Pairs, case: Case) -> JobReport {
   proved require entries.are_of(case, pairs.jobs, pairs.replies)
+  proved require matching.is_of(
+    pairs.matched, pairs.jobs, pairs.replies, case.tolerances.harmless_months,
+  )
+  proved require pairs.matched.size == case.jobs.size
   proved require at < case.jobs.size and pairs.paired.size == case.jobs.size
   proved require every index in pairs.paired[at] {
     index < case.replies.size and pairs.replies[index].is_about(pairs.jobs[at])
@@ -122,7 +136,7 @@ fn report_on(at: Size, pairs: Pairs, case: Case) -> JobReport {
   claim rules.blank_dates_verify_no_title(at, result, case, pairs.paired)
   claim rules.other_titles_need_a_promotion(at, result, case, pairs.paired)
   claim rules.full_answers_are_graded(at, result, case, pairs.paired)
-  claim rules.others_answers_leave_it_unverified(result, case)
+  claim rules.others_answers_leave_it_unverified(at, result, case, pairs.paired)
   claim rules.a_held_title_is_no_difference(at, result, case, pairs.paired)
   claim rules.a_title_held_throughout_is_no_difference(result, case)
   claim rules.brief_titles_are_found(at, result, case, pairs.paired)
@@ -132,8 +146,9 @@ fn report_on(at: Size, pairs: Pairs, case: Case) -> JobReport {
 
   tolerances = case.tolerances
   replies = pairs.paired[at].map(index => pairs.replies[index])
-  shared =
-    sharing.shared_parts(at, pairs.jobs, pairs.replies, pairs.paired, tolerances.harmless_months)
+  shared = sharing.shared_parts(
+    at, pairs.jobs, pairs.replies, pairs.paired, pairs.matched, tolerances.harmless_months,
+  )
   shortfall = tenure.shortfall(at, pairs, shared, case)
   examined = grading.examine(pairs.jobs[at], replies, shared, shortfall, tolerances)
   has_discrepancy = examined.any(finding => finding.verdict.is_discrepancy)
@@ -145,7 +160,15 @@ fn report_on(at: Size, pairs: Pairs, case: Case) -> JobReport {
     none
   }
 
-  found = examined.map(finding => finding.unless(excuse))
+  // Where there are records, the only difference about the employer is a denial of just this job.
+  found = examined.map(finding => {
+    if shared.is_for_others and finding.field == :employer {
+      finding
+    } else {
+      finding.unless(excuse)
+    }
+  })
+
   job = JobReport {
     stated: case.jobs[at],
     grade: findings.grade_of(found, tolerances),

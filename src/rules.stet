@@ -235,29 +235,79 @@ pub spec fn is_followed(reply: Size, at: Int, job: Job, case: Case, paired: [Lis
   }
 }
 
-// If each of a job's records is an answer about another job that was held at once with it, nothing
-// was said of this one. So it's neither verified nor given a difference.
-pub spec fn others_answers_leave_it_unverified(job: JobReport, case: Case) -> Bool {
+// If each of a job's records is an answer about another job that was held at once with it, they say
+// nothing of this one. So it's unverified, unless it has a "no record" that's dated for just it.
+pub spec fn others_answers_leave_it_unverified(
+  at: Int,
+  job: JobReport,
+  case: Case,
+  paired: [List<Size>],
+) -> Bool {
   opaque
-  if is_answered_for_others(job, case) { job.grade == :unverified }
+  if is_answered_for_others(job, case) {
+    job.grade != :verified and every finding in job.findings {
+      if finding.verdict.is_discrepancy {
+        finding.field == :employer and is_denied_alone(at, job, paired)
+      }
+    }
+  }
+}
+
+pub spec fn is_denied_alone(at: Int, job: JobReport, paired: [List<Size>]) -> Bool {
+  job.replies.any(
+    one => one.reply.outcome == :no_record
+      and (one.reply.start is not none or one.reply.end is not none)
+      and not is_shared(one.index, at, paired)
+  )
 }
 
 pub spec fn is_answered_for_others(job: JobReport, case: Case) -> Bool {
   job.replies.any(one => one.reply.outcome == :confirmed) and every one in job.replies {
-    if one.reply.outcome == :confirmed { is_for_another(one.reply, job.stated, case) }
+    if one.reply.outcome == :confirmed { is_for_another(one, job.stated, case) }
   }
 }
 
-pub spec fn is_for_another(reply: Reply, job: Job, case: Case) -> Bool {
+pub spec fn is_for_another(one: Listed, job: Job, case: Case) -> Bool {
   opaque
-  not has_title(reply, job, case) and any other in case.jobs {
-    other.period(case.stated_on).is_held_with(job.period(case.stated_on))
-      and matches(reply, other, case)
+  not has_title(one.reply, job, case) and any other in case.jobs {
+    other != job
+      and other.period(case.stated_on).is_held_with(job.period(case.stated_on))
+      and matches(one.index, other, case)
   }
 }
 
-pub spec fn matches(reply: Reply, job: Job, case: Case) -> Bool {
-  is_about(reply, job, case) and gives_both_dates(reply) and bears_out(reply, job, case)
+// The positions of any number of replies.
+pub spec data Run { replies: List<Size> }
+
+pub spec fn matches(reply: Size, job: Job, case: Case) -> Bool {
+  opaque
+  any run: Run {
+    run.replies.has(reply) and match_together(run.replies, job, case)
+  }
+}
+
+// Whether the replies at these positions are records of the job that run one after another from its
+// start to its end, unbroken, and one has its title. There may be just one.
+pub spec fn match_together(run: [Size], job: Job, case: Case) -> Bool {
+  harmless = case.tolerances.harmless_months
+  not run.is_empty()
+    and (every at in run {
+      at < case.replies.size and may_be_part(case.replies[at], job, case)
+    })
+    and run.any(at => has_title(case.replies[at], job, case))
+    and months_apart(case.replies[run[0]], job, :start, case) <= harmless
+    and months_apart(case.replies[run[run.size - 1]], job, :end, case) <= harmless
+    and every i in 1..run.size {
+      case.replies[run[i]].period(case.stated_on)
+        .continues(case.replies[run[i - 1]].period(case.stated_on), harmless)
+    }
+}
+
+pub spec fn may_be_part(reply: Reply, job: Job, case: Case) -> Bool {
+  is_about(reply, job, case)
+    and gives_both_dates(reply)
+    and reply.period(case.stated_on)
+      .may_lie_in(job.period(case.stated_on), case.tolerances.harmless_months)
 }
 
 // A title that any of the job's records has, or an equivalent of it, is only a difference if the

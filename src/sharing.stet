@@ -1,6 +1,5 @@
 // A candidate may list each promotion as a job where the employer keeps one record. That record
 // then only has the first job's start, and the last job's end and title.
-import ./cases { Case }
 import ./dates { Period }
 import ./entries { Received, Stated }
 import ./pairing
@@ -24,6 +23,8 @@ pub data Shared {
   months: Bool = false,
   // Whether each of its records is an answer about another job that was held at once with it.
   is_for_others: Bool = false,
+  // Whether that's so, and it has a "no record" that's dated for just this job.
+  is_denied: Bool = false,
 }
 
 pub const for_others = "each record is of another job that was held at the same time"
@@ -70,9 +71,10 @@ pub fn shared_parts(
   jobs: [Stated],
   replies: [Received],
   paired: [List<Size>],
+  matched: [List<Size>],
   harmless_months: Size,
 ) -> Shared {
-  proved require job < jobs.size and paired.size == jobs.size
+  proved require job < jobs.size and paired.size == jobs.size and matched.size == jobs.size
   proved require every index in paired[job] { index < replies.size }
   claim if result.dated_start {
     paired[job].any(index => starts_in_earlier_job(index, job, jobs, replies, paired))
@@ -106,10 +108,11 @@ pub fn shared_parts(
   claim result.is_for_others
     == (paired[job].any(index => replies[index].is_record()) and every index in paired[job] {
       if replies[index].is_record() {
-        is_for_another(replies[index], jobs[job], jobs, harmless_months)
+        is_for_another(index, replies[index], jobs[job], jobs, matched)
       }
     })
 
+  claim if result.is_denied { is_denied_alone(job, replies, paired) }
   claim result.has_own_title or not paired[job].any(index => {
     has_last_title(replies[index], jobs[job], harmless_months)
       and not rules.is_shared(index, job, paired)
@@ -143,20 +146,43 @@ pub fn shared_parts(
 
   records = paired[job].filter(index => replies[index].is_record())
   shared.is_for_others = not records.is_empty()
-    and records.all(index => is_for_another(replies[index], stated, jobs, harmless_months))
+    and records.all(index => is_for_another(index, replies[index], stated, jobs, matched))
+  shared.is_denied = shared.is_for_others and is_denied_alone(job, replies, paired)
   shared
+}
+
+// Whether the job has a "no record" that's dated, and went to no other job.
+pub fn is_denied_alone(job: Size, replies: [Received], paired: [List<Size>]) -> Bool {
+  proved require job < paired.size and paired[job].all(index => index < replies.size)
+
+  paired[job].any(index => {
+    one = replies[index]
+    one.reply.outcome == :no_record and one.has_dates() and not is_shared(index, job, paired)
+  })
+}
+
+fn is_shared(index: Size, job: Size, paired: [List<Size>]) -> Bool {
+  claim result == rules.is_shared(index, job, paired)
+
+  for other, indexes in paired {
+    if other != job and indexes.has(index) { return true }
+  }
+
+  false
 }
 
 // Whether the record lacks this job's title, and matches another that was held at once with it.
 pub fn is_for_another(
+  index: Size,
   record: Received,
   stated: Stated,
   jobs: [Stated],
-  harmless_months: Size,
+  matched: [List<Size>],
 ) -> Bool {
-  not record.has_title_of(stated) and jobs.any(other => {
-    other.period.is_held_with(stated.period) and record.matches(other, harmless_months)
-  })
+  proved require matched.size == jobs.size
+
+  not record.has_title_of(stated)
+    and any at, other in jobs { other.is_held_with(stated) and matched[at].has(index) }
 }
 
 // Whether a record that describes another job too is plainly this one's. If its title suits the
@@ -209,29 +235,5 @@ pub spec fn ends_in_later_job(
 pub spec fn is_followed(index: Size, job: Size, jobs: [Stated], paired: [List<Size>]) -> Bool {
   any other, indexes in paired {
     other != job and indexes.has(index) and jobs[other].period.follows(jobs[job].period)
-  }
-}
-
-pub proof fn is_for_another_as_written(
-  record: Received,
-  stated: Stated,
-  jobs: [Stated],
-  replies: [Received],
-  case: Case,
-) {
-  require entries.are_of(case, jobs, replies),
-    record.is_as_written(case),
-    stated.is_as_written(case)
-  require record.is_record()
-  claim is_for_another(record, stated, jobs, case.tolerances.harmless_months)
-    == rules.is_for_another(record.reply, stated.job, case)
-
-  entries.has_title_as_written(record, stated, case)
-  prove every other in jobs {
-    record.matches(other, case.tolerances.harmless_months)
-      == rules.matches(record.reply, other.job, case)
-  } by {
-    entries.has_title_as_written(record, other, case)
-    entries.is_about_as_written(record, other, case)
   }
 }

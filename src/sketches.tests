@@ -106,7 +106,14 @@ test "a wider tolerance never makes a difference worse" (
   // A difference in titles could hide one in dates that got worse.
   for answers in [kept, kept.map(one => ReplySketch { ..one, has_title: false })] {
     case = sketched(jobs, answers)
-    expect_no_worse(Case { ..case, tolerances: wider }, case)
+    lenient = Case { ..case, tolerances: wider }
+    (before, after) = (weights(case), weights(lenient))
+
+    // "No record" of a second job only counts once its records are near enough to match another.
+    for at, one in compare(lenient).jobs {
+      is_denied_beside_records = one.findings.size > 1 and one.findings[0].verdict.is_discrepancy
+      expect after[at] <= before[at] or is_denied_beside_records
+    }
   }
 }
 

@@ -1,0 +1,298 @@
+// Proves that the search in matching.stet finds just the records that rules.stet says match.
+part of matching
+
+pub spec fn is_of(
+  matched: [List<Size>],
+  jobs: [Stated],
+  replies: [Received],
+  harmless_months: Size,
+) -> Bool {
+  opaque
+  matched.size == jobs.size and every job, stated in jobs {
+    if jobs.any(other => stated.is_held_with(other)) {
+      every at: Size {
+        matched[job].has(at) == matches(at, stated, replies, harmless_months)
+      }
+    }
+  }
+}
+
+pub spec fn matches(at: Size, stated: Stated, replies: [Received], harmless_months: Size) -> Bool {
+  opaque
+  any run: Run {
+    run.replies.has(at) and match_together(run.replies, stated, replies, harmless_months)
+  }
+}
+
+spec fn match_together(
+  run: [Size],
+  stated: Stated,
+  replies: [Received],
+  harmless_months: Size,
+) -> Bool {
+  not run.is_empty()
+    and (every at in run {
+      at < replies.size and may_be_part(replies[at], stated, harmless_months)
+    })
+    and run.any(at => replies[at].has_title_of(stated))
+    and replies[run[0]].period.starts_with(stated.period, harmless_months)
+    and replies[run[run.size - 1]].period.ends_with(stated.period, harmless_months)
+    and every i in 1..run.size {
+      replies[run[i]].period.continues(replies[run[i - 1]].period, harmless_months)
+    }
+}
+
+spec fn Parts.is_run(self, run: [Size], first: Size, last: Size) -> Bool {
+  not run.is_empty()
+    and (run[0], run[run.size - 1]) == (first, last)
+    and (every at in run { at < @replies.size and @positions.has(at) })
+    and every i in 1..run.size { @is_step(run[i - 1], run[i], :later) }
+}
+
+spec fn Parts.leads(self, first: Size, last: Size) -> Bool {
+  opaque
+  any run: Run { @is_run(run.replies, first, last) }
+}
+
+spec fn Parts.reaches(self, from: Size, to: Size, way: Way) -> Bool {
+  if way == :later { @leads(from, to) } else { @leads(to, from) }
+}
+
+proof fn a_run_leads(parts: Parts, replies: [Size], first: Size, last: Size) {
+  claim if parts.is_run(replies, first, last) { parts.leads(first, last) }
+
+  run = Run { replies }
+  prove parts.is_run(run.replies, first, last) == parts.is_run(replies, first, last)
+}
+
+proof fn a_step_extends_a_run(parts: Parts, from: Size, middle: Size, to: Size, way: Way) {
+  require middle < parts.replies.size, to < parts.replies.size, parts.positions.has(to)
+  claim if parts.reaches(from, middle, way) and parts.is_step(middle, to, way) {
+    parts.reaches(from, to, way)
+  }
+
+  if not parts.is_step(middle, to, way) { return }
+  if way == :later {
+    prove every run: Run {
+      if parts.is_run(run.replies, from, middle) { parts.leads(from, to) }
+    } by {
+      a_run_leads(parts, run.replies + [to], from, to)
+    }
+  } else {
+    prove every run: Run {
+      if parts.is_run(run.replies, middle, from) { parts.leads(to, from) }
+    } by {
+      a_run_leads(parts, [to] + run.replies, to, from)
+    }
+  }
+}
+
+spec fn Parts.is_closed(self, found: [Size], way: Way) -> Bool {
+  every one in found {
+    every next in @positions {
+      if one < @replies.size and next < @replies.size and @is_step(one, next, way) {
+        found.has(next)
+      }
+    }
+  }
+}
+
+proof fn no_run_leaves(parts: Parts, found: [Size], from: Size, to: Size, way: Way) {
+  require parts.is_closed(found, way), found.has(from)
+  claim if parts.reaches(from, to, way) { found.has(to) }
+
+  (first, last) = if way == :later { (from, to) } else { (to, from) }
+  prove every run: Run {
+    if parts.is_run(run.replies, first, last) { found.has(to) }
+  } by {
+    each_step_stays(parts, found, run.replies, run.replies.size - 1, way)
+  }
+}
+
+proof fn each_step_stays(parts: Parts, found: [Size], run: [Size], steps: Int, way: Way) {
+  require 0 <= steps < run.size,
+    parts.is_run(run, run[0], run[run.size - 1]),
+    parts.is_closed(found, way)
+  decreases steps
+  claim if way == :later and found.has(run[0]) { found.has(run[steps]) }
+  claim if way == :earlier and found.has(run[run.size - 1]) { found.has(run[run.size - 1 - steps]) }
+
+  if steps > 0 { each_step_stays(parts, found, run, steps - 1, way) }
+}
+
+spec fn Parts.are_of(self, stated: Stated) -> Bool {
+  every at: Size {
+    @positions.has(at)
+      == (at < @replies.size and may_be_part(@replies[at], stated, @harmless_months))
+  }
+}
+
+spec fn Parts.is_from_start(self, at: Size, stated: Stated) -> Bool {
+  opaque
+  @positions.any(
+    first => first < @replies.size
+      and @replies[first].period.starts_with(stated.period, @harmless_months)
+      and @leads(first, at)
+  )
+}
+
+spec fn Parts.is_to_end(self, at: Size, stated: Stated) -> Bool {
+  opaque
+  @positions.any(
+    last => last < @replies.size
+      and @replies[last].period.ends_with(stated.period, @harmless_months)
+      and @leads(at, last)
+  )
+}
+
+// Whether a run goes from the job's start to its end, by these two records in turn.
+spec fn Parts.passes(self, one: Size, other: Size, stated: Stated) -> Bool {
+  @is_from_start(one, stated) and @leads(one, other) and @is_to_end(other, stated)
+}
+
+spec fn Parts.is_titled(self, at: Size, stated: Stated) -> Bool {
+  opaque
+  at < @replies.size
+    and @replies[at].has_title_of(stated)
+    and @is_from_start(at, stated)
+    and @is_to_end(at, stated)
+}
+
+spec fn Parts.is_by_titled(self, at: Size, way: Way, stated: Stated) -> Bool {
+  opaque
+  any titled: Size { @is_titled(titled, stated) and @reaches(titled, at, way) }
+}
+
+proof fn all_are_by_titled(parts: Parts, titled: [Size], found: [Size], way: Way, stated: Stated) {
+  require every at: Size { titled.has(at) == parts.is_titled(at, stated) }
+  require every at: Size {
+    found.has(at) == titled.any(one => parts.reaches(one, at, way))
+  }
+
+  claim every at: Size { found.has(at) == parts.is_by_titled(at, way, stated) }
+}
+
+proof fn a_match_goes_by_a_titled_record(at: Size, stated: Stated, parts: Parts) {
+  require parts.are_of(stated)
+  claim matches(at, stated, parts.replies, parts.harmless_months)
+    == ((parts.is_by_titled(at, :earlier, stated) and parts.is_from_start(at, stated))
+      or (parts.is_by_titled(at, :later, stated) and parts.is_to_end(at, stated)))
+
+  Parts { replies, harmless_months, .. } = parts
+  prove every run: Run {
+    every i, one in run.replies {
+      every j, other in run.replies {
+        if i <= j and match_together(run.replies, stated, replies, harmless_months) {
+          parts.passes(one, other, stated)
+        }
+      }
+    }
+  } by {
+    a_run_passes_its_records(parts, run.replies, i, j, stated)
+  }
+
+  prove every titled in parts.positions {
+    if replies[titled].has_title_of(stated)
+        and (parts.passes(at, titled, stated) or parts.passes(titled, at, stated)) {
+      matches(at, stated, replies, harmless_months)
+    }
+  } by {
+    passing_is_matching(parts, at, titled, stated)
+    passing_is_matching(parts, titled, at, stated)
+  }
+}
+
+proof fn a_run_passes_its_records(parts: Parts, run: [Size], i: Int, j: Int, stated: Stated) {
+  require parts.are_of(stated), 0 <= i <= j < run.size
+  require match_together(run, stated, parts.replies, parts.harmless_months)
+  claim parts.passes(run[i], run[j], stated)
+
+  a_run_leads(parts, run[..i + 1], run[0], run[i])
+  a_run_leads(parts, run[i..j + 1], run[i], run[j])
+  a_run_leads(parts, run[j..], run[j], run[run.size - 1])
+}
+
+proof fn passing_is_matching(parts: Parts, one: Size, other: Size, stated: Stated) {
+  require parts.are_of(stated)
+  claim if parts.passes(one, other, stated) and any at in [one, other] {
+    at < parts.replies.size and parts.replies[at].has_title_of(stated)
+  } {
+    matches(one, stated, parts.replies, parts.harmless_months)
+      and matches(other, stated, parts.replies, parts.harmless_months)
+  }
+
+  prove every first: Size {
+    every last: Size {
+      if parts.leads(first, one) and parts.leads(one, other) and parts.leads(other, last) {
+        parts.leads_by(first, one, other, last)
+      }
+    }
+  } by {
+    three_runs_join(parts, first, one, other, last)
+  }
+}
+
+spec fn Parts.leads_by(self, first: Size, one: Size, other: Size, last: Size) -> Bool {
+  any run: Run {
+    @is_run(run.replies, first, last) and run.replies.has(one) and run.replies.has(other)
+  }
+}
+
+proof fn three_runs_join(parts: Parts, first: Size, one: Size, other: Size, last: Size) {
+  require parts.leads(first, one), parts.leads(one, other), parts.leads(other, last)
+  claim parts.leads_by(first, one, other, last)
+
+  prove every a: Run {
+    every b: Run {
+      every c: Run {
+        if parts.is_run(a.replies, first, one)
+            and parts.is_run(b.replies, one, other)
+            and parts.is_run(c.replies, other, last) {
+          parts.leads_by(first, one, other, last)
+        }
+      }
+    }
+  } by {
+    runs_join(parts, a.replies, b.replies, first, one, other)
+    joined = a.replies + b.replies[1..]
+    runs_join(parts, joined, c.replies, first, other, last)
+    a_run_leads_by(parts, Run { replies: joined + c.replies[1..] }, first, one, other, last)
+  }
+}
+
+proof fn runs_join(parts: Parts, a: [Size], b: [Size], first: Size, middle: Size, last: Size) {
+  require parts.is_run(a, first, middle), parts.is_run(b, middle, last)
+  claim parts.is_run(a + b[1..], first, last)
+}
+
+proof fn a_run_leads_by(parts: Parts, run: Run, first: Size, one: Size, other: Size, last: Size) {
+  require parts.is_run(run.replies, first, last), run.replies.has(one), run.replies.has(other)
+  claim parts.leads_by(first, one, other, last)
+}
+
+pub proof fn matches_as_written(
+  at: Size,
+  stated: Stated,
+  jobs: [Stated],
+  replies: [Received],
+  case: Case,
+) {
+  require entries.are_of(case, jobs, replies), stated.is_as_written(case)
+  claim matches(at, stated, replies, case.tolerances.harmless_months)
+    == rules.matches(at, stated.job, case)
+
+  prove every i, one in replies {
+    may_be_part(one, stated, case.tolerances.harmless_months)
+        == rules.may_be_part(case.replies[i], stated.job, case)
+      and (one.is_record() and one.has_title_of(stated))
+        == rules.has_title(case.replies[i], stated.job, case)
+  } by {
+    entries.has_title_as_written(one, stated, case)
+    entries.is_about_as_written(one, stated, case)
+  }
+
+  prove every run: Run {
+    match_together(run.replies, stated, replies, case.tolerances.harmless_months)
+      == rules.match_together(run.replies, stated.job, case)
+  }
+}
