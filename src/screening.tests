@@ -256,3 +256,15 @@ test "months that were refused aren't disputed because a record overlaps the ref
     "incomplete",
   ]
 }
+
+test "the months of a placement that the agency denies are disputed, though it has a record" {
+  jobs: List<Job> = [job("Globex", "Clerk", "2024-01", "present", agency: "Hays")]
+  replies: List<Reply> = [
+    record("Hays", "Clerk", "2024-01", "present"),
+    reply("Hays", :no_record, "2024-01", "present", client: "Globex"),
+    reply("Globex", :no_record, "2024-01", "present"),
+  ]
+
+  expect runs(screened(jobs, replies, months: 12))
+    == ["2026-02 to 2027-01: 12 disputed #1, open", "incomplete"]
+}
