@@ -6,9 +6,9 @@ import ./dates { Date }
 import ./findings { Finding }
 import ./printing
 import ./promotions { expect_only_titles_to_worsen }
-import ./references { compare }
+import ./references { Report, compare }
 import ./samples {
-  Company, Length, Title, case_of, date, expect_no_difference, job, job_in_years, record,
+  Company, Length, Title, case_of, date, expect_no_difference, job, job_in_years, record, reply,
   reply_in_years, weights,
 }
 
@@ -379,4 +379,55 @@ test "the printed report has each grade, and each finding's two versions side by
   expect rows == expected
   expect lines.count(line => line.starts_with("  Reply "))
     == report.jobs.sum(one => one.replies.size) + report.unmatched.size
+}
+
+// A job through Hays among others, Hays's records that name no client, and any other replies.
+data Placement {
+  placed: Sketch,
+  others: List<Sketch>,
+  books: List<ReplySketch>,
+  replies: List<ReplySketch>,
+  is_dated: Bool,
+  title_months: Offset,
+}
+
+fn Placement.jobs(self) -> List<Sketch> { [Sketch { ..@placed, has_agency: true }] + @others }
+
+fn Placement.denial(self) -> Reply {
+  (start, end) = if @is_dated { (@placed.start(), @placed.end()) } else { ("", "") }
+  reply("Hays", :no_record, start, end, client: @placed.company.name)
+}
+
+fn Placement.records(self) -> List<Reply> {
+  @books.map(one => Reply { ..one.reply(), employer: "Hays", client: none, outcome: :confirmed })
+}
+
+fn Placement.report(self, more: List<Reply>) -> Report {
+  case = sketched(@jobs(), @replies)
+  tolerances = Tolerances { title_months: @title_months }
+  compare(Case { ..case, replies: case.replies + more, tolerances })
+}
+
+test "a placement that the agency denies is reported as if it had no records without a client" (
+  placement: Placement,
+) {
+  denial: List<Reply> = [placement.denial()]
+  expect placement.report(denial + placement.records()).jobs[0] == placement.report(denial).jobs[0]
+}
+
+test "a job at another company stays verified if a placement is denied" (placement: Placement) {
+  // One record takes in all the jobs, or there are several.
+  jobs = placement.jobs()
+  first = jobs.min_by(one => one.first) else return
+  last = jobs.max_by(one => one.first + one.months) else return
+  whole: List<Reply> = [record("Hays", last.title.name, first.start(), last.end())]
+  for records in [whole, placement.records()] {
+    before = compare(case_of(jobs.map(one => one.job()), records))
+    after = compare(case_of(jobs.map(one => one.job()), records + [placement.denial()]))
+    for at, one in jobs {
+      if one.company != placement.placed.company and before.jobs[at].grade == :verified {
+        expect after.jobs[at] == before.jobs[at]
+      }
+    }
+  }
 }
