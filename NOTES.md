@@ -20,6 +20,7 @@
 14. Raising `title_months` never improves my job's grade, and changes no pairing, and no finding but the title's.
 15. A title that I held for the whole of a job is never a difference, however short the job was.
 16. An employer's answer about some months never cancels its refusal or silence about other months, unless that request took in my whole job.
+17. No job is verified by an agency's record that names no client, if that agency denies the placement.
 
 ## Other rules
 Consent is settled elsewhere, before the replies are collected, and isn't checked here.
@@ -38,6 +39,7 @@ Dates
 
 Pairing (a record is a confirming reply)
 - An agency's reply is paired if the job names the agency, or the reply names the company as its `client`. One that names some other client isn't.
+- An agency *denies a placement* if its "no record" names the job's company as its client, and goes to that job: it has no dates, the job's, or others that meet the job and aren't another's. The job then gets none of that agency's records that name no client, and is graded as it would be without them. They still count for other jobs as before, as if this one shared them, and are unmatched if no other has them.
 - One reply may be paired with several jobs, as when a candidate lists each promotion and the employer keeps one record.
 - A record goes to a job at that company if one of them takes in most of the other, or a year of it. Among several, the same title wins, then the nearest dates, then the later job. If it lies wholly inside another job that has records, that job gets it too.
 - Unless a record takes in the whole of a second job, the months that its own job accounts for don't count toward sharing it. So an answer about one of two jobs at once isn't held against the other.

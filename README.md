@@ -129,12 +129,13 @@ These hold of every report that `compare` returns. [src/rules.stet](src/rules.st
 
 The proofs start from the pairing that the report shows, and stop before it's printed. **That a reply went to the right job is only tested.** One that goes to the wrong job can add a difference or hide one, as [REVIEWS.md](REVIEWS.md) shows.
 
-A *record* is a reply that confirms employment, and it's *shared* if it's paired with several jobs. Two jobs are *held at once* if they have more than one month in common, however any years are read. One *follows* another if they aren't held at once, and on some reading of their years it starts no earlier. So a job can count as following though it really came first, or lies inside the other: both "2012-01 to 2012-06" and "2015 to 2015" follow "2012 to 2022".
+A *record* is a reply that confirms employment, and it's *shared* if it's paired with several jobs, or with one job and set aside by another whose agency denies the placement. Two jobs are *held at once* if they have more than one month in common, however any years are read. One *follows* another if they aren't held at once, and on some reading of their years it starts no earlier. So a job can count as following though it really came first, or lies inside the other: both "2012-01 to 2012-06" and "2015 to 2015" follow "2012 to 2022".
 
 Jobs and replies
 - Every stated job is reported once, in order.
 - Every reply is either paired with a job or listed as unmatched, never both, and is shown unchanged.
 - Each of a job's replies is from that company, names it as the client, or is from the agency that the job names and has no other client. Two names count as one only if they're spelled alike or one alias group lists both. What's spelled alike is only tested.
+- If a job's agency says "no record" with the company as its client, and that reply has the job's dates, has none or is paired with the job, each of the job's records names the company, as its sender or its client. No other record is set aside. That the job's report is then the one that it would get without the agency's other records is only tested.
 
 Silence and years
 - A job that has no replies, or only refusals and unanswered requests, is unverified and has no discrepancy. A start, end or title that none of a job's records gives is never a discrepancy.

@@ -146,9 +146,32 @@ pub fn Received.is_about(self, stated: Stated) -> Bool {
     or (@sender.matches(stated.payer) and @workplace.matches(stated.payer))
 }
 
+// Whether this is the job's agency saying that it never placed the candidate with that company.
+pub fn Received.denies_placement(self, stated: Stated) -> Bool {
+  @reply.outcome == :no_record
+    and @reply.client is not none
+    and @sender.matches(stated.payer)
+    and @workplace.matches(stated.workplace)
+}
+
+// Whether this is a record from the job's agency that names no client.
+pub fn Received.is_only_on_books(self, stated: Stated) -> Bool {
+  @is_record()
+    and @is_about(stated)
+    and not @workplace.matches(stated.workplace)
+    and not @sender.matches(stated.workplace)
+}
+
 pub proof fn is_about_as_written(received: Received, stated: Stated, case: Case) {
   require received.is_as_written(case), stated.is_as_written(case)
   claim received.is_about(stated) == rules.is_about(received.reply, stated.job, case)
+  claim received.sender.matches(stated.workplace)
+    == rules.is_one_company(received.reply.employer, stated.job.employer, case)
+  claim received.workplace.matches(stated.workplace) == rules.is_one_company(
+    received.reply.client else received.reply.employer,
+    stated.job.employer,
+    case,
+  )
 
   groups = case.company_groups()
   (reply, job) = (received.reply, stated.job)

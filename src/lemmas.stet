@@ -3,11 +3,12 @@
 import ./cases { Case, Job, Tolerances }
 import ./dates { Cover, Month, Months }
 import ./doubts { Pairs }
-import ./entries { Received, Stated }
+import ./entries { Entries, Received, Stated }
 import ./findings { Finding }
 import ./grading
 import ./matching
 import ./names
+import ./pairing
 import ./references { JobReport, Listed }
 import ./rules
 import ./sharing { Shared }
@@ -111,6 +112,48 @@ pub proof fn replies_are_about_it(job: JobReport, working: Working) {
   prove every one in working.replies { rules.is_about(one.reply, job.stated, working.case) } by {
     entries.is_about_as_written(one, working.stated, working.case)
   }
+}
+
+pub proof fn denials_are_heeded(
+  job: JobReport,
+  indexes: [Size],
+  set_aside: [Size],
+  stated: Stated,
+  both: Entries,
+  case: Case,
+) {
+  require entries.are_of(case, both.jobs, both.replies),
+    stated.is_as_written(case),
+    stated.job == job.stated
+  require job.replies.map(one => one.index) == indexes
+  require every one in job.replies {
+    one.index < case.replies.size and one.reply == case.replies[one.index]
+  }
+
+  require pairing.are_about(indexes, both.replies, stated),
+    pairing.heeds_denials(indexes, set_aside, both.replies, stated)
+  claim rules.denied_placements_need_the_client(job, case)
+  claim rules.only_denials_set_aside(set_aside, job, case)
+
+  prove every at, one in both.replies {
+    one.denies_placement(stated) == rules.denies_placement(case.replies[at], job.stated, case)
+      and one.is_only_on_books(stated)
+        == (one.is_record()
+          and one.is_about(stated)
+          and not rules.names_company(case.replies[at], job.stated, case))
+      and one.is_about(stated) == rules.is_about(case.replies[at], job.stated, case)
+  } by {
+    entries.is_about_as_written(one, stated, case)
+    entries.is_from_payer_as_written(one, stated, case)
+  }
+
+  prove every at, one in both.replies {
+    if one.denies_placement(stated) and rules.is_for_its_time(case.replies[at], job.stated) {
+      pairing.is_for_its_time(one, stated)
+    }
+  }
+
+  prove rules.has_denial(job, case) == pairing.has_denial(indexes, both.replies, stated)
 }
 
 pub proof fn versions_are_as_written(job: JobReport, working: Working) {

@@ -1,55 +1,151 @@
 // Decides which replies belong to which stated jobs.
 import ./dates { Months, Period }
 import ./entries { Received, Stated }
+import ./rules
 import ./silence
 
-// Returns the positions of each job's replies, in order.
-pub fn pair(jobs: [Stated], replies: [Received], harmless_months: Size) -> List<List<Size>> {
-  claim result.size == jobs.size
-  claim every job, indexes in result {
-    every at in indexes { at < replies.size and replies[at].is_about(jobs[job]) }
+// The positions of each job's replies, in order. `set_aside` has the records that a job would have
+// too, if its agency didn't deny the placement.
+pub data Pairing { paired: List<List<Size>>, set_aside: List<List<Size>> }
+
+pub fn pair(jobs: [Stated], replies: [Received], harmless_months: Size) -> Pairing {
+  claim result.paired.size == jobs.size and result.set_aside.size == jobs.size
+  claim every job, indexes in result.paired { are_about(indexes, replies, jobs[job]) }
+  claim every job, indexes in result.paired {
+    heeds_denials(indexes, result.set_aside[job], replies, jobs[job])
   }
 
+  all = positions(replies.size)
   homes = replies.map(received => home_of(received, jobs))
-  by_dates = List.filled_by(jobs.size, job => replies_for(job, jobs, replies, homes))
+  by_dates = List.filled_by(jobs.size, job => replies_for(job, all, jobs, replies, homes))
   fallbacks = List.filled_by(replies.size, at => {
     if homes[at] is not none { return none }
     fallback_for(replies[at], jobs, replies, by_dates, harmless_months)
   })
 
-  List.filled_by(jobs.size, job => {
-    found = positions(replies.size).filter(at => by_dates[job].has(at) or fallbacks[at] == job)
+  rows = List.filled_by(jobs.size, job => {
+    found = all.filter(at => by_dates[job].has(at) or fallbacks[at] == job)
+    whole = completed(found, jobs[job], all, jobs, replies, homes, harmless_months)
+    apart_from_books(whole, job, jobs, replies, homes, harmless_months)
+  })
 
-    // Whether the job needs any of the rest depends on what it has so far.
-    others = found.map(at => replies[at])
-    positions(replies.size).filter(at => {
-      found.has(at)
-        or may_complete(replies[at], jobs[job], others)
-        or (homes[at] is some(home)
-          and takes_turn(replies[at], jobs[home], jobs[job], others, harmless_months))
-    })
+  Pairing { paired: rows.map(row => row.0), set_aside: rows.map(row => row.1) }
+}
+
+// If the job's agency denies the placement, its records that name no client only say that the
+// candidate was on its books. Returns the replies that the job has without those, and the ones of
+// `whole` that it loses.
+fn apart_from_books(
+  take whole: List<Size>,
+  job: Size,
+  jobs: [Stated],
+  replies: [Received],
+  homes: [Size?],
+  harmless_months: Size,
+) -> (List<Size>, List<Size>) {
+  proved require job < jobs.size and homes.size == replies.size
+  proved require every at, home in homes {
+    if home == job { replies[at].is_about(jobs[job]) }
+  }
+
+  proved require are_about(whole, replies, jobs[job]) and has_own_denials(whole, replies, jobs[job])
+  proved require every at in whole {
+    if replies[at].reply.outcome == :no_record { denies(replies[at], jobs[job], jobs) }
+  }
+
+  claim are_about(result.0, replies, jobs[job])
+  claim heeds_denials(result.0, result.1, replies, jobs[job])
+
+  stated = jobs[job]
+  if not whole.any(at => replies[at].denies_placement(stated)) { return (whole, []) }
+  all = positions(replies.size)
+  kept = all.filter(at => not replies[at].is_only_on_books(stated))
+  prove every at in whole { all[at] == at }
+  found = replies_for(job, kept, jobs, replies, homes)
+  prove every at in whole {
+    if replies[at].denies_placement(stated) { kept.has(at) and found.has(at) }
+  }
+
+  (
+    completed(found, stated, kept, jobs, replies, homes, harmless_months),
+    whole.filter(at => replies[at].is_only_on_books(stated)),
+  )
+}
+
+// The pairing by which a job is graded. Denying one placement doesn't change the agency's others,
+// so they still share the records that it has set aside.
+pub fn Pairing.seen_from(self, job: Size?) -> List<List<Size>> {
+  proved require @set_aside.size == @paired.size
+  claim result.size == @paired.size
+  claim every at, indexes in @paired {
+    if at == job or (job is none and @set_aside[at].is_empty()) {
+      result == rules.seen_from(at, @paired, @set_aside) and result[at] == indexes
+    }
+  }
+
+  List.filled_by(@paired.size, other => {
+    if other == job { @paired[other] } else { @paired[other] + @set_aside[other] }
   })
 }
 
-fn replies_for(job: Size, jobs: [Stated], replies: [Received], homes: [Size?]) -> List<Size> {
+// Adds those of `among` that the job needs, which depends on what it has so far.
+fn completed(
+  found: [Size],
+  stated: Stated,
+  among: [Size],
+  jobs: [Stated],
+  replies: [Received],
+  homes: [Size?],
+  harmless_months: Size,
+) -> List<Size> {
+  claim every at in result {
+    among.has(at)
+      and (found.has(at)
+        or (replies[at].is_about(stated) and replies[at].reply.outcome != :no_record))
+  }
+
+  claim every at in found {
+    if among.has(at) { result.has(at) }
+  }
+
+  others = found.map(at => replies[at])
+  among.filter(at => {
+    found.has(at)
+      or may_complete(replies[at], stated, others)
+      or (homes[at] is some(home)
+        and takes_turn(replies[at], jobs[home], stated, others, harmless_months))
+  })
+}
+
+// Those of `among` that go to the job by their dates.
+fn replies_for(
+  job: Size,
+  among: [Size],
+  jobs: [Stated],
+  replies: [Received],
+  homes: [Size?],
+) -> List<Size> {
   claim every at in result {
     at < replies.size and (homes[at] == job or replies[at].is_about(jobs[job]))
   }
 
-  stated = jobs[job]
-  spanning = positions(replies.size).filter(at => {
-    homes[at] is some(home) and spans(replies[at], jobs[home], stated)
-  })
+  claim every at in among {
+    if replies[at].reply.outcome == :no_record {
+      result.has(at) == denies(replies[at], jobs[job], jobs)
+    }
+  }
 
-  own = positions(replies.size).filter(at => replies[at].is_record() and homes[at] == job)
+  stated = jobs[job]
+  spanning = among.filter(at => homes[at] is some(home) and spans(replies[at], jobs[home], stated))
+  own = among.filter(at => replies[at].is_record() and homes[at] == job)
 
   // Vague dates can put a record inside two jobs. The one that it wasn't given to gets it too, so
   // as not to seem short of those months, but only if there's other reason to think it's that
   // job's.
-  inside = replies.filter(received => received.lies_inside(stated))
+  inside = among.filter(at => replies[at].lies_inside(stated)).map(at => replies[at])
   takes_inside = not own.is_empty() or not spanning.is_empty() or reach_both_ends(inside, stated)
 
-  positions(replies.size).filter(at => {
+  among.filter(at => {
     received = replies[at]
     if received.reply.outcome.is_silence { return may_concern(received, stated) }
     if not received.is_record() { return denies(received, stated, jobs) }
@@ -86,7 +182,7 @@ pub fn are_all_elsewhere(
     homes.push(home)
   }
 
-  replies_for(job, jobs, replies, homes).is_empty()
+  replies_for(job, positions(replies.size), jobs, replies, homes).is_empty()
 }
 
 // Whether a reply could supply what the job's other replies leave out. A record with no dates may
@@ -264,7 +360,9 @@ fn fallback_for(
   paired: [List<Size>],
   harmless_months: Size,
 ) -> Size? {
-  claim if result is some(job) { job < jobs.size and record.is_about(jobs[job]) }
+  claim if result is some(job) {
+    job < jobs.size and record.is_record() and record.is_about(jobs[job])
+  }
 
   if not record.is_record() { return none }
   nearest = try positions(jobs.size)
@@ -280,4 +378,39 @@ fn fallback_for(
   })
 
   if is_only_version { nearest } else { none }
+}
+
+pub spec fn are_about(indexes: [Size], replies: [Received], stated: Stated) -> Bool {
+  every at in indexes { at < replies.size and replies[at].is_about(stated) }
+}
+
+pub spec fn has_denial(indexes: [Size], replies: [Received], stated: Stated) -> Bool {
+  indexes.any(at => at < replies.size and replies[at].denies_placement(stated))
+}
+
+// Whether a job has each denial of its placement that has its dates or none.
+spec fn has_own_denials(indexes: [Size], replies: [Received], stated: Stated) -> Bool {
+  every at, one in replies {
+    if one.denies_placement(stated) and is_for_its_time(one, stated) { indexes.has(at) }
+  }
+}
+
+pub spec fn is_for_its_time(one: Received, stated: Stated) -> Bool {
+  one.may_describe(stated) and one.has_dates_of(stated)
+}
+
+pub spec fn heeds_denials(
+  indexes: [Size],
+  set_aside: [Size],
+  replies: [Received],
+  stated: Stated,
+) -> Bool {
+  opaque
+  has_own_denials(indexes, replies, stated)
+    and set_aside.all(at => at < replies.size and replies[at].is_only_on_books(stated))
+    and if has_denial(indexes, replies, stated) {
+      indexes.all(at => at < replies.size and not replies[at].is_only_on_books(stated))
+    } else {
+      set_aside.is_empty()
+    }
 }

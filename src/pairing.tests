@@ -5,7 +5,7 @@ import ./samples { case_of, job, record, reply }
 // Prints each job's replies, and then the unmatched ones.
 fn pairs(jobs: List<Job>, replies: List<Reply>) -> Text {
   both = Entries.new(case_of(jobs, replies))
-  paired = pair(both.jobs, both.replies, harmless_months: 1)
+  paired = pair(both.jobs, both.replies, harmless_months: 1).paired
   "{paired} {unmatched(paired, replies.size)}"
 }
 

@@ -15,9 +15,15 @@ import ./sharing
 import ./tenure
 
 // The jobs are in the order that the candidate stated them.
-pub data Report { jobs: List<JobReport>, unmatched: List<Listed>, screening: Timeline? = none }
+pub data Report {
+  jobs: List<JobReport>,
+  unmatched: List<Listed>,
+  screening: Timeline? = none,
+  // The records that each job would have too, if its agency didn't deny the placement.
+  set_aside: List<List<Size>> = [],
+}
 
-pub Report is Json
+pub Report is Json { skip set_aside }
 
 pub data JobReport { stated: Job, grade: Grade, findings: List<Finding>, replies: List<Listed> }
 
@@ -43,39 +49,44 @@ pub fn compare(case: Case) -> Report {
   claim every job in result.jobs { rules.blanks_are_unconfirmed(job) }
   claim every job in result.jobs { rules.years_agree(job) }
   claim every job in result.jobs { rules.replies_are_about_it(job, case) }
+  claim every job in result.jobs { rules.denied_placements_need_the_client(job, case) }
+  claim result.set_aside.size == case.jobs.size and every at, job in result.jobs {
+    rules.only_denials_set_aside(result.set_aside[at], job, case)
+  }
+
   claim every job in result.jobs { rules.verified_has_both_dates(job) }
-  claim every job in result.jobs {
-    rules.verified_dates_are_close(job, case, rules.pairing_of(result))
+  claim every at, job in result.jobs {
+    rules.verified_dates_are_close(job, case, rules.pairing_for(at, result))
   }
 
   claim every job in result.jobs { rules.verified_months_are_confirmed(job, case) }
   claim every at, job in result.jobs {
-    rules.verified_title_stands(at, job, case, rules.pairing_of(result))
+    rules.verified_title_stands(at, job, case, rules.pairing_for(at, result))
   }
 
   claim every at, job in result.jobs {
-    rules.blank_dates_verify_no_title(at, job, case, rules.pairing_of(result))
+    rules.blank_dates_verify_no_title(at, job, case, rules.pairing_for(at, result))
   }
 
   claim every at, job in result.jobs {
-    rules.other_titles_need_a_promotion(at, job, case, rules.pairing_of(result))
+    rules.other_titles_need_a_promotion(at, job, case, rules.pairing_for(at, result))
   }
 
   claim every at, job in result.jobs {
-    rules.full_answers_are_graded(at, job, case, rules.pairing_of(result))
+    rules.full_answers_are_graded(at, job, case, rules.pairing_for(at, result))
   }
 
   claim every at, job in result.jobs {
-    rules.others_answers_leave_it_unverified(at, job, case, rules.pairing_of(result))
+    rules.others_answers_leave_it_unverified(at, job, case, rules.pairing_for(at, result))
   }
 
   claim every at, job in result.jobs {
-    rules.a_held_title_is_no_difference(at, job, case, rules.pairing_of(result))
+    rules.a_held_title_is_no_difference(at, job, case, rules.pairing_for(at, result))
   }
 
   claim every job in result.jobs { rules.a_title_held_throughout_is_no_difference(job, case) }
   claim every at, job in result.jobs {
-    rules.brief_titles_are_found(at, job, case, rules.pairing_of(result))
+    rules.brief_titles_are_found(at, job, case, rules.pairing_for(at, result))
   }
 
   claim every job in result.jobs { rules.versions_are_as_written(job) }
@@ -89,21 +100,37 @@ pub fn compare(case: Case) -> Report {
   }
 
   both = Entries.new(case)
-  paired = pairing.pair(both.jobs, both.replies, case.tolerances.harmless_months)
+  found = pairing.pair(both.jobs, both.replies, case.tolerances.harmless_months)
   matched = matching.match_all(both.jobs, both.replies, case.tolerances.harmless_months)
-  pairs = Pairs { jobs: both.jobs, replies: both.replies, paired, matched }
-  jobs = List.filled_by(both.jobs.size, at => report_on(at, pairs, case))
+  common = found.seen_from(none)
+  jobs = List.filled_by(both.jobs.size, at => {
+    paired: [List<Size>] = if found.set_aside[at].is_empty() { common } else { found.seen_from(at) }
+    report_on(at, Pairs { jobs: both.jobs, replies: both.replies, paired, matched }, case)
+  })
+
+  prove every at, job in jobs {
+    rules.denied_placements_need_the_client(job, case)
+      and rules.only_denials_set_aside(found.set_aside[at], job, case)
+  } by {
+    lemmas.denials_are_heeded(job, found.paired[at], found.set_aside[at], both.jobs[at], both, case)
+  }
+
   timeline = case.screening.map(asked => screening.screen(case, asked, jobs))
   report = Report {
     jobs,
-    unmatched: listed(pairing.unmatched(paired, case.replies.size), case.replies),
+    unmatched: listed(pairing.unmatched(found.paired, case.replies.size), case.replies),
     screening: timeline,
+    set_aside: copy found.set_aside,
   }
 
-  prove rules.pairing_of(report) == paired
+  prove rules.pairing_of(report) == found.paired
+  prove every at in 0..report.jobs.size {
+    rules.pairing_for(at, report) == rules.seen_from(at, found.paired, found.set_aside)
+  }
+
   prove every index in 0..case.replies.size {
     (any job in report.jobs { lists(job.replies, index) })
-      == paired.any(indexes => indexes.has(index))
+      == found.paired.any(indexes => indexes.has(index))
   }
 
   report

@@ -111,6 +111,52 @@ pub spec fn is_one_company(a: Str, b: Str, case: Case) -> Bool {
   names.mean_the_same(:company, case.company_groups(), a, b)
 }
 
+// If an agency denies a placement, with the job's dates or none, or in any reply that went to it,
+// each of the job's records names the company.
+pub spec fn denied_placements_need_the_client(job: JobReport, case: Case) -> Bool {
+  opaque
+  if has_denial(job, case)
+      or case.replies.any(
+        reply => denies_placement(reply, job.stated, case) and is_for_its_time(reply, job.stated)
+      ) {
+    job.replies.all(
+      one => one.reply.outcome != :confirmed or names_company(one.reply, job.stated, case)
+    )
+  }
+}
+
+// A job only sets aside records that don't name its company, and only if its agency denies it.
+pub spec fn only_denials_set_aside(indexes: [Size], job: JobReport, case: Case) -> Bool {
+  opaque
+  every index in indexes {
+    index < case.replies.size
+      and case.replies[index].outcome == :confirmed
+      and is_about(case.replies[index], job.stated, case)
+      and not names_company(case.replies[index], job.stated, case)
+      and has_denial(job, case)
+  }
+}
+
+pub spec fn has_denial(job: JobReport, case: Case) -> Bool {
+  job.replies.any(one => denies_placement(one.reply, job.stated, case))
+}
+
+pub spec fn denies_placement(reply: Reply, job: Job, case: Case) -> Bool {
+  reply.outcome == :no_record
+    and is_one_company(reply.employer, job.agency else job.employer, case)
+    and reply.client is some(client)
+    and is_one_company(client, job.employer, case)
+}
+
+pub spec fn is_for_its_time(reply: Reply, job: Job) -> Bool {
+  (reply.start is none and reply.end is none) or (reply.start == job.start and reply.end == job.end)
+}
+
+pub spec fn names_company(reply: Reply, job: Job, case: Case) -> Bool {
+  is_one_company(reply.employer, job.employer, case)
+    or is_one_company(reply.client else reply.employer, job.employer, case)
+}
+
 // A job is only verified if an employer confirmed it, and gave both a start and an end.
 pub spec fn verified_has_both_dates(job: JobReport) -> Bool {
   opaque
@@ -122,6 +168,22 @@ pub spec fn verified_has_both_dates(job: JobReport) -> Bool {
 // The positions of each job's replies.
 pub spec fn pairing_of(report: Report) -> [List<Size>] {
   report.jobs.map(job => job.replies.map(one => one.index))
+}
+
+// The same, but each job other than this one also has the records that it set aside.
+pub spec fn pairing_for(at: Int, report: Report) -> [List<Size>] {
+  seen_from(at, pairing_of(report), report.set_aside)
+}
+
+pub spec fn seen_from(at: Int, paired: [List<Size>], set_aside: [List<Size>]) -> [List<Size>] {
+  opaque
+  range_list(0, paired.size).map(other => {
+    if other != at and other < set_aside.size {
+      paired[other] + set_aside[other]
+    } else {
+      paired[other]
+    }
+  })
 }
 
 // A verified job's start is borne out by a record with both dates. It's within the client's

@@ -412,7 +412,14 @@ test "a placement that the agency denies is reported as if it had no records wit
   placement: Placement,
 ) {
   denial: List<Reply> = [placement.denial()]
-  expect placement.report(denial + placement.records()).jobs[0] == placement.report(denial).jobs[0]
+  report = placement.report(denial + placement.records())
+  expected = placement.report(denial).jobs[0]
+  expect report.jobs[0].replies == expected.replies
+
+  // They still count for the agency's other jobs, which may share this one's other records.
+  has_records = expected.replies.any(one => one.reply.outcome == :confirmed)
+  if has_records and placement.others.any(other => other.has_agency) { return }
+  expect report.jobs[0] == expected
 }
 
 test "a job at another company stays verified if a placement is denied" (placement: Placement) {

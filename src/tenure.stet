@@ -131,9 +131,14 @@ fn awaited(job: Size, pairs: Pairs, shared: Shared, harmless_months: Size) -> Li
 
   stated = pairs.jobs[job]
   own = pairs.paired[job].map(index => pairs.replies[index]).filter(one => not is_undated(one))
-  undated = pairs.replies.filter(
-    one => is_undated(one) and one.is_about(stated) and counts(one, :or_no_title, stated)
-  )
+  is_denied = own.any(one => one.denies_placement(stated))
+  undated = pairs.replies.filter(one => {
+    is_undated(one)
+      and one.is_about(stated)
+      and counts(one, :or_no_title, stated)
+      and not (is_denied and one.is_only_on_books(stated))
+  })
+
   prove if is_all_answered(job, pairs) { silence.all_answered(stated, own + undated) }
   silence.pending(stated, own + undated, shared.months, harmless_months)
 }
