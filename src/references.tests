@@ -1360,3 +1360,41 @@ test "denying one placement changes nothing about the agency's others" {
   expect grades(jobs, [on_books("2020-01"), never_placed()]) == "verified; major difference"
   expect grades(jobs, [on_books(), never_placed()]) == "unverified; major difference"
 }
+
+fn clerk_then_director(start: Str = "2012-01", end: Str = "2012-06") -> List<Job> {
+  [job("Acme", "Clerk", start, end), job("Acme", "Director", "2012", "2022")]
+}
+
+fn late_director(start: Str = "2012-01") -> List<Reply> {
+  [record("Acme", "Clerk", start, "2022-10"), record("Acme", "Director", "2022-11", "2022-12")]
+}
+
+test "a promotion that's ten years early is a difference, though the first job lies in one year" {
+  tolerances = Tolerances { title_months: each(0, 12) }
+  expected = "major difference, end major; major difference, start major"
+  expect graded(clerk_then_director(), late_director(), tolerances) == expected
+  report = compare(case_of(clerk_then_director(), late_director()))
+  expect report.jobs[0].findings[2].note == "124 months apart"
+  expect report.jobs[1].findings[1].note == "119 months apart"
+
+  replies = late_director(each("2012-01", "2012-03", "2012"))
+  expect graded(clerk_then_director("2012", "2012"), replies, tolerances) == expected
+}
+
+test "a first job that lies in one year is verified if the promotion is true, or is in one record" {
+  jobs = each(clerk_then_director(), clerk_then_director("2012", "2012"))
+  first = record("Acme", "Clerk", "2012-01", "2012-06")
+  replies: List<Reply> = each(
+    [first, record("Acme", "Director", "2012-07", "2022-12")],
+    [record("Acme", "Director", "2012-01", "2022-12")],
+    [first] + late_director("2012-07"),
+  )
+
+  expect grades(jobs, replies) == "verified; verified"
+}
+
+test "a short job inside a long one doesn't follow it, and so excuses no title" {
+  jobs: List<Job> = [job("Acme", "Director", "2012", "2022"), job("Acme", "Clerk", "2015", "2015")]
+  expect graded(jobs, late_director(), Tolerances { title_months: 12 }).split_text("; ")[0]
+    == "minor difference, title minor"
+}
