@@ -1,11 +1,11 @@
 // Generated careers in which the candidate misstates one thing, which has to be found. Every
 // employer answers, in months, so most cases have several replies.
 import ./careers { Answer, Career, Move, Role, Span, Truth }
-import ./cases { Case, Job, TitleGrade, Tolerances }
-import ./findings { Field, Verdict }
+import ./cases { Case, Job, Reply, TitleGrade, Tolerances }
+import ./findings { Field, Grade, Verdict }
 import ./printing
 import ./references { Report, compare }
-import ./samples { Length, job_in_years, reply_in_years }
+import ./samples { Length, case_of, date, job_in_years, reply_in_years }
 
 type Slack = Int where 0 <= it <= 8
 
@@ -259,4 +259,37 @@ test "a promotion that's dated too early is found, whoever the two employers are
     lie = Lie(told, client, at, :start, client.verdict(added))
     lie.expect_found(compare(lie.case))
   }
+}
+
+type MonthOfYear = Int where 0 <= it <= 11
+
+// The candidate says that they were promoted in a year that their first job may lie wholly in.
+data Promotion {
+  earlier_years: Slack,
+  started: MonthOfYear,
+  claimed: MonthOfYear,
+  late: Length,
+  held: Length,
+  years: [Bool; 4],
+}
+
+test "a promotion that's dated over a year too early is found, whichever stated dates are years" (
+  one: Promotion,
+) {
+  year = 2000 * 12
+  first = year - one.earlier_years / 4 * 12 + min(one.started, one.claimed)
+  (claimed, promoted) = (year + one.claimed + 1, year + 36 + one.late)
+  last = promoted + one.held + 12
+  jobs: List<Job> = [
+    samples.job("Acme", "Clerk", date(first, one.years[0]), date(claimed - 1, one.years[1])),
+    samples.job("Acme", "Director", date(claimed, one.years[2]), date(last, one.years[3])),
+  ]
+
+  replies: List<Reply> = [
+    samples.record("Acme", "Clerk", date(first, false), date(promoted - 1, false)),
+    samples.record("Acme", "Director", date(promoted, false), date(last, false)),
+  ]
+
+  expect compare(case_of(jobs, replies)).jobs.map(stated => stated.grade)
+    == [Grade.major_difference, :major_difference]
 }
