@@ -34,7 +34,7 @@ Names
 Dates
 - Dates are compared by month, as favorably as they allow, and stating too little time counts like stating too much.
 - "Present", from either side, agrees with any end in or after the month of `stated_on`.
-- Two jobs are *held at once* if they have more than one month in common, however any years are read. One *follows* another if they aren't held at once, and it may start no earlier. A year is never read so that a job starts after its end.
+- Two jobs are *held at once* if they have more than one month in common, however any years are read. One *follows* another if they aren't held at once, and it may start no earlier and may end no earlier. If the other surely ends first, that's the earlier job in a promotion, even if both start in one year. A year is never read so that a job starts after its end.
 - A job or a reply that ends before it starts makes the whole case unreadable.
 
 Pairing (a record is a confirming reply)
@@ -42,6 +42,7 @@ Pairing (a record is a confirming reply)
 - An agency *denies a placement* if its "no record" names the job's company as its client, and goes to that job: it has no dates, the job's, or others that meet the job and aren't another's. The job then gets none of that agency's records that name no client, and is graded as it would be without them. They still count for other jobs as before, as if this one shared them, and are unmatched if no other has them.
 - One reply may be paired with several jobs, as when a candidate lists each promotion and the employer keeps one record.
 - A record goes to a job at that company if one of them takes in most of the other, or a year of it. Among several, the same title wins, then the nearest dates, then the later job. If it lies wholly inside another job that has records, that job gets it too.
+- But a record that runs on past a stated promotion, in the earlier job's title, denies that promotion, even if a year puts it inside the later job. It's only a role in the later job if the earlier one may have another record before it, with no title or a stated one, or if a blank or a year leaves it open that it misses the earlier job, and someone hasn't answered for that.
 - Unless a record takes in the whole of a second job, the months that its own job accounts for don't count toward sharing it. So an answer about one of two jobs at once isn't held against the other.
 - A record that runs on into the job just before or after its own is shared with it, however few the months, if another legal employer has the rest of that job or hasn't answered for it. If a blank or a year leaves that open, it's shared where it could fill months that the other's records lack.
 - Otherwise a record that takes in just the first or last months of a job isn't shared with it. So a promotion that each side dates differently is a difference.
@@ -68,7 +69,7 @@ Grading
 - A job's differences are left unconfirmed if each of its records may be about something else. That's only said of a record that has one date, or that meets the job on some readings of a year and not on others, and only if one of these holds:
   - Its dates and title fit a run of the stated jobs there, apart from any that surely have another record from its sender.
   - It's the job's only record and its sender's only one about the company, its sender is the stated legal employer of no job there, and this job's hasn't answered.
-  - Its dates may lie outside this job and inside another, which some other reply may be about too.
+  - Its dates may lie outside this job and inside another, which some other reply may be about too, and it doesn't deny the promotion to that job.
 - A job that would have no reply at all, but that an unanswered request brings it its neighbor's record, has its differences left unconfirmed.
 - A record with no dates that several jobs have makes no difference by itself.
 - A request with dates that leaves out more than the harmless months of a job, at both ends together, stays open for each of its months in the job that its sender hasn't answered for. Only the job's own replies count. A record answers for the months that it surely covers, "no record" for those that its dates give, or all if it has none, and either for all of a request that has the very same dates. A job in years has every month that it may cover (rule 2).

@@ -129,7 +129,7 @@ These hold of every report that `compare` returns. [src/rules.stet](src/rules.st
 
 The proofs start from the pairing that the report shows, and stop before it's printed. **That a reply went to the right job is only tested.** One that goes to the wrong job can add a difference or hide one, as [REVIEWS.md](REVIEWS.md) shows.
 
-A *record* is a reply that confirms employment, and it's *shared* if it's paired with several jobs, or with one job and set aside by another whose agency denies the placement. Two jobs are *held at once* if they have more than one month in common, however any years are read. One *follows* another if they aren't held at once, and on some reading of their years it starts no earlier. So a job can count as following though it really came first, or lies inside the other: both "2012-01 to 2012-06" and "2015 to 2015" follow "2012 to 2022".
+A *record* is a reply that confirms employment, and it's *shared* if it's paired with several jobs, or with one job and set aside by another whose agency denies the placement. Two jobs are *held at once* if they have more than one month in common, however any years are read. One *follows* another if they aren't held at once, and it may start no earlier and may end no earlier. So a job can count as following though it really lies inside the other: "2022 to 2022" follows "2012 to 2022".
 
 Jobs and replies
 - Every stated job is reported once, in order.
@@ -175,7 +175,7 @@ Screening
 - That one employer's silence doesn't turn another's partial answer into a discrepancy. On generated cases, one more unanswered request never adds or worsens a difference, and nor does a wider tolerance, unless it makes a request take in a whole job, or a denied job's records match another. In rare other cases a request does add one, by changing which records a job gets (see A known fault).
 - That giving dates as only years adds no difference to those careers, or to a lone job with one reply other than "no record". In other cases it can, by changing which job a reply goes to (see Limits).
 - That a blank start or end makes no difference where the complete reply would make none. This is tested on generated careers with one reply about the company, by filling the blank with every month and year around them.
-- That a padded start or end, a hidden break, a false title and a promotion that's dated too early are found and graded, in generated careers with several replies. Padded dates and false titles are also tried with shared records or a blank date. If the misstatement or the blank may send the record to another job, it's only tested that the job isn't verified.
+- That a padded start or end, a hidden break, a false title and a promotion that's dated too early are found and graded, in generated careers with several replies. Padded dates and false titles are also tried with shared records or a blank date. If the misstatement or the blank may send the record to another job, it's only tested that the job isn't verified. A promotion that's dated over a year too early is also tried with any of the stated dates as years.
 - That a second job which is invented inside a real one isn't verified, in generated careers where the real job's record ends with it.
 - That raising `title_months` improves no grade, and changes no pairing and no finding but the title's, on generated cases. The number of months in the note is compared with a slow model's.
 - That no blank, year or unanswered request makes a title too brief, in generated jobs that span promotions.

@@ -332,10 +332,17 @@ pub fn Period.may_precede(self, other: Period) -> Bool {
 // Whether the two have more than one month in common, however any years are read.
 pub fn Period.is_held_with(self, other: Period) -> Bool { @certain().overlap(other.certain()) > 1 }
 
-// Whether the two aren't held at once, and this may start no earlier. It can't start after its end,
-// even if the start is only a year.
+// Whether the two aren't held at once, and this may start no earlier and may end no earlier. It
+// can't start after its end, even if the start is only a year.
 pub fn Period.follows(self, other: Period) -> Bool {
-  not @is_held_with(other) and other.start.first <= min(@start.last, @end.last)
+  not @is_held_with(other)
+    and other.start.first <= min(@start.last, @end.last)
+    and other.end.first <= @end.last
+}
+
+// Whether this is the earlier job in a promotion to `other`, even if both start in one year.
+pub fn Period.is_promoted_to(self, other: Period) -> Bool {
+  other.follows(self) and @end.last < other.end.first
 }
 
 // Whether this follows `other`, with no more than so many months between them.
@@ -415,8 +422,13 @@ pub proof fn held_at_once_is_on_every_reading(a: Period, one: Months, b: Period,
 
 pub proof fn following_is_on_some_reading(a: Period, one: Months, b: Period, other: Months) {
   require a.allows(one), b.allows(other)
-  claim if other.first <= one.first { a.follows(b) == not a.is_held_with(b) }
-  claim if a.follows(b) { b.start.first <= a.shortest().first }
+  claim if other.first <= one.first and other.last <= one.last {
+    a.follows(b) == not a.is_held_with(b)
+  }
+
+  claim if a.follows(b) {
+    b.start.first <= a.shortest().first and b.end.first <= a.end.last
+  }
 }
 
 // The months that a start and an end take in on some reading of their years, and on every reading.

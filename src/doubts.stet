@@ -68,7 +68,7 @@ fn Pairs.is_in_doubt(self, at: Size, job: Size, tolerances: Tolerances) -> Bool 
   if not record.has_dates() and @paired.count(indexes => indexes.has(at)) > 1 { return true }
   if not may_miss and not record.has_one_date() { return false }
   @may_be_unstated(record, job)
-    or (may_miss and @may_be_a_role_in_another(at, job))
+    or (may_miss and @may_be_a_role_in_another(at, job, tolerances.harmless_months))
     or @may_fit(at, tolerances)
 }
 
@@ -81,9 +81,14 @@ fn Pairs.may_be_unstated(self, record: Received, job: Size) -> Bool {
 }
 
 // Whether the record lies inside another job, whose other months some other reply may be about.
-fn Pairs.may_be_a_role_in_another(self, at: Size, job: Size) -> Bool {
+fn Pairs.may_be_a_role_in_another(self, at: Size, job: Size, harmless_months: Size) -> Bool {
+  (record, all) = (@replies[at], pairing.positions(@replies.size))
   for other, stated in @jobs {
-    if other == job or not @replies[at].lies_inside(stated) { continue }
+    if other == job or not record.lies_inside(stated) { continue }
+    if pairing.denies_promotion(record, @jobs[job], stated, all, @jobs, @replies, harmless_months) {
+      continue
+    }
+
     for index, received in @replies {
       if index != at and received.may_describe(stated) { return true }
     }

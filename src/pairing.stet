@@ -17,7 +17,8 @@ pub fn pair(jobs: [Stated], replies: [Received], harmless_months: Size) -> Pairi
 
   all = positions(replies.size)
   homes = replies.map(received => home_of(received, jobs))
-  by_dates = List.filled_by(jobs.size, job => replies_for(job, all, jobs, replies, homes))
+  by_dates =
+    List.filled_by(jobs.size, job => replies_for(job, all, jobs, replies, homes, harmless_months))
   fallbacks = List.filled_by(replies.size, at => {
     if homes[at] is not none { return none }
     fallback_for(replies[at], jobs, replies, by_dates, harmless_months)
@@ -61,7 +62,7 @@ fn apart_from_books(
   all = positions(replies.size)
   kept = all.filter(at => not replies[at].is_only_on_books(stated))
   prove every at in whole { all[at] == at }
-  found = replies_for(job, kept, jobs, replies, homes)
+  found = replies_for(job, kept, jobs, replies, homes, harmless_months)
   prove every at in whole {
     if replies[at].denies_placement(stated) { kept.has(at) and found.has(at) }
   }
@@ -124,6 +125,7 @@ fn replies_for(
   jobs: [Stated],
   replies: [Received],
   homes: [Size?],
+  harmless_months: Size,
 ) -> List<Size> {
   claim every at in result {
     at < replies.size and (homes[at] == job or replies[at].is_about(jobs[job]))
@@ -149,7 +151,12 @@ fn replies_for(
     received = replies[at]
     if received.reply.outcome.is_silence { return may_concern(received, stated) }
     if not received.is_record() { return denies(received, stated, jobs) }
-    if homes[at] == job or (takes_inside and received.lies_inside(stated)) { return true }
+    if homes[at] == job { return true }
+    if takes_inside and received.lies_inside(stated) {
+      is_denial = homes[at] is some(earlier)
+        and denies_promotion(received, jobs[earlier], stated, among, jobs, replies, harmless_months)
+      if not is_denial { return true }
+    }
 
     // If an employer has a record for this job, its other records are for other jobs. So is
     // anyone's that ends in the title of an earlier one.
@@ -182,7 +189,7 @@ pub fn are_all_elsewhere(
     homes.push(home)
   }
 
-  replies_for(job, positions(replies.size), jobs, replies, homes).is_empty()
+  replies_for(job, positions(replies.size), jobs, replies, homes, harmless_months).is_empty()
 }
 
 // Whether a reply could supply what the job's other replies leave out. A record with no dates may
@@ -300,9 +307,42 @@ fn spans(record: Received, home: Stated, stated: Stated) -> Bool {
 
 // A record gives the last title, so this one says that the move from `home` hadn't happened.
 fn keeps_earlier_title(record: Received, home: Stated, stated: Stated) -> Bool {
-  home.period.start.last < stated.period.start.first
+  (home.period.start.last < stated.period.start.first or home.period.is_promoted_to(stated.period))
     and record.has_title_of(home)
     and not record.has_title_of(stated)
+}
+
+// Whether a record of `home` runs on past the stated promotion to this job, in the earlier title. A
+// year may put it inside this job, but it's only a role there if something else accounts for
+// `home`.
+pub fn denies_promotion(
+  record: Received,
+  home: Stated,
+  stated: Stated,
+  among: [Size],
+  jobs: [Stated],
+  replies: [Received],
+  harmless_months: Size,
+) -> Bool {
+  if not home.period.is_promoted_to(stated.period)
+      or record.period.end.first <= home.period.end.last
+      or not keeps_earlier_title(record, home, stated) {
+    return false
+  }
+
+  earlier = among
+    .filter(
+      at => replies[at].period.end.first <= record.period.start.last
+        and replies[at].may_describe(home)
+    )
+    .map(at => replies[at])
+  has_other_record = earlier.any(one => {
+    one.is_record() and (one.title is none or jobs.any(other => one.has_title_of(other)))
+  })
+
+  is_awaited = record.may_miss(home)
+    and not silence.pending(home, earlier + [record], false, harmless_months).is_empty()
+  not has_other_record and not is_awaited
 }
 
 // The time that a record is taken to be about when it's shared.
