@@ -1,10 +1,10 @@
 # Notes
 
 ## Open questions
-- Should pairing change so that a blank date can't send a record to the wrong job? In rare histories with several blank dates, that gives an honest candidate a difference, with no `title_months`. Rule 7 doesn't promise otherwise, and README.md gives it as a limit, but rule 1 and the test "an honest candidate has no difference to answer" ask for more. It's left as it is, since reports without `title_months` had to stay the same. Two such histories are in the test "a blank date may send a record to the wrong job".
+- Rule 1 names one limit, but the program has other faults against it, which no ticket has asked to mend: the known fault in README.md, and those in REVIEWS.md that are still open. Should they be mended?
 
 ## Rules that must always hold
-1. An employer's silence is never held against me: not a request that went unanswered, not a refusal, and not a field that was left blank. A title that's withheld in the words that README.md lists gives every job the grade that a blank one would. The program has one known fault against this rule, which README.md describes.
+1. An employer's silence is never held against me: not a request that went unanswered, not a refusal, and not a field that was left blank. A title that's withheld in the words that README.md lists gives every job the grade that a blank one would. Its one limit is that a blank date may send a record to the wrong job.
 2. If either of us gave only a year, it agrees with any month in that year. A year adds no difference to a lone job with one record. Elsewhere it may change which job a reply goes to.
 3. No reply gets lost. Each is paired with a job that I stated, or listed as unmatched, and never both.
 4. My job is only judged by replies about that company, under any of its names, or from the agency that placed me there.

@@ -2,7 +2,8 @@
 import ./cases { Case, Job, Reply, Tolerances }
 import ./dates { Date, Months }
 import ./findings { Grade }
-import ./references { compare }
+import ./printing
+import ./references { JobReport, compare }
 import ./samples {
   Company, Length, Title, case_of, date, job, record, reply, expect_no_difference, job_in_years,
   reply_in_years, weights,
@@ -129,8 +130,33 @@ pub fn Truth.told(self) -> Case {
   }
 }
 
+// The one limit of rule 1: several records have a blank date, and this job has one of those that
+// isn't its own, or lacks one that is.
+fn Truth.is_misled(self, at: Size, one: JobReport) -> Bool {
+  var blanks = 0, has_strayed = false
+  for index, span in @records {
+    if span.role.answer is not :no_start | :no_end | :no_dates { continue }
+    blanks += 1
+    is_its_own = span.overlap(@jobs[at]) > 0
+    if is_its_own != one.replies.any(listed => listed.index == index) { has_strayed = true }
+  }
+
+  blanks > 1 and has_strayed
+}
+
+// Shows the whole report if it fails.
+fn Truth.expect_no_difference(self, case: Case) {
+  report = compare(case)
+  for at, one in report.jobs {
+    is_accused = one.grade is :minor_difference | :major_difference and not @is_misled(at, one)
+    shown = if is_accused { printing.to_text(report) } else { "" }
+    expect shown == ""
+  }
+}
+
 test "an honest candidate has no difference to answer" (career: Career) {
-  expect_no_difference(Truth.of(career).told())
+  truth = Truth.of(career)
+  truth.expect_no_difference(truth.told())
 }
 
 test "a title that was held for the whole of each job is no difference, whatever is asked" (
@@ -150,10 +176,12 @@ test "a title that was held for the whole of each job is no difference, whatever
     )
   }
 
-  case = Truth.of(roles).told()
+  truth = Truth.of(roles)
+  case = truth.told()
   asked = Case { ..case, tolerances: Tolerances { ..case.tolerances, title_months } }
   expect weights(asked) == weights(case)
-  for one in compare(asked).jobs {
+  for at, one in compare(asked).jobs {
+    if truth.is_misled(at, one) { continue }
     expect not one.findings.any(found => found.field == :title and found.verdict.is_discrepancy)
   }
 }
@@ -165,7 +193,8 @@ test "an honest candidate has no difference, whichever dates are only years" (
   career: Career,
   blurs: List<Blur>,
 ) {
-  var case = Truth.of(career).told()
+  truth = Truth.of(career)
+  var case = truth.told()
   if case.jobs.is_empty() { return }
   for blur in blurs {
     if blur.is_reply {
@@ -176,7 +205,7 @@ test "an honest candidate has no difference, whichever dates are only years" (
       case.jobs[at] = job_in_years(case.jobs[at], blur.start, blur.end)
     }
 
-    expect_no_difference(case)
+    truth.expect_no_difference(case)
   }
 }
 

@@ -1019,6 +1019,24 @@ test "a blank date may send a record to the wrong job, and so give that job a di
 
   expect graded(rehired, replies, Tolerances { harmless_months: 0, minor_months: 0 })
     .contains("; major difference, start major, end unconfirmed;")
+
+  promoted: List<Job> = [
+    job("Acme", "Analyst", "1980-01", "1980-02"),
+    job("Acme", "Analyst", "1980-03", "1980-05"),
+    job("Acme", "Analyst", "1980-06", "1980-06"),
+  ]
+
+  undated = record("Acme", "Analyst", "", "")
+  roles: List<Reply> = [
+    record("Acme", "Analyst", "1980-01", "1980-01"),
+    undated,
+    record("Acme", "Manager", "", "1980-03"),
+    undated,
+    undated,
+  ]
+
+  expect graded(promoted, roles, Tolerances { harmless_months: 0, minor_months: 0 })
+    .starts_with("major difference, end major, title harmless;")
 }
 
 // This is the known fault in README.md. The refusal ought to add no difference.
