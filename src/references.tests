@@ -1416,3 +1416,23 @@ test "a short job inside a long one doesn't follow it, and so excuses no title" 
   expect graded(jobs, late_director(), Tolerances { title_months: 12 }).split_text("; ")[0]
     == "minor difference, title minor"
 }
+
+fn then_vp(first: Str) -> List<Job> {
+  [job("Acme", first, "2012", "2022"), job("Acme", "VP", "2022", "2022")]
+}
+
+fn clerk_then_vp() -> List<Reply> {
+  [record("Acme", "Clerk", "2012-01", "2022-10"), record("Acme", "VP", "2022-11", "2022-12")]
+}
+
+test "the next job doesn't excuse a title if the employer lists the two jobs apart" {
+  expect grades(then_vp("Director"), clerk_then_vp()) == "unverified; verified"
+  expect compare(case_of(then_vp("Director"), clerk_then_vp())).jobs[0].findings.last()?.reported
+    == "Clerk"
+}
+
+test "a job before one that lies in its last year is verified by its title, or by one record" {
+  expect grades(then_vp("Clerk"), clerk_then_vp()) == "verified; verified"
+  expect grades(then_vp("Director"), [record("Acme", "VP", "2012-01", "2022-12")])
+    == "verified; verified"
+}
