@@ -293,3 +293,39 @@ test "a promotion that's dated over a year too early is found, whichever stated 
   expect compare(case_of(jobs, replies)).jobs.map(stated => stated.grade)
     == [Grade.major_difference, :major_difference]
 }
+
+// The employer lists two roles apart, and the candidate gives the first a title of their own.
+data Retitling {
+  started: MonthOfYear,
+  before: Length,
+  after: Length,
+  is_second_false: Bool,
+  stated_years: [Bool; 4],
+  given_years: [Bool; 4],
+}
+
+test "a false title is shown if the next job has a record of its own, whichever dates are years" (
+  one: Retitling,
+  client: Client,
+) {
+  first = 2000 * 12 + one.started
+  promoted = first + one.before
+  months = [first, promoted - 1, promoted, promoted + one.after.ceil_div(4) - 1]
+  ours = List.filled_by(4, at => date(months[at], one.stated_years[at]))
+  theirs = List.filled_by(4, at => date(months[at], one.given_years[at]))
+  jobs: List<Job> = [
+    samples.job("Acme", "Director", ours[0], ours[1]),
+    samples.job("Acme", if one.is_second_false { "President" } else { "VP" }, ours[2], ours[3]),
+  ]
+
+  replies: List<Reply> = [
+    samples.record("Acme", "Clerk", theirs[0], theirs[1]),
+    samples.record("Acme", "VP", theirs[2], theirs[3]),
+  ]
+
+  report = compare(Case { ..case_of(jobs, replies), tolerances: client.tolerances() })
+  expect report.jobs[0].grade != :verified
+  if report.jobs[0].replies.any(listed => listed.index == 0) {
+    expect report.jobs[0].findings.last()?.reported is some(titles) and titles.contains("Clerk")
+  }
+}
