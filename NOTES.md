@@ -60,6 +60,7 @@ Grading
 - By default, dates up to 1 month apart are harmless, and up to 6 a minor difference.
 - A job that spans promotions may be stated under any title held in it, unless that was too briefly for `title_months`. Each stated date is compared with the nearest that a record gives, and each break between records is graded like a difference in dates.
 - If a job's records give titles, but not its own or an equivalent, it's only verified as the earlier job in a promotion: a job that follows it must share one of its records. If a record with both dates gives a title, the shared one needs both dates too (rule 8).
+- But the title isn't excused if one such job has a titled record with its two dates, and that follows a titled record with this job's two dates, all to within the harmless months. The job is then unverified, and shows just the earlier record's title. That doesn't apply if the earlier record has the title of a third job that shares it, and wasn't held at once with this one.
 - A record *matches* a job if it's about that company, has that job's title or an equivalent, and gives both dates within the harmless months of the job's. So does each of several records that run one after another, if one has that title, and they give the job's start and end, unbroken, to within the harmless months. They needn't have one sender, but each has to give both dates, and follow the one before as a job would.
 - A job is unverified, with no difference, if none of its records has its title, and each of them matches another job that's held at once with it. But if it has a "no record" that's dated and went to no other job, that's graded as if the job had no records.
 - A record with one date makes no break on its blank side, but doesn't confirm those months. The job stays unverified if none of its records has both dates, or if the dates that were given leave more than a harmless gap.

@@ -101,6 +101,7 @@ In the library's report and the JSON, `screening` has `start`, `end`, `complete`
 - **A long gap between jobs that share a record is harmless.** "2010 to 2012" and "2018 to 2020" are both verified by "2010 to 2020", since an employer may give a rehire's first and last days.
 - **A year may change which job a reply goes to,** and so add a difference. If the candidate states Clerk, 2014-04 to 2017-02, and Tutor, 2017-01 to 2017-04, the title on "Clerk, 2013-04 to 2017" is held against the second job. With "2017-02" it isn't.
 - **A second job can be verified without its title,** if its records give none or withhold it, or if one of them runs on into a job that follows it. Set `requires_title` to leave those unverified.
+- **A year can hide whose title a record gives.** "Director, 2012 to 2022" and "VP, 2022 to 2022" share the records of that year. If Acme lists Clerk, 2012-01 to 2022-10, and then VP, the Director job is unverified, with Clerk shown. But if the years before are split between two other titles, it's verified. And an honest job is left unverified if its one record runs on into the next, and other roles in that year happen to give both jobs' dates. Stating the months settles each.
 - **A title on a record with a blank date may verify a second job.** If the candidate states Clerk, 2015-03 to 2018-06, and Director inside it, and Acme confirms the Clerk job, and "Director" with no dates, both are verified. That record may be of a later job as a director.
 - **A complete period doesn't clear the jobs.** A record confirms its months under any title. And if a job's record runs on past its stated end, screening treats the extra months as if nobody had answered for them, so an explanation can cover them. Only the job's grade shows either.
 
@@ -171,11 +172,12 @@ Screening
 
 ## What's only tested
 - Which of a company's jobs a reply is paired with, and that it's paired at all. On generated cases, the order of the jobs doesn't change their reports, the order of the replies doesn't change a grade, and replies about one company don't change the findings at another.
-- That an honest candidate has no difference, and is verified if every reply is complete. The generated careers have promotions that either side lists alone, agencies that either side names, silence, blanks and years. Other tests draw two jobs at once, a promotion that crosses a change of payroll, a temp's placements, and a company with no record of them. Where each side lists a promotion that the other doesn't, or three jobs overlap, an honest candidate can get a difference. So can one with several records that leave dates blank, but only in a job that has one of those wrongly, or lacks one of its own. Of three jobs, one that's held at once with each that was confirmed in full is tested to be unverified, and so is an unanswered second job beside one that spans promotions.
+- That an honest candidate has no difference, and is verified if every reply is complete, unless a year hides whose title a record gives (see Limits). The generated careers have promotions that either side lists alone, agencies that either side names, silence, blanks and years. Other tests draw two jobs at once, a promotion that crosses a change of payroll, a temp's placements, and a company with no record of them. Where each side lists a promotion that the other doesn't, or three jobs overlap, an honest candidate can get a difference. So can one with several records that leave dates blank, but only in a job that has one of those wrongly, or lacks one of its own. Of three jobs, one that's held at once with each that was confirmed in full is tested to be unverified, and so is an unanswered second job beside one that spans promotions.
 - That one employer's silence doesn't turn another's partial answer into a discrepancy. On generated cases, one more unanswered request never adds or worsens a difference, and nor does a wider tolerance, unless it makes a request take in a whole job, or a denied job's records match another. In rare other cases a request does add one, by changing which records a job gets (see A known fault).
 - That giving dates as only years adds no difference to those careers, or to a lone job with one reply other than "no record". In other cases it can, by changing which job a reply goes to (see Limits).
 - That a blank start or end makes no difference where the complete reply would make none. This is tested on generated careers with one reply about the company, by filling the blank with every month and year around them.
 - That a padded start or end, a hidden break, a false title and a promotion that's dated too early are found and graded, in generated careers with several replies. Padded dates and false titles are also tried with shared records or a blank date. If the misstatement or the blank may send the record to another job, it's only tested that the job isn't verified. A promotion that's dated over a year too early is also tried with any of the stated dates as years.
+- That a false title is shown, and its job isn't verified, if the employer lists that job and the next apart, whichever of their dates are years.
 - That a second job which is invented inside a real one isn't verified, in generated careers where the real job's record ends with it.
 - That raising `title_months` improves no grade, and changes no pairing and no finding but the title's, on generated cases. The number of months in the note is compared with a slow model's.
 - That no blank, year or unanswered request makes a title too brief, in generated jobs that span promotions.

@@ -8,6 +8,7 @@ import ./samples {
   Company, Length, Title, case_of, date, job, record, reply, expect_no_difference, job_in_years,
   reply_in_years, weights,
 }
+import ./sharing
 
 // How a role follows the one before. After a promotion, the company stays the same.
 pub type Move = promotion(Listing) | new_job(Company, gap: Length)
@@ -209,9 +210,26 @@ test "an honest candidate has no difference, whichever dates are only years" (
   }
 }
 
+// Whether the job's record runs on into the next, and its years take in a record of some other job.
+// That can't be told from an employer that lists it apart, under another title.
+fn Truth.may_seem_retitled(self, stated: Span) -> Bool {
+  (first, last) = (stated.first / 12, stated.last / 12)
+  stated.role.states_years
+    and @records.any(one => one.first <= stated.last < one.last)
+    and @records.any(
+      one => one.overlap(stated) <= 0 and first <= one.first / 12 and one.last / 12 <= last
+    )
+}
+
 test "an honest candidate is verified if every reply is complete" (career: Career) {
-  report = compare(Truth.of(career.map(role => Role { ..role, answer: :full })).told())
-  expect report.jobs.all(one => one.grade == :verified)
+  truth = Truth.of(career.map(role => Role { ..role, answer: :full }))
+  report = compare(truth.told())
+  for at, one in report.jobs {
+    is_retitled = one.findings.last()?.note == "{sharing.listed_apart}"
+      and truth.may_seem_retitled(truth.jobs[at])
+    expect one.grade == if is_retitled { :unverified } else { :verified }
+  }
+
   expect report.unmatched.is_empty()
 }
 

@@ -662,6 +662,14 @@ fn compare_title(
       "no job that shares a record follows this one"
     } else if has_dated_title and not shared.dated_promotion {
       "the next job's record leaves a date out"
+    } else if not shared.listed_titles.is_empty() {
+      own = titles.keys().filter(title => shared.listed_titles.has(title)).join(", then ")
+      return Finding {
+        ..same,
+        verdict: :unconfirmed,
+        reported: own,
+        note: "{sharing.listed_apart}",
+      }
     } else {
       return unconfirmed(:title, stated.job.title, "the record's title is for another stated job")
     }

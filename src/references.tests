@@ -1436,3 +1436,24 @@ test "a job before one that lies in its last year is verified by its title, or b
   expect grades(then_vp("Director"), [record("Acme", "VP", "2012-01", "2022-12")])
     == "verified; verified"
 }
+
+test "a record with the title of a third job in that year isn't held against the first" {
+  jobs = ["Clerk", "Analyst", "VP"].map(title => job("Acme", title, "2022", "2022"))
+  last = record("Acme", "VP", "2022-11", "2022-12")
+  analyst = record("Acme", "Analyst", "2022-06", "2022-10")
+  expect grades(jobs, [record("Acme", "Analyst", "2022-01", "2022-10"), last])
+    == "verified; verified; verified"
+  expect grades(jobs, [record("Acme", "Porter", "2022-01", "2022-05"), analyst, last])
+    == "unverified; verified; verified"
+}
+
+test "the next job at another company has no say in whether a title is excused" {
+  jobs = then_vp("Director") + [job("Globex", "Clerk", "2023-01", "2024-12")]
+  replies: List<Reply> = [
+    record("Acme", "President", "2012-01", "2022-12"),
+    record("Globex", "Clerk", "2023-01", "2024-12"),
+  ]
+
+  expect compare(case_of(jobs, replies)).jobs[..2]
+    == compare(case_of(then_vp("Director"), [replies[0]])).jobs
+}

@@ -19,6 +19,8 @@ pub data Shared {
   dated_promotion: Bool = false,
   // Whether a record that's plainly this job's gives the title that it ended with, or may do.
   has_own_title: Bool = false,
+  // The titles on its own records, if the employer lists a job that follows it apart from those.
+  listed_titles: List<Text> = [],
   // Whether it shares a record with a job that may have been held at the same time.
   months: Bool = false,
   // Whether each of its records is an answer about another job that was held at once with it.
@@ -28,6 +30,7 @@ pub data Shared {
 }
 
 pub const for_others = "each record is of another job that was held at the same time"
+pub const listed_apart = "the next job has a record of its own"
 
 // Takes note that `record`, which is about the time `given`, is paired with both `stated` and
 // `other`. A date that falls outside the record still has to be compared with it.
@@ -148,7 +151,57 @@ pub fn shared_parts(
   shared.is_for_others = not records.is_empty()
     and records.all(index => is_for_another(index, replies[index], stated, jobs, matched))
   shared.is_denied = shared.is_for_others and is_denied_alone(job, replies, paired)
+  if shared.promotion {
+    shared.listed_titles = titles_listed_apart(job, jobs, replies, paired, harmless_months)
+  }
+
   shared
+}
+
+// A year can put one job's record inside the next. That's no promotion within one record if each
+// job has a titled record with its dates, one after the other. Returns the earlier titles.
+fn titles_listed_apart(
+  job: Size,
+  jobs: [Stated],
+  replies: [Received],
+  paired: [List<Size>],
+  harmless_months: Size,
+) -> List<Text> {
+  stated = jobs[job]
+  records = paired[job].filter(index => replies[index].is_record())
+  others = pairing.positions(jobs.size)
+    .filter(other => other != job and records.any(index => paired[other].has(index)))
+  listed = records.filter(index => {
+    record = replies[index]
+    if not lists_job(record, stated, harmless_months) { return false }
+    nexts = others.filter(next => {
+      jobs[next].period.follows(stated.period)
+        and paired[next].any(
+          at => at != index
+            and lists_job(replies[at], jobs[next], harmless_months)
+            and replies[at].period.follows(record.period)
+        )
+    })
+
+    // Where three jobs end in one year, the title may show that the record is the third one's.
+    not nexts.is_empty() and not others.any(third => {
+      paired[third].has(index)
+        and not jobs[third].is_held_with(stated)
+        and record.has_title_of(jobs[third])
+        and nexts.any(next => next != third)
+    })
+  })
+
+  listed.filter_map(index => replies[index].reply.given_title().map(title => "{title}"))
+}
+
+// Whether this is a record that gives a title, and the job's two dates.
+fn lists_job(one: Received, stated: Stated, harmless_months: Size) -> Bool {
+  one.is_record()
+    and one.title is not none
+    and one.has_both_dates()
+    and one.period.starts_with(stated.period, harmless_months)
+    and one.period.ends_with(stated.period, harmless_months)
 }
 
 // Whether the job has a "no record" that's dated, and went to no other job.

@@ -11,6 +11,7 @@ import ./samples {
   Company, Length, Title, case_of, date, expect_no_difference, job, job_in_years, record, reply,
   reply_in_years, weights,
 }
+import ./sharing
 
 type Offset = Int where 0 <= it <= 60
 
@@ -315,11 +316,13 @@ fn expect_versions(finding: Finding, stated: Sketch, records: [ReplySketch]) {
     :start => expect records.any(one => one.has_start and one.about.start() == reported)
     :end => expect records.any(one => one.has_end and one.about.end() == reported)
     :continuity => expect_break(reported, stated, records)
-    :title => expect_lists(
-      finding,
-      ", then ",
-      records.filter(one => one.has_title).map(one => "{one.about.title.name}"),
-    )
+    :title => {
+      titles = records.filter(one => one.has_title).map(one => "{one.about.title.name}")
+
+      // The next job's record isn't this one's version.
+      is_apart = finding.note == "{sharing.listed_apart}"
+      expect_lists(finding, ", then ", titles.filter(one => not is_apart or reported.contains(one)))
+    }
   }
 }
 
