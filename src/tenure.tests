@@ -190,11 +190,28 @@ test "a blank or withheld title isn't held against one that it could make long e
     == "minor difference, minor: held for 2 months"
 }
 
-test "months with no title weren't spent under another" {
-  expect graded(
-    [director()],
-    [acme(each("", "withheld"), "2012-01", "2022-10"), acme("Director", "2022-11", "2022-12")],
-  ) == "verified"
+test "months with no title may have been spent under another, so they verify no brief title" {
+  blank = each("", "Withheld")
+  late: List<Reply> = [acme(blank, "2012-01", "2022-10"), acme("Director", "2022-11", "2022-12")]
+  expect graded([director()], late)
+    == "unverified, unconfirmed: another record leaves the title out"
+  expect graded([director()], late, Tolerances {}) == "verified"
+
+  // A year as Director is enough, and a title that no record has isn't measured.
+  early: List<Reply> = [acme(blank, "2012-01", "2021-12"), acme("Director", "2022-01", "2022-12")]
+  expect graded([director()], early) == "verified"
+  expect graded([director()], [acme(blank, "2012-01", "2022-12")])
+    == "verified, unconfirmed: not given"
+}
+
+test "a blank date verifies no title that it could make too brief" {
+  jobs: List<Job> = [job("Acme", "Manager", "2020-01", "2020-08")]
+  dated: List<Reply> = [acme("Clerk", "2020-02", "2020-02"), acme("Manager", "2020-03", "2020-08")]
+  expect graded(jobs, dated + [acme("Trainee", "2020-01", "")])
+    == "unverified, unconfirmed: another record leaves a date out"
+
+  // Whenever this one ended, it had none of the months that the title lacks.
+  expect graded(jobs, dated + [acme("Tutor", "2020-03", "")]) == "verified"
 }
 
 test "an unanswered request isn't held against a title that it could make long enough" {
