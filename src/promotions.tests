@@ -168,6 +168,73 @@ test "no blank, year or refusal makes a title too brief" (
   expect_not_too_brief(case)
 }
 
+// One way to leave part of a record blank.
+type Blank = title | start | end | dates | title_and_start | title_and_end
+
+fn Blank.applied(self, reply: Reply) -> Reply {
+  Reply {
+    ..reply,
+    title: if self is :title | :title_and_start | :title_and_end { none } else { reply.title },
+    start: if self is :start | :dates | :title_and_start { none } else { reply.start },
+    end: if self is :end | :dates | :title_and_end { none } else { reply.end },
+  }
+}
+
+fn indexes_of(one: JobReport) -> List<Size> { one.replies.map(listed => listed.index) }
+
+test "no blank gets a title verified that the complete records show to be too brief" (
+  history: History,
+  earlier: (Size, Blank)?,
+) {
+  for title in Title.all {
+    var case = History { ..history, title, title_months: 30 }.case()
+    whole = compare(case)
+    if model(whole.jobs[0], whole.jobs[1..], case.tolerances) is none { continue }
+    if earlier is some((at, blank)) {
+      edit reply = case.replies[at % case.replies.size]
+      reply = blank.applied(reply)
+    }
+
+    for at, reply in case.replies {
+      for blank in Blank.all {
+        var partial = copy case
+        partial.replies[at] = blank.applied(reply)
+        expect_not_verified(partial, whole.jobs[0])
+      }
+    }
+  }
+}
+
+// That's only asked if the first job keeps the records that it had, and one of them its title.
+fn expect_not_verified(case: Case, was: JobReport) {
+  report = compare(case)
+  one = report.jobs[0]
+  is_clerk = one.stated.title == "clerk"
+  has_title =
+    one.replies.any(listed => listed.reply.title is some(title) and (title == "clerk") == is_clerk)
+  is_wrong = has_title and indexes_of(one) == indexes_of(was) and one.grade == :verified
+  shown = if is_wrong { printing.to_text(report) } else { "" }
+  expect shown == ""
+}
+
+test "a job stays verified just if no title in place of a blank would make its own too brief" (
+  history: History,
+  is_blank: [Bool; 5],
+) {
+  var blank = History { ..history, next: none }.case()
+  var worst = copy blank
+  for at in 0..blank.replies.size {
+    if not is_blank[at] { continue }
+    blank.replies[at].title = none
+    worst.replies[at].title = if history.title == :clerk { "manager" } else { "clerk" }
+  }
+
+  unmeasured = Case { ..blank, tolerances: Tolerances { ..blank.tolerances, title_months: 0 } }
+  if compare(unmeasured).jobs[0].grade != :verified { return }
+  may_be_brief = model(compare(worst).jobs[0], [], blank.tolerances) is not none
+  expect (compare(blank).jobs[0].grade == :verified) != may_be_brief
+}
+
 // How far a grade is from clearing the job.
 fn rank(one: JobReport) -> Int {
   match one.grade {
