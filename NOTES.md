@@ -21,6 +21,7 @@
 15. A title that I held for the whole of a job is never a difference, however short the job was.
 16. An employer's answer about some months never cancels its refusal or silence about other months, unless that request took in my whole job.
 17. No job is verified by an agency's record that names no client, if that agency denies the placement.
+18. No blank title or date gets a title verified that may have been held too briefly.
 
 ## Other rules
 Consent is settled elsewhere, before the replies are collected, and isn't checked here.
@@ -83,6 +84,8 @@ Time in a title
 - A record's first and last months count, and each month counts once. "Present" runs through the month of `stated_on`.
 - Years are read as favorably as they allow (rule 2), even in `stated_on`. The title has each month that the job and a record with it may cover. Other titles have just those that the job and a record with both dates surely cover.
 - Such a title is left unconfirmed if what's missing could clear it (rules 1 and 8), and is a difference if it couldn't. The title may have been held in any month that's allowed by the dates of a record with it or with no title, or of an open request with dates. It may also have been held in any month that no record surely covers, if an open request has no dates, the stated legal employer hasn't answered, or such a record about that company has no dates and went to another job.
+- A title is also left unconfirmed, and its job unverified, if filling in blanks could make it too brief (rule 18). It then has just the months of its records with both dates (rule 8). A record with no title may have had another, and one with a blank date may have had every month on that side.
+- For that, a record that's shared with a job that follows is only left out if it has both dates, and either has that job's title and suits its dates, or all of that job's records have both dates too. Otherwise a blank may be why it's shared.
 - The note gives the most months that the records with the title allow, which may be 0.
 
 Screening

@@ -46,7 +46,7 @@ A job that spans promotions may be stated under any title held in it. But that t
 
       title     Director   Clerk, then Director  minor: held for 2 months
 
-A record's first and last months both count, "present" runs through the month of `stated_on`, and years are read as favorably as they allow. If a blank or an unanswered request could clear the title, it's left unconfirmed instead.
+A record's first and last months both count, "present" runs through the month of `stated_on`, and years are read as favorably as they allow. If a blank or an unanswered request could clear the title, it's left unconfirmed instead. So it is if a blank title or date could make it too brief, as when the ten years before those two months have their title withheld. Either way the job is unverified.
 
 [NOTES.md](NOTES.md) has the finer rules.
 
@@ -93,7 +93,7 @@ In the library's report and the JSON, `screening` has `start`, `end`, `complete`
 
 ## Limits
 - **A blank date can make a difference beside other replies.** It's only promised not to if it's on the company's one reply. If the job is stated from 2015, Acme answers "from 2012" and an agency declines, that's a major difference, though "2012 to 2013" would be unmatched. A blank date can also send a record to the wrong job, and so give an honest candidate a difference.
-- **A late promotion can't be seen in one record.** A record's title is taken to hold for all of its months. So `title_months` finds nothing where the employer gives one record with the last title.
+- **A late promotion can't be seen in one record.** A record's title is taken to hold for all of its months. So `title_months` finds nothing where the employer gives one record with the last title, or where none of the job's records gives a title. `requires_title` leaves the second kind unverified.
 - **A record that's shared with a job that follows isn't time under another title,** since it may give only the last one. Nor does it add to the time under the job's own, unless it has that title.
 - **A promotion that each side dates differently is a difference.** If the candidate states Clerk from 2015-03 and Manager from 2016-07, and Acme has Manager from 2015-12, the Manager job's start differs. The candidate may be honest, if each side lists a change that the other doesn't.
 - **A request about the whole job is settled by an answer about part of it,** so that padding still shows after a reminder. That goes for a refusal or silence with no dates, or with dates that leave out no more than `harmless_months` of the job, under any of the employer's aliases. If the job is 2015 to 2018, and Acme confirms 2015 to 2016 and declines about 2015 to 2018, the end is a major difference. Date the request by the missing months to keep them unconfirmed.
@@ -162,6 +162,7 @@ Time in a title, if one of the job's records has its title or an equivalent. It'
 - It's never a difference if `title_months` is 0, or if the records with it take in every month that the job surely covers.
 - It's only a difference if it's too brief whatever the blank titles and dates on the job's records would have said. Allowing for unanswered requests is only tested.
 - If it's too brief by the records with both dates, the job isn't verified. It's a difference, graded by `different_title`, if the job is also answered in full, each of its records gives a title, and no record in the case leaves both dates blank.
+- Nor is the job verified if the title would be too brief with the worst that could fill the blanks on its records: another title for each blank one, every month on the side of a blank date for the other titles, and none of those for its own. That no way of filling them is worse is only tested.
 
 Screening
 - A report has a period just if the case asks for one. It has that many months, ends with the month of `stated_on`, and each of its months is in exactly one run.
@@ -180,7 +181,7 @@ Screening
 - That a false title is shown, and its job isn't verified, if the employer lists that job and the next apart, whichever of their dates are years.
 - That a second job which is invented inside a real one isn't verified, in generated careers where the real job's record ends with it.
 - That raising `title_months` improves no grade, and changes no pairing and no finding but the title's, on generated cases. The number of months in the note is compared with a slow model's.
-- That no blank, year or unanswered request makes a title too brief, in generated jobs that span promotions.
+- That no blank, year or unanswered request makes a title too brief, in generated jobs that span promotions. In those, no blank gets a title verified that the complete records show to be too brief, so long as the job keeps its records and one of them its title.
 - Which titles count as withheld, and that on generated cases they give the report that a blank one would.
 - How "no record" is graded, and that a break is only reported where there is one.
 - The lists of companies and titles in an employer's version, and the months of a break.

@@ -250,6 +250,41 @@ proof fn what_brief_means(job: Cover, held: [Months], others: [Months], toleranc
   }
 }
 
+pub proof fn blanks_verify_no_brief_title(
+  job: JobReport,
+  working: Working,
+  at: Size,
+  pairs: Pairs,
+) {
+  require working.gave(job), working.is_for(job, at, pairs)
+  require tenure.is_as_ruled(working.shortfall, at, pairs, working.case)
+  claim rules.blanks_verify_no_brief_title(at, job, working.case, pairs.paired)
+
+  Working { case, .. } = working
+  if not job.replies.any(one => rules.has_title(one.reply, job.stated, case)) { return }
+  if not rules.may_be_too_brief(at, job.stated, case, pairs.paired) { return }
+  may_be_brief_for_a_reason(at, job.stated, case, pairs.paired)
+  prove working.shortfall is not none
+  prove working.replies.any(one => one.is_record())
+  prove working.examined[working.examined.size - 1].field == :title
+  prove job.findings[working.examined.size - 1].field == :title
+}
+
+proof fn may_be_brief_for_a_reason(at: Size, job: Job, case: Case, paired: [List<Size>]) {
+  require rules.may_be_too_brief(at, job, case, paired)
+  claim case.tolerances.title_months > 0
+  claim if rules.positions_for(at, case, paired) is [index] {
+    not rules.has_title(case.replies[index], job, case)
+  }
+
+  what_brief_means(
+    job.cover(case.stated_on),
+    rules.months_held(:both_dates, at, job, case, paired),
+    rules.months_open_to_others(at, job, case, paired),
+    case.tolerances,
+  )
+}
+
 pub proof fn brief_titles_are_found(job: JobReport, working: Working, at: Size, pairs: Pairs) {
   require working.gave(job), working.is_for(job, at, pairs)
   require tenure.is_as_ruled(working.shortfall, at, pairs, working.case)
@@ -495,9 +530,7 @@ pub proof fn full_answers_are_graded(job: JobReport, working: Working, at: Size,
   }
 
   nothing_excuses_full_answers(job, working, at, pairs)
-  if shortfall is not none { is_brief_for_a_reason(at, job.stated, case, pairs.paired) }
-
-  prove if job.replies.size == 1 { shortfall is none }
+  one_reply_has_no_shortfall(job, working, at, pairs)
   prove job.findings.all(finding => {
     (finding.field == :title and shortfall is not none)
       or grading.is_unexcused(finding, stated, replies, case.tolerances)
@@ -505,6 +538,26 @@ pub proof fn full_answers_are_graded(job: JobReport, working: Working, at: Size,
 
   prove every finding in job.findings { rules.is_graded(finding, job, case) } by {
     cases finding.field
+  }
+
+  if job.replies is [one] and rules.bears_out(one.reply, job.stated, case) {
+    prove every finding in job.findings { finding.verdict is :agrees | :harmless } by {
+      cases finding.field
+    }
+  }
+}
+
+proof fn one_reply_has_no_shortfall(job: JobReport, working: Working, at: Size, pairs: Pairs) {
+  require working.is_shown_in(job), working.is_for(job, at, pairs)
+  require tenure.is_as_ruled(working.shortfall, at, pairs, working.case)
+  claim if job.replies.size == 1 { working.shortfall is none }
+
+  Working { case, shortfall, .. } = working
+  if shortfall is none { return }
+  if rules.is_too_brief(:both_dates, at, job.stated, case, pairs.paired) {
+    is_brief_for_a_reason(at, job.stated, case, pairs.paired)
+  } else {
+    may_be_brief_for_a_reason(at, job.stated, case, pairs.paired)
   }
 }
 

@@ -89,6 +89,10 @@ pub fn compare(case: Case) -> Report {
     rules.brief_titles_are_found(at, job, case, rules.pairing_for(at, result))
   }
 
+  claim every at, job in result.jobs {
+    rules.blanks_verify_no_brief_title(at, job, case, rules.pairing_for(at, result))
+  }
+
   claim every job in result.jobs { rules.versions_are_as_written(job) }
   claim every job in result.jobs { rules.every_part_is_compared(job) }
   claim every job in result.jobs { rules.grade_follows_findings(job) }
@@ -167,6 +171,7 @@ fn report_on(at: Size, pairs: Pairs, case: Case) -> JobReport {
   claim rules.a_held_title_is_no_difference(at, result, case, pairs.paired)
   claim rules.a_title_held_throughout_is_no_difference(result, case)
   claim rules.brief_titles_are_found(at, result, case, pairs.paired)
+  claim rules.blanks_verify_no_brief_title(at, result, case, pairs.paired)
   claim rules.versions_are_as_written(result)
   claim rules.every_part_is_compared(result)
   claim rules.grade_follows_findings(result)
@@ -212,6 +217,7 @@ fn report_on(at: Size, pairs: Pairs, case: Case) -> JobReport {
   proof lemmas.others_answers_leave_it_unverified(job, working, at, pairs)
   proof lemmas.a_held_title_is_no_difference(job, working, at, pairs)
   proof lemmas.brief_titles_are_found(job, working, at, pairs)
+  proof lemmas.blanks_verify_no_brief_title(job, working, at, pairs)
   proof lemmas.versions_are_as_written(job, working)
   proof lemmas.grade_follows_findings(job, working)
   proof lemmas.verified_dates_are_close(job, working, at, pairs)

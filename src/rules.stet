@@ -432,6 +432,84 @@ pub spec fn brief_titles_are_found(
   }
 }
 
+// A job isn't verified if its title would be too brief once the blanks on its records were filled
+// in as badly for it as they could be.
+pub spec fn blanks_verify_no_brief_title(
+  at: Int,
+  job: JobReport,
+  case: Case,
+  paired: [List<Size>],
+) -> Bool {
+  opaque
+  if job.replies.any(one => has_title(one.reply, job.stated, case))
+      and may_be_too_brief(at, job.stated, case, paired) {
+    job.grade != :verified
+  }
+}
+
+pub spec fn may_be_too_brief(at: Int, job: Job, case: Case, paired: [List<Size>]) -> Bool {
+  opaque
+  is_brief(
+    job.cover(case.stated_on),
+    months_held(:both_dates, at, job, case, paired),
+    months_open_to_others(at, job, case, paired),
+    case.tolerances,
+  )
+}
+
+// A record with no title may have had any other.
+pub spec fn months_open_to_others(at: Int, job: Job, case: Case, paired: [List<Size>]) -> [Months] {
+  opaque
+
+  positions_for(at, case, paired)
+    .filter(
+      index => case.replies[index].outcome == :confirmed
+        and not has_title(case.replies[index], job, case)
+        and not stays_followed(index, at, job, case, paired)
+    )
+    .map(index => widest_cover(case.replies[index], case))
+}
+
+// The months that a record could surely cover once any blank date was filled in.
+pub spec fn widest_cover(reply: Reply, case: Case) -> Months {
+  opaque
+  cover = reply.cover(case.stated_on)
+  if reply.start is none or reply.end is none { cover.possible } else { cover.sure }
+}
+
+// Whether this is a record with both dates that a following job has. Either it has that job's title
+// and suits its dates, or each of that job's records has both dates.
+pub spec fn stays_followed(
+  reply: Size,
+  at: Int,
+  job: Job,
+  case: Case,
+  paired: [List<Size>],
+) -> Bool {
+  opaque
+  reply < case.replies.size
+    and gives_both_dates(case.replies[reply])
+    and any other, next in case.jobs {
+      other != at
+        and is_paired(reply, other, paired)
+        and next.period(case.stated_on).follows(job.period(case.stated_on))
+        and (is_own(case.replies[reply], next, case) or not has_blank_date(paired[other], case))
+    }
+}
+
+pub spec fn has_blank_date(indexes: [Size], case: Case) -> Bool {
+  any index in indexes {
+    index < case.replies.size
+      and case.replies[index].outcome == :confirmed
+      and not gives_both_dates(case.replies[index])
+  }
+}
+
+pub spec fn is_own(reply: Reply, job: Job, case: Case) -> Bool {
+  has_title(reply, job, case)
+    and reply.period(case.stated_on).coincides_with(job.period(case.stated_on))
+}
+
 pub spec fn has_undated_record(case: Case) -> Bool {
   case.replies.any(
     reply => reply.outcome == :confirmed and reply.start is none and reply.end is none
@@ -602,7 +680,7 @@ spec fn has_within(months: Int, field: Field, job: JobReport, case: Case) -> Boo
   job.replies.any(one => months_apart(one.reply, job.stated, field, case) <= months)
 }
 
-spec fn bears_out(reply: Reply, job: Job, case: Case) -> Bool {
+pub spec fn bears_out(reply: Reply, job: Job, case: Case) -> Bool {
   months_apart(reply, job, :start, case) <= case.tolerances.harmless_months
     and months_apart(reply, job, :end, case) <= case.tolerances.harmless_months
     and has_title(reply, job, case)

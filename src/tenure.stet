@@ -2,7 +2,7 @@
 //
 // Years are read as favorably as they allow. So the title has every month that it may cover, and
 // other titles have just those that they surely do.
-import ./cases { Case, Tolerances }
+import ./cases { Case, Reply, Tolerances }
 import ./dates { Cover, Months }
 import ./doubts { Pairs }
 import ./entries { Received, Stated }
@@ -11,14 +11,14 @@ import ./sharing { Shared }
 import ./silence { Pending }
 
 // A title that was held too briefly, and for how many of the job's months. It has an excuse if a
-// missing answer could clear it.
+// missing answer could clear it, or if only a blank could make it too brief.
 pub data Shortfall { months: Size, excuse: Text? }
 
 // Which records count toward a title: those that have it and both dates, all that have it, or
 // those that give no title as well.
 pub type Counting = both_dates | any_dates | or_no_title
 
-// Returns none unless a record has the job's title, and it was held too briefly.
+// Returns none unless a record has the job's title, and it was held too briefly or may have been.
 pub fn shortfall(job: Size, pairs: Pairs, shared: Shared, case: Case) -> Shortfall? {
   proved require is_of(job, pairs, case)
   claim is_as_ruled(result, job, pairs, case)
@@ -33,8 +33,17 @@ pub fn shortfall(job: Size, pairs: Pairs, shared: Shared, case: Case) -> Shortfa
     others: months_under_others(job, pairs, case),
   }
 
-  if not time.is_too_brief(months_held(:both_dates, job, pairs, case), case.tolerances) {
-    return none
+  months = time.job.possible.count_in(held)
+  dated = months_held(:both_dates, job, pairs, case)
+  if not time.is_too_brief(dated, case.tolerances) {
+    worst = Time { ..time, others: months_open_to_others(job, pairs, case) }
+    if not worst.is_too_brief(dated, case.tolerances) { return none }
+    lacks_title = pairs.paired[job].any(index => {
+      pairs.replies[index].is_record() and pairs.replies[index].title is none
+    })
+
+    blank = if lacks_title { "the title" } else { "a date" }
+    return Shortfall { months, excuse: "another record leaves {blank} out" }
   }
 
   with_blanks = months_held(:or_no_title, job, pairs, case)
@@ -49,7 +58,7 @@ pub fn shortfall(job: Size, pairs: Pairs, shared: Shared, case: Case) -> Shortfa
     time.silence_excuse(with_blanks, answered, waiting, case.tolerances)
   }
 
-  Shortfall { months: time.job.possible.count_in(held), excuse }
+  Shortfall { months, excuse }
 }
 
 fn months_held(counting: Counting, job: Size, pairs: Pairs, case: Case) -> List<Months> {
@@ -105,6 +114,59 @@ fn months_under_others(job: Size, pairs: Pairs, case: Case) -> List<Months> {
         and not is_followed(index, job, pairs)
     })
     .map(index => case.replies[index].cover(case.stated_on).sure)
+}
+
+// The months that could be under other titles once the blanks were filled in.
+fn months_open_to_others(job: Size, pairs: Pairs, case: Case) -> List<Months> {
+  proved require is_of(job, pairs, case)
+  claim result == rules.months_open_to_others(job, case.jobs[job], case, pairs.paired)
+
+  proof titles_are_as_written(job, pairs, case)
+  prove rules.positions_for(job, case, pairs.paired) == pairs.paired[job]
+  pairs.paired[job]
+    .filter(index => {
+      one = pairs.replies[index]
+      one.is_record()
+        and not one.has_title_of(pairs.jobs[job])
+        and not stays_followed(index, job, pairs, case)
+    })
+    .map(index => widest_cover(case.replies[index], case))
+}
+
+fn widest_cover(reply: Reply, case: Case) -> Months {
+  claim result == rules.widest_cover(reply, case)
+
+  Cover { possible, sure } = reply.cover(case.stated_on)
+  if reply.start is not none and reply.end is not none { sure } else { possible }
+}
+
+// Whether a record is shared with a job that follows, and no blank date may be the reason. Once
+// that job's records all had their dates, it might do without one that isn't plainly its own.
+fn stays_followed(index: Size, job: Size, pairs: Pairs, case: Case) -> Bool {
+  proved require is_of(job, pairs, case) and index < pairs.replies.size
+  claim result == rules.stays_followed(index, job, case.jobs[job], case, pairs.paired)
+
+  record = pairs.replies[index]
+  if not record.is_record() or not record.has_both_dates() { return false }
+  for other, next in pairs.jobs {
+    if other == job or not pairs.paired[other].has(index) { continue }
+    if not next.period.follows(pairs.jobs[job].period) { continue }
+    proof entries.has_title_as_written(record, next, case)
+    is_its_own = record.has_title_of(next) and record.period.coincides_with(next.period)
+    if is_its_own or not has_blank_date(pairs.paired[other], case) { return true }
+  }
+
+  false
+}
+
+fn has_blank_date(indexes: [Size], case: Case) -> Bool {
+  claim result == rules.has_blank_date(indexes, case)
+
+  indexes.any(index => {
+    case.replies.get(index) is some(reply)
+      and reply.outcome == :confirmed
+      and (reply.start is none or reply.end is none)
+  })
 }
 
 fn is_followed(index: Size, job: Size, pairs: Pairs) -> Bool {
@@ -189,16 +251,17 @@ pub spec fn is_of(job: Size, pairs: Pairs, case: Case) -> Bool {
 // Whether this is the job's shortfall, in the words of rules.stet.
 pub spec fn is_as_ruled(found: Shortfall?, job: Size, pairs: Pairs, case: Case) -> Bool {
   if not is_of(job, pairs, case) { return false }
-  is_short = case.tolerances.title_months > 0
-    and has_title(job, pairs, case)
-    and rules.is_too_brief(:both_dates, job, case.jobs[job], case, pairs.paired)
-  brief = found else return not is_short
-  is_short
-    and if brief.excuse is none {
-      rules.is_too_brief(:or_no_title, job, case.jobs[job], case, pairs.paired)
-    } else {
-      not has_nothing_missing(job, pairs)
-    }
+  is_measured = case.tolerances.title_months > 0 and has_title(job, pairs, case)
+  is_short =
+    is_measured and rules.is_too_brief(:both_dates, job, case.jobs[job], case, pairs.paired)
+  may_be_short = is_measured and rules.may_be_too_brief(job, case.jobs[job], case, pairs.paired)
+  brief = found else return not is_short and not may_be_short
+  if not is_short { return may_be_short and brief.excuse is not none }
+  if brief.excuse is none {
+    rules.is_too_brief(:or_no_title, job, case.jobs[job], case, pairs.paired)
+  } else {
+    not has_nothing_missing(job, pairs)
+  }
 }
 
 pub spec fn has_title(job: Size, pairs: Pairs, case: Case) -> Bool {

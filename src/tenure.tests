@@ -260,11 +260,11 @@ test "a blank date neither shortens a title nor verifies it" {
     == "minor difference, minor: held for 2 months"
 }
 
-test "a blank date puts no month under another title" {
+test "a blank date makes no difference of the months that it may put under another title" {
   clerk = each(acme("Clerk", "2012-01", ""), acme("Clerk", "", "2022-10"), acme("Clerk", "", ""))
   strict = Tolerances { ..a_year, harmless_months: 0 }
   expect graded([director()], [clerk, acme("Director", "2022-11", "2022-12")], strict)
-    == "unverified"
+    == "unverified, unconfirmed: another record leaves a date out"
 }
 
 test "a record with no dates may have the months that a job lacks, even if it went to another" {
@@ -279,4 +279,21 @@ test "a record with no dates may have the months that a job lacks, even if it we
   expect graded(jobs, replies) == "minor difference, minor: held for 2 months; verified"
   expect graded(jobs, replies + [acme(each("Director", ""), "", "")])
     == "unverified, unconfirmed: Acme hasn't answered for this time; verified"
+}
+
+test "a blank date in the next job doesn't verify a brief title by making it share a record" {
+  jobs: List<Job> = [
+    job("Acme", "Analyst", "2025-11", "2026-01"),
+    job("Acme", "Analyst", "2026-02", "2027-01"),
+  ]
+
+  replies: List<Reply> = [
+    acme("Analyst", "2025-11", "2025-11"),
+    acme("Clerk", "2025-12", "2026-02"),
+    acme("Clerk", "", ""),
+    record("Hays", "Analyst", "2026-10", "2027-01", "Acme"),
+  ]
+
+  expect graded(jobs, replies)
+    .starts_with("unverified, unconfirmed: another record leaves a date out;")
 }
