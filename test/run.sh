@@ -73,6 +73,31 @@ sed 's/"start": "\([0-9]*\)", "end": "[0-9]*"}/"start": "\1-01", "end": "\1-12"}
 "$PROGRAM" brief.json > out
 test "$(grep -c 'Porter, then Clerk  minor: held for 6 months$' out)" = 2000
 
+# Those titles again, with the earlier ones withheld, which verifies none of them.
+sed 's/"Porter"/"Withheld"/g' brief.json > withheld.json
+"$PROGRAM" withheld.json > out
+test "$(grep -c 'unconfirmed: another record leaves the title out$' out)" = 2000
+
+# 2,000 placements that the agency denies, though it has the candidate on its books for each.
+awk 'BEGIN {
+  dates = "\"start\": \"%d-01\", \"end\": \"%d-12\"}"
+  printf "{\"stated_on\": \"9000\", \"jobs\": ["
+  for (year = 1000; year < 3000; year++)
+    printf "%s{\"employer\": \"Shop %d\", \"agency\": \"Hays\", \"title\": \"Clerk\", " dates,
+      (year > 1000 ? "," : ""), year, year, year
+  printf "], \"replies\": ["
+  for (year = 1000; year < 3000; year++) {
+    printf "%s{\"employer\": \"Hays\", \"outcome\": \"confirmed\", " dates,
+      (year > 1000 ? "," : ""), year, year
+    printf ",{\"employer\": \"Hays\", \"client\": \"Shop %d\", \"outcome\": \"no_record\", " dates,
+      year, year, year
+  }
+  print "]}"
+}' > denied.json
+"$PROGRAM" denied.json > out
+test "$(tail -n 1 out)" = \
+  "2,000 jobs: 0 verified, 0 minor difference, 2,000 major difference, 0 unverified. 2,000 unmatched replies."
+
 # One job that takes in the whole calendar, with another title in every second year's record.
 awk 'BEGIN {
   printf "{\"stated_on\": \"9999-12\", \"tolerances\": {\"title_months\": 60001}, \"jobs\": ["
@@ -86,3 +111,9 @@ awk 'BEGIN {
 }' > calendar.json
 "$PROGRAM" calendar.json > out
 grep -q 'Porter, then Clerk  minor: held for 60,000 months$' out
+
+# An unanswered second job beside that one, whose 10,000 records all match it together.
+second='{"employer": "Acme", "title": "Tutor", "start": "5000-01", "end": "5000-12"}'
+sed "s/\"jobs\": \[/&$second,/" calendar.json > second.json
+"$PROGRAM" second.json > out
+grep -qx 'Job 1: UNVERIFIED' out
