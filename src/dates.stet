@@ -119,6 +119,7 @@ pub fn Months.outside(self, ranges: [Months]) -> List<Months> {
 
   var runs = List<Months>(), rest = self
   for range in ranges.filter(range => @overlap(range) > 0).sorted_by(range => range.first) {
+    // Each month before `rest` is already in a run, or in one of the ranges.
     invariant rest.last == @last
       and every month in @first..rest.first { is_in(month, runs) or is_in(month, ranges) }
 

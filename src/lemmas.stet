@@ -147,12 +147,6 @@ pub proof fn denials_are_heeded(
     entries.is_from_payer_as_written(one, stated, case)
   }
 
-  prove every at, one in both.replies {
-    if one.denies_placement(stated) and rules.is_for_its_time(case.replies[at], job.stated) {
-      pairing.is_for_its_time(one, stated)
-    }
-  }
-
   prove rules.has_denial(job, case) == pairing.has_denial(indexes, both.replies, stated)
 }
 
@@ -438,11 +432,6 @@ pub proof fn others_answers_leave_it_unverified(
 proof fn is_denied_alone_as_written(job: JobReport, working: Working, at: Size, pairs: Pairs) {
   require working.is_shown_in(job), working.is_for(job, at, pairs), working.shared.is_denied
   claim rules.is_denied_alone(at, job, pairs.paired)
-
-  prove sharing.is_denied_alone(at, pairs.replies, pairs.paired)
-  prove every i, index in pairs.paired[at] {
-    job.replies[i].index == index and job.replies[i].reply == pairs.replies[index].reply
-  }
 }
 
 proof fn is_for_others_as_written(job: JobReport, working: Working, at: Size, pairs: Pairs) {

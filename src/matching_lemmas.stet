@@ -60,9 +60,6 @@ spec fn Parts.reaches(self, from: Size, to: Size, way: Way) -> Bool {
 
 proof fn a_run_leads(parts: Parts, replies: [Size], first: Size, last: Size) {
   claim if parts.is_run(replies, first, last) { parts.leads(first, last) }
-
-  run = Run { replies }
-  prove parts.is_run(run.replies, first, last) == parts.is_run(replies, first, last)
 }
 
 proof fn a_step_extends_a_run(parts: Parts, from: Size, middle: Size, to: Size, way: Way) {
@@ -198,6 +195,8 @@ proof fn a_match_goes_by_a_titled_record(at: Size, stated: Stated, parts: Parts)
     }
   } by {
     passing_is_matching(parts, at, titled, stated)
+
+    // The titled record may come first instead.
     passing_is_matching(parts, titled, at, stated)
   }
 }

@@ -23,7 +23,6 @@ pub fn pending(
   answers = replies.filter(received => is_answer(received, replies))
   var waiting = List<Pending>()
   for at, request in replies {
-    invariant if all_answered(stated, replies) { waiting.is_empty() }
     invariant every month: Month {
       every done in replies[..at] {
         if done.reply.outcome.is_silence
