@@ -1,7 +1,9 @@
 # Notes
 
 ## Open questions
-- Rule 1 names one limit, but the program has other faults against it, which no ticket has asked to mend: the known fault in README.md, and those in REVIEWS.md that are still open. Should they be mended?
+- Should the program's other faults against rule 1 be mended? The rule names one limit, but README.md has a known fault, and REVIEWS.md has more, such as a blank title that sends a record to the wrong job. Only the first three bugs of each review have been mended, and one of those in part (see below).
+- Should records match a main job if its title is on a role that was left blank or refused? They don't now, since none has that title. So Clerk, 2012 to 2017, and an untitled record of 2018 to 2022 can still give an unanswered second job a difference, though they wouldn't with Manager filled in.
+- Should "no record" of a second job count in more cases? It's still set aside if the main job's one record gives no title, which then verifies both jobs. And if its dates aren't quite the second job's, it goes to both jobs, and the second is only unverified.
 
 ## Rules that must always hold
 1. An employer's silence is never held against me: not a request that went unanswered, not a refusal, and not a field that was left blank. A title that's withheld in the words that README.md lists gives every job the grade that a blank one would. Its one limit is that a blank date may send a record to the wrong job.
