@@ -30,7 +30,12 @@ pub fn pair(jobs: [Stated], replies: [Received], harmless_months: Size) -> Pairi
     apart_from_books(whole, job, jobs, replies, homes, harmless_months)
   })
 
-  Pairing { paired: rows.map(row => row.0), set_aside: rows.map(row => row.1) }
+  (paired, set_aside) = (rows.map(row => row.0), rows.map(row => row.1))
+
+  // These spare the prover a long search.
+  prove every job, row in rows { heeds_denials(row.0, row.1, replies, jobs[job]) }
+  prove every job, row in rows { paired[job] == row.0 and set_aside[job] == row.1 }
+  Pairing { paired, set_aside }
 }
 
 // If the job's agency denies the placement, its records that name no client only say that the
