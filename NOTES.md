@@ -6,24 +6,23 @@
 - Should "no record" of a second job count in more cases? It's still set aside if the main job's one record gives no title, which then verifies both jobs. And if its dates aren't quite the second job's, it goes to both jobs, and the second is only unverified.
 
 ## Rules that must always hold
-1. An employer's silence is never held against me: not a request that went unanswered, not a refusal, and not a field that was left blank. A title that's withheld in the words that README.md lists gives every job the grade that a blank one would. Its one limit is that a blank date may send a record to the wrong job.
+These are in the candidate's words. README.md says what *record*, *shared*, *held at once* and *follows* mean.
+
+1. An employer's silence is never held against me: not a request that went unanswered, not a refusal, and not a field that was left blank. README.md lists the known faults against this rule. In particular:
+   - A title that's withheld in the words that README.md lists gives every job the grade that a blank one would.
+   - If a company's one reply gives none of my jobs a difference when it's complete, neither does it with its start or its end left blank.
+   - An employer's answer about some months never cancels its refusal or silence about other months, unless that request took in my whole job.
 2. If either of us gave only a year, it agrees with any month in that year. A year adds no difference to a lone job with one record. Elsewhere it may change which job a reply goes to.
 3. No reply gets lost. Each is paired with a job that I stated, or listed as unmatched, and never both.
 4. My job is only judged by replies about that company, under any of its names, or from the agency that placed me there.
-5. No job is called verified unless an employer confirmed it, and nothing differs by more than the client allows.
+5. No job is called verified unless an employer confirmed it, and nothing differs by more than the client allows. An agency's record that names no client verifies no placement that the agency denies.
 6. Every job that I stated gets one grade, and each difference shows my version beside the employer's.
-7. If an employer's one complete reply gives none of my jobs a difference, neither does that reply with its start or its end left blank. That's only promised of a company's one reply.
-8. A blank date confirms nothing, so no job is verified by one. Nor is a job verified by a start or an end that only a record with a blank date bears out. The title on such a record may verify a second job whose dates another record bears out.
-9. If my job's records give only other titles, it's never verified unless another of my stated jobs follows it.
+7. A blank date confirms nothing, so no job is verified by one. Nor is a job verified by a start or an end that only a record with a blank date bears out. The title on such a record may verify a second job whose dates another record bears out. No blank title or date gets a title verified that may have been held too briefly.
+8. If my job's records give only other titles, it's never verified unless another of my stated jobs follows it.
+9. A title that I held for the whole of a job is never a difference, however short the job was. Raising `title_months` never improves my job's grade, and changes no pairing, and no finding but the title's.
 10. Every month of a screening period is in exactly one run, and none is confirmed without a record that gives both dates, whatever I explain.
 11. No month that one of my jobs may cover is a gap, and no job makes a month disputed without showing a difference.
 12. Screening changes no pairing, finding or grade.
-13. Without `title_months`, or with 0, how long I held a title changes nothing in either output.
-14. Raising `title_months` never improves my job's grade, and changes no pairing, and no finding but the title's.
-15. A title that I held for the whole of a job is never a difference, however short the job was.
-16. An employer's answer about some months never cancels its refusal or silence about other months, unless that request took in my whole job.
-17. No job is verified by an agency's record that names no client, if that agency denies the placement.
-18. No blank title or date gets a title verified that may have been held too briefly.
 
 ## Other rules
 Consent is settled elsewhere, before the replies are collected, and isn't checked here.
@@ -37,18 +36,18 @@ Names
 Dates
 - Dates are compared by month, as favorably as they allow, and stating too little time counts like stating too much.
 - "Present", from either side, agrees with any end in or after the month of `stated_on`.
-- Two jobs are *held at once* if they have more than one month in common, however any years are read. One *follows* another if they aren't held at once, and it may start no earlier and may end no earlier. If the other surely ends first, that's the earlier job in a promotion, even if both start in one year. A year is never read so that a job starts after its end.
+- If one job follows another that surely ends first, that's a *promotion*, even if both start in one year.
+- A year is never read so that anything ends before it starts. So "2024-06 to 2024" surely covers June.
 - A job or a reply that ends before it starts makes the whole case unreadable.
 
 Pairing (a record is a confirming reply)
 - An agency's reply is paired if the job names the agency, or the reply names the company as its `client`. One that names some other client isn't.
 - An agency *denies a placement* if its "no record" names the job's company as its client, and goes to that job: it has no dates, the job's, or others that meet the job and aren't another's. The job then gets none of that agency's records that name no client, and is graded as it would be without them. They still count for other jobs as before, as if this one shared them, and are unmatched if no other has them.
-- One reply may be paired with several jobs, as when a candidate lists each promotion and the employer keeps one record.
 - A record goes to a job at that company if one of them takes in most of the other, or a year of it. Among several, the same title wins, then the nearest dates, then the later job. If it lies wholly inside another job that has records, that job gets it too.
 - But a record that runs on past a stated promotion, in the earlier job's title, denies that promotion, even if a year puts it inside the later job. It's only a role in the later job if the earlier one may have another record before it, with no title or a stated one, or if a blank or a year leaves it open that it misses the earlier job, and someone hasn't answered for that.
 - Unless a record takes in the whole of a second job, the months that its own job accounts for don't count toward sharing it. So an answer about one of two jobs at once isn't held against the other.
 - A record that runs on into the job just before or after its own is shared with it, however few the months, if another legal employer has the rest of that job or hasn't answered for it. If a blank or a year leaves that open, it's shared where it could fill months that the other's records lack.
-- Otherwise a record that takes in just the first or last months of a job isn't shared with it. So a promotion that each side dates differently is a difference.
+- Otherwise a record that takes in just the first or last months of a job isn't shared with it.
 - A record with no dates also goes to each job at that company whose other replies leave out some of its months, or the title that it gives.
 - A job that has a dated record of its own shares no other from that sender, and none that has an earlier job's title in place of its own, unless a year or a blank leaves it open that its own is another job's.
 - A record with a start and no end is also shared with the jobs that may have started before the one it goes to, as if it gave that job's stated end. So is one with an end and no start, with the later jobs. The missing date is never shown or confirmed.
@@ -58,16 +57,14 @@ Pairing (a record is a confirming reply)
 
 Grading
 - A job's grade is its worst finding: major, then minor, then unverified.
-- A job is only verified if both its dates are confirmed. The title needn't be, unless the client sets `requires_title`.
-- "No record" is a major difference, unless the client lowers it with `no_record` or another reply confirms the job.
-- By default, dates up to 1 month apart are harmless, and up to 6 a minor difference.
-- A job that spans promotions may be stated under any title held in it, unless that was too briefly for `title_months`. Each stated date is compared with the nearest that a record gives, and each break between records is graded like a difference in dates.
-- If a job's records give titles, but not its own or an equivalent, it's only verified as the earlier job in a promotion: a job that follows it must share one of its records. If a record with both dates gives a title, the shared one needs both dates too (rule 8).
+- "No record" is no difference if another reply confirms the job.
+- Each stated date is compared with the nearest that a record gives, and each break between records is graded like a difference in dates.
+- For rule 8, the job that follows must share one of this job's records. If a record with both dates gives a title, the shared one needs both dates too (rule 7).
 - But the title isn't excused if one such job has a titled record with its two dates, and that follows a titled record with this job's two dates, all to within the harmless months. The job is then unverified, and shows just the earlier record's title. That doesn't apply if the earlier record has the title of a third job that shares it, and wasn't held at once with this one.
 - A record *matches* a job if it's about that company, has that job's title or an equivalent, and gives both dates within the harmless months of the job's. So does each of several records that run one after another, if one has that title, and they give the job's start and end, unbroken, to within the harmless months. They needn't have one sender, but each has to give both dates, and follow the one before as a job would.
 - A job is unverified, with no difference, if none of its records has its title, and each of them matches another job that's held at once with it. But if it has a "no record" that's dated and went to no other job, that's graded as if the job had no records.
 - A record with one date makes no break on its blank side, but doesn't confirm those months. The job stays unverified if none of its records has both dates, or if the dates that were given leave more than a harmless gap.
-- A record with a blank date can't confirm a title, waive one or make a changeover harmless against one with both dates, or supply a title that the client requires. Those are left unconfirmed. The date that it does give is compared like any other. But a job is only verified if its records with both dates bear out its start and its end without it, within the harmless months or as a changeover. If they don't, that date keeps its finding, and the job's continuity is unconfirmed.
+- A record with a blank date can't confirm a title, waive one or make a changeover harmless against one with both dates, or supply a title that the client requires. Those are left unconfirmed. The date that it does give is compared like any other. But if no record with both dates bears that date out, within the harmless months or as a changeover, it keeps its finding, and the job's continuity is unconfirmed (rule 7).
 - Where stated jobs share a record, the dates at which they change over are harmless, however long the gap between them, and a title that matches none of them is held against the last.
 - Months that the records lack, a title that may belong to them, and "no record" are left unconfirmed while the stated legal employer, or anyone else who was asked about that time, hasn't answered, or a record with no dates could be of them. The title is left so even if those months are few enough to be harmless. So is a date or title that one of several dated records leaves out, or that an unanswered request with dates could bear out. If the job or a record gives a year, the title is treated as if some months were lacking.
 - A job's differences are left unconfirmed if each of its records may be about something else. That's only said of a record that has one date, or that meets the job on some readings of a year and not on others, and only if one of these holds:
@@ -82,25 +79,16 @@ Grading
 - A title that's contradicted but left unconfirmed keeps the job unverified, whatever `requires_title` says. Even if the job shares another record, its title is contradicted by one that only it has and that ends with it or has no dates, and by a shared one that's plainly its own by their months.
 
 Time in a title
-- If one of a job's records has its title or an equivalent, the title is a difference when it was held for fewer than `title_months` of the job's months, and more than `harmless_months` of the rest were under other titles. Only the job's own replies count, and a record that it shares with a job that follows doesn't count toward the other titles.
+- `title_months` only applies if one of the job's records has its title or an equivalent, and only the job's own replies count. A record that it shares with a job that follows doesn't count toward the other titles, since it may give only the last.
 - A record's first and last months count, and each month counts once. "Present" runs through the month of `stated_on`.
 - Years are read as favorably as they allow (rule 2), even in `stated_on`. The title has each month that the job and a record with it may cover. Other titles have just those that the job and a record with both dates surely cover.
-- Such a title is left unconfirmed if what's missing could clear it (rules 1 and 8), and is a difference if it couldn't. The title may have been held in any month that's allowed by the dates of a record with it or with no title, or of an open request with dates. It may also have been held in any month that no record surely covers, if an open request has no dates, the stated legal employer hasn't answered, or such a record about that company has no dates and went to another job.
-- A title is also left unconfirmed, and its job unverified, if filling in blanks could make it too brief (rule 18). It then has just the months of its records with both dates (rule 8). A record with no title may have had another, and one with a blank date may have had every month on that side.
+- To judge whether what's missing could clear a title that's too brief (rule 1), the title may have been held in any month that's allowed by the dates of a record with it or with no title, or of an open request with dates. It may also have been held in any month that no record surely covers, if an open request has no dates, the stated legal employer hasn't answered, or such a record about that company has no dates and went to another job.
+- To judge whether filling in blanks could make a title too brief (rule 7), it has just the months of its records with both dates. A record with no title may have had another, and one with a blank date may have had every month on that side.
 - For that, a record that's shared with a job that follows is only left out if it has both dates, and either has that job's title and suits its dates, or all of that job's records have both dates too. Otherwise a blank may be why it's shared.
 - The note gives the most months that the records with the title allow, which may be 0.
 
 Screening
-- The period is `months` long, from 1 to 600, and ends with the month of `stated_on`. A case with `screening` is refused if a number is out of range, `stated_on` is only a year, the period would start before the year 0, a reason is blank, or an explanation ends before it starts. Like a name, a reason is blank if it has no letter or digit.
-- A job, record or explanation *may* cover a month if its dates take it in on some reading of their years, and *surely* covers it if they do on every reading. No reading ends before it starts, so "2024-06 to 2024" surely covers June.
+- A case with `screening` is refused if a number is out of range, the period would start before the year 0, a reason is blank, or an explanation ends before it starts. Like a name, a reason is blank if it has no letter or digit.
 - "Present" ends with the period. So "2027 to present" surely covers the last month of a period that ends in 2027, and what starts after that month covers nothing.
-- A record that lacks either date covers nothing, and nor does any other reply.
-- Each month gets the first status that fits. Its *sources* are all the records, jobs or explanations that give it that status.
-  1. Confirmed: a job and one of its records both may cover it, and one of the two surely does, whatever their titles. The sources are the records.
-  2. Disputed: a job surely covers it, and shows a difference that denies it: "no record", a break that takes it in, an employer's start that's surely after it, or an employer's end that's surely before it. Only a minor or a major finding counts, with the employer's version that it shows.
-  3. Unconfirmed: a job surely covers it.
-  4. Unstated: an unmatched record surely covers it.
-  5. Explained: an explanation may cover it.
-  6. Unclear: a job may cover it.
-  7. Gap: any other month.
-- Consecutive months with the same status and sources make one *run*. It's *open* if it lies in an unbroken stretch of more than `allowed_months` months of the period that are neither confirmed nor explained. The period is *complete* if no run is open.
+- A difference *denies* a month by "no record", a break that takes it in, an employer's start that's surely after it, or an employer's end that's surely before it. Only a minor or a major finding counts, with the employer's version that it shows.
+- A month's sources are all the records, jobs or explanations that give it its status.
