@@ -195,3 +195,33 @@ test "a screening that's refused ends with 2, and prints no report" with scenari
     expect (outcome.exit_code, outcome.stdout) == (2, "")
   })
 }
+
+const denied_placement = `
+  {
+    "stated_on": "2027-01",
+    "jobs": [
+      {"employer": "Globex", "agency": "Hays", "title": "Clerk", "start": "2026-07", "end": "present"}
+    ],
+    "replies": [
+      {"employer": "Hays", "outcome": "confirmed", "title": "Clerk",
+       "start": "2026-01", "end": "present"},
+      {"employer": "Hays Recruitment", "client": "Globex Ltd", "outcome": "no_record"}
+    ],
+    "company_aliases": [["Hays", "Hays Recruitment"]],
+    "screening": {"months": 12}
+  }
+  `
+
+test "a record that's set aside is unmatched, and adds no field to the JSON" with scenarios {
+  with_tool(() => {
+    report = json.parse(run_command("--json", input: denied_placement).stdout)
+    job = report.at("jobs").item(0)
+    expect job.at("grade").text() == "major_difference"
+    expect job.at("findings").item(0).at("reported").text() == "no record at Hays Recruitment"
+    expect report.at("unmatched").item(0).at("index").int() == 0
+    expect report.at("screening").at("runs").json()
+      == `[{"start":"2026-02","end":"2026-06","months":5,"status":"unstated","open":true,"sources":[0]},`
+        + `{"start":"2026-07","end":"2027-01","months":7,"status":"disputed","open":true,"sources":[0]}]`
+    expect report.deny_unknown_names(["jobs", "unmatched", "screening"]) succeeds
+  })
+}

@@ -1,4 +1,5 @@
 import ./cases { Tolerances }
+import ./findings { Field }
 import ./samples { case_of, job, record, reply }
 
 // Prints each job's grade, followed by the findings that don't simply agree.
@@ -18,6 +19,13 @@ fn reasons(jobs: List<Job>, replies: List<Reply>, at: Size) -> List<Text> {
   compare(case_of(jobs, replies)).jobs[at].findings
     .filter(finding => finding.verdict == :unconfirmed)
     .map(finding => "{finding.field.name}: {finding.note else ""}")
+}
+
+// The employer's version of one part of a job, and what was found of it.
+fn row(jobs: List<Job>, replies: List<Reply>, at: Size, field: Field) -> Text {
+  found = compare(case_of(jobs, replies)).jobs[at].findings
+  one = found.first_where(finding => finding.field == field) else panic("no such finding")
+  "{one.reported else "-"} | {one.verdict.name}: {one.note else ""}"
 }
 
 fn clerk() -> Job { job("Acme", "Clerk", "2015-03", "2018-06") }
@@ -1456,4 +1464,61 @@ test "the next job at another company has no say in whether a title is excused" 
 
   expect compare(case_of(jobs, replies)).jobs[..2]
     == compare(case_of(then_vp("Director"), [replies[0]])).jobs
+}
+
+test "the report says why one record verifies both jobs of a promotion" {
+  replies: List<Reply> = [record("Acme", "Manager", "2015-03", "2021-01")]
+  changeover = "harmless: one record spans several stated jobs"
+  expect grades(promoted(), replies) == "verified; verified"
+  expect row(promoted(), replies, 0, :end) == "2021-01 | {changeover}"
+  expect row(promoted(), replies, 1, :start) == "2015-03 | {changeover}"
+  expect row(promoted(), replies, 0, :title)
+    == "- | unconfirmed: the record's title is for another stated job"
+}
+
+test "the report says if a title is unconfirmed for a blank date on the next job's record" {
+  jobs: List<Job> = [
+    clerk(),
+    job("Acme", "Director", "2016-03", "2018-06"),
+    job("Acme", "Manager", "2018-06", "2020-12"),
+  ]
+
+  replies: List<Reply> = [record("Acme", "Clerk", "2015-03", "2018-06"), manager_from("2018-06")]
+  expect grades(jobs, replies) == "verified; unverified; unverified"
+  expect row(jobs, replies, 1, :title)
+    == "Clerk, then Manager | unconfirmed: the next job's record leaves a date out"
+}
+
+test "the report says if a contradicted title is unconfirmed because another record is shared" {
+  jobs: List<Job> = [
+    job("Acme", "Director", "2015-01", "2020-01"),
+    job("Acme", "Manager", "2020-01", "present"),
+  ]
+
+  replies: List<Reply> = [record("Acme", "Analyst", "2015-01", "2020-01"), manager_from("2020-01")]
+  expect grades(jobs, replies) == "unverified; unverified"
+  expect row(jobs, replies, 0, :title)
+    == "Analyst, then Manager | unconfirmed: another record is shared with another stated job"
+}
+
+test "a main job's record with no title doesn't confirm the employer of a second job" {
+  (jobs, replies) = (manager_and_tutor("2016-01"), clerk_then_manager(first: ""))
+  expect grades(jobs, replies) == "verified; unverified"
+  expect row(jobs, replies, 1, :employer)
+    == "- | unconfirmed: each record is of another job that was held at the same time"
+  expect row(jobs, replies, 1, :title) == "- | unconfirmed: not given"
+}
+
+test "the report says whether a year or a blank date puts a record in doubt" {
+  jobs: List<Job> = [job("Acme", "Clerk", "2015-05", "2015-09")]
+  in_years: List<Reply> = [record("Hays", "Clerk", "2015", "2017-11", client: "Acme")]
+  expect grades(jobs, in_years) == "unverified"
+  expect row(jobs, in_years, 0, :employer) == "Acme via Hays | harmless: placed by an agency"
+  expect row(jobs, in_years, 0, :end)
+    == "2017-11 | unconfirmed: a date is only a year, so the record may not be about this job"
+
+  no_end: List<Reply> = [record("Hays", "Clerk", "2010", "", client: "Acme")]
+  expect grades(jobs, no_end) == "unverified"
+  expect row(jobs, no_end, 0, :start)
+    == "2010 | unconfirmed: the record leaves a date out, and may not be about this job"
 }

@@ -1,5 +1,5 @@
 #!/bin/sh
-# Runs the built program, $PROGRAM, on the examples, on a bad case and on a very long history.
+# Runs the built program, $PROGRAM, on the examples, a bad case, a full disk and very long histories.
 set -e
 
 example="$(dirname "$0")/../examples/case.json"
@@ -15,6 +15,19 @@ head -c 200 "$example" | "$PROGRAM" > out 2> err || code=$?
 test "$code" = 2
 test ! -s out
 test -s err
+
+# A report that can't be written.
+cat > promoted.json << 'JSON'
+{"stated_on": "2027-01",
+ "jobs": [{"employer": "Acme", "title": "Clerk", "start": "2015-03", "end": "2018-06"},
+          {"employer": "Acme", "title": "Manager", "start": "2018-07", "end": "2021-01"}],
+ "replies": [{"employer": "Acme", "outcome": "confirmed", "title": "Manager",
+              "start": "2015-03", "end": "2021-01"}]}
+JSON
+code=0
+"$PROGRAM" promoted.json > /dev/full 2> err || code=$?
+test "$code" = 3
+grep -qF 'the output is incomplete' err
 
 # 2,000 jobs of a year each at one company, with two records for every job.
 awk 'BEGIN {
