@@ -6,6 +6,7 @@
 import ./cases { Tolerances }
 import ./dates { Period }
 import ./entries { Received, Stated }
+import ./indexing { positions }
 import ./pairing
 
 // `paired` has the positions of each job's replies, and `matched` those of the records that match
@@ -82,7 +83,7 @@ fn Pairs.may_be_unstated(self, record: Received, job: Size) -> Bool {
 
 // Whether the record lies inside another job, whose other months some other reply may be about.
 fn Pairs.may_be_a_role_in_another(self, at: Size, job: Size, harmless_months: Size) -> Bool {
-  (record, all) = (@replies[at], pairing.positions(@replies.size))
+  (record, all) = (@replies[at], positions(@replies.size))
   for other, stated in @jobs {
     if other == job or not record.lies_inside(stated) { continue }
     if pairing.denies_promotion(record, @jobs[job], stated, all, @jobs, @replies, harmless_months) {

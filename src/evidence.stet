@@ -2,7 +2,7 @@
 import ./cases { Case, Reply, Screening }
 import ./dates { Cover, Month }
 import ./findings { Finding }
-import ./pairing { positions }
+import ./indexing { positions }
 import ./references { JobReport }
 import ./screening_rules as rules { Facts }
 

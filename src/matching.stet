@@ -4,7 +4,7 @@ part matching_lemmas
 
 import ./cases { Case }
 import ./entries { Received, Stated }
-import ./pairing
+import ./indexing { positions }
 import ./rules { Run }
 
 // Returns the positions of the records that match each job. That only matters to a job that was
@@ -23,8 +23,7 @@ fn records_matching(stated: Stated, replies: [Received], harmless_months: Size) 
     result.has(at) == matches(at, stated, replies, harmless_months)
   }
 
-  inside =
-    pairing.positions(replies.size).filter(at => may_be_part(replies[at], stated, harmless_months))
+  inside = positions(replies.size).filter(at => may_be_part(replies[at], stated, harmless_months))
   parts = Parts { replies, positions: inside, harmless_months }
   firsts = inside.filter(at => replies[at].period.starts_with(stated.period, harmless_months))
   lasts = inside.filter(at => replies[at].period.ends_with(stated.period, harmless_months))

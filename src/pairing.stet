@@ -1,6 +1,7 @@
 // Decides which replies belong to which stated jobs.
 import ./dates { Months, Period }
 import ./entries { Received, Stated }
+import ./indexing { positions }
 import ./rules
 import ./silence
 
@@ -279,8 +280,6 @@ fn leave_out(months: Months, replies: [Received]) -> Bool {
 pub fn unmatched(paired: [List<Size>], reply_count: Size) -> List<Size> {
   positions(reply_count).filter(at => not paired.any(replies => replies.has(at)))
 }
-
-pub fn positions(count: Size) -> List<Size> { List.filled_by(count, at => at) }
 
 // An unanswered request matters to a job if they share more than the month of a changeover.
 fn may_concern(request: Received, stated: Stated) -> Bool {

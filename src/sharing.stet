@@ -2,6 +2,7 @@
 // then only has the first job's start, and the last job's end and title.
 import ./dates { Period }
 import ./entries { Received, Stated }
+import ./indexing { positions }
 import ./pairing
 import ./rules
 
@@ -169,7 +170,7 @@ fn titles_listed_apart(
 ) -> List<Text> {
   stated = jobs[job]
   records = paired[job].filter(index => replies[index].is_record())
-  others = pairing.positions(jobs.size)
+  others = positions(jobs.size)
     .filter(other => other != job and records.any(index => paired[other].has(index)))
   listed = records.filter(index => {
     record = replies[index]
