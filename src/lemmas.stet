@@ -2,13 +2,14 @@
 // lemma of its own, which keeps the searches short.
 import ./cases { Case, Job, Tolerances }
 import ./dates { Cover, Month, Months }
-import ./doubts { Pairs }
+import ./doubts
 import ./entries { Entries, Received, Stated }
 import ./findings { Finding }
 import ./grading
 import ./matching
 import ./names
 import ./pairing
+import ./pairs { Pairs }
 import ./references { JobReport, Listed }
 import ./rules
 import ./sharing { Shared }

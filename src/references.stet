@@ -1,13 +1,14 @@
 // The library's entry point: `compare` takes a Case and returns its Report.
 import json { Json }
 import ./cases { Case, Job, Reply }
-import ./doubts { Pairs }
+import ./doubts
 import ./entries { Entries }
 import ./findings { Finding, Grade }
 import ./grading
 import ./lemmas { Working }
 import ./matching
 import ./pairing
+import ./pairs { Pairs }
 import ./rules
 import ./screening { Timeline }
 import ./screening_rules
@@ -187,7 +188,8 @@ fn report_on(at: Size, pairs: Pairs, case: Case) -> JobReport {
   excuse: Text? = if shared.is_for_others {
     "{sharing.for_others}"
   } else if has_discrepancy {
-    pairs.excuse(at, tolerances) else pairs.silence_excuse(at, tolerances.harmless_months)
+    doubts.excuse(pairs, at, tolerances)
+      else doubts.silence_excuse(pairs, at, tolerances.harmless_months)
   } else {
     none
   }

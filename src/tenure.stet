@@ -4,8 +4,8 @@
 // other titles have just those that they surely do.
 import ./cases { Case, Reply, Tolerances }
 import ./dates { Cover, Months }
-import ./doubts { Pairs }
 import ./entries { Received, Stated }
+import ./pairs { Pairs }
 import ./rules
 import ./sharing { Shared }
 import ./silence { Pending }
@@ -52,8 +52,7 @@ pub fn shortfall(job: Size, pairs: Pairs, shared: Shared, case: Case) -> Shortfa
   } else if not time.is_too_brief(with_blanks, case.tolerances) {
     "another record leaves the title out"
   } else {
-    records = pairs.paired[job].filter(index => pairs.replies[index].is_record())
-    answered = records.map(index => case.replies[index].cover(case.stated_on).sure)
+    answered = pairs.records_of(job).map(index => case.replies[index].cover(case.stated_on).sure)
     waiting = awaited(job, pairs, shared, case.tolerances.harmless_months)
     time.silence_excuse(with_blanks, answered, waiting, case.tolerances)
   }
@@ -187,12 +186,11 @@ fn is_followed(index: Size, job: Size, pairs: Pairs) -> Bool {
 // A record with no dates is like an open request if it may have the title. That's so even if it
 // went to another job, since a blank or a year can hide the months that this one lacks.
 fn awaited(job: Size, pairs: Pairs, shared: Shared, harmless_months: Size) -> List<Pending> {
-  proved require job < pairs.jobs.size and pairs.paired.size == pairs.jobs.size
-  proved require every index in pairs.paired[job] { index < pairs.replies.size }
+  proved require pairs.has_job(job)
   claim if is_all_answered(job, pairs) { result.is_empty() }
 
   stated = pairs.jobs[job]
-  own = pairs.paired[job].map(index => pairs.replies[index]).filter(one => not is_undated(one))
+  own = pairs.replies_of(job).filter(one => not is_undated(one))
   is_denied = own.any(one => one.denies_placement(stated))
   undated = pairs.replies.filter(one => {
     is_undated(one)
@@ -242,10 +240,7 @@ fn Time.silence_excuse(
 }
 
 pub spec fn is_of(job: Size, pairs: Pairs, case: Case) -> Bool {
-  entries.are_of(case, pairs.jobs, pairs.replies)
-    and job < pairs.jobs.size
-    and pairs.paired.size == pairs.jobs.size
-    and every index in pairs.paired[job] { index < pairs.replies.size }
+  entries.are_of(case, pairs.jobs, pairs.replies) and pairs.has_job(job)
 }
 
 // Whether this is the job's shortfall, in the words of rules.stet.

@@ -1,0 +1,27 @@
+// A case's jobs and replies, once it's known which belong together. Jobs are graded from this.
+import ./entries { Received, Stated }
+
+pub data Pairs {
+  jobs: [Stated],
+  replies: [Received],
+  // The positions of each job's replies, from pairing.stet.
+  paired: [List<Size>],
+  // The positions of the records that match each job, from matching.stet.
+  matched: [List<Size>],
+}
+
+// Whether the job and each of its replies can be looked up.
+pub spec fn Pairs.has_job(self, job: Size) -> Bool {
+  job < @jobs.size
+    and @paired.size == @jobs.size
+    and every index in @paired[job] { index < @replies.size }
+}
+
+pub fn Pairs.replies_of(self, job: Size) -> List<Received> {
+  @paired[job].map(index => @replies[index])
+}
+
+// The positions of the job's records.
+pub fn Pairs.records_of(self, job: Size) -> List<Size> {
+  @paired[job].filter(index => @replies[index].is_record())
+}
