@@ -2,6 +2,15 @@
 //
 // A date is compared as the range of months that it allows: one for "2019-03", twelve for "2019",
 // and all of them if it was left out. Two dates agree if their ranges share a month.
+//
+// There are three ways to get a job's months. They differ at the edges, so they can't be swapped.
+// - To compare a job's dates with a reply's or another job's, use `Period.possible` and `certain`.
+//   "Present" may run on for ever, since an employer may answer after the candidate has left.
+//   `certain` takes the latest start and the earliest end, so "2024-06 to 2024" has no month.
+// - To count months, as `title_months` and screening do, use `Cover.possible` and `sure`.
+//   "Present" stops at `stated_on`, and "2024-06 to 2024" is sure of June.
+// - To tell how much of a job a request asked about, use `Stated.months_so_far`. It's
+//   `Cover.possible`, except that if `stated_on` is only a year, "present" stops in its January.
 import time
 
 // A day is kept so that it can be shown, but only its month is compared.
@@ -255,6 +264,15 @@ pub fn Period.new(start: Date?, end: End?, stated_on: Date) -> Period {
   Period {
     start: if start is some(date) { date.months() } else { any_month },
     end: if end is some(date) { date.months(stated_on) } else { any_month },
+  }
+}
+
+pub type Edge = start | end
+
+pub fn Period.at(self, edge: Edge) -> Months {
+  match edge {
+    :start => @start
+    :end => @end
   }
 }
 

@@ -4,13 +4,11 @@
 // record may be paired with a job that it isn't about. What differs from that job is no discrepancy
 // if the record could be about others. That's so of one with no dates that several jobs have.
 import ./cases { Tolerances }
-import ./dates { Period }
+import ./dates { Edge, Period }
 import ./entries { Received, Stated }
 import ./indexing { positions }
 import ./pairing
 import ./pairs { Pairs }
-
-type Edge = start | end
 
 // Says why the job's differences can't be relied on, if each of its records may be about something
 // else.
@@ -163,12 +161,7 @@ fn fits_date(
   tolerances: Tolerances,
 ) -> Bool {
   period = pairs.jobs[job].period
-  (given, stated) = if edge == :start {
-    (record.period.start, period.start)
-  } else {
-    (record.period.end, period.end)
-  }
-
-  given.distance(stated) <= tolerances.harmless_months
+  given = record.period.at(edge)
+  given.distance(period.at(edge)) <= tolerances.harmless_months
     or (given.overlap(period.possible()) > 0 and is_awaited(pairs, job, record))
 }

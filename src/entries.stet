@@ -99,7 +99,8 @@ fn Received.new(reply: Reply, case: Case, companies: Synonyms, titles: Synonyms)
 pub fn Stated.recency(self) -> (Int, Int, Str) { (@period.start.first, @period.end.last, @wording) }
 
 // The months that the job may have had, with "present" as the month in which that was stated.
-pub fn Stated.months(self) -> Months {
+// The top of dates.stet says when to use this.
+pub fn Stated.months_so_far(self) -> Months {
   last = if @job.end is :present { @period.end.first } else { @period.end.last }
   Months { first: @period.start.first, last }
 }

@@ -76,3 +76,7 @@ fn Finding.is_open(self, tolerances: Tolerances) -> Bool {
   is_waived = @field == :title and @reported is none and not tolerances.requires_title
   @verdict == :unconfirmed and not is_waived
 }
+
+pub fn unconfirmed(field: Field, stated: Str, note: Str) -> Finding {
+  Finding { field, verdict: :unconfirmed, stated, reported: none, note: "{note}" }
+}

@@ -1,8 +1,8 @@
 // Compares one stated job with the replies that were paired with it.
 import ./cases { Tolerances }
-import ./dates { Month, Months }
+import ./dates { Edge, Month, Months }
 import ./entries { Received, Stated }
-import ./findings { Field, Finding, Verdict, verdict_for }
+import ./findings { Field, Finding, Verdict, unconfirmed, verdict_for }
 import ./rules { gives }
 import ./sharing { Shared }
 import ./silence { Pending }
@@ -337,10 +337,6 @@ pub spec fn agrees_on(one: Received, stated: Stated, field: Field) -> Bool {
   }
 }
 
-fn unconfirmed(field: Field, stated: Str, note: Str) -> Finding {
-  Finding { field, verdict: :unconfirmed, stated, reported: none, note: "{note}" }
-}
-
 fn without_records(
   stated: Stated,
   replies: [Received],
@@ -413,31 +409,31 @@ fn compare_employer(stated: Stated, records: [Received]) -> Finding {
   Finding { field: :employer, verdict: :harmless, stated: company, reported, note }
 }
 
-table Edge | field: Field {
-  start    | :start
-  end      | :end
+table field_of(edge: Edge) -> Field {
+  :start => :start
+  :end   => :end
 }
 
 // One side's version of a start or an end.
 data Version { text: Text, months: Months }
 
-fn Edge.stated(self, stated: Stated) -> Version {
-  match self {
+fn stated_version(edge: Edge, stated: Stated) -> Version {
+  match edge {
     :start => Version { text: "{stated.job.start}", months: stated.period.start }
     :end => Version { text: "{stated.job.end}", months: stated.period.end }
   }
 }
 
-fn Edge.reported(self, record: Received) -> Version? {
-  match self {
+fn reported_version(edge: Edge, record: Received) -> Version? {
+  match edge {
     :start => Version { text: "{try record.reply.start}", months: record.period.start }
     :end => Version { text: "{try record.reply.end}", months: record.period.end }
   }
 }
 
 // The months that the candidate claims beyond the employer's date, if any.
-fn Edge.excess(self, ours: Months, theirs: Months) -> Months? {
-  match self {
+fn excess_of(edge: Edge, ours: Months, theirs: Months) -> Months? {
+  match edge {
     :start if ours.last < theirs.first => Months { first: ours.last, last: theirs.first - 1 }
     :end if theirs.last < ours.first => Months { first: theirs.last + 1, last: ours.first }
     :start | :end => none
@@ -457,14 +453,14 @@ fn compare_date(
   claim is_as_written(result, stated, records)
   claim if waiting.is_empty()
       and not records.is_empty()
-      and records.all(record => gives(record.reply, edge.field)) {
+      and records.all(record => gives(record.reply, field_of(edge))) {
     is_graded(result.verdict, edge, stated, records, tolerances)
   }
 
   claim spares_open_months(result, stated, waiting)
 
   // The verdict goes by the nearest date that any record gives.
-  claim result.field == edge.field
+  claim result.field == field_of(edge)
   claim if result.verdict.is_discrepancy { result.reported is not none }
   claim (result.verdict == :agrees) == records.any(record => is_within(0, edge, stated, record))
   claim (result.verdict is :agrees | :harmless)
@@ -473,17 +469,17 @@ fn compare_date(
     result.verdict != :major
   }
 
-  claim if not records.any(record => edge.reported(record) is not none) {
+  claim if not records.any(record => reported_version(edge, record) is not none) {
     result.verdict == :unconfirmed and result.reported is none
   }
 
-  field = edge.field
-  ours = edge.stated(stated)
-  versions = records.filter_map(record => edge.reported(record))
+  field = field_of(edge)
+  ours = stated_version(edge, stated)
+  versions = records.filter_map(record => reported_version(edge, record))
 
   // Of two that are as near, take the one that a missing answer could explain.
   theirs = versions.min_by(version => {
-    (version.months.distance(ours.months), edge.excess(ours.months, version.months) is none)
+    (version.months.distance(ours.months), excess_of(edge, ours.months, version.months) is none)
   }) else return unconfirmed(field, ours.text, "not given")
 
   apart = theirs.months.distance(ours.months)
@@ -496,12 +492,12 @@ fn compare_date(
     absence: if edge == :start { theirs.months.before() } else { theirs.months.after() },
   }
 
-  if records.any(record => record.has_dates() and edge.reported(record) is none) {
+  if records.any(record => record.has_dates() and reported_version(edge, record) is none) {
     return finding.unless("another record leaves this date out")
   }
 
   if silence.dated_excuse(waiting, ours.months) is some(note) { return finding.unless(note) }
-  excess = edge.excess(ours.months, theirs.months) else return finding
+  excess = excess_of(edge, ours.months, theirs.months) else return finding
   finding.unless(silence.excuse(waiting, excess))
 }
 
@@ -586,8 +582,8 @@ fn edge_on_blank(
 ) -> Edge? {
   complete = records.filter(record => record.has_both_dates())
   (ours, harmless) = (stated.period, tolerances.harmless_months)
-  has_start = complete.any(record => record.period.start.distance(ours.start) <= harmless)
-  has_end = complete.any(record => record.period.end.distance(ours.end) <= harmless)
+  has_start = complete.any(record => record.period.starts_with(ours, harmless))
+  has_end = complete.any(record => record.period.ends_with(ours, harmless))
   if not has_start and not shared.dated_start { return :start }
   if not has_end and not shared.dated_end { :end } else { none }
 }

@@ -375,12 +375,8 @@ fn may_be_anothers(record: Received, job: Size, jobs: [Stated]) -> Bool {
 }
 
 fn reach_both_ends(records: [Received], stated: Stated) -> Bool {
-  records.any(
-    one => one.reply.start is not none and one.period.start.distance(stated.period.start) == 0
-  )
-    and records.any(
-      one => one.reply.end is not none and one.period.end.distance(stated.period.end) == 0
-    )
+  records.any(one => one.reply.start is not none and one.period.starts_with(stated.period, 0))
+    and records.any(one => one.reply.end is not none and one.period.ends_with(stated.period, 0))
 }
 
 // The job that a record describes best. A tie goes to the later job, since an employer that gives

@@ -251,7 +251,7 @@ fn has_last_title(one: Received, stated: Stated, harmless_months: Size) -> Bool 
   one.is_record()
     and one.title is not none
     and one.reply.end is not none
-    and one.period.end.distance(stated.period.end) <= harmless_months
+    and one.period.ends_with(stated.period, harmless_months)
 }
 
 pub spec fn starts_in_earlier_job(

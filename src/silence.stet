@@ -70,7 +70,7 @@ pub spec fn is_unanswered(
 ) -> Bool {
   request.has_dates()
     and stated.period.possible().has(month)
-    and request.period.possible().within(stated.months()).has(month)
+    and request.period.possible().within(stated.months_so_far()).has(month)
     and not takes_in_job(request, stated, harmless_months)
     and not replies.any(
       one => one.sender.matches(request.sender)
@@ -117,11 +117,12 @@ pub fn open_months(
   if not is_settled(request, answers, shares_months) { return [asked] }
   if takes_in_job(request, stated, harmless_months) { return [] }
   own = answers.filter(answer => answer.may_answer(request))
-  asked.within(stated.months()).outside(own.map(answer => months_answered(answer, request)))
+  asked.within(stated.months_so_far()).outside(own.map(answer => months_answered(answer, request)))
 }
 
 fn takes_in_job(request: Received, stated: Stated, harmless_months: Size) -> Bool {
-  stated.months().count() - stated.months().overlap(request.period.possible()) <= harmless_months
+  stated.months_so_far().count() - stated.months_so_far().overlap(request.period.possible())
+    <= harmless_months
 }
 
 // A record in years may leave the rest of them to another role, unless the request was in just
