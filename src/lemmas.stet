@@ -4,9 +4,9 @@ import ./cases { Case, Job, Tolerances }
 import ./dates { Cover, Month, Months }
 import ./doubts
 import ./entries { Entries, Received, Stated }
-import ./findings { Finding }
+import ./finding_rules
+import ./findings { Field, Finding }
 import ./grading
-import ./matching
 import ./names
 import ./pairing
 import ./pairs { Pairs }
@@ -15,6 +15,7 @@ import ./rules
 import ./sharing { Shared }
 import ./silence
 import ./tenure { Shortfall }
+import ./matching
 
 // What a job's report was made from. `examined` has its findings before any were excused.
 pub data Working {
@@ -39,7 +40,7 @@ pub spec fn Working.is_shown_in(self, job: JobReport) -> Bool {
 // Whether the report has the findings that `examine` gave, with at most their discrepancies
 // withdrawn.
 pub spec fn Working.is_graded_in(self, job: JobReport) -> Bool {
-  (@shortfall is none or grading.has_title(@stated, @replies))
+  (@shortfall is none or finding_rules.has_title(@stated, @replies))
     and grading.examine(@stated, @replies, @shared, @shortfall, @case.tolerances) returns _
     and @examined == grading.examine(@stated, @replies, @shared, @shortfall, @case.tolerances)
     and job.grade == findings.grade_of(job.findings, @case.tolerances)
@@ -98,9 +99,9 @@ pub proof fn years_agree(job: JobReport, working: Working) {
   claim rules.years_agree(job)
 
   prove every one in working.replies {
-    every field: findings.Field {
+    every field: Field {
       if rules.shares_year(job.stated, one.reply, field) {
-        grading.agrees_on(one, working.stated, field)
+        finding_rules.agrees_on(one, working.stated, field)
       }
     }
   }
@@ -189,7 +190,7 @@ pub proof fn verified_dates_are_close(job: JobReport, working: Working, at: Size
   require working.gave(job), working.is_for(job, at, pairs)
   claim rules.verified_dates_are_close(job, working.case, pairs.paired)
 
-  prove if job.grade == :verified { grading.settles_dates(working.examined) }
+  prove if job.grade == :verified { finding_rules.settles_dates(working.examined) }
 }
 
 pub proof fn a_held_title_is_no_difference(
@@ -318,7 +319,7 @@ pub proof fn brief_titles_are_found(job: JobReport, working: Working, at: Size, 
   brief = working.shortfall else return
   title = job.findings[job.findings.size - 1]
   prove title.field == :title and brief.excuse is none
-  prove grading.is_graded_as(title.verdict, brief, case.tolerances)
+  prove finding_rules.is_graded_as(title.verdict, brief, case.tolerances)
   prove title.verdict.is_discrepancy
     and (title.verdict == :major) == (case.tolerances.different_title == :major)
 }
@@ -336,7 +337,7 @@ pub proof fn verified_title_stands(job: JobReport, working: Working, at: Size, p
 
 spec fn settles_title(finding: Finding, working: Working) -> Bool {
   Working { case, stated, replies, shared, .. } = working
-  grading.is_title_finding(finding, stated, replies, shared, case.tolerances)
+  finding_rules.is_title_finding(finding, stated, replies, shared, case.tolerances)
     and (finding.verdict is :agrees | :harmless
       or (finding.reported is none and not case.tolerances.requires_title))
 }
@@ -349,7 +350,7 @@ proof fn a_verified_title_is_settled(job: JobReport, working: Working) {
   Working { case, stated, replies, shared, .. } = working
   prove working.replies.any(one => one.is_record())
   prove working.examined.last() is some(title)
-    and grading.is_title_finding(title, stated, replies, shared, case.tolerances)
+    and finding_rules.is_title_finding(title, stated, replies, shared, case.tolerances)
 
   prove every i, finding in working.examined {
     job.findings[i].follows(finding)
@@ -396,7 +397,7 @@ pub proof fn other_titles_need_a_promotion(
     entries.has_title_as_written(one, stated, case)
   }
 
-  prove grading.is_promoted(replies, shared)
+  prove finding_rules.is_promoted(replies, shared)
   prove every one in job.replies {
     if sharing.is_followed(one.index, at, pairs.jobs, pairs.paired) {
       rules.is_followed(one.index, at, job.stated, case, pairs.paired)
@@ -523,7 +524,7 @@ pub proof fn full_answers_are_graded(job: JobReport, working: Working, at: Size,
   one_reply_has_no_shortfall(job, working, at, pairs)
   prove job.findings.all(finding => {
     (finding.field == :title and shortfall is not none)
-      or grading.is_unexcused(finding, stated, replies, case.tolerances)
+      or finding_rules.is_unexcused(finding, stated, replies, case.tolerances)
   })
 
   prove every finding in job.findings { rules.is_graded(finding, job, case) } by {
@@ -573,10 +574,10 @@ pub proof fn verified_months_are_confirmed(job: JobReport, working: Working, pai
 
   Working { case, stated, replies, .. } = working
   if job.grade != :verified { return }
-  prove grading.settles_dates(working.examined)
+  prove finding_rules.settles_dates(working.examined)
   months = stated.period.certain()
   harmless = case.tolerances.harmless_months
-  dated = grading.dated_records(replies)
+  dated = finding_rules.dated_records(replies)
   prove every one in dated { one.given_months().count() > 0 }
   prove replies.any(
     one => rules.gives(one.reply, :start) and one.given_months().first <= months.first + harmless
@@ -594,7 +595,7 @@ pub proof fn verified_months_are_confirmed(job: JobReport, working: Working, pai
 }
 
 proof fn some_record_meets(run: Months, stated: Stated, dated: [Received], case: Case) {
-  require grading.has_no_break(stated, dated, case.tolerances)
+  require finding_rules.has_no_break(stated, dated, case.tolerances)
   require stated.period.certain().first <= run.first, run.last <= stated.period.certain().last
   require run.count() > case.tolerances.harmless_months
   require dated.all(one => one.given_months().count() > 0)
@@ -605,5 +606,5 @@ proof fn some_record_meets(run: Months, stated: Stated, dated: [Received], case:
   )
 
   // If no record met the run, it would be a break that's too long to be harmless.
-  prove not grading.is_break(run, stated, dated.map(record => record.given_months()))
+  prove not finding_rules.is_break(run, stated, dated.map(record => record.given_months()))
 }
