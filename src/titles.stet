@@ -1,0 +1,117 @@
+// Compares a job's title with those on its records.
+import ./cases { Tolerances }
+import ./entries { Received, Stated }
+import ./finding_rules { grades_title, has_title, is_graded_as, is_title_finding }
+import ./findings { Finding, Verdict, unconfirmed }
+import ./rules { gives }
+import ./sharing { Shared }
+import ./tenure { Shortfall }
+
+// A job that spans promotions may be stated under any title that was held in it.
+pub fn compare_title(
+  stated: Stated,
+  records: [Received],
+  shared: Shared,
+  tolerances: Tolerances,
+) -> Finding {
+  proved require records.all(record => record.is_record())
+  claim is_title_finding(result, stated, records, shared, tolerances)
+  claim result.stated == stated.job.title and result.absence is none
+  claim if records.any(record => record.has_title_of(stated)) { not result.verdict.is_discrepancy }
+  claim if has_title(stated, records) { result.reported is not none }
+  claim if not shared.title and not shared.is_for_others and not records.is_empty() {
+    grades_title(result.verdict, stated, records, tolerances)
+  }
+
+  claim if result.verdict.is_discrepancy { result.reported is not none }
+  claim if records.all(record => record.reply.given_title() is none) {
+    result.verdict == :unconfirmed
+  }
+
+  var titles = Set<Text>()
+  for record in records.sorted_by(record => record.period.start.first) {
+    if record.reply.given_title() is some(title) { titles.add(title) }
+  }
+
+  prove if titles.is_empty() { not records.any(one => gives(one.reply, :title)) }
+  prove if records.all(record => record.reply.given_title() is none) { titles.is_empty() }
+  if titles.is_empty() { return unconfirmed(:title, stated.job.title, "not given") }
+
+  reported = titles.keys().join(", then ")
+  same = Finding { field: :title, verdict: :agrees, stated: stated.job.title, reported }
+
+  // A record with a blank date may be of another job. So it can't overrule the title on one with
+  // both dates, or make up for one that the client requires.
+  complete = records.filter(record => record.has_both_dates())
+  has_dated_title = complete.any(record => record.reply.given_title() is not none)
+  is_contradicted = has_dated_title and (shared.has_own_title or not shared.dated_title)
+  if records.any(record => record.has_title_of(stated)) {
+    needs_both_dates = is_contradicted or (tolerances.requires_title and not complete.is_empty())
+    if needs_both_dates and not complete.any(record => record.has_title_of(stated)) {
+      return Finding { ..same, verdict: :unconfirmed, note: "its record leaves a date out" }
+    }
+
+    if reported == stated.job.title { return same }
+    note = if titles.size > 1 { "one of the titles held" } else { "an equivalent title" }
+    return Finding { ..same, verdict: :harmless, note }
+  }
+
+  if shared.is_for_others {
+    return Finding { ..same, verdict: :unconfirmed, note: "{sharing.for_others}" }
+  }
+
+  if shared.title and not shared.has_own_title and not is_contradicted {
+    // Only a promotion explains why a record has lost this job's title.
+    note = if not shared.promotion {
+      "no job that shares a record follows this one"
+    } else if has_dated_title and not shared.dated_promotion {
+      "the next job's record leaves a date out"
+    } else if not shared.listed_titles.is_empty() {
+      own = titles.keys().filter(title => shared.listed_titles.has(title)).join(", then ")
+      return Finding {
+        ..same,
+        verdict: :unconfirmed,
+        reported: own,
+        note: "{sharing.listed_apart}",
+      }
+    } else {
+      return unconfirmed(:title, stated.job.title, "the record's title is for another stated job")
+    }
+
+    return Finding { ..same, verdict: :unconfirmed, note: "{note}" }
+  }
+
+  different = Finding { ..same, verdict: title_verdict(tolerances), note: "a different title" }
+  if shared.title {
+    return different.unless("another record is shared with another stated job")
+  }
+
+  is_incomplete = records.any(record => record.has_dates() and record.title is none)
+  if is_incomplete { different.unless("another record leaves the title out") } else { different }
+}
+
+// Makes a title that a record has a difference after all, if it was held too briefly.
+pub fn with_shortfall(
+  take title: Finding,
+  shortfall: Shortfall?,
+  tolerances: Tolerances,
+) -> Finding {
+  claim (result.field, result.stated, result.reported, result.absence)
+    == (title.field, title.stated, title.reported, title.absence)
+  claim if shortfall is some(brief) {
+    is_graded_as(result.verdict, brief, tolerances)
+  } else {
+    result.verdict == title.verdict
+  }
+
+  brief = shortfall else return title
+  note = "held for {brief.months.with_noun("month", "months")}"
+  Finding { ..title, verdict: title_verdict(tolerances), note }.unless(brief.excuse)
+}
+
+fn title_verdict(tolerances: Tolerances) -> Verdict {
+  match tolerances.different_title {
+    :minor => :minor
+    :major => :major
+  }
+}
