@@ -1,40 +1,41 @@
 // Checks that a job's records run unbroken from its start to its end.
 import ./cases { Tolerances }
 import ./dates { Edge, Months }
+import ./dossiers { Dossier }
 import ./entries { Received, Stated }
-import ./finding_rules { has_no_break, is_break, settles_dates, spares_open_months }
+import ./finding_rules {
+  are_graded_ends, bears_out_dates, has_no_break, is_break, is_fair, is_plain, settles_dates,
+}
 import ./findings { Finding, unconfirmed, verdict_for }
-import ./sharing { Shared }
-import ./silence { Pending }
+import ./silence
 
-// Returns a finding for each break between the records. A blank date is only raised if nothing else
-// about the job's dates is.
-pub fn compare_continuity(
-  stated: Stated,
-  dated: [Received],
-  waiting: [Pending],
-  has_settled_ends: Bool,
-  tolerances: Tolerances,
-) -> List<Finding> {
-  claim every finding in result {
-    finding.field == :continuity
-      and finding.stated == "no break"
-      and if finding.verdict.is_discrepancy { finding.reported is not none }
+// Returns a finding for each break between the records. `ends` has the findings on the job's start
+// and end, since a blank date is only raised if nothing else about its dates is.
+pub fn compare_continuity(dossier: Dossier, ends: [Finding]) -> List<Finding> {
+  claim result.all(finding => finding.field == :continuity and is_fair(finding, dossier))
+  claim if is_plain(dossier) and dossier.replies.size == 1 and are_graded_ends(ends, dossier) {
+    result.is_empty()
   }
 
-  claim result.all(finding => spares_open_months(finding, stated, waiting))
-  claim if dated is [record] and not record.has_one_date() { result.is_empty() }
-  claim if has_settled_ends and settles_dates(result) {
-    has_no_break(stated, dated, tolerances) and dated.any(record => not record.has_one_date())
-  }
+  claim if ends.all(end => end.is_settled()) and settles_dates(result) { bears_out_dates(dossier) }
 
+  Dossier { stated, waiting, tolerances, .. } = dossier
+  dated = dossier.records.filter(record => record.has_dates())
   var found = breaks_in(stated, dated.map(record => record.period.possible())).map(months => {
     compare_break(months, tolerances).unless(silence.excuse(waiting, months))
   })
 
-  is_settled = has_settled_ends and found.all(finding => finding.verdict is :agrees | :harmless)
-  if is_settled and rests_on_blank(stated, dated, tolerances) {
+  if not ends.all(end => end.is_settled()) or not found.all(gap => gap.is_settled()) {
+    return found
+  }
+
+  if rests_on_blank(stated, dated, tolerances) {
     found.push(unconfirmed(:continuity, "no break", "a record leaves a date out"))
+  } else if edge_on_blank(dossier) is some(edge) {
+    // The date keeps its own finding, since a year agrees with its months whichever record gives
+    // it.
+    note = "only a record with a blank date bears out the {edge.name}"
+    found.push(unconfirmed(:continuity, "no break", note))
   }
 
   found
@@ -75,16 +76,11 @@ fn rests_on_blank(stated: Stated, dated: [Received], tolerances: Tolerances) -> 
 }
 
 // A start or an end that no record with both dates bears out, by its own or as a changeover.
-pub fn edge_on_blank(
-  stated: Stated,
-  records: [Received],
-  shared: Shared,
-  tolerances: Tolerances,
-) -> Edge? {
-  complete = records.filter(record => record.has_both_dates())
-  (ours, harmless) = (stated.period, tolerances.harmless_months)
-  has_start = complete.any(record => record.period.starts_with(ours, harmless))
-  has_end = complete.any(record => record.period.ends_with(ours, harmless))
-  if not has_start and not shared.dated_start { return :start }
-  if not has_end and not shared.dated_end { :end } else { none }
+fn edge_on_blank(dossier: Dossier) -> Edge? {
+  periods = dossier.records.filter_map(one => if one.has_both_dates() { one.period } else { none })
+  (ours, harmless) = (dossier.stated.period, dossier.tolerances.harmless_months)
+  has_start = periods.any(period => period.starts_with(ours, harmless))
+  has_end = periods.any(period => period.ends_with(ours, harmless))
+  if not has_start and not dossier.shared.dated_start { return :start }
+  if not has_end and not dossier.shared.dated_end { :end } else { none }
 }

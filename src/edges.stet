@@ -1,15 +1,38 @@
 // Compares a job's start and its end with those on its records.
 import ./cases { Tolerances }
 import ./dates { Edge, Months }
+import ./dossiers { Dossier }
 import ./entries { Received, Stated }
-import ./finding_rules { is_as_written, is_graded, is_within, spares_open_months }
+import ./finding_rules {
+  is_as_written, is_fair, is_graded, is_plain, is_within, spares_open_months,
+}
 import ./findings { Field, Finding, unconfirmed, verdict_for }
 import ./rules { gives }
 import ./silence { Pending }
 
+pub fn compare_edge(edge: Edge, dossier: Dossier) -> Finding {
+  claim result.field == field_of(edge) and is_fair(result, dossier)
+  claim if is_plain(dossier) {
+    is_graded(result.verdict, edge, dossier.stated, dossier.replies, dossier.tolerances)
+  }
+
+  Dossier { stated, records, waiting, shared, tolerances, .. } = dossier
+  date = compare_date(edge, stated, records, waiting, tolerances)
+  (is_changeover, is_dated) = match edge {
+    :start => (shared.start, shared.dated_start)
+    :end => (shared.end, shared.dated_end)
+  }
+
+  if is_changeover {
+    as_changeover(date, dossier.has_both_dates() and not is_dated)
+  } else {
+    date
+  }
+}
+
 // With several records, the nearest date counts. If the candidate claims more time than they show,
 // that's the first start or the last end.
-pub fn compare_date(
+fn compare_date(
   edge: Edge,
   stated: Stated,
   records: [Received],
@@ -70,7 +93,7 @@ pub fn compare_date(
 
 // A move from one stated job to the next, inside one record. If that record has a blank date it may
 // not reach this job at all, so it can't overrule one that has both.
-pub fn as_changeover(take date: Finding, is_in_doubt: Bool) -> Finding {
+fn as_changeover(take date: Finding, is_in_doubt: Bool) -> Finding {
   if date.verdict == :agrees or date.reported is none { return date }
   if is_in_doubt { return date.unless("a shared record leaves a date out") }
   Finding { ..date, verdict: :harmless, note: "one record spans several stated jobs" }

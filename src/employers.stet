@@ -2,17 +2,13 @@
 import ./cases { Tolerances }
 import ./dates
 import ./entries { Received, Stated }
-import ./finding_rules { spares_open_months }
+import ./finding_rules { denies_no_open_month }
 import ./findings { Finding, Verdict, unconfirmed }
-import ./silence { Pending }
+import ./silence
 
-pub fn without_records(
-  stated: Stated,
-  replies: [Received],
-  waiting: [Pending],
-  tolerances: Tolerances,
-) -> Finding {
-  claim spares_open_months(result, stated, waiting)
+// The one finding for a job that no reply confirms.
+pub fn without_records(stated: Stated, replies: [Received], tolerances: Tolerances) -> Finding {
+  claim denies_no_open_month(result, stated, replies, tolerances)
 
   denial = replies.first_where(received => received.reply.outcome == :no_record)
     else return unconfirmed(:employer, stated.job.company(), "no answer")
@@ -23,6 +19,7 @@ pub fn without_records(
     :major => :major
   }
 
+  waiting = silence.pending(stated, replies, false, tolerances.harmless_months)
   Finding {
     field: :employer,
     verdict,

@@ -1,12 +1,67 @@
 // The terms in which a job's findings are proved right. lemmas.stet takes them on to rules.stet.
 import ./cases { Tolerances }
 import ./dates { Edge, Month, Months }
+import ./dossiers { Dossier }
 import ./entries { Received, Stated }
 import ./findings { Field, Finding, Verdict }
 import ./rules { gives }
 import ./sharing { Shared }
 import ./silence { Pending }
 import ./tenure { Shortfall }
+
+// What holds of every finding. A difference shows both versions as they were written, and denies no
+// month while a request about it is open. A field that no record gives is unconfirmed, and a date
+// agrees if any record's does.
+pub spec fn is_fair(finding: Finding, dossier: Dossier) -> Bool {
+  opaque
+  Dossier { stated, replies, tolerances, .. } = dossier
+  is_blank = finding.field is :start | :end | :title
+    and not replies.any(one => gives(one.reply, finding.field))
+  (if finding.verdict.is_discrepancy { finding.reported is not none })
+    and is_as_written(finding, stated, replies)
+    and denies_no_open_month(finding, stated, replies, tolerances)
+    and (if is_blank { finding.verdict == :unconfirmed })
+    and (if replies.any(one => agrees_on(one, stated, finding.field)) {
+      finding.verdict == :agrees
+    })
+}
+
+// Whether everyone has answered, and no record gives another job's start, end or title.
+pub spec fn is_plain(dossier: Dossier) -> Bool {
+  shared = dossier.shared
+  silence.all_answered(dossier.stated, dossier.replies)
+    and not (shared.start or shared.end or shared.title)
+}
+
+// Whether these are the findings on a job's start, its end and any breaks.
+pub spec fn are_date_findings(found: [Finding], dossier: Dossier) -> Bool {
+  Dossier { stated, replies, tolerances, .. } = dossier
+  found.size >= 2
+    and (found[0].field, found[1].field) == (Field.start, Field.end)
+    and found.all(one => one.field is :start | :end | :continuity and is_fair(one, dossier))
+    and (if settles_dates(found) { bears_out_dates(dossier) })
+    and if is_plain(dossier) {
+      found.all(one => is_unexcused(one, stated, replies, tolerances))
+    }
+}
+
+// Whether each of the job's dates is close to that of a record with both or is a changeover, and
+// the records leave no long break.
+pub spec fn bears_out_dates(dossier: Dossier) -> Bool {
+  Dossier { stated, replies, shared, tolerances, .. } = dossier
+  replies.any(one => rules.gives_both_dates(one.reply))
+    and (shared.dated_start or has_close(:start, stated, replies, tolerances))
+    and (shared.dated_end or has_close(:end, stated, replies, tolerances))
+    and has_no_break(stated, dated_records(replies), tolerances)
+}
+
+// Whether these are a start and an end, each graded by the nearest that a record gives.
+pub spec fn are_graded_ends(ends: [Finding], dossier: Dossier) -> Bool {
+  Dossier { stated, replies, tolerances, .. } = dossier
+  ends is [start, end]
+    and is_graded(start.verdict, :start, stated, replies, tolerances)
+    and is_graded(end.verdict, :end, stated, replies, tolerances)
+}
 
 pub spec fn denies_no_open_month(
   finding: Finding,
@@ -20,22 +75,6 @@ pub spec fn denies_no_open_month(
       not finding.denies(month)
     }
   }
-}
-
-pub proof fn open_months_are_spared(
-  found: [Finding],
-  stated: Stated,
-  replies: [Received],
-  waiting: [Pending],
-  tolerances: Tolerances,
-) {
-  require silence.has_open_months(waiting, stated, replies, tolerances.harmless_months)
-  require found.all(
-    finding => finding.absence is none
-      or spares_open_months(finding, stated, waiting)
-      or denies_no_open_month(finding, stated, replies, tolerances)
-  )
-  claim found.all(finding => denies_no_open_month(finding, stated, replies, tolerances))
 }
 
 pub spec fn spares_open_months(finding: Finding, stated: Stated, waiting: [Pending]) -> Bool {

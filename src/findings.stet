@@ -26,6 +26,9 @@ pub data Finding {
 
 pub Finding is Json { skip absence }
 
+// Whether this leaves nothing to answer or to confirm.
+pub fn Finding.is_settled(self) -> Bool { @verdict is :agrees | :harmless }
+
 // Whether this is a difference that says the candidate wasn't there in this month.
 pub fn Finding.denies(self, month: Month) -> Bool {
   @verdict.is_discrepancy and @absence is some(months) and months.has(month)

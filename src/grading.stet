@@ -1,44 +1,31 @@
 // Compares one stated job with the replies that were paired with it.
 import ./cases { Tolerances }
 import ./continuity
+import ./dossiers { Dossier }
 import ./edges
 import ./employers
 import ./entries { Received, Stated }
 import ./finding_rules {
-  agrees_on, dated_records, denies_no_open_month, has_close, has_no_break, has_title, is_as_written,
-  is_graded_as, is_title_finding, is_unexcused, open_months_are_spared, settles_dates,
+  are_date_findings, bears_out_dates, denies_no_open_month, has_title, is_as_written, is_fair,
+  is_graded_as, is_title_finding, is_unexcused, settles_dates,
 }
 import ./findings { Finding, unconfirmed }
 import ./rules { gives }
-import ./sharing { Shared }
+import ./sharing
 import ./silence
 import ./tenure { Shortfall }
 import ./titles
 
-pub fn examine(
-  stated: Stated,
-  replies: [Received],
-  shared: Shared,
-  shortfall: Shortfall?,
-  tolerances: Tolerances,
-) -> List<Finding> {
+pub fn examine(dossier: Dossier, shortfall: Shortfall?) -> List<Finding> {
+  spec stated = dossier.stated
+  spec replies = dossier.replies
+  spec shared = dossier.shared
+  spec tolerances = dossier.tolerances
   proved require shortfall is none or has_title(stated, replies)
+  claim result.all(finding => is_fair(finding, dossier))
+  claim if settles_dates(result) { bears_out_dates(dossier) }
   claim if replies.all(one => one.reply.outcome.is_silence) {
     result.size == 1 and result[0].field == :employer and result[0].verdict == :unconfirmed
-  }
-
-  claim every finding in result {
-    if finding.verdict.is_discrepancy { finding.reported is not none }
-  }
-
-  // No month is denied while a request about it is open.
-  claim result.all(finding => denies_no_open_month(finding, stated, replies, tolerances))
-
-  // The job can't be verified unless a record gives both dates.
-  claim if not replies.any(one => gives(one.reply, :start) and gives(one.reply, :end)) {
-    result.any(
-      finding => finding.field != :title and finding.verdict is :unconfirmed | :minor | :major
-    )
   }
 
   // Records of other jobs don't verify it for want of a title.
@@ -51,28 +38,6 @@ pub fn examine(
       shared.is_denied or not replies.any(one => one.is_record())
     }
   }
-
-  // A field that no record gives is unconfirmed.
-  claim every finding in result {
-    if finding.field is :start | :end | :title
-        and not replies.any(one => gives(one.reply, finding.field)) {
-      finding.verdict == :unconfirmed
-    }
-  }
-
-  // A date agrees if any record's does.
-  claim every finding in result {
-    if replies.any(one => agrees_on(one, stated, finding.field)) { finding.verdict == :agrees }
-  }
-
-  // The dates are only settled if each is close to that of a record with both or is a changeover,
-  // and the records leave no long break.
-  claim if settles_dates(result) {
-    (shared.dated_start or has_close(:start, stated, replies, tolerances))
-      and (shared.dated_end or has_close(:end, stated, replies, tolerances))
-  }
-
-  claim if settles_dates(result) { has_no_break(stated, dated_records(replies), tolerances) }
 
   // Unless it's waived, the title is only settled if a record has it.
   claim if replies.any(one => one.is_record()) {
@@ -90,7 +55,6 @@ pub fn examine(
     }
   }
 
-  claim every finding in result { is_as_written(finding, stated, replies) }
   claim if replies.any(one => one.is_record()) { rules.has_every_part(result) }
 
   // Once everyone has answered, nothing is excused.
@@ -102,76 +66,27 @@ pub fn examine(
     })
   }
 
-  records = replies.filter(received => received.is_record())
-  waiting = silence.pending(stated, replies, shared.months, tolerances.harmless_months)
-  job_excuse = silence.excuse(waiting, stated.period.possible())
-  prove if silence.all_answered(stated, replies) { records == replies and job_excuse is none }
-  if records.is_empty() {
-    employer = employers.without_records(stated, replies, waiting, tolerances)
-    proof open_months_are_spared([employer], stated, replies, waiting, tolerances)
-    return [employer]
+  if dossier.records.is_empty() {
+    return [employers.without_records(dossier.stated, dossier.replies, dossier.tolerances)]
   }
 
-  start = edges.compare_date(:start, stated, records, waiting, tolerances)
-  end = edges.compare_date(:end, stated, records, waiting, tolerances)
-  has_complete = records.any(record => record.has_both_dates())
-  var found: List<Finding> = [
-    if shared.is_for_others {
-      beside_others(stated, replies, shared.is_denied, tolerances)
-    } else {
-      employers.compare_employer(stated, records)
-    },
-    if shared.start {
-      edges.as_changeover(start, has_complete and not shared.dated_start)
-    } else {
-      start
-    },
-    if shared.end {
-      edges.as_changeover(end, has_complete and not shared.dated_end)
-    } else {
-      end
-    },
-  ]
-
-  dated = records.filter(record => record.has_dates())
-  has_settled_ends = found.all(finding => finding.verdict is :agrees | :harmless)
-  found.append(continuity.compare_continuity(stated, dated, waiting, has_settled_ends, tolerances))
-
-  // The stated title may have been held in the months that nobody has answered for, even if they're
-  // few enough to be harmless. A year can hide some, though the dates agree.
-  has_open_months = found.any(finding => finding.verdict == :unconfirmed)
-    or not stated.period.certain().lie_in(dated.map(record => record.given_months()))
-    or stated.period.has_year()
-    or dated.any(record => record.period.has_year())
-  title_excuse = if has_open_months {
-    job_excuse
+  employer = if dossier.shared.is_for_others {
+    beside_others(dossier.stated, dossier.replies, dossier.shared.is_denied, dossier.tolerances)
   } else {
-    silence.dated_excuse(waiting, stated.period.possible())
+    employers.compare_employer(dossier.stated, dossier.records)
   }
 
-  // The dates keep their findings, since a year agrees with its months whichever record gives it.
-  if found.all(finding => finding.verdict is :agrees | :harmless)
-      and continuity.edge_on_blank(stated, records, shared, tolerances) is some(edge) {
-    note = "only a record with a blank date bears out the {edge.name}"
-    found.push(unconfirmed(:continuity, "no break", note))
-  }
+  on_dates = compare_dates(dossier)
+  [employer] + on_dates + [titles.compare_title(dossier, on_dates, shortfall)]
+}
 
-  prove if settles_dates(found) {
-    (shared.dated_start or has_close(:start, stated, replies, tolerances))
-      and (shared.dated_end or has_close(:end, stated, replies, tolerances))
-  }
+// The findings on the start and the end, and then any on what lies between them.
+fn compare_dates(dossier: Dossier) -> List<Finding> {
+  claim are_date_findings(result, dossier)
 
-  prove if silence.all_answered(stated, replies)
-      and not (shared.start or shared.end or shared.is_for_others) {
-    found.all(finding => is_unexcused(finding, stated, replies, tolerances))
-  }
-
-  title = titles.compare_title(stated, records, shared, tolerances).unless(title_excuse)
-  spec others = found
-  found.push(titles.with_shortfall(title, shortfall, tolerances))
-  prove if settles_dates(found) { settles_dates(others) }
-  proof open_months_are_spared(found, stated, replies, waiting, tolerances)
-  found
+  ends: List<Finding> = [edges.compare_edge(:start, dossier), edges.compare_edge(:end, dossier)]
+  between = continuity.compare_continuity(dossier, ends)
+  ends + between
 }
 
 // The employer's finding for a job whose records are all of other jobs.
@@ -188,8 +103,7 @@ fn beside_others(
 
   if is_denied {
     rest = replies.filter(one => not one.is_record())
-    waiting = silence.pending(stated, rest, false, tolerances.harmless_months)
-    return employers.without_records(stated, rest, waiting, tolerances)
+    return employers.without_records(stated, rest, tolerances)
   }
 
   // With no title to leave unconfirmed, the records would verify the job.

@@ -2,37 +2,32 @@
 // lemma of its own, which keeps the searches short.
 import ./cases { Case, Job, Tolerances }
 import ./dates { Cover, Month, Months }
+import ./dossiers { Dossier }
 import ./doubts
 import ./entries { Entries, Received, Stated }
 import ./finding_rules
 import ./findings { Field, Finding }
 import ./grading
+import ./matching
 import ./names
 import ./pairing
 import ./pairs { Pairs }
 import ./references { JobReport, Listed }
 import ./rules
-import ./sharing { Shared }
+import ./sharing
 import ./silence
 import ./tenure { Shortfall }
-import ./matching
 
 // What a job's report was made from. `examined` has its findings before any were excused.
-pub data Working {
-  case: Case,
-  stated: Stated,
-  replies: List<Received>,
-  shared: Shared,
-  shortfall: Shortfall?,
-  examined: List<Finding>,
-}
+pub data Working { case: Case, dossier: Dossier, shortfall: Shortfall?, examined: List<Finding> }
 
 // Whether the report shows that job and those replies.
 pub spec fn Working.is_shown_in(self, job: JobReport) -> Bool {
-  @stated.job == job.stated
-    and @stated.is_as_written(@case)
-    and @replies.size == job.replies.size
-    and every at, one in @replies {
+  @dossier.stated.job == job.stated
+    and @dossier.stated.is_as_written(@case)
+    and @dossier.tolerances == @case.tolerances
+    and @dossier.replies.size == job.replies.size
+    and every at, one in @dossier.replies {
       one.reply == job.replies[at].reply and one.is_as_written(@case)
     }
 }
@@ -40,9 +35,9 @@ pub spec fn Working.is_shown_in(self, job: JobReport) -> Bool {
 // Whether the report has the findings that `examine` gave, with at most their discrepancies
 // withdrawn.
 pub spec fn Working.is_graded_in(self, job: JobReport) -> Bool {
-  (@shortfall is none or finding_rules.has_title(@stated, @replies))
-    and grading.examine(@stated, @replies, @shared, @shortfall, @case.tolerances) returns _
-    and @examined == grading.examine(@stated, @replies, @shared, @shortfall, @case.tolerances)
+  (@shortfall is none or finding_rules.has_title(@dossier.stated, @dossier.replies))
+    and grading.examine(@dossier, @shortfall) returns _
+    and @examined == grading.examine(@dossier, @shortfall)
     and job.grade == findings.grade_of(job.findings, @case.tolerances)
     and job.findings.size == @examined.size
     and every at, was in @examined { job.findings[at].follows(was) }
@@ -63,7 +58,8 @@ pub proof fn open_months_are_not_denied(job: JobReport, working: Working) {
   require working.gave(job)
   claim rules.open_months_are_not_denied(job, working.case)
 
-  Working { case, stated, replies, .. } = working
+  Working { case, .. } = working
+  Dossier { stated, replies, .. } = working.dossier
   prove every month: Month {
     every request in replies {
       if rules.leaves_open(request.reply, month, job, case) {
@@ -98,21 +94,24 @@ pub proof fn years_agree(job: JobReport, working: Working) {
   require working.gave(job)
   claim rules.years_agree(job)
 
-  prove every one in working.replies {
+  prove every one in working.dossier.replies {
     every field: Field {
       if rules.shares_year(job.stated, one.reply, field) {
-        finding_rules.agrees_on(one, working.stated, field)
+        finding_rules.agrees_on(one, working.dossier.stated, field)
       }
     }
   }
 }
 
 pub proof fn replies_are_about_it(job: JobReport, working: Working) {
-  require working.gave(job), working.replies.all(one => one.is_about(working.stated))
+  require working.gave(job),
+    working.dossier.replies.all(one => one.is_about(working.dossier.stated))
   claim rules.replies_are_about_it(job, working.case)
 
-  prove every one in working.replies { rules.is_about(one.reply, job.stated, working.case) } by {
-    entries.is_about_as_written(one, working.stated, working.case)
+  prove every one in working.dossier.replies {
+    rules.is_about(one.reply, job.stated, working.case)
+  } by {
+    entries.is_about_as_written(one, working.dossier.stated, working.case)
   }
 }
 
@@ -172,16 +171,16 @@ pub spec fn Working.is_for(self, job: JobReport, at: Size, pairs: Pairs) -> Bool
     and pairs.matched.size == pairs.jobs.size
     and matching.is_of(pairs.matched, pairs.jobs, pairs.replies, @case.tolerances.harmless_months)
     and (every index in pairs.paired[at] { index < pairs.replies.size })
-    and @stated == pairs.jobs[at]
+    and @dossier.stated == pairs.jobs[at]
     and job.replies.size == pairs.paired[at].size
-    and @replies.size == job.replies.size
+    and @dossier.replies.size == job.replies.size
     and (every i, index in pairs.paired[at] {
-      job.replies[i].index == index and @replies[i] == pairs.replies[index]
+      job.replies[i].index == index and @dossier.replies[i] == pairs.replies[index]
     })
     and sharing.shared_parts(
       at, pairs.jobs, pairs.replies, pairs.paired, pairs.matched, @case.tolerances.harmless_months,
     ) returns _
-    and @shared == sharing.shared_parts(
+    and @dossier.shared == sharing.shared_parts(
       at, pairs.jobs, pairs.replies, pairs.paired, pairs.matched, @case.tolerances.harmless_months,
     )
 }
@@ -209,7 +208,9 @@ pub proof fn a_held_title_is_no_difference(
   if not job.replies.any(one => rules.has_title(one.reply, job.stated, case)) { return }
   if not rules.has_title_difference(job) { return }
   prove working.examined.any(finding => finding.field == :title and finding.verdict.is_discrepancy)
-  prove working.replies.any(one => one.is_record() and one.has_title_of(working.stated))
+  prove working.dossier.replies.any(
+    one => one.is_record() and one.has_title_of(working.dossier.stated)
+  )
   prove working.shortfall is not none
   prove working.shortfall is some(brief) and brief.excuse is none
   prove rules.is_too_brief(:or_no_title, at, job.stated, case, pairs.paired)
@@ -261,7 +262,7 @@ pub proof fn blanks_verify_no_brief_title(
   if not rules.may_be_too_brief(at, job.stated, case, pairs.paired) { return }
   may_be_brief_for_a_reason(at, job.stated, case, pairs.paired)
   prove working.shortfall is not none
-  prove working.replies.any(one => one.is_record())
+  prove working.dossier.replies.any(one => one.is_record())
   prove working.examined[working.examined.size - 1].field == :title
   prove job.findings[working.examined.size - 1].field == :title
 }
@@ -287,12 +288,13 @@ pub proof fn brief_titles_are_found(job: JobReport, working: Working, at: Size, 
   require is_unexcused_if_exact(job, working)
   claim rules.brief_titles_are_found(at, job, working.case, pairs.paired)
 
-  Working { case, stated, replies, .. } = working
+  Working { case, .. } = working
+  Dossier { stated, replies, .. } = working.dossier
   if not job.replies.any(one => rules.has_title(one.reply, job.stated, case)) { return }
   if not rules.is_too_brief(:both_dates, at, job.stated, case, pairs.paired) { return }
   is_brief_for_a_reason(at, job.stated, case, pairs.paired)
   prove working.shortfall is not none
-  prove working.replies.any(one => one.is_record())
+  prove working.dossier.replies.any(one => one.is_record())
   prove working.examined[working.examined.size - 1].field == :title
   prove job.findings[working.examined.size - 1].field == :title
   prove job.grade != :verified
@@ -336,7 +338,8 @@ pub proof fn verified_title_stands(job: JobReport, working: Working, at: Size, p
 }
 
 spec fn settles_title(finding: Finding, working: Working) -> Bool {
-  Working { case, stated, replies, shared, .. } = working
+  Working { case, .. } = working
+  Dossier { stated, replies, shared, .. } = working.dossier
   finding_rules.is_title_finding(finding, stated, replies, shared, case.tolerances)
     and (finding.verdict is :agrees | :harmless
       or (finding.reported is none and not case.tolerances.requires_title))
@@ -345,10 +348,11 @@ spec fn settles_title(finding: Finding, working: Working) -> Bool {
 proof fn a_verified_title_is_settled(job: JobReport, working: Working) {
   require working.gave(job), job.grade == :verified
   claim working.examined.last() is some(title) and settles_title(title, working)
-  claim working.replies.any(one => rules.gives_both_dates(one.reply))
+  claim working.dossier.replies.any(one => rules.gives_both_dates(one.reply))
 
-  Working { case, stated, replies, shared, .. } = working
-  prove working.replies.any(one => one.is_record())
+  Working { case, .. } = working
+  Dossier { stated, replies, shared, .. } = working.dossier
+  prove working.dossier.replies.any(one => one.is_record())
   prove working.examined.last() is some(title)
     and finding_rules.is_title_finding(title, stated, replies, shared, case.tolerances)
 
@@ -369,16 +373,17 @@ proof fn a_settled_title_stands(
   pairs: Pairs,
 ) {
   require working.is_shown_in(job), working.is_for(job, at, pairs), settles_title(title, working)
-  require working.replies.any(one => rules.gives_both_dates(one.reply))
+  require working.dossier.replies.any(one => rules.gives_both_dates(one.reply))
   claim rules.verified_title_stands(at, job, working.case, pairs.paired)
   claim rules.blank_dates_verify_no_title(at, job, working.case, pairs.paired)
 
-  prove every one in working.replies {
+  prove every one in working.dossier.replies {
     if one.is_record() {
-      one.has_title_of(working.stated) == rules.has_title(one.reply, job.stated, working.case)
+      one.has_title_of(working.dossier.stated)
+        == rules.has_title(one.reply, job.stated, working.case)
     }
   } by {
-    entries.has_title_as_written(one, working.stated, working.case)
+    entries.has_title_as_written(one, working.dossier.stated, working.case)
   }
 }
 
@@ -391,7 +396,8 @@ pub proof fn other_titles_need_a_promotion(
   require working.gave(job), working.is_for(job, at, pairs)
   claim rules.other_titles_need_a_promotion(at, job, working.case, pairs.paired)
 
-  Working { case, stated, replies, shared, .. } = working
+  Working { case, .. } = working
+  Dossier { stated, replies, shared, .. } = working.dossier
   if job.grade != :verified or not rules.has_only_other_titles(job, case) { return }
   prove every one in replies { not (one.is_record() and one.has_title_of(stated)) } by {
     entries.has_title_as_written(one, stated, case)
@@ -412,13 +418,14 @@ pub proof fn others_answers_leave_it_unverified(
   pairs: Pairs,
 ) {
   require working.gave(job), working.is_for(job, at, pairs)
-  require if working.shared.is_for_others {
+  require if working.dossier.shared.is_for_others {
     job.findings.all(one => one.field == :employer or not one.verdict.is_discrepancy)
   }
 
   claim rules.others_answers_leave_it_unverified(at, job, working.case, pairs.paired)
 
-  Working { case, stated, replies, shared, .. } = working
+  Working { case, .. } = working
+  Dossier { stated, replies, shared, .. } = working.dossier
   if not rules.is_answered_for_others(job, case) { return }
   is_for_others_as_written(job, working, at, pairs)
   prove every one in replies { not (one.is_record() and one.has_title_of(stated)) }
@@ -432,15 +439,16 @@ pub proof fn others_answers_leave_it_unverified(
 }
 
 proof fn is_denied_alone_as_written(job: JobReport, working: Working, at: Size, pairs: Pairs) {
-  require working.is_shown_in(job), working.is_for(job, at, pairs), working.shared.is_denied
+  require working.is_shown_in(job), working.is_for(job, at, pairs), working.dossier.shared.is_denied
   claim rules.is_denied_alone(at, job, pairs.paired)
 }
 
 proof fn is_for_others_as_written(job: JobReport, working: Working, at: Size, pairs: Pairs) {
   require working.is_shown_in(job), working.is_for(job, at, pairs)
-  claim working.shared.is_for_others == rules.is_answered_for_others(job, working.case)
+  claim working.dossier.shared.is_for_others == rules.is_answered_for_others(job, working.case)
 
-  Working { case, stated, .. } = working
+  Working { case, .. } = working
+  Dossier { stated, .. } = working.dossier
   prove every i, index in pairs.paired[at] {
     job.replies[i].reply == pairs.replies[index].reply
       and if pairs.replies[index].is_record() {
@@ -479,9 +487,9 @@ proof fn is_for_another_as_written(one: Listed, at: Size, pairs: Pairs, case: Ca
 }
 
 pub spec fn is_unexcused_if_exact(job: JobReport, working: Working) -> Bool {
-  if not working.shared.is_for_others
-      and working.replies.all(one => one.is_record())
-      and working.replies.any(one => doubts.is_exact(one, working.stated)) {
+  if not working.dossier.shared.is_for_others
+      and working.dossier.replies.all(one => one.is_record())
+      and working.dossier.replies.any(one => doubts.is_exact(one, working.dossier.stated)) {
     job.findings == working.examined
   }
 }
@@ -489,14 +497,15 @@ pub spec fn is_unexcused_if_exact(job: JobReport, working: Working) -> Bool {
 proof fn nothing_excuses_full_answers(job: JobReport, working: Working, at: Size, pairs: Pairs) {
   require working.gave(job), working.is_for(job, at, pairs), is_unexcused_if_exact(job, working)
   require rules.is_answered_in_full(at, job, working.case, pairs.paired)
-  claim silence.all_answered(working.stated, working.replies)
-  claim not (working.shared.start
-    or working.shared.end
-    or working.shared.title
-    or working.shared.is_for_others)
+  claim silence.all_answered(working.dossier.stated, working.dossier.replies)
+  claim not (working.dossier.shared.start
+    or working.dossier.shared.end
+    or working.dossier.shared.title
+    or working.dossier.shared.is_for_others)
   claim job.findings == working.examined
 
-  Working { case, stated, replies, .. } = working
+  Working { case, .. } = working
+  Dossier { stated, replies, .. } = working.dossier
   prove every one in replies {
     one.sender.matches(stated.payer)
       == rules.is_one_company(one.reply.employer, job.stated.agency else job.stated.employer, case)
@@ -512,7 +521,8 @@ pub proof fn full_answers_are_graded(job: JobReport, working: Working, at: Size,
   require tenure.is_as_ruled(working.shortfall, at, pairs, working.case)
   claim rules.full_answers_are_graded(at, job, working.case, pairs.paired)
 
-  Working { case, stated, replies, shortfall, .. } = working
+  Working { case, shortfall, .. } = working
+  Dossier { stated, replies, .. } = working.dossier
   if not rules.is_answered_in_full(at, job, case, pairs.paired) { return }
   prove every one in replies {
     one.has_title_of(stated) == rules.has_title(one.reply, job.stated, case)
@@ -572,7 +582,8 @@ pub proof fn verified_months_are_confirmed(job: JobReport, working: Working, pai
   require working.gave(job), rules.verified_dates_are_close(job, working.case, paired)
   claim rules.verified_months_are_confirmed(job, working.case)
 
-  Working { case, stated, replies, .. } = working
+  Working { case, .. } = working
+  Dossier { stated, replies, .. } = working.dossier
   if job.grade != :verified { return }
   prove finding_rules.settles_dates(working.examined)
   months = stated.period.certain()

@@ -1,6 +1,7 @@
 // The library's entry point: `compare` takes a Case and returns its Report.
 import json { Json }
 import ./cases { Case, Job, Reply }
+import ./dossiers { Dossier }
 import ./doubts
 import ./entries { Entries }
 import ./findings { Finding, Grade }
@@ -178,12 +179,12 @@ fn report_on(at: Size, pairs: Pairs, case: Case) -> JobReport {
   claim rules.grade_follows_findings(result)
 
   tolerances = case.tolerances
-  replies = pairs.paired[at].map(index => pairs.replies[index])
   shared = sharing.shared_parts(
     at, pairs.jobs, pairs.replies, pairs.paired, pairs.matched, tolerances.harmless_months,
   )
   shortfall = tenure.shortfall(at, pairs, shared, case)
-  examined = grading.examine(pairs.jobs[at], replies, shared, shortfall, tolerances)
+  dossier = Dossier(pairs.jobs[at], pairs.replies_of(at), shared, tolerances)
+  examined = grading.examine(dossier, shortfall)
   has_discrepancy = examined.any(finding => finding.verdict.is_discrepancy)
   excuse: Text? = if shared.is_for_others {
     "{sharing.for_others}"
@@ -210,7 +211,7 @@ fn report_on(at: Size, pairs: Pairs, case: Case) -> JobReport {
     replies: listed(pairs.paired[at], case.replies),
   }
 
-  spec working = Working { case, stated: pairs.jobs[at], replies, shared, shortfall, examined }
+  spec working = Working { case, dossier, shortfall, examined }
   proof lemmas.silence_is_no_discrepancy(job, working)
   proof lemmas.open_months_are_not_denied(job, working)
   proof lemmas.years_agree(job, working)

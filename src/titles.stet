@@ -1,14 +1,39 @@
 // Compares a job's title with those on its records.
 import ./cases { Tolerances }
+import ./dossiers { Dossier }
 import ./entries { Received, Stated }
 import ./finding_rules { grades_title, has_title, is_graded_as, is_title_finding }
 import ./findings { Finding, Verdict, unconfirmed }
 import ./rules { gives }
 import ./sharing { Shared }
+import ./silence
 import ./tenure { Shortfall }
 
+// `on_dates` has the findings on the job's dates.
+pub fn compare_title(dossier: Dossier, on_dates: [Finding], shortfall: Shortfall?) -> Finding {
+  Dossier { stated, records, shared, tolerances, .. } = dossier
+  title = by_records(stated, records, shared, tolerances).unless(awaited_answer(dossier, on_dates))
+  with_shortfall(title, shortfall, tolerances)
+}
+
+// The stated title may have been held in the months that nobody has answered for, even if they're
+// few enough to be harmless. A year can hide some, though the dates agree.
+fn awaited_answer(dossier: Dossier, on_dates: [Finding]) -> Text? {
+  period = dossier.stated.period
+  dated = dossier.records.filter(record => record.has_dates())
+  has_open_months = on_dates.any(finding => finding.verdict == :unconfirmed)
+    or not period.certain().lie_in(dated.map(record => record.given_months()))
+    or period.has_year()
+    or dated.any(record => record.period.has_year())
+  if has_open_months {
+    silence.excuse(dossier.waiting, period.possible())
+  } else {
+    silence.dated_excuse(dossier.waiting, period.possible())
+  }
+}
+
 // A job that spans promotions may be stated under any title that was held in it.
-pub fn compare_title(
+fn by_records(
   stated: Stated,
   records: [Received],
   shared: Shared,
@@ -91,11 +116,7 @@ pub fn compare_title(
 }
 
 // Makes a title that a record has a difference after all, if it was held too briefly.
-pub fn with_shortfall(
-  take title: Finding,
-  shortfall: Shortfall?,
-  tolerances: Tolerances,
-) -> Finding {
+fn with_shortfall(take title: Finding, shortfall: Shortfall?, tolerances: Tolerances) -> Finding {
   claim (result.field, result.stated, result.reported, result.absence)
     == (title.field, title.stated, title.reported, title.absence)
   claim if shortfall is some(brief) {
