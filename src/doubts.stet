@@ -6,13 +6,35 @@
 import ./cases { Tolerances }
 import ./dates { Edge, Period }
 import ./entries { Received, Stated }
+import ./findings { Finding }
 import ./indexing { positions }
 import ./pairing
 import ./pairs { Pairs }
 
+// Leaves the job's differences unconfirmed if its records may not be about it. A difference about
+// the employer stands, since that comes from "no record".
+pub fn withdraw(
+  take found: List<Finding>,
+  pairs: Pairs,
+  job: Size,
+  tolerances: Tolerances,
+) -> List<Finding> {
+  proved require pairs.has_job(job)
+  claim result.size == found.size and every at, was in found { result[at].follows(was) }
+  claim if pairs.paired[job].all(at => pairs.replies[at].is_record())
+      and pairs.paired[job].any(at => is_exact(pairs.replies[at], pairs.jobs[job])) {
+    result == found
+  }
+
+  if not found.any(finding => finding.verdict.is_discrepancy) { return found }
+  doubt = vague_records(pairs, job, tolerances)
+    else brought_by_request(pairs, job, tolerances.harmless_months)
+  found.map(finding => if finding.field == :employer { finding } else { finding.unless(doubt) })
+}
+
 // Says why the job's differences can't be relied on, if each of its records may be about something
 // else.
-pub fn excuse(pairs: Pairs, job: Size, tolerances: Tolerances) -> Text? {
+fn vague_records(pairs: Pairs, job: Size, tolerances: Tolerances) -> Text? {
   proved require pairs.has_job(job)
   claim if pairs.paired[job].any(at => is_exact(pairs.replies[at], pairs.jobs[job])) {
     result is none
@@ -34,7 +56,7 @@ pub fn excuse(pairs: Pairs, job: Size, tolerances: Tolerances) -> Text? {
 
 // A record may be shared with the next job just because someone hasn't answered for the rest of
 // that one. Says so if the job would have no reply at all without such requests.
-pub fn silence_excuse(pairs: Pairs, job: Size, harmless_months: Size) -> Text? {
+fn brought_by_request(pairs: Pairs, job: Size, harmless_months: Size) -> Text? {
   proved require pairs.has_job(job)
   claim if pairs.paired[job].all(at => pairs.replies[at].is_record()) { result is none }
 

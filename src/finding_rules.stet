@@ -5,9 +5,59 @@ import ./dossiers { Dossier }
 import ./entries { Received, Stated }
 import ./findings { Field, Finding, Verdict }
 import ./rules { gives }
+import ./second_jobs { SecondJob }
 import ./sharing { Shared }
 import ./silence { Pending }
 import ./tenure { Shortfall }
+
+// A job with a record has a finding for each part, and one that only met with silence has just one.
+pub spec fn has_its_parts(found: [Finding], dossier: Dossier) -> Bool {
+  (if dossier.replies.any(one => one.is_record()) { rules.has_every_part(found) })
+    and if dossier.replies.all(one => one.reply.outcome.is_silence) {
+      found.size == 1 and found[0].field == :employer and found[0].verdict == :unconfirmed
+    }
+}
+
+// The employer is only a difference if the job has no records, or is a second job that's denied.
+pub spec fn only_denials_differ_on_the_employer(
+  found: [Finding],
+  dossier: Dossier,
+  second_job: SecondJob?,
+) -> Bool {
+  every finding in found {
+    if finding.field == :employer and finding.verdict.is_discrepancy {
+      second_job == :denied or not dossier.replies.any(one => one.is_record())
+    }
+  }
+}
+
+// Records of other jobs give no difference, and leave the employer or a title that's shown open.
+pub spec fn leaves_second_job_open(found: [Finding]) -> Bool {
+  (some(employer), some(title)) = (found.first(), found.last()) else return false
+  found.all(one => one.field == :employer or not one.verdict.is_discrepancy)
+    and ((employer.field == :employer and not employer.is_settled())
+      or (title.verdict == :unconfirmed and title.reported is not none))
+}
+
+// Unless it's waived, the title is only settled if a record has it. One that a record has is only a
+// difference if it was held too briefly.
+pub spec fn judges_title(finding: Finding, dossier: Dossier, shortfall: Shortfall?) -> Bool {
+  Dossier { stated, replies, shared, tolerances, .. } = dossier
+  is_held = replies.any(one => one.is_record() and one.has_title_of(stated))
+  is_title_finding(finding, stated, replies, shared, tolerances)
+    and if shortfall is some(brief) {
+      finding.reported is not none and is_graded_as(finding.verdict, brief, tolerances)
+    } else {
+      not (is_held and finding.verdict.is_discrepancy)
+    }
+}
+
+pub spec fn excuses_nothing(found: [Finding], dossier: Dossier, shortfall: Shortfall?) -> Bool {
+  found.all(finding => {
+    (finding.field == :title and shortfall is not none)
+      or is_unexcused(finding, dossier.stated, dossier.replies, dossier.tolerances)
+  })
+}
 
 // What holds of every finding. A difference shows both versions as they were written, and denies no
 // month while a request about it is open. A field that no record gives is unconfirmed, and a date
@@ -108,10 +158,7 @@ pub spec fn is_title_finding(
   is_contradicted = has_dated_title and not shared.dated_title
   needs_both_dates = is_contradicted or (tolerances.requires_title and has_dated)
   is_waived = not replies.any(one => gives(one.reply, :title))
-    or (shared.title
-      and not shared.has_own_title
-      and not shared.is_for_others
-      and is_promoted(replies, shared))
+    or (shared.title and not shared.has_own_title and is_promoted(replies, shared))
   finding.field == :title
     and (if finding.verdict is :agrees | :harmless {
       replies.any(

@@ -36,11 +36,11 @@ pub fn Finding.denies(self, month: Month) -> Bool {
 
 // Withdraws a discrepancy if there's a missing answer that could explain it.
 pub fn Finding.unless(take self, excuse: Str?) -> Finding {
-  if @verdict.is_discrepancy and excuse is some(note) {
-    return Finding { ..self, verdict: :unconfirmed, note: "{note}" }
-  }
+  if @verdict.is_discrepancy and excuse is some(note) { @left_unconfirmed(note) } else { self }
+}
 
-  self
+pub fn Finding.left_unconfirmed(take self, note: Str) -> Finding {
+  Finding { ..self, verdict: :unconfirmed, note: "{note}" }
 }
 
 // Whether this is the same finding, or is that discrepancy withdrawn.

@@ -14,12 +14,19 @@ import ./pairing
 import ./pairs { Pairs }
 import ./references { JobReport, Listed }
 import ./rules
+import ./second_jobs { SecondJob }
 import ./sharing
 import ./silence
 import ./tenure { Shortfall }
 
 // What a job's report was made from. `examined` has its findings before any were excused.
-pub data Working { case: Case, dossier: Dossier, shortfall: Shortfall?, examined: List<Finding> }
+pub data Working {
+  case: Case,
+  dossier: Dossier,
+  shortfall: Shortfall?,
+  second_job: SecondJob?,
+  examined: List<Finding>,
+}
 
 // Whether the report shows that job and those replies.
 pub spec fn Working.is_shown_in(self, job: JobReport) -> Bool {
@@ -35,9 +42,10 @@ pub spec fn Working.is_shown_in(self, job: JobReport) -> Bool {
 // Whether the report has the findings that `examine` gave, with at most their discrepancies
 // withdrawn.
 pub spec fn Working.is_graded_in(self, job: JobReport) -> Bool {
-  (@shortfall is none or finding_rules.has_title(@dossier.stated, @dossier.replies))
-    and grading.examine(@dossier, @shortfall) returns _
-    and @examined == grading.examine(@dossier, @shortfall)
+  (@shortfall is none
+      or (@second_job is none and finding_rules.has_title(@dossier.stated, @dossier.replies)))
+    and grading.examine(@dossier, @shortfall, @second_job) returns _
+    and @examined == grading.examine(@dossier, @shortfall, @second_job)
     and job.grade == findings.grade_of(job.findings, @case.tolerances)
     and job.findings.size == @examined.size
     and every at, was in @examined { job.findings[at].follows(was) }
@@ -177,11 +185,12 @@ pub spec fn Working.is_for(self, job: JobReport, at: Size, pairs: Pairs) -> Bool
     and (every i, index in pairs.paired[at] {
       job.replies[i].index == index and @dossier.replies[i] == pairs.replies[index]
     })
+    and second_jobs.is_recognized_as(@second_job, at, pairs)
     and sharing.shared_parts(
-      at, pairs.jobs, pairs.replies, pairs.paired, pairs.matched, @case.tolerances.harmless_months,
+      at, pairs.jobs, pairs.replies, pairs.paired, @case.tolerances.harmless_months,
     ) returns _
     and @dossier.shared == sharing.shared_parts(
-      at, pairs.jobs, pairs.replies, pairs.paired, pairs.matched, @case.tolerances.harmless_months,
+      at, pairs.jobs, pairs.replies, pairs.paired, @case.tolerances.harmless_months,
     )
 }
 
@@ -418,41 +427,27 @@ pub proof fn others_answers_leave_it_unverified(
   pairs: Pairs,
 ) {
   require working.gave(job), working.is_for(job, at, pairs)
-  require if working.dossier.shared.is_for_others {
-    job.findings.all(one => one.field == :employer or not one.verdict.is_discrepancy)
-  }
-
   claim rules.others_answers_leave_it_unverified(at, job, working.case, pairs.paired)
 
-  Working { case, .. } = working
-  Dossier { stated, replies, shared, .. } = working.dossier
-  if not rules.is_answered_for_others(job, case) { return }
+  if not rules.is_answered_for_others(job, working.case) { return }
   is_for_others_as_written(job, working, at, pairs)
-  prove every one in replies { not (one.is_record() and one.has_title_of(stated)) }
-  prove replies.any(one => one.is_record())
-  if shared.is_denied { is_denied_alone_as_written(job, working, at, pairs) }
-  if job.grade == :verified {
-    a_verified_title_is_settled(job, working)
-    prove not replies.any(one => rules.gives(one.reply, :title))
-    prove job.findings[0].follows(working.examined[0])
-  }
+  if working.second_job == :denied { is_denied_alone_as_written(job, working, at, pairs) }
 }
 
 proof fn is_denied_alone_as_written(job: JobReport, working: Working, at: Size, pairs: Pairs) {
-  require working.is_shown_in(job), working.is_for(job, at, pairs), working.dossier.shared.is_denied
+  require working.is_shown_in(job), working.is_for(job, at, pairs), working.second_job == :denied
   claim rules.is_denied_alone(at, job, pairs.paired)
 }
 
 proof fn is_for_others_as_written(job: JobReport, working: Working, at: Size, pairs: Pairs) {
   require working.is_shown_in(job), working.is_for(job, at, pairs)
-  claim working.dossier.shared.is_for_others == rules.is_answered_for_others(job, working.case)
+  claim (working.second_job is not none) == rules.is_answered_for_others(job, working.case)
 
   Working { case, .. } = working
-  Dossier { stated, .. } = working.dossier
   prove every i, index in pairs.paired[at] {
     job.replies[i].reply == pairs.replies[index].reply
       and if pairs.replies[index].is_record() {
-        sharing.is_for_another(index, pairs.replies[index], stated, pairs.jobs, pairs.matched)
+        second_jobs.is_for_another(index, at, pairs)
           == rules.is_for_another(job.replies[i], job.stated, case)
       }
   } by {
@@ -468,13 +463,8 @@ proof fn is_for_another_as_written(one: Listed, at: Size, pairs: Pairs, case: Ca
   require matching.is_of(pairs.matched, pairs.jobs, pairs.replies, case.tolerances.harmless_months)
   require one.index < case.replies.size, one.reply == case.replies[one.index]
   require one.reply.outcome == :confirmed
-  claim sharing.is_for_another(
-    one.index,
-    pairs.replies[one.index],
-    pairs.jobs[at],
-    pairs.jobs,
-    pairs.matched,
-  ) == rules.is_for_another(one, case.jobs[at], case)
+  claim second_jobs.is_for_another(one.index, at, pairs)
+    == rules.is_for_another(one, case.jobs[at], case)
 
   entries.has_title_as_written(pairs.replies[one.index], pairs.jobs[at], case)
   prove every other, stated in pairs.jobs {
@@ -487,7 +477,7 @@ proof fn is_for_another_as_written(one: Listed, at: Size, pairs: Pairs, case: Ca
 }
 
 pub spec fn is_unexcused_if_exact(job: JobReport, working: Working) -> Bool {
-  if not working.dossier.shared.is_for_others
+  if working.second_job is none
       and working.dossier.replies.all(one => one.is_record())
       and working.dossier.replies.any(one => doubts.is_exact(one, working.dossier.stated)) {
     job.findings == working.examined
@@ -497,11 +487,7 @@ pub spec fn is_unexcused_if_exact(job: JobReport, working: Working) -> Bool {
 proof fn nothing_excuses_full_answers(job: JobReport, working: Working, at: Size, pairs: Pairs) {
   require working.gave(job), working.is_for(job, at, pairs), is_unexcused_if_exact(job, working)
   require rules.is_answered_in_full(at, job, working.case, pairs.paired)
-  claim silence.all_answered(working.dossier.stated, working.dossier.replies)
-  claim not (working.dossier.shared.start
-    or working.dossier.shared.end
-    or working.dossier.shared.title
-    or working.dossier.shared.is_for_others)
+  claim finding_rules.is_plain(working.dossier) and working.second_job is none
   claim job.findings == working.examined
 
   Working { case, .. } = working

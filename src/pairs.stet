@@ -1,5 +1,6 @@
 // A case's jobs and replies, once it's known which belong together. Jobs are graded from this.
 import ./entries { Received, Stated }
+import ./rules
 
 pub data Pairs {
   jobs: [Stated],
@@ -24,4 +25,15 @@ pub fn Pairs.replies_of(self, job: Size) -> List<Received> {
 // The positions of the job's records.
 pub fn Pairs.records_of(self, job: Size) -> List<Size> {
   @paired[job].filter(index => @replies[index].is_record())
+}
+
+// Whether some job other than this one has the reply.
+pub fn Pairs.is_shared(self, index: Size, job: Size) -> Bool {
+  claim result == rules.is_shared(index, job, @paired)
+
+  for other, indexes in @paired {
+    if other != job and indexes.has(index) { return true }
+  }
+
+  false
 }

@@ -13,6 +13,7 @@ import ./pairs { Pairs }
 import ./rules
 import ./screening { Timeline }
 import ./screening_rules
+import ./second_jobs
 import ./sharing
 import ./tenure
 
@@ -179,31 +180,14 @@ fn report_on(at: Size, pairs: Pairs, case: Case) -> JobReport {
   claim rules.grade_follows_findings(result)
 
   tolerances = case.tolerances
-  shared = sharing.shared_parts(
-    at, pairs.jobs, pairs.replies, pairs.paired, pairs.matched, tolerances.harmless_months,
-  )
+  shared =
+    sharing.shared_parts(at, pairs.jobs, pairs.replies, pairs.paired, tolerances.harmless_months)
   shortfall = tenure.shortfall(at, pairs, shared, case)
+  second_job = second_jobs.recognize(at, pairs)
   dossier = Dossier(pairs.jobs[at], pairs.replies_of(at), shared, tolerances)
-  examined = grading.examine(dossier, shortfall)
-  has_discrepancy = examined.any(finding => finding.verdict.is_discrepancy)
-  excuse: Text? = if shared.is_for_others {
-    "{sharing.for_others}"
-  } else if has_discrepancy {
-    doubts.excuse(pairs, at, tolerances)
-      else doubts.silence_excuse(pairs, at, tolerances.harmless_months)
-  } else {
-    none
-  }
-
-  // Where there are records, the only difference about the employer is a denial of just this job.
-  found = examined.map(finding => {
-    if shared.is_for_others and finding.field == :employer {
-      finding
-    } else {
-      finding.unless(excuse)
-    }
-  })
-
+  examined = grading.examine(dossier, shortfall, second_job)
+  spec working = Working { case, dossier, shortfall, second_job, examined }
+  found = doubts.withdraw(examined, pairs, at, tolerances)
   job = JobReport {
     stated: case.jobs[at],
     grade: findings.grade_of(found, tolerances),
@@ -211,7 +195,6 @@ fn report_on(at: Size, pairs: Pairs, case: Case) -> JobReport {
     replies: listed(pairs.paired[at], case.replies),
   }
 
-  spec working = Working { case, dossier, shortfall, examined }
   proof lemmas.silence_is_no_discrepancy(job, working)
   proof lemmas.open_months_are_not_denied(job, working)
   proof lemmas.years_agree(job, working)

@@ -24,13 +24,8 @@ pub data Shared {
   listed_titles: List<Text> = [],
   // Whether it shares a record with a job that may have been held at the same time.
   months: Bool = false,
-  // Whether each of its records is an answer about another job that was held at once with it.
-  is_for_others: Bool = false,
-  // Whether that's so, and it has a "no record" that's dated for just this job.
-  is_denied: Bool = false,
 }
 
-pub const for_others = "each record is of another job that was held at the same time"
 pub const listed_apart = "the next job has a record of its own"
 
 // Takes note that `record`, which is about the time `given`, is paired with both `stated` and
@@ -75,10 +70,9 @@ pub fn shared_parts(
   jobs: [Stated],
   replies: [Received],
   paired: [List<Size>],
-  matched: [List<Size>],
   harmless_months: Size,
 ) -> Shared {
-  proved require job < jobs.size and paired.size == jobs.size and matched.size == jobs.size
+  proved require job < jobs.size and paired.size == jobs.size
   proved require every index in paired[job] { index < replies.size }
   claim if result.dated_start {
     paired[job].any(index => starts_in_earlier_job(index, job, jobs, replies, paired))
@@ -109,14 +103,6 @@ pub fn shared_parts(
     )
   }
 
-  claim result.is_for_others
-    == (paired[job].any(index => replies[index].is_record()) and every index in paired[job] {
-      if replies[index].is_record() {
-        is_for_another(index, replies[index], jobs[job], jobs, matched)
-      }
-    })
-
-  claim if result.is_denied { is_denied_alone(job, replies, paired) }
   claim result.has_own_title or not paired[job].any(index => {
     has_last_title(replies[index], jobs[job], harmless_months)
       and not rules.is_shared(index, job, paired)
@@ -148,10 +134,6 @@ pub fn shared_parts(
     if is_contrary and not record.has_dates() and others.is_empty() { shared.has_own_title = true }
   }
 
-  records = paired[job].filter(index => replies[index].is_record())
-  shared.is_for_others = not records.is_empty()
-    and records.all(index => is_for_another(index, replies[index], stated, jobs, matched))
-  shared.is_denied = shared.is_for_others and is_denied_alone(job, replies, paired)
   if shared.promotion {
     shared.listed_titles = titles_listed_apart(job, jobs, replies, paired, harmless_months)
   }
@@ -203,40 +185,6 @@ fn lists_job(one: Received, stated: Stated, harmless_months: Size) -> Bool {
     and one.has_both_dates()
     and one.period.starts_with(stated.period, harmless_months)
     and one.period.ends_with(stated.period, harmless_months)
-}
-
-// Whether the job has a "no record" that's dated, and went to no other job.
-pub fn is_denied_alone(job: Size, replies: [Received], paired: [List<Size>]) -> Bool {
-  proved require job < paired.size and paired[job].all(index => index < replies.size)
-
-  paired[job].any(index => {
-    one = replies[index]
-    one.reply.outcome == :no_record and one.has_dates() and not is_shared(index, job, paired)
-  })
-}
-
-fn is_shared(index: Size, job: Size, paired: [List<Size>]) -> Bool {
-  claim result == rules.is_shared(index, job, paired)
-
-  for other, indexes in paired {
-    if other != job and indexes.has(index) { return true }
-  }
-
-  false
-}
-
-// Whether the record lacks this job's title, and matches another that was held at once with it.
-pub fn is_for_another(
-  index: Size,
-  record: Received,
-  stated: Stated,
-  jobs: [Stated],
-  matched: [List<Size>],
-) -> Bool {
-  proved require matched.size == jobs.size
-
-  not record.has_title_of(stated)
-    and any at, other in jobs { other.is_held_with(stated) and matched[at].has(index) }
 }
 
 // Whether a record that describes another job too is plainly this one's. If its title suits the

@@ -2,7 +2,7 @@
 import ./cases { Tolerances }
 import ./dossiers { Dossier }
 import ./entries { Received, Stated }
-import ./finding_rules { grades_title, has_title, is_graded_as, is_title_finding }
+import ./finding_rules { grades_title, has_title, is_fair, is_graded_as, is_title_finding }
 import ./findings { Finding, Verdict, unconfirmed }
 import ./rules { gives }
 import ./sharing { Shared }
@@ -44,7 +44,7 @@ fn by_records(
   claim result.stated == stated.job.title and result.absence is none
   claim if records.any(record => record.has_title_of(stated)) { not result.verdict.is_discrepancy }
   claim if has_title(stated, records) { result.reported is not none }
-  claim if not shared.title and not shared.is_for_others and not records.is_empty() {
+  claim if not shared.title and not records.is_empty() {
     grades_title(result.verdict, stated, records, tolerances)
   }
 
@@ -53,17 +53,9 @@ fn by_records(
     result.verdict == :unconfirmed
   }
 
-  var titles = Set<Text>()
-  for record in records.sorted_by(record => record.period.start.first) {
-    if record.reply.given_title() is some(title) { titles.add(title) }
-  }
-
-  prove if titles.is_empty() { not records.any(one => gives(one.reply, :title)) }
-  prove if records.all(record => record.reply.given_title() is none) { titles.is_empty() }
-  if titles.is_empty() { return unconfirmed(:title, stated.job.title, "not given") }
-
-  reported = titles.keys().join(", then ")
-  same = Finding { field: :title, verdict: :agrees, stated: stated.job.title, reported }
+  titles = titles_on(records)
+  same = side_by_side(stated, titles)
+  if titles.is_empty() { return same.left_unconfirmed("not given") }
 
   // A record with a blank date may be of another job. So it can't overrule the title on one with
   // both dates, or make up for one that the client requires.
@@ -76,13 +68,9 @@ fn by_records(
       return Finding { ..same, verdict: :unconfirmed, note: "its record leaves a date out" }
     }
 
-    if reported == stated.job.title { return same }
+    if same.reported == stated.job.title { return same }
     note = if titles.size > 1 { "one of the titles held" } else { "an equivalent title" }
     return Finding { ..same, verdict: :harmless, note }
-  }
-
-  if shared.is_for_others {
-    return Finding { ..same, verdict: :unconfirmed, note: "{sharing.for_others}" }
   }
 
   if shared.title and not shared.has_own_title and not is_contradicted {
@@ -92,7 +80,7 @@ fn by_records(
     } else if has_dated_title and not shared.dated_promotion {
       "the next job's record leaves a date out"
     } else if not shared.listed_titles.is_empty() {
-      own = titles.keys().filter(title => shared.listed_titles.has(title)).join(", then ")
+      own = titles.filter(title => shared.listed_titles.has(title)).join(", then ")
       return Finding {
         ..same,
         verdict: :unconfirmed,
@@ -113,6 +101,34 @@ fn by_records(
 
   is_incomplete = records.any(record => record.has_dates() and record.title is none)
   if is_incomplete { different.unless("another record leaves the title out") } else { different }
+}
+
+// Shows the records' titles, but leaves the job's unconfirmed for this reason.
+pub fn without_comparing(dossier: Dossier, reason: Str) -> Finding {
+  claim result.field == :title and result.verdict == :unconfirmed and is_fair(result, dossier)
+  claim (result.reported is none) != dossier.replies.any(one => gives(one.reply, :title))
+
+  titles = titles_on(dossier.records)
+  note = if titles.is_empty() { "not given" } else { reason }
+  side_by_side(dossier.stated, titles).left_unconfirmed(note)
+}
+
+// Each title that the records give, once, in the order of their starts.
+fn titles_on(records: [Received]) -> List<Text> {
+  claim result.is_empty() == records.all(record => record.reply.given_title() is none)
+
+  var titles = Set<Text>()
+  for record in records.sorted_by(record => record.period.start.first) {
+    if record.reply.given_title() is some(title) { titles.add(title) }
+  }
+
+  titles.keys()
+}
+
+// The two versions of the title, before anything is found against it.
+fn side_by_side(stated: Stated, titles: [Text]) -> Finding {
+  reported: Text? = if titles.is_empty() { none } else { titles.join(", then ") }
+  Finding { field: :title, verdict: :agrees, stated: stated.job.title, reported }
 }
 
 // Makes a title that a record has a difference after all, if it was held too briefly.
