@@ -8,7 +8,7 @@ import ./samples {
   Company, Length, Title, case_of, date, job, record, reply, expect_no_difference, job_in_years,
   reply_in_years, weights,
 }
-import ./sharing
+import ./titles { listed_apart }
 
 // How a role follows the one before. After a promotion, the company stays the same.
 pub type Move = promotion(Listing) | new_job(Company, gap: Length)
@@ -225,8 +225,8 @@ test "an honest candidate is verified if every reply is complete" (career: Caree
   truth = Truth.of(career.map(role => Role { ..role, answer: :full }))
   report = compare(truth.told())
   for at, one in report.jobs {
-    is_retitled = one.findings.last()?.note == "{sharing.listed_apart}"
-      and truth.may_seem_retitled(truth.jobs[at])
+    is_retitled =
+      one.findings.last()?.note == "{listed_apart}" and truth.may_seem_retitled(truth.jobs[at])
     expect one.grade == if is_retitled { :unverified } else { :verified }
   }
 

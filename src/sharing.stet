@@ -26,8 +26,6 @@ pub data Shared {
   months: Bool = false,
 }
 
-pub const listed_apart = "the next job has a record of its own"
-
 // Takes note that `record`, which is about the time `given`, is paired with both `stated` and
 // `other`. A date that falls outside the record still has to be compared with it.
 pub fn Shared.add(edit self, record: Received, given: Period, stated: Stated, other: Stated) {

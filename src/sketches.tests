@@ -11,7 +11,7 @@ import ./samples {
   Company, Length, Title, case_of, date, expect_no_difference, job, job_in_years, record, reply,
   reply_in_years, weights,
 }
-import ./sharing
+import ./titles { listed_apart }
 
 type Offset = Int where 0 <= it <= 60
 
@@ -320,7 +320,7 @@ fn expect_versions(finding: Finding, stated: Sketch, records: [ReplySketch]) {
       titles = records.filter(one => one.has_title).map(one => "{one.about.title.name}")
 
       // The next job's record isn't this one's version.
-      is_apart = finding.note == "{sharing.listed_apart}"
+      is_apart = finding.note == "{listed_apart}"
       expect_lists(finding, ", then ", titles.filter(one => not is_apart or reported.contains(one)))
     }
   }

@@ -1,19 +1,109 @@
 // Compares a job's title with those on its records.
+//
+// `compare_title` goes through each thing that can be found of a title, in order. Just two rules
+// lie outside it, since they apply to every part of a job: those of second_jobs.stet and
+// doubts.stet.
 import ./cases { Tolerances }
 import ./dossiers { Dossier }
 import ./entries { Received, Stated }
-import ./finding_rules { grades_title, has_title, is_fair, is_graded_as, is_title_finding }
+import ./finding_rules { grades_title, has_title, is_fair, is_plain, judges_title }
 import ./findings { Finding, Verdict, unconfirmed }
 import ./rules { gives }
-import ./sharing { Shared }
 import ./silence
 import ./tenure { Shortfall }
 
-// `on_dates` has the findings on the job's dates.
+const not_given = "not given"
+pub const listed_apart = "the next job has a record of its own"
+
+// `on_dates` has the findings on the job's dates, and `shortfall` is from tenure.stet.
 pub fn compare_title(dossier: Dossier, on_dates: [Finding], shortfall: Shortfall?) -> Finding {
+  proved require shortfall is none or has_title(dossier.stated, dossier.replies)
+  claim result.field == :title and is_fair(result, dossier)
+  claim judges_title(result, dossier, shortfall)
+  claim if is_plain(dossier) and shortfall is none {
+    grades_title(result.verdict, dossier.stated, dossier.replies, dossier.tolerances)
+  }
+
   Dossier { stated, records, shared, tolerances, .. } = dossier
-  title = by_records(stated, records, shared, tolerances).unless(awaited_answer(dossier, on_dates))
-  with_shortfall(title, shortfall, tolerances)
+  titles = titles_on(records)
+  shown = side_by_side(stated, titles)
+  if titles.is_empty() { return shown.left_unconfirmed(not_given) }
+  if shortfall is some(brief) {
+    note = "held for {brief.months.with_noun("month", "months")}"
+    return as_difference(shown, note, tolerances).unless(brief.excuse)
+  }
+
+  if records.any(record => record.has_title_of(stated)) { return held(titles, dossier) }
+  if shared.title and not shared.has_own_title and not has_firm_title(dossier) {
+    return before_promotion(titles, dossier)
+  }
+
+  as_difference(shown, "a different title", tolerances).unless(excuse(dossier, on_dates))
+}
+
+// Shows the records' titles, but leaves the job's unconfirmed for this reason.
+pub fn without_comparing(dossier: Dossier, reason: Str) -> Finding {
+  claim result.field == :title and result.verdict == :unconfirmed and is_fair(result, dossier)
+  claim (result.reported is none) != dossier.replies.any(one => gives(one.reply, :title))
+
+  titles = titles_on(dossier.records)
+  note = if titles.is_empty() { not_given } else { reason }
+  side_by_side(dossier.stated, titles).left_unconfirmed(note)
+}
+
+// One of the records has the title. A job that spans promotions may be stated under any that was
+// held in it.
+fn held(titles: [Text], dossier: Dossier) -> Finding {
+  Dossier { stated, records, tolerances, .. } = dossier
+  shown = side_by_side(stated, titles)
+
+  // A record with a blank date may be of another job. So it can't overrule the title on one with
+  // both dates, or make up for one that the client requires.
+  needs_both_dates =
+    has_firm_title(dossier) or (tolerances.requires_title and dossier.has_both_dates())
+  if needs_both_dates
+      and not records.any(one => one.has_both_dates() and one.has_title_of(stated)) {
+    return shown.left_unconfirmed("its record leaves a date out")
+  }
+
+  if shown.reported == stated.job.title { return shown }
+  note = if titles.size > 1 { "one of the titles held" } else { "an equivalent title" }
+  Finding { ..shown, verdict: :harmless, note }
+}
+
+// The records give another stated job's title. Only a promotion explains why they've lost this
+// one's, and then they have no version of it to show.
+fn before_promotion(titles: [Text], dossier: Dossier) -> Finding {
+  Dossier { stated, shared, .. } = dossier
+  shown = side_by_side(stated, titles)
+  if not shared.promotion {
+    return shown.left_unconfirmed("no job that shares a record follows this one")
+  }
+
+  if has_dated_title(dossier) and not shared.dated_promotion {
+    return shown.left_unconfirmed("the next job's record leaves a date out")
+  }
+
+  own = titles.filter(title => shared.listed_titles.has(title))
+  if not own.is_empty() {
+    return side_by_side(stated, own).left_unconfirmed(listed_apart)
+  }
+
+  unconfirmed(:title, stated.job.title, "the record's title is for another stated job")
+}
+
+// Says why a title that none of the records has may still be true, if it may.
+fn excuse(dossier: Dossier, on_dates: [Finding]) -> Text? {
+  claim if is_plain(dossier) and dossier.records.all(one => one.title is not none) {
+    result is none
+  }
+
+  if dossier.shared.title { return "another record is shared with another stated job" }
+  if dossier.records.any(record => record.has_dates() and record.title is none) {
+    return "another record leaves the title out"
+  }
+
+  awaited_answer(dossier, on_dates)
 }
 
 // The stated title may have been held in the months that nobody has answered for, even if they're
@@ -32,85 +122,13 @@ fn awaited_answer(dossier: Dossier, on_dates: [Finding]) -> Text? {
   }
 }
 
-// A job that spans promotions may be stated under any title that was held in it.
-fn by_records(
-  stated: Stated,
-  records: [Received],
-  shared: Shared,
-  tolerances: Tolerances,
-) -> Finding {
-  proved require records.all(record => record.is_record())
-  claim is_title_finding(result, stated, records, shared, tolerances)
-  claim result.stated == stated.job.title and result.absence is none
-  claim if records.any(record => record.has_title_of(stated)) { not result.verdict.is_discrepancy }
-  claim if has_title(stated, records) { result.reported is not none }
-  claim if not shared.title and not records.is_empty() {
-    grades_title(result.verdict, stated, records, tolerances)
-  }
-
-  claim if result.verdict.is_discrepancy { result.reported is not none }
-  claim if records.all(record => record.reply.given_title() is none) {
-    result.verdict == :unconfirmed
-  }
-
-  titles = titles_on(records)
-  same = side_by_side(stated, titles)
-  if titles.is_empty() { return same.left_unconfirmed("not given") }
-
-  // A record with a blank date may be of another job. So it can't overrule the title on one with
-  // both dates, or make up for one that the client requires.
-  complete = records.filter(record => record.has_both_dates())
-  has_dated_title = complete.any(record => record.reply.given_title() is not none)
-  is_contradicted = has_dated_title and (shared.has_own_title or not shared.dated_title)
-  if records.any(record => record.has_title_of(stated)) {
-    needs_both_dates = is_contradicted or (tolerances.requires_title and not complete.is_empty())
-    if needs_both_dates and not complete.any(record => record.has_title_of(stated)) {
-      return Finding { ..same, verdict: :unconfirmed, note: "its record leaves a date out" }
-    }
-
-    if same.reported == stated.job.title { return same }
-    note = if titles.size > 1 { "one of the titles held" } else { "an equivalent title" }
-    return Finding { ..same, verdict: :harmless, note }
-  }
-
-  if shared.title and not shared.has_own_title and not is_contradicted {
-    // Only a promotion explains why a record has lost this job's title.
-    note = if not shared.promotion {
-      "no job that shares a record follows this one"
-    } else if has_dated_title and not shared.dated_promotion {
-      "the next job's record leaves a date out"
-    } else if not shared.listed_titles.is_empty() {
-      own = titles.filter(title => shared.listed_titles.has(title)).join(", then ")
-      return Finding {
-        ..same,
-        verdict: :unconfirmed,
-        reported: own,
-        note: "{sharing.listed_apart}",
-      }
-    } else {
-      return unconfirmed(:title, stated.job.title, "the record's title is for another stated job")
-    }
-
-    return Finding { ..same, verdict: :unconfirmed, note: "{note}" }
-  }
-
-  different = Finding { ..same, verdict: title_verdict(tolerances), note: "a different title" }
-  if shared.title {
-    return different.unless("another record is shared with another stated job")
-  }
-
-  is_incomplete = records.any(record => record.has_dates() and record.title is none)
-  if is_incomplete { different.unless("another record leaves the title out") } else { different }
+fn has_dated_title(dossier: Dossier) -> Bool {
+  dossier.records.any(one => one.has_both_dates() and one.reply.given_title() is not none)
 }
 
-// Shows the records' titles, but leaves the job's unconfirmed for this reason.
-pub fn without_comparing(dossier: Dossier, reason: Str) -> Finding {
-  claim result.field == :title and result.verdict == :unconfirmed and is_fair(result, dossier)
-  claim (result.reported is none) != dossier.replies.any(one => gives(one.reply, :title))
-
-  titles = titles_on(dossier.records)
-  note = if titles.is_empty() { "not given" } else { reason }
-  side_by_side(dossier.stated, titles).left_unconfirmed(note)
+// Whether a record with both dates gives a title, which can't be put down to another job.
+fn has_firm_title(dossier: Dossier) -> Bool {
+  has_dated_title(dossier) and (dossier.shared.has_own_title or not dossier.shared.dated_title)
 }
 
 // Each title that the records give, once, in the order of their starts.
@@ -131,24 +149,11 @@ fn side_by_side(stated: Stated, titles: [Text]) -> Finding {
   Finding { field: :title, verdict: :agrees, stated: stated.job.title, reported }
 }
 
-// Makes a title that a record has a difference after all, if it was held too briefly.
-fn with_shortfall(take title: Finding, shortfall: Shortfall?, tolerances: Tolerances) -> Finding {
-  claim (result.field, result.stated, result.reported, result.absence)
-    == (title.field, title.stated, title.reported, title.absence)
-  claim if shortfall is some(brief) {
-    is_graded_as(result.verdict, brief, tolerances)
-  } else {
-    result.verdict == title.verdict
-  }
-
-  brief = shortfall else return title
-  note = "held for {brief.months.with_noun("month", "months")}"
-  Finding { ..title, verdict: title_verdict(tolerances), note }.unless(brief.excuse)
-}
-
-fn title_verdict(tolerances: Tolerances) -> Verdict {
-  match tolerances.different_title {
+fn as_difference(take title: Finding, note: Str, tolerances: Tolerances) -> Finding {
+  verdict: Verdict = match tolerances.different_title {
     :minor => :minor
     :major => :major
   }
+
+  Finding { ..title, verdict, note: "{note}" }
 }
