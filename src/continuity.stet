@@ -81,6 +81,6 @@ fn edge_on_blank(dossier: Dossier) -> Edge? {
   (ours, harmless) = (dossier.stated.period, dossier.tolerances.harmless_months)
   has_start = periods.any(period => period.starts_with(ours, harmless))
   has_end = periods.any(period => period.ends_with(ours, harmless))
-  if not has_start and not dossier.shared.dated_start { return :start }
-  if not has_end and not dossier.shared.dated_end { :end } else { none }
+  if not has_start and dossier.shared.start != :both_dates { return :start }
+  if not has_end and dossier.shared.end != :both_dates { :end } else { none }
 }

@@ -24,7 +24,7 @@ pub fn Dossier.new(
   tolerances: Tolerances,
 ) -> Dossier {
   records = replies.filter(one => one.is_record())
-  waiting = silence.pending(stated, replies, shared.months, tolerances.harmless_months)
+  waiting = silence.pending(stated, replies, shared.has_overlap, tolerances.harmless_months)
   Dossier { stated, replies, records, waiting, shared, tolerances }
 }
 

@@ -18,16 +18,16 @@ pub fn compare_edge(edge: Edge, dossier: Dossier) -> Finding {
 
   Dossier { stated, records, waiting, shared, tolerances, .. } = dossier
   date = compare_date(edge, stated, records, waiting, tolerances)
-  (is_changeover, is_dated) = match edge {
-    :start => (shared.start, shared.dated_start)
-    :end => (shared.end, shared.dated_end)
+  basis = if edge == :start { shared.start } else { shared.end }
+  if basis == :nothing or date.verdict == :agrees or date.reported is none { return date }
+
+  // This is a move from one stated job to the next, inside one record. If that record has a blank
+  // date it may not reach this job at all, so it can't overrule one that has both.
+  if basis == :blank_date and dossier.has_both_dates() {
+    return date.unless("a shared record leaves a date out")
   }
 
-  if is_changeover {
-    as_changeover(date, dossier.has_both_dates() and not is_dated)
-  } else {
-    date
-  }
+  Finding { ..date, verdict: :harmless, note: "one record spans several stated jobs" }
 }
 
 // With several records, the nearest date counts. If the candidate claims more time than they show,
@@ -89,14 +89,6 @@ fn compare_date(
   if silence.dated_excuse(waiting, ours.months) is some(note) { return finding.unless(note) }
   excess = excess_of(edge, ours.months, theirs.months) else return finding
   finding.unless(silence.excuse(waiting, excess))
-}
-
-// A move from one stated job to the next, inside one record. If that record has a blank date it may
-// not reach this job at all, so it can't overrule one that has both.
-fn as_changeover(take date: Finding, is_in_doubt: Bool) -> Finding {
-  if date.verdict == :agrees or date.reported is none { return date }
-  if is_in_doubt { return date.unless("a shared record leaves a date out") }
-  Finding { ..date, verdict: :harmless, note: "one record spans several stated jobs" }
 }
 
 table field_of(edge: Edge) -> Field {

@@ -80,7 +80,7 @@ pub spec fn is_fair(finding: Finding, dossier: Dossier) -> Bool {
 pub spec fn is_plain(dossier: Dossier) -> Bool {
   shared = dossier.shared
   silence.all_answered(dossier.stated, dossier.replies)
-    and not (shared.start or shared.end or shared.title)
+    and (shared.start, shared.end, shared.title) is (:nothing, :nothing, :own)
 }
 
 // Whether these are the findings on a job's start, its end and any breaks.
@@ -100,8 +100,8 @@ pub spec fn are_date_findings(found: [Finding], dossier: Dossier) -> Bool {
 pub spec fn bears_out_dates(dossier: Dossier) -> Bool {
   Dossier { stated, replies, shared, tolerances, .. } = dossier
   replies.any(one => rules.gives_both_dates(one.reply))
-    and (shared.dated_start or has_close(:start, stated, replies, tolerances))
-    and (shared.dated_end or has_close(:end, stated, replies, tolerances))
+    and (shared.start == :both_dates or has_close(:start, stated, replies, tolerances))
+    and (shared.end == :both_dates or has_close(:end, stated, replies, tolerances))
     and has_no_break(stated, dated_records(replies), tolerances)
 }
 
@@ -155,10 +155,10 @@ pub spec fn is_title_finding(
   has_dated = replies.any(one => rules.gives_both_dates(one.reply))
   has_dated_title =
     replies.any(one => rules.gives_both_dates(one.reply) and gives(one.reply, :title))
-  is_contradicted = has_dated_title and not shared.dated_title
+  is_contradicted =
+    has_dated_title and not (shared.title is :anothers(other) and other.basis == :both_dates)
   needs_both_dates = is_contradicted or (tolerances.requires_title and has_dated)
-  is_waived = not replies.any(one => gives(one.reply, :title))
-    or (shared.title and not shared.has_own_title and is_promoted(replies, shared))
+  is_waived = not replies.any(one => gives(one.reply, :title)) or is_promoted(replies, shared)
   finding.field == :title
     and (if finding.verdict is :agrees | :harmless {
       replies.any(
@@ -171,8 +171,11 @@ pub spec fn is_title_finding(
 }
 
 pub spec fn is_promoted(replies: [Received], shared: Shared) -> Bool {
-  shared.promotion and every one in replies {
-    if rules.gives_both_dates(one.reply) and gives(one.reply, :title) { shared.dated_promotion }
+  :anothers(other) = shared.title else return false
+  other.promotion != :nothing and every one in replies {
+    if rules.gives_both_dates(one.reply) and gives(one.reply, :title) {
+      other.promotion == :both_dates
+    }
   }
 }
 

@@ -186,12 +186,7 @@ pub spec fn Working.is_for(self, job: JobReport, at: Size, pairs: Pairs) -> Bool
       job.replies[i].index == index and @dossier.replies[i] == pairs.replies[index]
     })
     and second_jobs.is_recognized_as(@second_job, at, pairs)
-    and sharing.shared_parts(
-      at, pairs.jobs, pairs.replies, pairs.paired, @case.tolerances.harmless_months,
-    ) returns _
-    and @dossier.shared == sharing.shared_parts(
-      at, pairs.jobs, pairs.replies, pairs.paired, @case.tolerances.harmless_months,
-    )
+    and sharing.is_of(@dossier.shared, at, pairs, @case.tolerances.harmless_months)
 }
 
 pub proof fn verified_dates_are_close(job: JobReport, working: Working, at: Size, pairs: Pairs) {
@@ -414,7 +409,7 @@ pub proof fn other_titles_need_a_promotion(
 
   prove finding_rules.is_promoted(replies, shared)
   prove every one in job.replies {
-    if sharing.is_followed(one.index, at, pairs.jobs, pairs.paired) {
+    if sharing.is_followed(one.index, at, pairs) {
       rules.is_followed(one.index, at, job.stated, case, pairs.paired)
     }
   }

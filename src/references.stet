@@ -180,8 +180,7 @@ fn report_on(at: Size, pairs: Pairs, case: Case) -> JobReport {
   claim rules.grade_follows_findings(result)
 
   tolerances = case.tolerances
-  shared =
-    sharing.shared_parts(at, pairs.jobs, pairs.replies, pairs.paired, tolerances.harmless_months)
+  shared = sharing.shared_parts(at, pairs, tolerances.harmless_months)
   shortfall = tenure.shortfall(at, pairs, shared, case)
   second_job = second_jobs.recognize(at, pairs)
   dossier = Dossier(pairs.jobs[at], pairs.replies_of(at), shared, tolerances)

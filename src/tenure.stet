@@ -101,7 +101,7 @@ fn months_under_others(job: Size, pairs: Pairs, case: Case) -> List<Months> {
 
   proof titles_are_as_written(job, pairs, case)
   prove every index in pairs.paired[job] {
-    sharing.is_followed(index, job, pairs.jobs, pairs.paired)
+    sharing.is_followed(index, job, pairs)
       == rules.is_followed(index, job, case.jobs[job], case, pairs.paired)
   }
 
@@ -170,7 +170,7 @@ fn has_blank_date(indexes: [Size], case: Case) -> Bool {
 
 fn is_followed(index: Size, job: Size, pairs: Pairs) -> Bool {
   proved require job < pairs.jobs.size and pairs.paired.size == pairs.jobs.size
-  claim result == sharing.is_followed(index, job, pairs.jobs, pairs.paired)
+  claim result == sharing.is_followed(index, job, pairs)
 
   for other, next in pairs.jobs {
     if other != job
@@ -200,7 +200,7 @@ fn awaited(job: Size, pairs: Pairs, shared: Shared, harmless_months: Size) -> Li
   })
 
   prove if is_all_answered(job, pairs) { silence.all_answered(stated, own + undated) }
-  silence.pending(stated, own + undated, shared.months, harmless_months)
+  silence.pending(stated, own + undated, shared.has_overlap, harmless_months)
 }
 
 fn is_undated(one: Received) -> Bool { one.is_record() and not one.has_dates() }

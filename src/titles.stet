@@ -9,6 +9,7 @@ import ./entries { Received, Stated }
 import ./finding_rules { grades_title, has_title, is_fair, is_plain, judges_title }
 import ./findings { Finding, Verdict, unconfirmed }
 import ./rules { gives }
+import ./sharing { OtherTitle }
 import ./silence
 import ./tenure { Shortfall }
 
@@ -34,8 +35,8 @@ pub fn compare_title(dossier: Dossier, on_dates: [Finding], shortfall: Shortfall
   }
 
   if records.any(record => record.has_title_of(stated)) { return held(titles, dossier) }
-  if shared.title and not shared.has_own_title and not has_firm_title(dossier) {
-    return before_promotion(titles, dossier)
+  if shared.title is :anothers(other) and not has_firm_title(dossier) {
+    return before_promotion(titles, other, dossier)
   }
 
   as_difference(shown, "a different title", tolerances).unless(excuse(dossier, on_dates))
@@ -73,18 +74,18 @@ fn held(titles: [Text], dossier: Dossier) -> Finding {
 
 // The records give another stated job's title. Only a promotion explains why they've lost this
 // one's, and then they have no version of it to show.
-fn before_promotion(titles: [Text], dossier: Dossier) -> Finding {
-  Dossier { stated, shared, .. } = dossier
+fn before_promotion(titles: [Text], other: OtherTitle, dossier: Dossier) -> Finding {
+  stated = dossier.stated
   shown = side_by_side(stated, titles)
-  if not shared.promotion {
+  if other.promotion == :nothing {
     return shown.left_unconfirmed("no job that shares a record follows this one")
   }
 
-  if has_dated_title(dossier) and not shared.dated_promotion {
+  if other.promotion == :blank_date and has_dated_title(dossier) {
     return shown.left_unconfirmed("the next job's record leaves a date out")
   }
 
-  own = titles.filter(title => shared.listed_titles.has(title))
+  own = titles.filter(title => other.listed_apart.has(title))
   if not own.is_empty() {
     return side_by_side(stated, own).left_unconfirmed(listed_apart)
   }
@@ -98,7 +99,7 @@ fn excuse(dossier: Dossier, on_dates: [Finding]) -> Text? {
     result is none
   }
 
-  if dossier.shared.title { return "another record is shared with another stated job" }
+  if dossier.shared.title is not :own { return "another record is shared with another stated job" }
   if dossier.records.any(record => record.has_dates() and record.title is none) {
     return "another record leaves the title out"
   }
@@ -128,7 +129,8 @@ fn has_dated_title(dossier: Dossier) -> Bool {
 
 // Whether a record with both dates gives a title, which can't be put down to another job.
 fn has_firm_title(dossier: Dossier) -> Bool {
-  has_dated_title(dossier) and (dossier.shared.has_own_title or not dossier.shared.dated_title)
+  is_anothers = dossier.shared.title is :anothers(other) and other.basis == :both_dates
+  not is_anothers and has_dated_title(dossier)
 }
 
 // Each title that the records give, once, in the order of their starts.
