@@ -8,7 +8,6 @@ import ./dates { Edge, Period }
 import ./entries { Received, Stated }
 import ./findings { Finding }
 import ./indexing { positions }
-import ./pairing
 import ./pairs { Pairs }
 
 // Leaves the job's differences unconfirmed if its records may not be about it. A difference about
@@ -60,11 +59,11 @@ fn brought_by_request(pairs: Pairs, job: Size, harmless_months: Size) -> Text? {
   proved require pairs.has_job(job)
   claim if pairs.paired[job].all(at => pairs.replies[at].is_record()) { result is none }
 
-  replies = pairs.replies_of(job)
-  request = try replies.first_where(one => one.reply.outcome.is_silence)
-  answers = replies.filter(one => not one.reply.outcome.is_silence)
-  if not pairing.are_all_elsewhere(answers, job, pairs.jobs, harmless_months) { return none }
-  "{request.reply.employer} hasn't answered, so the record may not be about this job"
+  request = try pairs.paired[job].first_where(at => pairs.replies[at].reply.outcome.is_silence)
+  answers = pairs.paired[job].filter(at => not pairs.replies[at].reply.outcome.is_silence)
+  if not pairs.pairer(harmless_months).are_all_elsewhere(job, answers) { return none }
+  employer = pairs.replies[request].reply.employer
+  "{employer} hasn't answered, so the record may not be about this job"
 }
 
 // Whether this is a record, and neither it nor the job has a blank date or a year.
@@ -103,20 +102,10 @@ fn may_be_unstated(pairs: Pairs, record: Received, job: Size) -> Bool {
 // Whether the record lies inside another job, whose other months some other reply may be about.
 fn may_be_a_role_in_another(pairs: Pairs, at: Size, job: Size, harmless_months: Size) -> Bool {
   (record, all) = (pairs.replies[at], positions(pairs.replies.size))
+  pairer = pairs.pairer(harmless_months)
   for other, stated in pairs.jobs {
     if other == job or not record.lies_inside(stated) { continue }
-    if pairing.denies_promotion(
-      record,
-      pairs.jobs[job],
-      stated,
-      all,
-      pairs.jobs,
-      pairs.replies,
-      harmless_months,
-    ) {
-      continue
-    }
-
+    if pairer.denies_promotion(record, pairs.jobs[job], stated, all) { continue }
     for index, received in pairs.replies {
       if index != at and received.may_describe(stated) { return true }
     }

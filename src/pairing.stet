@@ -1,13 +1,21 @@
 // Decides which replies belong to which stated jobs.
-import ./dates { Months, Period }
+import ./dates { Months }
 import ./entries { Received, Stated }
 import ./indexing { positions }
 import ./rules
 import ./silence
 
-// The positions of each job's replies, in order. `set_aside` has the records that a job would have
-// too, if its agency didn't deny the placement.
-pub data Pairing { paired: List<List<Size>>, set_aside: List<List<Size>> }
+pub data Pairing {
+  // The positions of each job's replies, in order.
+  paired: List<List<Size>>,
+  // The records that each job would have too, if its agency didn't deny the placement.
+  set_aside: List<List<Size>>,
+  // Each reply's home, which is the job that it describes best.
+  homes: List<Size?>,
+}
+
+// What each step of pairing goes by.
+pub data Pairer { jobs: [Stated], replies: [Received], homes: [Size?], harmless_months: Size }
 
 pub fn pair(jobs: [Stated], replies: [Received], harmless_months: Size) -> Pairing {
   claim result.paired.size == jobs.size and result.set_aside.size == jobs.size
@@ -16,133 +24,112 @@ pub fn pair(jobs: [Stated], replies: [Received], harmless_months: Size) -> Pairi
     heeds_denials(indexes, result.set_aside[job], replies, jobs[job])
   }
 
-  all = positions(replies.size)
   homes = replies.map(received => home_of(received, jobs))
-  by_dates =
-    List.filled_by(jobs.size, job => replies_for(job, all, jobs, replies, homes, harmless_months))
-  fallbacks = List.filled_by(replies.size, at => {
-    if homes[at] is not none { return none }
-    fallback_for(replies[at], jobs, replies, by_dates, harmless_months)
-  })
-
-  rows = List.filled_by(jobs.size, job => {
-    found = all.filter(at => by_dates[job].has(at) or fallbacks[at] == job)
-    whole = completed(found, jobs[job], all, jobs, replies, homes, harmless_months)
-    apart_from_books(whole, job, jobs, replies, homes, harmless_months)
-  })
-
-  (paired, set_aside) = (rows.map(row => row.0), rows.map(row => row.1))
-
-  // These spare the prover a long search.
-  prove every job, row in rows { heeds_denials(row.0, row.1, replies, jobs[job]) }
-  prove every job, row in rows { paired[job] == row.0 and set_aside[job] == row.1 }
-  Pairing { paired, set_aside }
+  pairer = Pairer { jobs, replies, homes, harmless_months }
+  offers = pairer.offers()
+  paired = List.filled_by(jobs.size, job => pairer.replies_for(job, offers[job]))
+  set_aside = List.filled_by(jobs.size, job => pairer.set_aside_by(job, offers[job]))
+  Pairing { paired, set_aside, homes }
 }
 
-// If the job's agency denies the placement, its records that name no client only say that the
-// candidate was on its books. Returns the replies that the job has without those, and the ones of
-// `whole` that it loses.
-fn apart_from_books(
-  take whole: List<Size>,
-  job: Size,
-  jobs: [Stated],
-  replies: [Received],
-  homes: [Size?],
-  harmless_months: Size,
-) -> (List<Size>, List<Size>) {
-  proved require job < jobs.size and homes.size == replies.size
-  proved require every at, home in homes {
-    if home == job { replies[at].is_about(jobs[job]) }
+// Each job's replies, and the records that it has set aside. It's the pairing as seen from any job
+// that has set none aside.
+pub fn Pairing.with_set_aside(self) -> List<List<Size>> {
+  proved require @set_aside.size == @paired.size
+  claim result.size == @paired.size
+  claim every at, indexes in @paired {
+    if @set_aside[at].is_empty() {
+      result == rules.seen_from(at, @paired, @set_aside) and result[at] == indexes
+    }
   }
 
-  proved require are_about(whole, replies, jobs[job]) and has_own_denials(whole, replies, jobs[job])
-  proved require every at in whole {
-    if replies[at].reply.outcome == :no_record { denies(replies[at], jobs[job], jobs) }
-  }
-
-  claim are_about(result.0, replies, jobs[job])
-  claim heeds_denials(result.0, result.1, replies, jobs[job])
-
-  stated = jobs[job]
-  if not whole.any(at => replies[at].denies_placement(stated)) { return (whole, []) }
-  all = positions(replies.size)
-  kept = all.filter(at => not replies[at].is_only_on_books(stated))
-  prove every at in whole { all[at] == at }
-  found = replies_for(job, kept, jobs, replies, homes, harmless_months)
-  prove every at in whole {
-    if replies[at].denies_placement(stated) { kept.has(at) and found.has(at) }
-  }
-
-  (
-    completed(found, stated, kept, jobs, replies, homes, harmless_months),
-    whole.filter(at => replies[at].is_only_on_books(stated)),
-  )
+  List.filled_by(@paired.size, job => @paired[job] + @set_aside[job])
 }
 
 // The pairing by which a job is graded. Denying one placement doesn't change the agency's others,
 // so they still share the records that it has set aside.
-pub fn Pairing.seen_from(self, job: Size?) -> List<List<Size>> {
-  proved require @set_aside.size == @paired.size
-  claim result.size == @paired.size
-  claim every at, indexes in @paired {
-    if at == job or (job is none and @set_aside[at].is_empty()) {
-      result == rules.seen_from(at, @paired, @set_aside) and result[at] == indexes
-    }
-  }
+pub fn Pairing.seen_from(self, job: Size) -> List<List<Size>> {
+  proved require @set_aside.size == @paired.size and job < @paired.size
+  claim result.size == @paired.size and result[job] == @paired[job]
+  claim result == rules.seen_from(job, @paired, @set_aside)
 
   List.filled_by(@paired.size, other => {
     if other == job { @paired[other] } else { @paired[other] + @set_aside[other] }
   })
 }
 
-// Adds those of `among` that the job needs, which depends on what it has so far.
-fn completed(
-  found: [Size],
-  stated: Stated,
-  among: [Size],
-  jobs: [Stated],
-  replies: [Received],
-  homes: [Size?],
-  harmless_months: Size,
-) -> List<Size> {
+// The replies that each job is offered at first: those that its dates bring it, and any record that
+// falls back on it.
+fn Pairer.offers(self) -> List<List<Size>> {
+  proved require @has_homes()
+  claim result.size == @jobs.size and every job, offer in result { @is_offer(offer, job) }
+
+  all = positions(@replies.size)
+  dated = List.filled_by(@jobs.size, job => @by_dates(job, all))
+  fallbacks = List.filled_by(@replies.size, at => @fallback_for(at, dated))
+  List.filled_by(@jobs.size, job => all.filter(at => dated[job].has(at) or fallbacks[at] == job))
+}
+
+// If the job's agency denies the placement, its records that name no client only say that the
+// candidate was on its books. The job is then paired as if the case didn't have them.
+fn Pairer.replies_for(self, job: Size, offer: [Size]) -> List<Size> {
+  proved require @has_homes() and job < @jobs.size and @is_offer(offer, job)
+  claim are_about(result, @replies, @jobs[job]) and heeds_denials(result, [], @replies, @jobs[job])
+  claim if has_denial(offer, @replies, @jobs[job]) { has_denial(result, @replies, @jobs[job]) }
+
+  all = positions(@replies.size)
+  if not @is_placement_denied(job, offer) { return @completed(job, offer, all) }
+  among = all.filter(at => not @replies[at].is_only_on_books(@jobs[job]))
+  @completed(job, @by_dates(job, among), among)
+}
+
+fn Pairer.set_aside_by(self, job: Size, offer: [Size]) -> List<Size> {
+  claim result.all(at => at < @replies.size and @replies[at].is_only_on_books(@jobs[job]))
+  claim result.is_empty() or has_denial(offer, @replies, @jobs[job])
+
+  if not @is_placement_denied(job, offer) { return [] }
+  on_books = positions(@replies.size).filter(at => @replies[at].is_only_on_books(@jobs[job]))
+  @completed(job, offer, on_books)
+}
+
+fn Pairer.is_placement_denied(self, job: Size, offer: [Size]) -> Bool {
+  offer.any(at => @replies[at].denies_placement(@jobs[job]))
+}
+
+// Those of `among` that the job has found so far, or that it needs beside them.
+fn Pairer.completed(self, job: Size, found: [Size], among: [Size]) -> List<Size> {
   claim every at in result {
     among.has(at)
       and (found.has(at)
-        or (replies[at].is_about(stated) and replies[at].reply.outcome != :no_record))
+        or (@replies[at].is_about(@jobs[job]) and @replies[at].reply.outcome != :no_record))
   }
 
   claim every at in found {
     if among.has(at) { result.has(at) }
   }
 
-  others = found.map(at => replies[at])
+  stated = @jobs[job]
+  others = found.map(at => @replies[at])
   among.filter(at => {
     found.has(at)
-      or may_complete(replies[at], stated, others)
-      or (homes[at] is some(home)
-        and takes_turn(replies[at], jobs[home], stated, others, harmless_months))
+      or may_complete(@replies[at], stated, others)
+      or (@homes[at] is some(home) and @takes_turn(@replies[at], @jobs[home], stated, others))
   })
 }
 
 // Those of `among` that go to the job by their dates.
-fn replies_for(
-  job: Size,
-  among: [Size],
-  jobs: [Stated],
-  replies: [Received],
-  homes: [Size?],
-  harmless_months: Size,
-) -> List<Size> {
+fn Pairer.by_dates(self, job: Size, among: [Size]) -> List<Size> {
   claim every at in result {
-    at < replies.size and (homes[at] == job or replies[at].is_about(jobs[job]))
+    at < @replies.size and (@homes[at] == job or @replies[at].is_about(@jobs[job]))
   }
 
   claim every at in among {
-    if replies[at].reply.outcome == :no_record {
-      result.has(at) == denies(replies[at], jobs[job], jobs)
+    if @replies[at].reply.outcome == :no_record {
+      result.has(at) == denies(@replies[at], @jobs[job], @jobs)
     }
   }
 
+  Pairer { jobs, replies, homes, .. } = self
   stated = jobs[job]
   spanning = among.filter(at => homes[at] is some(home) and spans(replies[at], jobs[home], stated))
   own = among.filter(at => replies[at].is_record() and homes[at] == job)
@@ -159,8 +146,8 @@ fn replies_for(
     if not received.is_record() { return denies(received, stated, jobs) }
     if homes[at] == job { return true }
     if takes_inside and received.lies_inside(stated) {
-      is_denial = homes[at] is some(earlier)
-        and denies_promotion(received, jobs[earlier], stated, among, jobs, replies, harmless_months)
+      is_denial =
+        homes[at] is some(earlier) and @denies_promotion(received, jobs[earlier], stated, among)
       if not is_denial { return true }
     }
 
@@ -178,24 +165,15 @@ fn replies_for(
 
 // Whether these are records that would each go to another job, and not be shared with this one, if
 // there were no other replies.
-pub fn are_all_elsewhere(
-  replies: [Received],
-  job: Size,
-  jobs: [Stated],
-  harmless_months: Size,
-) -> Bool {
-  if not replies.all(one => one.is_record()) { return false }
-  var homes = List<Size?>()
-  for record in replies {
-    home = home_of(record, jobs) else return false
-    if home == job or takes_turn(record, jobs[home], jobs[job], [], harmless_months) {
-      return false
-    }
+pub fn Pairer.are_all_elsewhere(self, job: Size, among: [Size]) -> Bool {
+  have_other_homes = among.all(at => {
+    @replies[at].is_record()
+      and @homes[at] is some(home)
+      and home != job
+      and not @takes_turn(@replies[at], @jobs[home], @jobs[job], [])
+  })
 
-    homes.push(home)
-  }
-
-  replies_for(job, positions(replies.size), jobs, replies, homes, harmless_months).is_empty()
+  have_other_homes and @by_dates(job, among).is_empty()
 }
 
 // Whether a reply could supply what the job's other replies leave out. A record with no dates may
@@ -218,12 +196,12 @@ fn may_complete(received: Received, stated: Stated, others: [Received]) -> Bool 
 
 // Whether a record runs on from `home` into part of this job, and the rest was with another legal
 // employer or may have been. However few its months here are, they aren't a misdated promotion.
-fn takes_turn(
+fn Pairer.takes_turn(
+  self,
   record: Received,
   home: Stated,
   stated: Stated,
   others: [Received],
-  harmless_months: Size,
 ) -> Bool {
   claim if result { record.is_about(stated) }
 
@@ -238,7 +216,7 @@ fn takes_turn(
       and leave_out(stated.period.certain().within(record.period.possible()), dated)
     :leaving(rest) => {
       elsewhere = others.filter(one => not one.sender.matches(record.sender))
-      waiting = silence.pending(stated, elsewhere + [record], false, harmless_months)
+      waiting = silence.pending(stated, elsewhere + [record], false, @harmless_months)
       dated.any(one => one.period.certain().overlap(record.period.certain()) <= 1)
         or silence.excuse(waiting, rest) is not none
     }
@@ -319,14 +297,12 @@ fn keeps_earlier_title(record: Received, home: Stated, stated: Stated) -> Bool {
 // Whether a record of `home` runs on past the stated promotion to this job, in the earlier title. A
 // year may put it inside this job, but it's only a role there if something else accounts for
 // `home`.
-pub fn denies_promotion(
+pub fn Pairer.denies_promotion(
+  self,
   record: Received,
   home: Stated,
   stated: Stated,
   among: [Size],
-  jobs: [Stated],
-  replies: [Received],
-  harmless_months: Size,
 ) -> Bool {
   if not home.period.is_promoted_to(stated.period)
       or record.period.end.first <= home.period.end.last
@@ -336,29 +312,17 @@ pub fn denies_promotion(
 
   earlier = among
     .filter(
-      at => replies[at].period.end.first <= record.period.start.last
-        and replies[at].may_describe(home)
+      at => @replies[at].period.end.first <= record.period.start.last
+        and @replies[at].may_describe(home)
     )
-    .map(at => replies[at])
+    .map(at => @replies[at])
   has_other_record = earlier.any(one => {
-    one.is_record() and (one.title is none or jobs.any(other => one.has_title_of(other)))
+    one.is_record() and (one.title is none or @jobs.any(other => one.has_title_of(other)))
   })
 
   is_awaited = record.may_miss(home)
-    and not silence.pending(home, earlier + [record], false, harmless_months).is_empty()
+    and not silence.pending(home, earlier + [record], false, @harmless_months).is_empty()
   not has_other_record and not is_awaited
-}
-
-// The time that a record is taken to be about when it's shared.
-pub fn presumed_period(record: Received, jobs: [Stated]) -> Period {
-  claim if record.reply.start is not none { result.start == record.period.start }
-  claim if record.reply.end is not none { result.end == record.period.end }
-
-  if record.has_one_date() and home_of(record, jobs) is some(home) {
-    return record.period_in(jobs[home])
-  }
-
-  record.period
 }
 
 // Whether a blank or a year leaves it open that a record which went to this job is another's.
@@ -393,31 +357,42 @@ fn home_of(record: Received, jobs: [Stated]) -> Size? {
 // A record whose dates fit no job is still the employer's version of a job that has no other, or a
 // candidate could avoid a difference by making it large enough. But if any other reply about that
 // job is left standing, the record may well be of another stint.
-fn fallback_for(
-  record: Received,
-  jobs: [Stated],
-  replies: [Received],
-  paired: [List<Size>],
-  harmless_months: Size,
-) -> Size? {
+fn Pairer.fallback_for(self, index: Size, paired: [List<Size>]) -> Size? {
   claim if result is some(job) {
-    job < jobs.size and record.is_record() and record.is_about(jobs[job])
+    job < @jobs.size and @replies[index].is_record() and @replies[index].is_about(@jobs[job])
   }
 
-  if not record.is_record() { return none }
-  nearest = try positions(jobs.size)
-    .filter(job => record.is_about(jobs[job]) and record.sender.matches(jobs[job].payer))
-    .filter(job => not paired[job].any(at => replies[at].is_record()))
-    .max_by(job => (-record.period.distance(jobs[job].period), jobs[job].recency()))
+  record = @replies[index]
+  if @homes[index] is not none or not record.is_record() { return none }
+  nearest = try positions(@jobs.size)
+    .filter(job => record.is_about(@jobs[job]) and record.sender.matches(@jobs[job].payer))
+    .filter(job => not paired[job].any(at => @replies[at].is_record()))
+    .max_by(job => (-record.period.distance(@jobs[job].period), @jobs[job].recency()))
 
   answers: List<Received> = [record]
   is_only_version = paired[nearest].all(at => {
-    replies[at].reply.outcome.is_silence
-      and silence.open_months(replies[at], jobs[nearest], answers, false, harmless_months)
+    @replies[at].reply.outcome.is_silence
+      and silence.open_months(@replies[at], @jobs[nearest], answers, false, @harmless_months)
         .is_empty()
   })
 
   if is_only_version { nearest } else { none }
+}
+
+spec fn Pairer.has_homes(self) -> Bool {
+  @homes.size == @replies.size and every at, home in @homes {
+    if home is some(job) { job < @jobs.size and @replies[at].is_about(@jobs[job]) }
+  }
+}
+
+// Whether these replies are about the job, and it has the right ones that say "no record".
+spec fn Pairer.is_offer(self, offer: [Size], job: Size) -> Bool {
+  stated = @jobs[job]
+  are_about(offer, @replies, stated)
+    and has_own_denials(offer, @replies, stated)
+    and every at in offer {
+      if @replies[at].reply.outcome == :no_record { denies(@replies[at], stated, @jobs) }
+    }
 }
 
 pub spec fn are_about(indexes: [Size], replies: [Received], stated: Stated) -> Bool {

@@ -109,10 +109,13 @@ pub fn compare(case: Case) -> Report {
   both = Entries.new(case)
   found = pairing.pair(both.jobs, both.replies, case.tolerances.harmless_months)
   matched = matching.match_all(both.jobs, both.replies, case.tolerances.harmless_months)
-  common = found.seen_from(none)
+
+  // Most jobs set nothing aside, and so see the same pairing. One copy does for all of those.
+  common = found.with_set_aside()
   jobs = List.filled_by(both.jobs.size, at => {
     paired: [List<Size>] = if found.set_aside[at].is_empty() { common } else { found.seen_from(at) }
-    report_on(at, Pairs { jobs: both.jobs, replies: both.replies, paired, matched }, case)
+    pairs = Pairs { jobs: both.jobs, replies: both.replies, paired, homes: found.homes, matched }
+    report_on(at, pairs, case)
   })
 
   prove every at, job in jobs {

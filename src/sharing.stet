@@ -3,7 +3,6 @@
 import ./dates { Period }
 import ./entries { Received, Stated }
 import ./indexing { positions }
-import ./pairing
 import ./pairs { Pairs }
 import ./rules
 
@@ -56,7 +55,7 @@ fn links_of(job: Size, pairs: Pairs) -> List<Link> {
 
   pairs.records_of(job).map(index => Link {
     index,
-    given: pairing.presumed_period(pairs.replies[index], pairs.jobs),
+    given: pairs.presumed_period(index),
     others: positions(pairs.jobs.size)
       .filter(other => other != job and pairs.paired[other].has(index)),
   })
