@@ -24,7 +24,7 @@ pub fn Dossier.new(
   tolerances: Tolerances,
 ) -> Dossier {
   records = replies.filter(one => one.is_record())
-  waiting = silence.pending(stated, replies, shared.has_overlap, tolerances.harmless_months)
+  waiting = silence.pending(stated, replies, tolerances.harmless_months, shared.has_overlap)
   Dossier { stated, replies, records, waiting, shared, tolerances }
 }
 

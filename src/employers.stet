@@ -19,7 +19,7 @@ pub fn without_records(stated: Stated, replies: [Received], tolerances: Toleranc
     :major => :major
   }
 
-  waiting = silence.pending(stated, replies, false, tolerances.harmless_months)
+  waiting = silence.pending(stated, replies, tolerances.harmless_months, has_overlap: false)
   Finding {
     field: :employer,
     verdict,

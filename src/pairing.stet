@@ -216,7 +216,7 @@ fn Pairer.takes_turn(
       and leave_out(stated.period.certain().within(record.period.possible()), dated)
     :leaving(rest) => {
       elsewhere = others.filter(one => not one.sender.matches(record.sender))
-      waiting = silence.pending(stated, elsewhere + [record], false, @harmless_months)
+      waiting = silence.pending(stated, elsewhere + [record], @harmless_months, has_overlap: false)
       dated.any(one => one.period.certain().overlap(record.period.certain()) <= 1)
         or silence.excuse(waiting, rest) is not none
     }
@@ -321,7 +321,8 @@ pub fn Pairer.denies_promotion(
   })
 
   is_awaited = record.may_miss(home)
-    and not silence.pending(home, earlier + [record], false, @harmless_months).is_empty()
+    and not silence.pending(home, earlier + [record], @harmless_months, has_overlap: false)
+      .is_empty()
   not has_other_record and not is_awaited
 }
 
@@ -372,8 +373,13 @@ fn Pairer.fallback_for(self, index: Size, paired: [List<Size>]) -> Size? {
   answers: List<Received> = [record]
   is_only_version = paired[nearest].all(at => {
     @replies[at].reply.outcome.is_silence
-      and silence.open_months(@replies[at], @jobs[nearest], answers, false, @harmless_months)
-        .is_empty()
+      and silence.open_months(
+        @replies[at],
+        @jobs[nearest],
+        answers,
+        @harmless_months,
+        has_overlap: false,
+      ).is_empty()
   })
 
   if is_only_version { nearest } else { none }

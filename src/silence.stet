@@ -10,12 +10,14 @@ import ./rules { gives }
 // true if it was asked about just those.
 pub data Pending { company: Text, months: Months, is_dated: Bool }
 
-// `shares_months` is true if a record here may be of another job that was held at the same time.
+// `has_overlap` is true if a record here may be of another job that was held at the same time. It
+// then settles no request with dates. That's only known once every job is paired, so pairing passes
+// false, and takes each record for the job's own.
 pub fn pending(
   stated: Stated,
   replies: [Received],
-  shares_months: Bool,
   harmless_months: Size,
+  has_overlap: Bool,
 ) -> List<Pending> {
   claim if all_answered(stated, replies) { result.is_empty() }
   claim has_open_months(result, stated, replies, harmless_months)
@@ -34,7 +36,7 @@ pub fn pending(
 
     if is_answer(request, replies) { continue }
     (company, is_dated) = (request.reply.employer, request.has_dates())
-    open = open_months(request, stated, answers, shares_months, harmless_months)
+    open = open_months(request, stated, answers, harmless_months, has_overlap)
     waiting.append(open.map(months => Pending { company, months, is_dated }))
   }
 
@@ -103,8 +105,8 @@ pub fn open_months(
   request: Received,
   stated: Stated,
   answers: [Received],
-  shares_months: Bool,
   harmless_months: Size,
+  has_overlap: Bool,
 ) -> List<Months> {
   claim every month: Month {
     if answers.all(one => not one.reply.outcome.is_silence)
@@ -114,7 +116,7 @@ pub fn open_months(
   }
 
   asked = request.period.possible()
-  if not is_settled(request, answers, shares_months) { return [asked] }
+  if not is_settled(request, answers, has_overlap) { return [asked] }
   if takes_in_job(request, stated, harmless_months) { return [] }
   own = answers.filter(answer => answer.may_answer(request))
   asked.within(stated.months_so_far()).outside(own.map(answer => months_answered(answer, request)))
@@ -134,8 +136,8 @@ fn months_answered(answer: Received, request: Received) -> Months {
 
 // A record with no dates is of a role of its own, which no other answer dates. And the answer to a
 // request about particular months can't be told from one about a second job in those months.
-fn is_settled(request: Received, answers: [Received], shares_months: Bool) -> Bool {
-  if request.is_record() or (shares_months and request.has_dates()) { return false }
+fn is_settled(request: Received, answers: [Received], has_overlap: Bool) -> Bool {
+  if request.is_record() or (has_overlap and request.has_dates()) { return false }
   answers.any(answer => answer.settles(request))
 }
 

@@ -200,7 +200,7 @@ fn awaited(job: Size, pairs: Pairs, shared: Shared, harmless_months: Size) -> Li
   })
 
   prove if is_all_answered(job, pairs) { silence.all_answered(stated, own + undated) }
-  silence.pending(stated, own + undated, shared.has_overlap, harmless_months)
+  silence.pending(stated, own + undated, harmless_months, shared.has_overlap)
 }
 
 fn is_undated(one: Received) -> Bool { one.is_record() and not one.has_dates() }
