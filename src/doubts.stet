@@ -19,7 +19,8 @@ pub fn withdraw(
   tolerances: Tolerances,
 ) -> List<Finding> {
   proved require pairs.has_job(job)
-  claim result.size == found.size and every at, was in found { result[at].follows(was) }
+  claim result.size == found.size
+    and every at, was in found { result[at].is_same_or_withdrawn(was) }
   claim if pairs.paired[job].all(at => pairs.replies[at].is_record())
       and pairs.paired[job].any(at => is_exact(pairs.replies[at], pairs.jobs[job])) {
     result == found

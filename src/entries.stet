@@ -1,20 +1,26 @@
 // Jobs and replies with their names and dates worked out once, ready to be compared.
 import ./cases { Case, Job, Reply }
 import ./dates { Months, Period }
-import ./names { Name, Synonyms }
+import ./names { ComparableName, Synonyms }
 import ./rules
 
 // `payer` is the legal employer. It only differs from `workplace` if there's an agency.
 pub data Stated {
   job: Job,
-  payer: Name,
-  workplace: Name,
-  title: Name,
+  payer: ComparableName,
+  workplace: ComparableName,
+  title: ComparableName,
   period: Period,
   wording: Text,
 }
 
-pub data Received { reply: Reply, sender: Name, workplace: Name, title: Name?, period: Period }
+pub data Received {
+  reply: Reply,
+  sender: ComparableName,
+  workplace: ComparableName,
+  title: ComparableName?,
+  period: Period,
+}
 
 pub data Entries { jobs: List<Stated>, replies: List<Received> }
 
@@ -113,7 +119,7 @@ pub fn Stated.is_held_with(self, other: Stated) -> Bool {
 // A record is a reply that confirms employment.
 pub fn Received.is_record(self) -> Bool { @reply.outcome == :confirmed }
 
-pub fn Received.is_record_from(self, sender: Name) -> Bool {
+pub fn Received.is_record_from(self, sender: ComparableName) -> Bool {
   @is_record() and @sender.matches(sender)
 }
 

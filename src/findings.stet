@@ -44,7 +44,7 @@ pub fn Finding.left_unconfirmed(take self, note: Str) -> Finding {
 }
 
 // Whether this is the same finding, or is that discrepancy withdrawn.
-pub spec fn Finding.follows(self, was: Finding) -> Bool {
+pub spec fn Finding.is_same_or_withdrawn(self, was: Finding) -> Bool {
   (@field, @stated, @reported, @absence) == (was.field, was.stated, was.reported, was.absence)
     and (@verdict == was.verdict or (was.verdict.is_discrepancy and @verdict == :unconfirmed))
 }

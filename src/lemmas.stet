@@ -48,7 +48,7 @@ pub spec fn Working.is_graded_in(self, job: JobReport) -> Bool {
     and @examined == grading.examine(@dossier, @shortfall, @second_job)
     and job.grade == findings.grade_of(job.findings, @case.tolerances)
     and job.findings.size == @examined.size
-    and every at, was in @examined { job.findings[at].follows(was) }
+    and every at, was in @examined { job.findings[at].is_same_or_withdrawn(was) }
 }
 
 pub spec fn Working.gave(self, job: JobReport) -> Bool {
@@ -361,7 +361,7 @@ proof fn a_verified_title_is_settled(job: JobReport, working: Working) {
     and finding_rules.is_title_finding(title, stated, replies, shared, case.tolerances)
 
   prove every i, finding in working.examined {
-    job.findings[i].follows(finding)
+    job.findings[i].is_same_or_withdrawn(finding)
       and if finding.field == :title {
         finding.verdict is :agrees | :harmless
           or (finding.reported is none and not working.case.tolerances.requires_title)
@@ -415,14 +415,14 @@ pub proof fn other_titles_need_a_promotion(
   }
 }
 
-pub proof fn others_answers_leave_it_unverified(
+pub proof fn others_records_decide_nothing(
   job: JobReport,
   working: Working,
   at: Size,
   pairs: Pairs,
 ) {
   require working.gave(job), working.is_for(job, at, pairs)
-  claim rules.others_answers_leave_it_unverified(at, job, working.case, pairs.paired)
+  claim rules.others_records_decide_nothing(at, job, working.case, pairs.paired)
 
   if not rules.is_answered_for_others(job, working.case) { return }
   is_for_others_as_written(job, working, at, pairs)

@@ -1,11 +1,11 @@
-// Finds the records that match a job. They give its start and its end, alone or in a run of one
+// Finds the records that match a job. They give its start and its end, alone or in a chain of one
 // after another, and one of them has its title.
 part matching_lemmas
 
 import ./cases { Case }
 import ./entries { Received, Stated }
 import ./indexing { positions }
-import ./rules { Run }
+import ./rules { Chain }
 
 // Returns the positions of the records that match each job. That only matters to a job that was
 // held at once with it, so the rest get none.
@@ -56,19 +56,19 @@ fn may_be_part(one: Received, stated: Stated, harmless_months: Size) -> Bool {
     and one.is_about(stated)
 }
 
-// The records that a run may be made of.
+// The records that a chain may be made of.
 data Parts { replies: [Received], positions: [Size], harmless_months: Size }
 
 type Way = earlier | later
 
-// These records, and each that a run leads to from one of them.
+// These records, and each that a chain leads to from one of them.
 fn Parts.reach(self, from: [Size], way: Way) -> List<Size> {
   proved require @positions.all(at => at < @replies.size) and from.all(at => @positions.has(at))
   claim every at in result { @positions.has(at) }
   claim every at: Size { result.has(at) == from.any(one => @reaches(one, at, way)) }
 
   var found = copy from, rest = @positions.filter(at => not from.has(at)), done = 0
-  prove every one in from { @reaches(one, one, way) } by { a_run_leads(self, [one], one, one) }
+  prove every one in from { @reaches(one, one, way) } by { a_chain_leads(self, [one], one, one) }
   while done < found.size {
     invariant 0 <= done <= found.size and from.all(at => found.has(at))
     invariant found.all(at => @positions.has(at)) and rest.all(at => @positions.has(at))
@@ -82,7 +82,7 @@ fn Parts.reach(self, from: [Size], way: Way) -> List<Size> {
         if @reaches(first, one, way) and @is_step(one, next, way) { @reaches(first, next, way) }
       }
     } by {
-      a_step_extends_a_run(self, first, one, next, way)
+      a_step_extends_a_chain(self, first, one, next, way)
     }
 
     found.append(rest.filter(next => @is_step(one, next, way)))
@@ -95,7 +95,7 @@ fn Parts.reach(self, from: [Size], way: Way) -> List<Size> {
       if @reaches(one, at, way) { found.has(at) }
     }
   } by {
-    no_run_leaves(self, found, one, at, way)
+    no_chain_leaves(self, found, one, at, way)
   }
 
   found

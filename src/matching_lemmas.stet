@@ -19,50 +19,50 @@ pub spec fn is_of(
 
 pub spec fn matches(at: Size, stated: Stated, replies: [Received], harmless_months: Size) -> Bool {
   opaque
-  any run: Run {
-    run.replies.has(at) and match_together(run.replies, stated, replies, harmless_months)
+  any chain: Chain {
+    chain.replies.has(at) and match_together(chain.replies, stated, replies, harmless_months)
   }
 }
 
 spec fn match_together(
-  run: [Size],
+  chain: [Size],
   stated: Stated,
   replies: [Received],
   harmless_months: Size,
 ) -> Bool {
-  not run.is_empty()
-    and (every at in run {
+  not chain.is_empty()
+    and (every at in chain {
       at < replies.size and may_be_part(replies[at], stated, harmless_months)
     })
-    and run.any(at => replies[at].has_title_of(stated))
-    and replies[run[0]].period.starts_with(stated.period, harmless_months)
-    and replies[run[run.size - 1]].period.ends_with(stated.period, harmless_months)
-    and every i in 1..run.size {
-      replies[run[i]].period.continues(replies[run[i - 1]].period, harmless_months)
+    and chain.any(at => replies[at].has_title_of(stated))
+    and replies[chain[0]].period.starts_with(stated.period, harmless_months)
+    and replies[chain[chain.size - 1]].period.ends_with(stated.period, harmless_months)
+    and every i in 1..chain.size {
+      replies[chain[i]].period.continues(replies[chain[i - 1]].period, harmless_months)
     }
 }
 
-spec fn Parts.is_run(self, run: [Size], first: Size, last: Size) -> Bool {
-  not run.is_empty()
-    and (run[0], run[run.size - 1]) == (first, last)
-    and (every at in run { at < @replies.size and @positions.has(at) })
-    and every i in 1..run.size { @is_step(run[i - 1], run[i], :later) }
+spec fn Parts.is_chain(self, chain: [Size], first: Size, last: Size) -> Bool {
+  not chain.is_empty()
+    and (chain[0], chain[chain.size - 1]) == (first, last)
+    and (every at in chain { at < @replies.size and @positions.has(at) })
+    and every i in 1..chain.size { @is_step(chain[i - 1], chain[i], :later) }
 }
 
 spec fn Parts.leads(self, first: Size, last: Size) -> Bool {
   opaque
-  any run: Run { @is_run(run.replies, first, last) }
+  any chain: Chain { @is_chain(chain.replies, first, last) }
 }
 
 spec fn Parts.reaches(self, from: Size, to: Size, way: Way) -> Bool {
   if way == :later { @leads(from, to) } else { @leads(to, from) }
 }
 
-proof fn a_run_leads(parts: Parts, replies: [Size], first: Size, last: Size) {
-  claim if parts.is_run(replies, first, last) { parts.leads(first, last) }
+proof fn a_chain_leads(parts: Parts, replies: [Size], first: Size, last: Size) {
+  claim if parts.is_chain(replies, first, last) { parts.leads(first, last) }
 }
 
-proof fn a_step_extends_a_run(parts: Parts, from: Size, middle: Size, to: Size, way: Way) {
+proof fn a_step_extends_a_chain(parts: Parts, from: Size, middle: Size, to: Size, way: Way) {
   require middle < parts.replies.size, to < parts.replies.size, parts.positions.has(to)
   claim if parts.reaches(from, middle, way) and parts.is_step(middle, to, way) {
     parts.reaches(from, to, way)
@@ -70,16 +70,16 @@ proof fn a_step_extends_a_run(parts: Parts, from: Size, middle: Size, to: Size, 
 
   if not parts.is_step(middle, to, way) { return }
   if way == :later {
-    prove every run: Run {
-      if parts.is_run(run.replies, from, middle) { parts.leads(from, to) }
+    prove every chain: Chain {
+      if parts.is_chain(chain.replies, from, middle) { parts.leads(from, to) }
     } by {
-      a_run_leads(parts, run.replies + [to], from, to)
+      a_chain_leads(parts, chain.replies + [to], from, to)
     }
   } else {
-    prove every run: Run {
-      if parts.is_run(run.replies, middle, from) { parts.leads(to, from) }
+    prove every chain: Chain {
+      if parts.is_chain(chain.replies, middle, from) { parts.leads(to, from) }
     } by {
-      a_run_leads(parts, [to] + run.replies, to, from)
+      a_chain_leads(parts, [to] + chain.replies, to, from)
     }
   }
 }
@@ -94,27 +94,29 @@ spec fn Parts.is_closed(self, found: [Size], way: Way) -> Bool {
   }
 }
 
-proof fn no_run_leaves(parts: Parts, found: [Size], from: Size, to: Size, way: Way) {
+proof fn no_chain_leaves(parts: Parts, found: [Size], from: Size, to: Size, way: Way) {
   require parts.is_closed(found, way), found.has(from)
   claim if parts.reaches(from, to, way) { found.has(to) }
 
   (first, last) = if way == :later { (from, to) } else { (to, from) }
-  prove every run: Run {
-    if parts.is_run(run.replies, first, last) { found.has(to) }
+  prove every chain: Chain {
+    if parts.is_chain(chain.replies, first, last) { found.has(to) }
   } by {
-    each_step_stays(parts, found, run.replies, run.replies.size - 1, way)
+    each_step_stays(parts, found, chain.replies, chain.replies.size - 1, way)
   }
 }
 
-proof fn each_step_stays(parts: Parts, found: [Size], run: [Size], steps: Int, way: Way) {
-  require 0 <= steps < run.size,
-    parts.is_run(run, run[0], run[run.size - 1]),
+proof fn each_step_stays(parts: Parts, found: [Size], chain: [Size], steps: Int, way: Way) {
+  require 0 <= steps < chain.size,
+    parts.is_chain(chain, chain[0], chain[chain.size - 1]),
     parts.is_closed(found, way)
   decreases steps
-  claim if way == :later and found.has(run[0]) { found.has(run[steps]) }
-  claim if way == :earlier and found.has(run[run.size - 1]) { found.has(run[run.size - 1 - steps]) }
+  claim if way == :later and found.has(chain[0]) { found.has(chain[steps]) }
+  claim if way == :earlier and found.has(chain[chain.size - 1]) {
+    found.has(chain[chain.size - 1 - steps])
+  }
 
-  if steps > 0 { each_step_stays(parts, found, run, steps - 1, way) }
+  if steps > 0 { each_step_stays(parts, found, chain, steps - 1, way) }
 }
 
 spec fn Parts.are_of(self, stated: Stated) -> Bool {
@@ -142,7 +144,7 @@ spec fn Parts.is_to_end(self, at: Size, stated: Stated) -> Bool {
   )
 }
 
-// Whether a run goes from the job's start to its end, by these two records in turn.
+// Whether a chain goes from the job's start to its end, by these two records in turn.
 spec fn Parts.passes(self, one: Size, other: Size, stated: Stated) -> Bool {
   @is_from_start(one, stated) and @leads(one, other) and @is_to_end(other, stated)
 }
@@ -176,16 +178,16 @@ proof fn a_match_goes_by_a_titled_record(at: Size, stated: Stated, parts: Parts)
       or (parts.is_by_titled(at, :later, stated) and parts.is_to_end(at, stated)))
 
   Parts { replies, harmless_months, .. } = parts
-  prove every run: Run {
-    every i, one in run.replies {
-      every j, other in run.replies {
-        if i <= j and match_together(run.replies, stated, replies, harmless_months) {
+  prove every chain: Chain {
+    every i, one in chain.replies {
+      every j, other in chain.replies {
+        if i <= j and match_together(chain.replies, stated, replies, harmless_months) {
           parts.passes(one, other, stated)
         }
       }
     }
   } by {
-    a_run_passes_its_records(parts, run.replies, i, j, stated)
+    a_chain_passes_its_records(parts, chain.replies, i, j, stated)
   }
 
   prove every titled in parts.positions {
@@ -201,14 +203,14 @@ proof fn a_match_goes_by_a_titled_record(at: Size, stated: Stated, parts: Parts)
   }
 }
 
-proof fn a_run_passes_its_records(parts: Parts, run: [Size], i: Int, j: Int, stated: Stated) {
-  require parts.are_of(stated), 0 <= i <= j < run.size
-  require match_together(run, stated, parts.replies, parts.harmless_months)
-  claim parts.passes(run[i], run[j], stated)
+proof fn a_chain_passes_its_records(parts: Parts, chain: [Size], i: Int, j: Int, stated: Stated) {
+  require parts.are_of(stated), 0 <= i <= j < chain.size
+  require match_together(chain, stated, parts.replies, parts.harmless_months)
+  claim parts.passes(chain[i], chain[j], stated)
 
-  a_run_leads(parts, run[..i + 1], run[0], run[i])
-  a_run_leads(parts, run[i..j + 1], run[i], run[j])
-  a_run_leads(parts, run[j..], run[j], run[run.size - 1])
+  a_chain_leads(parts, chain[..i + 1], chain[0], chain[i])
+  a_chain_leads(parts, chain[i..j + 1], chain[i], chain[j])
+  a_chain_leads(parts, chain[j..], chain[j], chain[chain.size - 1])
 }
 
 proof fn passing_is_matching(parts: Parts, one: Size, other: Size, stated: Stated) {
@@ -227,45 +229,54 @@ proof fn passing_is_matching(parts: Parts, one: Size, other: Size, stated: State
       }
     }
   } by {
-    three_runs_join(parts, first, one, other, last)
+    three_chains_join(parts, first, one, other, last)
   }
 }
 
 spec fn Parts.leads_by(self, first: Size, one: Size, other: Size, last: Size) -> Bool {
-  any run: Run {
-    @is_run(run.replies, first, last) and run.replies.has(one) and run.replies.has(other)
+  any chain: Chain {
+    @is_chain(chain.replies, first, last) and chain.replies.has(one) and chain.replies.has(other)
   }
 }
 
-proof fn three_runs_join(parts: Parts, first: Size, one: Size, other: Size, last: Size) {
+proof fn three_chains_join(parts: Parts, first: Size, one: Size, other: Size, last: Size) {
   require parts.leads(first, one), parts.leads(one, other), parts.leads(other, last)
   claim parts.leads_by(first, one, other, last)
 
-  prove every a: Run {
-    every b: Run {
-      every c: Run {
-        if parts.is_run(a.replies, first, one)
-            and parts.is_run(b.replies, one, other)
-            and parts.is_run(c.replies, other, last) {
+  prove every a: Chain {
+    every b: Chain {
+      every c: Chain {
+        if parts.is_chain(a.replies, first, one)
+            and parts.is_chain(b.replies, one, other)
+            and parts.is_chain(c.replies, other, last) {
           parts.leads_by(first, one, other, last)
         }
       }
     }
   } by {
-    runs_join(parts, a.replies, b.replies, first, one, other)
+    chains_join(parts, a.replies, b.replies, first, one, other)
     joined = a.replies + b.replies[1..]
-    runs_join(parts, joined, c.replies, first, other, last)
-    a_run_leads_by(parts, Run { replies: joined + c.replies[1..] }, first, one, other, last)
+    chains_join(parts, joined, c.replies, first, other, last)
+    a_chain_leads_by(parts, Chain { replies: joined + c.replies[1..] }, first, one, other, last)
   }
 }
 
-proof fn runs_join(parts: Parts, a: [Size], b: [Size], first: Size, middle: Size, last: Size) {
-  require parts.is_run(a, first, middle), parts.is_run(b, middle, last)
-  claim parts.is_run(a + b[1..], first, last)
+proof fn chains_join(parts: Parts, a: [Size], b: [Size], first: Size, middle: Size, last: Size) {
+  require parts.is_chain(a, first, middle), parts.is_chain(b, middle, last)
+  claim parts.is_chain(a + b[1..], first, last)
 }
 
-proof fn a_run_leads_by(parts: Parts, run: Run, first: Size, one: Size, other: Size, last: Size) {
-  require parts.is_run(run.replies, first, last), run.replies.has(one), run.replies.has(other)
+proof fn a_chain_leads_by(
+  parts: Parts,
+  chain: Chain,
+  first: Size,
+  one: Size,
+  other: Size,
+  last: Size,
+) {
+  require parts.is_chain(chain.replies, first, last),
+    chain.replies.has(one),
+    chain.replies.has(other)
   claim parts.leads_by(first, one, other, last)
 }
 
@@ -290,8 +301,8 @@ pub proof fn matches_as_written(
     entries.is_about_as_written(one, stated, case)
   }
 
-  prove every run: Run {
-    match_together(run.replies, stated, replies, case.tolerances.harmless_months)
-      == rules.match_together(run.replies, stated.job, case)
+  prove every chain: Chain {
+    match_together(chain.replies, stated, replies, case.tolerances.harmless_months)
+      == rules.match_together(chain.replies, stated.job, case)
   }
 }

@@ -12,7 +12,7 @@ pub type Kind = company | title
 pub type Synonyms { kind: Kind, groups_by_key: Map<Text, List<Int>> }
 
 // A name that's ready to compare.
-pub type Name { key: Text, groups: List<Int> }
+pub type ComparableName { key: Text, groups: List<Int> }
 
 // Whether two names differ only in how they're written, or one of the groups lists both.
 pub spec fn mean_the_same(kind: Kind, groups: [List<Text>], a: Str, b: Str) -> Bool {
@@ -55,7 +55,12 @@ spec fn is_indexed(index: Map<Text, List<Int>>, key: Str, group: Int) -> Bool {
   index.get(key) is some(positions) and positions.has(group)
 }
 
-pub spec fn Name.stands_for(self, kind: Kind, groups: [List<Text>], written: Str) -> Bool {
+pub spec fn ComparableName.stands_for(
+  self,
+  kind: Kind,
+  groups: [List<Text>],
+  written: Str,
+) -> Bool {
   opaque
   @key == key_of(kind, written) and are_listing(kind, groups, @groups, @key)
 }
@@ -78,7 +83,7 @@ pub fn Synonyms.new(kind: Kind, groups: [List<Text>]) -> Synonyms {
   Synonyms { kind, groups_by_key }
 }
 
-pub fn Synonyms.name(self, written: Str) -> Name {
+pub fn Synonyms.name(self, written: Str) -> ComparableName {
   claim every kind: Kind {
     every groups: List<List<Text>> {
       if @are_from(kind, groups) { result.stands_for(kind, groups, written) }
@@ -87,19 +92,19 @@ pub fn Synonyms.name(self, written: Str) -> Name {
 
   key = key_of(@kind, written)
   groups: List<Int> = if @groups_by_key.get(key) is some(found) { found } else { [] }
-  Name { key, groups }
+  ComparableName { key, groups }
 }
 
-pub fn Name.matches(self, other: Name) -> Bool {
+pub fn ComparableName.matches(self, other: ComparableName) -> Bool {
   @key == other.key or @groups.any(group => other.groups.has(group))
 }
 
 pub proof fn matches_mean_the_same(
   kind: Kind,
   groups: [List<Text>],
-  a: Name,
+  a: ComparableName,
   first: Str,
-  b: Name,
+  b: ComparableName,
   second: Str,
 ) {
   claim if a.stands_for(kind, groups, first) and b.stands_for(kind, groups, second) {

@@ -2,10 +2,10 @@
 import printf
 import unicode
 import ./cases { Reply }
-import ./evidence { Status }
 import ./findings { Finding, Grade }
 import ./references { JobReport, Listed, Report }
 import ./screening { Run, Timeline }
+import ./screening_evidence { Status }
 
 // Jobs, replies and explanations are numbered from 1, in the order that the case gives them.
 pub fn to_text(report: Report) -> Text {

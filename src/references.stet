@@ -80,7 +80,7 @@ pub fn compare(case: Case) -> Report {
   }
 
   claim every at, job in result.jobs {
-    rules.others_answers_leave_it_unverified(at, job, case, rules.pairing_for(at, result))
+    rules.others_records_decide_nothing(at, job, case, rules.pairing_for(at, result))
   }
 
   claim every at, job in result.jobs {
@@ -173,7 +173,7 @@ fn report_on(at: Size, pairs: Pairs, case: Case) -> JobReport {
   claim rules.blank_dates_verify_no_title(at, result, case, pairs.paired)
   claim rules.other_titles_need_a_promotion(at, result, case, pairs.paired)
   claim rules.full_answers_are_graded(at, result, case, pairs.paired)
-  claim rules.others_answers_leave_it_unverified(at, result, case, pairs.paired)
+  claim rules.others_records_decide_nothing(at, result, case, pairs.paired)
   claim rules.a_held_title_is_no_difference(at, result, case, pairs.paired)
   claim rules.a_title_held_throughout_is_no_difference(result, case)
   claim rules.brief_titles_are_found(at, result, case, pairs.paired)
@@ -202,7 +202,7 @@ fn report_on(at: Size, pairs: Pairs, case: Case) -> JobReport {
   proof lemmas.years_agree(job, working)
   proof lemmas.replies_are_about_it(job, working)
   proof lemmas.full_answers_are_graded(job, working, at, pairs)
-  proof lemmas.others_answers_leave_it_unverified(job, working, at, pairs)
+  proof lemmas.others_records_decide_nothing(job, working, at, pairs)
   proof lemmas.a_held_title_is_no_difference(job, working, at, pairs)
   proof lemmas.brief_titles_are_found(job, working, at, pairs)
   proof lemmas.blanks_verify_no_brief_title(job, working, at, pairs)

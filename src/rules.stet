@@ -299,7 +299,7 @@ pub spec fn is_followed(reply: Size, at: Int, job: Job, case: Case, paired: [Lis
 
 // If each of a job's records is an answer about another job that was held at once with it, they say
 // nothing of this one. So it's unverified, unless it has a "no record" that's dated for just it.
-pub spec fn others_answers_leave_it_unverified(
+pub spec fn others_records_decide_nothing(
   at: Int,
   job: JobReport,
   case: Case,
@@ -339,29 +339,29 @@ pub spec fn is_for_another(one: Listed, job: Job, case: Case) -> Bool {
 }
 
 // The positions of any number of replies.
-pub spec data Run { replies: List<Size> }
+pub spec data Chain { replies: List<Size> }
 
 pub spec fn matches(reply: Size, job: Job, case: Case) -> Bool {
   opaque
-  any run: Run {
-    run.replies.has(reply) and match_together(run.replies, job, case)
+  any chain: Chain {
+    chain.replies.has(reply) and match_together(chain.replies, job, case)
   }
 }
 
-// Whether the replies at these positions are records of the job that run one after another from its
-// start to its end, unbroken, and one has its title. There may be just one.
-pub spec fn match_together(run: [Size], job: Job, case: Case) -> Bool {
+// Whether the replies at these positions are records of the job that come one after another from
+// its start to its end, unbroken, and one has its title. There may be just one.
+pub spec fn match_together(chain: [Size], job: Job, case: Case) -> Bool {
   harmless = case.tolerances.harmless_months
-  not run.is_empty()
-    and (every at in run {
+  not chain.is_empty()
+    and (every at in chain {
       at < case.replies.size and may_be_part(case.replies[at], job, case)
     })
-    and run.any(at => has_title(case.replies[at], job, case))
-    and months_apart(case.replies[run[0]], job, :start, case) <= harmless
-    and months_apart(case.replies[run[run.size - 1]], job, :end, case) <= harmless
-    and every i in 1..run.size {
-      case.replies[run[i]].period(case.stated_on)
-        .continues(case.replies[run[i - 1]].period(case.stated_on), harmless)
+    and chain.any(at => has_title(case.replies[at], job, case))
+    and months_apart(case.replies[chain[0]], job, :start, case) <= harmless
+    and months_apart(case.replies[chain[chain.size - 1]], job, :end, case) <= harmless
+    and every i in 1..chain.size {
+      case.replies[chain[i]].period(case.stated_on)
+        .continues(case.replies[chain[i - 1]].period(case.stated_on), harmless)
     }
 }
 

@@ -3,8 +3,8 @@ import json { Json }
 import time { YearMonth }
 import ./cases { Allowance, Case, Explanation, Screening }
 import ./dates { Month, Months }
-import ./evidence { Evidence, Standing, Status }
 import ./references { JobReport }
+import ./screening_evidence { Evidence, Standing, Status }
 import ./screening_lemmas as lemmas { are_unaccounted, is_alike, is_from, is_in_longer }
 import ./screening_rules as rules { Facts }
 

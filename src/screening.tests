@@ -1,4 +1,4 @@
-// The ticket's cases. Each is stated on 2027-01, and its period starts in 2024-02.
+// Each case is stated on 2027-01, and its period starts in 2024-02, unless it says otherwise.
 import ./cases { Job, Reply, Tolerances }
 import ./findings { Grade }
 import ./references { compare }

@@ -1,10 +1,10 @@
 // Proves the rules of screening_rules.stet from the claims of the code that makes the runs.
 import ./cases { Case, Screening }
 import ./dates { Month, Months }
-import ./evidence { Standing }
 import ./references { JobReport }
 import ./rules as job_rules
 import ./screening { Run, Timeline }
+import ./screening_evidence { Standing }
 import ./screening_rules as rules { Facts, number }
 
 pub spec fn are_reports_on(jobs: [JobReport], case: Case) -> Bool {

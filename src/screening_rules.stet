@@ -2,9 +2,9 @@
 import time { YearMonth }
 import ./cases { Case, Explanation, Job, Reply, Screening }
 import ./dates { Cover, Date, End, Month, Months }
-import ./evidence { Status }
 import ./references { JobReport }
 import ./screening { Run, Timeline }
+import ./screening_evidence { Status }
 
 pub spec fn number(month: YearMonth) -> Month { Date.month(month).months().first }
 

@@ -5,12 +5,12 @@ import ./cases { Case, Job, Outcome, Reply, Tolerances }
 import ./dates { Date }
 import ./findings { Finding }
 import ./printing
-import ./promotions { expect_only_titles_to_worsen }
 import ./references { Report, compare }
 import ./samples {
   Company, Length, Title, case_of, date, expect_no_difference, job, job_in_years, record, reply,
   reply_in_years, weights,
 }
+import ./tenure_model { expect_only_titles_to_worsen }
 import ./titles { listed_apart }
 
 type Offset = Int where 0 <= it <= 60

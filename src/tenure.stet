@@ -54,7 +54,7 @@ pub fn shortfall(job: Size, pairs: Pairs, shared: Shared, case: Case) -> Shortfa
   } else {
     answered = pairs.records_of(job).map(index => case.replies[index].cover(case.stated_on).sure)
     waiting = awaited(job, pairs, shared, case.tolerances.harmless_months)
-    time.silence_excuse(with_blanks, answered, waiting, case.tolerances)
+    time.clearing_answer(with_blanks, answered, waiting, case.tolerances)
   }
 
   Shortfall { months, excuse }
@@ -191,12 +191,12 @@ fn awaited(job: Size, pairs: Pairs, shared: Shared, harmless_months: Size) -> Li
 
   stated = pairs.jobs[job]
   own = pairs.replies_of(job).filter(one => not is_undated(one))
-  is_denied = own.any(one => one.denies_placement(stated))
+  is_placement_denied = own.any(one => one.denies_placement(stated))
   undated = pairs.replies.filter(one => {
     is_undated(one)
       and one.is_about(stated)
       and counts(one, :or_no_title, stated)
-      and not (is_denied and one.is_only_on_books(stated))
+      and not (is_placement_denied and one.is_only_on_books(stated))
   })
 
   prove if is_all_answered(job, pairs) { silence.all_answered(stated, own + undated) }
@@ -219,7 +219,7 @@ fn Time.is_too_brief(self, held: [Months], tolerances: Tolerances) -> Bool {
 
 // Says whose answer could clear the title, if anyone's could. `answered` has the months that the
 // job's records surely cover.
-fn Time.silence_excuse(
+fn Time.clearing_answer(
   self,
   held: [Months],
   answered: [Months],

@@ -1,11 +1,11 @@
-// Checks screening on generated cases against a slow model, which is written from the ticket's
+// Checks screening on generated cases against a slow model, which is written from README.md's
 // words. It tries every reading of a year, and takes a difference from the words that are shown.
 import ./cases { Case, Explanation, Job, Outcome, Reply, Screening, Tolerances }
 import ./dates
-import ./evidence { Status }
 import ./findings { Finding }
 import ./references { JobReport, Report, compare }
 import ./samples { Company, Title, case_of, date, explanation, job, record }
+import ./screening_evidence { Status }
 
 // Every case is stated on 2027-03, and its dates fall on both sides of that.
 const present = 2027 * 12 + 2

@@ -1,5 +1,5 @@
-// Checks `title_months` on generated jobs that span promotions. The slow model is written from the
-// ticket's words, and goes through the job a month at a time.
+// Checks `title_months` on generated jobs that span promotions. The slow model is written from
+// README.md's words, and goes through the job a month at a time.
 import ./cases { Case, Job, Reply, TitleGrade, Tolerances }
 import ./findings { Finding }
 import ./printing

@@ -21,9 +21,9 @@ pub table Status | is_accounted_for: Bool {
 pub data Standing { status: Status, sources: List<Size> }
 
 // The case's three lists, with the months that each entry covers worked out once.
-pub type Evidence { jobs: List<Tenure>, replies: List<Answer>, explanations: List<Cover> }
+pub type Evidence { jobs: List<GradedJob>, replies: List<Answer>, explanations: List<Cover> }
 
-data Tenure { cover: Cover, findings: List<Finding> }
+data GradedJob { cover: Cover, findings: List<Finding> }
 
 // `jobs` has the cover of each job that the reply is paired with.
 data Answer { cover: Cover?, jobs: List<Cover> }
@@ -62,7 +62,7 @@ pub fn Evidence.new(case: Case, asked: Screening, jobs: [JobReport]) -> Evidence
   present = case.stated_on.months().last
   covers = jobs.map(job => Cover.new(job.stated.start, job.stated.end, present))
   Evidence {
-    jobs: List.filled_by(jobs.size, at => Tenure {
+    jobs: List.filled_by(jobs.size, at => GradedJob {
       cover: covers[at],
       findings: jobs[at].findings,
     }),
@@ -126,6 +126,6 @@ fn Answer.is_unstated(self, month: Month) -> Bool {
   @jobs.is_empty() and @cover is some(record) and record.sure.has(month)
 }
 
-fn Tenure.is_disputed(self, month: Month) -> Bool {
+fn GradedJob.is_disputed(self, month: Month) -> Bool {
   @cover.sure.has(month) and @findings.any(finding => finding.denies(month))
 }
