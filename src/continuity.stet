@@ -32,8 +32,7 @@ pub fn compare_continuity(dossier: Dossier, ends: [Finding]) -> List<Finding> {
   if rests_on_blank(stated, dated, tolerances) {
     found.push(unconfirmed(:continuity, "no break", "a record leaves a date out"))
   } else if edge_on_blank(dossier) is some(edge) {
-    // The date keeps its own finding, since a year agrees with its months whichever record gives
-    // it.
+    // The date keeps its finding, since a year agrees with its months whichever record gives it.
     note = "only a record with a blank date bears out the {edge.name}"
     found.push(unconfirmed(:continuity, "no break", note))
   }

@@ -80,7 +80,13 @@ fn Pairer.replies_for(self, job: Size, offer: [Size]) -> List<Size> {
   all = positions(@replies.size)
   if not @is_placement_denied(job, offer) { return @completed(job, offer, all) }
   among = all.filter(at => not @replies[at].is_only_on_books(@jobs[job]))
-  @completed(job, @by_dates(job, among), among)
+  found = @by_dates(job, among)
+  prove every at in offer { all[at] == at }
+  prove every at in offer {
+    if @replies[at].denies_placement(@jobs[job]) { among.has(at) and found.has(at) }
+  }
+
+  @completed(job, found, among)
 }
 
 fn Pairer.set_aside_by(self, job: Size, offer: [Size]) -> List<Size> {

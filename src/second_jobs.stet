@@ -2,12 +2,15 @@
 //
 // An employer that confirms a main job may say nothing of a second one beside it. The second job
 // still gets those records by their dates, but they neither verify it nor count against it.
+import ./dates { Month }
 import ./dossiers { Dossier }
 import ./employers
-import ./finding_rules { is_fair }
+import ./entries { Received, Stated }
+import ./finding_rules { are_date_findings, is_fair }
 import ./findings { Finding, unconfirmed }
 import ./pairs { Pairs }
 import ./rules { gives }
+import ./silence
 import ./titles
 
 // Such a job is `denied` if it has a "no record" that's dated, and went to no other job.
@@ -30,6 +33,7 @@ pub fn recognize(job: Size, pairs: Pairs) -> SecondJob? {
 
 // Whether the record lacks this job's title, and matches another that was held at once with it.
 pub fn is_for_another(index: Size, job: Size, pairs: Pairs) -> Bool {
+  proved require index < pairs.replies.size and job < pairs.jobs.size
   proved require pairs.matched.size == pairs.jobs.size
 
   stated = pairs.jobs[job]
@@ -38,6 +42,8 @@ pub fn is_for_another(index: Size, job: Size, pairs: Pairs) -> Bool {
 }
 
 fn is_denied_alone(job: Size, pairs: Pairs) -> Bool {
+  proved require pairs.has_job(job)
+
   pairs.paired[job].any(index => {
     one = pairs.replies[index]
     one.reply.outcome == :no_record and one.has_dates() and not pairs.is_shared(index, job)
@@ -46,6 +52,9 @@ fn is_denied_alone(job: Size, pairs: Pairs) -> Bool {
 
 // All of the job's findings. `on_dates` has those that its records would give its dates.
 pub fn SecondJob.findings(self, dossier: Dossier, on_dates: [Finding]) -> List<Finding> {
+  proved require are_date_findings(on_dates, dossier)
+  claim rules.has_every_part(result) and result.all(finding => is_fair(finding, dossier))
+
   [@employer(dossier)]
     + on_dates.map(date => date.unless(of_other_jobs))
     + [titles.without_comparing(dossier, of_other_jobs)]
@@ -58,6 +67,9 @@ fn SecondJob.employer(self, dossier: Dossier) -> Finding {
 
   if self == :denied {
     rest = dossier.replies.filter(one => not one.is_record())
+    proof open_months_stay_open(
+      dossier.stated, dossier.replies, rest, dossier.tolerances.harmless_months,
+    )
     return employers.without_records(dossier.stated, rest, dossier.tolerances)
   }
 
@@ -77,4 +89,19 @@ pub spec fn is_recognized_as(found: SecondJob?, job: Size, pairs: Pairs) -> Bool
     }
 
   (found is not none) == is_second and if found == :denied { is_denied_alone(job, pairs) }
+}
+
+// A month that's open stays so if the job's records are left out.
+proof fn open_months_stay_open(
+  stated: Stated,
+  replies: [Received],
+  rest: [Received],
+  harmless_months: Size,
+) {
+  require rest == replies.filter(one => not one.is_record())
+  claim every month: Month {
+    if silence.is_open(month, stated, replies, harmless_months) {
+      silence.is_open(month, stated, rest, harmless_months)
+    }
+  }
 }

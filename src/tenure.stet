@@ -93,26 +93,34 @@ fn counts(one: Received, counting: Counting, stated: Stated) -> Bool {
   }
 }
 
-// A record that's shared with a job that follows is left out, since it may give only the last
-// title.
 fn months_under_others(job: Size, pairs: Pairs, case: Case) -> List<Months> {
   proved require is_of(job, pairs, case)
   claim result == rules.months_under_others(job, case.jobs[job], case, pairs.paired)
 
   proof titles_are_as_written(job, pairs, case)
+  prove rules.positions_for(job, case, pairs.paired) == pairs.paired[job]
   prove every index in pairs.paired[job] {
     sharing.is_followed(index, job, pairs)
       == rules.is_followed(index, job, case.jobs[job], case, pairs.paired)
   }
 
+  prove every index in pairs.paired[job] {
+    has_other_title(pairs.replies[index], pairs.jobs[job])
+      == (rules.gives(case.replies[index], :title)
+        and not rules.has_title(case.replies[index], case.jobs[job], case))
+  }
+
+  // A record that's shared with a job that follows may give only the last title.
   pairs.paired[job]
-    .filter(index => {
-      one = pairs.replies[index]
-      one.is_record()
-        and not counts(one, :or_no_title, pairs.jobs[job])
+    .filter(
+      index => has_other_title(pairs.replies[index], pairs.jobs[job])
         and not is_followed(index, job, pairs)
-    })
+    )
     .map(index => case.replies[index].cover(case.stated_on).sure)
+}
+
+fn has_other_title(one: Received, stated: Stated) -> Bool {
+  one.is_record() and one.title is not none and not one.has_title_of(stated)
 }
 
 // The months that could be under other titles once the blanks were filled in.

@@ -142,6 +142,7 @@ fn titles_on(records: [Received]) -> List<Text> {
     if record.reply.given_title() is some(title) { titles.add(title) }
   }
 
+  prove if titles.is_empty() { records.all(record => record.reply.given_title() is none) }
   titles.keys()
 }
 
