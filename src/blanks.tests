@@ -2,10 +2,13 @@
 import ./cases { Case, Job, Reply, Tolerances }
 import ./findings { Field }
 import ./references { compare }
-import ./samples { case_of, job, record }
+import ./samples { Title, case_of, date, job, record }
 
-type Title = clerk | analyst | manager
-type Precision = month | year
+table Precision | is_year: Bool {
+  month         | false
+  year          | true
+}
+
 type Ending = on(Precision) | present
 
 // A negative gap overlaps the job before.
@@ -22,21 +25,14 @@ data Answer { is_from_agency: Bool, title: Title?, blank: Blank, precision: Prec
 
 const career_start = 2023 * 12
 
-fn date(month: Int, precision: Precision) -> Text {
-  match precision {
-    :month => "{month / 12}-{(month % 12 + 1).zero_pad(2)}"
-    :year => "{month / 12}"
-  }
-}
-
 fn jobs_of(stints: [Stint]) -> List<Job> {
   var jobs = List<Job>(), next = career_start
   for stint in stints {
     first = next + stint.gap
     next = first + stint.months
-    end = if stint.end is :on(precision) { date(next - 1, precision) } else { "present" }
+    end = if stint.end is :on(precision) { date(next - 1, precision.is_year) } else { "present" }
     agency = if stint.is_temp { "Hays" } else { "" }
-    jobs.push(job("Acme", stint.title.name, date(first, stint.start), end, agency))
+    jobs.push(job("Acme", stint.title.name, date(first, stint.start.is_year), end, agency))
   }
 
   jobs
@@ -46,7 +42,7 @@ fn jobs_of(stints: [Stint]) -> List<Job> {
 fn dates_around(stints: [Stint], precision: Precision) -> List<Text> {
   first = career_start + stints.sum(stint => min(stint.gap + 1, 0)) - 16
   last = career_start + stints.sum(stint => max(stint.gap + stint.months, 0)) + 16
-  var dates = List.filled_by(last - first + 1, at => date(first + at, precision))
+  var dates = List.filled_by(last - first + 1, at => date(first + at, precision.is_year))
   dates.dedup()
   dates
 }

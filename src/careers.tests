@@ -2,11 +2,10 @@
 import ./cases { Case, Job, Reply, Tolerances }
 import ./dates { Date, Months }
 import ./findings { Grade }
-import ./printing
 import ./references { JobReport, compare }
+import ./reports { expect_no_difference, expect_of, weights }
 import ./samples {
-  Company, Length, Title, case_of, date, job, record, reply, expect_no_difference, job_in_years,
-  reply_in_years, weights,
+  Company, Length, Title, case_of, date, job, job_in_years, record, reply, reply_in_years,
 }
 import ./titles { listed_apart }
 
@@ -145,13 +144,11 @@ fn Truth.is_misled(self, at: Size, one: JobReport) -> Bool {
   blanks > 1 and has_strayed
 }
 
-// Shows the whole report if it fails.
 fn Truth.expect_no_difference(self, case: Case) {
   report = compare(case)
   for at, one in report.jobs {
     is_accused = one.grade is :minor_difference | :major_difference and not @is_misled(at, one)
-    shown = if is_accused { printing.to_text(report) } else { "" }
-    expect shown == ""
+    expect_of(report, not is_accused)
   }
 }
 

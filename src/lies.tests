@@ -3,8 +3,8 @@
 import ./careers { Answer, Career, Move, Role, Span, Truth }
 import ./cases { Case, Job, Reply, TitleGrade, Tolerances }
 import ./findings { Field, Grade, Verdict }
-import ./printing
 import ./references { Report, compare }
+import ./reports { expect_of }
 import ./samples { Length, case_of, date, job_in_years, reply_in_years }
 
 type Slack = Int where 0 <= it <= 8
@@ -45,12 +45,10 @@ fn Lie.new(told: Truth, client: Client, job: Int, field: Field, verdict: Verdict
   Lie { case: Case { ..told.told(), tolerances: client.tolerances() }, job, field, verdict }
 }
 
-// Shows the whole report if it fails.
 fn Lie.expect_found(self, report: Report) {
   findings = report.jobs[@job].findings
   is_found = findings.any(one => one.field == @field and one.verdict == @verdict)
-  shown = if is_found { "" } else { printing.to_text(report) }
-  expect shown == ""
+  expect_of(report, is_found)
 }
 
 fn Lie.expect_found_if_paired(self, record: Int) {

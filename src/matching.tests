@@ -1,8 +1,8 @@
 // A main job that spans promotions, which Acme confirms role by role, and a second job beside it.
 import ./cases { Case, Job, NoRecordGrade, Reply, Tolerances }
 import ./findings { Grade }
-import ./printing
 import ./references { compare }
+import ./reports { expect_of }
 import ./samples { Length, Title, case_of, date, job, record, reply, reply_in_years }
 
 type Slack = Int where 0 <= it <= 3
@@ -47,11 +47,9 @@ fn TwoJobs.case(self) -> Case? {
   Case { ..case_of(jobs, replies), tolerances: Tolerances { harmless_months: @harmless_months } }
 }
 
-// Shows the whole report if it fails.
 fn expect_second(case: Case, grade: Grade) {
   report = compare(case)
-  shown = if report.jobs[1].grade == grade { "" } else { printing.to_text(report) }
-  expect shown == ""
+  expect_of(report, report.jobs[1].grade == grade)
 }
 
 test "a second job that nobody answered about is unverified, however the main job is listed" (

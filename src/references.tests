@@ -1,32 +1,7 @@
 import ./cases { Tolerances }
-import ./findings { Field }
+import ./histories { late_promotion }
+import ./reports { grade_labels, graded, reasons, row }
 import ./samples { case_of, job, record, reply }
-
-// Prints each job's grade, followed by the findings that don't simply agree.
-fn graded(jobs: List<Job>, replies: List<Reply>, tolerances: Tolerances = Tolerances {}) -> Text {
-  report = compare(Case { ..case_of(jobs, replies), tolerances })
-  report.jobs
-    .map(each_job => {
-      notable = each_job.findings.filter(finding => finding.verdict != :agrees)
-      "{each_job.grade.label}"
-        + notable.map(one => ", {one.field.name} {one.verdict.name}").join("")
-    })
-    .join("; ")
-}
-
-// Why a job's unconfirmed findings were left so.
-fn reasons(jobs: List<Job>, replies: List<Reply>, at: Size) -> List<Text> {
-  compare(case_of(jobs, replies)).jobs[at].findings
-    .filter(finding => finding.verdict == :unconfirmed)
-    .map(finding => "{finding.field.name}: {finding.note else ""}")
-}
-
-// The employer's version of one part of a job, and what was found of it.
-fn row(jobs: List<Job>, replies: List<Reply>, at: Size, field: Field) -> Text {
-  found = compare(case_of(jobs, replies)).jobs[at].findings
-  one = found.first_where(finding => finding.field == field) else panic("no such finding")
-  "{one.reported else "-"} | {one.verdict.name}: {one.note else ""}"
-}
 
 fn clerk() -> Job { job("Acme", "Clerk", "2015-03", "2018-06") }
 
@@ -1290,18 +1265,14 @@ fn clerk_then_manager(
   [record("Acme", first, "2012-01", until), record("Acme", second, "2018-01", "2022-12")]
 }
 
-fn grades(jobs: List<Job>, replies: List<Reply>) -> Text {
-  compare(case_of(jobs, replies)).jobs.map(one => one.grade.label).join("; ")
-}
-
 test "the records of a main job's promotion leave an unanswered second job unverified" {
   jobs = manager_and_tutor(each("2010-01", "2016-01"))
-  expect grades(jobs, clerk_then_manager(first: each("Clerk", ""))) == "verified; unverified"
+  expect grade_labels(jobs, clerk_then_manager(first: each("Clerk", ""))) == "verified; unverified"
 }
 
 test "a second job is still compared with a record that isn't part of the main job's run" {
   replies = clerk_then_manager() + [record("Acme", "Cleaner", "2016-01", "2016-12")]
-  expect grades(manager_and_tutor("2016-01"), replies) == "verified; minor difference"
+  expect grade_labels(manager_and_tutor("2016-01"), replies) == "verified; minor difference"
 }
 
 test "records only match a job together if they follow on, and one has its title" {
@@ -1313,7 +1284,7 @@ test "records only match a job together if they follow on, and one has its title
     (clerk_then_manager(second: "Analyst"), "major difference"),
   )
 
-  expect grades(manager_and_tutor(), replies).split_text("; ")[1] == expected
+  expect grade_labels(manager_and_tutor(), replies).split_text("; ")[1] == expected
 }
 
 test "no record of just the second job isn't set aside by the main job's records" {
@@ -1327,7 +1298,7 @@ test "no record of just the second job isn't set aside by the main job's records
 
 // The grades of a Lecturer job that Acme confirms, and a Dean job inside it.
 fn lecturer_and_dean(replies: List<Reply>, agency: Str = "") -> Text {
-  grades(
+  grade_labels(
     [
       job("Acme", "Lecturer", "2012-01", "2022-12"),
       job("Acme", "Dean", "2015-01", "2018-12", agency),
@@ -1378,32 +1349,28 @@ test "a placement stays verified if the record names the client, or the agency d
     (on_books(), reply("Adecco", :no_record, client: "Globex")),
   )
 
-  expect grades([placement()], [kept, denial]) == "verified"
+  expect grade_labels([placement()], [kept, denial]) == "verified"
 }
 
 test "denying one placement changes nothing about the agency's others" {
   jobs: List<Job> = [job("Acme", "Temp", "2020-01", "2023-12", agency: "Hays"), placement()]
-  expect grades(jobs, [on_books("2020-01"), never_placed()]) == "verified; major difference"
-  expect grades(jobs, [on_books(), never_placed()]) == "unverified; major difference"
+  expect grade_labels(jobs, [on_books("2020-01"), never_placed()]) == "verified; major difference"
+  expect grade_labels(jobs, [on_books(), never_placed()]) == "unverified; major difference"
 }
 
 fn clerk_then_director(start: Str = "2012-01", end: Str = "2012-06") -> List<Job> {
   [job("Acme", "Clerk", start, end), job("Acme", "Director", "2012", "2022")]
 }
 
-fn late_director(start: Str = "2012-01") -> List<Reply> {
-  [record("Acme", "Clerk", start, "2022-10"), record("Acme", "Director", "2022-11", "2022-12")]
-}
-
 test "a promotion that's ten years early is a difference, though the first job lies in one year" {
   tolerances = Tolerances { title_months: each(0, 12) }
   expected = "major difference, end major; major difference, start major"
-  expect graded(clerk_then_director(), late_director(), tolerances) == expected
-  report = compare(case_of(clerk_then_director(), late_director()))
+  expect graded(clerk_then_director(), late_promotion(), tolerances) == expected
+  report = compare(case_of(clerk_then_director(), late_promotion()))
   expect report.jobs[0].findings[2].note == "124 months apart"
   expect report.jobs[1].findings[1].note == "119 months apart"
 
-  replies = late_director(each("2012-01", "2012-03", "2012"))
+  replies = late_promotion(each("2012-01", "2012-03", "2012"))
   expect graded(clerk_then_director("2012", "2012"), replies, tolerances) == expected
 }
 
@@ -1413,15 +1380,15 @@ test "a first job that lies in one year is verified if the promotion is true, or
   replies: List<Reply> = each(
     [first, record("Acme", "Director", "2012-07", "2022-12")],
     [record("Acme", "Director", "2012-01", "2022-12")],
-    [first] + late_director("2012-07"),
+    [first] + late_promotion("2012-07"),
   )
 
-  expect grades(jobs, replies) == "verified; verified"
+  expect grade_labels(jobs, replies) == "verified; verified"
 }
 
 test "a short job inside a long one doesn't follow it, and so excuses no title" {
   jobs: List<Job> = [job("Acme", "Director", "2012", "2022"), job("Acme", "Clerk", "2015", "2015")]
-  expect graded(jobs, late_director(), Tolerances { title_months: 12 }).split_text("; ")[0]
+  expect graded(jobs, late_promotion(), Tolerances { title_months: 12 }).split_text("; ")[0]
     == "minor difference, title minor"
 }
 
@@ -1434,14 +1401,14 @@ fn clerk_then_vp() -> List<Reply> {
 }
 
 test "the next job doesn't excuse a title if the employer lists the two jobs apart" {
-  expect grades(then_vp("Director"), clerk_then_vp()) == "unverified; verified"
+  expect grade_labels(then_vp("Director"), clerk_then_vp()) == "unverified; verified"
   expect compare(case_of(then_vp("Director"), clerk_then_vp())).jobs[0].findings.last()?.reported
     == "Clerk"
 }
 
 test "a job before one that lies in its last year is verified by its title, or by one record" {
-  expect grades(then_vp("Clerk"), clerk_then_vp()) == "verified; verified"
-  expect grades(then_vp("Director"), [record("Acme", "VP", "2012-01", "2022-12")])
+  expect grade_labels(then_vp("Clerk"), clerk_then_vp()) == "verified; verified"
+  expect grade_labels(then_vp("Director"), [record("Acme", "VP", "2012-01", "2022-12")])
     == "verified; verified"
 }
 
@@ -1449,9 +1416,9 @@ test "a record with the title of a third job in that year isn't held against the
   jobs = ["Clerk", "Analyst", "VP"].map(title => job("Acme", title, "2022", "2022"))
   last = record("Acme", "VP", "2022-11", "2022-12")
   analyst = record("Acme", "Analyst", "2022-06", "2022-10")
-  expect grades(jobs, [record("Acme", "Analyst", "2022-01", "2022-10"), last])
+  expect grade_labels(jobs, [record("Acme", "Analyst", "2022-01", "2022-10"), last])
     == "verified; verified; verified"
-  expect grades(jobs, [record("Acme", "Porter", "2022-01", "2022-05"), analyst, last])
+  expect grade_labels(jobs, [record("Acme", "Porter", "2022-01", "2022-05"), analyst, last])
     == "unverified; verified; verified"
 }
 
@@ -1469,7 +1436,7 @@ test "the next job at another company has no say in whether a title is excused" 
 test "the report says why one record verifies both jobs of a promotion" {
   replies: List<Reply> = [record("Acme", "Manager", "2015-03", "2021-01")]
   changeover = "harmless: one record spans several stated jobs"
-  expect grades(promoted(), replies) == "verified; verified"
+  expect grade_labels(promoted(), replies) == "verified; verified"
   expect row(promoted(), replies, 0, :end) == "2021-01 | {changeover}"
   expect row(promoted(), replies, 1, :start) == "2015-03 | {changeover}"
   expect row(promoted(), replies, 0, :title)
@@ -1484,7 +1451,7 @@ test "the report says if a title is unconfirmed for a blank date on the next job
   ]
 
   replies: List<Reply> = [record("Acme", "Clerk", "2015-03", "2018-06"), manager_from("2018-06")]
-  expect grades(jobs, replies) == "verified; unverified; unverified"
+  expect grade_labels(jobs, replies) == "verified; unverified; unverified"
   expect row(jobs, replies, 1, :title)
     == "Clerk, then Manager | unconfirmed: the next job's record leaves a date out"
 }
@@ -1496,14 +1463,14 @@ test "the report says if a contradicted title is unconfirmed because another rec
   ]
 
   replies: List<Reply> = [record("Acme", "Analyst", "2015-01", "2020-01"), manager_from("2020-01")]
-  expect grades(jobs, replies) == "unverified; unverified"
+  expect grade_labels(jobs, replies) == "unverified; unverified"
   expect row(jobs, replies, 0, :title)
     == "Analyst, then Manager | unconfirmed: another record is shared with another stated job"
 }
 
 test "a main job's record with no title doesn't confirm the employer of a second job" {
   (jobs, replies) = (manager_and_tutor("2016-01"), clerk_then_manager(first: ""))
-  expect grades(jobs, replies) == "verified; unverified"
+  expect grade_labels(jobs, replies) == "verified; unverified"
   expect row(jobs, replies, 1, :employer)
     == "- | unconfirmed: each record is of another job that was held at the same time"
   expect row(jobs, replies, 1, :title) == "- | unconfirmed: not given"
@@ -1512,13 +1479,13 @@ test "a main job's record with no title doesn't confirm the employer of a second
 test "the report says whether a year or a blank date puts a record in doubt" {
   jobs: List<Job> = [job("Acme", "Clerk", "2015-05", "2015-09")]
   in_years: List<Reply> = [record("Hays", "Clerk", "2015", "2017-11", client: "Acme")]
-  expect grades(jobs, in_years) == "unverified"
+  expect grade_labels(jobs, in_years) == "unverified"
   expect row(jobs, in_years, 0, :employer) == "Acme via Hays | harmless: placed by an agency"
   expect row(jobs, in_years, 0, :end)
     == "2017-11 | unconfirmed: a date is only a year, so the record may not be about this job"
 
   no_end: List<Reply> = [record("Hays", "Clerk", "2010", "", client: "Acme")]
-  expect grades(jobs, no_end) == "unverified"
+  expect grade_labels(jobs, no_end) == "unverified"
   expect row(jobs, no_end, 0, :start)
     == "2010 | unconfirmed: the record leaves a date out, and may not be about this job"
 }

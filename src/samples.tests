@@ -1,9 +1,6 @@
 // Short ways to write jobs and replies in tests. An empty text is a field that was left out.
 import ./cases { Case, Explanation, Job, Outcome, Reply }
 import ./dates { Date, End }
-import ./findings { Grade }
-import ./printing
-import ./references { compare }
 
 // Generated cases draw on just a few values, so that their jobs and replies often meet.
 pub type Company = acme | globex
@@ -91,21 +88,4 @@ pub fn case_of(jobs: List<Job>, replies: List<Reply>) -> Case {
     company_aliases: [["Facebook", "Meta"]],
     equivalent_titles: [["Developer", "Programmer"]],
   }
-}
-
-fn weight(grade: Grade) -> Int {
-  match grade {
-    :verified | :unverified => 0
-    :minor_difference => 1
-    :major_difference => 2
-  }
-}
-
-// How bad each job's difference is, from 0 for none to 2 for a major one.
-pub fn weights(case: Case) -> List<Int> { compare(case).jobs.map(one => weight(one.grade)) }
-
-// Shows the whole report if it fails.
-pub fn expect_no_difference(case: Case) {
-  shown = if weights(case).any(one => one > 0) { printing.to_text(compare(case)) } else { "" }
-  expect shown == ""
 }

@@ -1,7 +1,7 @@
 // Each case is stated on 2027-01, and its period starts in 2024-02, unless it says otherwise.
 import ./cases { Job, Reply, Tolerances }
-import ./findings { Grade }
 import ./references { compare }
+import ./reports { grades }
 import ./samples { case_of, explanation, job, record, reply }
 
 fn screened(
@@ -26,8 +26,6 @@ fn runs(case: Case) -> List<Text> {
   lines.push(if timeline.complete { "complete" } else { "incomplete" })
   lines
 }
-
-fn grades(case: Case) -> List<Grade> { compare(case).jobs.map(one => one.grade) }
 
 fn two_jobs(left: Str, joined: Str) -> List<Job> {
   [job("Acme", "Clerk", "2020-01", left), job("Globex", "Analyst", joined, "present")]

@@ -1,8 +1,8 @@
 // One job, one request about it that went unanswered, and any answers from the same employer.
 import ./cases { Case, Job, Reply, Tolerances }
 import ./findings { Finding }
-import ./printing
 import ./references { compare }
+import ./reports { expect_of }
 import ./samples { Length, Title, case_of, date, job, record, reply }
 
 type Offset = Int where -6 <= it <= 40
@@ -50,8 +50,7 @@ test "no month that was refused is held against a job, unless it's answered or a
   for month in refused {
     if inquiry.answers.any(answer => answer.span.has(month)) { continue }
     is_denied = report.jobs[0].findings.any(finding => finding.denies(origin + month))
-    shown = if is_denied { printing.to_text(report) } else { "" }
-    expect shown == ""
+    expect_of(report, not is_denied)
   }
 }
 

@@ -6,9 +6,9 @@ import ./dates { Date }
 import ./findings { Finding }
 import ./printing
 import ./references { Report, compare }
+import ./reports { expect_no_difference, grades, weights }
 import ./samples {
-  Company, Length, Title, case_of, date, expect_no_difference, job, job_in_years, record, reply,
-  reply_in_years, weights,
+  Company, Length, Title, case_of, date, job, job_in_years, record, reply, reply_in_years,
 }
 import ./tenure_model { expect_only_titles_to_worsen }
 import ./titles { listed_apart }
@@ -143,8 +143,7 @@ test "the order of the replies doesn't change a grade" (
   jobs: List<Sketch>,
   replies: List<ReplySketch>,
 ) {
-  expect compare(sketched(jobs, replies.reversed())).jobs.map(one => one.grade)
-    == compare(sketched(jobs, replies)).jobs.map(one => one.grade)
+  expect grades(sketched(jobs, replies.reversed())) == grades(sketched(jobs, replies))
 }
 
 // Jobs that are stated alike in every way may swap their reports, so those are counted.

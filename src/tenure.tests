@@ -1,5 +1,6 @@
 import ./cases { Job, Outcome, Reply, Screening }
 import ./dates { Date }
+import ./histories { late_promotion }
 import ./references { compare }
 import ./samples { case_of, job, record, reply }
 
@@ -17,17 +18,14 @@ fn outcome(case: Case) -> Text {
     .join("; ")
 }
 
-fn graded(jobs: List<Job>, replies: List<Reply>, tolerances: Tolerances = a_year) -> Text {
+// The same, if the client asks for a year in each title unless the test says otherwise.
+fn measured(jobs: List<Job>, replies: List<Reply>, tolerances: Tolerances = a_year) -> Text {
   outcome(Case { ..case_of(jobs, replies), tolerances })
 }
 
 fn acme(title: Str, start: Str, end: Str) -> Reply { record("Acme", title, start, end) }
 
 fn director() -> Job { job("Acme", "Director", "2012-01", "2022-12") }
-
-fn late_promotion() -> List<Reply> {
-  [acme("Clerk", "2012-01", "2022-10"), acme("Director", "2022-11", "2022-12")]
-}
 
 test "a title that was only held at the very end is a difference, beside all the titles" {
   case = Case { ..case_of([director()], late_promotion()), tolerances: a_year }
@@ -38,23 +36,23 @@ test "a title that was only held at the very end is a difference, beside all the
 }
 
 test "the client chooses how long is enough, and how much too little weighs" {
-  expect graded([director()], late_promotion(), Tolerances { ..a_year, different_title: :major })
+  expect measured([director()], late_promotion(), Tolerances { ..a_year, different_title: :major })
     == "major difference, major: held for 2 months"
-  expect graded([director()], late_promotion(), Tolerances { title_months: 3 })
+  expect measured([director()], late_promotion(), Tolerances { title_months: 3 })
     == "minor difference, minor: held for 2 months"
-  expect graded([director()], late_promotion(), Tolerances { title_months: each(0, 2) })
+  expect measured([director()], late_promotion(), Tolerances { title_months: each(0, 2) })
     == "verified"
-  expect graded([director()], late_promotion(), Tolerances {}) == "verified"
+  expect measured([director()], late_promotion(), Tolerances {}) == "verified"
 }
 
-fn promoted(last_as_clerk: Str, first_as_director: Str) -> Text {
-  graded(
+fn promoted_on(last_as_clerk: Str, first_as_director: Str) -> Text {
+  measured(
     [director()],
     [acme("Clerk", "2012-01", last_as_clerk), acme("Director", first_as_director, "2022-12")],
   )
 }
 
-test promoted {
+test promoted_on {
   "2021-12", "2022-01"       => "verified"
   "2022-01", "2022-02"       => "minor difference, minor: held for 11 months"
   "2022-11", "2022-12"       => "minor difference, minor: held for 1 month"
@@ -82,20 +80,20 @@ test "a title that was held for the whole of a short job is no difference" {
     job("Acme", "Clerk", "2012-01", "2022-10"),
     job("Acme", "Director", "2022-11", "2022-12"),
   ]
-  expect graded(jobs, late_promotion()) == "verified; verified"
+  expect measured(jobs, late_promotion()) == "verified; verified"
 
   // Nor does it matter what else was held at the same time.
   both: List<Reply> = [acme("Director", "2022-01", "2022-06"), acme("Tutor", "2022-01", "2022-06")]
-  expect graded([job("Acme", "Director", "2022-01", "2022-06")], both) == "verified"
+  expect measured([job("Acme", "Director", "2022-01", "2022-06")], both) == "verified"
 }
 
 test "a harmless time under another title is no difference" {
   stated = job("Acme", "Manager", "2020-01", "2020-06")
   one: List<Reply> = [acme("Trainee", "2020-01", "2020-01"), acme("Manager", "2020-02", "2020-06")]
   two: List<Reply> = [acme("Trainee", "2020-01", "2020-02"), acme("Manager", "2020-03", "2020-06")]
-  expect graded([stated], one) == "verified"
-  expect graded([stated], two) == "minor difference, minor: held for 4 months"
-  expect graded([stated], two, Tolerances { ..a_year, harmless_months: 2 }) == "verified"
+  expect measured([stated], one) == "verified"
+  expect measured([stated], two) == "minor difference, minor: held for 4 months"
+  expect measured([stated], two, Tolerances { ..a_year, harmless_months: 2 }) == "verified"
 }
 
 test "a senior title counts as another, like a junior one" {
@@ -103,7 +101,7 @@ test "a senior title counts as another, like a junior one" {
     acme("Clerk", "2012-01", "2012-03"),
     acme("Director", "2012-04", "2022-12"),
   ]
-  expect graded([job("Acme", "Clerk", "2012-01", "2022-12")], replies)
+  expect measured([job("Acme", "Clerk", "2012-01", "2022-12")], replies)
     == "minor difference, minor: held for 3 months"
 }
 
@@ -112,11 +110,11 @@ test "only the job's own months count" {
     acme("Clerk", "2012-01", "2022-01"),
     acme("Director", "2022-02", "2023-01"),
   ]
-  expect graded([director()], replies) == "minor difference, minor: held for 11 months"
+  expect measured([director()], replies) == "minor difference, minor: held for 11 months"
 }
 
 test "a job in years has the title in each month that it may, and others in those that it must" {
-  expect graded([job("Acme", "Director", "2012", "2022")], late_promotion())
+  expect measured([job("Acme", "Director", "2012", "2022")], late_promotion())
     == "minor difference, minor: held for 2 months"
 
   // This job may have begun with the promotion.
@@ -124,7 +122,7 @@ test "a job in years has the title in each month that it may, and others in thos
     acme("Clerk", "2022-01", "2022-10"),
     acme("Director", "2022-11", "2022-12"),
   ]
-  expect graded([job("Acme", "Director", "2022", "2022-12")], replies) == "verified"
+  expect measured([job("Acme", "Director", "2022", "2022-12")], replies) == "verified"
 }
 
 fn current(end: Str) -> Case {
@@ -164,18 +162,18 @@ test "a record that's shared with the next job isn't time under another title" {
     shared,
   ]
 
-  expect graded(jobs, replies) == "minor difference, minor: held for 1 month; verified"
+  expect measured(jobs, replies) == "minor difference, minor: held for 1 month; verified"
 }
 
 test "a title that was never held is still just a different one" {
-  expect graded([director()], [acme("Clerk", "2012-01", "2022-12")])
+  expect measured([director()], [acme("Clerk", "2012-01", "2022-12")])
     == "minor difference, minor: a different title"
 }
 
 // The years between these two records are told of only by the ones that are given.
 fn between(replies: List<Reply>) -> Text {
   ends: List<Reply> = [acme("Clerk", "2012-01", "2015-12"), acme("Director", "2022-11", "2022-12")]
-  graded([director()], ends + replies)
+  measured([director()], ends + replies)
 }
 
 test "a blank or withheld title isn't held against one that it could make long enough" {
@@ -193,25 +191,25 @@ test "a blank or withheld title isn't held against one that it could make long e
 test "months with no title may have been spent under another, so they verify no brief title" {
   blank = each("", "Withheld")
   late: List<Reply> = [acme(blank, "2012-01", "2022-10"), acme("Director", "2022-11", "2022-12")]
-  expect graded([director()], late)
+  expect measured([director()], late)
     == "unverified, unconfirmed: another record leaves the title out"
-  expect graded([director()], late, Tolerances {}) == "verified"
+  expect measured([director()], late, Tolerances {}) == "verified"
 
   // A year as Director is enough, and a title that no record has isn't measured.
   early: List<Reply> = [acme(blank, "2012-01", "2021-12"), acme("Director", "2022-01", "2022-12")]
-  expect graded([director()], early) == "verified"
-  expect graded([director()], [acme(blank, "2012-01", "2022-12")])
+  expect measured([director()], early) == "verified"
+  expect measured([director()], [acme(blank, "2012-01", "2022-12")])
     == "verified, unconfirmed: not given"
 }
 
 test "a blank date verifies no title that it could make too brief" {
   jobs: List<Job> = [job("Acme", "Manager", "2020-01", "2020-08")]
   dated: List<Reply> = [acme("Clerk", "2020-02", "2020-02"), acme("Manager", "2020-03", "2020-08")]
-  expect graded(jobs, dated + [acme("Trainee", "2020-01", "")])
+  expect measured(jobs, dated + [acme("Trainee", "2020-01", "")])
     == "unverified, unconfirmed: another record leaves a date out"
 
   // Whenever this one ended, it had none of the months that the title lacks.
-  expect graded(jobs, dated + [acme("Tutor", "2020-03", "")]) == "verified"
+  expect measured(jobs, dated + [acme("Tutor", "2020-03", "")]) == "verified"
 }
 
 test "an unanswered request isn't held against a title that it could make long enough" {
@@ -239,7 +237,7 @@ test "the stated employer's answer is awaited, even if the case has no request t
     record("Hays", "Director", "2012-07", "2012-08", "Acme"),
   ]
 
-  expect graded([director()], replies)
+  expect measured([director()], replies)
     == "unverified, unconfirmed: Acme hasn't answered for this time"
 }
 
@@ -251,19 +249,19 @@ test "months that nobody is awaited for don't count toward the title" {
 test "a blank date neither shortens a title nor verifies it" {
   clerk = acme("Clerk", "2012-01", "2022-10")
   open = "unverified, unconfirmed: its record leaves a date out"
-  expect graded([director()], [clerk, acme("Director", "", each("", "2022-12"))]) == open
-  expect graded([director()], late_promotion() + [acme("Director", "", each("", "2022-12"))])
+  expect measured([director()], [clerk, acme("Director", "", each("", "2022-12"))]) == open
+  expect measured([director()], late_promotion() + [acme("Director", "", each("", "2022-12"))])
     == open
 
   // Whenever this one ended, it had just two of the job's months.
-  expect graded([director()], [clerk, acme("Director", "2022-11", "")])
+  expect measured([director()], [clerk, acme("Director", "2022-11", "")])
     == "minor difference, minor: held for 2 months"
 }
 
 test "a blank date makes no difference of the months that it may put under another title" {
   clerk = each(acme("Clerk", "2012-01", ""), acme("Clerk", "", "2022-10"), acme("Clerk", "", ""))
   strict = Tolerances { ..a_year, harmless_months: 0 }
-  expect graded([director()], [clerk, acme("Director", "2022-11", "2022-12")], strict)
+  expect measured([director()], [clerk, acme("Director", "2022-11", "2022-12")], strict)
     == "unverified, unconfirmed: another record leaves a date out"
 }
 
@@ -276,8 +274,8 @@ test "a record with no dates may have the months that a job lacks, even if it we
     acme("Director", "2023-01", "2023-06"),
   ]
 
-  expect graded(jobs, replies) == "minor difference, minor: held for 2 months; verified"
-  expect graded(jobs, replies + [acme(each("Director", ""), "", "")])
+  expect measured(jobs, replies) == "minor difference, minor: held for 2 months; verified"
+  expect measured(jobs, replies + [acme(each("Director", ""), "", "")])
     == "unverified, unconfirmed: Acme hasn't answered for this time; verified"
 }
 
@@ -294,6 +292,6 @@ test "a blank date in the next job doesn't verify a brief title by making it sha
     record("Hays", "Analyst", "2026-10", "2027-01", "Acme"),
   ]
 
-  expect graded(jobs, replies)
+  expect measured(jobs, replies)
     .starts_with("unverified, unconfirmed: another record leaves a date out;")
 }

@@ -2,8 +2,8 @@
 // README.md's words, and goes through the job a month at a time.
 import ./cases { Case, Job, Reply, TitleGrade, Tolerances }
 import ./findings { Finding }
-import ./printing
 import ./references { JobReport, compare }
+import ./reports { expect_of }
 import ./samples { Title, case_of, date, job, job_in_years, record, reply_in_years }
 
 const present = 2027 * 12
@@ -137,14 +137,12 @@ fn Loss.applied(self, reply: Reply) -> Reply {
   }
 }
 
-// Shows the whole report if it fails.
 fn expect_not_too_brief(case: Case) {
   report = compare(case)
   is_brief = title_of(report.jobs[0]) is some(title)
     and title.verdict.is_discrepancy
     and (title.note else "").starts_with("held for")
-  shown = if is_brief { printing.to_text(report) } else { "" }
-  expect shown == ""
+  expect_of(report, not is_brief)
 }
 
 test "no blank, year or refusal makes a title too brief" (
@@ -213,8 +211,7 @@ fn expect_not_verified(case: Case, was: JobReport) {
   has_title =
     one.replies.any(listed => listed.reply.title is some(title) and (title == "clerk") == is_clerk)
   is_wrong = has_title and indexes_of(one) == indexes_of(was) and one.grade == :verified
-  shown = if is_wrong { printing.to_text(report) } else { "" }
-  expect shown == ""
+  expect_of(report, not is_wrong)
 }
 
 test "a job stays verified just if no title in place of a blank would make its own too brief" (
