@@ -1,9 +1,10 @@
-import ./cases { Tolerances }
-import ./histories { late_promotion }
+import ./cases { Job, Reply, Tolerances }
+import ./findings { Grade }
+import ./histories {
+  clerk, clerk_until_2022, late_promotion, manager_from, promoted, promoted_soon, taken_on, temping,
+}
 import ./reports { grade_labels, graded, reasons, row }
 import ./samples { case_of, job, record, reply }
-
-fn clerk() -> Job { job("Acme", "Clerk", "2015-03", "2018-06") }
 
 test "other names for the company and the title are harmless" {
   expect graded([clerk()], [record("Acme", "Clerk", "2015-03-31", "2018-06-01")]) == "verified"
@@ -139,11 +140,6 @@ test "a break shows its months" {
   expect report.jobs[0].findings[3].reported == "no record for 2016-07 to 2016-12"
 }
 
-// The first months of clerk(), before Acme took the candidate on.
-fn temping() -> Reply { record("Hays", "Temp", "2015-03", "2015-11", client: "Acme") }
-
-fn taken_on() -> Reply { record("Acme", "Clerk", "2015-12", "2018-06") }
-
 test "a temp who was taken on is verified by the two employers together" {
   expect graded([clerk()], [temping(), taken_on()]) == "verified, employer harmless, title harmless"
 }
@@ -229,10 +225,6 @@ test "a field that one of several records leaves out isn't judged by the others"
     [clerk()],
     [record("Acme", "Porter", "2015-03", "2015-11"), record("Acme", "", "2015-12", "2018-06")],
   ) == "unverified, title unconfirmed"
-}
-
-fn promoted() -> List<Job> {
-  [job("Acme", "Clerk", "2015-03", "2018-06"), job("Acme", "Manager", "2018-07", "2021-01")]
 }
 
 test "one record verifies promotions that were stated as separate jobs" {
@@ -398,8 +390,6 @@ fn graded_sharing(jobs: List<Job>, shared: Reply) -> Text {
 fn analyst_then_manager(start: Str = "2019-03", end: Str = "present") -> List<Job> {
   [job("Acme", "Analyst", start, "2022-05"), job("Acme", "Manager", "2022-06", end)]
 }
-
-fn manager_from(start: Str) -> Reply { record("Acme", "Manager", start, "") }
 
 test "a record with no end is shared with the job before a promotion" {
   expect graded_sharing(analyst_then_manager(), manager_from("2019-03"))
@@ -740,10 +730,6 @@ test "a year in the next job doesn't verify a title that the job's own record co
       record("Acme", "Clerk", "2017", "2020"),
     ],
   ).split_text("; ")[0] == "unverified, employer harmless, title unconfirmed"
-}
-
-fn promoted_soon(agency: Str = "") -> List<Job> {
-  [job("Acme", "Clerk", "2015-03", "2016-06", agency), job("Acme", "Manager", "2016-07", "2021-01")]
 }
 
 test "a temp who is taken on and soon promoted shares the company's one record" {
@@ -1184,8 +1170,6 @@ test "an answer about a few months doesn't cancel a refusal about years" {
     ],
   ) == "unverified, end unconfirmed, continuity unconfirmed, title harmless"
 }
-
-fn clerk_until_2022() -> Job { job("Acme", "Clerk", "2015-01", "2022-12") }
 
 fn clerk_until_2018() -> Reply { record("Acme", "Clerk", "2015-01", "2018-12") }
 
