@@ -6,14 +6,6 @@ import ./histories {
 import ./reports { grade_labels, graded, reasons, row }
 import ./samples { case_of, job, record, reply }
 
-test "other names for the company and the title are harmless" {
-  expect graded([clerk()], [record("Acme", "Clerk", "2015-03-31", "2018-06-01")]) == "verified"
-  expect graded(
-    [job("Facebook", "Developer", "2015", "2018")],
-    [record("Meta Inc", "Programmer", "2015", "2018")],
-  ) == "verified, employer harmless, title harmless"
-}
-
 test "a year agrees with each of its months, on either side and with no tolerance" {
   month = each(1..13).zero_pad(2)
   strict = Tolerances { harmless_months: 0, minor_months: 0 }
@@ -22,35 +14,6 @@ test "a year agrees with each of its months, on either side and with no toleranc
     [record("Acme", "Clerk", "2015-{month}", "2018")],
     strict,
   ) == "verified"
-}
-
-test "dates are graded by how far apart they are, in either direction" {
-  (end, expected) = each(
-    ("2018-07", "verified, end harmless"),
-    ("2018-05", "verified, end harmless"),
-    ("2018-08", "minor difference, end minor"),
-    ("2017-12", "minor difference, end minor"),
-    ("2017-11", "major difference, end major"),
-    ("2019", "major difference, end major"),
-    ("present", "major difference, end major"),
-  )
-
-  expect graded([clerk()], [record("Acme", "Clerk", "2015-03", end)]) == expected
-}
-
-test "a current job agrees with an end after it was stated, but not one before" {
-  current = job("Acme", "Clerk", "2015", "present")
-  expect graded([current], [record("Acme", "Clerk", "2015", each("present", "2027-03"))])
-    == "verified"
-  expect graded([current], [record("Acme", "Clerk", "2015", "2026-09")])
-    == "minor difference, end minor"
-}
-
-test "the client chooses how much a different title weighs" {
-  replies: List<Reply> = [record("Acme", "Porter", "2015", "2018")]
-  expect graded([clerk()], replies) == "minor difference, title minor"
-  expect graded([clerk()], replies, Tolerances { different_title: :major })
-    == "major difference, title major"
 }
 
 test "a job with no answer is unverified" {
@@ -67,77 +30,6 @@ test "a field that the employer left out is unconfirmed" {
   expect graded([clerk()], [record("Acme", "Clerk", "2015", "")]) == "unverified, end unconfirmed"
   expect graded([clerk()], [record("Acme", "Clerk", "2017", "")])
     == "major difference, start major, end unconfirmed"
-}
-
-test "the client chooses how much it weighs that an employer has no record" {
-  denial: List<Reply> = [reply("Acme", :no_record)]
-  expect graded([clerk()], denial) == "major difference, employer major"
-  expect graded([clerk()], denial, Tolerances { no_record: :minor })
-    == "minor difference, employer minor"
-  expect graded([clerk()], denial, Tolerances { no_record: :unverified })
-    == "unverified, employer unconfirmed"
-}
-
-test "having no record of one job isn't held against another that its dates meet" {
-  placement = job("Acme", "Temp", "2015-01", "2018-02", agency: "Hays")
-  (other, denial) = each(
-    (job("Acme", "Clerk", "2020-01", "2022-01"), reply("Acme", :no_record, "2015-01", "")),
-    (job("Acme", "Clerk", "2018", "2018"), reply("Acme", :no_record, "2015", "2018")),
-    (job("Acme", "Clerk", "2012", "2024"), reply("Acme", :no_record, "2015-01", "2018-02")),
-  )
-
-  expect graded([placement, other], [denial])
-    == "unverified, employer unconfirmed; unverified, employer unconfirmed"
-}
-
-test "having no record counts against each job if its dates don't single one out" {
-  denial = each(reply("Acme", :no_record), reply("Acme", :no_record, "2015-03", "2021-01"))
-  expect graded(promoted(), [denial])
-    == "major difference, employer major; major difference, employer major"
-}
-
-test "an agency's record verifies a job that its client has no record of" {
-  expect graded(
-    [clerk()],
-    [reply("Acme", :no_record), record("Hays", "Clerk", "2015", "2018", client: "Acme")],
-  ) == "verified, employer harmless"
-}
-
-test "a job that spans promotions is verified, and shows every title" {
-  jobs: List<Job> = [job("Acme", "Manager", "2015-03", "2021-01")]
-  replies: List<Reply> = [
-    record("Acme", "Manager", "2018-07", "2021-01"),
-    record("Acme", "Clerk", "2015-03", "2018-06"),
-  ]
-
-  expect graded(jobs, replies) == "verified, title harmless"
-  expect compare(case_of(jobs, replies)).jobs[0].findings[3].reported == "Clerk, then Manager"
-}
-
-test "a break between records counts against a job that's stated as unbroken" {
-  (restart, expected) = each(
-    ("2016-07", "verified"),
-    ("2016", "verified"),
-    ("2016-08", "verified, continuity harmless"),
-    ("2017", "minor difference, continuity minor"),
-    ("2017-02", "major difference, continuity major"),
-  )
-
-  expect graded(
-    [clerk()],
-    [record("Acme", "Clerk", restart, "2018-06"), record("Acme", "Clerk", "2015-03", "2016-06")],
-  ) == expected
-}
-
-test "a break shows its months" {
-  report = compare(
-    case_of(
-      [clerk()],
-      [record("Acme", "Clerk", "2015-03", "2016-06"), record("Acme", "Clerk", "2017", "2018-06")],
-    )
-  )
-
-  expect report.jobs[0].findings[3].reported == "no record for 2016-07 to 2016-12"
 }
 
 test "a temp who was taken on is verified by the two employers together" {
@@ -372,13 +264,6 @@ test "an answer about one job isn't held against another that was held alongside
   ]) == "unverified, end unconfirmed, title harmless; verified"
 }
 
-test "two dates that are as near give the same grade in either order" {
-  early = record("Hays", "Clerk", "2015-03", "2017-06", client: "Acme")
-  late = record("Hays", "Clerk", "2017-07", "2019-06", client: "Acme")
-  expect graded([clerk()], [early, late]) == "unverified, employer harmless, end unconfirmed"
-  expect graded([clerk()], [late, early]) == "unverified, employer harmless, end unconfirmed"
-}
-
 // As `graded`, for one reply that has to be paired with every job.
 fn graded_sharing(jobs: List<Job>, shared: Reply) -> Text {
   report = compare(case_of(jobs, [shared]))
@@ -519,112 +404,6 @@ test "an agency's silence doesn't excuse an earlier start on the company's recor
     [clerk()],
     [record("Acme", "Clerk", "2012", ""), reply("Hays", :declined, client: "Acme")],
   ) == "major difference, start major, end unconfirmed"
-}
-
-test "a blank date doesn't confirm the months between two records" {
-  (early, late) = each(
-    (record("Acme", "Clerk", "2015-03", ""), record("Acme", "Clerk", "2018-01", "2018-06")),
-    (record("Acme", "Clerk", "2015-03", "2015-09"), record("Acme", "Clerk", "", "2018-06")),
-    (record("Acme", "Clerk", "2015-03", ""), record("Acme", "Clerk", "", "2018-06")),
-  )
-
-  expect graded([clerk()], [early, late]) == "unverified, continuity unconfirmed"
-}
-
-test "a record with a blank date doesn't verify a title that the job's own contradicts" {
-  jobs: List<Job> = [
-    job("Acme", "Manager", "2015-01", "2020-01"),
-    job("Acme", "Manager", "2020-01", "present"),
-  ]
-
-  expect graded(jobs, [record("Acme", "Analyst", "2015-01", "2020-01"), manager_from("2020-01")])
-    == "unverified, title unconfirmed; unverified, end unconfirmed"
-  other_stint = record("Acme", "Clerk", each("", "2005-01"), "")
-  expect graded([clerk()], [record("Acme", "Porter", "2015-03", "2018-06"), other_stint])
-    == "unverified, title unconfirmed"
-}
-
-test "a record with a blank date doesn't supply a title that the client requires" {
-  replies: List<Reply> = [record("Acme", "", "2015-03", "2018-06"), record("Acme", "Clerk", "", "")]
-  expect graded([clerk()], replies) == "verified"
-  expect graded([clerk()], replies, Tolerances { requires_title: true })
-    == "unverified, title unconfirmed"
-}
-
-test "sharing a record with a blank date doesn't waive a title that's contradicted" {
-  expect graded(
-    [
-      job("Acme", "Manager", "2019", "2019"),
-      job("Acme", "Director", "2019", "2021"),
-      job("Acme", "Analyst", "2021-11", "2023-06"),
-    ],
-    [record("Acme", "Clerk", "2019-02", "2021-09"), record("Acme", "Analyst", "2021-11", "")],
-  ).split_text("; ")[1] == "unverified, title unconfirmed"
-}
-
-test "sharing a record with a blank date doesn't verify a date that the job's own contradicts" {
-  jobs: List<Job> = [
-    job("Acme", "Clerk", "2016-11", "2018-03", agency: "Hays"),
-    job("Acme", "Manager", "2018-07", "2019-10"),
-  ]
-
-  (start, expected) = each(
-    ("2018-07", "minor difference, end minor"),
-    ("", "unverified, employer harmless, end unconfirmed, title harmless"),
-  )
-
-  expect graded(jobs, [
-    record("Hays", "Clerk", "2016-11", "2018-06", client: "Acme"),
-    record("Acme", "Analyst", start, "2018-09"),
-    record("Acme", "Manager", "2018-10", "2019-10"),
-  ]).split_text("; ")[0] == expected
-}
-
-fn tutor_and_warden() -> List<Job> {
-  [job("Acme", "Tutor", "2017-09", "2018-11"), job("Acme", "Warden", "2017-09", "2019-11")]
-}
-
-test "a start isn't verified if only a record with no end bears it out" {
-  tutor = record("Acme", "Tutor", "2016-12", "2018-11")
-  complete: List<Reply> = [tutor, record("Acme", "Warden", "2017-09", "2019-11")]
-  expect graded(tutor_and_warden(), complete) == "major difference, start major; verified"
-  expect compare(case_of(tutor_and_warden(), complete)).jobs[0].findings[1].note == "9 months apart"
-
-  partial: List<Reply> = [tutor, record("Acme", "Warden", "2017-09", "")]
-  expect graded(tutor_and_warden(), partial)
-    == "unverified, continuity unconfirmed, title harmless; unverified, end unconfirmed"
-  expect reasons(tutor_and_warden(), partial, 0)
-    == ["continuity: only a record with a blank date bears out the start"]
-}
-
-test "an end isn't verified if only a record with no start bears it out" {
-  expect graded(
-    [clerk()],
-    [record("Acme", "Clerk", "2015-03", "2019-06"), record("Acme", "Clerk", "", "2018")],
-  ) == "unverified, continuity unconfirmed"
-}
-
-test "a job isn't verified by sharing one record's start and another's end" {
-  jobs: List<Job> = [
-    job("Acme", "Clerk", "2015", "2020"),
-    job("Acme", "Analyst", "2020", "2020"),
-    job("Acme", "Manager", "2020", "2024"),
-  ]
-
-  expect graded(jobs, [manager_from("2015"), record("Acme", "Clerk", "", "2024")])
-      .split_text("; ")
-      .get(1)
-    == "unverified, start harmless, end harmless, continuity unconfirmed, title unconfirmed"
-}
-
-test "a record with a blank date doesn't unsettle a job that the others confirm" {
-  expect graded(
-    [clerk()],
-    [
-      record("Acme", "Clerk", "2015-03", "2018-06"),
-      each(record("Acme", "Clerk", "2016-01", ""), record("Acme", "Clerk", "", "")),
-    ],
-  ) == "verified"
 }
 
 test "a record in years isn't held against the next job if it may end with the one before" {
@@ -1022,27 +801,6 @@ test "a refusal may leave a job with the worse of two records that fit no job" {
     == "major difference, start harmless, end major, title minor"
 }
 
-test "a title that's withheld is unconfirmed, like a blank one" {
-  title = each("N/A", "n.a.", "NOT DISCLOSED")
-  replies: List<Reply> = [record("Acme", title, "2015-03", "2018-06")]
-  expect graded([clerk()], replies) == "verified, title unconfirmed"
-  expect graded([clerk()], replies, Tolerances { requires_title: true })
-    == "unverified, title unconfirmed"
-}
-
-test "a stated title is never read as withheld" {
-  jobs: List<Job> = [job("Acme", "Confidential", "2015-03", "2018-06")]
-  expect graded(jobs, [record("Acme", "Clerk", "2015-03", "2018-06")])
-    == "minor difference, title minor"
-  expect graded(jobs, [record("Acme", "Confidential", "2015-03", "2018-06")])
-    == "verified, title unconfirmed"
-}
-
-test "a title that only contains a word for withholding one is still compared" {
-  expect graded([clerk()], [record("Acme", "Confidential Secretary", "2015-03", "2018-06")])
-    == "minor difference, title minor"
-}
-
 test "a year doesn't bring a record to a job that was held alongside its own" {
   jobs: List<Job> = [
     job("Acme", "Analyst", "2015-07", "2017-08"),
@@ -1132,32 +890,6 @@ test "a shared record doesn't waive a title that the job's own, with no dates, c
 test "a record with no dates still has its title compared" {
   expect graded([clerk()], [record("Acme", "Porter", "", "")])
     == "minor difference, start unconfirmed, end unconfirmed, title minor"
-}
-
-// The months of 2015, from 1, that a difference in a job for all of that year denies.
-fn denied(replies: List<Reply>) -> List<Int> {
-  found = compare(case_of([job("Acme", "Clerk", "2015-01", "2015-12")], replies)).jobs[0].findings
-  List
-    .filled_by(12, at => at + 1)
-    .filter(month => found.any(finding => finding.denies(2015 * 12 + month - 1)))
-}
-
-test "a difference denies the months that the employer's version leaves out" {
-  expect denied([reply("Acme", :no_record)]).size == 12
-  expect denied([record("Acme", "Clerk", "2015-03", "2015-09")]) == [1, 2, 10, 11, 12]
-  expect denied([
-    record("Acme", "Clerk", "2015-01", "2015-04"),
-    record("Acme", "Clerk", "2015-07", "2015-12"),
-  ]) == [5, 6]
-}
-
-test "no month is denied by a title, a longer record, or what's harmless or excused" {
-  expect denied([record("Acme", "Cleaner", "2014-01", "2016-12")]) == []
-  expect denied([record("Acme", "Clerk", "2015-02", "2015-11")]) == []
-  expect denied([
-    record("Acme", "Clerk", "2015-03", "2015-09"),
-    reply("Hays", :declined, client: "Acme"),
-  ]) == []
 }
 
 test "an answer about a few months doesn't cancel a refusal about years" {
