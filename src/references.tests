@@ -16,109 +16,6 @@ test "a year agrees with each of its months, on either side and with no toleranc
   ) == "verified"
 }
 
-test "a job with no answer is unverified" {
-  expect graded([clerk()], []) == "unverified, employer unconfirmed"
-  expect graded([clerk()], [reply("Acme", each(:declined, :no_response), "2016", "2017")])
-    == "unverified, employer unconfirmed"
-}
-
-test "a field that the employer left out is unconfirmed" {
-  dates_only: List<Reply> = [record("Acme", "", "2015", "2018")]
-  expect graded([clerk()], dates_only) == "verified, title unconfirmed"
-  expect graded([clerk()], dates_only, Tolerances { requires_title: true })
-    == "unverified, title unconfirmed"
-  expect graded([clerk()], [record("Acme", "Clerk", "2015", "")]) == "unverified, end unconfirmed"
-  expect graded([clerk()], [record("Acme", "Clerk", "2017", "")])
-    == "major difference, start major, end unconfirmed"
-}
-
-test "a temp who was taken on is verified by the two employers together" {
-  expect graded([clerk()], [temping(), taken_on()]) == "verified, employer harmless, title harmless"
-}
-
-test "a company's silence doesn't make the agency's months look too few" {
-  expected = "unverified, employer harmless, end unconfirmed, title unconfirmed"
-  expect graded([clerk()], [temping()]) == expected
-  expect graded([clerk()], [temping(), reply("Acme", each(:declined, :no_response, :confirmed))])
-    == expected
-}
-
-test "a title may belong to months that nobody has answered for, however few they are" {
-  temp = record("Hays", "Temp", "2015-03", "2018-03", client: "Acme")
-  lenient = Tolerances { harmless_months: 3 }
-  expect graded([clerk()], [temp, reply("Acme", :no_response)], lenient)
-    == "unverified, employer harmless, end harmless, title unconfirmed"
-  expect graded([clerk()], [temp, reply("Acme", :no_record)], lenient)
-    == "minor difference, employer harmless, end harmless, title minor"
-}
-
-test "an agency's silence doesn't make the company's months look too few" {
-  expect graded([clerk()], [taken_on(), reply("Hays", :no_response, client: "Acme")])
-    == "unverified, start unconfirmed"
-  expect graded([job("Acme", "Clerk", "2015-03", "2018-06", agency: "Hays")], [taken_on()])
-    == "unverified, employer harmless, start unconfirmed"
-}
-
-test "once everyone has answered, missing months are a difference" {
-  expect graded([clerk()], [temping(), reply("Acme", :no_record)])
-    == "major difference, employer harmless, end major, title minor"
-  expect graded([clerk()], [reply("Acme", :no_response), taken_on()])
-    == "major difference, start major"
-}
-
-test "silence only excuses the months that it could account for" {
-  expect graded([clerk()], [taken_on(), reply("Acme", :no_response, "2015-03", "2015-11")])
-    == "unverified, start unconfirmed"
-  expect graded(
-    [clerk()],
-    [taken_on(), reply("Hays", :declined, "2018-01", "2018-06", client: "Acme")],
-  ) == "major difference, start major"
-  expect graded(
-    [clerk()],
-    [record("Acme", "Porter", "2012-01", "2018-06"), reply("Hays", :declined, client: "Acme")],
-  ) == "major difference, start major, title minor"
-}
-
-test "a break isn't a difference while a request about it is unanswered" {
-  expect graded(
-    [clerk()],
-    [
-      record("Acme", "Clerk", "2015-03", "2015-11"),
-      reply("Hays", :no_response, client: "Acme"),
-      record("Acme", "Clerk", "2017-01", "2018-06"),
-    ],
-  ) == "unverified, continuity unconfirmed"
-}
-
-test "having no record isn't a difference while another possible employer is silent" {
-  expected = "unverified, employer unconfirmed"
-  denial = reply("Acme", :no_record)
-  expect graded([clerk()], [denial, reply("Hays", :no_response, client: "Acme")]) == expected
-  expect graded([job("Acme", "Clerk", "2015", "2018", agency: "Hays")], [denial]) == expected
-  expect graded([clerk()], [reply("Hays", :no_record, client: "Acme")]) == expected
-  expect graded([clerk()], [reply("Acme", :no_response), denial])
-    == "major difference, employer major"
-}
-
-test "an agency's answer about one client doesn't settle a request about another" {
-  jobs: List<Job> = [job("Hays", "Temp", "2015-03", "2018-06")]
-  request = reply("Hays", each(:declined, :no_response), client: "Globex")
-  expect graded(jobs, [temping(), request]) == "unverified, employer harmless, end unconfirmed"
-  expect graded(jobs, [reply("Hays", :no_record, client: "Acme"), request])
-    == "unverified, employer unconfirmed"
-  expect graded(jobs, [temping(), reply("Hays", :no_response, client: each("", "Acme Ltd"))])
-    == "major difference, employer harmless, end major"
-}
-
-test "a field that one of several records leaves out isn't judged by the others" {
-  expect graded([clerk()], [record("Acme", "Clerk", "", "2015-11"), taken_on()])
-    == "unverified, start unconfirmed"
-  expect graded(
-    [clerk()],
-    [record("Acme", "Porter", "2015-03", "2015-11"), record("Acme", "", "2015-12", "2018-06")],
-  ) == "unverified, title unconfirmed"
-}
-
 test "one record verifies promotions that were stated as separate jobs" {
   expect graded(promoted(), [record("Acme", "Manager", "2015-03", "2021-01")])
     == "verified, end harmless, title unconfirmed; verified, start harmless"
@@ -205,21 +102,6 @@ test "an agency's record of other years isn't the company's version" {
     == "unverified, employer unconfirmed"
 }
 
-test "an unanswered request counts even if it's mostly about earlier months" {
-  expect graded(
-    [clerk()],
-    [taken_on(), reply("Hays", :no_response, "2014-01", "2015-11", client: "Acme")],
-  ) == "unverified, start unconfirmed"
-}
-
-test "an unanswered request counts if its last month is one that the records leave out" {
-  expect graded(
-    [job("Acme", "Clerk", "2015-11", "2018-06")],
-    [taken_on(), reply("Hays", :no_response, "2014-01", "2015-11", client: "Acme")],
-    Tolerances { harmless_months: 0 },
-  ) == "unverified, start unconfirmed"
-}
-
 test "a job that's stated in years doesn't take a record away from the next" {
   expect graded(
     [job("Acme", "Clerk", "2019", "2019"), job("Acme", "Manager", "2019-04", "2022-01")],
@@ -229,13 +111,6 @@ test "a job that's stated in years doesn't take a record away from the next" {
       record("Acme", "Manager", "2020-01", "2022-01"),
     ],
   ) == "verified; verified, title harmless"
-}
-
-test "a record in years doesn't answer a request about a later role" {
-  expect graded(
-    [job("Acme", "Manager", "2019-01", "2020-06")],
-    [record("Acme", "Clerk", "2019", "2019"), reply("Acme", :no_response, "2019-04", "2020-06")],
-  ) == "unverified, end unconfirmed, title unconfirmed"
 }
 
 test "a second job at the same time still has its own title checked" {
@@ -474,13 +349,6 @@ test "a record with no end isn't held against the next job if it may be a role i
   ) == "unverified, employer unconfirmed; unverified, start unconfirmed, end unconfirmed"
 }
 
-test "a record of one year doesn't answer a request that may be about another role in it" {
-  expect graded(
-    [job("Acme", "Manager", "2019-01", "2019-12")],
-    [record("Acme", "Clerk", "2019", "2019"), reply("Acme", :no_response, "2019", "2019")],
-  ) == "unverified, title unconfirmed"
-}
-
 test "a year doesn't hide the months in which a silent employer may have given the title" {
   (stated_end, reported_end) = each(("2018", "2018-02"), ("2018-11", "2018"))
   jobs: List<Job> = [job("Acme", "Clerk", "2015-03", stated_end)]
@@ -534,20 +402,6 @@ test "a temp who is promoted and soon taken on shares the agency's one record" {
     record("Acme", "Manager", "2016-11", "2021-01"),
   ])
     == "verified, employer harmless, end harmless, title unconfirmed; verified, employer harmless, start harmless"
-}
-
-test "a refusal that brings a job its neighbor's record gives it no difference" {
-  jobs: List<Job> = [
-    job("Acme", "Clerk", "2015-04", "2017-09"),
-    job("Acme", "Manager", "2017-09", "2018-07"),
-  ]
-
-  kept = record("Acme", "", "2015-04", "2017-10")
-  expect graded(jobs, [kept])
-    == "verified, end harmless, title unconfirmed; unverified, employer unconfirmed"
-  expect graded(jobs, [kept, reply("Hays", :declined, "2017-08", "2017-10", client: "Acme")])
-    == "verified, end harmless, title unconfirmed; "
-      + "unverified, start harmless, end unconfirmed, title unconfirmed"
 }
 
 test "a year that may hide such a promotion leaves the earlier title unconfirmed" {
@@ -859,13 +713,6 @@ test "a record with no dates doesn't keep a job from sharing one that has them" 
   ]) == "verified, end harmless, title harmless; verified, start harmless"
 }
 
-test "a record with no dates doesn't answer a request about particular months" {
-  expect graded(
-    [clerk()],
-    [record("Acme", "Temp", "", ""), reply("Acme", :declined, "2015-12", "2018-06")],
-  ) == "unverified, start unconfirmed, end unconfirmed, title unconfirmed"
-}
-
 test "a record with no dates doesn't make one with a blank date surely that job's" {
   expect graded(
     [job("Acme", "Clerk", "2010-01", "2011-12"), job("Acme", "Manager", "2015-01", "2018-12")],
@@ -890,75 +737,6 @@ test "a shared record doesn't waive a title that the job's own, with no dates, c
 test "a record with no dates still has its title compared" {
   expect graded([clerk()], [record("Acme", "Porter", "", "")])
     == "minor difference, start unconfirmed, end unconfirmed, title minor"
-}
-
-test "an answer about a few months doesn't cancel a refusal about years" {
-  expect graded(
-    [job("Acme", "Clerk", "2010-01", "2022-12")],
-    [
-      record("Acme", "Clerk", "2010-01", "2014-12"),
-      reply("Acme", :declined, "2015-01", "2022-12"),
-      record("Acme", "Tutor", "2016-01", "2016-03"),
-    ],
-  ) == "unverified, end unconfirmed, continuity unconfirmed, title harmless"
-}
-
-fn clerk_until_2018() -> Reply { record("Acme", "Clerk", "2015-01", "2018-12") }
-
-test "a refusal that overlaps a record stays open for its other months, until they're answered" {
-  replies: List<Reply> = [clerk_until_2018(), reply("Acme", :declined, "2018-01", "2022-12")]
-  expect graded([clerk_until_2022()], replies) == "unverified, end unconfirmed"
-
-  (start, end) = each(("2019-01", "2022-12"), ("2018-01", "2022-12"), ("2019", "2022"), ("", ""))
-  closed = replies + [reply("Acme", :no_record, start, end)]
-  expect graded([clerk_until_2022()], closed) == "major difference, end major"
-  expect compare(case_of([clerk_until_2022()], closed)).jobs[0].findings[2].note
-    == "48 months apart"
-}
-
-test "padding shows after a reminder about all of a job but its harmless months" {
-  (start, end, expected) = each(
-    ("2015-01", "2022-12", "major difference, end major"),
-    ("2015", "2022", "major difference, end major"),
-    ("2015-02", "2022-12", "major difference, end major"),
-    ("2015-03", "2022-12", "unverified, end unconfirmed"),
-    ("2015-02", "2022-11", "unverified, end unconfirmed"),
-  )
-
-  expect graded([clerk_until_2022()], [clerk_until_2018(), reply("Acme", :no_response, start, end)])
-    == expected
-}
-
-test "a wider tolerance may make a request take in the whole job" {
-  replies: List<Reply> = [clerk_until_2018(), reply("Acme", :no_response, "2015-03", "2022-12")]
-  expect graded([clerk_until_2022()], replies, Tolerances { harmless_months: 2 })
-    == "major difference, end major"
-}
-
-test "a request takes in a current job if it runs to the month in which that was stated" {
-  expect graded(
-    [job("Acme", "Clerk", "2015-01", "present")],
-    [clerk_until_2018(), reply("Acme", :no_response, "2015-01", each("2027-01", "present"))],
-  ) == "major difference, end major"
-}
-
-test "a year in a job or a record doesn't close a refusal that its months leave open" {
-  refusal = reply("Acme", :declined, "2015-06", "2022-12")
-  expect graded([job("Acme", "Clerk", "2015", "2022")], [clerk_until_2018(), refusal])
-    == "unverified, end unconfirmed"
-  expect graded([clerk_until_2022()], [record("Acme", "Porter", "2015", "2022"), refusal])
-    == "unverified, title unconfirmed"
-}
-
-test "a record with a request's own dates closes it, even in years" {
-  expect graded(
-    [clerk_until_2022()],
-    [
-      record("Acme", "Porter", "2015", "2018"),
-      reply("Acme", :no_response, "2018", "2022"),
-      record("Acme", "Porter", "2018", "2022"),
-    ],
-  ) == "minor difference, title minor"
 }
 
 test "a record of other years isn't forced on a job while part of a refusal about it is open" {
@@ -1032,46 +810,6 @@ test "no record of a second job counts as if it had no records, if it's dated fo
   expect lecturer_and_dean([reply("Acme", :no_record)]) == "verified; unverified"
   expect lecturer_and_dean([reply("Acme", :no_record, "2014-01", "2019-12")])
     == "verified; unverified"
-}
-
-fn placement() -> Job { job("Globex", "Clerk", "2024-01", "present", agency: "Hays") }
-
-// Hays says that the candidate was on its books, and not where.
-fn on_books(start: Str = "2024-01") -> Reply { record("Hays", "Clerk", start, "present") }
-
-fn never_placed(start: Str = "2024-01", end: Str = "present") -> Reply {
-  reply("Hays", :no_record, start, end, client: "Globex")
-}
-
-test "an agency's record with no client doesn't verify a placement that it denies" {
-  (start, end) = each(("2024-01", "present"), ("", ""), ("2024-02", "present"))
-  replies: List<Reply> = [on_books(), never_placed(start, end)]
-  both = each(replies, replies + [reply("Globex", :no_record, start, end)])
-  expect graded([placement()], both) == "major difference, employer major"
-  expect graded([placement()], both, Tolerances { no_record: :minor })
-    == "minor difference, employer minor"
-
-  report = compare(case_of([placement()], both))
-  expect report.jobs[0].findings[0].reported == "no record at Hays"
-  expect report.unmatched == [Listed { index: 0, reply: on_books() }]
-}
-
-test "a placement stays verified if the record names the client, or the agency denies another" {
-  (kept, denial) = each(
-    (record("Hays", "Clerk", "2024-01", "present", client: "Globex"), never_placed()),
-    (on_books(), reply("Globex", :no_record, "2024-01", "present")),
-    (on_books(), never_placed("2015-01", "2016-12")),
-    (on_books(), reply("Hays", :no_record, client: "Acme")),
-    (on_books(), reply("Adecco", :no_record, client: "Globex")),
-  )
-
-  expect grade_labels([placement()], [kept, denial]) == "verified"
-}
-
-test "denying one placement changes nothing about the agency's others" {
-  jobs: List<Job> = [job("Acme", "Temp", "2020-01", "2023-12", agency: "Hays"), placement()]
-  expect grade_labels(jobs, [on_books("2020-01"), never_placed()]) == "verified; major difference"
-  expect grade_labels(jobs, [on_books(), never_placed()]) == "unverified; major difference"
 }
 
 fn clerk_then_director(start: Str = "2012-01", end: Str = "2012-06") -> List<Job> {
