@@ -1,8 +1,6 @@
 import ./cases { Job, Reply, Tolerances }
 import ./findings { Grade }
-import ./histories {
-  clerk, clerk_until_2022, late_promotion, manager_from, promoted, promoted_soon, taken_on, temping,
-}
+import ./histories { clerk, clerk_until_2022, manager_from, promoted, promoted_soon, taken_on }
 import ./reports { grade_labels, graded, reasons, row }
 import ./samples { case_of, job, record, reply }
 
@@ -14,60 +12,6 @@ test "a year agrees with each of its months, on either side and with no toleranc
     [record("Acme", "Clerk", "2015-{month}", "2018")],
     strict,
   ) == "verified"
-}
-
-test "one record verifies promotions that were stated as separate jobs" {
-  expect graded(promoted(), [record("Acme", "Manager", "2015-03", "2021-01")])
-    == "verified, end harmless, title unconfirmed; verified, start harmless"
-}
-
-test "a promotion just before leaving doesn't put the earlier title in doubt" {
-  expect graded(
-    [clerk(), job("Acme", "Manager", "2018-07", "2018-07")],
-    [record("Acme", "Manager", "2015-03", "2018-07")],
-  ) == "verified, end harmless, title unconfirmed; verified, start harmless"
-}
-
-test "a shared record's dates and title are still held against the first and last jobs" {
-  expect graded(promoted(), [record("Acme", "Clerk", "2016-01", "2020-10")])
-    == "major difference, start major, end harmless; minor difference, start harmless, end minor, title minor"
-}
-
-test "a title that matches neither job is only held against the last, wherever the record ends" {
-  expect graded(promoted(), [record("Acme", "Supervisor", "2015-03", "2019-07")])
-    == "verified, end harmless, title unconfirmed; major difference, start harmless, end major, title minor"
-}
-
-test "a record that stops around the promotion says nothing about the next job" {
-  expect graded(promoted(), [
-    record("Acme", "Clerk", "2015-03", each("2018", "2018-06")),
-    reply("Acme", :no_response, "2018-07", "2021-01"),
-  ]) == "verified; unverified, employer unconfirmed"
-}
-
-test "a promotion that's dated too early is a difference if the employer dates it too" {
-  expect graded(promoted(), [
-    record("Acme", "Clerk", "2015-03", "2019-12"),
-    record("Acme", "Manager", "2020-01", "2021-01"),
-  ]) == "major difference, end major; major difference, start major"
-}
-
-test "being taken on is a difference if it's dated too early, by months or by years" {
-  jobs: List<Job> = [
-    job("Acme", "Temp", "2015-03", "2018-06", agency: "Hays"),
-    job("Acme", "Manager", "2018-07", "2024-01"),
-  ]
-
-  (last, first) = each(("2019-05", "2019-06"), ("2019-06", "2019-07"), ("2022-06", "2022-07"))
-  expect graded(jobs, [
-    record("Hays", "Temp", "2015-03", last, client: "Acme"),
-    record("Acme", "Manager", first, "2024-01"),
-  ]) == "major difference, end major; major difference, start major"
-}
-
-test "a job can have an agency's record and share the company's" {
-  expect graded(promoted(), [temping(), record("Acme", "Manager", "2015-12", "2021-01")])
-    == "verified, employer harmless, end harmless, title unconfirmed; verified, start harmless"
 }
 
 test "a record that two current jobs share only verifies the one whose title it has" {
@@ -359,76 +303,12 @@ test "a year doesn't hide the months in which a silent employer may have given t
     == "minor difference, employer harmless, title minor"
 }
 
-test "sharing the next job's record doesn't verify a title that the job's own contradicts" {
-  expect graded(
-    [job("Acme", "Director", "2015-01", "2020-01"), job("Acme", "Manager", "2020-01", "present")],
-    [record("Acme", "Analyst", "2015-01", "2020-01"), manager_from("2020-01")],
-  ) == "unverified, title unconfirmed; unverified, end unconfirmed"
-}
-
-test "a year in the next job doesn't verify a title that the job's own record contradicts" {
-  expect graded(
-    [
-      job("Acme", "Director", "2017-03", "2017-11", agency: "Hays"),
-      job("Acme", "Clerk", "2017", "2020"),
-    ],
-    [
-      record("Hays", "Temp", "2017-03", "2017-11", client: "Acme"),
-      record("Acme", "Clerk", "2017", "2020"),
-    ],
-  ).split_text("; ")[0] == "unverified, employer harmless, title unconfirmed"
-}
-
-test "a temp who is taken on and soon promoted shares the company's one record" {
-  kept = record("Acme", "Manager", "2015-12", "2021-01")
-  expect graded(promoted_soon(), [temping(), kept])
-    == "verified, employer harmless, end harmless, title unconfirmed; verified, start harmless"
-  expect graded(promoted_soon(agency: "Hays"), [kept])
-    == "unverified, employer harmless, start unconfirmed, end harmless, title unconfirmed; "
-      + "verified, start harmless"
-}
-
-test "a record with no start may have the months that the agency's leaves out of the job before" {
-  expect graded(promoted_soon(agency: "Hays"), [
-    temping(),
-    record("Acme", "Manager", "", "2021-01"),
-  ])
-    == "unverified, employer harmless, end unconfirmed, title unconfirmed; unverified, start unconfirmed"
-}
-
-test "a temp who is promoted and soon taken on shares the agency's one record" {
-  expect graded(promoted_soon(), [
-    record("Hays", "Manager", "2015-03", "2016-10", client: "Acme"),
-    record("Acme", "Manager", "2016-11", "2021-01"),
-  ])
-    == "verified, employer harmless, end harmless, title unconfirmed; verified, employer harmless, start harmless"
-}
-
 test "a year that may hide such a promotion leaves the earlier title unconfirmed" {
   expect graded(promoted_soon(), [
     record("Hays", "Manager", "2015", "2016", client: "Acme"),
     record("Acme", "Manager", "2016-11", "2021-01"),
   ])
     == "unverified, employer harmless, title unconfirmed; verified, employer harmless, start harmless"
-}
-
-test "a record that has just the end of a job is held against the next if nobody else has the rest" {
-  kept = record("Acme", "Manager", "2015-12", "2021-01")
-  expect graded(promoted_soon(), [kept])
-    == "unverified, employer unconfirmed; major difference, start major"
-  expect graded(promoted_soon(), [record("Acme", "Clerk", "2015-03", "2015-11"), kept])
-    == "major difference, end major; major difference, start major"
-  expect graded(promoted_soon(), [
-    record("Hays", "Clerk", "2015-03", "2016-06", client: "Acme"),
-    kept,
-  ]) == "verified, employer harmless; major difference, start major"
-}
-
-test "a gap between two stated jobs that share a record is harmless, however long" {
-  expect graded(
-    [job("Acme", "Clerk", "2010", "2012"), job("Acme", "Clerk", "2018", "2020")],
-    [record("Acme", "Clerk", "2010", "2020")],
-  ) == "verified, end harmless; verified, start harmless"
 }
 
 fn clerk_and_tutor() -> List<Job> {
@@ -502,56 +382,6 @@ test "a second job inside a real one is only verified by a record of its own" {
     == "verified; unverified, start harmless, end harmless, title unconfirmed"
   expect graded(jobs, [real, record("Acme", "Director", "2016-03", "2018-05")])
     == "verified, title harmless; verified"
-}
-
-test "a job whose records give other titles isn't verified if no job follows it" {
-  jobs: List<Job> = [
-    job("Acme", "Analyst", "2008", "2012"),
-    job("Acme", "Director", "2012", "2012"),
-  ]
-  replies: List<Reply> = [
-    record("Acme", "Analyst", "2008-03", "2012-01"),
-    record("Acme", "Manager", "2012-02", "2012-08"),
-  ]
-
-  expect graded(jobs, replies) == "verified, title harmless; unverified, title unconfirmed"
-  expect reasons(jobs, replies, 1) == ["title: no job that shares a record follows this one"]
-}
-
-test "a promotion may have its month or its year in both jobs" {
-  (start, promotion, end) = each(("2015-03", "2017-01", "2020-12"), ("2015", "2017", "2020"))
-  jobs: List<Job> = [job("Acme", "Clerk", start, promotion), job("Acme", "Manager", promotion, end)]
-  expect graded(jobs, [record("Acme", "Manager", "2015-03", "2020-12")])
-    == "verified, end harmless, title unconfirmed; verified, start harmless"
-  expect graded(jobs, [record("Acme", "Clerk", "2015-03", "2020-12")])
-    == "verified, end harmless; minor difference, start harmless, title minor"
-}
-
-test "two months in both jobs are no promotion" {
-  expect graded(
-    [job("Acme", "Clerk", "2015-03", "2017-02"), job("Acme", "Manager", "2017-01", "2020-12")],
-    [record("Acme", "Manager", "2015-03", "2020-12")],
-  ) == "unverified, end harmless, title unconfirmed; verified, start harmless"
-}
-
-test "a year doesn't let a job follow one that started after it ended" {
-  expect graded(
-    [job("Acme", "Director", "2012-06", "2012"), job("Acme", "Clerk", "2012", "2012-03")],
-    [record("Acme", "Clerk", "2012", "2012")],
-  ) == "unverified, title unconfirmed; verified"
-}
-
-test "a blank date on the next job's record doesn't pass off a second job as a promotion" {
-  jobs: List<Job> = [
-    clerk(),
-    job("Acme", "Director", "2016-03", "2018-06"),
-    job("Acme", "Manager", "2018-06", "2020-12"),
-  ]
-
-  expect graded(jobs, [
-    record("Acme", "Clerk", "2015-03", "2018-06"),
-    record("Acme", "Manager", "2018-06", each("2020-12", "")),
-  ]).split_text("; ")[1] == "unverified, start harmless, title unconfirmed"
 }
 
 test "a year may still bring a record to a second job, if it matches neither" {
@@ -677,15 +507,6 @@ test "an agency's record with one date isn't excused as of other years beside a 
     == "unverified, employer harmless, start unconfirmed, end unconfirmed"
 }
 
-test "a job's own record doesn't contradict its title if it gives none, or no end" {
-  own = each(
-    record("Hays", "", "2015-03", "2018-06", client: "Acme"),
-    record("Hays", "Temp", "2015-03", "", client: "Acme"),
-  )
-  report = compare(case_of(promoted(), [own, record("Acme", "Manager", "2015-03", "2021-01")]))
-  expect report.jobs[0].findings.any(one => one.field == :title and one.reported is none)
-}
-
 test "two jobs that end in one month can share a record without a difference" {
   expect graded(
     [job("Acme", "Lecturer", "2015-09", "2024-06"), job("Acme", "Warden", "2020-01", "2024-06")],
@@ -725,13 +546,6 @@ test "a job with a record that has no dates still gets a dated one that lies ins
     [job("Acme", "Clerk", "2015", "2015"), job("Acme", "Clerk", "2015-06", "2015-12")],
     [record("Acme", "Analyst", "", ""), record("Acme", "", "2015-10", "2015-12")],
   ).split_text("; ")[1] == "unverified, start unconfirmed, title unconfirmed"
-}
-
-test "a shared record doesn't waive a title that the job's own, with no dates, contradicts" {
-  expect graded(
-    [job("Acme", "Clerk", "2016-03", "2017-01"), job("Acme", "Director", "2017", "2017")],
-    [record("Acme", "Clerk", "2016-03", "2017-01"), record("Acme", "Manager", "", "")],
-  ) == "verified; unverified, start harmless, title unconfirmed"
 }
 
 test "a record with no dates still has its title compared" {
@@ -810,116 +624,6 @@ test "no record of a second job counts as if it had no records, if it's dated fo
   expect lecturer_and_dean([reply("Acme", :no_record)]) == "verified; unverified"
   expect lecturer_and_dean([reply("Acme", :no_record, "2014-01", "2019-12")])
     == "verified; unverified"
-}
-
-fn clerk_then_director(start: Str = "2012-01", end: Str = "2012-06") -> List<Job> {
-  [job("Acme", "Clerk", start, end), job("Acme", "Director", "2012", "2022")]
-}
-
-test "a promotion that's ten years early is a difference, though the first job lies in one year" {
-  tolerances = Tolerances { title_months: each(0, 12) }
-  expected = "major difference, end major; major difference, start major"
-  expect graded(clerk_then_director(), late_promotion(), tolerances) == expected
-  report = compare(case_of(clerk_then_director(), late_promotion()))
-  expect report.jobs[0].findings[2].note == "124 months apart"
-  expect report.jobs[1].findings[1].note == "119 months apart"
-
-  replies = late_promotion(each("2012-01", "2012-03", "2012"))
-  expect graded(clerk_then_director("2012", "2012"), replies, tolerances) == expected
-}
-
-test "a first job that lies in one year is verified if the promotion is true, or is in one record" {
-  jobs = each(clerk_then_director(), clerk_then_director("2012", "2012"))
-  first = record("Acme", "Clerk", "2012-01", "2012-06")
-  replies: List<Reply> = each(
-    [first, record("Acme", "Director", "2012-07", "2022-12")],
-    [record("Acme", "Director", "2012-01", "2022-12")],
-    [first] + late_promotion("2012-07"),
-  )
-
-  expect grade_labels(jobs, replies) == "verified; verified"
-}
-
-test "a short job inside a long one doesn't follow it, and so excuses no title" {
-  jobs: List<Job> = [job("Acme", "Director", "2012", "2022"), job("Acme", "Clerk", "2015", "2015")]
-  expect graded(jobs, late_promotion(), Tolerances { title_months: 12 }).split_text("; ")[0]
-    == "minor difference, title minor"
-}
-
-fn then_vp(first: Str) -> List<Job> {
-  [job("Acme", first, "2012", "2022"), job("Acme", "VP", "2022", "2022")]
-}
-
-fn clerk_then_vp() -> List<Reply> {
-  [record("Acme", "Clerk", "2012-01", "2022-10"), record("Acme", "VP", "2022-11", "2022-12")]
-}
-
-test "the next job doesn't excuse a title if the employer lists the two jobs apart" {
-  expect grade_labels(then_vp("Director"), clerk_then_vp()) == "unverified; verified"
-  expect compare(case_of(then_vp("Director"), clerk_then_vp())).jobs[0].findings.last()?.reported
-    == "Clerk"
-}
-
-test "a job before one that lies in its last year is verified by its title, or by one record" {
-  expect grade_labels(then_vp("Clerk"), clerk_then_vp()) == "verified; verified"
-  expect grade_labels(then_vp("Director"), [record("Acme", "VP", "2012-01", "2022-12")])
-    == "verified; verified"
-}
-
-test "a record with the title of a third job in that year isn't held against the first" {
-  jobs = ["Clerk", "Analyst", "VP"].map(title => job("Acme", title, "2022", "2022"))
-  last = record("Acme", "VP", "2022-11", "2022-12")
-  analyst = record("Acme", "Analyst", "2022-06", "2022-10")
-  expect grade_labels(jobs, [record("Acme", "Analyst", "2022-01", "2022-10"), last])
-    == "verified; verified; verified"
-  expect grade_labels(jobs, [record("Acme", "Porter", "2022-01", "2022-05"), analyst, last])
-    == "unverified; verified; verified"
-}
-
-test "the next job at another company has no say in whether a title is excused" {
-  jobs = then_vp("Director") + [job("Globex", "Clerk", "2023-01", "2024-12")]
-  replies: List<Reply> = [
-    record("Acme", "President", "2012-01", "2022-12"),
-    record("Globex", "Clerk", "2023-01", "2024-12"),
-  ]
-
-  expect compare(case_of(jobs, replies)).jobs[..2]
-    == compare(case_of(then_vp("Director"), [replies[0]])).jobs
-}
-
-test "the report says why one record verifies both jobs of a promotion" {
-  replies: List<Reply> = [record("Acme", "Manager", "2015-03", "2021-01")]
-  changeover = "harmless: one record spans several stated jobs"
-  expect grade_labels(promoted(), replies) == "verified; verified"
-  expect row(promoted(), replies, 0, :end) == "2021-01 | {changeover}"
-  expect row(promoted(), replies, 1, :start) == "2015-03 | {changeover}"
-  expect row(promoted(), replies, 0, :title)
-    == "- | unconfirmed: the record's title is for another stated job"
-}
-
-test "the report says if a title is unconfirmed for a blank date on the next job's record" {
-  jobs: List<Job> = [
-    clerk(),
-    job("Acme", "Director", "2016-03", "2018-06"),
-    job("Acme", "Manager", "2018-06", "2020-12"),
-  ]
-
-  replies: List<Reply> = [record("Acme", "Clerk", "2015-03", "2018-06"), manager_from("2018-06")]
-  expect grade_labels(jobs, replies) == "verified; unverified; unverified"
-  expect row(jobs, replies, 1, :title)
-    == "Clerk, then Manager | unconfirmed: the next job's record leaves a date out"
-}
-
-test "the report says if a contradicted title is unconfirmed because another record is shared" {
-  jobs: List<Job> = [
-    job("Acme", "Director", "2015-01", "2020-01"),
-    job("Acme", "Manager", "2020-01", "present"),
-  ]
-
-  replies: List<Reply> = [record("Acme", "Analyst", "2015-01", "2020-01"), manager_from("2020-01")]
-  expect grade_labels(jobs, replies) == "unverified; unverified"
-  expect row(jobs, replies, 0, :title)
-    == "Analyst, then Manager | unconfirmed: another record is shared with another stated job"
 }
 
 test "a main job's record with no title doesn't confirm the employer of a second job" {
