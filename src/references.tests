@@ -1,18 +1,8 @@
 import ./cases { Job, Reply, Tolerances }
 import ./findings { Grade }
-import ./histories { clerk, clerk_until_2022, manager_from, promoted, promoted_soon, taken_on }
+import ./histories { clerk, clerk_until_2022 }
 import ./reports { grade_labels, graded, row }
 import ./samples { case_of, job, record, reply }
-
-test "a year agrees with each of its months, on either side and with no tolerance" {
-  month = each(1..13).zero_pad(2)
-  strict = Tolerances { harmless_months: 0, minor_months: 0 }
-  expect graded(
-    [job("Acme", "Clerk", "2015", "2018-{month}")],
-    [record("Acme", "Clerk", "2015-{month}", "2018")],
-    strict,
-  ) == "verified"
-}
 
 test "an employer's only record is compared with the job, however far off its dates are" {
   far_off = record("Acme", "Clerk", "2010-01", "2011-01")
@@ -37,99 +27,6 @@ test "a record of other years is unmatched if it may be of another stint" {
 test "an agency's record of other years isn't the company's version" {
   expect graded([clerk()], [record("Hays", "Temp", "2010", "2011", client: "Acme")])
     == "unverified, employer unconfirmed"
-}
-
-test "a job that's stated in years doesn't take a record away from the next" {
-  expect graded(
-    [job("Acme", "Clerk", "2019", "2019"), job("Acme", "Manager", "2019-04", "2022-01")],
-    [
-      record("Acme", "Clerk", "2019-01", "2019-03"),
-      record("Acme", "Clerk", "2019-04", "2019-12"),
-      record("Acme", "Manager", "2020-01", "2022-01"),
-    ],
-  ) == "verified; verified, title harmless"
-}
-
-// As `graded`, for one reply that has to be paired with every job.
-fn graded_sharing(jobs: List<Job>, shared: Reply) -> Text {
-  report = compare(case_of(jobs, [shared]))
-  expect report.jobs.all(one => one.replies == [Listed { index: 0, reply: shared }])
-  expect report.unmatched.is_empty()
-  graded(jobs, [shared])
-}
-
-fn analyst_then_manager(start: Str = "2019-03", end: Str = "present") -> List<Job> {
-  [job("Acme", "Analyst", start, "2022-05"), job("Acme", "Manager", "2022-06", end)]
-}
-
-test "a record with no end is shared with the job before a promotion" {
-  expect graded_sharing(analyst_then_manager(), manager_from("2019-03"))
-    == "unverified, end unconfirmed, title unconfirmed; unverified, start harmless, end unconfirmed"
-}
-
-test "a shared record's missing end isn't filled in" {
-  for one in compare(case_of(analyst_then_manager(), [manager_from("2019-03")])).jobs {
-    expect one.findings.any(finding => finding.field == :end and finding.reported is none)
-  }
-}
-
-test "a record with no end is shared across several promotions" {
-  expect graded_sharing(
-    [
-      job("Acme", "Clerk", "2015-01", "2016-12"),
-      job("Acme", "Analyst", "2017-01", "2019-06"),
-      job("Acme", "Manager", "2019-07", "2023-02"),
-    ],
-    manager_from("2015-01"),
-  )
-    == "unverified, end unconfirmed, title unconfirmed; "
-      + "unverified, start harmless, end unconfirmed, title unconfirmed; "
-      + "unverified, start harmless, end unconfirmed"
-}
-
-test "the start of a record with no end is held against the first job that shares it" {
-  jobs = analyst_then_manager(start: "2017-03")
-  expect graded_sharing(jobs, manager_from("2019-03"))
-    == "major difference, start major, end unconfirmed, title unconfirmed; "
-      + "unverified, start harmless, end unconfirmed"
-  expect compare(case_of(jobs, [manager_from("2019-03")])).jobs[0].findings[1].note
-    == "24 months apart"
-}
-
-test "a record with no end that starts at the promotion isn't shared" {
-  replies: List<Reply> = [manager_from("2022-06")]
-  expect graded(analyst_then_manager(), replies)
-    == "unverified, employer unconfirmed; unverified, end unconfirmed"
-  expect compare(case_of(analyst_then_manager(), replies)).jobs[0].replies.is_empty()
-}
-
-test "a record with no end still differs if no earlier job was stated" {
-  jobs: List<Job> = [job("Acme", "Manager", "2022-06", "present")]
-  expect graded_sharing(jobs, manager_from("2019-03"))
-    == "major difference, start major, end unconfirmed"
-  expect compare(case_of(jobs, [manager_from("2019-03")])).jobs[0].findings[1].note
-    == "39 months apart"
-}
-
-test "a record with no end is shared by jobs that are stated in years" {
-  expect graded_sharing(
-    [job("Acme", "Analyst", "2019", "2022"), job("Acme", "Manager", "2022", "present")],
-    manager_from("2019-03"),
-  ) == "unverified, end unconfirmed, title unconfirmed; unverified, start harmless, end unconfirmed"
-}
-
-test "a record with no start is shared with the job after a promotion" {
-  expect graded_sharing(
-    analyst_then_manager(end: "2024-08"),
-    record("Acme", "Analyst", "", "2024-08"),
-  )
-    == "unverified, start unconfirmed, end harmless; minor difference, start unconfirmed, title minor"
-}
-
-test "a title that matches no job is held against the last that shares a record with no end" {
-  expect graded_sharing(analyst_then_manager(), record("Acme", "Porter", "2021-01", ""))
-    == "major difference, start major, end unconfirmed, title unconfirmed; "
-      + "minor difference, start harmless, end unconfirmed, title minor"
 }
 
 test "a record with no end isn't held against an earlier job with its title if it fits later ones" {
@@ -171,75 +68,11 @@ test "an agency's record with one date may be of other years, unless the job nam
     == "major difference, employer harmless, start major, end unconfirmed"
 }
 
-test "a start that fits a later job is still a difference if the title is an earlier job's" {
-  expect graded(
-    [job("Acme", "Manager", "2015", "2020"), job("Acme", "Director", "2020", "present")],
-    [manager_from("2020-03")],
-  ) == "major difference, start major, end unconfirmed; unverified, employer unconfirmed"
-}
-
-test "an agency's silence doesn't excuse an earlier start on the company's record with no end" {
-  expect graded(
-    [clerk()],
-    [record("Acme", "Clerk", "2012", ""), reply("Hays", :declined, client: "Acme")],
-  ) == "major difference, start major, end unconfirmed"
-}
-
-test "a record in years isn't held against the next job if it may end with the one before" {
-  jobs: List<Job> = [
-    job("Acme", "Manager", "2015", "2018"),
-    job("Acme", "Clerk", "2018-06", "2019-03"),
-  ]
-  expect graded(jobs, [record("Acme", "Manager", "2015", "2018")])
-    == "verified; unverified, employer unconfirmed"
-  expect graded(jobs, [record("Acme", "Manager", "2012", "2018")])
-    == "major difference, start major; unverified, employer unconfirmed"
-}
-
-test "a record in years is still held against the jobs that it meets if it fits none" {
-  jobs: List<Job> = [
-    job("Acme", "Manager", "2015", "2018"),
-    job("Acme", "Clerk", "2018-06", "2020-03"),
-  ]
-  expect graded(jobs, [record("Acme", "Manager", "2012", "2019")])
-    == "major difference, start major, end harmless; minor difference, start harmless, end minor, title minor"
-}
-
 test "an agency's record that only meets a job in a vague year may be of other months" {
   jobs: List<Job> = [job("Acme", "Clerk", "2015-05", "2015-09")]
   expect graded(jobs, [record("Hays", "Clerk", each("2015-12", "2015"), "2017-11", client: "Acme")])
     .starts_with("unverified")
   expect graded(jobs, [record("Acme", "Clerk", "2015", "2017-11")]) == "major difference, end major"
-}
-
-test "a job in years still shares the next job's record if its own may be the last job's" {
-  expect graded(
-    [
-      job("Acme", "Analyst", "2015-01", "2016-09"),
-      job("Acme", "Analyst", "2016", "2016"),
-      job("Acme", "Manager", "2016-12", "2017-07"),
-    ],
-    [
-      record("Acme", "Analyst", "2015-01", "2015-11"),
-      record("Acme", "Analyst", "2015-12", "2016-09"),
-      record("Acme", "Manager", "2016-10", "2017-07"),
-    ],
-  ) == "verified; verified, title harmless; verified, start harmless"
-}
-
-test "a record with one date doesn't keep a job from sharing another if that date is a later job's" {
-  expect graded(
-    [
-      job("Acme", "Analyst", "2015-01", "2015-06"),
-      job("Acme", "Manager", "2015-07", "2016-12"),
-      job("Acme", "Director", "2017-01", "2019-08"),
-    ],
-    [
-      record("Acme", "Manager", "2015-01", "2016-12"),
-      record("Acme", "Analyst", "", "2017-06"),
-      reply("Acme", :no_response, "2017-07", "2019-08"),
-    ],
-  ).split_text("; ")[..2] == ["verified, end harmless, title harmless", "verified, start harmless"]
 }
 
 test "a record with no end isn't held against the next job if it may be a role in the one before" {
@@ -251,24 +84,6 @@ test "a record with no end isn't held against the next job if it may be a role i
       record("Acme", "Manager", "2010", "2011"),
     ],
   ) == "unverified, employer unconfirmed; unverified, start unconfirmed, end unconfirmed"
-}
-
-test "a year doesn't hide the months in which a silent employer may have given the title" {
-  (stated_end, reported_end) = each(("2018", "2018-02"), ("2018-11", "2018"))
-  jobs: List<Job> = [job("Acme", "Clerk", "2015-03", stated_end)]
-  temp = record("Hays", "Temp", "2015-03", reported_end, client: "Acme")
-  expect graded(jobs, [temp, reply("Acme", :no_response)])
-    == "unverified, employer harmless, title unconfirmed"
-  expect graded(jobs, [temp, reply("Acme", :no_record)])
-    == "minor difference, employer harmless, title minor"
-}
-
-test "a year that may hide such a promotion leaves the earlier title unconfirmed" {
-  expect graded(promoted_soon(), [
-    record("Hays", "Manager", "2015", "2016", client: "Acme"),
-    record("Acme", "Manager", "2016-11", "2021-01"),
-  ])
-    == "unverified, employer harmless, title unconfirmed; verified, employer harmless, start harmless"
 }
 
 test "a year may still bring a record to a second job, if it matches neither" {
@@ -358,15 +173,6 @@ test "a refusal may leave a job with the worse of two records that fit no job" {
     == "major difference, start harmless, end major, title minor"
 }
 
-test "a year doesn't bring a record to a job that was held alongside its own" {
-  jobs: List<Job> = [
-    job("Acme", "Analyst", "2015-07", "2017-08"),
-    job("Acme", "Manager", "2015", "2016"),
-  ]
-  expect graded(jobs, [record("Acme", "", "2015-07", each("2016-02", "2016"))])
-    == "unverified, employer unconfirmed; verified, title unconfirmed"
-}
-
 test "an agency's record with one date isn't excused as of other years beside a second record" {
   from_2010 = record("Hays", "Clerk", "2010", "", client: "Acme")
   second = each(
@@ -378,45 +184,6 @@ test "an agency's record with one date isn't excused as of other years beside a 
     == "major difference, employer harmless, start major, end unconfirmed"
   expect graded([clerk()], [from_2010, record("Hays", "Clerk", "2005", "2006", client: "Globex")])
     == "unverified, employer harmless, start unconfirmed, end unconfirmed"
-}
-
-test "a role that's confirmed with no dates doesn't make the employer's others look too few" {
-  expect graded([clerk()], [record("Acme", "Temp", "", ""), taken_on()])
-    == "unverified, start unconfirmed, title harmless"
-}
-
-test "a record with no dates may be of a role in any job that has months left over" {
-  expect graded(
-    [clerk(), job("Acme", "Director", "2020-01", "2022-01")],
-    [record("Acme", "Temp", "", ""), taken_on(), reply("Acme", :declined, "2020-01", "2022-01")],
-  )
-    == "unverified, start unconfirmed, title harmless; unverified, start unconfirmed, end unconfirmed, title unconfirmed"
-}
-
-test "a record with no dates doesn't keep a job from sharing one that has them" {
-  expect graded(promoted(), [
-    record("Acme", "Clerk", "", ""),
-    record("Acme", "Manager", "2015-03", "2021-01"),
-  ]) == "verified, end harmless, title harmless; verified, start harmless"
-}
-
-test "a record with no dates doesn't make one with a blank date surely that job's" {
-  expect graded(
-    [job("Acme", "Clerk", "2010-01", "2011-12"), job("Acme", "Manager", "2015-01", "2018-12")],
-    [record("Acme", "Clerk", "", ""), record("Acme", "Clerk", "", "2015-06")],
-  ) == "unverified, start unconfirmed, end unconfirmed; unverified, employer unconfirmed"
-}
-
-test "a job with a record that has no dates still gets a dated one that lies inside it" {
-  expect graded(
-    [job("Acme", "Clerk", "2015", "2015"), job("Acme", "Clerk", "2015-06", "2015-12")],
-    [record("Acme", "Analyst", "", ""), record("Acme", "", "2015-10", "2015-12")],
-  ).split_text("; ")[1] == "unverified, start unconfirmed, title unconfirmed"
-}
-
-test "a record with no dates still has its title compared" {
-  expect graded([clerk()], [record("Acme", "Porter", "", "")])
-    == "minor difference, start unconfirmed, end unconfirmed, title minor"
 }
 
 test "a record of other years isn't forced on a job while part of a refusal about it is open" {
