@@ -1,9 +1,7 @@
 # Notes
 
 ## Open questions
-- Should the program's other faults against rule 1 be mended? The rule names one limit, but README.md has a known fault, and REVIEWS.md has more, such as a blank title that sends a record to the wrong job. Only the first three bugs of each review have been mended, and one of those in part (see below).
-- Should records match a main job if its title is on a role that was left blank or refused? They don't now, since none has that title. So Clerk, 2012 to 2017, and an untitled record of 2018 to 2022 can still give an unanswered second job a difference, though they wouldn't with Manager filled in.
-- Should "no record" of a second job count in more cases? It's still set aside if the main job's one record gives no title, which then verifies both jobs. And if its dates aren't quite the second job's, it goes to both jobs, and the second is only unverified.
+There are none.
 
 ## Rules that must always hold
 These are in the candidate's words. README.md says what *record*, *shared*, *held at once* and *follows* mean.

@@ -31,6 +31,8 @@ The command exits with 0 whatever the grades are, with 2 if the case can't be re
 
 A date is `"2019"`, `"2019-03"` or `"2019-03-25"`, and an end may be `"present"`. An outcome is `confirmed`, `no_record`, `declined` or `no_response`. Give one reply for each role that an employer lists, and leave out any field that it didn't answer. On a reply that isn't `confirmed`, dates say which job was asked about.
 
+A refusal or an unanswered request that leaves out more than `harmless_months` of a job stays open, and its months are unconfirmed until that employer answers for them. To close it, add the employer's answer with the request's own dates, add `no_record` for the months that are left, or take the request out of the case.
+
 A reply's title counts as not given if the whole of it is one of these: N/A, none, unknown, not given, not provided, not disclosed, not available, not applicable, withheld, confidential. Case, punctuation and spacing don't count, and no group of equivalent titles changes that. The printed report says "no title given", and the JSON has the reply as it was entered. A stated title is always read as a title.
 
 | Tolerance | Default | Meaning |
@@ -91,22 +93,37 @@ Consecutive months with the same status and sources make a *run*. It's *open* if
 
 In the library's report and the JSON, `screening` has `start`, `end`, `complete` and `runs`, oldest first. Each run has `start`, `end`, `months`, `status`, `open` and `sources`.
 
-## Limits
-- **A blank date can make a difference beside other replies.** It's only promised not to if it's on the company's one reply. If the job is stated from 2015, Acme answers "from 2012" and an agency declines, that's a major difference, though "2012 to 2013" would be unmatched. A blank date can also send a record to the wrong job, and so give an honest candidate a difference.
-- **A late promotion can't be seen in one record.** A record's title is taken to hold for all of its months. So `title_months` finds nothing where the employer gives one record with the last title, or where none of the job's records gives a title. `requires_title` leaves the second kind unverified.
-- **A record that's shared with a job that follows isn't time under another title,** since it may give only the last one. Nor does it add to the time under the job's own, unless it has that title.
-- **A promotion that each side dates differently is a difference.** If the candidate states Clerk from 2015-03 and Manager from 2016-07, and Acme has Manager from 2015-12, the Manager job's start differs. The candidate may be honest, if each side lists a change that the other doesn't.
-- **A request about the whole job is settled by an answer about part of it,** so that padding still shows after a reminder. That goes for a refusal or silence with no dates, or with dates that leave out no more than `harmless_months` of the job, under any of the employer's aliases. If the job is 2015 to 2018, and Acme confirms 2015 to 2016 and declines about 2015 to 2018, the end is a major difference. Date the request by the missing months to keep them unconfirmed.
-- **Any other request stays open until you close it.** Each of its months in the job is unconfirmed until that employer answers for it. To close it, add the employer's answer with the request's own dates, or `no_record` for the months that are left, or take the request out of the case.
-- **A long gap between jobs that share a record is harmless.** "2010 to 2012" and "2018 to 2020" are both verified by "2010 to 2020", since an employer may give a rehire's first and last days.
-- **A year may change which job a reply goes to,** and so add a difference. If the candidate states Clerk, 2014-04 to 2017-02, and Tutor, 2017-01 to 2017-04, the title on "Clerk, 2013-04 to 2017" is held against the second job. With "2017-02" it isn't.
-- **A second job can be verified without its title,** if its records give none or withhold it, or if one of them runs on into a job that follows it. Set `requires_title` to leave those unverified.
-- **A year can hide whose title a record gives.** "Director, 2012 to 2022" and "VP, 2022 to 2022" share the records of that year. If Acme lists Clerk, 2012-01 to 2022-10, and then VP, the Director job is unverified, with Clerk shown. But if the years before are split between two other titles, it's verified. And an honest job is left unverified if its one record runs on into the next, and other roles in that year happen to give both jobs' dates. Stating the months settles each.
-- **A title on a record with a blank date may verify a second job.** If the candidate states Clerk, 2015-03 to 2018-06, and Director inside it, and Acme confirms the Clerk job, and "Director" with no dates, both are verified. That record may be of a later job as a director.
-- **A complete period doesn't clear the jobs.** A record confirms its months under any title. And if a job's record runs on past its stated end, screening treats the extra months as if nobody had answered for them, so an explanation can cover them. Only the job's grade shows either.
+## When to distrust a grade
+These are the known faults and gaps. If a case looks like one of them, read its replies yourself.
 
-## A known fault
-An unanswered request should never add a difference, but in rare cases it does, by changing which records a job gets. Say that the candidate states Tutor for just 2016-01, and Acme has Tutor, 2015-11 to 2015-12, and Dean, 2016-02 to 2017-12. The job is verified, but if Acme also declines about 2016-01 to 2016-08, only the Dean record is paired, and it's a major difference. Pairing records without regard to silence would end that, but would give a difference to a temp whose agency hasn't answered.
+### An honest candidate may get a difference
+- **A blank date, a blank title or a year can send a record to the wrong job,** or keep it from a job that should share it.
+- **A blank date can make a difference if the company has other replies.** "From 2012" is held against a job stated from 2015 while an agency declines, though "2012 to 2013" would be unmatched. Entering such a reply twice can do it too.
+- **A refusal can change which records a job gets,** in rare cases where none fits its dates.
+- **A partial answer settles a request about the whole job,** or one with no dates, so that padding still shows after a reminder. To keep the missing months unconfirmed, date the request by just those.
+- **A promotion that each side dates differently is a difference,** though each may be listing a change that the other doesn't.
+- **Jobs that overlap can be judged by each other's records.** That can happen to three jobs at once, or to an unanswered second job if the main job's title is on a role that was left blank or refused.
+- **"No record" can reach the wrong job.** If its dates are a month off one job's, it also goes to the others that they meet. An agency's undated denial of one client also goes to a job on the agency's own staff.
+- **A date that's harmlessly off can leave a short record unmatched.** The job then loses that record's title, or a temp is left with just the client's "no record".
+- **An agency's one record of all its placements,** with no client, makes the dates of a single stated placement differ.
+
+### A false statement may pass
+- **One record can't show when a promotion came.** Its title is taken to hold for all of its months, whatever `title_months` is. And a job can be verified under any title if it shares its record with a job that follows, or if its records give no title. `requires_title` leaves those last two unverified.
+- **An invented second job can be verified by a real job's record** that runs on into a promotion, or that gives no title. The untitled one even outweighs "no record" of the second job. A record with the second job's title and a blank date can verify it too. `requires_title` leaves all of these unverified.
+- **A second job's record can bear out a padded date of the first,** since each date is compared with the nearest on any of the job's records.
+- **A year can hide whose title a record gives.** "Director, 2012 to 2022" is verified before "VP, 2022 to 2022" if the employer lists two other titles and then VP.
+- **A title that was first held after `stated_on`** still verifies a current job.
+- **A long gap between jobs that share a record is harmless,** since an employer may give a rehire's first and last days.
+- **Some false statements are only unverified.** Naming an agency that never answers hides any padding, and so does "N/A" or "none" as a job's `agency`. A false client is only unverified if the agency names the true one, and so is a second job if "no record" doesn't have quite its dates.
+- **Dates that can't be true aren't refused.** An end of 2035 agrees with "present", a current job may start in the future, and the days within one month may be out of order.
+- **A complete screening period doesn't clear the jobs.** A record confirms its months under any title. If it runs on past the job's stated end, an explanation can cover the extra months. Only the job's grade shows either.
+
+### Something is left unmatched or shown wrongly
+- **Some spellings make another company,** and leave its reply unmatched until you add an alias. They include a space inside a legal form, as in "Acme S. A.", and a trademark sign in its emoji form.
+- **"No record" after a reminder isn't a difference if both are dated "2019 to 2019",** or any other single year. The report says that the employer hasn't answered.
+- **An honest job in years can be left unverified** if its record runs on into the next job, and other roles in that year happen to give both jobs' dates.
+- **The employer's titles can be shown in the wrong order.** A record with no start comes first, and a title that was held twice is shown once.
+- **A harmless changeover can show a date from a record other than the shared one,** if that date is nearer.
 
 ## The library
 `references.compare` takes a `Case` and returns a `Report`, and does no input or output. From a module in src/:
@@ -128,7 +145,7 @@ You can also build a `Case` directly (src/cases.stet). A reply's `index` and a r
 ## What's proved
 These hold of every report that `compare` returns. [src/rules.stet](src/rules.stet) has the exact words of those about one job, and [src/screening_rules.stet](src/screening_rules.stet) of those on screening.
 
-The proofs start from the pairing that the report shows, and stop before it's printed. **That a reply went to the right job is only tested.** One that goes to the wrong job can add a difference or hide one, as [REVIEWS.md](REVIEWS.md) shows.
+The proofs start from the pairing that the report shows, and stop before it's printed. **That a reply went to the right job is only tested.** One that goes to the wrong job can add a difference or hide one.
 
 A *record* is a reply that confirms employment, and it's *shared* if it's paired with several jobs, or with one job and set aside by another whose agency denies the placement. Two jobs are *held at once* if they have more than one month in common, however any years are read. One *follows* another if they aren't held at once, and it may start no earlier and may end no earlier. So a job can count as following though it really lies inside the other: "2022 to 2022" follows "2012 to 2022".
 
@@ -173,9 +190,9 @@ Screening
 
 ## What's only tested
 - Which of a company's jobs a reply is paired with, and that it's paired at all. On generated cases, the order of the jobs doesn't change their reports, the order of the replies doesn't change a grade, and replies about one company don't change the findings at another.
-- That an honest candidate has no difference, and is verified if every reply is complete, unless a year hides whose title a record gives (see Limits). The generated careers have promotions that either side lists alone, agencies that either side names, silence, blanks and years. Other tests draw two jobs at once, a promotion that crosses a change of payroll, a temp's placements, and a company with no record of them. Where each side lists a promotion that the other doesn't, or three jobs overlap, an honest candidate can get a difference. So can one with several records that leave dates blank, but only in a job that has one of those wrongly, or lacks one of its own. Of three jobs, one that's held at once with each that was confirmed in full is tested to be unverified, and so is an unanswered second job beside one that spans promotions.
-- That one employer's silence doesn't turn another's partial answer into a discrepancy. On generated cases, one more unanswered request never adds or worsens a difference, and nor does a wider tolerance, unless it makes a request take in a whole job, or a denied job's records match another. In rare other cases a request does add one, by changing which records a job gets (see A known fault).
-- That giving dates as only years adds no difference to those careers, or to a lone job with one reply other than "no record". In other cases it can, by changing which job a reply goes to (see Limits).
+- That an honest candidate has no difference, and is verified if every reply is complete, unless a year hides whose title a record gives. The generated careers have promotions that either side lists alone, agencies that either side names, silence, blanks and years. Other tests draw two jobs at once, a promotion that crosses a change of payroll, a temp's placements, and a company with no record of them. Where each side lists a promotion that the other doesn't, or three jobs overlap, an honest candidate can get a difference. So can one with several records that leave dates blank, but only in a job that has one of those wrongly, or lacks one of its own. Of three jobs, one that's held at once with each that was confirmed in full is tested to be unverified, and so is an unanswered second job beside one that spans promotions.
+- That one employer's silence doesn't turn another's partial answer into a discrepancy. On generated cases, one more unanswered request never adds or worsens a difference, and nor does a wider tolerance, unless it makes a request take in a whole job, or a denied job's records match another. In rare other cases a request does add one, by changing which records a job gets.
+- That giving dates as only years adds no difference to those careers, or to a lone job with one reply other than "no record". In other cases it can, by changing which job a reply goes to.
 - That a blank start or end makes no difference where the complete reply would make none. This is tested on generated careers with one reply about the company, by filling the blank with every month and year around them.
 - That a padded start or end, a hidden break, a false title and a promotion that's dated too early are found and graded, in generated careers with several replies. Padded dates and false titles are also tried with shared records or a blank date. If the misstatement or the blank may send the record to another job, it's only tested that the job isn't verified. A promotion that's dated over a year too early is also tried with any of the stated dates as years.
 - That a false title is shown, and its job isn't verified, if the employer lists that job and the next apart, whichever of their dates are years.

@@ -130,7 +130,7 @@ pub fn Truth.told(self) -> Case {
   }
 }
 
-// The one limit of rule 1: several records have a blank date, and this job has one of those that
+// A known fault in README.md: several records have a blank date, and this job has one of those that
 // isn't its own, or lacks one that is.
 fn Truth.is_misled(self, at: Size, one: JobReport) -> Bool {
   var blanks = 0, has_strayed = false

@@ -66,7 +66,7 @@ test "a request hides no difference once it has an answer with its dates" (
   answered = inquiry.case([answer])
   reminded = inquiry.case([answer, inquiry.refusal()])
 
-  // A request may change which job gets a record that fits none (README.md's known fault).
+  // A request may change which job gets a record that fits none (a known fault in README.md).
   if [answered, reminded].any(case => not compare(case).unmatched.is_empty()) { return }
   expect differences(reminded) == differences(answered)
 }
