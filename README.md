@@ -1,12 +1,14 @@
 # Employment Reference Comparison
 
-Pairs a candidate's stated jobs with employers' replies, and marks each job **verified**, **minor difference**, **major difference** or **unverified**, with both versions shown for the candidate to answer. It can also account for every month of a screening period. It's a library with a small command.
+This is a library, with a small command, for people who check a candidate's employment references. You give it the jobs that the candidate stated and the replies that employers sent. It pairs them up and grades each job, keeping harmless variations and unanswered requests apart from real differences. It shows both versions for the candidate to answer, and can also account for every month of the last few years.
+
+## Running it
+Build the command, and give it a case, which is a JSON file with one candidate's jobs and replies.
 
     stet build
-    tmp/main examples/case.json          # a report to read
-    tmp/main --json < examples/case.json # the same, as JSON
+    tmp/main examples/case.json
 
-The command exits with 0 whatever the grades are, with 2 if the case can't be read, and with 3 if the output was lost. Part of the example's report:
+Here is part of the report that it prints.
 
     Job 3: MAJOR DIFFERENCE
       Stated: Globex, Manager, 2015-01 to 2018-02
@@ -18,8 +20,25 @@ The command exits with 0 whatever the grades are, with 2 if the case can't be re
       end       2018-02    2018-02-28         agrees
       title     Manager    Assistant Manager  minor: a different title
 
-## A case
-[examples/case.json](examples/case.json) is a whole one. A field with `?` may be left out, and an unknown field is refused.
+`tmp/main --json < examples/case.json` prints the same report as JSON. The command exits with 0 whatever the grades are, with 2 if the case can't be read, and with 3 if the report can't be written.
+
+## Reading a report
+Each row of a job's table is a *finding*, and the worst one gives the job its grade.
+
+| Grade | Meaning |
+|-|-|
+| Major difference, minor difference | The employer's version differs by more than the client's tolerances allow. |
+| Unverified | There's no difference, but something is unconfirmed, as when nobody answered. |
+| Verified | An employer confirmed the job and both of its dates. Its title may still be unconfirmed, unless the client requires it. |
+
+The report and the rest of this page use these words.
+- A *record* is a reply that confirms employment. Any other reply says "no record", or is a *request* that was refused or never answered.
+- A record is *shared* if it goes to several jobs, as when a candidate lists each promotion and the employer keeps one record. The move from one of those jobs to the next is a *changeover*.
+- Two jobs are *held at once* if they have more than one month in common, however any dates that are only years are read. A *second job* is one that's held at once with another.
+- One job *follows* another if they aren't held at once, and it may start no earlier and may end no earlier. So "2022 to 2022" follows "2012 to 2022".
+
+## Writing a case
+[examples/case.json](examples/case.json) is a whole case. A field with `?` may be left out, and an unknown field is refused.
 
 | Field | What it holds |
 |-|-|
@@ -31,9 +50,9 @@ The command exits with 0 whatever the grades are, with 2 if the case can't be re
 
 A date is `"2019"`, `"2019-03"` or `"2019-03-25"`, and an end may be `"present"`. An outcome is `confirmed`, `no_record`, `declined` or `no_response`. Give one reply for each role that an employer lists, and leave out any field that it didn't answer. On a reply that isn't `confirmed`, dates say which job was asked about.
 
-A refusal or an unanswered request that leaves out more than `harmless_months` of a job stays open, and its months are unconfirmed until that employer answers for them. To close it, add the employer's answer with the request's own dates, add `no_record` for the months that are left, or take the request out of the case.
-
 A reply's title counts as not given if the whole of it is one of these: N/A, none, unknown, not given, not provided, not disclosed, not available, not applicable, withheld, confidential. Case, punctuation and spacing don't count, and no group of equivalent titles changes that. The printed report says "no title given", and the JSON has the reply as it was entered. A stated title is always read as a title.
+
+The client's tolerances say how much may differ.
 
 | Tolerance | Default | Meaning |
 |-|-|-|
@@ -49,6 +68,8 @@ A job that spans promotions may be stated under any title held in it. But that t
       title     Director   Clerk, then Director  minor: held for 2 months
 
 A record's first and last months both count, "present" runs through the month of `stated_on`, and years are read as favorably as they allow. If a blank or an unanswered request could clear the title, it's left unconfirmed instead. So it is if a blank title or date could make it too brief, as when the ten years before those two months have their title withheld. Either way the job is unverified.
+
+A refusal or an unanswered request that leaves out more than `harmless_months` of a job stays open, and its months are unconfirmed until that employer answers for them. To close it, add the employer's answer with the request's own dates, add `no_record` for the months that are left, or take the request out of the case.
 
 [NOTES.md](NOTES.md) has the finer rules.
 
@@ -77,7 +98,7 @@ Both of that case's jobs are verified, but its report goes on:
 
 **An explanation is only the candidate's word.** Nobody has checked it, and it can make a period complete.
 
-Dates *may* cover a month if they take it in on some reading of their years, and *surely* cover it if they do on every reading. "Present" reaches the period's end. A reply covers nothing unless it's a *record*, which confirms employment, and gives both dates. Each month gets the first status that fits:
+Dates *may* cover a month if they take it in on some reading of their years, and *surely* cover it if they do on every reading. "Present" reaches the period's end. A reply covers nothing unless it's a record and gives both dates. Each month gets the first status that fits:
 
 | Status | When | Its sources |
 |-|-|-|
@@ -143,65 +164,33 @@ fn needs_an_answer(source: Str) -> List<Text> {
 You can also build a `Case` directly (src/cases.stet). A reply's `index` and a run's `sources` in a `Report` count from 0, while the printed report numbers from 1.
 
 ## What's proved
-These hold of every report that `compare` returns. [src/rules.stet](src/rules.stet) has the exact words of those about one job, and [src/screening_rules.stet](src/screening_rules.stet) of those on screening.
+`stet prove` shows that these hold of every report that `compare` returns. [src/rules.stet](src/rules.stet) and [src/screening_rules.stet](src/screening_rules.stet) have the exact terms, and a few finer rules. The proofs take the pairing as the report shows it. **That a reply went to the right one of a company's jobs is only tested.**
 
-The proofs start from the pairing that the report shows, and stop before it's printed. **That a reply went to the right job is only tested.** One that goes to the wrong job can add a difference or hide one.
-
-A *record* is a reply that confirms employment, and it's *shared* if it's paired with several jobs, or with one job and set aside by another whose agency denies the placement. Two jobs are *held at once* if they have more than one month in common, however any years are read. One *follows* another if they aren't held at once, and it may start no earlier and may end no earlier. So a job can count as following though it really lies inside the other: "2022 to 2022" follows "2012 to 2022".
-
-Jobs and replies
-- Every stated job is reported once, in order.
-- Every reply is either paired with a job or listed as unmatched, never both, and is shown unchanged.
-- Each of a job's replies is from that company, names it as the client, or is from the agency that the job names and has no other client. Two names count as one only if they're spelled alike or one alias group lists both. What's spelled alike is only tested.
-- If a job's agency says "no record" with the company as its client, and that reply has the job's dates, has none or is paired with the job, each of the job's records names the company, as its sender or its client. No other record is set aside. That the job's report is then the one that it would get without the agency's other records is only tested.
-
-Silence and years
-- A job that has no replies, or only refusals and unanswered requests, is unverified and has no discrepancy. A start, end or title that none of a job's records gives is never a discrepancy.
-- No difference says that the candidate was absent in a month that one of the job's requests leaves open. It does so if it takes in that month, leaves out more than `harmless_months` of those that the job surely covers, and has no answer from that employer whose dates may take in the month. That such a request also excuses a title is only tested.
-- If the candidate or one of the job's records gives a start or an end as a year, and the other gives it as a date in that year, it's found to agree.
-
-A job is only verified if
-- one of its records gives both a start and an end, and no finding is a discrepancy
-- a record with both dates starts within `harmless_months` of it. A record that's shared with a job that may start earlier can start any time before it. The same goes for its end
-- the dates that its records give take in every month that it surely covers, apart from runs of up to `harmless_months`
-- a record with both dates has its title or an equivalent. Unless the client sets `requires_title`, any of these will do instead:
-  - No record gives a title.
-  - A record with a blank date has the job's title, and those with both dates give no title, or one of them is shared.
-  - The job shares a record with one that follows it, and none of its unshared records ends with it and gives a title. If a record with both dates gives a title, the shared one needs both dates too.
-
-Differences
-- A job has a minor or a major difference exactly when one of its findings does, and every such finding has an employer's version. A job with a record has a finding for its employer, start, end and title.
-- A job isn't verified if it has records, but each lacks its title and matches another job that's held at once with it. Its only possible difference is "no record", and only if one such reply has dates and is paired with no other job. That it then gets one is only tested. Records match a job, alone or in a run where each follows the last, if they're about its company and give both dates, one has its title or an equivalent, and they lie in it and give its start and its end, unbroken, all to within `harmless_months`.
-- Every finding shows the candidate's version as they stated it. An employer's date is one that a record of that job gave, and "no record" is only shown if one of its replies said so.
-- A job is *answered in full* if its replies are all unshared records, one is from the stated legal employer, they and the job give both dates to the month, and the rule on matching another job doesn't apply. Then each date is graded by the tolerances and the nearest record, and a title that every record contradicts is a difference. If there's just one record, and it has the title and is within `harmless_months` on both dates, the job is verified. For any other job, that a misstatement is graded as a difference is only tested.
-
-Time in a title, if one of the job's records has its title or an equivalent. It's *too brief* if even the most favorable reading of any years gives it fewer than `title_months` of the job's months, and puts more than `harmless_months` of the rest under other titles. A record that's shared with a job that follows doesn't count toward the other titles.
-- It's never a difference if `title_months` is 0, or if the records with it take in every month that the job surely covers.
-- It's only a difference if it's too brief whatever the blank titles and dates on the job's records would have said. Allowing for unanswered requests is only tested.
-- If it's too brief by the records with both dates, the job isn't verified. It's a difference, graded by `different_title`, if the job is also answered in full, each of its records gives a title, and no record in the case leaves both dates blank.
-- Nor is the job verified if the title would be too brief with the worst that could fill the blanks on its records: another title for each blank one, every month on the side of a blank date for the other titles, and none of those for its own. That no way of filling them is worse is only tested.
-
-Screening
-- A report has a period just if the case asks for one. It has that many months, ends with the month of `stated_on`, and each of its months is in exactly one run.
-- Each month has the first status that fits, and all of its sources, in order. Which months a difference denies is only tested. No two neighboring runs have the same status and sources.
-- No month is confirmed without a record that gives both dates and may cover it, whatever is explained.
-- No month that a job may cover is a gap, and only a job that has a minor or a major difference makes a month disputed.
-- A run is open exactly when it lies in a longer stretch than is allowed, and the period is complete exactly when none is open.
+- **Nothing is lost.** Every job is reported once, in order. Every reply is shown unchanged, and is either paired or unmatched, never both.
+- **A job only gets replies about its company or from its agency.** If it has the agency's denial of that placement, it only gets records that name the company.
+- **Silence isn't a difference.** A job that nobody answered about is unverified, and a date or a title that none of its records gives is unconfirmed. If a request leaves out more than `harmless_months` of the months that the job surely covers, no difference denies one of those that it asked about and got no answer for.
+- **A year agrees with any date in that year,** whichever side gave it.
+- **A verified job's dates were confirmed.** Records with both dates bear out its start and its end, to within `harmless_months` or as a changeover, and its records leave no longer break.
+- **Another title doesn't verify a job by itself.** If a job's records give only other titles, it has to share one with a job that follows it, or would but for an agency's denial. With `requires_title`, a record with both dates has to give its title or an equivalent.
+- **Answers about other jobs don't decide a second job.** If each of its records lacks its title and matches another job held at once with it, as NOTES.md defines that, it isn't verified, and only "no record" can give it a difference.
+- **Every difference shows both versions.** The candidate's is as they stated it, and an employer's start, end or "no record" comes from one of the job's replies.
+- **A plain case is graded by the tolerances.** That's a job whose replies are all records of it alone, with one from its stated legal employer, and with every date given to the month. Each date is then graded by the nearest record, and a title that every record contradicts is a difference.
+- **`title_months` is applied fairly** to a title that one of the job's records has. It's only a difference if it's too brief however years and blanks are read, and never if it was held throughout. If the records with both dates show it to be too brief, the job isn't verified.
+- **Screening accounts for each month once,** with the first status that fits and all of its sources, and marks runs open as described above. No month is confirmed without a record that gives both dates, no month that a job may cover is a gap, and only a job with a difference makes a month disputed.
 
 ## What's only tested
-- Which of a company's jobs a reply is paired with, and that it's paired at all. On generated cases, the order of the jobs doesn't change their reports, the order of the replies doesn't change a grade, and replies about one company don't change the findings at another.
-- That an honest candidate has no difference, and is verified if every reply is complete, unless a year hides whose title a record gives. The generated careers have promotions that either side lists alone, agencies that either side names, silence, blanks and years. Other tests draw two jobs at once, a promotion that crosses a change of payroll, a temp's placements, and a company with no record of them. Where each side lists a promotion that the other doesn't, or three jobs overlap, an honest candidate can get a difference. So can one with several records that leave dates blank, but only in a job that has one of those wrongly, or lacks one of its own. Of three jobs, one that's held at once with each that was confirmed in full is tested to be unverified, and so is an unanswered second job beside one that spans promotions.
-- That one employer's silence doesn't turn another's partial answer into a discrepancy. On generated cases, one more unanswered request never adds or worsens a difference, and nor does a wider tolerance, unless it makes a request take in a whole job, or a denied job's records match another. In rare other cases a request does add one, by changing which records a job gets.
-- That giving dates as only years adds no difference to those careers, or to a lone job with one reply other than "no record". In other cases it can, by changing which job a reply goes to.
-- That a blank start or end makes no difference where the complete reply would make none. This is tested on generated careers with one reply about the company, by filling the blank with every month and year around them.
-- That a padded start or end, a hidden break, a false title and a promotion that's dated too early are found and graded, in generated careers with several replies. Padded dates and false titles are also tried with shared records or a blank date. If the misstatement or the blank may send the record to another job, it's only tested that the job isn't verified. A promotion that's dated over a year too early is also tried with any of the stated dates as years.
-- That a false title is shown, and its job isn't verified, if the employer lists that job and the next apart, whichever of their dates are years.
-- That a second job which is invented inside a real one isn't verified, in generated careers where the real job's record ends with it.
-- That raising `title_months` improves no grade, and changes no pairing and no finding but the title's, on generated cases. The number of months in the note is compared with a slow model's.
-- That no blank, year or unanswered request makes a title too brief, in generated jobs that span promotions. In those, no blank gets a title verified that the complete records show to be too brief, so long as the job keeps its records and one of them its title.
-- Which titles count as withheld, and that on generated cases they give the report that a blank one would.
-- How "no record" is graded, and that a break is only reported where there is one.
-- The lists of companies and titles in an employer's version, and the months of a break.
-- That screening changes no pairing, finding or grade, on generated cases.
-- Which months a difference denies. On generated cases, the runs are compared with a slow model's, which reads that from the employer's version as it's shown.
-- Reading a case, how dates and companies are written out, and printing the report.
+`stet test --scripts` checks the rest, on written and generated cases. The known faults above are the exceptions.
+
+- Replies go to the right jobs, and the order of the jobs and of the replies changes no grade.
+- An honest candidate gets no difference, and is verified if every reply is complete.
+- Beyond the plain case, padded dates, hidden breaks, false titles, early promotions and invented second jobs get a difference, or at least aren't verified.
+- A blank date, a year or one more unanswered request adds no difference. Nor does a wider tolerance, unless it lets an answer settle a request, or lets "no record" of a second job count.
+- "No record" and breaks get the right grades, and a withheld title counts as a blank one.
+- Raising `title_months` improves no grade, and an unanswered request never makes a title too brief. The number of months in the report agrees with a slow model.
+- Screening changes no job's report, and the months that a difference denies agree with a slow model.
+- Names that are spelled alike are matched, cases are read correctly, and reports are printed correctly, with their lists of companies and titles.
+
+## Finding your way in the code
+Start at `compare` in src/references.stet. pairing.stet gives each job its replies, and grading.stet compares the job with them, through a module for each part: employers, edges, continuity and titles. doubts.stet then withdraws the differences that rest on a doubtful record, and screening.stet goes through the months.
+
+Each .tests file is named for the module or the rule that it tests. They share the helpers in samples.tests, histories.tests and reports.tests.
