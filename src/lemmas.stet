@@ -77,6 +77,11 @@ pub proof fn open_months_are_not_denied(job: JobReport, working: Working) {
   } by {
     senders_are_as_written(replies, case)
   }
+
+  // This is the one part of `is_fair` that's needed, and naming it keeps the search short.
+  prove working.examined.all(
+    finding => finding_rules.denies_no_open_month(finding, stated, replies, case.tolerances)
+  )
 }
 
 proof fn senders_are_as_written(replies: [Received], case: Case) {
@@ -407,6 +412,8 @@ pub proof fn other_titles_need_a_promotion(
     entries.has_title_as_written(one, stated, case)
   }
 
+  // No record has the title, so it can only have been waived.
+  a_verified_title_is_settled(job, working)
   prove finding_rules.is_promoted(replies, shared)
   prove every one in job.replies {
     if sharing.is_followed(one.index, at, pairs) {

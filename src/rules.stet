@@ -566,12 +566,22 @@ pub spec fn counts(reply: Reply, counting: Counting, job: Job, case: Case) -> Bo
 pub spec fn months_under_others(at: Int, job: Job, case: Case, paired: [List<Size>]) -> [Months] {
   opaque
   positions_for(at, case, paired)
-    .filter(
-      index => gives(case.replies[index], :title)
-        and not has_title(case.replies[index], job, case)
-        and not is_followed(index, at, job, case, paired)
-    )
+    .filter(index => is_under_other_title(index, at, job, case, paired))
     .map(index => case.replies[index].cover(case.stated_on).sure)
+}
+
+pub spec fn is_under_other_title(
+  reply: Size,
+  at: Int,
+  job: Job,
+  case: Case,
+  paired: [List<Size>],
+) -> Bool {
+  opaque
+  reply < case.replies.size
+    and gives(case.replies[reply], :title)
+    and not has_title(case.replies[reply], job, case)
+    and not is_followed(reply, at, job, case, paired)
 }
 
 // The positions of the job's replies in the case.

@@ -97,30 +97,22 @@ fn months_under_others(job: Size, pairs: Pairs, case: Case) -> List<Months> {
   proved require is_of(job, pairs, case)
   claim result == rules.months_under_others(job, case.jobs[job], case, pairs.paired)
 
-  proof titles_are_as_written(job, pairs, case)
   prove rules.positions_for(job, case, pairs.paired) == pairs.paired[job]
-  prove every index in pairs.paired[job] {
-    sharing.is_followed(index, job, pairs)
-      == rules.is_followed(index, job, case.jobs[job], case, pairs.paired)
-  }
-
-  prove every index in pairs.paired[job] {
-    has_other_title(pairs.replies[index], pairs.jobs[job])
-      == (rules.gives(case.replies[index], :title)
-        and not rules.has_title(case.replies[index], case.jobs[job], case))
-  }
-
-  // A record that's shared with a job that follows may give only the last title.
   pairs.paired[job]
-    .filter(
-      index => has_other_title(pairs.replies[index], pairs.jobs[job])
-        and not is_followed(index, job, pairs)
-    )
+    .filter(index => is_under_other_title(index, job, pairs, case))
     .map(index => case.replies[index].cover(case.stated_on).sure)
 }
 
-fn has_other_title(one: Received, stated: Stated) -> Bool {
-  one.is_record() and one.title is not none and not one.has_title_of(stated)
+// A record that's shared with a job that follows isn't, since it may give only the last title.
+fn is_under_other_title(index: Size, job: Size, pairs: Pairs, case: Case) -> Bool {
+  proved require is_of(job, pairs, case) and index < pairs.replies.size
+  claim result == rules.is_under_other_title(index, job, case.jobs[job], case, pairs.paired)
+
+  one = pairs.replies[index]
+  proof entries.has_title_as_written(one, pairs.jobs[job], case)
+  one.is_record()
+    and not counts(one, :or_no_title, pairs.jobs[job])
+    and not is_followed(index, job, pairs)
 }
 
 // The months that could be under other titles once the blanks were filled in.
