@@ -406,7 +406,7 @@ pub proof fn other_titles_need_a_promotion(
   claim rules.other_titles_need_a_promotion(at, job, working.case, pairs.paired)
 
   Working { case, .. } = working
-  Dossier { stated, replies, shared, .. } = working.dossier
+  Dossier { stated, replies, .. } = working.dossier
   if job.grade != :verified or not rules.has_only_other_titles(job, case) { return }
   prove every one in replies { not (one.is_record() and one.has_title_of(stated)) } by {
     entries.has_title_as_written(one, stated, case)
@@ -414,7 +414,15 @@ pub proof fn other_titles_need_a_promotion(
 
   // No record has the title, so it can only have been waived.
   a_verified_title_is_settled(job, working)
-  prove finding_rules.is_promoted(replies, shared)
+  a_promotion_is_as_written(job, working, at, pairs)
+}
+
+proof fn a_promotion_is_as_written(job: JobReport, working: Working, at: Size, pairs: Pairs) {
+  require working.is_shown_in(job), working.is_for(job, at, pairs)
+  require finding_rules.is_promoted(working.dossier.replies, working.dossier.shared)
+  claim rules.other_titles_need_a_promotion(at, job, working.case, pairs.paired)
+
+  Working { case, .. } = working
   prove every one in job.replies {
     if sharing.is_followed(one.index, at, pairs) {
       rules.is_followed(one.index, at, job.stated, case, pairs.paired)

@@ -19,8 +19,9 @@ pub const listed_apart = "the next job has a record of its own"
 // `on_dates` has the findings on the job's dates, and `shortfall` is from tenure.stet.
 pub fn compare_title(dossier: Dossier, on_dates: [Finding], shortfall: Shortfall?) -> Finding {
   proved require shortfall is none or has_title(dossier.stated, dossier.replies)
-  claim result.field == :title and is_fair(result, dossier)
+  claim result.field == :title and result.absence is none and is_fair(result, dossier)
   claim judges_title(result, dossier, shortfall)
+  claim if has_title(dossier.stated, dossier.replies) { result.reported is not none }
   claim if is_plain(dossier) and shortfall is none {
     grades_title(result.verdict, dossier.stated, dossier.replies, dossier.tolerances)
   }
