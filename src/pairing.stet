@@ -143,8 +143,7 @@ fn Pairer.by_dates(self, job: Size, among: [Size]) -> List<Size> {
   // Vague dates can put a record inside two jobs. The one that it wasn't given to gets it too, so
   // as not to seem short of those months, but only if there's other reason to think it's that
   // job's.
-  inside = among.filter(at => replies[at].lies_inside(stated)).map(at => replies[at])
-  takes_inside = not own.is_empty() or not spanning.is_empty() or reach_both_ends(inside, stated)
+  takes_inside = not own.is_empty() or not spanning.is_empty() or @reach_both_ends(stated, among)
 
   among.filter(at => {
     received = replies[at]
@@ -345,9 +344,11 @@ fn may_be_anothers(record: Received, job: Size, jobs: [Stated]) -> Bool {
   })
 }
 
-fn reach_both_ends(records: [Received], stated: Stated) -> Bool {
-  records.any(one => one.reply.start is not none and one.period.starts_with(stated.period, 0))
-    and records.any(one => one.reply.end is not none and one.period.ends_with(stated.period, 0))
+// Whether those of `among` that lie inside the job give its start and its end.
+fn Pairer.reach_both_ends(self, stated: Stated, among: [Size]) -> Bool {
+  inside = among.filter(at => @replies[at].lies_inside(stated)).map(at => @replies[at])
+  inside.any(one => one.reply.start is not none and one.period.starts_with(stated.period, 0))
+    and inside.any(one => one.reply.end is not none and one.period.ends_with(stated.period, 0))
 }
 
 // The job that a record describes best. A tie goes to the later job, since an employer that gives

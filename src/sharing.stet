@@ -62,12 +62,12 @@ fn links_of(job: Size, pairs: Pairs) -> List<Link> {
 }
 
 fn basis_of(links: [Link], pairs: Pairs, shows: fn(Link) -> Bool) -> Basis {
-  if links.any(link => pairs.replies[link.index].has_both_dates() and shows(link)) {
-    return :both_dates
-  }
-
-  if links.any(link => shows(link)) { :blank_date } else { :nothing }
+  if links.any(link => link.has_both_dates(pairs) and shows(link)) { return :both_dates }
+  if links.any(link => not link.has_both_dates(pairs) and shows(link)) { return :blank_date }
+  :nothing
 }
+
+fn Link.has_both_dates(self, pairs: Pairs) -> Bool { pairs.replies[@index].has_both_dates() }
 
 // A start that falls before the record's still has to be compared with it.
 fn Link.has_earlier_start(self, ours: Period, pairs: Pairs) -> Bool {
