@@ -4,7 +4,7 @@ import ./dates { Edge, Months }
 import ./dossiers { Dossier }
 import ./entries { Received, Stated }
 import ./finding_rules {
-  are_graded_ends, bears_out_dates, has_no_break, is_break, is_fair, is_plain, settles_dates,
+  are_date_findings, bears_out_dates, has_no_break, is_break, is_fair, is_unbroken, settles_dates,
 }
 import ./findings { Finding, unconfirmed, verdict_for }
 import ./silence
@@ -13,11 +13,8 @@ import ./silence
 // and end, since a blank date is only raised if nothing else about its dates is.
 pub fn compare_continuity(dossier: Dossier, ends: [Finding]) -> List<Finding> {
   claim result.all(finding => finding.field == :continuity and is_fair(finding, dossier))
-  claim if is_plain(dossier) and dossier.replies.size == 1 and are_graded_ends(ends, dossier) {
-    result.is_empty()
-  }
-
-  claim if ends.all(end => end.is_settled()) and settles_dates(result) { bears_out_dates(dossier) }
+  claim if dossier.records is [record] and record.has_both_dates() { result.is_empty() }
+  claim if ends.all(end => end.is_settled()) and settles_dates(result) { is_unbroken(dossier) }
 
   Dossier { stated, waiting, tolerances, .. } = dossier
   dated = dossier.records.filter(record => record.has_dates())
@@ -25,14 +22,23 @@ pub fn compare_continuity(dossier: Dossier, ends: [Finding]) -> List<Finding> {
     compare_break(months, tolerances).unless(silence.excuse(waiting, months))
   })
 
-  if not ends.all(end => end.is_settled()) or not found.all(gap => gap.is_settled()) {
-    return found
+  is_settled = ends.all(end => end.is_settled()) and found.all(gap => gap.is_settled())
+  if is_settled and rests_on_blank(stated, dated, tolerances) {
+    found.push(unconfirmed(:continuity, "no break", "a record leaves a date out"))
   }
 
-  if rests_on_blank(stated, dated, tolerances) {
-    found.push(unconfirmed(:continuity, "no break", "a record leaves a date out"))
-  } else if edge_on_blank(dossier) is some(edge) {
-    // The date keeps its finding, since a year agrees with its months whichever record gives it.
+  found
+}
+
+// Adds a finding if the dates seem settled, but only by a record with a blank one. The start or the
+// end keeps its own, since a year agrees with its months whichever record gives it.
+pub fn with_blank_edge(compared: [Finding], dossier: Dossier) -> List<Finding> {
+  proved require are_date_findings(compared, dossier)
+  claim are_date_findings(result, dossier)
+  claim if settles_dates(result) { bears_out_dates(dossier) }
+
+  var found = copy compared
+  if found.all(finding => finding.is_settled()) and edge_on_blank(dossier) is some(edge) {
     note = "only a record with a blank date bears out the {edge.name}"
     found.push(unconfirmed(:continuity, "no break", note))
   }

@@ -89,28 +89,25 @@ pub spec fn are_date_findings(found: [Finding], dossier: Dossier) -> Bool {
   found.size >= 2
     and (found[0].field, found[1].field) == (Field.start, Field.end)
     and found.all(one => one.field is :start | :end | :continuity and is_fair(one, dossier))
-    and (if settles_dates(found) { bears_out_dates(dossier) })
+    and (if settles_dates(found) { is_unbroken(dossier) })
     and if is_plain(dossier) {
       found.all(one => is_unexcused(one, stated, replies, tolerances))
     }
 }
 
-// Whether each of the job's dates is close to that of a record with both or is a changeover, and
-// the records leave no long break.
+// Whether the job is unbroken, and each of its dates is close to that of a record with both or is a
+// changeover.
 pub spec fn bears_out_dates(dossier: Dossier) -> Bool {
   Dossier { stated, replies, shared, tolerances, .. } = dossier
-  replies.any(one => rules.gives_both_dates(one.reply))
+  is_unbroken(dossier)
     and (shared.start == :both_dates or has_close(:start, stated, replies, tolerances))
     and (shared.end == :both_dates or has_close(:end, stated, replies, tolerances))
-    and has_no_break(stated, dated_records(replies), tolerances)
 }
 
-// Whether these are a start and an end, each graded by the nearest that a record gives.
-pub spec fn are_graded_ends(ends: [Finding], dossier: Dossier) -> Bool {
-  Dossier { stated, replies, tolerances, .. } = dossier
-  ends is [start, end]
-    and is_graded(start.verdict, :start, stated, replies, tolerances)
-    and is_graded(end.verdict, :end, stated, replies, tolerances)
+// Whether one of the job's records has both dates, and they leave no long break.
+pub spec fn is_unbroken(dossier: Dossier) -> Bool {
+  dossier.replies.any(one => rules.gives_both_dates(one.reply))
+    and has_no_break(dossier.stated, dated_records(dossier.replies), dossier.tolerances)
 }
 
 pub spec fn denies_no_open_month(

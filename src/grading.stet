@@ -34,10 +34,12 @@ pub fn examine(dossier: Dossier, shortfall: Shortfall?, second_job: SecondJob?) 
     return [employers.without_records(stated, replies, tolerances)]
   }
 
-  on_dates = compare_dates(dossier)
+  compared = compare_dates(dossier)
+  on_dates = continuity.with_blank_edge(compared, dossier)
   if second_job is some(second) { return second.findings(dossier, on_dates) }
 
-  title = titles.compare_title(dossier, on_dates, shortfall)
+  // What `with_blank_edge` adds leaves no month open, so it mustn't excuse the title.
+  title = titles.compare_title(dossier, compared, shortfall)
   [employers.compare_employer(stated, records)] + on_dates + [title]
 }
 

@@ -3,7 +3,7 @@ import ./cases { Job, Reply, Tolerances }
 import ./histories { clerk, manager_from }
 import ./references { compare }
 import ./reports { graded }
-import ./samples { case_of, job, record }
+import ./samples { case_of, job, record, reply }
 
 test "the client chooses how much a different title weighs" {
   replies: List<Reply> = [record("Acme", "Porter", "2015", "2018")]
@@ -73,4 +73,16 @@ test "sharing a record with a blank date doesn't waive a title that's contradict
     ],
     [record("Acme", "Clerk", "2019-02", "2021-09"), record("Acme", "Analyst", "2021-11", "")],
   ).split_text("; ")[1] == "unverified, title unconfirmed"
+}
+
+test "an end that rests on a blank date leaves no month in which silence could excuse a title" {
+  expect graded(
+    [job("Acme", "Manager", "2020-11", "2020-12")],
+    [
+      record("Acme", "Analyst", "2020-11", "2020-11"),
+      record("Acme", "Tutor", "", "2020-12"),
+      reply("Hays", :no_response, client: "Acme"),
+    ],
+    Tolerances { harmless_months: 0 },
+  ) == "minor difference, continuity unconfirmed, title minor"
 }
