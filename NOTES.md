@@ -78,8 +78,8 @@ Grading
 
 Time in a title
 - `title_months` only applies if one of the job's records has its title or an equivalent, and only the job's own replies count. A record that it shares with a job that follows doesn't count toward the other titles, since it may give only the last.
-- A record's first and last months count, and each month counts once. "Present" runs through the month of `stated_on`.
-- Years are read as favorably as they allow (rule 2), even in `stated_on`. The title has each month that the job and a record with it may cover. Other titles have just those that the job and a record with both dates surely cover.
+- A month counts once, however many records have it.
+- If a date is only a year, even `stated_on`, the title has each month that the job and a record with it may cover. Other titles have just those that the job and a record with both dates surely cover.
 - To judge whether what's missing could clear a title that's too brief (rule 1), the title may have been held in any month that's allowed by the dates of a record with it or with no title, or of an open request with dates. It may also have been held in any month that no record surely covers, if an open request has no dates, the stated legal employer hasn't answered, or such a record about that company has no dates and went to another job.
 - To judge whether filling in blanks could make a title too brief (rule 7), it has just the months of its records with both dates. A record with no title may have had another, and one with a blank date may have had every month on that side.
 - For that, a record that's shared with a job that follows is only left out if it has both dates, and either has that job's title and suits its dates, or all of that job's records have both dates too. Otherwise a blank may be why it's shared.

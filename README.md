@@ -134,6 +134,7 @@ These are the known faults and gaps. If a case looks like one of them, read its 
 - **A second job's record can bear out a padded date of the first,** since each date is compared with the nearest on any of the job's records.
 - **A year can hide whose title a record gives.** "Director, 2012 to 2022" is verified before "VP, 2022 to 2022" if the employer lists two other titles and then VP.
 - **A title that was first held after `stated_on`** still verifies a current job.
+- **Punctuation between digits doesn't count,** so "Grade 1/2 Teacher" confirms "Grade 12 Teacher".
 - **A long gap between jobs that share a record is harmless,** since an employer may give a rehire's first and last days.
 - **Some false statements are only unverified.** Naming an agency that never answers hides any padding, and so does "N/A" or "none" as a job's `agency`. A false client is only unverified if the agency names the true one, and so is a second job if "no record" doesn't have quite its dates.
 - **Dates that can't be true aren't refused.** An end of 2035 agrees with "present", a current job may start in the future, and the days within one month may be out of order.
@@ -168,13 +169,13 @@ You can also build a `Case` directly (src/cases.stet). A reply's `index` and a r
 
 - **Nothing is lost.** Every job is reported once, in order. Every reply is shown unchanged, and is either paired or unmatched, never both.
 - **A job only gets replies about its company or from its agency.** If it has the agency's denial of that placement, it only gets records that name the company.
-- **Silence isn't a difference.** A job that nobody answered about is unverified, and a date or a title that none of its records gives is unconfirmed. If a request leaves out more than `harmless_months` of the months that the job surely covers, no difference denies one of those that it asked about and got no answer for.
+- **Silence isn't a difference.** A job that nobody answered about is unverified, and a date or a title that none of its records gives is unconfirmed. If one of its requests leaves out more than `harmless_months` of the months that the job surely covers, no difference says that the candidate was absent in one of those that this employer was asked about and gave no answer on.
 - **A year agrees with any date in that year,** whichever side gave it.
 - **A verified job's dates were confirmed.** Records with both dates bear out its start and its end, to within `harmless_months` or as a changeover, and its records leave no longer break.
 - **Another title doesn't verify a job by itself.** If a job's records give only other titles, it has to share one with a job that follows it, or would but for an agency's denial. With `requires_title`, a record with both dates has to give its title or an equivalent.
 - **Answers about other jobs don't decide a second job.** If each of its records lacks its title and matches another job held at once with it, as NOTES.md defines that, it isn't verified, and only "no record" can give it a difference.
 - **Every difference shows both versions.** The candidate's is as they stated it, and an employer's start, end or "no record" comes from one of the job's replies.
-- **A plain case is graded by the tolerances.** That's a job whose replies are all records of it alone, with one from its stated legal employer, and with every date given to the month. Each date is then graded by the nearest record, and a title that every record contradicts is a difference.
+- **A plain case is graded by the tolerances.** That's a job whose replies are all unshared records with both dates, one of them from its stated legal employer, where no date is only a year. Unless the rule on second jobs applies, each date is graded by the nearest record, and a title that every record contradicts is a difference.
 - **`title_months` is applied fairly** to a title that one of the job's records has. It's only a difference if it's too brief however years and blanks are read, and never if it was held throughout. If the records with both dates show it to be too brief, the job isn't verified.
 - **Screening accounts for each month once,** with the first status that fits and all of its sources, and marks runs open as described above. No month is confirmed without a record that gives both dates, no month that a job may cover is a gap, and only a job with a difference makes a month disputed.
 
